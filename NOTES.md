@@ -1,0 +1,35 @@
+# Notes
+
+## Open questions
+The brief is silent on these. Each has the answer that the app gives today.
+
+- **May a mechanical engineer propose too?** Yes, since the brief forbids agreeing to your own proposal. A second engineer then has to agree.
+- **May one engineer overrule another's objection?** No. It stands until the proposal is edited, or the engineer who objected agrees after all.
+- **Does renaming a state or an event undo what was agreed about it?** No, but only an engineer may do it then, and the history has both names.
+- **Is any sequence secret from some colleagues?** No. Everyone who has been invited sees all of them.
+- **Should the app speak Italian?** Its own words are English, like the brief. What people type can be in any language.
+
+## Rules that must always hold
+A *combination* is one state and one event. Its *outcome* is that the machine goes to another state, that it stays where it is, or that the event can't happen there.
+
+1. A combination has at most one agreed outcome.
+2. A blank is never treated as doing nothing. It's listed as unanswered, no route crosses it, and a walk stops at it.
+3. Routes, the drawing and walks use only agreed outcomes. A proposal counts for nothing until it's agreed.
+4. Nobody agrees to their own proposal, even after their role has changed.
+5. Nobody agrees to a proposal that was edited after they opened it, even if it was then edited back.
+6. What's agreed is exactly what was proposed.
+7. Only a mechanical engineer agrees, objects or takes an agreement back.
+8. Nobody proposes in someone else's name, or edits someone else's proposal.
+9. No outcome mentions a state or an event that doesn't exist, and every sequence has a rest state.
+10. The history is never changed, and nobody writes in it under another's name.
+11. Someone who isn't signed in sees nothing, and only an admin sees email addresses.
+
+| Who | May |
+|-|-|
+| Reader | See every sequence, comment, and step through events |
+| Programmer | Also start sequences, list their states and events, propose outcomes and save walks |
+| Mechanical engineer | Do all that a programmer may, and agree, object or take an agreement back |
+| Admin | Do all that a programmer may, and invite people, give roles and disable accounts. An admin can't agree |
+
+## Other rules
+- Nobody joins without an invitation.
