@@ -1,0 +1,77 @@
+// The first screen lists every sequence.
+import icons { Icon }
+import extra/data_table
+import widgets/dialog
+import ../../src/account
+import ../../src/sequences { Summary }
+import ./layout { Field, LongField, Shell }
+
+view HomeScreen() at "/" in Shell {
+  live me = await Server.account.me()
+  live summaries = await Server.sequences.list()
+  var is_starting = false
+
+  <title>"Sequences"</title>
+  <main class="flow">
+    <header>
+      <hgroup>
+        <h1>"Sequences"</h1>
+        <p>"Each one is a job that a machine does, such as changing a cutter."</p>
+      </hgroup>
+      if @me.may_design {
+        <button class="primary" on.click={@is_starting = true}>
+          <Icon name={icons.plus}/>"New sequence"
+        </button>
+      }
+    </header>
+    if @summaries.is_empty() {
+      <div class="empty">
+        <h2>"No sequences yet"</h2>
+        <p>"A programmer starts one by listing its states, and the events that could happen."</p>
+      </div>
+    } else {
+      <SequenceTable summaries={@summaries}/>
+    }
+  </main>
+  if @is_starting { <NewSequenceDialog on.close={@is_starting = false}/> }
+}
+
+view SequenceTable(summaries: List<Summary>) {
+  live columns = [
+    data_table.column("details.name", "Sequence"),
+    data_table.column("details.machine", "Machine", filter: true),
+  ]
+  live table =
+    data_table.table(summaries, summary => summary.id, @columns, default_sort: "details.name")
+
+  <data_table.DataTable table={@table} label="Sequences">
+    view cell(summary, field) {
+      match field {
+        "details.name" => <a class="row-link" href="/sequences/{summary.id}">
+          {summary.details.name}
+        </a>
+        else => "{@table.cell_text(summary, field)}"
+      }
+    }
+  </data_table.DataTable>
+}
+
+view NewSequenceDialog(on.close) {
+  <dialog.Dialog aria-label="New sequence" on.close={on.close()}>
+    <h2>"New sequence"</h2>
+    <form
+      on.submit={
+        _ = await Server.sequences.start(form)
+        await on.close()
+      }
+    >
+      <Field label="Name" name="name" placeholder="Cutter change" required autofocus/>
+      <Field label="Machine" name="machine" placeholder="VM 800 machining center" required/>
+      <LongField label="What it does (optional)" name="purpose"/>
+      <footer>
+        <button class="primary">"Start sequence"</button>
+        <button type="button" on.click={on.close()}>"Cancel"</button>
+      </footer>
+    </form>
+  </dialog.Dialog>
+}
