@@ -11,14 +11,10 @@ pub data Details { name: Name, machine: Name, purpose: Note = "" }
 // States and events are both called terms. No two in a sequence ever have the same id.
 pub data Term { key id: Int, name: Name, note: Note = "" }
 
-pub data Sequence {
-  details: Details,
-  states: List<Term>,
-  events: List<Term>,
-  rest: Int,
-  next_id: Int,
-} where states.any(state => state.id == rest)
+// A sequence's states and events, in the order that they're listed. `rest` is a state's id.
+pub data Outline { states: List<Term>, events: List<Term>, rest: Int }
+  where states.any(state => state.id == rest)
 
-pub fn Sequence.new(details: Details) -> Sequence {
-  Sequence { details, states: [Term { id: 1, name: "At rest" }], events: [], rest: 1, next_id: 2 }
+pub fn with_note(text: Str, note: Str) -> Text {
+  if note.is_blank() { text } else { "{text} — {note}" }
 }

@@ -2,10 +2,9 @@
 // user themselves. Everyone who is signed in may read every sequence.
 import calls
 import server/backend { Tx, User }
-import ../share/design { Sequence }
 import ./roles
 import ./roles { Role }
-import ./state { State }
+import ./state { Entry, Sequence, State }
 
 pub type Action = comment | design | decide
 
@@ -29,3 +28,19 @@ pub fn permit(tx: Tx, action: Action) {
 }
 
 pub fn sequences(db: State, _user: User) -> List<(Text, Sequence)> { db.sequences.all().to_list() }
+
+pub fn sequence(db: State, _user: User, id: Str) -> Sequence { find_sequence(db, id) }
+
+pub fn history(db: State, _user: User, sequence_id: Str) -> List<((Text, Text), Entry)> {
+  db.history.all().under(sequence_id).to_list()
+}
+
+// Returns the sequence if the caller may do `action` to it. Otherwise the page shows why not.
+pub fn sequence_to(db: State, tx: Tx, action: Action, id: Str) -> Sequence {
+  permit(tx, action)
+  find_sequence(db, id)
+}
+
+fn find_sequence(db: State, id: Str) -> Sequence {
+  db.sequences.get(id) else fail calls.not_found("There's no such sequence.")
+}

@@ -1,9 +1,11 @@
-// Starting a sequence, and listing them all.
+// Starting, describing and reading sequences.
+import calls { Edit }
 import fields
 import server/backend { Tx, User }
-import ../share/design { Details, Sequence }
+import ../share/design { Details, Outline, with_note }
 import ./access
-import ./state { State }
+import ./history
+import ./state { Sequence, State }
 
 pub data Summary { key id: Text, details: Details }
 
@@ -13,9 +15,36 @@ export query list(user: User, db: State) -> List<Summary> {
   access.sequences(db, user).map(((id, sequence)) => Summary { id, details: sequence.details })
 }
 
+// All that a sequence's screens are drawn from.
+pub data Sheet { id: Text, details: Details, outline: Outline }
+
+export query sheet(user: User, db: State, id: Text) -> Sheet {
+  Sequence { details, outline, .. } = access.sequence(db, user, id)
+  Sheet { id, details, outline }
+}
+
 export mutation start(edit db: State, edit tx: Tx, details: Details) -> Text {
   access.permit(tx, :design)
   id = tx.new_id()
   db.sequences.insert(id, Sequence(details))
+  history.record(edit db, edit tx, id, :started, details.name, details.machine)
   id
+}
+
+export mutation describe(edit db: State, edit tx: Tx, id: Text, change: Edit<Details>) -> Details {
+  sequence = access.sequence_to(db, tx, :design, id)
+  details = change.over(sequence.details)
+  if details != sequence.details {
+    db.sequences.put(id, Sequence { ..sequence, details })
+    history.record(
+      edit db,
+      edit tx,
+      id,
+      :described,
+      details.name,
+      with_note(details.machine, details.purpose),
+    )
+  }
+
+  details
 }

@@ -1,0 +1,74 @@
+// The heading and the tabs that all of a sequence's screens share.
+import editing { Draft }
+import icons { Icon }
+import router
+import widgets/dialog
+import ../../share/design { Details }
+import ../../src/account
+import ../../src/sequences
+import ./layout { Field, LongField, Shell }
+
+pub view SequenceLayout(id: Text, children: view()) at "/sequences/{id}" in Shell {
+  live me = await Server.account.me()
+  live sheet = await Server.sequences.sheet(id)
+  live details = @sheet.details
+  var is_editing = false
+
+  <title>{@details.name}</title>
+  <main class="sequence">
+    <header class="row">
+      <hgroup>
+        <h1>{@details.name}</h1>
+        <p>
+          {@details.machine}
+          if not @details.purpose.is_blank() { " · {@details.purpose}" }
+        </p>
+      </hgroup>
+      if @me.may_design {
+        <button class="ghost end" on.click={@is_editing = true}>
+          <Icon name={icons.pencil}/>"Edit details"
+        </button>
+      }
+    </header>
+    <nav aria-label="This sequence">
+      <Tab id={id} section="history"><Icon name={icons.history}/>"History"</Tab>
+    </nav>
+    children()
+  </main>
+  if @is_editing {
+    <DetailsDialog id={id} details={@details} on.close={@is_editing = false}/>
+  }
+}
+
+view Tab(id: Text, section: Text, children: view()) {
+  <a
+    href="/sequences/{id}/{section}"
+    aria-current={if router.segments().get(2) == section { "page" }}
+  >
+    children()
+  </a>
+}
+
+view DetailsDialog(id: Text, details: Details, on.close) {
+  var draft = Draft.of(details)
+
+  <dialog.Dialog aria-label="Edit details" on.close={on.close()}>
+    <h2>"Edit details"</h2>
+    <form
+      edits={edit @draft}
+      key={id}
+      on.submit={
+        await Server.sequences.describe(id, form)
+        await on.close()
+      }
+    >
+      <Field label="Name" value={edit @draft.name} required/>
+      <Field label="Machine" value={edit @draft.machine} required/>
+      <LongField label="What it does (optional)" value={edit @draft.purpose}/>
+      <footer>
+        <button class="primary">"Save"</button>
+        <button type="button" on.click={on.close()}>"Cancel"</button>
+      </footer>
+    </form>
+  </dialog.Dialog>
+}

@@ -1,0 +1,35 @@
+import calls { Edit }
+import test_tabs { css }
+import server/scenarios
+import ../share/design { Details }
+import ./main { play }
+import ./people { invited }
+import ./sequences
+
+with scenarios
+
+test "the history says who did what, newest first, and can be searched" with test_tabs {
+  play(() => {
+    ((giulia, _), (marco, _)) = (invited("giulia", :programmer), invited("marco", :engineer))
+    details = Details { name: "Cutter change", machine: "VM 800" }
+    id = giulia.send(Server.sequences.start(details))
+    _ = giulia.send(Server.sequences.start(Details { name: "Homing", machine: "VM 800" }))
+
+    tab = marco.open_tab("/sequences/{id}/history")
+    tab.click("Edit details")
+    tab.type("Name", "Tool change")
+    tab.click("Save")
+    expect tab.texts(css("tbody td:nth-child(1)")) == ["Tool change", "Cutter change"]
+    expect tab.texts(css("tbody td:nth-child(2)")) == ["Edited details", "Started"]
+    expect tab.texts(css("tbody td:nth-child(4)")) == ["marco", "giulia"]
+    tab.visit("/sequences/{id}/history?search=giulia")
+    expect tab.texts(css("tbody td:nth-child(2)")) == ["Started"]
+    tab.visit("/sequences/{id}/history?filter=deed:described")
+    expect tab.texts(css("tbody td:nth-child(4)")) == ["marco"]
+
+    // Giulia's form began before Marco's edit.
+    late = Edit.of(details, Details { ..details, machine: "VM 900" })
+    expect giulia.send(Server.sequences.describe(id, late)) fails e
+      and e.code == "changed_elsewhere"
+  })
+}
