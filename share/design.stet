@@ -8,12 +8,39 @@ pub type Note = Text where it.char_count() <= 500, "Keep this to 500 characters.
 
 pub data Details { name: Name, machine: Name, purpose: Note = "" }
 
+// A larger grid than this couldn't be reviewed.
+pub const max_terms = 50
+
+pub table Kind | title: Str {
+  state        | "State"
+  event        | "Event"
+}
+
 // States and events are both called terms. No two in a sequence ever have the same id.
 pub data Term { key id: Int, name: Name, note: Note = "" }
 
 // A sequence's states and events, in the order that they're listed. `rest` is a state's id.
 pub data Outline { states: List<Term>, events: List<Term>, rest: Int }
   where states.any(state => state.id == rest)
+
+pub fn Outline.state(self, id: Int) -> Term? { @states.first_where(term => term.id == id) }
+pub fn Outline.event(self, id: Int) -> Term? { @events.first_where(term => term.id == id) }
+
+pub fn Outline.terms(self, kind: Kind) -> List<Term> {
+  if kind is :state { @states } else { @events }
+}
+
+pub fn Outline.with_terms(self, kind: Kind, terms: [Term]) -> Outline {
+  if kind is :state { Outline { ..self, states: terms } } else { Outline { ..self, events: terms } }
+}
+
+// Puts one term just before another, or else last.
+pub fn moved(terms: [Term], id: Int, before: Int?) -> List<Term> {
+  term = terms.first_where(other => other.id == id) else return terms
+  var others = terms.filter(other => other.id != id)
+  others.insert(others.find_where(other => other.id == before) else others.size, term)
+  others
+}
 
 pub fn with_note(text: Str, note: Str) -> Text {
   if note.is_blank() { text } else { "{text} — {note}" }

@@ -17,7 +17,7 @@ pub fn Sequence.new(details: Details) -> Sequence {
   Sequence { details, outline, next_term_id: 2 }
 }
 
-pub type Deed = started | described
+pub type Deed = started | described | added | reworded | made_rest | removed
 
 // An entry in a sequence's history. It has the names as they were at the time.
 pub data Entry { at: Moment, actor_id: Text, deed: Deed, subject: Text, detail: Text }

@@ -5,6 +5,7 @@ import ./layout { Doorway }
 import ./account_screen
 import ./home_screen
 import ./history_screen
+import ./outline_screen
 import ./people_screen
 import ./reset_screens
 import ./sign_in { SignInForm }

@@ -8,6 +8,10 @@ import ./sequence_layout { SequenceLayout }
 pub table deed_words(deed: Deed) -> Str {
   :started   => "Started"
   :described => "Edited details"
+  :added     => "Added"
+  :reworded  => "Reworded"
+  :made_rest => "Made the rest state"
+  :removed   => "Removed"
 }
 
 view HistoryScreen(

@@ -1,5 +1,6 @@
 // The first screen lists every sequence.
 import icons { Icon }
+import router
 import extra/data_table
 import widgets/dialog
 import ../../src/account
@@ -47,7 +48,7 @@ view SequenceTable(summaries: List<Summary>) {
   <data_table.DataTable table={@table} label="Sequences">
     view cell(summary, field) {
       match field {
-        "details.name" => <a class="row-link" href="/sequences/{summary.id}">
+        "details.name" => <a class="row-link" href="/sequences/{summary.id}/outline">
           {summary.details.name}
         </a>
         else => "{@table.cell_text(summary, field)}"
@@ -61,8 +62,8 @@ view NewSequenceDialog(on.close) {
     <h2>"New sequence"</h2>
     <form
       on.submit={
-        _ = await Server.sequences.start(form)
-        await on.close()
+        id = await Server.sequences.start(form)
+        router.push("/sequences/{id}/outline")
       }
     >
       <Field label="Name" name="name" placeholder="Cutter change" required autofocus/>

@@ -1,0 +1,70 @@
+// One state or event in its list, with what can be done to it.
+import calls
+import editing { Draft }
+import icons { Icon }
+import widgets/dialog
+import widgets/menus
+import ../../share/design { Kind, Term }
+import ../../src/sequences { Sheet }
+import ../../src/terms { Wording }
+import ./layout { Field, LongField }
+
+pub view TermRow(sheet: Sheet, kind: Kind, term: Term, may_design: Bool) {
+  live is_rest = term.id == sheet.outline.rest
+  live decision = calls.deciding_on(term)
+  var is_editing = false
+
+  fn remove() {
+    if await dialog.confirm("Remove “{term.name}”?", accept: "Remove", is_destructive: true) {
+      await Server.terms.remove(sheet.id, @decision.seen)
+    }
+  }
+
+  <div class="term">
+    <div>
+      <b>{term.name}</b>
+      if not term.note.is_blank() { <small class="muted">{term.note}</small> }
+    </div>
+    if @is_rest { <span class="badge primary">"Rest state"</span> }
+    if may_design {
+      <menus.Menu class="ghost icon small" aria-label="Change {term.name}">
+        view label() { <Icon name={icons.ellipsis}/> }
+        <menus.MenuItem on.click={@is_editing = true}>"Rename or describe"</menus.MenuItem>
+        if kind is :state and not @is_rest {
+          <menus.MenuItem on.click={await Server.terms.set_rest(sheet.id, term.id)}>
+            "Make this the rest state"
+          </menus.MenuItem>
+        }
+        if not @is_rest {
+          <menus.MenuItem on.click={await remove()}>"Remove…"</menus.MenuItem>
+        }
+      </menus.Menu>
+    }
+  </div>
+  if @is_editing {
+    <TermDialog id={sheet.id} kind={kind} term={term} on.close={@is_editing = false}/>
+  }
+}
+
+view TermDialog(id: Text, kind: Kind, term: Term, on.close) {
+  var draft = Draft.of(Wording { name: term.name, note: term.note })
+
+  <dialog.Dialog aria-label="Edit this {kind.name}" on.close={on.close()}>
+    <h2>"Edit this {kind.name}"</h2>
+    <form
+      edits={edit @draft}
+      key={term.id}
+      on.submit={
+        await Server.terms.reword(id, term.id, form)
+        await on.close()
+      }
+    >
+      <Field label="Name" value={edit @draft.name} required autofocus/>
+      <LongField label="What it means (optional)" value={edit @draft.note}/>
+      <footer>
+        <button class="primary">"Save"</button>
+        <button type="button" on.click={on.close()}>"Cancel"</button>
+      </footer>
+    </form>
+  </dialog.Dialog>
+}

@@ -1,0 +1,47 @@
+// The people and the small sequence that most scenes begin with.
+import calls { Edit }
+import test_tabs { BrowserTab }
+import server/scenarios { TestClient }
+import ../share/design { Details, Name }
+import ./people { invited }
+import ./sequences { Sheet }
+import ./terms { Wording }
+
+// The ids of the sequence's states, and then of its events.
+pub const at_rest = 1
+pub const unclamping = 2
+pub const swinging = 3
+pub const change_asked = 4
+pub const door_opens = 5
+
+// Giulia is a programmer, and Marco is a mechanical engineer. `id` is the sequence's.
+pub data Team { giulia: TestClient, marco: TestClient, id: Text }
+
+pub fn Team.new() -> Team {
+  ((giulia, _), (marco, _)) = (invited("giulia", :programmer), invited("marco", :engineer))
+  id = giulia.send(Server.sequences.start(Details { name: "Cutter change", machine: "VM 800" }))
+  states: [Name] = ["Unclamping", "Swinging"]
+  events: [Name] = ["Change asked", "Door opens"]
+  for name in states {
+    _ = giulia.send(Server.terms.add(id, :state, Wording { name }))
+  }
+
+  for name in events {
+    _ = giulia.send(Server.terms.add(id, :event, Wording { name }))
+  }
+
+  Team { giulia, marco, id }
+}
+
+pub fn Team.sheet(self) -> Sheet { @giulia.send(Server.sequences.sheet(@id)) }
+
+// Opens one of the sequence's screens.
+pub fn Team.open(self, person: TestClient, screen: Str) -> BrowserTab {
+  person.open_tab("/sequences/{@id}/{screen}")
+}
+
+pub fn Team.rename(self, person: TestClient, term_id: Int, from: Name, to: Name) {
+  _ = person.send(
+    Server.terms.reword(@id, term_id, Edit.of(Wording { name: from }, Wording { name: to }))
+  )
+}

@@ -1,0 +1,111 @@
+// Listing a sequence's states and events.
+import calls { Edit, Seen }
+import unicode
+import server/backend { Tx }
+import ../share/design { Kind, Name, Note, Outline, Term, max_terms, with_note }
+import ./access
+import ./history
+import ./state { Sequence, State }
+
+pub data Wording { name: Name, note: Note = "" }
+
+export mutation add(edit db: State, edit tx: Tx, id: Text, kind: Kind, wording: Wording) -> Int {
+  sequence = access.sequence_to(db, tx, :design, id)
+  terms = sequence.outline.terms(kind)
+  if terms.size >= max_terms {
+    fail calls.invalid(
+      "A sequence can have {max_terms} {kind.name}s. Try splitting this one in two."
+    )
+  }
+
+  term = checked_term(terms, sequence.next_term_id, wording)
+  outline = sequence.outline.with_terms(kind, terms + [term])
+  db.sequences.put(id, Sequence { ..sequence, outline, next_term_id: term.id + 1 })
+  history.record(edit db, edit tx, id, :added, title(kind, term), term.note)
+  term.id
+}
+
+export mutation reword(
+  edit db: State,
+  edit tx: Tx,
+  id: Text,
+  term_id: Int,
+  change: Edit<Wording>,
+) -> Wording {
+  sequence = access.sequence_to(db, tx, :design, id)
+  (kind, saved) = find(sequence.outline, term_id)
+  terms = sequence.outline.terms(kind)
+  term = checked_term(terms, term_id, change.over(Wording { name: saved.name, note: saved.note }))
+  if term != saved {
+    reworded = terms.map(other => if other.id == term_id { term } else { other })
+    db.sequences.put(id, Sequence {
+      ..sequence,
+      outline: sequence.outline.with_terms(kind, reworded),
+    })
+
+    history.record(
+      edit db,
+      edit tx,
+      id,
+      :reworded,
+      title(kind, saved),
+      with_note(term.name, term.note),
+    )
+  }
+
+  Wording { name: term.name, note: term.note }
+}
+
+// The order means nothing to the machine, so the history leaves this out.
+export mutation move(edit db: State, edit tx: Tx, id: Text, term_id: Int, before: Int?) {
+  sequence = access.sequence_to(db, tx, :design, id)
+  (kind, _) = find(sequence.outline, term_id)
+  terms = design.moved(sequence.outline.terms(kind), term_id, before)
+  db.sequences.put(id, Sequence { ..sequence, outline: sequence.outline.with_terms(kind, terms) })
+}
+
+export mutation set_rest(edit db: State, edit tx: Tx, id: Text, state_id: Int) {
+  sequence = access.sequence_to(db, tx, :design, id)
+  rest = sequence.outline.state(state_id) else fail calls.not_found("That state has been removed.")
+  if rest.id == sequence.outline.rest { return }
+  db.sequences.put(id, Sequence {
+    ..sequence,
+    outline: Outline { ..sequence.outline, rest: rest.id },
+  })
+
+  history.record(edit db, edit tx, id, :made_rest, title(:state, rest))
+}
+
+export mutation remove(edit db: State, edit tx: Tx, id: Text, seen: Seen<Term>) {
+  sequence = access.sequence_to(db, tx, :design, id)
+  (kind, term) = find(sequence.outline, seen.value.id)
+  seen.check_unchanged(term)
+  if term.id == sequence.outline.rest {
+    fail calls.invalid("This is the rest state. Choose another before you remove it.")
+  }
+
+  terms = sequence.outline.terms(kind).filter(other => other.id != term.id)
+  db.sequences.put(id, Sequence { ..sequence, outline: sequence.outline.with_terms(kind, terms) })
+  history.record(edit db, edit tx, id, :removed, title(kind, term))
+}
+
+fn find(outline: Outline, term_id: Int) -> (Kind, Term) {
+  if outline.state(term_id) is some(term) { return (:state, term) }
+  (
+    :event,
+    outline.event(term_id) else fail calls.not_found("That state or event has been removed."),
+  )
+}
+
+// Refuses a name that another of `terms` has, since nobody could tell the two apart.
+fn checked_term(terms: [Term], id: Int, wording: Wording) -> Term {
+  name = Name.of(unicode.trim(wording.name)) else fail calls.invalid("Enter a name.", field: "name")
+  key = unicode.name_key(name)
+  if terms.any(other => other.id != id and unicode.name_key(other.name) == key) {
+    fail calls.invalid("“{name}” is already in this list.", field: "name")
+  }
+
+  Term { id, name, note: wording.note }
+}
+
+fn title(kind: Kind, term: Term) -> Text { "{kind.title} “{term.name}”" }

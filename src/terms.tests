@@ -1,0 +1,97 @@
+import test_tabs { BrowserTab, css }
+import server/scenarios
+import ./main { play }
+import ./people { invited }
+import ./team { Team, at_rest, door_opens, swinging, unclamping }
+
+with scenarios
+
+fn listed(tab: BrowserTab, list: Str) -> List<Text> {
+  tab.texts(css("section[aria-label={list}] .term b"))
+}
+
+test "a programmer adds, renames and removes states and events" with test_tabs {
+  play(() => {
+    team = Team()
+    tab = team.open(team.giulia, "outline")
+    tab.type("New state", " Clamping ")
+    tab.click("Add state")
+    tab.click("Change Door opens")
+    tab.click("Rename or describe")
+    tab.type("Name", "Guard opens")
+    tab.click("Save")
+    tab.click("Change Swinging")
+    tab.click("Remove…")
+    tab.click("Remove")
+    expect listed(tab, "States") == ["At rest", "Unclamping", "Clamping"]
+    expect listed(tab, "Events") == ["Change asked", "Guard opens"]
+  })
+}
+
+test "a name can't be in a list twice, however it's typed" with test_tabs {
+  play(() => {
+    team = Team()
+    tab = team.open(team.giulia, "outline")
+    tab.type("New event", " DOOR opens")
+    tab.click("Add event")
+    expect tab.is_visible("“DOOR opens” is already in this list.")
+    expect team.rename(team.giulia, swinging, "Swinging", "at rest") fails e and e.kind is :invalid
+    team.rename(team.giulia, swinging, "Swinging", "SWINGING")
+  })
+}
+
+test "the rest state can only be removed once another has its place" with test_tabs {
+  play(() => {
+    team = Team()
+    removing = Server.terms.remove(team.id, Seen.of(Term { id: at_rest, name: "At rest" }))
+    expect team.giulia.send(removing) fails e and e.message.starts_with("This is the rest state.")
+    expect team.giulia.send(Server.terms.set_rest(team.id, door_opens)) fails e
+      and e.kind is :not_found
+
+    tab = team.open(team.giulia, "outline")
+    tab.click("Change Swinging")
+    tab.click("Make this the rest state")
+    expect tab.texts(css(".term:has(.badge) b")) == ["Swinging"]
+    team.giulia.send(removing)
+  })
+}
+
+test "states can be put in order" with test_tabs {
+  play(() => {
+    team = Team()
+    team.giulia.send(Server.terms.move(team.id, swinging, unclamping))
+    team.giulia.send(Server.terms.move(team.id, at_rest, none))
+    expect listed(team.open(team.marco, "outline"), "States")
+      == ["Swinging", "Unclamping", "At rest"]
+  })
+}
+
+test "a list that's full says so" {
+  play(() => {
+    team = Team()
+    for n in 4..=51 {
+      adding = Server.terms.add(team.id, :state, Wording { name: "Step {n}" })
+      expect (team.giulia.send(adding) fails e and e.message.contains("50 states")) == (n == 51)
+    }
+  })
+}
+
+test "a reader sees the lists, and can't change them" with test_tabs {
+  play(() => {
+    (team, (rita, _)) = (Team(), invited("rita"))
+    tab = team.open(rita, "outline")
+    expect listed(tab, "Events") == ["Change asked", "Door opens"]
+    expect not tab.is_visible("Add state") and not tab.is_visible("Change Swinging")
+
+    adding = Server.terms.add(team.id, :state, Wording { name: "Jammed" })
+    expect rita.send(adding) fails e and e.kind is :forbidden
+    expect team.rename(rita, swinging, "Swinging", "Jammed") fails e and e.kind is :forbidden
+    for call in [
+      Server.terms.move(team.id, swinging, none),
+      Server.terms.set_rest(team.id, swinging),
+      Server.terms.remove(team.id, Seen.of(Term { id: swinging, name: "Swinging" })),
+    ] {
+      expect rita.send(call) fails e and e.kind is :forbidden
+    }
+  })
+}
