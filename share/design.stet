@@ -26,6 +26,11 @@ pub data Outline { states: List<Term>, events: List<Term>, rest: Int }
 pub fn Outline.state(self, id: Int) -> Term? { @states.first_where(term => term.id == id) }
 pub fn Outline.event(self, id: Int) -> Term? { @events.first_where(term => term.id == id) }
 
+// A saved walk may mention a term that has since gone.
+pub fn Outline.name_of(self, id: Int) -> Text {
+  @state(id)?.name else @event(id)?.name else "(removed)"
+}
+
 pub fn Outline.terms(self, kind: Kind) -> List<Term> {
   if kind is :state { @states } else { @events }
 }

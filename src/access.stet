@@ -2,9 +2,10 @@
 // user themselves. Everyone who is signed in may read every sequence.
 import calls
 import server/backend { Tx, User }
+import ../share/outcomes { Place }
 import ./roles
 import ./roles { Role }
-import ./state { Entry, Sequence, State }
+import ./state { Entry, Proposal, Sequence, State }
 
 pub type Action = comment | design | decide
 
@@ -39,6 +40,11 @@ pub fn history(db: State, _user: User, sequence_id: Str) -> List<((Text, Text), 
 pub fn sequence_to(db: State, tx: Tx, action: Action, id: Str) -> Sequence {
   permit(tx, action)
   find_sequence(db, id)
+}
+
+pub fn own_proposal(db: State, tx: Tx, id: Str, place: Place) -> Proposal {
+  db.proposals.get((id, place, tx.user_id))
+    else fail calls.not_found("You have no proposal here. It may have just been agreed.")
 }
 
 fn find_sequence(db: State, id: Str) -> Sequence {

@@ -3,6 +3,8 @@ import fields
 import text_search
 import extra/data_table
 import server/backend { Tx, User }
+import ../share/design { Outline }
+import ../share/outcomes { Place }
 import ./access
 import ./account
 import ./state { Entry, State }
@@ -25,8 +27,23 @@ pub fn record(
   db.history.insert((sequence_id, tx.new_id()), entry)
 }
 
+// Records something that was done about one combination.
+pub fn record_at(
+  edit db: State,
+  edit tx: Tx,
+  sequence_id: Str,
+  outline: Outline,
+  place: Place,
+  deed: Deed,
+  detail: Str,
+) {
+  subject = place.words(outline)
+  entry = Entry { at: tx.now, actor_id: tx.user_id, deed, subject, detail, place }
+  db.history.insert((sequence_id, tx.new_id()), entry)
+}
+
 fn line_for(db: State, id: Str, entry: Entry) -> Line {
-  Entry { at, actor_id, deed, subject, detail } = entry
+  Entry { at, actor_id, deed, subject, detail, .. } = entry
   Line { id, at, actor: account.name_of(db, actor_id), deed, subject, detail }
 }
 

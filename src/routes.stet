@@ -8,6 +8,7 @@ import ./reset
 import ./sequences
 import ./history
 import ./terms
+import ./proposals
 import ./state { database }
 
 // To keep one user from filling the server, add `calls_per_tenant` (`stet doc OVERLOAD`).
@@ -25,6 +26,7 @@ pub fn add(edit router: backend.Router) {
   sequences.add_routes(edit router)
   history.add_routes(edit router)
   terms.add_routes(edit router)
+  proposals.add_routes(edit router)
   backend.add_sign_out(edit router, database)
   router.background(() => account_mail.send_codes(database))
   router.background(() => account_mail.send_links(database))

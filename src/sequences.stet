@@ -2,7 +2,8 @@
 import calls { Edit }
 import fields
 import server/backend { Tx, User }
-import ../share/design { Details, Outline, with_note }
+import ../share/design { Details, with_note }
+import ../share/sheet { Proposed, Sheet }
 import ./access
 import ./history
 import ./state { Sequence, State }
@@ -15,12 +16,15 @@ export query list(user: User, db: State) -> List<Summary> {
   access.sequences(db, user).map(((id, sequence)) => Summary { id, details: sequence.details })
 }
 
-// All that a sequence's screens are drawn from.
-pub data Sheet { id: Text, details: Details, outline: Outline }
-
 export query sheet(user: User, db: State, id: Text) -> Sheet {
-  Sequence { details, outline, .. } = access.sequence(db, user, id)
-  Sheet { id, details, outline }
+  sheet_of(db, id, access.sequence(db, user, id))
+}
+
+// The caller gets `sequence` from access.stet, and whoever may read that may read all of this.
+pub fn sheet_of(db: State, id: Str, sequence: Sequence) -> Sheet {
+  proposed = db.proposals_in(id)
+    .map(((key, proposal)) => Proposed { place: key.1, outcome: proposal.answer.outcome })
+  Sheet { id, details: sequence.details, outline: sequence.outline, proposed }
 }
 
 export mutation start(edit db: State, edit tx: Tx, details: Details) -> Text {

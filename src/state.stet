@@ -1,9 +1,12 @@
 // What the server saves, and the rules that it follows. Rows are held in memory, and each change is
 // synced to a log on disk before the reply is sent.
+part rules
+
 import server/members
 import server/saved_state
 import server/store
 import ../share/design { Details, Outline, Term }
+import ../share/outcomes { Answer, Place, meaning }
 import ./roles { Role }
 
 // A form shows the message that follows each `where`.
@@ -17,22 +20,58 @@ pub fn Sequence.new(details: Details) -> Sequence {
   Sequence { details, outline, next_term_id: 2 }
 }
 
-pub type Deed = started | described | added | reworded | made_rest | removed
+// A proposal is keyed by its sequence, its place and its author's id.
+pub type ProposalKey = (Text, Place, Text)
+
+// Each edit gets a new `revision`, which no other proposal has ever had.
+pub data Proposal { answer: Answer, revision: Int, at: Moment }
+
+pub type Deed =
+  | started
+  | described
+  | added
+  | reworded
+  | made_rest
+  | removed
+  | proposed
+  | revised
+  | withdrew
 
 // An entry in a sequence's history. It has the names as they were at the time.
-pub data Entry { at: Moment, actor_id: Text, deed: Deed, subject: Text, detail: Text }
+pub data Entry {
+  at: Moment,
+  actor_id: Text,
+  deed: Deed,
+  subject: Text,
+  detail: Text,
+  place: Place? = none,
+}
+
+pub data EntryIndexes { place: store.Index<(Text, Place)> }
+
+pub EntryIndexes is store.Indexes<(Text, Text), Entry> {
+  fn add_keys(edit self, key: (Text, Text), entry: Entry) {
+    if entry.place is some(place) { @place.add((key.0, place)) }
+  }
+}
 
 // Everyone who is signed in may see all of these rows.
 pub type State {
   // By user id. These are shown to others, and email addresses aren't.
   pub names: store.Table<Text, UserName> = store.Table(),
   pub sequences: store.Table<Text, Sequence> = store.Table(),
+  pub proposals: store.Table<ProposalKey, Proposal> = store.Table(),
+  pub last_revision: Int = 0,
 
   // By sequence and then id, so each sequence's entries are in order.
-  pub history: store.Table<(Text, Text), Entry> = store.Table(),
+  pub history: store.Table<(Text, Text), Entry, store.InMemory, EntryIndexes> = store.Table(),
 }
 
 pub State is store.Tables
+
+pub fn State.proposals_in(self, id: Str) -> List<(ProposalKey, Proposal)> {
+  @proposals.all().under(id).to_list()
+}
 
 pub const database = saved_state.Database<State>.new()
 
@@ -55,7 +94,7 @@ pub State is saved_state.Stored {
   // This runs after every change, whichever mutation, job or sign-up made it. If a rule is broken,
   // nothing is saved. state.tests breaks each one on purpose.
   fn rules(before: State, after: State, edit tx: saved_state.Tx) {
-    State { names, sequences, history } = after
+    State { names, history, sequences: _, proposals: _, last_revision: _ } = after
 
     only_own_name = names.all_changes(before.names, (member_id, _, _) => member_id == tx.user_id)
     tx.guard_rule(
@@ -63,17 +102,24 @@ pub State is saved_state.Stored {
       only_own_name or tx.role == Role.admin.rank,
     )
 
-    may_design = tx.role != Role.reader.rank
-    kept_designers = tx.keeps_rule(
-      "a reader can't change a design",
-      sequences.all_changes(before.sequences, (_, _, _) => may_design),
-    )
+    kept_designers =
+      tx.keeps_rule("a reader can't change a design", only_designers_design(before, after, tx.role))
     proved require kept_designers
+
+    kept_edits = tx.keeps_rule(
+      "only its author writes a proposal, and each edit has a new revision",
+      edits_are_own_and_numbered(before, after, tx.user_id),
+    )
+    proved require kept_edits
 
     tx.guard_rule("the history is never changed", history.all_old_rows(before.history, _ => false))
     is_signed =
       history.all_new_values(before.history, entry => entry.actor_id, id => id == tx.user_id)
     kept_signed = tx.keeps_rule("nobody writes history under another's name", is_signed)
     proved require kept_signed
+  }
+
+  fn invariants(before: State, after: State, edit checks: saved_state.Checks) {
+    checks.guard_rule("an outcome's states and event exist", outcomes_fit_outlines(before, after))
   }
 }

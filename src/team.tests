@@ -4,7 +4,10 @@ import test_tabs { BrowserTab }
 import server/scenarios { TestClient }
 import ../share/design { Details, Name }
 import ./people { invited }
-import ./sequences { Sheet }
+import ../share/sheet { Sheet, Usage }
+import ../share/outcomes { Answer, Outcome, Place }
+import ./sequences
+import ./proposals
 import ./terms { Wording }
 
 // The ids of the sequence's states, and then of its events.
@@ -13,6 +16,8 @@ pub const unclamping = 2
 pub const swinging = 3
 pub const change_asked = 4
 pub const door_opens = 5
+
+pub const starting = Place { state: at_rest, event: change_asked }
 
 // Giulia is a programmer, and Marco is a mechanical engineer. `id` is the sequence's.
 pub data Team { giulia: TestClient, marco: TestClient, id: Text }
@@ -44,4 +49,20 @@ pub fn Team.rename(self, person: TestClient, term_id: Int, from: Name, to: Name)
   _ = person.send(
     Server.terms.reword(@id, term_id, Edit.of(Wording { name: from }, Wording { name: to }))
   )
+}
+
+pub fn Team.usage(self, term_id: Int) -> Usage {
+  shown = @sheet()
+  shown.usage(
+    shown.outline.state(term_id) else shown.outline.event(term_id) else panic("no such term")
+  )
+}
+
+pub fn Team.propose(self, person: TestClient, place: Place, outcome: Outcome) {
+  person.send(Server.proposals.propose(@id, place, Answer { outcome }))
+}
+
+pub fn Team.revise(self, person: TestClient, place: Place, from: Outcome, to: Outcome) {
+  change = Edit.of(Answer { outcome: from }, Answer { outcome: to })
+  _ = person.send(Server.proposals.revise(@id, place, change))
 }

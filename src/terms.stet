@@ -3,6 +3,9 @@ import calls { Edit, Seen }
 import unicode
 import server/backend { Tx }
 import ../share/design { Kind, Name, Note, Outline, Term, max_terms, with_note }
+import ../share/outcomes { mentions }
+import ../share/sheet { Usage }
+import ./sequences
 import ./access
 import ./history
 import ./state { Sequence, State }
@@ -76,17 +79,28 @@ export mutation set_rest(edit db: State, edit tx: Tx, id: Text, state_id: Int) {
   history.record(edit db, edit tx, id, :made_rest, title(:state, rest))
 }
 
-export mutation remove(edit db: State, edit tx: Tx, id: Text, seen: Seen<Term>) {
+export mutation remove(edit db: State, edit tx: Tx, id: Text, seen: Seen<Usage>) {
   sequence = access.sequence_to(db, tx, :design, id)
-  (kind, term) = find(sequence.outline, seen.value.id)
-  seen.check_unchanged(term)
+  (kind, term) = find(sequence.outline, seen.value.term.id)
+  seen.check_unchanged(sequences.sheet_of(db, id, sequence).usage(term))
   if term.id == sequence.outline.rest {
     fail calls.invalid("This is the rest state. Choose another before you remove it.")
   }
 
   terms = sequence.outline.terms(kind).filter(other => other.id != term.id)
   db.sequences.put(id, Sequence { ..sequence, outline: sequence.outline.with_terms(kind, terms) })
+  remove_outcomes(edit db, edit tx, id, sequence.outline, term)
   history.record(edit db, edit tx, id, :removed, title(kind, term))
+}
+
+// Each combination's history says what it lost, since the term may only have been the target.
+fn remove_outcomes(edit db: State, edit tx: Tx, id: Str, outline: Outline, term: Term) {
+  for (key, proposal) in db.proposals_in(id) {
+    if not mentions(key.1, proposal.answer.outcome, term.id) { continue }
+    db.proposals.remove(key)
+    detail = "{proposal.answer.outcome.words(outline)}, since “{term.name}” was removed"
+    history.record_at(edit db, edit tx, id, outline, key.1, :withdrew, detail)
+  }
 }
 
 fn find(outline: Outline, term_id: Int) -> (Kind, Term) {

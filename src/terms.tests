@@ -43,7 +43,7 @@ test "a name can't be in a list twice, however it's typed" with test_tabs {
 test "the rest state can only be removed once another has its place" with test_tabs {
   play(() => {
     team = Team()
-    removing = Server.terms.remove(team.id, Seen.of(Term { id: at_rest, name: "At rest" }))
+    removing = Server.terms.remove(team.id, Seen.of(team.usage(at_rest)))
     expect team.giulia.send(removing) fails e and e.message.starts_with("This is the rest state.")
     expect team.giulia.send(Server.terms.set_rest(team.id, door_opens)) fails e
       and e.kind is :not_found
@@ -89,7 +89,7 @@ test "a reader sees the lists, and can't change them" with test_tabs {
     for call in [
       Server.terms.move(team.id, swinging, none),
       Server.terms.set_rest(team.id, swinging),
-      Server.terms.remove(team.id, Seen.of(Term { id: swinging, name: "Swinging" })),
+      Server.terms.remove(team.id, Seen.of(team.usage(swinging))),
     ] {
       expect rita.send(call) fails e and e.kind is :forbidden
     }

@@ -12,6 +12,9 @@ pub table deed_words(deed: Deed) -> Str {
   :reworded  => "Reworded"
   :made_rest => "Made the rest state"
   :removed   => "Removed"
+  :proposed  => "Proposed"
+  :revised   => "Edited a proposal"
+  :withdrew  => "Withdrew a proposal"
 }
 
 view HistoryScreen(

@@ -2,7 +2,8 @@
 import extra/sortable { Sortable }
 import ../../share/design { Kind, Term }
 import ../../src/account
-import ../../src/sequences { Sheet }
+import ../../share/sheet { Sheet }
+import ../../src/sequences
 import ../../src/terms
 import ./sequence_layout { SequenceLayout }
 import ./term_row { TermRow }

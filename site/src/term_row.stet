@@ -5,17 +5,19 @@ import icons { Icon }
 import widgets/dialog
 import widgets/menus
 import ../../share/design { Kind, Term }
-import ../../src/sequences { Sheet }
+import ../../share/sheet { Sheet, Usage }
 import ../../src/terms { Wording }
 import ./layout { Field, LongField }
 
 pub view TermRow(sheet: Sheet, kind: Kind, term: Term, may_design: Bool) {
   live is_rest = term.id == sheet.outline.rest
-  live decision = calls.deciding_on(term)
+  live usage = sheet.usage(term)
+  live decision = calls.deciding_on(@usage)
   var is_editing = false
 
   fn remove() {
-    if await dialog.confirm("Remove “{term.name}”?", accept: "Remove", is_destructive: true) {
+    (question, detail) = ("Remove “{term.name}”?", what_goes_with(@usage))
+    if await dialog.confirm(question, detail: detail, accept: "Remove", is_destructive: true) {
       await Server.terms.remove(sheet.id, @decision.seen)
     }
   }
@@ -44,6 +46,11 @@ pub view TermRow(sheet: Sheet, kind: Kind, term: Term, may_design: Bool) {
   if @is_editing {
     <TermDialog id={sheet.id} kind={kind} term={term} on.close={@is_editing = false}/>
   }
+}
+
+fn what_goes_with(usage: Usage) -> Text {
+  if usage.proposals == 0 { return "No outcome mentions it." }
+  "{usage.proposals.with_noun("proposal", "proposals")} will go with it."
 }
 
 view TermDialog(id: Text, kind: Kind, term: Term, on.close) {

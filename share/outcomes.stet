@@ -1,0 +1,43 @@
+// What an event does in a state.
+import json { Json }
+import ./design { Note, Outline, Term, with_note }
+
+// One combination in the grid, by the ids of its state and its event.
+pub data Place { state: Int, event: Int }
+
+pub Place is Ordered
+pub Place is Json
+
+// There's no case for a blank, so a blank can't be mistaken for any of these.
+pub type Outcome = goes_to(Int) | stays | cannot_happen
+
+// The note says what else the machine does, or why the event can't happen.
+pub data Answer { outcome: Outcome, note: Note = "" }
+
+// The state, the event and the target that give an outcome its meaning.
+pub data Meaning { state: Term, event: Term, target: Term? }
+
+// Returns none if any of them isn't in the outline.
+pub fn meaning(outline: Outline, place: Place, outcome: Outcome) -> Meaning? {
+  (state, event) = (try outline.state(place.state), try outline.event(place.event))
+  target = if outcome is :goes_to(id) { some(try outline.state(id)) } else { none }
+  Meaning { state, event, target }
+}
+
+pub fn mentions(place: Place, outcome: Outcome, term_id: Int) -> Bool {
+  place.state == term_id or place.event == term_id or outcome == :goes_to(term_id)
+}
+
+pub fn Place.words(self, outline: Outline) -> Text {
+  "“{outline.name_of(@event)}” in “{outline.name_of(@state)}”"
+}
+
+pub fn Outcome.words(self, outline: Outline) -> Text {
+  match self {
+    :goes_to(id) => "Goes to {outline.name_of(id)}"
+    :stays => "Stays"
+    :cannot_happen => "Can't happen"
+  }
+}
+
+pub fn Answer.words(self, outline: Outline) -> Text { with_note(@outcome.words(outline), @note) }

@@ -1,0 +1,75 @@
+// Proposing what an event does in a state. A person has at most one proposal for a combination, so
+// `place` is enough to say which of theirs they mean.
+import calls { Edit, Seen }
+import server/backend { Tx }
+import ../share/design { Outline }
+import ../share/outcomes { Answer, Place }
+import ./access
+import ./history
+import ./state { Deed, Proposal, State }
+
+// allow(mass-assignment): a Place is only a key.
+export mutation propose(edit db: State, edit tx: Tx, id: Text, place: Place, answer: Answer) {
+  outline = access.sequence_to(db, tx, :design, id).outline
+  if db.proposals.has((id, place, tx.user_id)) {
+    fail calls.invalid("You already have a proposal for {place.words(outline)}. Edit that one.")
+  }
+
+  save(edit db, edit tx, id, outline, place, answer, :proposed)
+}
+
+// allow(mass-assignment): a Place is only a key.
+export mutation revise(
+  edit db: State,
+  edit tx: Tx,
+  id: Text,
+  place: Place,
+  change: Edit<Answer>,
+) -> Answer {
+  outline = access.sequence_to(db, tx, :design, id).outline
+  saved = access.own_proposal(db, tx, id, place).answer
+  answer = change.over(saved)
+
+  // Saving the form as it was mustn't clear an objection, or make reviewers start again.
+  if answer != saved { save(edit db, edit tx, id, outline, place, answer, :revised) }
+  answer
+}
+
+// allow(mass-assignment): a Place is only a key.
+export mutation withdraw(edit db: State, edit tx: Tx, id: Text, place: Place, revision: Seen<Int>) {
+  outline = access.sequence_to(db, tx, :design, id).outline
+  proposal = access.own_proposal(db, tx, id, place)
+  revision.check_unchanged(proposal.revision)
+  db.proposals.remove((id, place, tx.user_id))
+  history.record_at(edit db, edit tx, id, outline, place, :withdrew, proposal.answer.words(outline))
+}
+
+fn save(
+  edit db: State,
+  edit tx: Tx,
+  id: Str,
+  outline: Outline,
+  place: Place,
+  answer: Answer,
+  deed: Deed,
+) {
+  check_answer(outline, place, answer)
+  db.last_revision += 1
+  proposal = Proposal { answer, revision: db.last_revision, at: tx.now }
+  db.proposals.put((id, place, tx.user_id), proposal)
+  history.record_at(edit db, edit tx, id, outline, place, deed, answer.words(outline))
+}
+
+fn check_answer(outline: Outline, place: Place, answer: Answer) {
+  if outcomes.meaning(outline, place, answer.outcome) is none {
+    fail calls.invalid("That mentions a state or an event which has been removed.")
+  }
+
+  if answer.outcome == :goes_to(place.state) {
+    fail calls.invalid("It's already in that state, so choose “Stays”.")
+  }
+
+  if answer.outcome is :cannot_happen and answer.note.is_blank() {
+    fail calls.invalid("Say why it can't happen, so that an engineer can check.", field: "note")
+  }
+}
