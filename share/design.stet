@@ -6,6 +6,10 @@ pub type Name = Text
 
 pub type Note = Text where it.char_count() <= 500, "Keep this to 500 characters."
 
+pub type Remark = Text
+  where not it.is_blank() and it.char_count() <= 1_000,
+    "Write something, in up to 1,000 characters."
+
 pub data Details { name: Name, machine: Name, purpose: Note = "" }
 
 // A larger grid than this couldn't be reviewed.

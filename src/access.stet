@@ -3,6 +3,7 @@
 import calls
 import server/backend { Tx, User }
 import ../share/outcomes { Place }
+import ../share/sheet { Usage }
 import ./roles
 import ./roles { Role }
 import ./state { Entry, Proposal, Sequence, State }
@@ -45,6 +46,46 @@ pub fn sequence_to(db: State, tx: Tx, action: Action, id: Str) -> Sequence {
 pub fn own_proposal(db: State, tx: Tx, id: Str, place: Place) -> Proposal {
   db.proposals.get((id, place, tx.user_id))
     else fail calls.not_found("You have no proposal here. It may have just been agreed.")
+}
+
+// Returns why this person may not agree or object to a proposal, or none if they may. The queries
+// ask this too, so the page offers only what the server would allow.
+pub fn decision_refusal(user_id: Str, rank: Int, author_id: Str, proposal: Proposal) -> Str? {
+  // Refusing everyone would keep every rule, so this says exactly who is let through.
+  claim (result is none)
+    == (rank == Role.engineer.rank
+      and author_id != user_id
+      and (proposal.objection is none or proposal.objection?.engineer_id == user_id))
+
+  if role_refusal(roles.with_rank(rank), :decide) is some(reason) { return reason }
+  if author_id == user_id {
+    return "This is your own proposal, so another engineer has to decide."
+  }
+
+  if proposal.objection is some(objection) and objection.engineer_id != user_id {
+    return "Another engineer has objected. That stands until they agree, or the proposal is edited."
+  }
+
+  none
+}
+
+pub fn proposal_to_decide(db: State, tx: Tx, id: Str, place: Place, author_id: Str) -> Proposal {
+  proposal = db.proposals.get((id, place, author_id))
+    else fail calls.not_found("That proposal has just been agreed or withdrawn.")
+  if decision_refusal(tx.user_id, tx.role, author_id, proposal) is some(reason) {
+    fail calls.forbidden(reason)
+  }
+
+  proposal
+}
+
+// Rewording or removing a term changes the agreed outcomes that mention it.
+pub fn permit_changing(tx: Tx, usage: Usage) {
+  if usage.agreements > 0 and not may(tx.role, :decide) {
+    fail calls.forbidden(
+      "An agreed outcome mentions this, so only a mechanical engineer can change it."
+    )
+  }
 }
 
 fn find_sequence(db: State, id: Str) -> Sequence {

@@ -13,6 +13,8 @@ test "each route keeps users apart" with scenarios {
     :shared("/_calls/account/join"),
     :shared("/_calls/reset/*"),
     :shared("/_calls/sequences/*"),
+    :shared("/_calls/cells/*"),
+    :shared("/_calls/decisions/*"),
     :shared("/_calls/proposals/*"),
     :shared("/_calls/terms/*"),
     :shared("/_calls/history/*"),

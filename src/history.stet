@@ -47,6 +47,12 @@ fn line_for(db: State, id: Str, entry: Entry) -> Line {
   Line { id, at, actor: account.name_of(db, actor_id), deed, subject, detail }
 }
 
+// Gives the oldest lines first, as a conversation is read.
+pub fn lines_at(db: State, sequence_id: Str, place: Place) -> List<Line> {
+  entries = db.history.all_with_key(it => it.place, (sequence_id, place)).to_list()
+  entries.map(((key, entry)) => line_for(db, key.1, entry))
+}
+
 // Gives the newest lines first.
 export query search(
   user: User,

@@ -9,6 +9,8 @@ import ./sequences
 import ./history
 import ./terms
 import ./proposals
+import ./decisions
+import ./cells
 import ./state { database }
 
 // To keep one user from filling the server, add `calls_per_tenant` (`stet doc OVERLOAD`).
@@ -27,6 +29,8 @@ pub fn add(edit router: backend.Router) {
   history.add_routes(edit router)
   terms.add_routes(edit router)
   proposals.add_routes(edit router)
+  decisions.add_routes(edit router)
+  cells.add_routes(edit router)
   backend.add_sign_out(edit router, database)
   router.background(() => account_mail.send_codes(database))
   router.background(() => account_mail.send_links(database))

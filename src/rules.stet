@@ -22,14 +22,57 @@ fn edits_are_own_and_numbered(before: State, after: State, user_id: Str) -> Bool
     })
 }
 
+// An objection only goes otherwise when its proposal is edited or removed.
+fn only_engineers_decide(before: State, after: State, role: Int) -> Bool {
+  is_engineer = role == Role.engineer.rank
+  after.agreements.all_changes(before.agreements, (_, _, _) => is_engineer)
+    and after.proposals.all_changes(before.proposals, (_, old_proposal, new_proposal) => {
+      proposal = new_proposal else return true
+      is_edited =
+        old_proposal?.revision != proposal.revision or old_proposal?.answer != proposal.answer
+      is_engineer or proposal.objection == (if is_edited { none } else { old_proposal?.objection })
+    })
+}
+
+fn agreements_match_proposals(before: State, after: State, user_id: Str) -> Bool {
+  after.agreements.all_changes(before.agreements, (key, _, new_agreement) => {
+    agreement = new_agreement else return true
+    proposal = before.proposals.get((key.0, key.1, agreement.author_id)) else return false
+    agreement.engineer_id == user_id
+      and agreement.author_id != user_id
+      and agreement.answer == proposal.answer
+      and agreement.revision == proposal.revision
+      and (proposal.objection is none or proposal.objection?.engineer_id == user_id)
+  })
+}
+
+// Renaming "Door opens" to "Door closes" would change what was agreed without touching its row.
+fn agreed_meanings_stay(before: State, after: State) -> Bool {
+  after.sequences.all_changes(before.sequences, (id, old_sequence, new_sequence) => {
+    (some(earlier), some(later)) = (old_sequence, new_sequence) else return true
+    after.agreements_in(id).all(((key, agreement)) => {
+      outcome = agreement.answer.outcome
+      meaning(earlier.outline, key.1, outcome) == meaning(later.outline, key.1, outcome)
+    })
+  })
+}
+
 // This can be broken by saving an outcome, or by changing the sequence that it belongs to.
 fn outcomes_fit_outlines(before: State, after: State) -> Bool {
-  after.proposals.all_changes(before.proposals, (key, _, proposal) => {
+  proposals_fit = after.proposals.all_changes(before.proposals, (key, _, proposal) => {
     if proposal is some(saved) { after.fits(key.0, key.1, saved.answer) } else { true }
   })
-    and after.sequences.all_changes(before.sequences, (id, _, _) => {
-      after.proposals_in(id).all(((key, proposal)) => after.fits(id, key.1, proposal.answer))
-    })
+
+  agreements_fit = after.agreements.all_changes(before.agreements, (key, _, agreement) => {
+    if agreement is some(saved) { after.fits(key.0, key.1, saved.answer) } else { true }
+  })
+
+  none_is_stranded = after.sequences.all_changes(before.sequences, (id, _, _) => {
+    after.proposals_in(id).all(((key, proposal)) => after.fits(id, key.1, proposal.answer))
+      and after.agreements_in(id).all(((key, agreement)) => after.fits(id, key.1, agreement.answer))
+  })
+
+  proposals_fit and agreements_fit and none_is_stranded
 }
 
 fn State.fits(self, id: Str, place: Place, answer: Answer) -> Bool {

@@ -3,7 +3,7 @@ import calls { Edit }
 import fields
 import server/backend { Tx, User }
 import ../share/design { Details, with_note }
-import ../share/sheet { Proposed, Sheet }
+import ../share/sheet { Agreed, Proposed, Sheet }
 import ./access
 import ./history
 import ./state { Sequence, State }
@@ -17,14 +17,26 @@ export query list(user: User, db: State) -> List<Summary> {
 }
 
 export query sheet(user: User, db: State, id: Text) -> Sheet {
-  sheet_of(db, id, access.sequence(db, user, id))
+  sheet_of(db, user, id, access.sequence(db, user, id))
 }
 
 // The caller gets `sequence` from access.stet, and whoever may read that may read all of this.
-pub fn sheet_of(db: State, id: Str, sequence: Sequence) -> Sheet {
-  proposed = db.proposals_in(id)
-    .map(((key, proposal)) => Proposed { place: key.1, outcome: proposal.answer.outcome })
-  Sheet { id, details: sequence.details, outline: sequence.outline, proposed }
+pub fn sheet_of(db: State, user: User, id: Str, sequence: Sequence) -> Sheet {
+  agreed = db.agreements_in(id)
+    .map(((key, agreement)) => Agreed { place: key.1, answer: agreement.answer })
+  proposed = db.proposals_in(id).map(((key, proposal)) => {
+    (_, place, author_id) = key
+    may_decide = access.decision_refusal(user.id, user.role, author_id, proposal) is none
+    Proposed {
+      place,
+      outcome: proposal.answer.outcome,
+      is_objected: proposal.objection is not none,
+      is_mine: author_id == user.id,
+      awaits_me: may_decide and proposal.objection is none,
+    }
+  })
+
+  Sheet { id, details: sequence.details, outline: sequence.outline, agreed, proposed }
 }
 
 export mutation start(edit db: State, edit tx: Tx, details: Details) -> Text {

@@ -5,7 +5,7 @@ part rules
 import server/members
 import server/saved_state
 import server/store
-import ../share/design { Details, Outline, Term }
+import ../share/design { Details, Outline, Remark, Term }
 import ../share/outcomes { Answer, Place, meaning }
 import ./roles { Role }
 
@@ -24,7 +24,14 @@ pub fn Sequence.new(details: Details) -> Sequence {
 pub type ProposalKey = (Text, Place, Text)
 
 // Each edit gets a new `revision`, which no other proposal has ever had.
-pub data Proposal { answer: Answer, revision: Int, at: Moment }
+pub data Proposal { answer: Answer, revision: Int, at: Moment, objection: Objection? = none }
+
+pub data Objection { engineer_id: Text, reason: Remark }
+
+// An agreement is keyed by its sequence and its place, so a combination can't have two.
+pub type AgreementKey = (Text, Place)
+
+pub data Agreement { answer: Answer, revision: Int, author_id: Text, engineer_id: Text, at: Moment }
 
 pub type Deed =
   | started
@@ -36,6 +43,10 @@ pub type Deed =
   | proposed
   | revised
   | withdrew
+  | agreed
+  | objected
+  | took_back
+  | commented
 
 // An entry in a sequence's history. It has the names as they were at the time.
 pub data Entry {
@@ -61,6 +72,7 @@ pub type State {
   pub names: store.Table<Text, UserName> = store.Table(),
   pub sequences: store.Table<Text, Sequence> = store.Table(),
   pub proposals: store.Table<ProposalKey, Proposal> = store.Table(),
+  pub agreements: store.Table<AgreementKey, Agreement> = store.Table(),
   pub last_revision: Int = 0,
 
   // By sequence and then id, so each sequence's entries are in order.
@@ -71,6 +83,10 @@ pub State is store.Tables
 
 pub fn State.proposals_in(self, id: Str) -> List<(ProposalKey, Proposal)> {
   @proposals.all().under(id).to_list()
+}
+
+pub fn State.agreements_in(self, id: Str) -> List<(AgreementKey, Agreement)> {
+  @agreements.all().under(id).to_list()
 }
 
 pub const database = saved_state.Database<State>.new()
@@ -94,7 +110,7 @@ pub State is saved_state.Stored {
   // This runs after every change, whichever mutation, job or sign-up made it. If a rule is broken,
   // nothing is saved. state.tests breaks each one on purpose.
   fn rules(before: State, after: State, edit tx: saved_state.Tx) {
-    State { names, history, sequences: _, proposals: _, last_revision: _ } = after
+    State { names, history, sequences: _, proposals: _, agreements: _, last_revision: _ } = after
 
     only_own_name = names.all_changes(before.names, (member_id, _, _) => member_id == tx.user_id)
     tx.guard_rule(
@@ -111,6 +127,21 @@ pub State is saved_state.Stored {
       edits_are_own_and_numbered(before, after, tx.user_id),
     )
     proved require kept_edits
+
+    kept_engineers =
+      tx.keeps_rule("only an engineer decides", only_engineers_decide(before, after, tx.role))
+    proved require kept_engineers
+
+    kept_agreements = tx.keeps_rule(
+      "an agreement is to someone else's proposal, exactly as it stood",
+      agreements_match_proposals(before, after, tx.user_id),
+    )
+    proved require kept_agreements
+
+    tx.guard_rule(
+      "only an engineer rewords what's agreed",
+      tx.role == Role.engineer.rank or agreed_meanings_stay(before, after),
+    )
 
     tx.guard_rule("the history is never changed", history.all_old_rows(before.history, _ => false))
     is_signed =

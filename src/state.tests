@@ -39,7 +39,10 @@ fn entry_by(actor_id: Str) -> Entry {
 
 // Returns the name of the rule that this edit breaks, or "" if it's allowed.
 fn broken_by(user_id: Str, role: Role, make_edit: fn(edit State)) -> Text {
-  before = sample_state()
+  broken_from(sample_state(), user_id, role, make_edit)
+}
+
+fn broken_from(before: State, user_id: Str, role: Role, make_edit: fn(edit State)) -> Text {
   var after = copy before, tx = saved_state.fake_tx(user_id, Moment.epoch(), role.rank)
   make_edit(edit after)
   saved_state.run_rules(before, after, edit tx)
@@ -84,4 +87,65 @@ test "an outcome's states and event exist" {
   expect broken_by("giulia", :programmer, db => write_proposal(edit db, giulias, :goes_to(9)))
     == rule
   expect broken_by("giulia", :programmer, db => db.sequences.remove("s")) == rule
+}
+
+fn write_agreement(
+  edit db: State,
+  engineer_id: Str,
+  outcome: Outcome = :goes_to(2),
+  revision: Int = 1,
+) {
+  agreement = Agreement {
+    answer: Answer { outcome },
+    revision,
+    author_id: "giulia",
+    engineer_id,
+    at: Moment.epoch(),
+  }
+
+  db.agreements.put(("s", place), agreement)
+}
+
+fn set_objection(edit db: State, engineer_id: Str?) {
+  objection = engineer_id.map(id => Objection { engineer_id: id, reason: "The arm is still out." })
+  _ = db.proposals.update(giulias, proposal => { proposal.objection = objection })
+}
+
+test "only an engineer decides" {
+  (rule, role) = ("only an engineer decides", each(Role.programmer, Role.admin))
+  var settled = sample_state()
+  write_agreement(edit settled, "marco")
+  set_objection(edit settled, "marco")
+  expect broken_by("ann", role, db => write_agreement(edit db, "ann")) == rule
+  expect broken_by("ann", role, db => set_objection(edit db, "ann")) == rule
+  expect broken_from(settled, "giulia", role, db => set_objection(edit db, none)) == rule
+  expect broken_from(settled, "giulia", role, db => db.agreements.remove(("s", place))) == rule
+}
+
+test "an agreement is to someone else's proposal, exactly as it stood" {
+  rule = "an agreement is to someone else's proposal, exactly as it stood"
+  expect broken_by("marco", :engineer, db => write_agreement(edit db, "marco")) == ""
+  expect broken_by("giulia", :engineer, db => write_agreement(edit db, each("giulia", "marco")))
+    == rule
+  expect broken_by("marco", :engineer, db => write_agreement(edit db, "marco", :stays)) == rule
+  expect broken_by("marco", :engineer, db => write_agreement(edit db, "marco", revision: 0)) == rule
+
+  var disputed = sample_state()
+  set_objection(edit disputed, "elena")
+  expect broken_from(disputed, "marco", :engineer, db => write_agreement(edit db, "marco")) == rule
+}
+
+fn rename_event(edit db: State) {
+  sequence = sample_sequence()
+  outline = sequence.outline.with_terms(:event, [Term { id: 3, name: "Stop" }])
+  db.sequences.put("s", Sequence { ..sequence, outline })
+}
+
+test "only an engineer rewords what's agreed" {
+  var settled = sample_state()
+  write_agreement(edit settled, "marco")
+  expect broken_by("giulia", :programmer, db => rename_event(edit db)) == ""
+  expect broken_from(settled, "marco", :engineer, db => rename_event(edit db)) == ""
+  expect broken_from(settled, "giulia", :programmer, db => rename_event(edit db))
+    == "only an engineer rewords what's agreed"
 }

@@ -1,8 +1,11 @@
 // The people and the small sequence that most scenes begin with.
-import calls { Edit }
+import calls { Edit, Seen }
 import test_tabs { BrowserTab }
 import server/scenarios { TestClient }
-import ../share/design { Details, Name }
+import ../share/design { Details, Name, Note }
+import ../share/versions { Version }
+import ./cells
+import ./decisions
 import ./people { invited }
 import ../share/sheet { Sheet, Usage }
 import ../share/outcomes { Answer, Outcome, Place }
@@ -66,3 +69,18 @@ pub fn Team.revise(self, person: TestClient, place: Place, from: Outcome, to: Ou
   change = Edit.of(Answer { outcome: from }, Answer { outcome: to })
   _ = person.send(Server.proposals.revise(@id, place, change))
 }
+
+// Opens a cell as the page would, and returns the version of the proposal that `author` has there.
+pub fn Team.opened(self, place: Place, author: Str = "giulia") -> Seen<Version> {
+  proposals = @marco.send(Server.cells.open(@id, place)).proposals
+  Seen.of((proposals.first_where(it => it.author == author) else panic("no such proposal")).version)
+}
+
+// Giulia proposes, and Marco agrees.
+pub fn Team.settle(self, state: Int, event: Int, outcome: Outcome, note: Note = "") {
+  place = Place { state, event }
+  @giulia.send(Server.proposals.propose(@id, place, Answer { outcome, note }))
+  @marco.send(Server.decisions.agree(@id, @opened(place)))
+}
+
+pub fn Team.agreed(self) -> List<Outcome> { @sheet().agreed.map(it => it.answer.outcome) }

@@ -1,7 +1,7 @@
 // Listing a sequence's states and events.
 import calls { Edit, Seen }
 import unicode
-import server/backend { Tx }
+import server/backend { Tx, User }
 import ../share/design { Kind, Name, Note, Outline, Term, max_terms, with_note }
 import ../share/outcomes { mentions }
 import ../share/sheet { Usage }
@@ -29,6 +29,7 @@ export mutation add(edit db: State, edit tx: Tx, id: Text, kind: Kind, wording: 
 }
 
 export mutation reword(
+  user: User,
   edit db: State,
   edit tx: Tx,
   id: Text,
@@ -40,6 +41,7 @@ export mutation reword(
   terms = sequence.outline.terms(kind)
   term = checked_term(terms, term_id, change.over(Wording { name: saved.name, note: saved.note }))
   if term != saved {
+    access.permit_changing(tx, sequences.sheet_of(db, user, id, sequence).usage(saved))
     reworded = terms.map(other => if other.id == term_id { term } else { other })
     db.sequences.put(id, Sequence {
       ..sequence,
@@ -79,27 +81,42 @@ export mutation set_rest(edit db: State, edit tx: Tx, id: Text, state_id: Int) {
   history.record(edit db, edit tx, id, :made_rest, title(:state, rest))
 }
 
-export mutation remove(edit db: State, edit tx: Tx, id: Text, seen: Seen<Usage>) {
+export mutation remove(user: User, edit db: State, edit tx: Tx, id: Text, seen: Seen<Usage>) {
   sequence = access.sequence_to(db, tx, :design, id)
   (kind, term) = find(sequence.outline, seen.value.term.id)
-  seen.check_unchanged(sequences.sheet_of(db, id, sequence).usage(term))
+  usage = sequences.sheet_of(db, user, id, sequence).usage(term)
+  access.permit_changing(tx, usage)
+  seen.check_unchanged(usage)
   if term.id == sequence.outline.rest {
     fail calls.invalid("This is the rest state. Choose another before you remove it.")
   }
 
   terms = sequence.outline.terms(kind).filter(other => other.id != term.id)
   db.sequences.put(id, Sequence { ..sequence, outline: sequence.outline.with_terms(kind, terms) })
-  remove_outcomes(edit db, edit tx, id, sequence.outline, term)
+  remove_proposals(edit db, edit tx, id, sequence.outline, term)
+  if usage.agreements > 0 {
+    remove_agreements(edit db, edit tx, id, sequence.outline, term)
+  }
+
   history.record(edit db, edit tx, id, :removed, title(kind, term))
 }
 
 // Each combination's history says what it lost, since the term may only have been the target.
-fn remove_outcomes(edit db: State, edit tx: Tx, id: Str, outline: Outline, term: Term) {
+fn remove_proposals(edit db: State, edit tx: Tx, id: Str, outline: Outline, term: Term) {
   for (key, proposal) in db.proposals_in(id) {
     if not mentions(key.1, proposal.answer.outcome, term.id) { continue }
     db.proposals.remove(key)
     detail = "{proposal.answer.outcome.words(outline)}, since “{term.name}” was removed"
     history.record_at(edit db, edit tx, id, outline, key.1, :withdrew, detail)
+  }
+}
+
+fn remove_agreements(edit db: State, edit tx: Tx, id: Str, outline: Outline, term: Term) {
+  for (key, agreement) in db.agreements_in(id) {
+    if not mentions(key.1, agreement.answer.outcome, term.id) { continue }
+    db.agreements.remove(key)
+    detail = "{agreement.answer.outcome.words(outline)}, since “{term.name}” was removed"
+    history.record_at(edit db, edit tx, id, outline, key.1, :took_back, detail)
   }
 }
 

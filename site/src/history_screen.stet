@@ -15,6 +15,10 @@ pub table deed_words(deed: Deed) -> Str {
   :proposed  => "Proposed"
   :revised   => "Edited a proposal"
   :withdrew  => "Withdrew a proposal"
+  :agreed    => "Agreed"
+  :objected  => "Objected"
+  :took_back => "Took back an agreement"
+  :commented => "Commented"
 }
 
 view HistoryScreen(

@@ -49,8 +49,9 @@ pub view TermRow(sheet: Sheet, kind: Kind, term: Term, may_design: Bool) {
 }
 
 fn what_goes_with(usage: Usage) -> Text {
-  if usage.proposals == 0 { return "No outcome mentions it." }
-  "{usage.proposals.with_noun("proposal", "proposals")} will go with it."
+  if usage.agreements + usage.proposals == 0 { return "No outcome mentions it." }
+  agreements = usage.agreements.with_noun("agreed outcome", "agreed outcomes")
+  "{agreements} and {usage.proposals.with_noun("proposal", "proposals")} will go with it."
 }
 
 view TermDialog(id: Text, kind: Kind, term: Term, on.close) {

@@ -1,0 +1,15 @@
+import ./outcomes { Meaning, Place }
+
+// A proposal as an engineer opened it, with everything else that their decision rests on: what its
+// states and its event were called, and the revision of the agreed outcome that it would replace.
+pub data Version { place: Place, author_id: Text, revision: Int, meaning: Meaning?, replaces: Int? }
+
+// Says how this differs from the version that was opened.
+pub fn Version.change_since(self, opened: Version) -> Str {
+  if opened.revision != @revision { return "This proposal was edited after you opened it." }
+  if opened.meaning != @meaning {
+    return "Its state or event was reworded after you opened it."
+  }
+
+  "The agreed outcome changed after you opened this."
+}

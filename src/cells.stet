@@ -1,0 +1,98 @@
+// One cell of the grid in full, as a reviewer opens it, and the comments on it.
+import calls
+import server/backend { Tx, User }
+import ../share/design { Outline, Remark, Term }
+import ../share/outcomes { Answer, Place }
+import ../share/versions { Version }
+import ./access
+import ./account { name_of }
+import ./decisions
+import ./history
+import ./history { Line }
+import ./state { Proposal, ProposalKey, State }
+
+pub data ShownAgreement { answer: Answer, revision: Int, author: Text, engineer: Text, at: Moment }
+pub data ShownObjection { engineer: Text, reason: Text }
+
+// `refusal` says why the person who is looking can't agree or object, and is none if they can.
+pub data ShownProposal {
+  version: Version,
+  answer: Answer,
+  author: Text,
+  at: Moment,
+  objection: ShownObjection?,
+  is_mine: Bool,
+  refusal: Text?,
+}
+
+// The outline comes with it, so that the names on show are the ones in each proposal's version.
+pub data Cell {
+  place: Place,
+  outline: Outline,
+  state: Term,
+  event: Term,
+  agreement: ShownAgreement?,
+  proposals: List<ShownProposal>,
+  history: List<Line>,
+}
+
+// allow(mass-assignment): a Place is only a key.
+export query open(user: User, db: State, id: Text, place: Place) -> Cell {
+  outline = access.sequence(db, user, id).outline
+  (state, event) = terms_at(outline, place)
+  agreement = db.agreements.get((id, place)).map(agreed => ShownAgreement {
+    answer: agreed.answer,
+    revision: agreed.revision,
+    author: name_of(db, agreed.author_id),
+    engineer: name_of(db, agreed.engineer_id),
+    at: agreed.at,
+  })
+
+  saved = db.proposals.all().under((id, place)).to_list()
+  proposals = saved.map(((key, proposal)) => shown(db, user, outline, key, proposal))
+  Cell {
+    place,
+    outline,
+    state,
+    event,
+    agreement,
+    proposals,
+    history: history.lines_at(db, id, place),
+  }
+}
+
+// allow(mass-assignment): a Place is only a key.
+export mutation comment(edit db: State, edit tx: Tx, id: Text, place: Place, text: Remark) {
+  outline = access.sequence_to(db, tx, :comment, id).outline
+  _ = terms_at(outline, place)
+  history.record_at(edit db, edit tx, id, outline, place, :commented, text)
+}
+
+fn terms_at(outline: Outline, place: Place) -> (Term, Term) {
+  state = outline.state(place.state) else fail calls.not_found("That state has been removed.")
+  event = outline.event(place.event) else fail calls.not_found("That event has been removed.")
+  (state, event)
+}
+
+fn shown(
+  db: State,
+  user: User,
+  outline: Outline,
+  key: ProposalKey,
+  proposal: Proposal,
+) -> ShownProposal {
+  (id, place, author_id) = key
+  ShownProposal {
+    version: decisions.version_of(db, id, outline, place, author_id, proposal),
+    answer: proposal.answer,
+    author: name_of(db, author_id),
+    at: proposal.at,
+    objection: proposal.objection.map(it => ShownObjection {
+      engineer: name_of(db, it.engineer_id),
+      reason: it.reason,
+    }),
+    is_mine: author_id == user.id,
+    refusal: access.decision_refusal(user.id, user.role, author_id, proposal)
+      .map(reason => Text(reason)),
+  }
+}

@@ -1,0 +1,108 @@
+// A mechanical engineer's decisions: to agree, to object, or to take an agreement back.
+import calls { Seen }
+import server/backend { Tx }
+import ../share/design { Outline, Remark }
+import ../share/outcomes { Place }
+import ../share/versions { Version }
+import ./access
+import ./history
+import ./state { Agreement, Objection, Proposal, State }
+
+pub fn version_of(
+  db: State,
+  id: Str,
+  outline: Outline,
+  place: Place,
+  author_id: Str,
+  proposal: Proposal,
+) -> Version {
+  Version {
+    place,
+    author_id,
+    revision: proposal.revision,
+    meaning: outcomes.meaning(outline, place, proposal.answer.outcome),
+    replaces: db.agreements.get((id, place))?.revision,
+  }
+}
+
+// allow(mass-assignment): a Place is only a key.
+export mutation agree(edit db: State, edit tx: Tx, id: Text, opened: Seen<Version>) {
+  spec place_opened = opened.value.place
+  spec author_opened = opened.value.author_id
+
+  // What's agreed is the revision that the engineer opened, and it's somebody else's.
+  claim if succeeds {
+    db.agreements.row((id, place_opened)) is some(agreed)
+      and (old db).proposals.row((id, place_opened, author_opened)) is some(proposed)
+      and proposed.revision == opened.value.revision
+      and agreed.answer == proposed.answer
+      and author_opened != tx.user_id
+  }
+
+  outline = access.sequence_to(db, tx, :decide, id).outline
+  Version { place, author_id, .. } = opened.value
+  Proposal { answer, revision, .. } = unchanged_proposal(db, tx, id, outline, opened)
+  db.proposals.remove((id, place, author_id))
+  db.agreements.put((id, place), Agreement {
+    answer,
+    revision,
+    author_id,
+    engineer_id: tx.user_id,
+    at: tx.now,
+  })
+
+  history.record_at(edit db, edit tx, id, outline, place, :agreed, answer.words(outline))
+}
+
+// allow(mass-assignment): a Place is only a key.
+export mutation object(
+  edit db: State,
+  edit tx: Tx,
+  id: Text,
+  opened: Seen<Version>,
+  reason: Remark,
+) {
+  outline = access.sequence_to(db, tx, :decide, id).outline
+  Version { place, author_id, .. } = opened.value
+  proposal = unchanged_proposal(db, tx, id, outline, opened)
+  objection = Objection { engineer_id: tx.user_id, reason }
+  db.proposals.put((id, place, author_id), Proposal { ..proposal, objection })
+  detail = "{proposal.answer.outcome.words(outline)}: “{reason}”"
+  history.record_at(edit db, edit tx, id, outline, place, :objected, detail)
+}
+
+// The combination is then unanswered. It doesn't go back to an earlier agreement.
+// allow(mass-assignment): a Place is only a key.
+export mutation take_back(
+  edit db: State,
+  edit tx: Tx,
+  id: Text,
+  place: Place,
+  revision: Seen<Int>,
+  reason: Remark,
+) {
+  outline = access.sequence_to(db, tx, :decide, id).outline
+  agreement =
+    db.agreements.get((id, place)) else fail calls.not_found("That has already been taken back.")
+  revision.check_unchanged(agreement.revision)
+  db.agreements.remove((id, place))
+  detail = "{agreement.answer.outcome.words(outline)}: “{reason}”"
+  history.record_at(edit db, edit tx, id, outline, place, :took_back, detail)
+}
+
+fn unchanged_proposal(
+  db: State,
+  tx: Tx,
+  id: Str,
+  outline: Outline,
+  opened: Seen<Version>,
+) -> Proposal {
+  Version { place, author_id, .. } = opened.value
+  proposal = access.proposal_to_decide(db, tx, id, place, author_id)
+  current = version_of(db, id, outline, place, author_id, proposal)
+  opened.check_unchanged(
+    current,
+    message: "{current.change_since(opened.value)} Read it again before you decide.",
+  )
+  proposal
+}

@@ -1,0 +1,177 @@
+import tasks
+import server/scenarios { TestClient, kill, start }
+import ../share/outcomes { Outcome }
+import ./account { signed_in }
+import ./main { play }
+import ./people { invited }
+import ./team { Team, at_rest, change_asked, door_opens, starting, swinging, unclamping }
+import ./proposals
+import ./terms
+
+with scenarios
+
+// Returns why the server refuses, or "" if it doesn't.
+fn agreeing(team: Team, person: TestClient, opened: Seen<Version>) -> Text {
+  person.send(Server.decisions.agree(team.id, opened)) catch refusal { return refusal.message }
+  ""
+}
+
+test "an agreed outcome stands until a change to it is agreed, and lasts through a restart" {
+  play(() => {
+    team = Team()
+    team.settle(at_rest, change_asked, :goes_to(unclamping))
+    team.propose(team.giulia, starting, :stays)
+    kill()
+    start([])
+    expect team.agreed() == [:goes_to(unclamping)]
+    expect agreeing(team, team.marco, team.opened(starting)) == ""
+    expect team.agreed() == [:stays] and team.sheet().proposed.is_empty()
+  })
+}
+
+test "only an engineer agrees, objects or takes back" {
+  play(() => {
+    team = Team()
+    team.settle(at_rest, change_asked, :stays)
+    team.propose(team.giulia, starting, :goes_to(swinging))
+    for person in [invited("rita").0, invited("paolo", :programmer).0, signed_in("admin")] {
+      for call in [
+        Server.decisions.agree(team.id, team.opened(starting)),
+        Server.decisions.object(team.id, team.opened(starting), "No."),
+        Server.decisions.take_back(team.id, starting, Seen.of(1), "No."),
+      ] {
+        expect person.send(call) fails e
+          and e.message == "Only a mechanical engineer can decide that."
+      }
+    }
+  })
+}
+
+test "nobody agrees to their own proposal, even after being made an engineer" {
+  play(() => {
+    (team, (paolo, paolo_id)) = (Team(), invited("paolo", :programmer))
+    team.propose(paolo, starting, :stays)
+    signed_in("admin").send(Server.people.set_role(paolo_id, :engineer))
+    opened = team.opened(starting, "paolo")
+    expect agreeing(team, paolo, opened).starts_with("This is your own proposal")
+    expect agreeing(team, team.marco, opened) == ""
+  })
+}
+
+test "a proposal that was edited after it was opened isn't agreed, even if it was edited back" {
+  play(() => {
+    team = Team()
+    team.propose(team.giulia, starting, :stays)
+    opened = team.opened(starting)
+    team.revise(team.giulia, starting, :stays, :goes_to(swinging))
+    expect agreeing(team, team.marco, opened).starts_with("This proposal was edited after you")
+    team.revise(team.giulia, starting, :goes_to(swinging), :stays)
+    expect agreeing(team, team.marco, opened).starts_with("This proposal was edited after you")
+    expect team.marco.send(Server.decisions.object(team.id, opened, "No.")) fails e
+      and e.code == "changed_elsewhere"
+    expect team.agreed().is_empty()
+  })
+}
+
+test "withdrawing a proposal and making another doesn't get round that" {
+  play(() => {
+    team = Team()
+    team.propose(team.giulia, starting, :stays)
+    opened = team.opened(starting)
+    team.giulia.send(Server.proposals.withdraw(team.id, starting, Seen.of(opened.value.revision)))
+    expect agreeing(team, team.marco, opened) == "That proposal has just been agreed or withdrawn."
+    team.propose(team.giulia, starting, :goes_to(swinging))
+    expect agreeing(team, team.marco, opened).starts_with("This proposal was edited after you")
+  })
+}
+
+test "nor does renaming its state, its event or its target" {
+  play(() => {
+    team = Team()
+    team.propose(team.giulia, starting, :goes_to(swinging))
+    opened = team.opened(starting)
+    term = team.usage(each(at_rest, change_asked, swinging)).term
+    team.rename(team.giulia, term.id, term.name, "Something else")
+    expect agreeing(team, team.marco, opened).starts_with("Its state or event was reworded")
+  })
+}
+
+test "of two engineers who agree to rival proposals at once, just one succeeds" {
+  play(() => {
+    (team, (paolo, _), (elena, _)) =
+      (Team(), invited("paolo", :programmer), invited("elena", :engineer))
+    team.propose(team.giulia, starting, :stays)
+    team.propose(paolo, starting, :goes_to(swinging))
+    (engineers, opened) =
+      ([copy team.marco, elena], [team.opened(starting), team.opened(starting, "paolo")])
+    simulate(only: [], () => {
+      refusals = tasks.map_index(2, i => agreeing(team, engineers[i], opened[i]))
+      expect refusals.count(it => it.starts_with("The agreed outcome changed")) == 1
+      expect team.agreed()
+        == [if refusals[0] == "" { Outcome.stays } else { Outcome.goes_to(swinging) }]
+    })
+  })
+}
+
+test "an edit that races an agreement is never what gets agreed" {
+  play(() => {
+    team = Team()
+    team.propose(team.giulia, starting, :stays)
+    opened = team.opened(starting)
+    simulate(only: [], () => {
+      went_through = tasks.map_index(2, i => {
+        if i == 0 { return agreeing(team, team.marco, opened) == "" }
+        not (team.revise(team.giulia, starting, :stays, :goes_to(swinging)) fails _)
+      })
+
+      expect went_through[0] != went_through[1]
+      expect team.agreed().all(it => it is :stays) and team.agreed().is_empty() == went_through[1]
+    })
+  })
+}
+
+test "an objection stands until its engineer agrees, or the proposal really changes" {
+  play(() => {
+    (team, (elena, _)) = (Team(), invited("elena", :engineer))
+    team.propose(team.giulia, starting, :stays)
+    team.marco.send(Server.decisions.object(team.id, team.opened(starting), "It has to start."))
+    team.revise(team.giulia, starting, :stays, :stays)
+    expect agreeing(team, elena, team.opened(starting))
+      .starts_with("Another engineer has objected.")
+    if each(true, false) {
+      expect agreeing(team, team.marco, team.opened(starting)) == ""
+    } else {
+      team.revise(team.giulia, starting, :stays, :goes_to(unclamping))
+      expect agreeing(team, elena, team.opened(starting)) == ""
+    }
+  })
+}
+
+test "taking back leaves a blank, and doesn't take a newer agreement" {
+  play(() => {
+    team = Team()
+    team.settle(at_rest, change_asked, :stays)
+    team.settle(at_rest, change_asked, :goes_to(swinging))
+    expect team.marco.send(
+      Server.decisions.take_back(team.id, starting, Seen.of(1), "Unsafe.")
+    ) fails e and e.code == "changed_elsewhere"
+    team.marco.send(Server.decisions.take_back(team.id, starting, Seen.of(2), "Unsafe."))
+    expect team.agreed().is_empty()
+  })
+}
+
+test "only an engineer renames or removes what an agreed outcome mentions" {
+  play(() => {
+    team = Team()
+    team.settle(unclamping, change_asked, :goes_to(swinging))
+    team.settle(at_rest, door_opens, :stays)
+    term = team.usage(each(unclamping, change_asked, swinging)).term
+    expect team.rename(team.giulia, term.id, term.name, "Other") fails e and e.kind is :forbidden
+    team.rename(team.marco, term.id, term.name, "Other")
+
+    removing = Server.terms.remove(team.id, Seen.of(team.usage(term.id)))
+    expect team.giulia.send(removing) fails e and e.kind is :forbidden
+    team.marco.send(removing)
+    expect team.agreed() == [:stays]
+  })
+}
