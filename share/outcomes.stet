@@ -24,6 +24,11 @@ pub fn meaning(outline: Outline, place: Place, outcome: Outcome) -> Meaning? {
   Meaning { state, event, target }
 }
 
+// Every combination, a row of the grid at a time.
+pub fn places(outline: Outline) -> List<Place> {
+  outline.states.flat_map(state => outline.events.map(event => Place { state: state.id, event: event.id }))
+}
+
 pub fn mentions(place: Place, outcome: Outcome, term_id: Int) -> Bool {
   place.state == term_id or place.event == term_id or outcome == :goes_to(term_id)
 }

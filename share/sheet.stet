@@ -1,4 +1,6 @@
 // All that a sequence's screens are drawn from.
+import ./behavior { Behavior }
+import ./findings { Findings }
 import ./design { Details, Outline, Term }
 import ./outcomes { Answer, Outcome, Place, mentions }
 
@@ -20,6 +22,25 @@ pub data Sheet {
   agreed: List<Agreed>,
   proposed: List<Proposed>,
 }
+
+pub fn Sheet.behavior(self) -> Behavior {
+  // It has every agreed outcome, and nothing else. So no proposal is in it.
+  claim every agreed in @agreed { result.outcome(agreed.place.state, agreed.place.event) is not none }
+  claim every place: Place {
+    if result.outcome(place.state, place.event) is some(outcome) {
+      @agreed.any(agreed => agreed.place == place and agreed.answer.outcome == outcome)
+    }
+  }
+
+  var built = Behavior {}
+  for agreed in @agreed {
+    built.rows.get_or_insert(agreed.place.state, Map())[agreed.place.event] = agreed.answer.outcome
+  }
+
+  built
+}
+
+pub fn Sheet.findings(self) -> Findings { Findings(@outline, @behavior()) }
 
 // How much would go with a state or an event, if it were removed.
 pub data Usage { term: Term, agreements: Int, proposals: Int }

@@ -1,0 +1,44 @@
+// What's missing or dangerous in the agreed behavior.
+import ./behavior { Behavior }
+import ./design { Outline }
+import ./outcomes { Place }
+
+// The states are given by their ids, in the outline's order.
+pub data Findings { unanswered: List<Place>, unreachable: List<Int>, no_way_back: List<Int> }
+
+pub fn Findings.new(outline: Outline, behavior: Behavior) -> Findings {
+  Findings {
+    unanswered: unanswered(outline, behavior),
+    unreachable: unreachable(outline, behavior),
+    no_way_back: no_way_back(outline, behavior),
+  }
+}
+
+fn unanswered(outline: Outline, behavior: Behavior) -> List<Place> {
+  claim every state in outline.states {
+    every event in outline.events {
+      result.has(Place { state: state.id, event: event.id })
+        == (behavior.outcome(state.id, event.id) is none)
+    }
+  }
+
+  outcomes.places(outline).filter(place => behavior.outcome(place.state, place.event) is none)
+}
+
+fn unreachable(outline: Outline, behavior: Behavior) -> List<Int> {
+  claim every state in outline.states {
+    result.has(state.id)
+      == every events: List<Int> { behavior.ends_at(outline.rest, events) != state.id }
+  }
+
+  outline.states.map(state => state.id).filter(id => behavior.route(outline.rest, id) is none)
+}
+
+fn no_way_back(outline: Outline, behavior: Behavior) -> List<Int> {
+  claim every state in outline.states {
+    result.has(state.id)
+      == every events: List<Int> { behavior.ends_at(state.id, events) != outline.rest }
+  }
+
+  outline.states.map(state => state.id).filter(id => behavior.route(id, outline.rest) is none)
+}
