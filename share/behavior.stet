@@ -15,7 +15,8 @@ pub fn Behavior.next(self, state: Int, event: Int) -> Int? {
   // A blank is never treated as doing nothing, and nor is an event that can't happen.
   claim (result is none) == (@outcome(state, event) is none | some(:cannot_happen))
   claim if result is some(target) {
-    @outcome(state, event) == :goes_to(target) or (@outcome(state, event) == :stays and target == state)
+    @outcome(state, event) == :goes_to(target)
+      or (@outcome(state, event) == :stays and target == state)
   }
 
   match try @outcome(state, event) {
@@ -40,12 +41,17 @@ pub spec fn Behavior.ends_at(self, start: Int, events: [Int]) -> Int? {
 // Returns a series of events that leads from one state to the other. It's one of the shortest.
 pub fn Behavior.route(self, from: Int, to: Int) -> List<Int>? {
   claim if result is some(events) { @ends_at(from, events) == to }
-  claim if result is none { every events: List<Int> { @ends_at(from, events) != to } }
+  claim if result is none {
+    every events: List<Int> { @ends_at(from, events) != to }
+  }
 
   routes = @routes_from(from)
   prove every events: List<Int> {
     if @ends_at(from, events) is some(end) { routes.has(end) }
-  } by { never_leaves(self, routes, from, events) }
+  } by {
+    never_leaves(self, routes, from, events)
+  }
+
   routes.get(to)
 }
 
@@ -87,7 +93,9 @@ fn Behavior.routes_from(self, start: Int) -> Routes {
 }
 
 spec fn Behavior.leads_only_into(self, routes: Routes, state: Int) -> Bool {
-  every event: Int { if @next(state, event) is some(target) { routes.has(target) } }
+  every event: Int {
+    if @next(state, event) is some(target) { routes.has(target) }
+  }
 }
 
 // If no single event leads out of a set of states, no series of them does.
@@ -96,5 +104,7 @@ proof fn never_leaves(behavior: Behavior, routes: Routes, start: Int, events: [I
   require every state, _ in routes { behavior.leads_only_into(routes, state) }
   claim if behavior.ends_at(start, events) is some(end) { routes.has(end) }
 
-  if events.size > 0 { never_leaves(behavior, routes, start, events[..events.size - 1]) }
+  if events.size > 0 {
+    never_leaves(behavior, routes, start, events[..events.size - 1])
+  }
 }

@@ -26,7 +26,10 @@ pub fn meaning(outline: Outline, place: Place, outcome: Outcome) -> Meaning? {
 
 // Every combination, a row of the grid at a time.
 pub fn places(outline: Outline) -> List<Place> {
-  outline.states.flat_map(state => outline.events.map(event => Place { state: state.id, event: event.id }))
+  outline.states.flat_map(state => outline.events.map(event => Place {
+    state: state.id,
+    event: event.id,
+  }))
 }
 
 pub fn mentions(place: Place, outcome: Outcome, term_id: Int) -> Bool {

@@ -25,7 +25,10 @@ pub data Sheet {
 
 pub fn Sheet.behavior(self) -> Behavior {
   // It has every agreed outcome, and nothing else. So no proposal is in it.
-  claim every agreed in @agreed { result.outcome(agreed.place.state, agreed.place.event) is not none }
+  claim every agreed in @agreed {
+    result.outcome(agreed.place.state, agreed.place.event) is not none
+  }
+
   claim every place: Place {
     if result.outcome(place.state, place.event) is some(outcome) {
       @agreed.any(agreed => agreed.place == place and agreed.answer.outcome == outcome)

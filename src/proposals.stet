@@ -44,7 +44,7 @@ export mutation withdraw(edit db: State, edit tx: Tx, id: Text, place: Place, re
   history.record_at(edit db, edit tx, id, outline, place, :withdrew, proposal.answer.words(outline))
 }
 
-fn save(
+pub fn save(
   edit db: State,
   edit tx: Tx,
   id: Str,

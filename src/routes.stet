@@ -11,6 +11,7 @@ import ./terms
 import ./proposals
 import ./decisions
 import ./cells
+import ./example
 import ./state { database }
 
 // To keep one user from filling the server, add `calls_per_tenant` (`stet doc OVERLOAD`).
@@ -31,6 +32,7 @@ pub fn add(edit router: backend.Router) {
   proposals.add_routes(edit router)
   decisions.add_routes(edit router)
   cells.add_routes(edit router)
+  example.add_routes(edit router)
   backend.add_sign_out(edit router, database)
   router.background(() => account_mail.send_codes(database))
   router.background(() => account_mail.send_links(database))

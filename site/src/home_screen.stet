@@ -4,6 +4,7 @@ import router
 import extra/data_table
 import widgets/dialog
 import ../../src/account
+import ../../src/example
 import ../../src/sequences { Summary }
 import ./layout { Field, LongField, Shell }
 
@@ -29,12 +30,20 @@ view HomeScreen() at "/" in Shell {
       <div class="empty">
         <h2>"No sequences yet"</h2>
         <p>"A programmer starts one by listing its states, and the events that could happen."</p>
+        if @me.may_design {
+          <button on.click={await start_example()}>"Try an example"</button>
+        }
       </div>
     } else {
       <SequenceTable summaries={@summaries}/>
     }
   </main>
   if @is_starting { <NewSequenceDialog on.close={@is_starting = false}/> }
+}
+
+fn start_example() {
+  id = await Server.example.start()
+  router.push("/sequences/{id}/outline")
 }
 
 view SequenceTable(summaries: List<Summary>) {

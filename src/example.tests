@@ -1,0 +1,34 @@
+import calls { Seen }
+import server/scenarios
+import ./main { play }
+import ./people { invited }
+import ./team { Team }
+import ./decisions
+
+// Giulia starts the example, and Marco agrees to all of it.
+pub fn agreed_example() -> Team {
+  var team = Team()
+  team.id = team.giulia.send(Server.example.start())
+  for proposed in team.sheet().proposed {
+    team.marco.send(Server.decisions.agree(team.id, team.opened(proposed.place)))
+  }
+
+  team
+}
+
+test "the example starts with nothing agreed, and a reader can't start it" with scenarios {
+  play(() => {
+    var team = Team()
+    team.id = team.giulia.send(Server.example.start())
+    expect team.agreed().is_empty() and team.sheet().proposed.all(it => it.is_mine)
+    expect invited("rita").0.send(Server.example.start()) fails e and e.kind is :forbidden
+  })
+}
+
+test "once it's agreed, the example has one of each finding to show" with scenarios {
+  play(() => {
+    found = agreed_example().sheet().findings()
+    expect found.unanswered.size == 12
+    expect found.unreachable == [Step.jogging.id()] and found.no_way_back == [Step.stopped.id()]
+  })
+}
