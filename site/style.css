@@ -3,7 +3,15 @@
 /* The blue of a technical drawing. The build works out the other colors from it. */
 @palette { color: #1d5a9e; gray: cool }
 
-:root { --radius: 6px }
+:root {
+  --radius: 6px;
+  --agreed-fill: light-dark(#e6f4ea, #14301f);
+  --agreed-ink: light-dark(#1b6b38, #7fd69b);
+  --proposed-fill: light-dark(#fff5d9, #382d0e);
+  --proposed-ink: light-dark(#805500, #f0c463);
+  --objected-fill: light-dark(#fde8e6, #401b19);
+  --objected-ink: light-dark(#b3261e, #ff9d94);
+}
 
 .doorway { padding-block-start: 12vh }
 .doorway > hgroup { text-align: center }

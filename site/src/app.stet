@@ -6,6 +6,7 @@ import ./account_screen
 import ./home_screen
 import ./history_screen
 import ./outline_screen
+import ./grid_screen
 import ./people_screen
 import ./reset_screens
 import ./sign_in { SignInForm }

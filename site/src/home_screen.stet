@@ -43,7 +43,7 @@ view HomeScreen() at "/" in Shell {
 
 fn start_example() {
   id = await Server.example.start()
-  router.push("/sequences/{id}/outline")
+  router.push("/sequences/{id}/grid")
 }
 
 view SequenceTable(summaries: List<Summary>) {
@@ -57,7 +57,7 @@ view SequenceTable(summaries: List<Summary>) {
   <data_table.DataTable table={@table} label="Sequences">
     view cell(summary, field) {
       match field {
-        "details.name" => <a class="row-link" href="/sequences/{summary.id}/outline">
+        "details.name" => <a class="row-link" href="/sequences/{summary.id}/grid">
           {summary.details.name}
         </a>
         else => "{@table.cell_text(summary, field)}"

@@ -1,0 +1,36 @@
+.workbench { display: flex; align-items: start; gap: 1.25rem }
+.workbench > .stack { flex: 1; min-width: 0; --gap: .75rem; grid-template-columns: minmax(0, 1fr) }
+
+.legend { display: flex; flex-wrap: wrap; gap: .25rem 1.25rem; margin: 0; padding: 0; list-style: none }
+.legend li { display: flex; align-items: center; gap: .4rem }
+.legend i { width: 1rem; height: 1rem; border-radius: 3px; border: 1px solid var(--edge) }
+
+/* Each standing differs by more than its color, so the grid still reads on paper. */
+.is-agreed { background: var(--agreed-fill); --edge: var(--agreed-ink) }
+.is-proposed { background: var(--proposed-fill); --edge: var(--proposed-ink) }
+.is-objected { background: var(--objected-fill); --edge: var(--objected-ink) }
+.is-blank {
+  background: repeating-linear-gradient(135deg, transparent 0 6px, var(--border) 6px 7px);
+  --edge: var(--muted-foreground);
+}
+
+.review-grid { max-height: calc(100dvh - var(--look-bars) - 12.5rem); min-height: 12rem; border: 1px solid var(--border); border-radius: var(--radius); scroll-padding: 3.5rem 0 0 9rem }
+.review-grid :global(table) { height: 1px; width: 100% }
+.review-grid :global(:is(th, td)) { white-space: normal; border-inline-end: 1px solid var(--border) }
+.review-grid :global(th) { padding: .5rem; color: var(--foreground); font-weight: 600; line-height: 1.25 }
+.review-grid :global(td) { height: 100%; padding: 0 }
+.state-name { display: grid; min-width: 7.5rem; padding: .4rem .5rem; font-weight: 600; line-height: 1.25 }
+.state-name small { font-weight: 400 }
+
+.square {
+  position: relative; display: grid; align-content: center; box-sizing: border-box; height: 100%; min-height: 3.3rem; min-width: 7rem;
+  padding: .35rem .5rem; color: var(--foreground); font-size: .9em; text-decoration: none; outline-offset: -3px;
+  print-color-adjust: exact;
+}
+.square small { color: var(--edge) }
+.square .pending { color: var(--proposed-ink); font-weight: 600 }
+.square.is-blank { justify-content: center; color: var(--muted-foreground) }
+.square:hover { box-shadow: inset 0 0 0 1px var(--edge) }
+.square[aria-current] { box-shadow: inset 0 0 0 3px var(--primary) }
+
+@media print { .review-grid { max-height: none } }
