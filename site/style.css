@@ -25,3 +25,20 @@
 .sign-in-again > .row { order: -1 }
 .sign-in-again::backdrop { background: var(--background) }
 fieldset[name=code] { display: contents }
+
+/* Each standing differs by more than its color, so the grid still reads on paper. */
+.is-agreed { background: var(--agreed-fill); --edge: var(--agreed-ink) }
+.is-proposed { background: var(--proposed-fill); --edge: var(--proposed-ink) }
+.is-objected { background: var(--objected-fill); --edge: var(--objected-ink) }
+.is-blank {
+  background: repeating-linear-gradient(135deg, transparent 0 6px, var(--border) 6px 7px);
+  --edge: var(--muted-foreground);
+}
+
+/* The card of an agreed outcome or a proposal. */
+.answer { display: grid; gap: .5rem; padding: .75rem; border-inline-start: 3px solid var(--edge); border-radius: var(--radius) }
+.answer h3 { margin: 0; color: var(--edge); font-size: .75rem; letter-spacing: .05em; text-transform: uppercase }
+.answer > .outcome { font-size: 1.1rem; font-weight: 600 }
+.answer :is(p, blockquote) { margin: 0; white-space: pre-line }
+.answer blockquote { padding: 0; border: 0; color: var(--objected-ink) }
+.answer [role=alert] { padding: .5rem; background: var(--card); border: 1px solid var(--edge); border-radius: var(--radius) }

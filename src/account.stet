@@ -12,13 +12,14 @@ pub type UserName = state.UserName
 
 pub fn name_of(db: State, user_id: Str) -> Text { db.names.get(user_id) else "" }
 
-pub data Me { name: Text, role: Role, may_design: Bool }
+pub data Me { name: Text, role: Role, may_design: Bool, may_decide: Bool }
 
 export query me(user: User, db: State) -> Me {
   Me {
     name: name_of(db, user.id),
     role: roles.with_rank(user.role),
     may_design: access.may(user.role, :design),
+    may_decide: access.may(user.role, :decide),
   }
 }
 

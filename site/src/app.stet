@@ -7,6 +7,7 @@ import ./home_screen
 import ./history_screen
 import ./outline_screen
 import ./grid_screen
+import ./cell_panel
 import ./people_screen
 import ./reset_screens
 import ./sign_in { SignInForm }

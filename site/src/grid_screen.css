@@ -5,15 +5,6 @@
 .legend li { display: flex; align-items: center; gap: .4rem }
 .legend i { width: 1rem; height: 1rem; border-radius: 3px; border: 1px solid var(--edge) }
 
-/* Each standing differs by more than its color, so the grid still reads on paper. */
-.is-agreed { background: var(--agreed-fill); --edge: var(--agreed-ink) }
-.is-proposed { background: var(--proposed-fill); --edge: var(--proposed-ink) }
-.is-objected { background: var(--objected-fill); --edge: var(--objected-ink) }
-.is-blank {
-  background: repeating-linear-gradient(135deg, transparent 0 6px, var(--border) 6px 7px);
-  --edge: var(--muted-foreground);
-}
-
 .review-grid { max-height: calc(100dvh - var(--look-bars) - 12.5rem); min-height: 12rem; border: 1px solid var(--border); border-radius: var(--radius); scroll-padding: 3.5rem 0 0 9rem }
 .review-grid :global(table) { height: 1px; width: 100% }
 .review-grid :global(:is(th, td)) { white-space: normal; border-inline-end: 1px solid var(--border) }

@@ -1,0 +1,79 @@
+// One combination, opened beside the grid.
+import icons { Icon }
+import ../../share/outcomes { Place }
+import ../../share/versions { Version }
+import ../../src/account
+import ../../src/cells
+import ./agreement_card { AgreementCard }
+import ./discussion { Discussion }
+import ./grid_screen { GridLayout }
+import ./proposal_card { ProposalCard }
+import ./proposal_forms { NewProposalForm }
+
+view CellPanel(
+  id: Text,
+  state_id: Int,
+  event_id: Int,
+) at "/sequences/{id}/grid/{state_id}/{event_id}" in GridLayout {
+  live me = await Server.account.me()
+  live cell = await Server.cells.open(id, Place { state: state_id, event: event_id })
+  live is_blank = @cell.agreement is none and @cell.proposals.is_empty()
+  var is_proposing = false
+
+  // The panel follows other people's edits, but a decision is only ever about one of these.
+  var opened = @cell.proposals.map(proposal => proposal.version)
+
+  fn open_again(version: Version) {
+    @opened.retain(other => other.author_id != version.author_id)
+    @opened.push(version)
+  }
+
+  task show_square { Window.scroll_into_view("square-{state_id}-{event_id}") }
+
+  <aside class="panel stack" aria-label="This combination">
+    <header>
+      <h2>
+        <small>"What if"</small> " {@cell.event.name} " <small>"in"</small> " {@cell.state.name}?"
+      </h2>
+      <a class="button ghost icon small" href="/sequences/{id}/grid" aria-label="Close">
+        <Icon name={icons.x}/>
+      </a>
+    </header>
+    for term in [@cell.event, @cell.state] if not term.note.is_blank() {
+      <small class="muted"><b>"{term.name}: "</b>{term.note}</small>
+    }
+
+    if @cell.agreement is some(agreement) {
+      <AgreementCard id={id} cell={@cell} agreement={agreement} may_decide={@me.may_decide}/>
+    } else {
+      <p class="status warning">"Unanswered. Nothing has been agreed."</p>
+    }
+
+    for proposal in @cell.proposals key proposal.version.author_id {
+      <ProposalCard
+        id={id}
+        cell={@cell}
+        proposal={proposal}
+        me={@me}
+        opened={@opened.first_where(version => version.author_id == proposal.version.author_id)}
+        on.open={open_again(proposal.version)}
+      />
+    }
+
+    if @me.may_design and not @cell.proposals.any(proposal => proposal.is_mine) {
+      // Typing keeps the form open, even if a colleague fills the blank meanwhile.
+      if @is_blank or @is_proposing {
+        <NewProposalForm
+          id={id}
+          cell={@cell}
+          on.begin={@is_proposing = true}
+          on.done={@is_proposing = false}
+        />
+      } else {
+        <button on.click={@is_proposing = true}>"Propose something else"</button>
+      }
+    }
+
+    <Discussion id={id} cell={@cell}/>
+  </aside>
+}

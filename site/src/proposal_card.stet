@@ -1,0 +1,109 @@
+// A proposal, with buttons for its author or for an engineer.
+import calls { Seen }
+import icons { Icon }
+import widgets/relative_time { RelativeTime }
+import ../../share/design { Remark }
+import ../../share/versions { Version }
+import ../../src/account { Me }
+import ../../src/cells { Cell, ShownProposal }
+import ../../src/decisions
+import ../../src/proposals
+import ./layout { LongField }
+import ./outcome_label { OutcomeLabel }
+import ./proposal_forms { ProposalEditor }
+
+// `opened` is the version that this person opened, and is none if the proposal has come since.
+pub view ProposalCard(
+  id: Text,
+  cell: Cell,
+  proposal: ShownProposal,
+  me: Me,
+  opened: Version?,
+  on.open,
+) {
+  live own_decision = calls.deciding_on(proposal.version.revision)
+  var is_editing = false
+
+  <article
+    class="answer {if proposal.objection is none { "is-proposed" } else { "is-objected" }}"
+    aria-label="{proposal.author}'s proposal"
+  >
+    <h3>
+      if cell.agreement is none { "Proposed" } else { "Proposed change" }
+    </h3>
+    if @is_editing {
+      <ProposalEditor id={id} cell={cell} answer={proposal.answer} on.close={@is_editing = false}/>
+    } else {
+      <OutcomeLabel outcome={proposal.answer.outcome} outline={cell.outline}/>
+      if not proposal.answer.note.is_blank() { <p>{proposal.answer.note}</p> }
+      <small class="muted">
+        "By {proposal.author}, " <RelativeTime at={proposal.at} is_past={true}/>
+      </small>
+    }
+    if proposal.objection is some(objection) {
+      <blockquote><b>"{objection.engineer} objects: "</b>{objection.reason}</blockquote>
+    }
+
+    if proposal.refusal is none {
+      <Verdict id={id} current={proposal.version} opened={opened} on.open={on.open()}/>
+    } else if me.may_decide {
+      <small>{proposal.refusal else ""}</small>
+    }
+
+    if proposal.is_mine and me.may_design and not @is_editing {
+      <div class="row">
+        <button class="small" on.click={@is_editing = true}>"Edit"</button>
+        <button
+          class="small"
+          on.click={await Server.proposals.withdraw(id, cell.place, @own_decision.seen)}
+        >
+          "Withdraw"
+        </button>
+      </div>
+    }
+  </article>
+}
+
+view Verdict(id: Text, current: Version, opened: Version?, on.open) {
+  live is_stale = opened != current
+  var is_objecting = false
+
+  fn agree() {
+    await Server.decisions.agree(id, Seen.of(opened else return))
+  }
+
+  fn object(reason: Remark) {
+    await Server.decisions.object(id, Seen.of(opened else return), reason)
+    @is_objecting = false
+  }
+
+  if @is_objecting {
+    <form on.submit={await object(form)}>
+      <LongField label="What's wrong with it?" name="reason" required autofocus/>
+      <div class="row">
+        <button class="danger" disabled={@is_stale}>"Send objection"</button>
+        <button type="button" on.click={@is_objecting = false}>"Cancel"</button>
+      </div>
+    </form>
+  } else {
+    <div class="row">
+      <button class="primary" disabled={@is_stale} on.click={await agree()}>
+        <Icon name={icons.check}/>"Agree"
+      </button>
+      <button disabled={@is_stale} on.click={@is_objecting = true}>"Object…"</button>
+    </div>
+  }
+
+  // This comes last, so that it can't appear under a pointer that was about to press Agree.
+  if @is_stale {
+    <p role="alert">
+      if opened is some(earlier) {
+        "{current.change_since(earlier)}"
+      } else {
+        "This was proposed after you opened the cell."
+      }
+      " "
+      <button class="link" on.click={on.open()}>"I've read it as it is now"</button>
+    </p>
+  }
+}

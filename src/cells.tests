@@ -1,0 +1,147 @@
+// Scenes of the panel in which a combination is proposed, discussed and decided.
+import test_tabs { BrowserTab, css }
+import server/scenarios { TestClient, becomes_true, wait }
+import ./main { play }
+import ./people { invited }
+import ./team { Team, at_rest, change_asked, starting, swinging, unclamping }
+
+with scenarios, test_tabs
+
+fn open_cell(team: Team, person: TestClient) -> BrowserTab {
+  team.open(person, "grid/{at_rest}/{change_asked}")
+}
+
+fn shows(tab: BrowserTab, text: Str) -> Bool {
+  becomes_true(15s, () => tab.has_text(css("body"), text))
+}
+
+test "a proposal is made, objected to, edited and agreed" {
+  play(() => {
+    team = Team()
+    giulia = team.open(team.giulia, "grid")
+    giulia.click(css("#square-{at_rest}-{change_asked}"))
+    expect giulia.texts(css("aside h2")) == ["What if Change asked in At rest?"]
+    giulia.click("Go to another state")
+    giulia.type("Which state", "Swinging")
+    giulia.click("Propose")
+    expect shows(giulia, "Goes to Swinging") and not giulia.is_visible("Agree")
+
+    marco = open_cell(team, team.marco)
+    marco.click("Object…")
+    marco.type("What's wrong with it?", "It's still clamped.")
+    marco.click("Send objection")
+    expect shows(giulia, "marco objects: It's still clamped.")
+    giulia.click("Edit")
+    giulia.type("Which state", "Unclamping")
+    giulia.type("What else does it do? (optional)", "Release the drawbar.")
+    giulia.click("Save")
+
+    marco.reload()
+    marco.click("Agree")
+    expect team.agreed() == [:goes_to(unclamping)]
+    expect shows(giulia, "Proposed by giulia, and agreed by marco")
+    expect giulia.texts(css("aside li p")) == [
+      "Goes to Swinging",
+      "Goes to Swinging: “It's still clamped.”",
+      "Goes to Unclamping — Release the drawbar.",
+      "Goes to Unclamping — Release the drawbar.",
+    ]
+  })
+}
+
+test "the form has no default outcome, and asks why something can't happen" {
+  play(() => {
+    team = Team()
+    tab = open_cell(team, team.giulia)
+    tab.click("Propose")
+    expect tab.count(css(".field-error")) == 1
+    tab.click("This can't happen here")
+    tab.click("Propose")
+    expect shows(tab, "Say why it can't happen") and team.sheet().proposed.is_empty()
+  })
+}
+
+test "an edit that arrives while a proposal is open stops Agree until it has been read" {
+  play(() => {
+    team = Team()
+    team.propose(team.giulia, starting, :stays)
+    tab = open_cell(team, team.marco)
+    team.revise(team.giulia, starting, :stays, :goes_to(swinging))
+    expect shows(tab, "This proposal was edited after you opened it.")
+    wait(1h)
+    expect tab.is_disabled("Agree") and tab.is_disabled("Object…")
+    tab.click("I've read it as it is now")
+    tab.click("Agree")
+    expect team.agreed() == [:goes_to(swinging)]
+  })
+}
+
+test "so does a proposal that arrives after the cell was opened" {
+  play(() => {
+    team = Team()
+    tab = open_cell(team, team.marco)
+    team.propose(team.giulia, starting, :stays)
+    expect shows(tab, "This was proposed after you opened the cell.") and tab.is_disabled("Agree")
+  })
+}
+
+test "an Agree that's overtaken by an edit is refused, and the engineer is told" {
+  play(() => {
+    team = Team()
+    team.propose(team.giulia, starting, :stays)
+    tab = open_cell(team, team.marco)
+    tab.set_network(:late_request(2s))
+    tab.click("Agree")
+    team.revise(team.giulia, starting, :stays, :goes_to(swinging))
+    expect shows(tab, "Read it again before you decide.") and team.agreed().is_empty()
+  })
+}
+
+test "an agreement is saved once, whatever the network does" {
+  play(() => {
+    team = Team()
+    team.propose(team.giulia, starting, :stays)
+    tab = open_cell(team, team.marco)
+    tab.set_network(each(:lost_request(1), :lost_reply(1), :repeat(5s)))
+    tab.click("Agree")
+    wait(45s)
+    expect team.agreed() == [:stays] and tab.count(css("aside li")) == 2
+    expect not tab.has_text(css("body"), "has just been agreed")
+  })
+}
+
+test "an engineer is told why they can't agree to their own proposal, and withdraws it" {
+  play(() => {
+    team = Team()
+    team.propose(team.marco, starting, :stays)
+    tab = open_cell(team, team.marco)
+    expect shows(tab, "This is your own proposal") and not tab.is_visible("Agree")
+    tab.click("Withdraw")
+    expect team.sheet().proposed.is_empty()
+  })
+}
+
+test "an engineer takes an agreement back" {
+  play(() => {
+    team = Team()
+    team.settle(at_rest, change_asked, :stays)
+    expect not open_cell(team, team.giulia).is_visible("Take back…")
+    tab = open_cell(team, team.marco)
+    tab.click("Take back…")
+    tab.type("Why is it wrong?", "It has to start.")
+    tab.click("Leave it unanswered")
+    expect tab.is_visible("Unanswered. Nothing has been agreed.") and team.agreed().is_empty()
+  })
+}
+
+test "a reader can only comment" {
+  play(() => {
+    team = Team()
+    team.propose(team.giulia, starting, :stays)
+    tab = open_cell(team, invited("rita").0)
+    tab.type("Your comment", "What does the operator see?")
+    tab.click("Comment")
+    expect tab.texts(css("aside li p")) == ["Stays", "What does the operator see?"]
+    expect tab.texts(css("aside button")) == ["Comment"]
+  })
+}
