@@ -5,6 +5,7 @@
 
 :root {
   --radius: 6px;
+  --page-edge: clamp(.75rem, 2vw, 2rem);
   --agreed-fill: light-dark(#e6f4ea, #14301f);
   --agreed-ink: light-dark(#1b6b38, #7fd69b);
   --proposed-fill: light-dark(#fff5d9, #382d0e);
@@ -12,6 +13,10 @@
   --objected-fill: light-dark(#fde8e6, #401b19);
   --objected-ink: light-dark(#b3261e, #ff9d94);
 }
+
+.shell > header { padding-inline: var(--page-edge) }
+.error-page { margin: 1.5rem }
+.error-page h1 { font-size: 1.25rem }
 
 .doorway { padding-block-start: 12vh }
 .doorway > hgroup { text-align: center }

@@ -24,7 +24,7 @@ pub view Layout(children: view()) {
 }
 
 // Goes around the screens that someone may see without signing in.
-pub view Doorway(children: view()) in Layout {
+pub view Doorway(children: view()) {
   <main class="flow narrow doorway">
     <hgroup>
       <Icon name={icons.grid_3x3}/>
@@ -34,6 +34,8 @@ pub view Doorway(children: view()) in Layout {
     children()
   </main>
 }
+
+pub view VisitorPage(children: view()) in Layout { <Doorway>children()</Doorway> }
 
 // Goes around the screens that need an account.
 pub view Shell(children: view()) in Layout {

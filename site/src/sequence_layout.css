@@ -1,4 +1,4 @@
-.sequence { display: grid; grid-template-columns: minmax(0, 1fr); align-content: start; gap: 1rem; padding: 1.25rem clamp(.75rem, 2vw, 2rem) }
+.sequence { display: grid; grid-template-columns: minmax(0, 1fr); align-content: start; gap: 1rem; padding: 1.25rem var(--page-edge) }
 .sequence > header { flex-wrap: nowrap; align-items: start }
 .sequence > header button { flex: none }
 hgroup p { overflow-wrap: anywhere }
