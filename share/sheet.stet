@@ -43,6 +43,10 @@ pub fn Sheet.behavior(self) -> Behavior {
   built
 }
 
+pub fn Sheet.answer(self, place: Place) -> Answer? {
+  @agreed.first_where(agreed => agreed.place == place)?.answer
+}
+
 pub fn Sheet.findings(self) -> Findings { Findings(@outline, @behavior()) }
 
 // How much would go with a state or an event, if it were removed.

@@ -47,3 +47,11 @@ fieldset[name=code] { display: contents }
 .answer :is(p, blockquote) { margin: 0; white-space: pre-line }
 .answer blockquote { padding: 0; border: 0; color: var(--objected-ink) }
 .answer [role=alert] { padding: .5rem; background: var(--card); border: 1px solid var(--edge); border-radius: var(--radius) }
+
+/* A drawing, with a panel that stays beside it as the page scrolls. */
+.with-drawing { display: grid; grid-template-columns: minmax(0, 1fr) 26rem; gap: 1.25rem; align-items: start }
+.with-drawing > aside { position: sticky; top: calc(var(--look-bars) + 1rem); max-height: calc(100dvh - var(--look-bars) - 2rem); overflow-y: auto; overflow-wrap: anywhere; box-sizing: border-box }
+@media (max-width: 60rem) {
+  .with-drawing { grid-template-columns: minmax(0, 1fr) }
+  .with-drawing > aside { position: static; order: -1; max-height: none }
+}

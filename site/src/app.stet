@@ -8,6 +8,7 @@ import ./history_screen
 import ./outline_screen
 import ./grid_screen
 import ./cell_panel
+import ./drawing_screen
 import ./people_screen
 import ./reset_screens
 import ./sign_in { SignInForm }

@@ -30,6 +30,7 @@ pub view ProposalCard(
   >
     <h3>
       if cell.agreement is none { "Proposed" } else { "Proposed change" }
+      if proposal.objection is not none { ", with an objection" }
     </h3>
     if @is_editing {
       <ProposalEditor id={id} cell={cell} answer={proposal.answer} on.close={@is_editing = false}/>
