@@ -35,6 +35,8 @@ pub fn Outline.name_of(self, id: Int) -> Text {
   @state(id)?.name else @event(id)?.name else "(removed)"
 }
 
+pub fn Outline.names_of(self, ids: [Int]) -> Text { ids.map(id => @name_of(id)).join(" → ") }
+
 pub fn Outline.terms(self, kind: Kind) -> List<Term> {
   if kind is :state { @states } else { @events }
 }

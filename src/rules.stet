@@ -28,8 +28,7 @@ fn only_engineers_decide(before: State, after: State, role: Int) -> Bool {
   after.agreements.all_changes(before.agreements, (_, _, _) => is_engineer)
     and after.proposals.all_changes(before.proposals, (_, old_proposal, new_proposal) => {
       proposal = new_proposal else return true
-      is_edited =
-        old_proposal?.revision != proposal.revision or old_proposal?.answer != proposal.answer
+      is_edited = proposal.revision > before.last_revision
       is_engineer or proposal.objection == (if is_edited { none } else { old_proposal?.objection })
     })
 }

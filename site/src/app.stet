@@ -9,6 +9,7 @@ import ./outline_screen
 import ./grid_screen
 import ./cell_panel
 import ./drawing_screen
+import ./try_screen
 import ./people_screen
 import ./reset_screens
 import ./sign_in { SignInForm }

@@ -69,12 +69,13 @@ view Verdict(id: Text, current: Version, opened: Version?, on.open) {
   live is_stale = opened != current
   var is_objecting = false
 
-  fn agree() {
-    await Server.decisions.agree(id, Seen.of(opened else return))
+  // allow(unchecked-edit): no refresh changes `opened`, but only the person's own press.
+  fn seen() -> Seen<Version> {
+    Seen.of(opened else panic("the buttons are disabled until it's opened"))
   }
 
   fn object(reason: Remark) {
-    await Server.decisions.object(id, Seen.of(opened else return), reason)
+    await Server.decisions.object(id, seen(), reason)
     @is_objecting = false
   }
 
@@ -88,7 +89,11 @@ view Verdict(id: Text, current: Version, opened: Version?, on.open) {
     </form>
   } else {
     <div class="row">
-      <button class="primary" disabled={@is_stale} on.click={await agree()}>
+      <button
+        class="primary"
+        disabled={@is_stale}
+        on.click={await Server.decisions.agree(id, seen())}
+      >
         <Icon name={icons.check}/>"Agree"
       </button>
       <button disabled={@is_stale} on.click={@is_objecting = true}>"Object…"</button>

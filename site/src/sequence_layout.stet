@@ -33,6 +33,7 @@ pub view SequenceLayout(id: Text, children: view()) at "/sequences/{id}" in Shel
     <nav aria-label="This sequence">
       <Tab id={id} section="grid"><Icon name={icons.grid_3x3}/>"Grid"</Tab>
       <Tab id={id} section="drawing"><Icon name={icons.workflow}/>"Drawing"</Tab>
+      <Tab id={id} section="try"><Icon name={icons.play}/>"Try it"</Tab>
       <Tab id={id} section="outline"><Icon name={icons.list}/>"States and events"</Tab>
       <Tab id={id} section="history"><Icon name={icons.history}/>"History"</Tab>
     </nav>
