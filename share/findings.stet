@@ -14,6 +14,8 @@ pub fn Findings.new(outline: Outline, behavior: Behavior) -> Findings {
   }
 }
 
+pub fn Findings.count(self) -> Int { @unanswered.size + @unreachable.size + @no_way_back.size }
+
 fn unanswered(outline: Outline, behavior: Behavior) -> List<Place> {
   claim every state in outline.states {
     every event in outline.events {

@@ -8,12 +8,36 @@ import ./access
 import ./history
 import ./state { Sequence, State }
 
-pub data Summary { key id: Text, details: Details }
+// `to_review` and `objections` count the proposals that are waiting for the person who asked.
+pub data Summary {
+  key id: Text,
+  details: Details,
+  combinations: Int,
+  agreed: Int,
+  unreachable: Int,
+  no_way_back: Int,
+  to_review: Int,
+  objections: Int,
+}
 
 pub Summary is fields.Fields
 
 export query list(user: User, db: State) -> List<Summary> {
-  access.sequences(db, user).map(((id, sequence)) => Summary { id, details: sequence.details })
+  access.sequences(db, user).map(((id, sequence)) => summary_of(sheet_of(db, user, id, sequence)))
+}
+
+fn summary_of(shown: Sheet) -> Summary {
+  found = shown.findings()
+  Summary {
+    id: shown.id,
+    details: shown.details,
+    combinations: shown.outline.states.size * shown.outline.events.size,
+    agreed: shown.agreed.size,
+    unreachable: found.unreachable.size,
+    no_way_back: found.no_way_back.size,
+    to_review: shown.proposed.count(it => it.awaits_me),
+    objections: shown.proposed.count(it => it.is_mine and it.is_objected),
+  }
 }
 
 export query sheet(user: User, db: State, id: Text) -> Sheet {

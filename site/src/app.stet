@@ -10,6 +10,7 @@ import ./grid_screen
 import ./cell_panel
 import ./drawing_screen
 import ./try_screen
+import ./findings_screen
 import ./people_screen
 import ./reset_screens
 import ./sign_in { SignInForm }

@@ -1,12 +1,12 @@
 // The first screen lists every sequence.
 import icons { Icon }
 import router
-import extra/data_table
 import widgets/dialog
 import ../../src/account
 import ../../src/example
-import ../../src/sequences { Summary }
+import ../../src/sequences
 import ./layout { Field, LongField, Shell }
+import ./sequence_table { SequenceTable }
 
 view HomeScreen() at "/" in Shell {
   live me = await Server.account.me()
@@ -44,26 +44,6 @@ view HomeScreen() at "/" in Shell {
 fn start_example() {
   id = await Server.example.start()
   router.push("/sequences/{id}/grid")
-}
-
-view SequenceTable(summaries: List<Summary>) {
-  live columns = [
-    data_table.column("details.name", "Sequence"),
-    data_table.column("details.machine", "Machine", filter: true),
-  ]
-  live table =
-    data_table.table(summaries, summary => summary.id, @columns, default_sort: "details.name")
-
-  <data_table.DataTable table={@table} label="Sequences">
-    view cell(summary, field) {
-      match field {
-        "details.name" => <a class="row-link" href="/sequences/{summary.id}/grid">
-          {summary.details.name}
-        </a>
-        else => "{@table.cell_text(summary, field)}"
-      }
-    }
-  </data_table.DataTable>
 }
 
 view NewSequenceDialog(on.close) {

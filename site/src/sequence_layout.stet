@@ -12,6 +12,7 @@ pub view SequenceLayout(id: Text, children: view()) at "/sequences/{id}" in Shel
   live me = await Server.account.me()
   live sheet = await Server.sequences.sheet(id)
   live details = @sheet.details
+  live finding_count = @sheet.findings().count()
   var is_editing = false
 
   <title>{@details.name}</title>
@@ -32,6 +33,10 @@ pub view SequenceLayout(id: Text, children: view()) at "/sequences/{id}" in Shel
     </header>
     <nav aria-label="This sequence">
       <Tab id={id} section="grid"><Icon name={icons.grid_3x3}/>"Grid"</Tab>
+      <Tab id={id} section="findings">
+        <Icon name={icons.triangle_alert}/>"Findings"
+        if @finding_count > 0 { <span class="badge danger">"{@finding_count}"</span> }
+      </Tab>
       <Tab id={id} section="drawing"><Icon name={icons.workflow}/>"Drawing"</Tab>
       <Tab id={id} section="try"><Icon name={icons.play}/>"Try it"</Tab>
       <Tab id={id} section="outline"><Icon name={icons.list}/>"States and events"</Tab>

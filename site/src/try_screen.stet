@@ -73,6 +73,12 @@ view TryScreen(
   </div>
 }
 
+pub fn walk_address(id: Str, start: Int, events: [Int]) -> Href {
+  var address: Href = "/sequences/{id}/try?from={start}"
+  for event_id in events { address = "{address}&events={event_id}" }
+  address
+}
+
 view Position(sheet: Sheet, state: Int) {
   live way_back = sheet.behavior().route(state, sheet.outline.rest)
 

@@ -1,0 +1,2 @@
+.row { --gap: .5rem; flex-wrap: nowrap }
+progress { width: 6rem }
