@@ -94,7 +94,7 @@ view StateShape(
       y="{box.top}"
       width="{2 * half_width}"
       height="{box.height}"
-      rx={if is_rest { "22" } else { "5" }}
+      rx={if is_rest { "12" } else { "5" }}
     />
     <text class="name" y="{@middle + 5 - 7 * @remarks.size}">{box.state.name}</text>
     for i, remark in @remarks key i {

@@ -1,7 +1,8 @@
-.findings { display: grid; grid-template-columns: 1fr 1fr; gap: 1.25rem; max-width: 80rem; overflow-wrap: anywhere }
+.findings { display: grid; grid-template-columns: 1fr 1fr; gap: 1.25rem; overflow-wrap: anywhere }
 .findings section { align-content: start; --gap: .5rem }
 .findings ul:empty, .findings dl:empty { display: none }
 .findings li { align-items: center }
+.findings li small { white-space: normal }
 .findings .button { flex: none }
 #unanswered { grid-column: 1 / -1 }
 

@@ -11,3 +11,8 @@ nav a {
 }
 nav a:hover { color: var(--foreground) }
 nav a[aria-current] { color: var(--primary-text); border-color: var(--primary) }
+
+@media (max-width: 48rem) {
+  nav { flex-wrap: wrap; gap: 0 }
+  nav a :global(svg) { display: none }
+}
