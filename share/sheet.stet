@@ -3,6 +3,7 @@ import ./behavior { Behavior }
 import ./findings { Findings }
 import ./design { Details, Outline, Term }
 import ./outcomes { Answer, Outcome, Place, mentions }
+import ./traces { Trace }
 
 pub data Agreed { place: Place, answer: Answer }
 
@@ -15,12 +16,15 @@ pub data Proposed {
   awaits_me: Bool,
 }
 
+pub data SavedWalk { key id: Text, name: Text, start: Int, events: List<Int>, ending: Int }
+
 pub data Sheet {
   id: Text,
   details: Details,
   outline: Outline,
   agreed: List<Agreed>,
   proposed: List<Proposed>,
+  walks: List<SavedWalk>,
 }
 
 pub fn Sheet.behavior(self) -> Behavior {
@@ -48,6 +52,12 @@ pub fn Sheet.answer(self, place: Place) -> Answer? {
 }
 
 pub fn Sheet.findings(self) -> Findings { Findings(@outline, @behavior()) }
+
+// The saved walks that no longer end where they did.
+pub fn Sheet.changed_walks(self) -> List<SavedWalk> {
+  agreed = @behavior()
+  @walks.filter(walk => Trace(agreed, walk.start, walk.events).ending() != walk.ending)
+}
 
 // How much would go with a state or an event, if it were removed.
 pub data Usage { term: Term, agreements: Int, proposals: Int }

@@ -27,3 +27,8 @@ pub fn Trace.new(behavior: Behavior, start: Int, events: [Int]) -> Trace {
 
   Trace { steps, state, blocked_by: none }
 }
+
+// Where the walk ends, or none if it doesn't get to its end.
+pub fn Trace.ending(self) -> Int? {
+  if @blocked_by is none { @state } else { none }
+}

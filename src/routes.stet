@@ -12,6 +12,7 @@ import ./proposals
 import ./decisions
 import ./cells
 import ./example
+import ./walks
 import ./state { database }
 
 // To keep one user from filling the server, add `calls_per_tenant` (`stet doc OVERLOAD`).
@@ -33,6 +34,7 @@ pub fn add(edit router: backend.Router) {
   decisions.add_routes(edit router)
   cells.add_routes(edit router)
   example.add_routes(edit router)
+  walks.add_routes(edit router)
   backend.add_sign_out(edit router, database)
   router.background(() => account_mail.send_codes(database))
   router.background(() => account_mail.send_links(database))

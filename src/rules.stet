@@ -6,6 +6,7 @@ fn only_designers_design(before: State, after: State, role: Int) -> Bool {
   may_design = role != Role.reader.rank
   after.sequences.all_changes(before.sequences, (_, _, _) => may_design)
     and after.proposals.all_changes(before.proposals, (_, _, _) => may_design)
+    and after.walks.all_changes(before.walks, (_, _, _) => may_design)
 }
 
 // Every answer that's proposed is by its author, and has a revision that has never been used. So a

@@ -3,7 +3,7 @@ import calls { Edit }
 import fields
 import server/backend { Tx, User }
 import ../share/design { Details, with_note }
-import ../share/sheet { Agreed, Proposed, Sheet }
+import ../share/sheet { Agreed, Proposed, SavedWalk, Sheet }
 import ./access
 import ./history
 import ./state { Sequence, State }
@@ -60,7 +60,17 @@ pub fn sheet_of(db: State, user: User, id: Str, sequence: Sequence) -> Sheet {
     }
   })
 
-  Sheet { id, details: sequence.details, outline: sequence.outline, agreed, proposed }
+  walks = db.walks.all().under(id).to_list().map(((key, walk)) => {
+    SavedWalk {
+      id: key.1,
+      name: walk.name,
+      start: walk.start,
+      events: walk.events,
+      ending: walk.ending,
+    }
+  })
+
+  Sheet { id, details: sequence.details, outline: sequence.outline, agreed, proposed, walks }
 }
 
 export mutation start(edit db: State, edit tx: Tx, details: Details) -> Text {

@@ -5,7 +5,7 @@ part rules
 import server/members
 import server/saved_state
 import server/store
-import ../share/design { Details, Outline, Remark, Term }
+import ../share/design { Details, Name, Outline, Remark, Term }
 import ../share/outcomes { Answer, Place, meaning }
 import ./roles { Role }
 
@@ -32,6 +32,8 @@ pub data Objection { engineer_id: Text, reason: Remark }
 pub type AgreementKey = (Text, Place)
 
 pub data Agreement { answer: Answer, revision: Int, author_id: Text, engineer_id: Text, at: Moment }
+
+pub data Walk { name: Name, start: Int, events: List<Int>, ending: Int }
 
 pub type Deed =
   | started
@@ -73,6 +75,7 @@ pub type State {
   pub sequences: store.Table<Text, Sequence> = store.Table(),
   pub proposals: store.Table<ProposalKey, Proposal> = store.Table(),
   pub agreements: store.Table<AgreementKey, Agreement> = store.Table(),
+  pub walks: store.Table<(Text, Text), Walk> = store.Table(),  // by sequence and then id
   pub last_revision: Int = 0,
 
   // By sequence and then id, so each sequence's entries are in order.
@@ -110,7 +113,15 @@ pub State is saved_state.Stored {
   // This runs after every change, whichever mutation, job or sign-up made it. If a rule is broken,
   // nothing is saved. state.tests breaks each one on purpose.
   fn rules(before: State, after: State, edit tx: saved_state.Tx) {
-    State { names, history, sequences: _, proposals: _, agreements: _, last_revision: _ } = after
+    State {
+      names,
+      history,
+      sequences: _,
+      proposals: _,
+      agreements: _,
+      walks: _,
+      last_revision: _,
+    } = after
 
     only_own_name = names.all_changes(before.names, (member_id, _, _) => member_id == tx.user_id)
     tx.guard_rule(

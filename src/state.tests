@@ -60,6 +60,11 @@ test "a reader can't change a design" {
   expect broken_by("ann", :programmer, db => db.sequences.put("t", sample_sequence())) == ""
   expect broken_by("ann", :reader, db => db.sequences.put("t", sample_sequence()))
     == "a reader can't change a design"
+  expect broken_by("giulia", :reader, db => db.proposals.remove(giulias))
+    == "a reader can't change a design"
+  walk = Walk { name: "Start", start: 1, events: [3], ending: 2 }
+  expect broken_by("ann", :reader, db => db.walks.put(("s", "w"), walk))
+    == "a reader can't change a design"
 }
 
 test "the history is only added to, under one's own name" {

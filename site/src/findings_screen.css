@@ -4,7 +4,7 @@
 .findings li { align-items: center }
 .findings li small { white-space: normal }
 .findings .button { flex: none }
-#unanswered { grid-column: 1 / -1 }
+#changed-walks, #unanswered { grid-column: 1 / -1 }
 
 dl { display: block; margin: 0 }
 dl > div { display: grid; grid-template-columns: 13rem 1fr; align-items: baseline; gap: .4rem 1rem; padding-block: .5rem; border-block-start: 1px solid var(--border) }

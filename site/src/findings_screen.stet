@@ -3,13 +3,14 @@ import icons { Icon }
 import ../../share/outcomes { Place }
 import ../../share/sheet { Sheet }
 import ../../src/sequences
+import ./saved_walks { WalkList, walk_address }
 import ./sequence_layout { SequenceLayout }
 import ./squares { cell_address, squares_of }
-import ./try_screen { walk_address }
 
 view FindingsScreen(id: Text) at "/sequences/{id}/findings" in SequenceLayout {
   live sheet = await Server.sequences.sheet(id)
   live found = @sheet.findings()
+  live changed_walks = @sheet.changed_walks()
   live rest = @sheet.outline.name_of(@sheet.outline.rest)
 
   <div class="findings">
@@ -29,6 +30,14 @@ view FindingsScreen(id: Text) at "/sequences/{id}/findings" in SequenceLayout {
         for state in @found.unreachable { <Island sheet={@sheet} state={state}/> }
       </ul>
     </section>
+    if not @changed_walks.is_empty() {
+      <section class="card stack" id="changed-walks">
+        <Heading count={@changed_walks.size} title="Saved walks that have changed">
+          "If the new ending is right, remove the walk under “Try it”, and save it again."
+        </Heading>
+        <WalkList sheet={@sheet} listed={@changed_walks} may_remove={false}/>
+      </section>
+    }
     <section class="card stack" id="unanswered">
       <Heading count={@found.unanswered.size} title="Unanswered">
         "Nothing has been agreed for these events, so nobody knows what the machine would do."

@@ -12,7 +12,7 @@ pub view SequenceLayout(id: Text, children: view()) at "/sequences/{id}" in Shel
   live me = await Server.account.me()
   live sheet = await Server.sequences.sheet(id)
   live details = @sheet.details
-  live finding_count = @sheet.findings().count()
+  live finding_count = @sheet.findings().count() + @sheet.changed_walks().size
   var is_editing = false
 
   <title>{@details.name}</title>

@@ -3,9 +3,11 @@ import icons { Icon }
 import ../../share/outcomes { Place }
 import ../../share/sheet { Sheet }
 import ../../share/traces { Trace }
+import ../../src/account
 import ../../src/sequences
 import ./drawing { Drawing }
 import ./outcome_label { OutcomeLabel }
+import ./saved_walks { SaveWalkForm, WalkList }
 import ./sequence_layout { SequenceLayout }
 import ./squares { cell_address }
 
@@ -14,6 +16,7 @@ view TryScreen(
   edit from: Int? = none,
   edit events: List<Int> = [],
 ) at "/sequences/{id}/try" in SequenceLayout {
+  live me = await Server.account.me()
   live sheet = await Server.sequences.sheet(id)
   live start = @from else @sheet.outline.rest
   live walked = Trace(@sheet.behavior(), @start, @events)
@@ -77,15 +80,16 @@ view TryScreen(
           <button class="small" on.click={start_in(@start)}>"Start again"</button>
         </div>
         <Steps sheet={@sheet} start={@start} steps={@walked.steps}/>
+        if @me.may_design and @walked.ending() is some(ending) {
+          <SaveWalkForm id={id} start={@start} events={@events} ending={ending}/>
+        }
+      }
+      if not @sheet.walks.is_empty() {
+        <h3>"Saved walks"</h3>
+        <WalkList sheet={@sheet} listed={@sheet.walks} may_remove={@me.may_design}/>
       }
     </aside>
   </div>
-}
-
-pub fn walk_address(id: Str, start: Int, events: [Int]) -> Href {
-  var address: Href = "/sequences/{id}/try?from={start}"
-  for event_id in events { address = "{address}&events={event_id}" }
-  address
 }
 
 view Position(sheet: Sheet, state: Int) {
