@@ -47,3 +47,40 @@ test "the grid follows what colleagues do" {
     )
   })
 }
+
+test "an engineer goes from one proposal to the next, and round to the first" {
+  play(() => {
+    team = Team()
+    team.propose(team.giulia, starting, :stays)
+    team.propose(team.marco, Place { state: unclamping, event: door_opens }, :stays)
+    team.propose(team.giulia, Place { state: swinging, event: change_asked }, :stays)
+
+    // His own proposal isn't his to review.
+    tab = team.open(team.marco, "grid")
+    expect tab.texts(css(".next-links a")) == ["Next to review (2)", "Next blank (3)"]
+    tab.click("Next to review")
+    tab.click("Next to review")
+    expect tab.texts(css("aside h2")) == ["What if Change asked in Swinging?"]
+    expect tab.attribute(css(".square[aria-current]"), "id") == "square-{swinging}-{change_asked}"
+    tab.click("Agree")
+    tab.click("Next to review")
+    tab.click("Object…")
+    tab.type("What's wrong with it?", "It has to start.")
+    tab.click("Send objection")
+    expect tab.texts(css(".next-links a")) == ["Next blank (3)"]
+
+    giulia = team.open(team.giulia, "grid")
+    giulia.click("Next objection")
+    expect giulia.texts(css("aside h2")) == ["What if Change asked in At rest?"]
+  })
+}
+
+test "the arrow keys move around the grid, and stop at its edge" {
+  play(() => {
+    team = Team()
+    tab = team.open(team.marco, "grid")
+    tab.focus(css("#square-{at_rest}-{change_asked}"))
+    for key in ["down", "right", "right", "enter"] { tab.press(key) }
+    expect tab.texts(css("aside h2")) == ["What if Door opens in Unclamping?"]
+  })
+}

@@ -7,6 +7,8 @@
 .panel > header { display: flex; align-items: start; gap: .5rem }
 .panel > header a { flex: none }
 .panel > small + small { margin-block-start: -.5rem }
+.panel > footer { position: sticky; bottom: -1rem; margin: auto -1rem -1rem; padding: .6rem 1rem; background: var(--card); border-block-start: 1px solid var(--border) }
+.panel > footer:not(:has(:global(a))) { display: none }
 h2 { flex: 1; margin: 0; font-size: 1.15rem }
 h2 small { color: var(--muted-foreground); font-size: 1em; font-weight: 400 }
 

@@ -4,11 +4,14 @@ import ../../share/outcomes { Place }
 import ../../share/versions { Version }
 import ../../src/account
 import ../../src/cells
+import ../../src/sequences
 import ./agreement_card { AgreementCard }
 import ./discussion { Discussion }
-import ./grid_screen { GridLayout }
+import ./grid_screen { GridLayout, square_id }
+import ./next_links { NextLinks }
 import ./proposal_card { ProposalCard }
 import ./proposal_forms { NewProposalForm }
+import ./squares { squares_of }
 
 view CellPanel(
   id: Text,
@@ -17,6 +20,7 @@ view CellPanel(
 ) at "/sequences/{id}/grid/{state_id}/{event_id}" in GridLayout {
   live me = await Server.account.me()
   live cell = await Server.cells.open(id, Place { state: state_id, event: event_id })
+  live sheet = await Server.sequences.sheet(id)
   live is_blank = @cell.agreement is none and @cell.proposals.is_empty()
   var is_proposing = false
 
@@ -28,7 +32,7 @@ view CellPanel(
     @opened.push(version)
   }
 
-  task show_square { Window.scroll_into_view("square-{state_id}-{event_id}") }
+  task show_square { Window.scroll_into_view(square_id(@cell.place)) }
 
   <aside class="panel stack" aria-label="This combination">
     <header>
@@ -75,5 +79,8 @@ view CellPanel(
     }
 
     <Discussion id={id} cell={@cell}/>
+    <footer>
+      <NextLinks id={id} squares={squares_of(@sheet).values()} current={@cell.place}/>
+    </footer>
   </aside>
 }

@@ -1,11 +1,12 @@
 .workbench { display: flex; align-items: start; gap: 1.25rem }
 .workbench > .stack { flex: 1; min-width: 0; --gap: .75rem; grid-template-columns: minmax(0, 1fr) }
 
+.toolbar { justify-content: space-between; min-height: 1.75rem }
 .legend { display: flex; flex-wrap: wrap; gap: .25rem 1.25rem; margin: 0; padding: 0; list-style: none }
 .legend li { display: flex; align-items: center; gap: .4rem }
 .legend i { width: 1rem; height: 1rem; border-radius: 3px; border: 1px solid var(--edge) }
 
-.review-grid { margin: 0; padding: 0; max-height: calc(100dvh - var(--look-bars) - 12.5rem); min-height: 12rem; border: 1px solid var(--border); border-radius: var(--radius); scroll-padding: 3.5rem 0 0 9rem }
+.review-grid { margin: 0; padding: 0; max-height: calc(100dvh - var(--look-bars) - 13rem); min-height: 12rem; border: 1px solid var(--border); border-radius: var(--radius); scroll-padding: 3.5rem 0 0 9rem }
 .review-grid :global(table) { height: 1px; width: 100% }
 .review-grid :global(:is(th, td)) { white-space: normal; border-inline-end: 1px solid var(--border) }
 .review-grid :global(th) { padding: .5rem; color: var(--foreground); font-weight: 600; line-height: 1.25 }

@@ -4,10 +4,12 @@ import icons { Icon }
 import router
 import extra/data_table
 import extra/data_table { Query }
-import ../../share/design { max_terms }
+import extra/data_table/cells
+import ../../share/design { Outline, max_terms }
 import ../../share/outcomes { Place }
 import ../../share/sheet { Sheet }
 import ../../src/sequences
+import ./next_links { NextLinks }
 import ./outcome_label { OutcomeLabel }
 import ./sequence_layout { SequenceLayout }
 import ./squares { Square, Standing, cell_address, squares_of }
@@ -25,7 +27,12 @@ pub view GridLayout(id: Text, children: view()) at "/sequences/{id}/grid" in Seq
   } else {
     <div class="workbench">
       <div class="stack">
-        <Legend squares={@squares.values()}/>
+        <div class="row toolbar">
+          <Legend squares={@squares.values()}/>
+
+          // While a cell is open, its panel has these.
+          if router.segments().last() == "grid" { <NextLinks id={id} squares={@squares.values()}/> }
+        </div>
         <Grid sheet={@sheet} squares={@squares}/>
       </div>
       children()
@@ -57,6 +64,14 @@ view Grid(sheet: Sheet, squares: Map<Place, Square>) {
     )
   live table = data_table.table(@rows, row => "{row.id}", @columns, Query { page_size: max_terms })
 
+  // Tab stops at just one cell, and the arrow keys move among them.
+  var last_focused: Place? = none
+  live tab_stop = if @last_focused is some(place) and squares.has(place) {
+    place
+  } else {
+    squares.keys()[0]
+  }
+
   <data_table.Table
     table={@table}
     label="States and events"
@@ -64,9 +79,20 @@ view Grid(sheet: Sheet, squares: Map<Place, Square>) {
     class="pin-first review-grid"
   >
     view cell(row, field) {
-      if field.to_int() is some(event) {
-        square = squares.get(Place { state: row.id, event }) else return
-        <SquareLink sheet={sheet} square={square}/>
+      if field.to_int() is some(event_id) {
+        square = squares.get(Place { state: row.id, event: event_id }) else return
+        <SquareLink
+          sheet={sheet}
+          square={square}
+          tabindex={if square.place == @tab_stop { "0" } else { "-1" }}
+          on.focus={@last_focused = square.place}
+          on.keydown={
+            move = cells.move_for(event.key, event.ctrl or event.meta, false) else return
+            if event.alt { return }
+            event.prevent_default()
+            Window.focus(square_id(neighbor(sheet.outline, square.place, move)))
+          }
+        />
       } else {
         <span class="state-name">
           {row.name}
@@ -77,15 +103,26 @@ view Grid(sheet: Sheet, squares: Map<Place, Square>) {
   </data_table.Table>
 }
 
-view SquareLink(sheet: Sheet, square: Square) {
+fn neighbor(outline: Outline, place: Place, move: cells.Move) -> Place {
+  line = outline.states.find_where(term => term.id == place.state) else return place
+  column = outline.events.find_where(term => term.id == place.event) else return place
+  last = cells.Cell { line: outline.states.size - 1, column: outline.events.size - 1 }
+  next = cells.Cell { line, column }.after(move, last, 10)
+  Place { state: outline.states[next.line].id, event: outline.events[next.column].id }
+}
+
+pub fn square_id(place: Place) -> HtmlName { "square-{place.state}-{place.event}" }
+
+view SquareLink(sheet: Sheet, square: Square, ...a) {
   live address = cell_address(sheet.id, square.place)
   live standing = square.standing()
 
   <a
-    id="square-{square.place.state}-{square.place.event}"
+    id={square_id(square.place)}
     class="square is-{@standing.name}"
     href={@address}
     aria-current={if router.url == "{@address}" { "true" }}
+    ...
   >
     if square.agreed is some(answer) {
       <OutcomeLabel outcome={answer.outcome} outline={sheet.outline}/>
