@@ -34,6 +34,7 @@ pub data Cell {
   agreement: ShownAgreement?,
   proposals: List<ShownProposal>,
   history: List<Line>,
+  also_blank: List<Term>,  // the other states in which this event has no outcome or proposal
 }
 
 // allow(mass-assignment): a Place is only a key.
@@ -58,6 +59,9 @@ export query open(user: User, db: State, id: Text, place: Place) -> Cell {
     agreement,
     proposals,
     history: history.lines_at(db, id, place),
+    also_blank: outline.states.filter(
+      other => other.id != state.id and is_blank(db, id, Place { ..place, state: other.id })
+    ),
   }
 }
 
@@ -66,6 +70,10 @@ export mutation comment(edit db: State, edit tx: Tx, id: Text, place: Place, tex
   outline = access.sequence_to(db, tx, :comment, id).outline
   _ = terms_at(outline, place)
   history.record_at(edit db, edit tx, id, outline, place, :commented, text)
+}
+
+fn is_blank(db: State, id: Str, place: Place) -> Bool {
+  not db.agreements.has((id, place)) and db.proposals.count_under((id, place)) == 0
 }
 
 fn terms_at(outline: Outline, place: Place) -> (Term, Term) {

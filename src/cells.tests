@@ -1,6 +1,8 @@
 // Scenes of the panel in which a combination is proposed, discussed and decided.
 import test_tabs { BrowserTab, css }
 import server/scenarios { TestClient, becomes_true, wait }
+import ../share/outcomes { Place }
+import ./terms { Wording }
 import ./main { play }
 import ./people { invited }
 import ./team { Team, at_rest, change_asked, starting, swinging, unclamping }
@@ -143,5 +145,24 @@ test "a reader can only comment" {
     tab.click("Comment")
     expect tab.texts(css("aside li p")) == ["Stays", "What does the operator see?"]
     expect tab.texts(css("aside button")) == ["Comment"]
+  })
+}
+
+test "one answer is proposed in several blank states at once" {
+  play(() => {
+    team = Team()
+    clamping = team.giulia.send(Server.terms.add(team.id, :state, Wording { name: "Clamping" }))
+    team.propose(team.marco, Place { state: unclamping, event: change_asked }, :stays)
+    tab = open_cell(team, team.giulia)
+    tab.click("Propose the same in other blank states")
+    expect tab.texts(css("details label")) == ["Swinging", "Clamping"]
+    tab.click("Go to another state")
+    tab.type("Which state", "Swinging")
+    expect tab.texts(css("details label")) == ["Clamping"]
+    tab.click(css("details input"))
+    tab.click("Propose")
+    proposed =
+      team.sheet().proposed.filter(it => it.is_mine).map(it => (it.place.state, it.outcome))
+    expect proposed == [(at_rest, :goes_to(swinging)), (clamping, :goes_to(swinging))]
   })
 }

@@ -8,14 +8,26 @@ import ./access
 import ./history
 import ./state { Deed, Proposal, State }
 
+// An event such as an emergency stop does the same in many states, and `also_in` has their ids.
+// Each gets a proposal of its own, to be decided by itself. If one is refused, none is saved.
 // allow(mass-assignment): a Place is only a key.
-export mutation propose(edit db: State, edit tx: Tx, id: Text, place: Place, answer: Answer) {
+export mutation propose(
+  edit db: State,
+  edit tx: Tx,
+  id: Text,
+  place: Place,
+  answer: Answer,
+  also_in: List<Int> = [],
+) {
   outline = access.sequence_to(db, tx, :design, id).outline
-  if db.proposals.has((id, place, tx.user_id)) {
-    fail calls.invalid("You already have a proposal for {place.words(outline)}. Edit that one.")
-  }
+  for state in [place.state] + also_in {
+    here = Place { state, event: place.event }
+    if db.proposals.has((id, here, tx.user_id)) {
+      fail calls.invalid("You already have a proposal for {here.words(outline)}. Edit that one.")
+    }
 
-  save(edit db, edit tx, id, outline, place, answer, :proposed)
+    save(edit db, edit tx, id, outline, here, answer, :proposed)
+  }
 }
 
 // allow(mass-assignment): a Place is only a key.

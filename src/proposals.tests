@@ -84,3 +84,16 @@ test "a state isn't removed if it has been used since the person looked" {
       and e.code == "changed_elsewhere"
   })
 }
+
+test "if one of several states is refused, nothing is proposed" {
+  play(() => {
+    team = Team()
+    answer = Answer { outcome: :goes_to(swinging) }
+    proposing = Server.proposals.propose(team.id, starting, answer, [
+      unclamping,
+      each(swinging, unclamping, 99),
+    ])
+    expect team.giulia.send(proposing) fails e and e.kind is :invalid
+    expect outcomes_proposed(team).is_empty()
+  })
+}

@@ -8,6 +8,7 @@ import ./layout { LongField }
 pub view NewProposalForm(id: Text, cell: Cell, on.begin, on.done) {
   // No outcome is chosen to begin with, so nobody proposes one by accident.
   var draft = Draft<Answer>.blank()
+  live others = cell.also_blank.filter(state => @draft.outcome.value() != :goes_to(state.id))
 
   <form
     edits={edit @draft}
@@ -19,6 +20,16 @@ pub view NewProposalForm(id: Text, cell: Cell, on.begin, on.done) {
     }
   >
     <AnswerFields cell={cell} answer={edit @draft}/>
+    if not @others.is_empty() {
+      <details>
+        <summary>"Propose the same in other blank states"</summary>
+        <fieldset name="also_in" aria-label="Other states">
+          for state in @others {
+            <label><input type="checkbox" name="also_in" value="{state.id}"/>{state.name}</label>
+          }
+        </fieldset>
+      </details>
+    }
     <button class="primary">"Propose"</button>
   </form>
 }
