@@ -13,6 +13,7 @@ test "each route keeps users apart" with scenarios {
     :shared("/_calls/account/join"),
     :shared("/_calls/reset/*"),
     :shared("/_calls/sequences/*"),
+    :shared("/_calls/spreadsheet/*"),
     :shared("/_calls/walks/*"),
     :shared("/_calls/example/*"),
     :shared("/_calls/cells/*"),

@@ -16,6 +16,7 @@ test "the history says who did what, newest first, and can be searched" with tes
     _ = giulia.send(Server.sequences.start(Details { name: "Homing", machine: "VM 800" }))
 
     tab = marco.open_tab("/sequences/{id}/history")
+    tab.click("More")
     tab.click("Edit details")
     tab.type("Name", "Tool change")
     tab.click("Save")

@@ -13,6 +13,7 @@ import ./decisions
 import ./cells
 import ./example
 import ./walks
+import ./spreadsheet
 import ./state { database }
 
 // To keep one user from filling the server, add `calls_per_tenant` (`stet doc OVERLOAD`).
@@ -35,6 +36,7 @@ pub fn add(edit router: backend.Router) {
   cells.add_routes(edit router)
   example.add_routes(edit router)
   walks.add_routes(edit router)
+  spreadsheet.add_routes(edit router)
   backend.add_sign_out(edit router, database)
   router.background(() => account_mail.send_codes(database))
   router.background(() => account_mail.send_links(database))

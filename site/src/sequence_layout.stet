@@ -1,11 +1,15 @@
 // The heading and the tabs that all of a sequence's screens share.
+import browser
 import editing { Draft }
 import icons { Icon }
 import router
 import widgets/dialog
+import widgets/floating
+import widgets/menus
 import ../../share/design { Details }
 import ../../src/account
 import ../../src/sequences
+import ../../src/spreadsheet
 import ./layout { Field, LongField, Shell }
 
 pub view SequenceLayout(id: Text, children: view()) at "/sequences/{id}" in Shell {
@@ -14,6 +18,11 @@ pub view SequenceLayout(id: Text, children: view()) at "/sequences/{id}" in Shel
   live details = @sheet.details
   live finding_count = @sheet.findings().count() + @sheet.changed_walks().size
   var is_editing = false
+
+  fn download() {
+    text = await Server.spreadsheet.agreed_behavior(id)
+    Files.download(File([text], "{@details.name}.csv"))
+  }
 
   <title>{@details.name}</title>
   <main class="sequence">
@@ -25,11 +34,20 @@ pub view SequenceLayout(id: Text, children: view()) at "/sequences/{id}" in Shel
           if not @details.purpose.is_blank() { " · {@details.purpose}" }
         </p>
       </hgroup>
-      if @me.may_design {
-        <button class="ghost end" on.click={@is_editing = true}>
-          <Icon name={icons.pencil}/>"Edit details"
-        </button>
-      }
+      <menus.Menu
+        class="ghost end"
+        aria-label="More"
+        placement={floating.Placement { align: :end }}
+      >
+        view label() {
+          <Icon name={icons.ellipsis}/><span class="wide-only">"More"</span>
+        }
+        if @me.may_design {
+          <menus.MenuItem on.click={@is_editing = true}>"Edit details"</menus.MenuItem>
+        }
+        <menus.MenuItem on.click={await download()}>"Download as a spreadsheet"</menus.MenuItem>
+        <menus.MenuItem on.click={Window.print()}>"Print this screen"</menus.MenuItem>
+      </menus.Menu>
     </header>
     <nav aria-label="This sequence">
       <Tab id={id} section="grid"><Icon name={icons.grid_3x3}/>"Grid"</Tab>
