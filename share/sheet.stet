@@ -21,6 +21,7 @@ pub data SavedWalk { key id: Text, name: Text, start: Int, events: List<Int>, en
 pub data Sheet {
   id: Text,
   details: Details,
+  is_archived: Bool,
   outline: Outline,
   agreed: List<Agreed>,
   proposed: List<Proposed>,

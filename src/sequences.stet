@@ -12,6 +12,7 @@ import ./state { Sequence, State }
 pub data Summary {
   key id: Text,
   details: Details,
+  is_archived: Bool,
   combinations: Int,
   agreed: Int,
   unreachable: Int,
@@ -31,6 +32,7 @@ fn summary_of(shown: Sheet) -> Summary {
   Summary {
     id: shown.id,
     details: shown.details,
+    is_archived: shown.is_archived,
     combinations: shown.outline.states.size * shown.outline.events.size,
     agreed: shown.agreed.size,
     unreachable: found.unreachable.size,
@@ -70,7 +72,8 @@ pub fn sheet_of(db: State, user: User, id: Str, sequence: Sequence) -> Sheet {
     }
   })
 
-  Sheet { id, details: sequence.details, outline: sequence.outline, agreed, proposed, walks }
+  Sequence { details, is_archived, outline, .. } = sequence
+  Sheet { id, details, is_archived, outline, agreed, proposed, walks }
 }
 
 export mutation start(edit db: State, edit tx: Tx, details: Details) -> Text {
@@ -97,4 +100,18 @@ export mutation describe(edit db: State, edit tx: Tx, id: Text, change: Edit<Det
   }
 
   details
+}
+
+// Nothing is ever deleted. Archiving only takes a sequence off the first screen.
+export mutation set_archived(edit db: State, edit tx: Tx, id: Text, is_archived: Bool) {
+  sequence = access.sequence_to(db, tx, :design, id)
+  if sequence.is_archived == is_archived { return }
+  db.sequences.put(id, Sequence { ..sequence, is_archived })
+  history.record(
+    edit db,
+    edit tx,
+    id,
+    if is_archived { :archived } else { :restored },
+    sequence.details.name,
+  )
 }

@@ -13,7 +13,12 @@ import ./roles { Role }
 pub type UserName = Text
   where not it.is_blank() and it.char_count() <= 100, "Enter a name of up to 100 characters."
 
-pub data Sequence { details: Details, outline: Outline, next_term_id: Int }
+pub data Sequence {
+  details: Details,
+  outline: Outline,
+  next_term_id: Int,
+  is_archived: Bool = false,
+}
 
 pub fn Sequence.new(details: Details) -> Sequence {
   outline = Outline { states: [Term { id: 1, name: "At rest" }], events: [], rest: 1 }
@@ -38,6 +43,8 @@ pub data Walk { name: Name, start: Int, events: List<Int>, ending: Int }
 pub type Deed =
   | started
   | described
+  | archived
+  | restored
   | added
   | reworded
   | made_rest

@@ -8,6 +8,8 @@ import ./sequence_layout { SequenceLayout }
 pub table deed_words(deed: Deed) -> Str {
   :started   => "Started"
   :described => "Edited details"
+  :archived  => "Archived"
+  :restored  => "Restored"
   :added     => "Added"
   :reworded  => "Reworded"
   :made_rest => "Made the rest state"

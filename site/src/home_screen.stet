@@ -8,9 +8,10 @@ import ../../src/sequences
 import ./layout { Field, LongField, Shell }
 import ./sequence_table { SequenceTable }
 
-view HomeScreen() at "/" in Shell {
+view HomeScreen(edit archived: Bool = false) at "/" in Shell {
   live me = await Server.account.me()
   live summaries = await Server.sequences.list()
+  live archived_count = @summaries.count(summary => summary.is_archived)
   var is_starting = false
 
   <title>"Sequences"</title>
@@ -35,7 +36,13 @@ view HomeScreen() at "/" in Shell {
         }
       </div>
     } else {
-      <SequenceTable summaries={@summaries}/>
+      <SequenceTable summaries={@summaries.filter(summary => @archived or not summary.is_archived)}>
+        if @archived_count > 0 {
+          <label>
+            <input type="checkbox" checked={edit @archived}/>"Include {@archived_count} archived"
+          </label>
+        }
+      </SequenceTable>
     }
   </main>
   if @is_starting { <NewSequenceDialog on.close={@is_starting = false}/> }

@@ -28,7 +28,10 @@ pub view SequenceLayout(id: Text, children: view()) at "/sequences/{id}" in Shel
   <main class="sequence">
     <header class="row">
       <hgroup>
-        <h1>{@details.name}</h1>
+        <h1>
+          {@details.name}
+          if @sheet.is_archived { " "<span class="badge">"Archived"</span> }
+        </h1>
         <p>
           {@details.machine}
           if not @details.purpose.is_blank() { " · {@details.purpose}" }
@@ -44,6 +47,11 @@ pub view SequenceLayout(id: Text, children: view()) at "/sequences/{id}" in Shel
         }
         if @me.may_design {
           <menus.MenuItem on.click={@is_editing = true}>"Edit details"</menus.MenuItem>
+          <menus.MenuItem
+            on.click={await Server.sequences.set_archived(id, not @sheet.is_archived)}
+          >
+            if @sheet.is_archived { "Restore from the archive" } else { "Archive" }
+          </menus.MenuItem>
         }
         <menus.MenuItem on.click={await download()}>"Download as a spreadsheet"</menus.MenuItem>
         <menus.MenuItem on.click={Window.print()}>"Print this screen"</menus.MenuItem>

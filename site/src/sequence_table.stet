@@ -2,7 +2,8 @@
 import extra/data_table
 import ../../src/sequences { Summary }
 
-pub view SequenceTable(summaries: List<Summary>) {
+// Its children go in the toolbar.
+pub view SequenceTable(summaries: List<Summary>, children: view()) {
   live columns = [
     data_table.column("details.name", "Sequence", cell_class: "wrap"),
     data_table.column("details.machine", "Machine", filter: true, cell_class: "wrap"),
@@ -13,7 +14,8 @@ pub view SequenceTable(summaries: List<Summary>) {
   live table =
     data_table.table(summaries, summary => summary.id, @columns, default_sort: "details.name")
 
-  <data_table.DataTable table={@table} label="Sequences">
+  <data_table.DataTable table={@table} label="Sequences" empty="Every sequence has been archived.">
+    view filters() { children() }
     view cell(summary, field) {
       match field {
         "details.name" => <a class="row-link" href="/sequences/{summary.id}/grid">
