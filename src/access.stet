@@ -69,14 +69,18 @@ pub fn decision_refusal(user_id: Str, rank: Int, author_id: Str, proposal: Propo
   none
 }
 
-pub fn proposal_to_decide(db: State, tx: Tx, id: Str, place: Place, author_id: Str) -> Proposal {
-  proposal = db.proposals.get((id, place, author_id))
+pub fn find_proposal(db: State, id: Str, place: Place, author_id: Str) -> Proposal {
+  db.proposals.get((id, place, author_id))
     else fail calls.not_found("That proposal has just been agreed or withdrawn.")
-  if decision_refusal(tx.user_id, tx.role, author_id, proposal) is some(reason) {
+}
+
+pub fn proposal_to_decide(db: State, tx: Tx, id: Str, place: Place, author_id: Str) -> Proposal {
+  found = find_proposal(db, id, place, author_id)
+  if decision_refusal(tx.user_id, tx.role, author_id, found) is some(reason) {
     fail calls.forbidden(reason)
   }
 
-  proposal
+  found
 }
 
 // Rewording or removing a term changes the agreed outcomes that mention it.

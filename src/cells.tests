@@ -166,3 +166,19 @@ test "one answer is proposed in several blank states at once" {
     expect proposed == [(at_rest, :goes_to(swinging)), (clamping, :goes_to(swinging))]
   })
 }
+
+test "a proposal can be dismissed, but only while an objection to it stands" {
+  play(() => {
+    team = Team()
+    team.propose(team.giulia, starting, :stays)
+    dismissing = Server.decisions.dismiss(team.id, team.opened(starting))
+    expect not open_cell(team, team.marco).is_visible("Dismiss this proposal")
+    expect team.marco.send(dismissing) fails e and e.message.starts_with("Object first")
+
+    team.revise(team.giulia, starting, :stays, :goes_to(swinging))
+    team.marco.send(Server.decisions.object(team.id, team.opened(starting), "It's still clamped."))
+    expect team.marco.send(dismissing) fails e and e.code == "changed_elsewhere"
+    open_cell(team, invited("elena", :engineer).0).click("Dismiss this proposal")
+    expect team.sheet().proposed.is_empty()
+  })
+}

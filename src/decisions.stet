@@ -1,4 +1,4 @@
-// A mechanical engineer's decisions: to agree, to object, or to take an agreement back.
+// A mechanical engineer's decisions: to agree, to object, to dismiss, or to take an agreement back.
 import calls { Seen }
 import server/backend { Tx }
 import ../share/design { Outline, Remark }
@@ -69,6 +69,29 @@ export mutation object(
   db.proposals.put((id, place, author_id), Proposal { ..proposal, objection })
   detail = "{proposal.answer.outcome.words(outline)}: “{reason}”"
   history.record_at(edit db, edit tx, id, outline, place, :objected, detail)
+}
+
+// Otherwise a proposal that was objected to would stay for good once its author had left.
+// allow(mass-assignment): a Place is only a key.
+export mutation dismiss(edit db: State, edit tx: Tx, id: Text, opened: Seen<Version>) {
+  outline = access.sequence_to(db, tx, :decide, id).outline
+  Version { place, author_id, .. } = opened.value
+  proposal = access.find_proposal(db, id, place, author_id)
+  opened.check_unchanged(version_of(db, id, outline, place, author_id, proposal))
+  if proposal.objection is none {
+    fail calls.invalid("Object first, so that its author knows why.")
+  }
+
+  db.proposals.remove((id, place, author_id))
+  history.record_at(
+    edit db,
+    edit tx,
+    id,
+    outline,
+    place,
+    :dismissed,
+    proposal.answer.words(outline),
+  )
 }
 
 // The combination is then unanswered. It doesn't go back to an earlier agreement.

@@ -29,7 +29,7 @@ test "an agreed outcome stands until a change to it is agreed, and lasts through
   })
 }
 
-test "only an engineer agrees, objects or takes back" {
+test "only an engineer agrees, objects, dismisses or takes back" {
   play(() => {
     team = Team()
     team.settle(at_rest, change_asked, :stays)
@@ -38,6 +38,7 @@ test "only an engineer agrees, objects or takes back" {
       for call in [
         Server.decisions.agree(team.id, team.opened(starting)),
         Server.decisions.object(team.id, team.opened(starting), "No."),
+        Server.decisions.dismiss(team.id, team.opened(starting)),
         Server.decisions.take_back(team.id, starting, Seen.of(1), "No."),
       ] {
         expect person.send(call) fails e

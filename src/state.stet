@@ -54,6 +54,7 @@ pub type Deed =
   | withdrew
   | agreed
   | objected
+  | dismissed
   | took_back
   | commented
 

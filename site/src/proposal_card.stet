@@ -22,6 +22,7 @@ pub view ProposalCard(
   on.open,
 ) {
   live own_decision = calls.deciding_on(proposal.version.revision)
+  live dismissal = calls.deciding_on(proposal.version)
   var is_editing = false
 
   <article
@@ -49,6 +50,14 @@ pub view ProposalCard(
       <Verdict id={id} current={proposal.version} opened={opened} on.open={on.open()}/>
     } else if me.may_decide {
       <small>{proposal.refusal else ""}</small>
+    }
+
+    if me.may_decide and proposal.objection is not none and not proposal.is_mine {
+      <div>
+        <button class="link" on.click={await Server.decisions.dismiss(id, @dismissal.seen)}>
+          "Dismiss this proposal"
+        </button>
+      </div>
     }
 
     if proposal.is_mine and me.may_design and not @is_editing {
