@@ -5,7 +5,7 @@ part rules
 import server/members
 import server/saved_state
 import server/store
-import ../share/design { Details, Name, Outline, Remark, Term }
+import ../share/design { Details, Kind, Name, Outline, Remark, Term }
 import ../share/outcomes { Answer, Place, meaning }
 import ./roles { Role }
 
@@ -23,6 +23,10 @@ pub data Sequence {
 pub fn Sequence.new(details: Details) -> Sequence {
   outline = Outline { states: [Term { id: 1, name: "At rest" }], events: [], rest: 1 }
   Sequence { details, outline, next_term_id: 2 }
+}
+
+pub fn Sequence.with_terms(self, kind: Kind, terms: [Term]) -> Sequence {
+  Sequence { ..self, outline: @outline.with_terms(kind, terms) }
 }
 
 // A proposal is keyed by its sequence, its place and its author's id.

@@ -43,19 +43,9 @@ export mutation reword(
   if term != saved {
     access.permit_changing(tx, sequences.sheet_of(db, user, id, sequence).usage(saved))
     reworded = terms.map(other => if other.id == term_id { term } else { other })
-    db.sequences.put(id, Sequence {
-      ..sequence,
-      outline: sequence.outline.with_terms(kind, reworded),
-    })
-
-    history.record(
-      edit db,
-      edit tx,
-      id,
-      :reworded,
-      title(kind, saved),
-      with_note(term.name, term.note),
-    )
+    db.sequences.put(id, sequence.with_terms(kind, reworded))
+    detail = with_note(term.name, term.note)
+    history.record(edit db, edit tx, id, :reworded, title(kind, saved), detail)
   }
 
   Wording { name: term.name, note: term.note }
@@ -66,18 +56,15 @@ export mutation move(edit db: State, edit tx: Tx, id: Text, term_id: Int, before
   sequence = access.sequence_to(db, tx, :design, id)
   (kind, _) = find(sequence.outline, term_id)
   terms = design.moved(sequence.outline.terms(kind), term_id, before)
-  db.sequences.put(id, Sequence { ..sequence, outline: sequence.outline.with_terms(kind, terms) })
+  db.sequences.put(id, sequence.with_terms(kind, terms))
 }
 
 export mutation set_rest(edit db: State, edit tx: Tx, id: Text, state_id: Int) {
   sequence = access.sequence_to(db, tx, :design, id)
   rest = sequence.outline.state(state_id) else fail calls.not_found("That state has been removed.")
   if rest.id == sequence.outline.rest { return }
-  db.sequences.put(id, Sequence {
-    ..sequence,
-    outline: Outline { ..sequence.outline, rest: rest.id },
-  })
-
+  outline = Outline { ..sequence.outline, rest: rest.id }
+  db.sequences.put(id, Sequence { ..sequence, outline })
   history.record(edit db, edit tx, id, :made_rest, title(:state, rest))
 }
 
@@ -92,7 +79,7 @@ export mutation remove(user: User, edit db: State, edit tx: Tx, id: Text, seen: 
   }
 
   terms = sequence.outline.terms(kind).filter(other => other.id != term.id)
-  db.sequences.put(id, Sequence { ..sequence, outline: sequence.outline.with_terms(kind, terms) })
+  db.sequences.put(id, sequence.with_terms(kind, terms))
   remove_proposals(edit db, edit tx, id, sequence.outline, term)
   if usage.agreements > 0 {
     remove_agreements(edit db, edit tx, id, sequence.outline, term)
@@ -122,10 +109,8 @@ fn remove_agreements(edit db: State, edit tx: Tx, id: Str, outline: Outline, ter
 
 fn find(outline: Outline, term_id: Int) -> (Kind, Term) {
   if outline.state(term_id) is some(term) { return (:state, term) }
-  (
-    :event,
-    outline.event(term_id) else fail calls.not_found("That state or event has been removed."),
-  )
+  if outline.event(term_id) is some(term) { return (:event, term) }
+  fail calls.not_found("That state or event has been removed.")
 }
 
 // Refuses a name that another of `terms` has, since nobody could tell the two apart.

@@ -1,5 +1,6 @@
 import test_tabs { BrowserTab, css }
 import server/scenarios
+import ../share/outcomes { Place }
 import ./main { play }
 import ./people { invited }
 import ./team { Team, at_rest, door_opens, swinging, unclamping }
@@ -93,5 +94,22 @@ test "a reader sees the lists, and can't change them" with test_tabs {
     ] {
       expect rita.send(call) fails e and e.kind is :forbidden
     }
+  })
+}
+
+test "a programmer is told why a state is locked, and an engineer what would go with it"
+    with test_tabs {
+  play(() => {
+    team = Team()
+    team.settle(at_rest, door_opens, :goes_to(swinging))
+    team.propose(team.giulia, Place { state: swinging, event: door_opens }, :stays)
+    team.propose(team.marco, Place { state: swinging, event: door_opens }, :goes_to(at_rest))
+    (giulia, marco) = (team.open(team.giulia, "outline"), team.open(team.marco, "outline"))
+    giulia.click("Change Swinging")
+    expect giulia.texts(css("[role=menuitem]")) == ["Make this the rest state"]
+    expect giulia.has_text(css(".locked"), "only a mechanical engineer")
+    marco.click("Change Swinging")
+    marco.click("Remove…")
+    expect marco.is_visible("1 agreed outcome and 2 proposals will go with it.")
   })
 }

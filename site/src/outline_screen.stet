@@ -1,7 +1,7 @@
 // The lists of a sequence's states and events.
 import extra/sortable { Sortable }
 import ../../share/design { Kind, Term }
-import ../../src/account
+import ../../src/account { Me }
 import ../../share/sheet { Sheet }
 import ../../src/sequences
 import ../../src/terms
@@ -13,23 +13,23 @@ view OutlineScreen(id: Text) at "/sequences/{id}/outline" in SequenceLayout {
   live sheet = await Server.sequences.sheet(id)
 
   <div class="columns outline">
-    <TermList sheet={@sheet} kind={:state} may_design={@me.may_design}>
+    <TermList sheet={@sheet} kind={:state} me={@me}>
       "Where the machine can be. The grid and the drawing follow this order."
     </TermList>
-    <TermList sheet={@sheet} kind={:event} may_design={@me.may_design}>
+    <TermList sheet={@sheet} kind={:event} me={@me}>
       "What can happen to it: commands, sensors, faults, and what an operator might do."
     </TermList>
   </div>
 }
 
-view TermList(sheet: Sheet, kind: Kind, may_design: Bool, children: view()) {
+view TermList(sheet: Sheet, kind: Kind, me: Me, children: view()) {
   live listed = with_pending_moves(sheet, kind)
 
   <section class="stack" aria-label="{kind.title}s">
     <hgroup><h2>"{kind.title}s"</h2><p>children()</p></hgroup>
     if @listed.is_empty() {
       <p class="empty">"No {kind.name}s yet."</p>
-    } else if may_design {
+    } else if me.may_design {
       <Sortable
         items={@listed}
         id={term => term.id}
@@ -39,17 +39,17 @@ view TermList(sheet: Sheet, kind: Kind, may_design: Bool, children: view()) {
         on.move={Server.terms.move(sheet.id, value.id, value.before)}
       >
         view row(term) {
-          <TermRow sheet={sheet} kind={kind} term={term} may_design={true}/>
+          <TermRow sheet={sheet} kind={kind} term={term} me={me}/>
         }
       </Sortable>
     } else {
       <ul class="list">
         for term in @listed {
-          <li><TermRow sheet={sheet} kind={kind} term={term} may_design={false}/></li>
+          <li><TermRow sheet={sheet} kind={kind} term={term} me={me}/></li>
         }
       </ul>
     }
-    if may_design { <NewTermForm id={sheet.id} kind={kind}/> }
+    if me.may_design { <NewTermForm id={sheet.id} kind={kind}/> }
   </section>
 }
 

@@ -6,12 +6,14 @@ import widgets/dialog
 import widgets/menus
 import ../../share/design { Kind, Term }
 import ../../share/sheet { Sheet, Usage }
+import ../../src/account { Me }
 import ../../src/terms { Wording }
 import ./layout { Field, LongField }
 
-pub view TermRow(sheet: Sheet, kind: Kind, term: Term, may_design: Bool) {
+pub view TermRow(sheet: Sheet, kind: Kind, term: Term, me: Me) {
   live is_rest = term.id == sheet.outline.rest
   live usage = sheet.usage(term)
+  live is_locked = @usage.agreements > 0 and not me.may_decide
   live decision = calls.deciding_on(@usage)
   var is_editing = false
 
@@ -28,16 +30,22 @@ pub view TermRow(sheet: Sheet, kind: Kind, term: Term, may_design: Bool) {
       if not term.note.is_blank() { <small class="muted">{term.note}</small> }
     </div>
     if @is_rest { <span class="badge primary">"Rest state"</span> }
-    if may_design {
+    if me.may_design {
       <menus.Menu class="ghost icon small" aria-label="Change {term.name}">
         view label() { <Icon name={icons.ellipsis}/> }
-        <menus.MenuItem on.click={@is_editing = true}>"Rename or describe"</menus.MenuItem>
+        if @is_locked {
+          <p class="locked muted">
+            "An agreed outcome mentions this, so only a mechanical engineer can rename or remove it."
+          </p>
+        } else {
+          <menus.MenuItem on.click={@is_editing = true}>"Rename or describe"</menus.MenuItem>
+        }
         if kind is :state and not @is_rest {
           <menus.MenuItem on.click={await Server.terms.set_rest(sheet.id, term.id)}>
             "Make this the rest state"
           </menus.MenuItem>
         }
-        if not @is_rest {
+        if not @is_rest and not @is_locked {
           <menus.MenuItem on.click={await remove()}>"Remove…"</menus.MenuItem>
         }
       </menus.Menu>
