@@ -6,6 +6,8 @@ import ./outcomes { Outcome }
 pub data Behavior { rows: Map<Int, Map<Int, Outcome>> = Map() }
 
 pub fn Behavior.outcome(self, state: Int, event: Int) -> Outcome? {
+  claim if @rows.get(state) is some(found) { result == found.get(event) } else { result is none }
+
   row = try @rows.get(state)
   row.get(event)
 }

@@ -1,9 +1,16 @@
+import extra/data_table
 import server/access_test { Customer }
 import server/scenarios { anonymous }
 import server/two_worlds
 import ./account { joined, signed_in }
 import ./main { play }
 import ./people { invited }
+import ./team { Team, at_rest, change_asked, starting, swinging, unclamping }
+import ./sequences
+import ./cells
+import ./history
+import ./spreadsheet
+import ./walks
 
 // This fails if a user can see or change what's another's, or use what's only for admins. It finds
 // each export by itself. Colleagues work on the same sequences, so those exports are `:shared`.
@@ -12,15 +19,15 @@ test "each route keeps users apart" with scenarios {
   access_test.run(play, set_up_users, [
     :shared("/_calls/account/join"),
     :shared("/_calls/reset/*"),
-    :shared("/_calls/sequences/*"),
-    :shared("/_calls/spreadsheet/*"),
-    :shared("/_calls/walks/*"),
-    :shared("/_calls/example/*"),
     :shared("/_calls/cells/*"),
     :shared("/_calls/decisions/*"),
-    :shared("/_calls/proposals/*"),
-    :shared("/_calls/terms/*"),
+    :shared("/_calls/example/*"),
     :shared("/_calls/history/*"),
+    :shared("/_calls/proposals/*"),
+    :shared("/_calls/sequences/*"),
+    :shared("/_calls/spreadsheet/*"),
+    :shared("/_calls/terms/*"),
+    :shared("/_calls/walks/*"),
   ])
 }
 
@@ -29,13 +36,37 @@ test "each route keeps users apart" with scenarios {
 test "only an admin can tell what a member's email address is" with scenarios {
   set_time_limit(5m)
   two_worlds.run(play, worlds => {
-    (admin, (bo, _)) = (signed_in("admin"), invited("bo"))
+    (admin, team) = (signed_in("admin"), Team())
     _ = worlds.secretly_either(
       owner: admin,
-      outsiders: [bo, anonymous()],
+      outsiders: [copy team.marco, anonymous()],
       () => admin.post_call(Server.people.invite("Ann", "ann@example.com", :reader)),
       () => admin.post_call(Server.people.invite("Ann", "amy@example.com", :reader)),
     )
+
+    // The test can't make up these calls, whose arguments have to fit each other.
+    team.settle(at_rest, change_asked, :goes_to(swinging))
+    team.propose(team.marco, starting, :stays)
+    team.revise(team.marco, starting, :stays, :goes_to(unclamping))
+    team.marco.send(Server.walks.save(team.id, at_rest, [change_asked], swinging, "Start"))
+  })
+}
+
+test "a stranger, or someone who has left, can't read any part of a sequence" with scenarios {
+  play(() => {
+    (team, (leaver, leaver_id)) = (Team(), invited("paolo", :engineer))
+    signed_in("admin").send(Server.people.set_disabled(leaver_id, true))
+    for outsider in [anonymous(), leaver] {
+      statuses = [
+        outsider.post_call(Server.sequences.list()).status(),
+        outsider.post_call(Server.sequences.sheet(team.id)).status(),
+        outsider.post_call(Server.cells.open(team.id, starting)).status(),
+        outsider.post_call(Server.history.search(team.id, data_table.Query {})).status(),
+        outsider.post_call(Server.spreadsheet.agreed_behavior(team.id)).status(),
+        outsider.post_call(Server.cells.comment(team.id, starting, "Hello")).status(),
+      ]
+      expect statuses.all(status => status == 401)
+    }
   })
 }
 

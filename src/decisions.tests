@@ -7,6 +7,7 @@ import ./people { invited }
 import ./team { Team, at_rest, change_asked, door_opens, starting, swinging, unclamping }
 import ./proposals
 import ./terms
+import ./cells
 
 with scenarios
 
@@ -174,5 +175,19 @@ test "only an engineer renames or removes what an agreed outcome mentions" {
     expect team.giulia.send(removing) fails e and e.kind is :forbidden
     team.marco.send(removing)
     expect team.agreed() == [:stays]
+  })
+}
+
+test "an agreement is saved whole and once, even if the server crashes or its disk fails" {
+  play(() => {
+    team = Team()
+    team.propose(team.giulia, starting, :goes_to(swinging))
+    call = Server.decisions.agree(team.id, team.opened(starting))
+    same_call = team.marco.with_header("idempotency-key", "k1")
+    _ = simulate(() => same_call.post_call(call))
+    same_call.send(call)
+    expect team.agreed() == [:goes_to(swinging)] and team.sheet().proposed.is_empty()
+    deeds = team.marco.send(Server.cells.open(team.id, starting)).history.map(line => line.deed)
+    expect deeds == [:proposed, :agreed]
   })
 }

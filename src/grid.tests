@@ -1,10 +1,12 @@
 // Scenes of the grid, read back through the page.
+import calls { Seen }
 import test_tabs { BrowserTab, css }
 import server/scenarios { becomes_true }
 import ../share/outcomes { Place }
 import ./main { play }
 import ./team { Team, at_rest, change_asked, door_opens, starting, swinging, unclamping }
 import ./decisions
+import ./terms
 
 with scenarios, test_tabs
 
@@ -82,5 +84,17 @@ test "the arrow keys move around the grid, and stop at its edge" {
     tab.focus(css("#square-{at_rest}-{change_asked}"))
     for key in ["down", "right", "right", "enter"] { tab.press(key) }
     expect tab.texts(css("aside h2")) == ["What if Door opens in Unclamping?"]
+  })
+}
+
+test "a grid whose last event is removed says what to do" {
+  play(() => {
+    team = Team()
+    tab = team.open(team.marco, "grid/{at_rest}/{door_opens}")
+    for event in [change_asked, door_opens] {
+      team.giulia.send(Server.terms.remove(team.id, Seen.of(team.usage(event))))
+    }
+
+    expect becomes_true(15s, () => tab.is_visible("The grid needs at least one event."))
   })
 }

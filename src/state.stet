@@ -166,7 +166,10 @@ pub State is saved_state.Stored {
       tx.role == Role.engineer.rank or agreed_meanings_stay(before, after),
     )
 
-    tx.guard_rule("the history is never changed", history.all_old_rows(before.history, _ => false))
+    is_fixed = history.all_old_rows(before.history, _ => false)
+    kept_history = tx.keeps_rule("the history is never changed", is_fixed)
+    proved require kept_history
+
     is_signed =
       history.all_new_values(before.history, entry => entry.actor_id, id => id == tx.user_id)
     kept_signed = tx.keeps_rule("nobody writes history under another's name", is_signed)
