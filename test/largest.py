@@ -1,0 +1,98 @@
+#!/usr/bin/env python3
+"""Fills the largest grid that's allowed through the built server, and reads it back after a restart."""
+import http.client, json, os, re, subprocess, time
+
+SIZE = 50
+PORT = int(os.environ["PORT"])
+SETTINGS = {"ADMIN_EMAIL": "admin@example.com", "ADMIN_PASSWORD": "a-password", "SMTP": "log"}
+
+
+def wait_for(what, find):
+    for _ in range(600):
+        try:
+            if found := find():
+                return found
+        except OSError:
+            pass
+        time.sleep(0.1)
+    raise SystemExit(f"gave up waiting for {what}")
+
+
+def start_server():
+    log = open("server.log", "a")
+    return subprocess.Popen([os.environ["PROGRAM"]], env=os.environ | SETTINGS, stdout=log, stderr=log)
+
+
+def is_up():
+    connection = http.client.HTTPConnection("127.0.0.1", PORT)
+    connection.request("GET", "/healthz")
+    return connection.getresponse().status == 200
+
+
+class Person:
+    def __init__(self, email=None):
+        self.connection = http.client.HTTPConnection("127.0.0.1", PORT, timeout=60)
+        self.headers = {"content-type": "application/json", "origin": f"http://127.0.0.1:{PORT}"}
+        if email:
+            self.call("account/sign_in", email=email, password="a-password")
+
+    def call(self, export, /, **arguments):
+        self.connection.request("POST", f"/_calls/{export}", json.dumps(arguments), self.headers)
+        reply = self.connection.getresponse()
+        body = reply.read()
+        assert reply.status < 300, (export, reply.status, body)
+        if cookies := reply.headers.get_all("set-cookie"):
+            self.headers["cookie"] = "; ".join(cookie.split(";")[0] for cookie in cookies)
+        return json.loads(body) if body else None
+
+
+def invite_engineer(admin):
+    admin.call("people/invite", name="Marco", email="marco@example.com", role="engineer")
+    link = wait_for("the invitation", lambda: re.search(r"/reset#([\w.-]+)", open("server.log").read()))
+    Person().call("reset/set_password", code=link[1], password="a-password")
+    return Person("marco@example.com")
+
+
+def fill_grid(admin, engineer):
+    """Each event leads to its own state, apart from in the last state, which is a trap."""
+    id = admin.call("sequences/start", details={"name": "Largest", "machine": "VM 800"})
+    add = lambda kind, n: admin.call("terms/add", id=id, kind=kind, wording={"name": f"{kind} {n}"})
+    states = [1] + [add("state", n) for n in range(1, SIZE)]
+    for target in states:
+        event = add("event", target)
+        for state in states:
+            place = {"state": state, "event": event}
+            outcome = "stays" if state in (target, states[-1]) else {"goes_to": target}
+            admin.call("proposals/propose", id=id, place=place, answer={"outcome": outcome, "note": "n" * 500})
+            version = engineer.call("cells/open", id=id, place=place)["proposals"][0]["version"]
+            engineer.call("decisions/agree", id=id, opened=version)
+    return id
+
+
+def timed(person, export, **arguments):
+    began = time.monotonic()
+    result = person.call(export, **arguments)
+    print(f"{export} took {time.monotonic() - began:.3f} s")
+    return result
+
+
+server = start_server()
+try:
+    wait_for("the server", is_up)
+    admin = Person("admin@example.com")
+    id = fill_grid(admin, invite_engineer(admin))
+
+    server.kill()
+    server.wait()
+    server = start_server()
+    wait_for("the server", is_up)
+    engineer = Person("marco@example.com")
+    [summary] = timed(engineer, "sequences/list")
+    assert (summary["agreed"], summary["unreachable"], summary["no_way_back"]) == (SIZE**2, 0, 1), summary
+    assert len(timed(engineer, "sequences/sheet", id=id)["agreed"]) == SIZE**2
+    assert timed(engineer, "history/search", sequence_id=id, query={"search": "marco"})["total"] == SIZE**2
+    assert len(timed(engineer, "spreadsheet/agreed_behavior", id=id).splitlines()) == SIZE**2 + 1
+    timed(engineer, "terms/move", id=id, term_id=1)
+finally:
+    server.kill()
+    server.wait()
