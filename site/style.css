@@ -14,15 +14,20 @@
   --objected-ink: light-dark(#b3261e, #ff9d94);
 }
 
+/* What's left of the window under a sequence's heading and tabs. */
+.sequence { --under-tabs: max(20rem, 100dvh - var(--look-bars) - 10.75rem) }
+
 .shell > header { padding-inline: var(--page-edge) }
 .error-page { margin: 1.5rem }
 .error-page h1 { font-size: 1.25rem }
 
 .doorway { padding-block-start: 12vh }
 .doorway > hgroup { text-align: center }
+.doorway > hgroup p { margin-inline: auto }
 .doorway > hgroup svg { width: 2.5rem; height: 2.5rem; color: var(--primary-text) }
 .doorway > hgroup strong { display: block; font-size: 1.6rem }
 
+.sign-in h1 { font-size: 1.2rem }
 .sign-in { width: 100%; max-width: 24rem; margin-inline: auto }
 .signed-out { visibility: hidden }
 .sign-in-again { width: 26rem; border: 0; background: none; box-shadow: none }
@@ -48,10 +53,15 @@ fieldset[name=code] { display: contents }
 .answer blockquote { padding: 0; border: 0; color: var(--objected-ink) }
 .answer [role=alert] { padding: .5rem; background: var(--card); border: 1px solid var(--edge); border-radius: var(--radius) }
 
-/* A drawing, with a panel that stays beside it as the page scrolls. */
-.with-drawing { display: grid; grid-template-columns: minmax(0, 1fr) 26rem; gap: 1.25rem; align-items: start }
-.with-drawing > aside { position: sticky; top: calc(var(--look-bars) + 1rem); max-height: calc(100dvh - var(--look-bars) - 2rem); overflow-y: auto; overflow-wrap: anywhere; box-sizing: border-box }
-@media (max-width: 60rem) {
-  .with-drawing { grid-template-columns: minmax(0, 1fr) }
-  .with-drawing > aside { position: static; order: -1; max-height: none }
+/* A drawing with a panel beside it. Each scrolls by itself, so that the panel's buttons stay put. */
+.with-drawing { display: grid; grid-template-columns: minmax(0, 1fr); gap: 1.25rem; align-items: start }
+.with-drawing > aside { order: -1; box-sizing: border-box; overflow-wrap: anywhere }
+@media screen and (min-width: 60.1rem) {
+  .with-drawing { grid-template-columns: minmax(0, 1fr) 26rem }
+  .with-drawing > * { max-height: var(--under-tabs); overflow-y: auto }
+  .with-drawing > aside { order: 0 }
+}
+
+@media print {
+  .shell > header, .sequence :is(nav, button, form, .next-links) { display: none }
 }

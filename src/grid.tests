@@ -4,9 +4,9 @@ import test_tabs { BrowserTab, css }
 import server/scenarios { becomes_true }
 import ../share/outcomes { Place }
 import ./main { play }
+import ./terms { Wording }
 import ./team { Team, at_rest, change_asked, door_opens, starting, swinging, unclamping }
 import ./decisions
-import ./terms
 
 with scenarios, test_tabs
 
@@ -96,5 +96,17 @@ test "a grid whose last event is removed says what to do" {
     }
 
     expect becomes_true(15s, () => tab.is_visible("The grid needs at least one event."))
+  })
+}
+
+test "the longest list of states is all in the grid" {
+  play(() => {
+    team = Team()
+    for n in 4..=50 {
+      _ = team.giulia.send(Server.terms.add(team.id, :state, Wording { name: "Step {n}" }))
+    }
+
+    tab = team.open(team.marco, "grid")
+    expect tab.count(css(".square")) == 100 and tab.texts(css(".state-name"))[49] == "Step 50"
   })
 }

@@ -1,6 +1,6 @@
 .panel {
   flex: none; width: 24rem; box-sizing: border-box; padding: 1rem; --gap: .75rem; overflow-wrap: anywhere;
-  max-height: calc(100dvh - var(--look-bars) - 10.25rem); overflow-y: auto; align-content: start;
+  height: var(--under-tabs); overflow-y: auto; align-content: start;
   background: var(--card); border: 1px solid var(--border); border-radius: var(--radius);
 }
 .panel > * { flex: none }
@@ -13,5 +13,5 @@ h2 { flex: 1; margin: 0; font-size: 1.15rem }
 h2 small { color: var(--muted-foreground); font-size: 1em; font-weight: 400 }
 
 @media (max-width: 60rem) {
-  .panel { position: fixed; inset: 0; z-index: 50; width: auto; max-height: none; border: 0; border-radius: 0 }
+  .panel { position: fixed; inset: 0; z-index: 50; width: auto; height: auto; border: 0; border-radius: 0 }
 }

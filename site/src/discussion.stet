@@ -10,7 +10,7 @@ pub view Discussion(id: Text, cell: Cell) {
       for line in cell.history {
         <li class.is-comment={line.deed is :commented}>
           <small class="muted">
-            <b>{line.actor}</b>" {deed_words(line.deed).lower_ascii()} "
+            <b>{line.actor}</b>" {deed_words(line.deed).lower_ascii()} · "
             <RelativeTime at={line.at} is_past={true}/>
           </small>
           <p>{line.detail}</p>

@@ -12,7 +12,7 @@ svg { display: block; max-width: 100%; height: auto; margin-inline: auto }
 .arrow.is-lit polyline { stroke-width: 2.75 }
 .arrow text.is-lit { fill: var(--primary-text); font-weight: 600 }
 
-.state { scroll-margin: 5rem; cursor: pointer; outline: none; text-anchor: middle }
+.state { scroll-margin: 2rem; cursor: pointer; outline: none; text-anchor: middle }
 .state rect { fill: var(--card); stroke: var(--foreground); stroke-width: 1.25 }
 .state .name { fill: var(--foreground); font-size: 15px; font-weight: 600 }
 .state .remark { fill: var(--muted-foreground); font-size: 12px }

@@ -14,21 +14,36 @@ pub view Drawing(sheet: Sheet, current: Int?, lit: List<Place>, on.pick: Int) {
   // Arrows share lanes, so the lit ones are drawn last.
   live arrows = @plan.arrows.sorted_by(arrow => is_lit(arrow, lit))
 
-  <Zoomable label="The agreed behavior" class="paper">
-    <svg viewBox="{@plan.left} 0 {@width} {@plan.height}" width="{@width}" height="{@plan.height}">
-      for arrow in @arrows key (arrow.from, arrow.to) { <ArrowLine arrow={arrow} lit={lit}/> }
-      for box in @plan.boxes key box.state.id {
-        <StateShape
-          box={box}
-          half_width={@plan.half_width}
-          is_rest={box.state.id == sheet.outline.rest}
-          is_current={box.state.id == current}
-          found={@found}
-          on.pick={on.pick(box.state.id)}
-        />
-      }
-    </svg>
-  </Zoomable>
+  // On a narrow screen the drawing is under its panel, which has to stay in view.
+  task follow_current {
+    restart on current
+
+    if current is some(id) and Window.matches_media("(min-width: 60.1rem)") {
+      Window.scroll_into_view("state-{id}")
+    }
+  }
+
+  <div class="paper">
+    <Zoomable label="The agreed behavior">
+      <svg
+        viewBox="{@plan.left} 0 {@width} {@plan.height}"
+        width="{@width}"
+        height="{@plan.height}"
+      >
+        for arrow in @arrows key (arrow.from, arrow.to) { <ArrowLine arrow={arrow} lit={lit}/> }
+        for box in @plan.boxes key box.state.id {
+          <StateShape
+            box={box}
+            half_width={@plan.half_width}
+            is_rest={box.state.id == sheet.outline.rest}
+            is_current={box.state.id == current}
+            found={@found}
+            on.pick={on.pick(box.state.id)}
+          />
+        }
+      </svg>
+    </Zoomable>
+  </div>
 }
 
 fn is_lit(arrow: Arrow, lit: [Place]) -> Bool {

@@ -6,7 +6,7 @@
 .legend li { display: flex; align-items: center; gap: .4rem }
 .legend i { width: 1rem; height: 1rem; border-radius: 3px; border: 1px solid var(--edge) }
 
-.review-grid { margin: 0; padding: 0; max-height: calc(100dvh - var(--look-bars) - 13rem); min-height: 12rem; border: 1px solid var(--border); border-radius: var(--radius); scroll-padding: 3.5rem 0 0 9rem }
+.review-grid { margin: 0; padding: 0; max-height: calc(var(--under-tabs) - 2.5rem); border: 1px solid var(--border); border-radius: var(--radius); scroll-padding: 3.5rem 0 0 9rem }
 .review-grid :global(table) { height: 1px; width: 100% }
 .review-grid :global(:is(th, td)) { white-space: normal; border-inline-end: 1px solid var(--border) }
 .review-grid :global(th) { padding: .5rem; color: var(--foreground); font-weight: 600; line-height: 1.25 }

@@ -1,3 +1,3 @@
-.outcome { position: relative; display: inline-flex; align-items: start; gap: .35em; line-height: 1.3; overflow-wrap: anywhere }
+.outcome { position: relative; display: inline-flex; align-items: start; gap: .35em; line-height: 1.3; overflow-wrap: break-word }
 .outcome.is-move { font-weight: 600 }
 .outcome :global(svg) { flex: none; width: 1em; height: 1.3em }

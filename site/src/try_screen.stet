@@ -22,15 +22,6 @@ view TryScreen(
   live walked = Trace(@sheet.behavior(), @start, @events)
   live last_step: List<Place> = if @walked.steps.last() is some(step) { [step] } else { [] }
 
-  // On a narrow screen the drawing is under the buttons, which have to stay in view.
-  task follow_machine {
-    restart on @walked.state
-
-    if Window.matches_media("(min-width: 60.1rem)") {
-      Window.scroll_into_view("state-{@walked.state}")
-    }
-  }
-
   fn start_in(state: Int) {
     @from = state
     @events = []
