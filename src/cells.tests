@@ -153,6 +153,8 @@ test "one answer is proposed in several blank states at once" {
     team = Team()
     clamping = team.giulia.send(Server.terms.add(team.id, :state, Wording { name: "Clamping" }))
     team.propose(team.marco, Place { state: unclamping, event: change_asked }, :stays)
+    parking = team.giulia.send(Server.terms.add(team.id, :state, Wording { name: "Parking" }))
+    team.settle(parking, change_asked, :stays)
     tab = open_cell(team, team.giulia)
     tab.click("Propose the same in other blank states")
     expect tab.texts(css("details label")) == ["Swinging", "Clamping"]

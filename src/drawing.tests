@@ -31,3 +31,23 @@ test "only agreed moves are drawn, and each state says what's wrong with it" {
     expect tab.texts(css("dd")) == ["Unanswered", "Unanswered"]
   })
 }
+
+test "each arrowhead points at its target, whichever side it comes from" {
+  play(() => {
+    team = Team()
+    team.settle(at_rest, change_asked, :goes_to(unclamping))
+    team.settle(at_rest, door_opens, :goes_to(swinging))
+    team.settle(swinging, door_opens, :goes_to(at_rest))
+    tab = team.open(team.marco, "drawing")
+    for (from, to, turn) in [
+      (at_rest, unclamping, 90),
+      (at_rest, swinging, 180),
+      (swinging, at_rest, 0),
+    ] {
+      tip = (tab.attribute(css("#arrow-{from}-{to} polyline"), "points") else "").cut_last(' ').1
+        else ""
+      expect tab.attribute(css("#arrow-{from}-{to} path"), "transform")
+        == "translate({tip.replace(",", " ")}) rotate({turn})"
+    }
+  })
+}

@@ -6,7 +6,7 @@ import ./team { Team }
 import ./decisions
 
 // Giulia starts the example, and Marco agrees to all of it.
-pub fn agreed_example() -> Team {
+fn agreed_example() -> Team {
   var team = Team()
   team.id = team.giulia.send(Server.example.start())
   for proposed in team.sheet().proposed {

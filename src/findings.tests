@@ -80,3 +80,14 @@ test "the first screen has each sequence's figures, and what's waiting for this 
     expect becomes_true(15s, () => marco.texts(css("tbody td"))[4] == "")
   })
 }
+
+test "states that only lead to each other are all unreachable" {
+  play(() => {
+    team = Team()
+    team.settle(unclamping, change_asked, :goes_to(swinging))
+    expect team.open(team.marco, "findings").texts(css("#unreachable li > div")) == [
+      "Unclamping No agreed outcome leads here.",
+      "Swinging Only other unreachable states lead here.",
+    ]
+  })
+}

@@ -113,3 +113,26 @@ test "a programmer is told why a state is locked, and an engineer what would go 
     expect marco.is_visible("1 agreed outcome and 2 proposals will go with it.")
   })
 }
+
+test "a state is moved by the keys, and its new place is saved" with test_tabs {
+  play(() => {
+    team = Team()
+    tab = team.open(team.giulia, "outline")
+    tab.focus(css("section[aria-label=States] li:nth-child(3) > button"))
+    for key in ["space", "up", "space"] { tab.press(key) }
+    expect listed(tab, "States") == ["At rest", "Swinging", "Unclamping"]
+    expect team.sheet().outline.states.map(state => state.id) == [at_rest, swinging, unclamping]
+  })
+}
+
+test "a combination's discussion says that its outcome went with its target" with test_tabs {
+  play(() => {
+    team = Team()
+    team.settle(at_rest, door_opens, :goes_to(swinging))
+    team.marco.send(Server.terms.remove(team.id, Seen.of(team.usage(swinging))))
+    tab = team.open(team.giulia, "grid/{at_rest}/{door_opens}")
+    expect tab.is_visible("Unanswered. Nothing has been agreed.")
+    expect tab.texts(css("aside li"))[2]
+      == "marco took back an agreement · now Goes to Swinging, since “Swinging” was removed"
+  })
+}

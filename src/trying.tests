@@ -79,3 +79,13 @@ test "an old link to a removed event is explained" {
     expect tab.is_visible("There's no agreed way back to rest from here.")
   })
 }
+
+test "a walk can start in any state, where the unanswered events are marked" {
+  play(() => {
+    team = round_trip()
+    tab = team.open(team.marco, "try")
+    expect tab.count(css(".events .is-blank")) == 0
+    tab.press_in(css("#state-{unclamping}"), "enter")
+    expect position(tab) == "Unclamping" and tab.texts(css(".events .is-blank")) == ["Door opens"]
+  })
+}
