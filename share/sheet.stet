@@ -1,7 +1,7 @@
 // All that a sequence's screens are drawn from.
 import ./behavior { Behavior }
-import ./findings { Findings }
 import ./design { Details, Outline, Term }
+import ./findings { Findings }
 import ./outcomes { Answer, Outcome, Place, mentions }
 import ./traces { Trace }
 

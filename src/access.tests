@@ -3,13 +3,13 @@ import server/access_test { Customer }
 import server/scenarios { anonymous }
 import server/two_worlds
 import ./account { joined, signed_in }
-import ./main { play }
-import ./people { invited }
-import ./team { Team, at_rest, change_asked, starting, swinging, unclamping }
-import ./sequences
 import ./cells
 import ./history
+import ./main { play }
+import ./people { invited }
+import ./sequences
 import ./spreadsheet
+import ./team { Team, at_rest, change_asked, starting, swinging, unclamping }
 import ./walks
 
 // This fails if a user can see or change what's another's, or use what's only for admins. It finds

@@ -2,10 +2,10 @@
 import test_tabs { BrowserTab, css }
 import server/scenarios { TestClient, becomes_true, wait }
 import ../share/outcomes { Place }
-import ./terms { Wording }
 import ./main { play }
 import ./people { invited }
 import ./team { Team, at_rest, change_asked, starting, swinging, unclamping }
+import ./terms { Wording }
 
 with scenarios, test_tabs
 

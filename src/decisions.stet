@@ -83,15 +83,8 @@ export mutation dismiss(edit db: State, edit tx: Tx, id: Text, opened: Seen<Vers
   }
 
   db.proposals.remove((id, place, author_id))
-  history.record_at(
-    edit db,
-    edit tx,
-    id,
-    outline,
-    place,
-    :dismissed,
-    proposal.answer.words(outline),
-  )
+  detail = proposal.answer.words(outline)
+  history.record_at(edit db, edit tx, id, outline, place, :dismissed, detail)
 }
 
 // The combination is then unanswered. It doesn't go back to an earlier agreement.

@@ -2,12 +2,12 @@ import tasks
 import server/scenarios { TestClient, kill, start }
 import ../share/outcomes { Outcome }
 import ./account { signed_in }
+import ./cells
 import ./main { play }
 import ./people { invited }
-import ./team { Team, at_rest, change_asked, door_opens, starting, swinging, unclamping }
 import ./proposals
+import ./team { Team, at_rest, change_asked, door_opens, starting, swinging, unclamping }
 import ./terms
-import ./cells
 
 with scenarios
 

@@ -1,9 +1,9 @@
 import calls { Seen }
 import server/scenarios
+import ./decisions
 import ./main { play }
 import ./people { invited }
 import ./team { Team }
-import ./decisions
 
 // Giulia starts the example, and Marco agrees to all of it.
 fn agreed_example() -> Team {

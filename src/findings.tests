@@ -2,9 +2,9 @@
 import test_tabs { css }
 import server/scenarios { becomes_true }
 import ../share/outcomes { Place }
+import ./decisions
 import ./main { play }
 import ./team { Team, at_rest, change_asked, door_opens, swinging, unclamping }
-import ./decisions
 import ./terms
 
 with scenarios, test_tabs

@@ -3,10 +3,10 @@ import calls { Seen }
 import test_tabs { BrowserTab, css }
 import server/scenarios { becomes_true }
 import ../share/outcomes { Place }
-import ./main { play }
-import ./terms { Wording }
-import ./team { Team, at_rest, change_asked, door_opens, starting, swinging, unclamping }
 import ./decisions
+import ./main { play }
+import ./team { Team, at_rest, change_asked, door_opens, starting, swinging, unclamping }
+import ./terms { Wording }
 
 with scenarios, test_tabs
 

@@ -23,7 +23,8 @@ fn edits_are_own_and_numbered(before: State, after: State, user_id: Str) -> Bool
     })
 }
 
-// An objection only goes otherwise when its proposal is edited or removed.
+// Anyone else leaves the agreements alone, and only clears an objection by editing its proposal or
+// removing it.
 fn only_engineers_decide(before: State, after: State, role: Int) -> Bool {
   is_engineer = role == Role.engineer.rank
   after.agreements.all_changes(before.agreements, (_, _, _) => is_engineer)

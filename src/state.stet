@@ -42,6 +42,7 @@ pub type AgreementKey = (Text, Place)
 
 pub data Agreement { answer: Answer, revision: Int, author_id: Text, engineer_id: Text, at: Moment }
 
+// `ending` is the state that it ended in when it was saved.
 pub data Walk { name: Name, start: Int, events: List<Int>, ending: Int }
 
 pub type Deed =
@@ -125,6 +126,7 @@ pub State is saved_state.Stored {
   // This runs after every change, whichever mutation, job or sign-up made it. If a rule is broken,
   // nothing is saved. state.tests breaks each one on purpose.
   fn rules(before: State, after: State, edit tx: saved_state.Tx) {
+    // A new table won't compile until it's listed here. rules.stet covers those that are unnamed.
     State {
       names,
       history,

@@ -3,14 +3,14 @@ import calls { Edit, Seen }
 import test_tabs { BrowserTab }
 import server/scenarios { TestClient }
 import ../share/design { Details, Name, Note }
+import ../share/outcomes { Answer, Outcome, Place }
+import ../share/sheet { Sheet, Usage }
 import ../share/versions { Version }
 import ./cells
 import ./decisions
 import ./people { invited }
-import ../share/sheet { Sheet, Usage }
-import ../share/outcomes { Answer, Outcome, Place }
-import ./sequences
 import ./proposals
+import ./sequences
 import ./terms { Wording }
 
 // The ids of the sequence's states, and then of its events.

@@ -5,9 +5,9 @@ import server/backend { Tx, User }
 import ../share/design { Kind, Name, Note, Outline, Term, max_terms, with_note }
 import ../share/outcomes { mentions }
 import ../share/sheet { Usage }
-import ./sequences
 import ./access
 import ./history
+import ./sequences
 import ./state { Sequence, State }
 
 pub data Wording { name: Name, note: Note = "" }
@@ -81,6 +81,8 @@ export mutation remove(user: User, edit db: State, edit tx: Tx, id: Text, seen: 
   terms = sequence.outline.terms(kind).filter(other => other.id != term.id)
   db.sequences.put(id, sequence.with_terms(kind, terms))
   remove_proposals(edit db, edit tx, id, sequence.outline, term)
+
+  // This test lets the prover see that only an engineer removes an agreement.
   if usage.agreements > 0 {
     remove_agreements(edit db, edit tx, id, sequence.outline, term)
   }

@@ -2,10 +2,10 @@
 import test_tabs { BrowserTab, css }
 import server/scenarios { becomes_true }
 import ../share/outcomes { Place }
+import ./decisions
 import ./main { play }
 import ./people { invited }
 import ./team { Team, at_rest, change_asked, door_opens, swinging, unclamping }
-import ./decisions
 
 with scenarios, test_tabs
 

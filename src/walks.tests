@@ -1,11 +1,11 @@
 import calls { Seen }
 import test_tabs { css }
 import server/scenarios { becomes_true }
+import ./decisions
 import ./main { play }
 import ./people { invited }
 import ./team { at_rest, change_asked, door_opens, starting, swinging, unclamping }
 import ./trying { round_trip }
-import ./decisions
 
 with scenarios
 

@@ -1,19 +1,19 @@
 // The page. Each screen is a view with an address. Its file has to be imported here.
 import calls { CallError }
 import site
-import ./layout { Doorway, Layout }
 import ./account_screen
-import ./home_screen
-import ./history_screen
-import ./outline_screen
-import ./grid_screen
 import ./cell_panel
 import ./drawing_screen
-import ./try_screen
 import ./findings_screen
+import ./grid_screen
+import ./history_screen
+import ./home_screen
+import ./layout { Doorway, Layout }
+import ./outline_screen
 import ./people_screen
 import ./reset_screens
 import ./sign_in { SignInForm }
+import ./try_screen
 
 // The page's settings.
 const config = site.Config {}

@@ -1,8 +1,8 @@
 // The lists of a sequence's states and events.
 import extra/sortable { Sortable }
 import ../../share/design { Kind, Term }
-import ../../src/account { Me }
 import ../../share/sheet { Sheet }
+import ../../src/account { Me }
 import ../../src/sequences
 import ../../src/terms
 import ./sequence_layout { SequenceLayout }
