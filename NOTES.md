@@ -4,7 +4,7 @@
 The brief is silent on these. Each has the answer that the app gives today.
 
 - **May a mechanical engineer propose too?** Yes, since the brief forbids agreeing to your own proposal. A second engineer then has to agree.
-- **May one engineer overrule another's objection?** No. It stands until the proposal is edited, or the engineer who objected agrees after all.
+- **May one engineer overrule another's objection?** No. It stands until the proposal is edited, or the engineer who objected agrees after all. Any engineer may dismiss such a proposal, in case its author has left.
 - **Does renaming a state or an event undo what was agreed about it?** No, but only an engineer may do it then, and the history has both names.
 - **Is any sequence secret from some colleagues?** No. Everyone who has been invited sees all of them.
 - **Should the app speak Italian?** Its own words are English, like the brief. What people type can be in any language.
@@ -18,7 +18,7 @@ A *combination* is one state and one event. Its *outcome* is that the machine go
 4. Nobody agrees to their own proposal, even after their role has changed.
 5. Nobody agrees to a proposal that was edited after they opened it, even if it was then edited back.
 6. What's agreed is exactly what was proposed.
-7. Only a mechanical engineer agrees, objects or takes an agreement back.
+7. Only a mechanical engineer agrees, objects, dismisses a proposal or takes an agreement back.
 8. Nobody proposes in someone else's name, or edits someone else's proposal.
 9. No outcome mentions a state or an event that doesn't exist, and every sequence has a rest state.
 10. The history is never changed, and nobody writes in it under another's name.
@@ -28,8 +28,21 @@ A *combination* is one state and one event. Its *outcome* is that the machine go
 |-|-|
 | Reader | See every sequence, comment, and step through events |
 | Programmer | Also start sequences, list their states and events, propose outcomes and save walks |
-| Mechanical engineer | Do all that a programmer may, and agree, object or take an agreement back |
+| Mechanical engineer | Do all that a programmer may, and agree, object, dismiss or take an agreement back |
 | Admin | Do all that a programmer may, and invite people, give roles and disable accounts. An admin can't agree |
 
 ## Other rules
 - Nobody joins without an invitation.
+- A new sequence has one state, "At rest". Another can be made the rest state, which can't be removed.
+- A sequence has up to 50 states and 50 events. No two in a list have the same name, whatever their case.
+- A person has at most one proposal for a combination, and several people may each have one.
+- A proposal that something can't happen has to say why. It counts as an answer once it's agreed, but it leads nowhere.
+- An agreed outcome stands until a change to it is agreed. Rival proposals stay open after one is agreed.
+- Taking an agreement back leaves the combination unanswered. It needs a reason, as an objection does.
+- Saving a proposal unchanged isn't an edit, and doesn't clear an objection.
+- An engineer has to read a proposal again if, since they opened it, its state, its event or its target was reworded, or the agreed outcome changed.
+- Removing a state or an event removes the outcomes that mention it. If any is agreed, only an engineer may.
+- A walk is saved only if it gets to its end, in up to 200 steps. Anyone but a reader can remove one.
+- A sequence is never deleted. Archiving takes it off the first screen, and it can still be changed.
+- The example is offered while there are no sequences. Its outcomes begin as proposals by whoever asked for it.
+- The spreadsheet has a row for every combination, with semicolons between its cells and times in UTC.
