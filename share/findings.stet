@@ -7,6 +7,11 @@ import ./outcomes { Place }
 pub data Findings { unanswered: List<Place>, unreachable: List<Int>, no_way_back: List<Int> }
 
 pub fn Findings.new(outline: Outline, behavior: Behavior) -> Findings {
+  // Each list is under its own heading, so the claims below hold of these fields.
+  claim result.unanswered == unanswered(outline, behavior)
+  claim result.unreachable == unreachable(outline, behavior)
+  claim result.no_way_back == no_way_back(outline, behavior)
+
   Findings {
     unanswered: unanswered(outline, behavior),
     unreachable: unreachable(outline, behavior),

@@ -11,6 +11,7 @@ import ./sequences
 import ./spreadsheet
 import ./team { Team, at_rest, change_asked, starting, swinging, unclamping }
 import ./walks
+import ./decisions
 
 // This fails if a user can see or change what's another's, or use what's only for admins. It finds
 // each export by itself. Colleagues work on the same sequences, so those exports are `:shared`.
@@ -49,6 +50,9 @@ test "only an admin can tell what a member's email address is" with scenarios {
     team.propose(team.marco, starting, :stays)
     team.revise(team.marco, starting, :stays, :goes_to(unclamping))
     team.marco.send(Server.walks.save(team.id, at_rest, [change_asked], swinging, "Start"))
+    team.propose(team.giulia, starting, :stays)
+    team.marco.send(Server.decisions.object(team.id, team.opened(starting), "It has to start."))
+    team.marco.send(Server.decisions.dismiss(team.id, team.opened(starting)))
   })
 }
 

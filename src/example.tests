@@ -1,4 +1,5 @@
 import calls { Seen }
+import test_tabs { css }
 import server/scenarios
 import ./decisions
 import ./main { play }
@@ -30,5 +31,13 @@ test "once it's agreed, the example has one of each finding to show" with scenar
     found = agreed_example().sheet().findings()
     expect found.unanswered.size == 12
     expect found.unreachable == [Step.jogging.id()] and found.no_way_back == [Step.stopped.id()]
+  })
+}
+
+test "an empty first screen offers the example" with scenarios, test_tabs {
+  play(() => {
+    tab = invited("giulia", :programmer).0.open_tab("/")
+    tab.click("Try an example")
+    expect tab.texts(css(".legend li")) == ["Agreed 0", "Proposed 36", "Objected to 0", "Blank 12"]
   })
 }
