@@ -80,10 +80,14 @@ export mutation start(edit db: State, edit tx: Tx) -> Text {
   db.sequences.insert(id, sequence)
   history.record(edit db, edit tx, id, :started, sequence.details.name, sequence.details.machine)
   for step in Step.all {
+    invariant db.keeps_proposals_of(old db)
+
     for happening in Happening.all {
+      invariant db.keeps_proposals_of(old db)
+
       answer = suggestion(step, happening) else continue
       place = Place { state: step.id(), event: happening.id() }
-      proposals.save(edit db, edit tx, id, sequence.outline, place, answer, :proposed)
+      proposals.add(edit db, edit tx, id, sequence.outline, place, answer)
     }
   }
 

@@ -6,7 +6,7 @@ import ../share/design { Outline }
 import ../share/outcomes { Answer, Place }
 import ./access
 import ./history
-import ./state { Deed, Proposal, State }
+import ./state { Proposal, State }
 
 // An event such as an emergency stop does the same in many states, and `also_in` has their ids.
 // Each gets a proposal of its own, to be decided by itself. If one is refused, none is saved.
@@ -21,12 +21,14 @@ export mutation propose(
 ) {
   outline = access.sequence_to(db, tx, :design, id).outline
   for state in [place.state] + also_in {
+    invariant db.keeps_proposals_of(old db)
+
     here = Place { state, event: place.event }
     if db.proposals.has((id, here, tx.user_id)) {
       fail calls.invalid("You already have a proposal for {here.words(outline)}. Edit that one.")
     }
 
-    save(edit db, edit tx, id, outline, here, answer, :proposed)
+    add(edit db, edit tx, id, outline, here, answer)
   }
 }
 
@@ -43,7 +45,11 @@ export mutation revise(
   answer = change.over(saved)
 
   // Saving the form as it was mustn't clear an objection, or make reviewers start again.
-  if answer != saved { save(edit db, edit tx, id, outline, place, answer, :revised) }
+  if answer == saved { return answer }
+
+  proposal = new_revision(edit db, tx, outline, place, answer)
+  db.proposals.put((id, place, tx.user_id), proposal)
+  history.record_at(edit db, edit tx, id, outline, place, :revised, answer.words(outline))
   answer
 }
 
@@ -56,20 +62,23 @@ export mutation withdraw(edit db: State, edit tx: Tx, id: Text, place: Place, re
   history.record_at(edit db, edit tx, id, outline, place, :withdrew, proposal.answer.words(outline))
 }
 
-pub fn save(
+// Adds a proposal where the caller has none.
+pub fn add(edit db: State, edit tx: Tx, id: Str, outline: Outline, place: Place, answer: Answer) {
+  proposal = new_revision(edit db, tx, outline, place, answer)
+  db.proposals.insert((id, place, tx.user_id), proposal)
+  history.record_at(edit db, edit tx, id, outline, place, :proposed, answer.words(outline))
+}
+
+fn new_revision(
   edit db: State,
-  edit tx: Tx,
-  id: Str,
+  tx: Tx,
   outline: Outline,
   place: Place,
   answer: Answer,
-  deed: Deed,
-) {
+) -> Proposal {
   check_answer(outline, place, answer)
   db.last_revision += 1
-  proposal = Proposal { answer, revision: db.last_revision, at: tx.now }
-  db.proposals.put((id, place, tx.user_id), proposal)
-  history.record_at(edit db, edit tx, id, outline, place, deed, answer.words(outline))
+  Proposal { answer, revision: db.last_revision, at: tx.now }
 }
 
 fn check_answer(outline: Outline, place: Place, answer: Answer) {

@@ -35,6 +35,22 @@ fn only_engineers_decide(before: State, after: State, role: Int) -> Bool {
     })
 }
 
+// Otherwise an engineer could clear a colleague's objection in one change, and agree in the next.
+// A new revision of the same answer isn't an edit.
+fn objections_are_own(before: State, after: State, user_id: Str) -> Bool {
+  after.proposals.all_changes(before.proposals, (key, old_proposal, new_proposal) => {
+    proposal = new_proposal else return true
+    (earlier, later) = (old_proposal?.objection, proposal.objection)
+    if earlier == later { return true }
+    is_edited = key.2 == user_id and old_proposal?.answer != proposal.answer
+    (is_edited or is_none_or_by(earlier, user_id)) and is_none_or_by(later, user_id)
+  })
+}
+
+fn is_none_or_by(objection: Objection?, user_id: Str) -> Bool {
+  objection is none or objection?.engineer_id == user_id
+}
+
 fn agreements_match_proposals(before: State, after: State, user_id: Str) -> Bool {
   after.agreements.all_changes(before.agreements, (key, _, new_agreement) => {
     agreement = new_agreement else return true
@@ -43,7 +59,7 @@ fn agreements_match_proposals(before: State, after: State, user_id: Str) -> Bool
       and agreement.author_id != user_id
       and agreement.answer == proposal.answer
       and agreement.revision == proposal.revision
-      and (proposal.objection is none or proposal.objection?.engineer_id == user_id)
+      and is_none_or_by(proposal.objection, user_id)
   })
 }
 

@@ -105,6 +105,13 @@ pub fn State.agreements_in(self, id: Str) -> List<(AgreementKey, Agreement)> {
   @agreements.all().under(id).to_list()
 }
 
+// For a loop that only adds proposals.
+pub spec fn State.keeps_proposals_of(self, earlier: State) -> Bool {
+  every key: ProposalKey {
+    if earlier.proposals.row(key) is some(proposal) { @proposals.row(key) == proposal }
+  }
+}
+
 pub const database = saved_state.Database<State>.new()
 
 // Users sign in with an email address that they've shown is theirs. Their session is in a cookie.
@@ -156,6 +163,12 @@ pub State is saved_state.Stored {
     kept_engineers =
       tx.keeps_rule("only an engineer decides", only_engineers_decide(before, after, tx.role))
     proved require kept_engineers
+
+    kept_objections = tx.keeps_rule(
+      "an objection is its engineer's own, and stands until the answer is edited",
+      objections_are_own(before, after, tx.user_id),
+    )
+    proved require kept_objections
 
     kept_agreements = tx.keeps_rule(
       "an agreement is to someone else's proposal, exactly as it stood",

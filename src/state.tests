@@ -127,6 +127,37 @@ test "only an engineer decides" {
   expect broken_from(settled, "giulia", role, db => db.agreements.remove(("s", place))) == rule
 }
 
+// Elena has objected to Giulia's proposal.
+fn disputed_state() -> State {
+  var db = sample_state()
+  set_objection(edit db, "elena")
+  db
+}
+
+test "an objection is its engineer's own, and stands until the answer is edited" {
+  rule = "an objection is its engineer's own, and stands until the answer is edited"
+  expect broken_by("marco", :engineer, db => set_objection(edit db, "marco")) == ""
+  expect broken_by("marco", :engineer, db => set_objection(edit db, "elena")) == rule
+
+  disputed = disputed_state()
+  expect broken_from(disputed, "marco", :engineer, db => set_objection(edit db, none)) == rule
+  expect broken_from(disputed, "marco", :engineer, db => set_objection(edit db, "marco")) == rule
+  expect broken_from(disputed, "elena", :engineer, db => reword_objection(edit db)) == ""
+  expect broken_from(disputed, "marco", :engineer, db => reword_objection(edit db)) == rule
+}
+
+fn reword_objection(edit db: State) {
+  objection = Objection { engineer_id: "elena", reason: "It's only a small point." }
+  _ = db.proposals.update(giulias, proposal => { proposal.objection = objection })
+}
+
+test "an author clears an objection by changing the answer, and not by saving it again" {
+  (disputed, role) = (disputed_state(), each(Role.programmer, Role.engineer))
+  expect broken_from(disputed, "giulia", role, db => write_proposal(edit db, giulias, :stays)) == ""
+  expect broken_from(disputed, "giulia", role, db => write_proposal(edit db, giulias, :goes_to(2)))
+    == "an objection is its engineer's own, and stands until the answer is edited"
+}
+
 test "an agreement is to someone else's proposal, exactly as it stood" {
   rule = "an agreement is to someone else's proposal, exactly as it stood"
   expect broken_by("marco", :engineer, db => write_agreement(edit db, "marco")) == ""
@@ -135,9 +166,9 @@ test "an agreement is to someone else's proposal, exactly as it stood" {
   expect broken_by("marco", :engineer, db => write_agreement(edit db, "marco", :stays)) == rule
   expect broken_by("marco", :engineer, db => write_agreement(edit db, "marco", revision: 0)) == rule
 
-  var disputed = sample_state()
-  set_objection(edit disputed, "elena")
+  disputed = disputed_state()
   expect broken_from(disputed, "marco", :engineer, db => write_agreement(edit db, "marco")) == rule
+  expect broken_from(disputed, "elena", :engineer, db => write_agreement(edit db, "elena")) == ""
 }
 
 fn rename_event(edit db: State) {
