@@ -20,12 +20,21 @@ pub table Kind | title: Str {
   event        | "Event"
 }
 
-// States and events are both called terms. No two in a sequence ever have the same id.
+// States and events are both called terms.
 pub data Term { key id: Int, name: Name, note: Note = "" }
 
 // A sequence's states and events, in the order that they're listed. `rest` is a state's id.
 pub data Outline { states: List<Term>, events: List<Term>, rest: Int }
   where states.any(state => state.id == rest)
+
+// This is proved of every saved outline, in src/state.stet.
+pub spec fn Outline.has_distinct_ids(self) -> Bool {
+  @states.all_distinct(term => term.id)
+    and @events.all_distinct(term => term.id)
+    and every state in @states {
+      every event in @events { state.id != event.id }
+    }
+}
 
 pub fn Outline.state(self, id: Int) -> Term? { @states.first_where(term => term.id == id) }
 pub fn Outline.event(self, id: Int) -> Term? { @events.first_where(term => term.id == id) }
@@ -47,8 +56,11 @@ pub fn Outline.with_terms(self, kind: Kind, terms: [Term]) -> Outline {
 
 // Puts one term just before another, or else last.
 pub fn moved(terms: [Term], id: Int, before: Int?) -> List<Term> {
-  term = terms.first_where(other => other.id == id) else return terms
-  var others = terms.filter(other => other.id != id)
+  claim is_permutation(result, terms)
+
+  at = terms.find_where(other => other.id == id) else return terms
+  var others: List<Term> = terms
+  term = others.remove(at)
   others.insert(others.find_where(other => other.id == before) else others.size, term)
   others
 }

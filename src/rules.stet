@@ -63,6 +63,42 @@ fn agreements_match_proposals(before: State, after: State, user_id: Str) -> Bool
   })
 }
 
+// A saved walk outlives its terms, and would come to mean something else if their ids were reused.
+fn ids_are_new(before: State, after: State) -> Bool {
+  after.sequences.all_changes(before.sequences, (_, old_sequence, new_sequence) => {
+    (some(earlier), some(later)) = (old_sequence, new_sequence) else return true
+    first_new = earlier.next_term_id
+    first_new <= later.next_term_id
+      and are_kept_or_new(later.outline.states, earlier.outline.states, first_new)
+      and are_kept_or_new(later.outline.events, earlier.outline.events, first_new)
+  })
+}
+
+fn are_kept_or_new(terms: [Term], earlier: [Term], first_new: Int) -> Bool {
+  terms.all(term => term.id >= first_new or earlier.any(other => other.id == term.id))
+}
+
+fn has_own_ids(sequence: Sequence) -> Bool {
+  claim result == sequence.is_numbered()
+
+  Outline { states, events, .. } = sequence.outline
+  have_distinct_ids(states)
+    and have_distinct_ids(events)
+    and states.all(state => events.all(event => event.id != state.id))
+    and states.all(state => state.id < sequence.next_term_id)
+    and events.all(event => event.id < sequence.next_term_id)
+}
+
+fn have_distinct_ids(terms: [Term]) -> Bool {
+  claim result == terms.all_distinct(term => term.id)
+
+  for i, term in terms {
+    if terms[..i].any(other => other.id == term.id) { return false }
+  }
+
+  true
+}
+
 // Renaming "Door opens" to "Door closes" would change what was agreed without touching its row.
 fn agreed_meanings_stay(before: State, after: State) -> Bool {
   after.sequences.all_changes(before.sequences, (id, old_sequence, new_sequence) => {

@@ -29,6 +29,12 @@ pub fn Sequence.with_terms(self, kind: Kind, terms: [Term]) -> Sequence {
   Sequence { ..self, outline: @outline.with_terms(kind, terms) }
 }
 
+pub spec fn Sequence.is_numbered(self) -> Bool {
+  @outline.has_distinct_ids()
+    and every term in @outline.states { term.id < @next_term_id }
+    and every term in @outline.events { term.id < @next_term_id }
+}
+
 // A proposal is keyed by its sequence, its place and its author's id.
 pub type ProposalKey = (Text, Place, Text)
 
@@ -105,6 +111,15 @@ pub fn State.agreements_in(self, id: Str) -> List<(AgreementKey, Agreement)> {
   @agreements.all().under(id).to_list()
 }
 
+// What `invariants` guarantees of the saved rows, for other proofs to rest on.
+pub spec fn State.is_valid(self) -> Bool {
+  every id: Text {
+    if @sequences.row(id) is some(sequence) { sequence.is_numbered() }
+  }
+}
+
+pub proof fn new_state_is_valid() { claim State {}.is_valid() }
+
 // For a loop that only adds proposals.
 pub spec fn State.keeps_proposals_of(self, earlier: State) -> Bool {
   every key: ProposalKey {
@@ -176,6 +191,9 @@ pub State is saved_state.Stored {
     )
     proved require kept_agreements
 
+    kept_ids = tx.keeps_rule("an id is never used again", ids_are_new(before, after))
+    proved require kept_ids
+
     tx.guard_rule(
       "only an engineer rewords what's agreed",
       tx.role == Role.engineer.rank or agreed_meanings_stay(before, after),
@@ -189,9 +207,21 @@ pub State is saved_state.Stored {
       history.all_new_values(before.history, entry => entry.actor_id, id => id == tx.user_id)
     kept_signed = tx.keeps_rule("nobody writes history under another's name", is_signed)
     proved require kept_signed
+
+    // The guards in `invariants` would refuse a change that broke this, but none does.
+    if not tx.skips_proof {
+      proved require if before.is_valid() { after.is_valid() }
+    }
   }
 
   fn invariants(before: State, after: State, edit checks: saved_state.Checks) {
     checks.guard_rule("an outcome's states and event exist", outcomes_fit_outlines(before, after))
+
+    are_numbered = after.sequences.all_changes(before.sequences, (_, _, sequence) => {
+      if sequence is some(saved) { has_own_ids(saved) } else { true }
+    })
+
+    checks.guard_rule("each state and event has an id of its own", are_numbered)
+    proved require if before.is_valid() and checks.have_passed() { after.is_valid() }
   }
 }

@@ -185,3 +185,34 @@ test "only an engineer rewords what's agreed" {
   expect broken_from(settled, "giulia", :programmer, db => rename_event(edit db))
     == "only an engineer rewords what's agreed"
 }
+
+fn add_term(edit db: State, kind: Kind, id: Int, next_term_id: Int) {
+  sequence = db.sequences.get("s") else panic("the sample has it")
+  terms = sequence.outline.terms(kind) + [Term { id, name: "New" }]
+  db.sequences.put("s", Sequence { ..sequence.with_terms(kind, terms), next_term_id })
+}
+
+test "each state and event has an id of its own" {
+  (rule, kind) = ("each state and event has an id of its own", each(Kind.state, Kind.event))
+  expect broken_by("giulia", :programmer, db => add_term(edit db, kind, 4, 5)) == ""
+  expect broken_by("giulia", :programmer, db => add_term(edit db, kind, 4, 4)) == rule
+
+  taken = sample_sequence().outline.terms(kind)[0].id
+  expect broken_by("giulia", :programmer, db => add_term(edit db, kind, taken, 5)) == rule
+  expect broken_by("giulia", :programmer, db => {
+    add_term(edit db, :state, 4, 5)
+    add_term(edit db, :event, 4, 5)
+  }) == rule
+}
+
+test "an id is never used again" {
+  (rule, kind) = ("an id is never used again", each(Kind.state, Kind.event))
+
+  // The term with id 4 has been removed.
+  var later = sample_state()
+  later.sequences.put("s", Sequence { ..sample_sequence(), next_term_id: 5 })
+  expect broken_from(later, "giulia", :programmer, db => add_term(edit db, kind, 5, 6)) == ""
+  expect broken_from(later, "giulia", :programmer, db => add_term(edit db, kind, 4, 6)) == rule
+  expect broken_from(later, "giulia", :programmer, db => db.sequences.put("s", sample_sequence()))
+    == rule
+}
