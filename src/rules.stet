@@ -63,6 +63,18 @@ fn agreements_match_proposals(before: State, after: State, user_id: Str) -> Bool
   })
 }
 
+// A proposal goes when it's withdrawn, agreed or dismissed, or with a term that it mentions.
+fn proposals_go_for_a_reason(before: State, after: State, user_id: Str, role: Int) -> Bool {
+  after.proposals.all_changes(before.proposals, (key, old_proposal, new_proposal) => {
+    (some(proposal), none) = (old_proposal, new_proposal) else return true
+    (id, place, author_id) = key
+    agreement = after.agreements.get((id, place))
+    is_agreed = agreement?.author_id == author_id and agreement?.revision == proposal.revision
+    is_dismissed = role == Role.engineer.rank and proposal.objection is not none
+    author_id == user_id or is_agreed or is_dismissed or not after.fits(id, place, proposal.answer)
+  })
+}
+
 // A saved walk outlives its terms, and would come to mean something else if their ids were reused.
 fn ids_are_new(before: State, after: State) -> Bool {
   after.sequences.all_changes(before.sequences, (_, old_sequence, new_sequence) => {

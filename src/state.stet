@@ -149,15 +149,8 @@ pub State is saved_state.Stored {
   // nothing is saved. state.tests breaks each one on purpose.
   fn rules(before: State, after: State, edit tx: saved_state.Tx) {
     // A new table won't compile until it's listed here. rules.stet covers those that are unnamed.
-    State {
-      names,
-      history,
-      sequences: _,
-      proposals: _,
-      agreements: _,
-      walks: _,
-      last_revision: _,
-    } = after
+    State { names, history, sequences, proposals: _, agreements: _, walks: _, last_revision: _ } =
+      after
 
     only_own_name = names.all_changes(before.names, (member_id, _, _) => member_id == tx.user_id)
     tx.guard_rule(
@@ -191,6 +184,13 @@ pub State is saved_state.Stored {
     )
     proved require kept_agreements
 
+    has_reasons = proposals_go_for_a_reason(before, after, tx.user_id, tx.role)
+    tx.guard_rule("a proposal is only removed for a reason", has_reasons)
+
+    none_is_deleted = sequences.all_changes(before.sequences, (_, _, later) => later is not none)
+    kept_sequences = tx.keeps_rule("a sequence is never deleted", none_is_deleted)
+    proved require kept_sequences
+
     kept_ids = tx.keeps_rule("an id is never used again", ids_are_new(before, after))
     proved require kept_ids
 
@@ -208,8 +208,9 @@ pub State is saved_state.Stored {
     kept_signed = tx.keeps_rule("nobody writes history under another's name", is_signed)
     proved require kept_signed
 
-    // The guards in `invariants` would refuse a change that broke this, but none does.
+    // These proofs begin from the valid State that `invariants` guarantees.
     if not tx.skips_proof {
+      proved require if before.is_valid() { has_reasons }
       proved require if before.is_valid() { after.is_valid() }
     }
   }

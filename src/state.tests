@@ -91,7 +91,19 @@ test "an outcome's states and event exist" {
   rule = "an outcome's states and event exist"
   expect broken_by("giulia", :programmer, db => write_proposal(edit db, giulias, :goes_to(9)))
     == rule
-  expect broken_by("giulia", :programmer, db => db.sequences.remove("s")) == rule
+  expect broken_by("giulia", :programmer, db => remove_swinging(edit db)) == rule
+}
+
+fn remove_swinging(edit db: State) {
+  db.sequences.put("s", sample_sequence().with_terms(:state, [Term { id: 1, name: "At rest" }]))
+}
+
+test "a sequence is never deleted, even an empty one" {
+  var empty = State {}
+  empty.sequences.insert("s", sample_sequence())
+  (before, role) = (each(empty, sample_state()), each(Role.programmer, Role.engineer, Role.admin))
+  expect broken_from(before, "giulia", role, db => db.sequences.remove("s"))
+    == "a sequence is never deleted"
 }
 
 fn write_agreement(
@@ -169,6 +181,42 @@ test "an agreement is to someone else's proposal, exactly as it stood" {
   disputed = disputed_state()
   expect broken_from(disputed, "marco", :engineer, db => write_agreement(edit db, "marco")) == rule
   expect broken_from(disputed, "elena", :engineer, db => write_agreement(edit db, "elena")) == ""
+}
+
+fn remove_proposal(edit db: State) { db.proposals.remove(giulias) }
+
+test "a proposal is only removed for a reason" {
+  (rule, disputed) = ("a proposal is only removed for a reason", disputed_state())
+  expect broken_by("ann", each(Role.programmer, Role.engineer, Role.admin), remove_proposal) == rule
+  expect broken_from(disputed, "ann", :programmer, remove_proposal) == rule
+
+  // It's withdrawn, dismissed or agreed, or its target goes.
+  expect broken_by("giulia", :programmer, remove_proposal) == ""
+  expect broken_from(disputed, "marco", :engineer, remove_proposal) == ""
+  expect broken_by("marco", :engineer, db => {
+    write_agreement(edit db, "marco")
+    remove_proposal(edit db)
+  }) == ""
+
+  expect broken_by("ann", :programmer, db => {
+    remove_swinging(edit db)
+    remove_proposal(edit db)
+  }) == ""
+}
+
+test "agreeing to one proposal is no reason to remove its rival, or its author's next" {
+  rule = "a proposal is only removed for a reason"
+  var rivals = sample_state()
+  write_proposal(edit rivals, ("s", place, "paolo"), :stays)
+  expect broken_from(rivals, "marco", :engineer, db => {
+    write_agreement(edit db, "marco")
+    db.proposals.remove(("s", place, "paolo"))
+  }) == rule
+
+  var reopened = sample_state()
+  write_agreement(edit reopened, "marco")
+  write_proposal(edit reopened, giulias, :stays)
+  expect broken_from(reopened, "marco", :engineer, remove_proposal) == rule
 }
 
 fn rename_event(edit db: State) {

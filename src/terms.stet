@@ -8,7 +8,7 @@ import ../share/sheet { Usage }
 import ./access
 import ./history
 import ./sequences
-import ./state { Sequence, State }
+import ./state { ProposalKey, Sequence, State }
 
 pub data Wording { name: Name, note: Note = "" }
 
@@ -78,8 +78,7 @@ export mutation remove(user: User, edit db: State, edit tx: Tx, id: Text, seen: 
     fail calls.invalid("This is the rest state. Choose another before you remove it.")
   }
 
-  terms = sequence.outline.terms(kind).filter(other => other.id != term.id)
-  db.sequences.put(id, sequence.with_terms(kind, terms))
+  db.sequences.put(id, without(sequence, kind, term))
   remove_proposals(edit db, edit tx, id, sequence.outline, term)
 
   // This test lets the prover see that only an engineer removes an agreement.
@@ -90,8 +89,27 @@ export mutation remove(user: User, edit db: State, edit tx: Tx, id: Text, seen: 
   history.record(edit db, edit tx, id, :removed, title(kind, term))
 }
 
+fn without(sequence: Sequence, kind: Kind, term: Term) -> Sequence {
+  // Since ids are distinct, nothing in the other list can be taken for the term that has gone.
+  claim if sequence.is_numbered() and sequence.outline.terms(kind).has(term) {
+    result.is_numbered()
+      and result.outline.state(term.id) is none
+      and result.outline.event(term.id) is none
+  }
+
+  sequence.with_terms(kind, sequence.outline.terms(kind).filter(other => other.id != term.id))
+}
+
 // Each combination's history says what it lost, since the term may only have been the target.
 fn remove_proposals(edit db: State, edit tx: Tx, id: Str, outline: Outline, term: Term) {
+  claim every key: ProposalKey {
+    db.proposals.row(key) == (old db).proposals.row(key)
+      or (db.proposals.row(key) is none
+        and key.0 == id
+        and (old db).proposals.row(key) is some(gone)
+        and mentions(key.1, gone.answer.outcome, term.id))
+  }
+
   for (key, proposal) in db.proposals_in(id) {
     if not mentions(key.1, proposal.answer.outcome, term.id) { continue }
     db.proposals.remove(key)
