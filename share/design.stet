@@ -36,6 +36,14 @@ pub spec fn Outline.has_distinct_ids(self) -> Bool {
     }
 }
 
+pub spec fn Outline.has_state(self, id: Int) -> Bool {
+  any term in @states { term.id == id }
+}
+
+pub spec fn Outline.has_event(self, id: Int) -> Bool {
+  any term in @events { term.id == id }
+}
+
 pub fn Outline.state(self, id: Int) -> Term? { @states.first_where(term => term.id == id) }
 pub fn Outline.event(self, id: Int) -> Term? { @events.first_where(term => term.id == id) }
 

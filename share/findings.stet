@@ -29,6 +29,12 @@ fn unanswered(outline: Outline, behavior: Behavior) -> List<Place> {
     }
   }
 
+  claim every place in result {
+    outline.has_state(place.state) and outline.has_event(place.event)
+  }
+
+  claim if outline.has_distinct_ids() { result.all_distinct(place => place) }
+
   outcomes.places(outline).filter(place => behavior.outcome(place.state, place.event) is none)
 }
 
@@ -37,6 +43,8 @@ fn unreachable(outline: Outline, behavior: Behavior) -> List<Int> {
     result.has(state.id)
       == every events: List<Int> { behavior.ends_at(outline.rest, events) != state.id }
   }
+
+  claim are_some_states_of(outline, result)
 
   outline.states.map(state => state.id).filter(id => behavior.route(outline.rest, id) is none)
 }
@@ -47,5 +55,13 @@ fn no_way_back(outline: Outline, behavior: Behavior) -> List<Int> {
       == every events: List<Int> { behavior.ends_at(state.id, events) != outline.rest }
   }
 
+  claim are_some_states_of(outline, result)
+
   outline.states.map(state => state.id).filter(id => behavior.route(id, outline.rest) is none)
+}
+
+// The counts on show are the lists' sizes, so a list has no strays and no repeats.
+spec fn are_some_states_of(outline: Outline, ids: [Int]) -> Bool {
+  every id in ids { outline.has_state(id) }
+    and (not outline.has_distinct_ids() or ids.all_distinct(id => id))
 }

@@ -26,10 +26,28 @@ pub fn meaning(outline: Outline, place: Place, outcome: Outcome) -> Meaning? {
 
 // Every combination, a row of the grid at a time.
 pub fn places(outline: Outline) -> List<Place> {
-  outline.states.flat_map(state => outline.events.map(event => Place {
-    state: state.id,
-    event: event.id,
-  }))
+  claim every place: Place {
+    result.has(place) == (outline.has_state(place.state) and outline.has_event(place.event))
+  }
+
+  claim result.size == outline.states.size * outline.events.size
+  claim if outline.has_distinct_ids() { result.all_distinct(place => place) }
+
+  var found = List<Place>()
+  for row, state in outline.states {
+    invariant found.size == row * outline.events.size
+    invariant every place: Place {
+      found.has(place)
+        == (outline.states[..row].any(it => it.id == place.state)
+          and outline.has_event(place.event))
+    }
+
+    invariant if outline.has_distinct_ids() { found.all_distinct(place => place) }
+
+    found.extend(outline.events.map(event => Place { state: state.id, event: event.id }))
+  }
+
+  found
 }
 
 pub fn mentions(place: Place, outcome: Outcome, term_id: Int) -> Bool {
