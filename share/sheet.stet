@@ -49,10 +49,17 @@ pub fn Sheet.behavior(self) -> Behavior {
 }
 
 pub fn Sheet.answer(self, place: Place) -> Answer? {
+  claim (result is none) == every agreed in @agreed { agreed.place != place }
+  claim if result is some(answer) { @agreed.has(Agreed { place, answer }) }
+
   @agreed.first_where(agreed => agreed.place == place)?.answer
 }
 
-pub fn Sheet.findings(self) -> Findings { Findings(@outline, @behavior()) }
+pub fn Sheet.findings(self) -> Findings {
+  claim result == Findings(@outline, @behavior())
+
+  Findings(@outline, @behavior())
+}
 
 // The saved walks that no longer end where they did.
 pub fn Sheet.changed_walks(self) -> List<SavedWalk> {

@@ -3,6 +3,7 @@ import calls { Edit }
 import fields
 import server/backend { Tx, User }
 import ../share/design { Details, with_note }
+import ../share/outcomes { Place }
 import ../share/sheet { Agreed, Proposed, SavedWalk, Sheet }
 import ./access
 import ./history
@@ -24,10 +25,20 @@ pub data Summary {
 pub Summary is fields.Fields
 
 export query list(user: User, db: State) -> List<Summary> {
+  claim succeeds and result.size == db.sequences.entries().size
+  claim succeeds and every i, (id, sequence) in db.sequences.entries() {
+    result[i] == summary_of(sheet_of(db, user, id, sequence))
+  }
+
   access.sequences(db, user).map(((id, sequence)) => summary_of(sheet_of(db, user, id, sequence)))
 }
 
 fn summary_of(shown: Sheet) -> Summary {
+  claim result.id == shown.id and result.agreed == shown.agreed.size
+  claim result.combinations == outcomes.places(shown.outline).size
+  claim result.unreachable == shown.findings().unreachable.size
+  claim result.no_way_back == shown.findings().no_way_back.size
+
   found = shown.findings()
   Summary {
     id: shown.id,
@@ -43,11 +54,24 @@ fn summary_of(shown: Sheet) -> Summary {
 }
 
 export query sheet(user: User, db: State, id: Text) -> Sheet {
+  claim succeeds == (db.sequences.row(id) is not none)
+  claim if succeeds {
+    db.sequences.row(id)?.outline == result.outline and has_agreements_of(result, db, id)
+  }
+
+  claim if succeeds and db.is_valid() { result.outline.has_distinct_ids() }
+
+  // So the findings, the routes and the drawing begin from what's saved.
+  claim if succeeds { db.has_behavior(id, result.behavior()) }
+
   sheet_of(db, user, id, access.sequence(db, user, id))
 }
 
 // The caller gets `sequence` from access.stet, and whoever may read that may read all of this.
 pub fn sheet_of(db: State, user: User, id: Str, sequence: Sequence) -> Sheet {
+  claim result.id == id and result.outline == sequence.outline
+  claim has_agreements_of(result, db, id)
+
   agreed = db.agreements_in(id)
     .map(((key, agreement)) => Agreed { place: key.1, answer: agreement.answer })
   proposed = db.proposals_in(id).map(((key, proposal)) => {
@@ -74,6 +98,19 @@ pub fn sheet_of(db: State, user: User, id: Str, sequence: Sequence) -> Sheet {
 
   Sequence { details, is_archived, outline, .. } = sequence
   Sheet { id, details, is_archived, outline, agreed, proposed, walks }
+}
+
+// The sheet has each of the sequence's saved agreements once, and nothing else.
+spec fn has_agreements_of(shown: Sheet, db: State, id: Str) -> Bool {
+  shown.agreed.all_distinct(agreed => agreed.place)
+    and every agreed in shown.agreed {
+      db.agreements.row((id, agreed.place))?.answer == agreed.answer
+    }
+    and every place: Place {
+      if db.agreements.row((id, place)) is some(saved) {
+        shown.agreed.has(Agreed { place, answer: saved.answer })
+      }
+    }
 }
 
 export mutation start(edit db: State, edit tx: Tx, details: Details) -> Text {

@@ -5,6 +5,7 @@ part rules
 import server/members
 import server/saved_state
 import server/store
+import ../share/behavior { Behavior }
 import ../share/design { Details, Kind, Name, Outline, Remark, Term }
 import ../share/outcomes { Answer, Place, meaning }
 import ./roles { Role }
@@ -109,6 +110,13 @@ pub fn State.proposals_in(self, id: Str) -> List<(ProposalKey, Proposal)> {
 
 pub fn State.agreements_in(self, id: Str) -> List<(AgreementKey, Agreement)> {
   @agreements.all().under(id).to_list()
+}
+
+// Each combination has its saved agreement's outcome, or else none.
+pub spec fn State.has_behavior(self, id: Str, behavior: Behavior) -> Bool {
+  every place: Place {
+    behavior.outcome(place.state, place.event) == @agreements.row((id, place))?.answer.outcome
+  }
 }
 
 // What `invariants` guarantees of the saved rows, for other proofs to rest on.
