@@ -63,6 +63,10 @@ pub fn Sheet.findings(self) -> Findings {
 
 // The saved walks that no longer end where they did.
 pub fn Sheet.changed_walks(self) -> List<SavedWalk> {
+  claim every walk in @walks {
+    result.has(walk) == (@behavior().ends_at(walk.start, walk.events) != walk.ending)
+  }
+
   agreed = @behavior()
   @walks.filter(walk => Trace(agreed, walk.start, walk.events).ending() != walk.ending)
 }

@@ -12,6 +12,7 @@ pub fn Trace.new(behavior: Behavior, start: Int, events: [Int]) -> Trace {
   claim behavior.ends_at(start, events[..result.steps.size]) == result.state
   claim result.blocked_by == events.get(result.steps.size)
   claim if result.blocked_by is some(event) { behavior.next(result.state, event) is none }
+  claim result.ending() == behavior.ends_at(start, events)
 
   // No walk ever carries on past a blank.
   claim every step in result.steps { behavior.outcome(step.state, step.event) is not none }
@@ -20,7 +21,11 @@ pub fn Trace.new(behavior: Behavior, start: Int, events: [Int]) -> Trace {
   for done, event in events {
     invariant steps.size == done and behavior.ends_at(start, events[..done]) == state
 
-    next = behavior.next(state, event) else return Trace { steps, state, blocked_by: event }
+    next = behavior.next(state, event) else {
+      proof stays_blocked(behavior, start, events, done + 1)
+      return Trace { steps, state, blocked_by: event }
+    }
+
     steps.push(Place { state, event })
     state = next
   }
@@ -31,4 +36,13 @@ pub fn Trace.new(behavior: Behavior, start: Int, events: [Int]) -> Trace {
 // Where the walk ends, or none if it doesn't get to its end.
 pub fn Trace.ending(self) -> Int? {
   if @blocked_by is none { @state } else { none }
+}
+
+proof fn stays_blocked(behavior: Behavior, start: Int, events: [Int], count: Int) {
+  require 0 <= count <= events.size and behavior.ends_at(start, events[..count]) is none
+  claim behavior.ends_at(start, events) is none
+
+  if count < events.size {
+    stays_blocked(behavior, start, events[..events.size - 1], count)
+  }
 }

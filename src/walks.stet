@@ -22,6 +22,12 @@ export mutation save(
   ending: Int,
   name: Name,
 ) {
+  // A walk is only saved if the saved agreements lead to its ending.
+  claim if succeeds {
+    (old db).sequences.row(id) is some(saved)
+      and sequences.sheet_of(old db, user, id, saved).behavior().ends_at(start, events) == ending
+  }
+
   sequence = access.sequence_to(db, tx, :design, id)
   if events.is_empty() or events.size > max_steps {
     fail calls.invalid("A saved walk has from 1 to {max_steps} steps.")
