@@ -19,6 +19,17 @@ pub data Meaning { state: Term, event: Term, target: Term? }
 
 // Returns none if any of them isn't in the outline.
 pub fn meaning(outline: Outline, place: Place, outcome: Outcome) -> Meaning? {
+  // The rules and the mutations both call this, so only these claims would notice a mistake in it.
+  claim (result is not none)
+    == (outline.has_state(place.state)
+      and outline.has_event(place.event)
+      and if outcome is :goes_to(id) { outline.has_state(id) })
+  claim if result is some(found) {
+    found.state == outline.state(place.state)
+      and found.event == outline.event(place.event)
+      and found.target == (if outcome is :goes_to(id) { outline.state(id) } else { none })
+  }
+
   (state, event) = (try outline.state(place.state), try outline.event(place.event))
   target = if outcome is :goes_to(id) { some(try outline.state(id)) } else { none }
   Meaning { state, event, target }

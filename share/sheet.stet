@@ -75,6 +75,9 @@ pub fn Sheet.changed_walks(self) -> List<SavedWalk> {
 pub data Usage { term: Term, agreements: Int, proposals: Int }
 
 pub fn Sheet.usage(self, term: Term) -> Usage {
+  claim (result.agreements > 0)
+    == any it in @agreed { mentions(it.place, it.answer.outcome, term.id) }
+
   Usage {
     term,
     agreements: @agreed.count(it => mentions(it.place, it.answer.outcome, term.id)),

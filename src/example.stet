@@ -81,9 +81,11 @@ export mutation start(edit db: State, edit tx: Tx) -> Text {
   history.record(edit db, edit tx, id, :started, sequence.details.name, sequence.details.machine)
   for step in Step.all {
     invariant db.keeps_proposals_of(old db)
+    invariant if (old db).is_valid() { db.is_valid() }
 
     for happening in Happening.all {
       invariant db.keeps_proposals_of(old db)
+      invariant if (old db).is_valid() { db.is_valid() }
 
       answer = suggestion(step, happening) else continue
       place = Place { state: step.id(), event: happening.id() }

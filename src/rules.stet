@@ -141,6 +141,8 @@ fn outcomes_fit_outlines(before: State, after: State) -> Bool {
 }
 
 fn State.fits(self, id: Str, place: Place, answer: Answer) -> Bool {
+  claim result == @has_terms_of(id, place, answer)
+
   @sequences.read(id, sequence => meaning(sequence.outline, place, answer.outcome) is not none)
     else false
 }

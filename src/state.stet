@@ -105,10 +105,26 @@ pub type State {
 pub State is store.Tables
 
 pub fn State.proposals_in(self, id: Str) -> List<(ProposalKey, Proposal)> {
+  claim every (key, proposal) in result { key.0 == id and @proposals.row(key) == proposal }
+  claim every key: ProposalKey {
+    if key.0 == id and @proposals.row(key) is not none {
+      any row in result { row.0 == key }
+    }
+  }
+
   @proposals.all().under(id).to_list()
 }
 
 pub fn State.agreements_in(self, id: Str) -> List<(AgreementKey, Agreement)> {
+  claim every (key, agreement) in result { key.0 == id and @agreements.row(key) == agreement }
+  claim every key: AgreementKey {
+    if key.0 == id and @agreements.row(key) is not none {
+      any row in result { row.0 == key }
+    }
+  }
+
+  claim result.all_distinct(row => row.0)
+
   @agreements.all().under(id).to_list()
 }
 
@@ -121,9 +137,32 @@ pub spec fn State.has_behavior(self, id: Str, behavior: Behavior) -> Bool {
 
 // What `invariants` guarantees of the saved rows, for other proofs to rest on.
 pub spec fn State.is_valid(self) -> Bool {
+  @is_numbered() and @proposals_fit() and @agreements_fit()
+}
+
+spec fn State.is_numbered(self) -> Bool {
   every id: Text {
     if @sequences.row(id) is some(sequence) { sequence.is_numbered() }
   }
+}
+
+spec fn State.proposals_fit(self) -> Bool {
+  every key: ProposalKey {
+    if @proposals.row(key) is some(proposal) { @has_terms_of(key.0, key.1, proposal.answer) }
+  }
+}
+
+spec fn State.agreements_fit(self) -> Bool {
+  every key: AgreementKey {
+    if @agreements.row(key) is some(agreement) { @has_terms_of(key.0, key.1, agreement.answer) }
+  }
+}
+
+spec fn State.has_terms_of(self, id: Str, place: Place, answer: Answer) -> Bool {
+  @sequences.row(id) is some(sequence)
+    and sequence.outline.has_state(place.state)
+    and sequence.outline.has_event(place.event)
+    and if answer.outcome is :goes_to(target) { sequence.outline.has_state(target) }
 }
 
 pub proof fn new_state_is_valid() { claim State {}.is_valid() }
@@ -202,10 +241,8 @@ pub State is saved_state.Stored {
     kept_ids = tx.keeps_rule("an id is never used again", ids_are_new(before, after))
     proved require kept_ids
 
-    tx.guard_rule(
-      "only an engineer rewords what's agreed",
-      tx.role == Role.engineer.rank or agreed_meanings_stay(before, after),
-    )
+    keeps_meanings = tx.role == Role.engineer.rank or agreed_meanings_stay(before, after)
+    tx.guard_rule("only an engineer rewords what's agreed", keeps_meanings)
 
     is_fixed = history.all_old_rows(before.history, _ => false)
     kept_history = tx.keeps_rule("the history is never changed", is_fixed)
@@ -231,6 +268,8 @@ pub State is saved_state.Stored {
     })
 
     checks.guard_rule("each state and event has an id of its own", are_numbered)
-    proved require if before.is_valid() and checks.have_passed() { after.is_valid() }
+    proved require if before.is_valid() and checks.have_passed() { after.is_numbered() }
+    proved require if before.is_valid() and checks.have_passed() { after.proposals_fit() }
+    proved require if before.is_valid() and checks.have_passed() { after.agreements_fit() }
   }
 }

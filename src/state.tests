@@ -92,6 +92,11 @@ test "an outcome's states and event exist" {
   expect broken_by("giulia", :programmer, db => write_proposal(edit db, giulias, :goes_to(9)))
     == rule
   expect broken_by("giulia", :programmer, db => remove_swinging(edit db)) == rule
+
+  var settled = sample_state()
+  write_agreement(edit settled, "marco")
+  settled.proposals.remove(giulias)
+  expect broken_from(settled, "marco", :engineer, remove_swinging) == rule
 }
 
 fn remove_swinging(edit db: State) {

@@ -8,7 +8,7 @@ import ../share/sheet { Usage }
 import ./access
 import ./history
 import ./sequences
-import ./state { ProposalKey, Sequence, State }
+import ./state { AgreementKey, ProposalKey, Sequence, State }
 
 pub data Wording { name: Name, note: Note = "" }
 
@@ -97,20 +97,34 @@ fn without(sequence: Sequence, kind: Kind, term: Term) -> Sequence {
       and result.outline.event(term.id) is none
   }
 
+  claim every other: Int {
+    if other != term.id {
+      result.outline.has_state(other) == sequence.outline.has_state(other)
+        and result.outline.has_event(other) == sequence.outline.has_event(other)
+    }
+  }
+
   sequence.with_terms(kind, sequence.outline.terms(kind).filter(other => other.id != term.id))
 }
 
 // Each combination's history says what it lost, since the term may only have been the target.
 fn remove_proposals(edit db: State, edit tx: Tx, id: Str, outline: Outline, term: Term) {
   claim every key: ProposalKey {
-    db.proposals.row(key) == (old db).proposals.row(key)
-      or (db.proposals.row(key) is none
-        and key.0 == id
-        and (old db).proposals.row(key) is some(gone)
-        and mentions(key.1, gone.answer.outcome, term.id))
+    saved = (old db).proposals.row(key)
+    goes = key.0 == id and saved is some(it) and mentions(key.1, it.answer.outcome, term.id)
+    db.proposals.row(key) == (if goes { none } else { saved })
   }
 
-  for (key, proposal) in db.proposals_in(id) {
+  rows = db.proposals_in(id)
+  for done, (key, proposal) in rows {
+    invariant every other: ProposalKey {
+      goes = any row in rows[..done] {
+        row.0 == other and mentions(other.1, row.1.answer.outcome, term.id)
+      }
+
+      db.proposals.row(other) == (if goes { none } else { (old db).proposals.row(other) })
+    }
+
     if not mentions(key.1, proposal.answer.outcome, term.id) { continue }
     db.proposals.remove(key)
     detail = "{proposal.answer.outcome.words(outline)}, since “{term.name}” was removed"
@@ -119,7 +133,22 @@ fn remove_proposals(edit db: State, edit tx: Tx, id: Str, outline: Outline, term
 }
 
 fn remove_agreements(edit db: State, edit tx: Tx, id: Str, outline: Outline, term: Term) {
-  for (key, agreement) in db.agreements_in(id) {
+  claim every key: AgreementKey {
+    saved = (old db).agreements.row(key)
+    goes = key.0 == id and saved is some(it) and mentions(key.1, it.answer.outcome, term.id)
+    db.agreements.row(key) == (if goes { none } else { saved })
+  }
+
+  rows = db.agreements_in(id)
+  for done, (key, agreement) in rows {
+    invariant every other: AgreementKey {
+      goes = any row in rows[..done] {
+        row.0 == other and mentions(other.1, row.1.answer.outcome, term.id)
+      }
+
+      db.agreements.row(other) == (if goes { none } else { (old db).agreements.row(other) })
+    }
+
     if not mentions(key.1, agreement.answer.outcome, term.id) { continue }
     db.agreements.remove(key)
     detail = "{agreement.answer.outcome.words(outline)}, since “{term.name}” was removed"
