@@ -47,6 +47,18 @@ pub spec fn Outline.has_event(self, id: Int) -> Bool {
 pub fn Outline.state(self, id: Int) -> Term? { @states.first_where(term => term.id == id) }
 pub fn Outline.event(self, id: Int) -> Term? { @events.first_where(term => term.id == id) }
 
+// Every id but this one stands for the same term in both outlines, or for none.
+pub spec fn Outline.differs_only_at(self, other: Outline, changed: Int) -> Bool {
+  every id: Int {
+    if id != changed {
+      @state(id) == other.state(id)
+        and @has_state(id) == other.has_state(id)
+        and @event(id) == other.event(id)
+        and @has_event(id) == other.has_event(id)
+    }
+  }
+}
+
 // A saved walk may mention a term that has since gone.
 pub fn Outline.name_of(self, id: Int) -> Text {
   @state(id)?.name else @event(id)?.name else "(removed)"

@@ -256,6 +256,7 @@ pub State is saved_state.Stored {
     // These proofs begin from the valid State that `invariants` guarantees.
     if not tx.skips_proof {
       proved require if before.is_valid() { has_reasons }
+      proved require if before.is_valid() { keeps_meanings }
       proved require if before.is_valid() { after.is_valid() }
     }
   }

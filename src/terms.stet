@@ -22,8 +22,7 @@ export mutation add(edit db: State, edit tx: Tx, id: Text, kind: Kind, wording: 
   }
 
   term = checked_term(terms, sequence.next_term_id, wording)
-  outline = sequence.outline.with_terms(kind, terms + [term])
-  db.sequences.put(id, Sequence { ..sequence, outline, next_term_id: term.id + 1 })
+  db.sequences.put(id, with_added(sequence, kind, term))
   history.record(edit db, edit tx, id, :added, title(kind, term), term.note)
   term.id
 }
@@ -42,8 +41,7 @@ export mutation reword(
   term = checked_term(terms, term_id, change.over(Wording { name: saved.name, note: saved.note }))
   if term != saved {
     access.permit_changing(tx, sequences.sheet_of(db, user, id, sequence).usage(saved))
-    reworded = terms.map(other => if other.id == term_id { term } else { other })
-    db.sequences.put(id, sequence.with_terms(kind, reworded))
+    db.sequences.put(id, with_reworded(sequence, kind, term))
     detail = with_note(term.name, term.note)
     history.record(edit db, edit tx, id, :reworded, title(kind, saved), detail)
   }
@@ -55,8 +53,7 @@ export mutation reword(
 export mutation move(edit db: State, edit tx: Tx, id: Text, term_id: Int, before: Int?) {
   sequence = access.sequence_to(db, tx, :design, id)
   (kind, _) = find(sequence.outline, term_id)
-  terms = design.moved(sequence.outline.terms(kind), term_id, before)
-  db.sequences.put(id, sequence.with_terms(kind, terms))
+  db.sequences.put(id, with_moved(sequence, kind, term_id, before))
 }
 
 export mutation set_rest(edit db: State, edit tx: Tx, id: Text, state_id: Int) {
@@ -89,6 +86,31 @@ export mutation remove(user: User, edit db: State, edit tx: Tx, id: Text, seen: 
   history.record(edit db, edit tx, id, :removed, title(kind, term))
 }
 
+fn with_added(sequence: Sequence, kind: Kind, term: Term) -> Sequence {
+  claim result.outline.differs_only_at(sequence.outline, term.id)
+
+  outline = sequence.outline.with_terms(kind, sequence.outline.terms(kind) + [term])
+  Sequence { ..sequence, outline, next_term_id: term.id + 1 }
+}
+
+fn with_reworded(sequence: Sequence, kind: Kind, term: Term) -> Sequence {
+  claim result.outline.differs_only_at(sequence.outline, term.id)
+
+  terms = sequence.outline.terms(kind).map(other => if other.id == term.id { term } else { other })
+  sequence.with_terms(kind, terms)
+}
+
+fn with_moved(sequence: Sequence, kind: Kind, term_id: Int, before: Int?) -> Sequence {
+  claim if sequence.is_numbered() {
+    result.is_numbered() and every id: Int {
+      result.outline.state(id) == sequence.outline.state(id)
+        and result.outline.event(id) == sequence.outline.event(id)
+    }
+  }
+
+  sequence.with_terms(kind, design.moved(sequence.outline.terms(kind), term_id, before))
+}
+
 fn without(sequence: Sequence, kind: Kind, term: Term) -> Sequence {
   // Since ids are distinct, nothing in the other list can be taken for the term that has gone.
   claim if sequence.is_numbered() and sequence.outline.terms(kind).has(term) {
@@ -97,12 +119,7 @@ fn without(sequence: Sequence, kind: Kind, term: Term) -> Sequence {
       and result.outline.event(term.id) is none
   }
 
-  claim every other: Int {
-    if other != term.id {
-      result.outline.has_state(other) == sequence.outline.has_state(other)
-        and result.outline.has_event(other) == sequence.outline.has_event(other)
-    }
-  }
+  claim result.outline.differs_only_at(sequence.outline, term.id)
 
   sequence.with_terms(kind, sequence.outline.terms(kind).filter(other => other.id != term.id))
 }
