@@ -122,6 +122,21 @@ fn agreed_meanings_stay(before: State, after: State) -> Bool {
   })
 }
 
+fn agreements_are_recorded(before: State, after: State) -> Bool {
+  after.agreements.all_changes(before.agreements, (key, _, agreement) => {
+    deed: Deed = if agreement is none { :took_back } else { :agreed }
+    has_new_entry(before, after, key.0, key.1, deed)
+  })
+}
+
+// This reads the index that a combination's discussion is shown from.
+fn has_new_entry(before: State, after: State, id: Str, place: Place, deed: Deed) -> Bool {
+  claim result == after.has_recorded(before, id, place, deed)
+
+  entries = after.history.all_with_key(it => it.place, (id, place)).to_list()
+  entries.any(((key, entry)) => entry.deed == deed and not before.history.has(key))
+}
+
 // This can be broken by saving an outcome, or by changing the sequence that it belongs to.
 fn outcomes_fit_outlines(before: State, after: State) -> Bool {
   proposals_fit = after.proposals.all_changes(before.proposals, (key, _, proposal) => {

@@ -167,6 +167,17 @@ spec fn State.has_terms_of(self, id: Str, place: Place, answer: Answer) -> Bool 
 
 pub proof fn new_state_is_valid() { claim State {}.is_valid() }
 
+// The sequence's history has gained an entry for this deed at this place.
+pub spec fn State.has_recorded(self, earlier: State, id: Str, place: Place, deed: Deed) -> Bool {
+  any key: (Text, Text) {
+    key.0 == id
+      and earlier.history.row(key) is none
+      and @history.row(key) is some(entry)
+      and entry.place == place
+      and entry.deed == deed
+  }
+}
+
 // For a loop that only adds proposals.
 pub spec fn State.keeps_proposals_of(self, earlier: State) -> Bool {
   every key: ProposalKey {
@@ -252,6 +263,12 @@ pub State is saved_state.Stored {
       history.all_new_values(before.history, entry => entry.actor_id, id => id == tx.user_id)
     kept_signed = tx.keeps_rule("nobody writes history under another's name", is_signed)
     proved require kept_signed
+
+    kept_record = tx.keeps_rule(
+      "the history has each agreement, and each that's taken back",
+      agreements_are_recorded(before, after),
+    )
+    proved require kept_record
 
     // These proofs begin from the valid State that `invariants` guarantees.
     if not tx.skips_proof {

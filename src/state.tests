@@ -126,6 +126,15 @@ fn write_agreement(
   }
 
   db.agreements.put(("s", place), agreement)
+  write_entry(edit db, engineer_id, :agreed)
+}
+
+fn write_entry(edit db: State, actor_id: Str, deed: Deed, id: Str = "s", at: Place = place) {
+  db.history.insert((id, "{db.history.size() + 1}"), Entry {
+    ..entry_by(actor_id),
+    deed,
+    place: at,
+  })
 }
 
 fn set_objection(edit db: State, engineer_id: Str?) {
@@ -268,4 +277,28 @@ test "an id is never used again" {
   expect broken_from(later, "giulia", :programmer, db => add_term(edit db, kind, 4, 6)) == rule
   expect broken_from(later, "giulia", :programmer, db => db.sequences.put("s", sample_sequence()))
     == rule
+}
+
+test "the history has each agreement, and each that's taken back" {
+  rule = "the history has each agreement, and each that's taken back"
+  expect broken_by("marco", :engineer, db => {
+    write_agreement(edit db, "marco")
+    db.history.remove(("s", "2"))
+  }) == rule
+
+  // An entry from an earlier change doesn't count, and nor does one about something else.
+  var settled = sample_state()
+  write_entry(edit settled, "marco", :took_back)
+  write_agreement(edit settled, "marco")
+  for (deed, id, at, broken) in [
+    (Deed.took_back, "s", place, ""),
+    (Deed.commented, "s", place, rule),
+    (Deed.took_back, "t", place, rule),
+    (Deed.took_back, "s", Place { state: 2, event: 3 }, rule),
+  ] {
+    expect broken_from(settled, "marco", :engineer, db => {
+      db.agreements.remove(("s", place))
+      write_entry(edit db, "marco", deed, id: id, at: at)
+    }) == broken
+  }
 }

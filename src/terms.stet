@@ -66,6 +66,15 @@ export mutation set_rest(edit db: State, edit tx: Tx, id: Text, state_id: Int) {
 }
 
 export mutation remove(user: User, edit db: State, edit tx: Tx, id: Text, seen: Seen<Usage>) {
+  // Just the agreements that mention it go, and the history says so for each.
+  claim if succeeds {
+    records_removals(db, old db) and every key: AgreementKey {
+      saved = (old db).agreements.row(key)
+      goes = key.0 == id and saved is some(it) and mentions(key.1, it.answer.outcome, seen.value.term.id)
+      db.agreements.row(key) == (if goes { none } else { saved })
+    }
+  }
+
   sequence = access.sequence_to(db, tx, :design, id)
   (kind, term) = find(sequence.outline, seen.value.term.id)
   usage = sequences.sheet_of(db, user, id, sequence).usage(term)
@@ -83,6 +92,7 @@ export mutation remove(user: User, edit db: State, edit tx: Tx, id: Text, seen: 
     remove_agreements(edit db, edit tx, id, sequence.outline, term)
   }
 
+  prove records_removals(db, old db)
   history.record(edit db, edit tx, id, :removed, title(kind, term))
 }
 
@@ -156,8 +166,11 @@ fn remove_agreements(edit db: State, edit tx: Tx, id: Str, outline: Outline, ter
     db.agreements.row(key) == (if goes { none } else { saved })
   }
 
+  claim records_removals(db, old db)
+
   rows = db.agreements_in(id)
   for done, (key, agreement) in rows {
+    invariant records_removals(db, old db)
     invariant every other: AgreementKey {
       goes = any row in rows[..done] {
         row.0 == other and mentions(other.1, row.1.answer.outcome, term.id)
@@ -171,6 +184,18 @@ fn remove_agreements(edit db: State, edit tx: Tx, id: Str, outline: Outline, ter
     detail = "{agreement.answer.outcome.words(outline)}, since “{term.name}” was removed"
     history.record_at(edit db, edit tx, id, outline, key.1, :took_back, detail)
   }
+}
+
+// The history has only grown, and has an entry for each agreement that has gone.
+spec fn records_removals(db: State, earlier: State) -> Bool {
+  every key: (Text, Text) {
+    if earlier.history.row(key) is some(entry) { db.history.row(key) == entry }
+  }
+    and every key: AgreementKey {
+      if earlier.agreements.row(key) is not none and db.agreements.row(key) is none {
+        db.has_recorded(earlier, key.0, key.1, :took_back)
+      }
+    }
 }
 
 fn find(outline: Outline, term_id: Int) -> (Kind, Term) {
