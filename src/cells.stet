@@ -39,6 +39,24 @@ pub data Cell {
 
 // allow(mass-assignment): a Place is only a key.
 export query open(user: User, db: State, id: Text, place: Place) -> Cell {
+  // What an engineer reads is what the versions that they'll send back stand for.
+  claim if succeeds {
+    result.place == place
+      and result.outline == db.sequences.row(id)?.outline
+      and result.state == result.outline.state(place.state)
+      and result.event == result.outline.event(place.event)
+      and result.agreement?.answer == db.agreements.row((id, place))?.answer
+      and result.agreement?.revision == db.agreements.row((id, place))?.revision
+  }
+
+  claim if succeeds {
+    every it in result.proposals {
+      it.version.place == place
+        and decisions.is_current(db, id, it.version)
+        and it.answer == db.proposals.row((id, place, it.version.author_id))?.answer
+    }
+  }
+
   outline = access.sequence(db, user, id).outline
   (state, event) = terms_at(outline, place)
   agreement = db.agreements.get((id, place)).map(agreed => ShownAgreement {
@@ -49,8 +67,8 @@ export query open(user: User, db: State, id: Text, place: Place) -> Cell {
     at: agreed.at,
   })
 
-  saved = db.proposals.all().under((id, place)).to_list()
-  proposals = saved.map(((key, proposal)) => shown(db, user, outline, key, proposal))
+  proposals =
+    db.proposals_at(id, place).map(((key, proposal)) => shown(db, user, outline, key, proposal))
   Cell {
     place,
     outline,
@@ -89,6 +107,12 @@ fn shown(
   key: ProposalKey,
   proposal: Proposal,
 ) -> ShownProposal {
+  claim result.answer == proposal.answer
+  claim result.version.place == key.1 and result.version.author_id == key.2
+  claim if db.sequences.row(key.0)?.outline == outline and db.proposals.row(key) == proposal {
+    decisions.is_current(db, key.0, result.version)
+  }
+
   (id, place, author_id) = key
   ShownProposal {
     version: decisions.version_of(db, id, outline, place, author_id, proposal),

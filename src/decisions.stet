@@ -6,6 +6,7 @@ import ../share/outcomes { Place }
 import ../share/versions { Version }
 import ./access
 import ./history
+import ./roles { Role }
 import ./state { Agreement, Objection, Proposal, State }
 
 pub fn version_of(
@@ -25,6 +26,24 @@ pub fn version_of(
   }
 }
 
+// The proposal's revision, the wording of its state, its event and its target, and the agreed
+// outcome that it would replace are all as this version has them.
+pub spec fn is_current(db: State, id: Str, version: Version) -> Bool {
+  db.sequences.row(id) is some(sequence)
+    and db.proposals.row((id, version.place, version.author_id)) is some(proposal)
+    and version.revision == proposal.revision
+    and version.meaning
+      == outcomes.meaning(sequence.outline, version.place, proposal.answer.outcome)
+    and version.replaces == db.agreements.row((id, version.place))?.revision
+}
+
+spec fn may_decide(db: State, tx: Tx, id: Str, version: Version) -> Bool {
+  objection = db.proposals.row((id, version.place, version.author_id))?.objection
+  tx.role == Role.engineer.rank
+    and version.author_id != tx.user_id
+    and (objection is none or objection?.engineer_id == tx.user_id)
+}
+
 // allow(mass-assignment): a Place is only a key.
 export mutation agree(edit db: State, edit tx: Tx, id: Text, opened: Seen<Version>) {
   spec place_opened = opened.value.place
@@ -39,11 +58,30 @@ export mutation agree(edit db: State, edit tx: Tx, id: Text, opened: Seen<Versio
       and author_opened != tx.user_id
   }
 
+  // Nothing that they read has changed. A server that refused everyone would keep that, so this
+  // also says that nothing else stops them.
+  claim succeeds
+    == (is_current(old db, id, opened.value) and may_decide(old db, old tx, id, opened.value))
+
+  // The history says what was agreed, in the words of the time.
+  claim if succeeds {
+    db.sequences.row(id) is some(sequence)
+      and db.agreements.row((id, place_opened)) is some(agreed)
+      and any key: (Text, Text) {
+        key.0 == id
+          and (old db).history.row(key) is none
+          and db.history.row(key) is some(entry)
+          and entry.deed == :agreed
+          and entry.place == place_opened
+          and entry.detail == agreed.answer.words(sequence.outline)
+      }
+  }
+
   outline = access.sequence_to(db, tx, :decide, id).outline
   Version { place, author_id, .. } = opened.value
   Proposal { answer, revision, .. } = unchanged_proposal(db, tx, id, outline, opened)
   db.proposals.remove((id, place, author_id))
-  db.agreements.put((id, place), Agreement {
+  db.put_agreement((id, place), Agreement {
     answer,
     revision,
     author_id,
@@ -62,6 +100,13 @@ export mutation object(
   opened: Seen<Version>,
   reason: Remark,
 ) {
+  claim succeeds
+    == (is_current(old db, id, opened.value) and may_decide(old db, old tx, id, opened.value))
+  claim if succeeds {
+    db.proposals.row((id, opened.value.place, opened.value.author_id))?.objection
+      == Objection { engineer_id: tx.user_id, reason }
+  }
+
   outline = access.sequence_to(db, tx, :decide, id).outline
   Version { place, author_id, .. } = opened.value
   proposal = unchanged_proposal(db, tx, id, outline, opened)
@@ -74,6 +119,8 @@ export mutation object(
 // Otherwise a proposal that was objected to would stay for good once its author had left.
 // allow(mass-assignment): a Place is only a key.
 export mutation dismiss(edit db: State, edit tx: Tx, id: Text, opened: Seen<Version>) {
+  claim if succeeds { is_current(old db, id, opened.value) }
+
   outline = access.sequence_to(db, tx, :decide, id).outline
   Version { place, author_id, .. } = opened.value
   proposal = access.find_proposal(db, id, place, author_id)
@@ -101,7 +148,7 @@ export mutation take_back(
   agreement =
     db.agreements.get((id, place)) else fail calls.not_found("That has already been taken back.")
   revision.check_unchanged(agreement.revision)
-  db.agreements.remove((id, place))
+  db.remove_agreement((id, place))
   detail = "{agreement.answer.outcome.words(outline)}: “{reason}”"
   history.record_at(edit db, edit tx, id, outline, place, :took_back, detail)
 }

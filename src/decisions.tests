@@ -1,5 +1,7 @@
+import calls { Edit }
 import tasks
 import server/scenarios { TestClient, kill, start }
+import ../share/design { Term }
 import ../share/outcomes { Outcome }
 import ./account { signed_in }
 import ./cells
@@ -7,7 +9,7 @@ import ./main { play }
 import ./people { invited }
 import ./proposals
 import ./team { Team, at_rest, change_asked, door_opens, starting, swinging, unclamping }
-import ./terms
+import ./terms { Wording }
 
 with scenarios
 
@@ -95,6 +97,31 @@ test "nor does renaming its state, its event or its target" {
     term = team.usage(each(at_rest, change_asked, swinging)).term
     team.rename(team.giulia, term.id, term.name, "Something else")
     expect agreeing(team, team.marco, opened).starts_with("Its state or event was reworded")
+  })
+}
+
+test "nor does changing what one of them is said to mean" {
+  play(() => {
+    team = Team()
+    team.propose(team.giulia, starting, :goes_to(swinging))
+    opened = team.opened(starting)
+    Term { id, name, .. } = team.usage(each(at_rest, change_asked, swinging)).term
+    change = Edit.of(Wording { name }, Wording { name, note: "With the door open." })
+    _ = team.giulia.send(Server.terms.reword(team.id, id, change))
+    expect agreeing(team, team.marco, opened).starts_with("Its state or event was reworded")
+    expect agreeing(team, team.marco, team.opened(starting)) == ""
+  })
+}
+
+test "a proposal has to be read again once the agreement that it would replace is taken back" {
+  play(() => {
+    team = Team()
+    team.settle(at_rest, change_asked, :stays)
+    team.propose(team.giulia, starting, :goes_to(swinging))
+    opened = team.opened(starting)
+    team.marco.send(Server.decisions.take_back(team.id, starting, Seen.of(1), "Unsafe."))
+    expect agreeing(team, team.marco, opened).starts_with("The agreed outcome changed")
+    expect team.agreed().is_empty()
   })
 }
 

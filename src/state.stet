@@ -94,7 +94,7 @@ pub type State {
   pub names: store.Table<Text, UserName> = store.Table(),
   pub sequences: store.Table<Text, Sequence> = store.Table(),
   pub proposals: store.Table<ProposalKey, Proposal> = store.Table(),
-  pub agreements: store.Table<AgreementKey, Agreement> = store.Table(),
+  pub readonly agreements: store.Table<AgreementKey, Agreement> = store.Table(),
   pub walks: store.Table<(Text, Text), Walk> = store.Table(),  // by sequence and then id
   pub last_revision: Int = 0,
 
@@ -115,6 +115,14 @@ pub fn State.proposals_in(self, id: Str) -> List<(ProposalKey, Proposal)> {
   @proposals.all().under(id).to_list()
 }
 
+pub fn State.proposals_at(self, id: Str, place: Place) -> List<(ProposalKey, Proposal)> {
+  claim every (key, proposal) in result {
+    key.0 == id and key.1 == place and @proposals.row(key) == proposal
+  }
+
+  @proposals.all().under((id, place)).to_list()
+}
+
 pub fn State.agreements_in(self, id: Str) -> List<(AgreementKey, Agreement)> {
   claim every (key, agreement) in result { key.0 == id and @agreements.row(key) == agreement }
   claim every key: AgreementKey {
@@ -127,6 +135,13 @@ pub fn State.agreements_in(self, id: Str) -> List<(AgreementKey, Agreement)> {
 
   @agreements.all().under(id).to_list()
 }
+
+// This is the only way for another module to write an agreement, and main.stet says who may use it.
+pub fn State.put_agreement(edit self, key: AgreementKey, agreement: Agreement) {
+  @agreements.put(key, agreement)
+}
+
+pub fn State.remove_agreement(edit self, key: AgreementKey) { @agreements.remove(key) }
 
 // Each combination has its saved agreement's outcome, or else none.
 pub spec fn State.has_behavior(self, id: Str, behavior: Behavior) -> Bool {

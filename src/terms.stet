@@ -70,7 +70,8 @@ export mutation remove(user: User, edit db: State, edit tx: Tx, id: Text, seen: 
   claim if succeeds {
     records_removals(db, old db) and every key: AgreementKey {
       saved = (old db).agreements.row(key)
-      goes = key.0 == id and saved is some(it) and mentions(key.1, it.answer.outcome, seen.value.term.id)
+      goes =
+        key.0 == id and saved is some(it) and mentions(key.1, it.answer.outcome, seen.value.term.id)
       db.agreements.row(key) == (if goes { none } else { saved })
     }
   }
@@ -180,7 +181,7 @@ fn remove_agreements(edit db: State, edit tx: Tx, id: Str, outline: Outline, ter
     }
 
     if not mentions(key.1, agreement.answer.outcome, term.id) { continue }
-    db.agreements.remove(key)
+    db.remove_agreement(key)
     detail = "{agreement.answer.outcome.words(outline)}, since “{term.name}” was removed"
     history.record_at(edit db, edit tx, id, outline, key.1, :took_back, detail)
   }
