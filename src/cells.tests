@@ -1,4 +1,5 @@
 // Scenes of the panel in which a combination is proposed, discussed and decided.
+import calls { Seen }
 import test_tabs { BrowserTab, css }
 import server/scenarios { TestClient, becomes_true, wait }
 import ../share/outcomes { Place }
@@ -84,6 +85,45 @@ test "so does a proposal that arrives after the cell was opened" {
     tab = open_cell(team, team.marco)
     team.propose(team.giulia, starting, :stays)
     expect shows(tab, "This was proposed after you opened the cell.") and tab.is_disabled("Agree")
+  })
+}
+
+test "so does a new name for its target, or a change to the agreed outcome" {
+  play(() => {
+    team = Team()
+    team.settle(at_rest, change_asked, :stays)
+    team.propose(team.giulia, starting, :goes_to(swinging))
+    tab = open_cell(team, team.marco)
+    if each(true, false) {
+      team.rename(team.giulia, swinging, "Swinging", "Parking")
+      expect shows(tab, "Its state or event was reworded after you opened it.")
+    } else {
+      team.marco.send(Server.decisions.take_back(team.id, starting, Seen.of(1), "Unsafe."))
+      expect shows(tab, "The agreed outcome changed after you opened this.")
+    }
+
+    expect tab.is_disabled("Agree")
+    tab.click("I've read it as it is now")
+    tab.click("Agree")
+    expect team.agreed() == [:goes_to(swinging)]
+  })
+}
+
+test "reading one edited proposal again doesn't let its edited rival be agreed" {
+  play(() => {
+    (team, (paolo, _)) = (Team(), invited("paolo", :programmer))
+    team.propose(team.giulia, starting, :stays)
+    team.propose(paolo, starting, :stays)
+    tab = open_cell(team, team.marco)
+    team.revise(team.giulia, starting, :stays, :goes_to(swinging))
+    team.revise(paolo, starting, :stays, :goes_to(unclamping))
+    expect shows(tab, "Goes to Swinging") and shows(tab, "Goes to Unclamping")
+
+    (giulias, paolos) = ("[aria-label^=giulia]", "[aria-label^=paolo]")
+    tab.click(css("{paolos} [role=alert] button"))
+    expect tab.is_disabled(css("{giulias} .primary"))
+    tab.click(css("{paolos} .primary"))
+    expect team.agreed() == [:goes_to(unclamping)]
   })
 }
 

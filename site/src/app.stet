@@ -1,6 +1,7 @@
 // The page. Each screen is a view with an address. Its file has to be imported here.
 import calls { CallError }
 import site
+import ../../src/decisions
 import ./account_screen
 import ./cell_panel
 import ./drawing_screen
@@ -11,9 +12,19 @@ import ./home_screen
 import ./layout { Doorway, Layout }
 import ./outline_screen
 import ./people_screen
+import ./reading { Reading }
 import ./reset_screens
 import ./sign_in { SignInForm }
 import ./try_screen
+
+// On any screen, a decision is only sent for a version that the person has read.
+claim before Server.decisions.agree(_, sent) {
+  any Reading.seen returned some(seen) { seen == sent }
+}
+
+claim before Server.decisions.object(_, sent, _) {
+  any Reading.seen returned some(seen) { seen == sent }
+}
 
 // The page's settings.
 const config = site.Config {}

@@ -1,7 +1,6 @@
 // One combination, opened beside the grid.
 import icons { Icon }
 import ../../share/outcomes { Place }
-import ../../share/versions { Version }
 import ../../src/account
 import ../../src/cells
 import ../../src/sequences
@@ -11,6 +10,7 @@ import ./grid_screen { GridLayout, square_id }
 import ./next_links { NextLinks }
 import ./proposal_card { ProposalCard }
 import ./proposal_forms { NewProposalForm }
+import ./reading { Reading }
 import ./squares { squares_of }
 
 view CellPanel(
@@ -23,14 +23,7 @@ view CellPanel(
   live sheet = await Server.sequences.sheet(id)
   live is_blank = @cell.agreement is none and @cell.proposals.is_empty()
   var is_proposing = false
-
-  // The panel follows other people's edits, but a decision is only ever about one of these.
-  var opened = @cell.proposals.map(proposal => proposal.version)
-
-  fn open_again(version: Version) {
-    @opened.retain(other => other.author_id != version.author_id)
-    @opened.push(version)
-  }
+  var reading = Reading(@cell.proposals)
 
   task show_square { Window.scroll_into_view(square_id(@cell.place)) }
 
@@ -59,8 +52,8 @@ view CellPanel(
         cell={@cell}
         proposal={proposal}
         me={@me}
-        opened={@opened.first_where(version => version.author_id == proposal.version.author_id)}
-        on.open={open_again(proposal.version)}
+        reading={@reading}
+        on.open={@reading.read_again(proposal.version)}
       />
     }
 

@@ -11,14 +11,14 @@ import ../../src/proposals
 import ./layout { LongField }
 import ./outcome_label { OutcomeLabel }
 import ./proposal_forms { ProposalEditor }
+import ./reading { Reading }
 
-// `opened` is the version that this person opened, and is none if the proposal has come since.
 pub view ProposalCard(
   id: Text,
   cell: Cell,
   proposal: ShownProposal,
   me: Me,
-  opened: Version?,
+  reading: Reading,
   on.open,
 ) {
   live own_decision = calls.deciding_on(proposal.version.revision)
@@ -47,7 +47,7 @@ pub view ProposalCard(
     }
 
     if proposal.refusal is none {
-      <Verdict id={id} current={proposal.version} opened={opened} on.open={on.open()}/>
+      <Verdict id={id} current={proposal.version} reading={reading} on.open={on.open()}/>
     } else if me.may_decide {
       <small>{proposal.refusal else ""}</small>
     }
@@ -74,13 +74,12 @@ pub view ProposalCard(
   </article>
 }
 
-view Verdict(id: Text, current: Version, opened: Version?, on.open) {
-  live is_stale = opened != current
+view Verdict(id: Text, current: Version, reading: Reading, on.open) {
+  live is_stale = reading.seen(current) is none
   var is_objecting = false
 
-  // allow(unchecked-edit): no refresh changes `opened`, but only the person's own press.
   fn seen() -> Seen<Version> {
-    Seen.of(opened else panic("the buttons are disabled until it's opened"))
+    reading.seen(current) else panic("the buttons are disabled until it has been read")
   }
 
   fn object(reason: Remark) {
@@ -112,7 +111,7 @@ view Verdict(id: Text, current: Version, opened: Version?, on.open) {
   // This comes last, so that it can't appear under a pointer that was about to press Agree.
   if @is_stale {
     <p role="alert">
-      if opened is some(earlier) {
+      if reading.version_by(current.author_id) is some(earlier) {
         "{current.change_since(earlier)}"
       } else {
         "This was proposed after you opened the cell."
