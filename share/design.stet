@@ -61,6 +61,15 @@ pub spec fn Outline.differs_only_at(self, other: Outline, changed: Int) -> Bool 
 
 // A saved walk may mention a term that has since gone.
 pub fn Outline.name_of(self, id: Int) -> Text {
+  claim if @has_distinct_ids() {
+    every state in @states {
+      if state.id == id { result == state.name }
+    }
+      and every event in @events {
+        if event.id == id { result == event.name }
+      }
+  }
+
   @state(id)?.name else @event(id)?.name else "(removed)"
 }
 

@@ -70,6 +70,10 @@ pub fn Place.words(self, outline: Outline) -> Text {
 }
 
 pub fn Outcome.words(self, outline: Outline) -> Text {
+  // Nothing else can be read as doing nothing, whatever the states are called.
+  claim (result == "Stays") == (self is :stays)
+  claim if self is :goes_to(id) { result.ends_with(outline.name_of(id)) }
+
   match self {
     :goes_to(id) => "Goes to {outline.name_of(id)}"
     :stays => "Stays"
