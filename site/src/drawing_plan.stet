@@ -38,10 +38,57 @@ pub data Plan {
   height: Int = 0,
 }
 
+// What an arrow says, wherever it's put.
+data Move { from: Int, event: Term, to: Int }
+
+spec fn shows(arrows: [Arrow], move: Move) -> Bool {
+  any arrow in arrows {
+    arrow.from == move.from and arrow.to == move.to and arrow.events.has(move.event)
+  }
+}
+
+spec fn adds_moves(after: [Arrow], before: [Arrow], added: [Arrow]) -> Bool {
+  every move: Move {
+    shows(after, move) == (shows(before, move) or shows(added, move))
+  } and (not (are_labeled(before) and are_labeled(added)) or are_labeled(after))
+}
+
+spec fn are_labeled(arrows: [Arrow]) -> Bool {
+  every arrow in arrows { not arrow.events.is_empty() }
+}
+
+spec fn is_agreed(move: Move, outline: Outline, behavior: Behavior) -> Bool {
+  outline.events.has(move.event)
+    and outline.has_state(move.to)
+    and behavior.outcome(move.from, move.event.id) == :goes_to(move.to)
+}
+
 pub fn Plan.new(outline: Outline, behavior: Behavior) -> Plan {
+  claim result.boxes.map(box => box.state) == outline.states
+
+  // Every agreed move has an arrow, and no arrow or label stands for anything else.
+  claim every move: Move {
+    shows(result.arrows, move)
+      == (outline.has_state(move.from) and is_agreed(move, outline, behavior))
+  }
+
+  claim are_labeled(result.arrows)
+
   widest_name = outline.states.map(state => text_width(state.name, 15)).max() else 0
   var plan = Plan { half_width: max(108, widest_name / 2 + margin), height: margin }
-  for row, state in outline.states { plan.add_row(state, arrows_from(outline, behavior, row)) }
+  for row, state in outline.states {
+    invariant plan.boxes.map(box => box.state) == outline.states[..row]
+    invariant every move: Move {
+      shows(plan.arrows, move)
+        == (outline.states[..row].any(it => it.id == move.from)
+          and is_agreed(move, outline, behavior))
+    }
+
+    invariant are_labeled(plan.arrows)
+
+    plan.add_row(state, arrows_from(outline, behavior, row))
+  }
+
   plan.right = plan.add_lanes(:right)
   plan.left = -plan.add_lanes(:left)
   plan
@@ -49,9 +96,27 @@ pub fn Plan.new(outline: Outline, behavior: Behavior) -> Plan {
 
 // The lowest target comes first, so that a state's own arrows seldom cross each other.
 fn arrows_from(outline: Outline, behavior: Behavior, row: Int) -> List<Arrow> {
+  claim every move: Move {
+    shows(result, move)
+      == (move.from == outline.states[row].id and is_agreed(move, outline, behavior))
+  }
+
+  claim are_labeled(result)
+  claim result.count(arrow => arrow.side is :below) <= 1
+
   from = outline.states[row].id
   var arrows = List<Arrow>()
   for target_row, target in reverse outline.states {
+    invariant every move: Move {
+      shows(arrows, move)
+        == (move.from == from
+          and is_agreed(move, outline, behavior)
+          and outline.states[target_row..].any(it => it.id == move.to))
+    }
+
+    invariant arrows.count(arrow => arrow.side is :below)
+      <= (if target_row > row + 1 { 0 } else { 1 })
+
     events = outline.events.filter(event => behavior.outcome(from, event.id) == :goes_to(target.id))
     if events.is_empty() { continue }
     side: Side = if target_row == row + 1 {
@@ -70,6 +135,10 @@ fn arrows_from(outline: Outline, behavior: Behavior, row: Int) -> List<Arrow> {
 
 // A box is as tall as its labels need. Lanes come in at its top right and its bottom left.
 fn Plan.add_row(edit self, state: Term, arrows: [Arrow]) {
+  proved require arrows.count(arrow => arrow.side is :below) <= 1
+  claim @boxes.map(box => box.state) == (old @boxes).map(box => box.state) + [state]
+  claim adds_moves(@arrows, old @arrows, arrows)
+
   top = @height
   right_end =
     @add_outlets(arrows.filter(arrow => arrow.side is :right), @half_width, top + inlet_height / 2)
@@ -87,8 +156,12 @@ fn Plan.add_row(edit self, state: Term, arrows: [Arrow]) {
 
 // Starts each arrow at a box's edge, one under another, and returns how far down that has come.
 fn Plan.add_outlets(edit self, arrows: [Arrow], x: Int, top: Int) -> Int {
+  claim adds_moves(@arrows, old @arrows, arrows)
+
   var y = top
-  for arrow in arrows {
+  for done, arrow in arrows {
+    invariant adds_moves(@arrows, old @arrows, arrows[..done])
+
     y += line_height * arrow.events.size + 8
     label = Point { x: if x > 0 { x + 10 } else { x - 10 }, y: y - 5 }
     @arrows.push(Arrow { ..arrow, points: [Point { x, y }], label })
@@ -102,6 +175,8 @@ data Run { target: Int, inlet: Int, top: Int, bottom: Int }
 
 // Finishes the arrows on one side, and returns how far out that side reaches.
 fn Plan.add_lanes(edit self, side: Side) -> Int {
+  claim adds_moves(@arrows, old @arrows, [])
+
   (direction, first_lane) = (if side is :right { 1 } else { -1 }, @labels_reach(side) + lane_gap)
   edge = direction * @half_width
   var lanes = List<List<Run>>()
