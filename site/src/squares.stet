@@ -1,6 +1,6 @@
 // Where each combination in the grid stands.
 import ../../share/outcomes { Answer, Place, places }
-import ../../share/sheet { Proposed, Sheet }
+import ../../share/sheet { Agreed, Proposed, Sheet }
 
 pub table Standing | title: Str {
   agreed           | "Agreed"
@@ -13,6 +13,8 @@ pub data Square { place: Place, agreed: Answer? = none, proposed: List<Proposed>
 
 // An agreed outcome stands while a change to it is being discussed.
 pub fn Square.standing(self) -> Standing {
+  claim (result is :agreed) == (@agreed is not none)
+
   if @agreed is not none { return :agreed }
   if @proposed.is_empty() { return :blank }
   if @proposed.all(it => it.is_objected) { :objected } else { :proposed }
@@ -20,10 +22,35 @@ pub fn Square.standing(self) -> Standing {
 
 // Every combination, in reading order.
 pub fn squares_of(sheet: Sheet) -> Map<Place, Square> {
+  // A square shows its own agreed answer, and is never filled in from a proposal.
+  claim every place in places(sheet.outline) { result.has(place) }
+  claim shows_answers(result, sheet.agreed)
+
   var squares = Map.of(places(sheet.outline), place => (place, Square { place }))
-  for agreed in sheet.agreed { squares[agreed.place].agreed = agreed.answer }
-  for proposed in sheet.proposed { squares[proposed.place].proposed.push(proposed) }
+  for done, agreed in sheet.agreed {
+    invariant shows_answers(squares, sheet.agreed[..done])
+
+    squares[agreed.place].agreed = agreed.answer
+  }
+
+  for proposed in sheet.proposed {
+    invariant shows_answers(squares, sheet.agreed)
+
+    squares[proposed.place].proposed.push(proposed)
+  }
+
   squares
+}
+
+spec fn shows_answers(squares: Map<Place, Square>, agreed: [Agreed]) -> Bool {
+  every place, square in squares {
+    square.place == place
+      and if square.agreed is some(answer) {
+        agreed.has(Agreed { place, answer })
+      } else {
+        every other in agreed { other.place != place }
+      }
+  }
 }
 
 pub fn cell_address(id: Str, place: Place) -> Href {
