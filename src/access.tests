@@ -1,12 +1,16 @@
+import calls { Edit }
 import extra/data_table
 import server/access_test { Customer }
 import server/scenarios { anonymous }
 import server/two_worlds
+import ../share/design { Details }
+import ../share/outcomes { Answer }
 import ./account { joined, signed_in }
 import ./cells
 import ./history
 import ./main { play }
 import ./people { invited }
+import ./proposals
 import ./sequences
 import ./spreadsheet
 import ./team { Team, at_rest, change_asked, starting, swinging, unclamping }
@@ -53,6 +57,28 @@ test "only an admin can tell what a member's email address is" with scenarios {
     team.propose(team.giulia, starting, :stays)
     team.marco.send(Server.decisions.object(team.id, team.opened(starting), "It has to start."))
     team.marco.send(Server.decisions.dismiss(team.id, team.opened(starting)))
+  })
+}
+
+// The list in the next test would miss an export that's added later, but this one finds each.
+test "a stranger, or someone who has left, can't tell what work has been done" with scenarios {
+  set_time_limit(5m)
+  two_worlds.run(play, worlds => {
+    (team, (leaver, leaver_id)) = (Team(), invited("paolo", :engineer))
+    signed_in("admin").send(Server.people.set_disabled(leaver_id, true))
+    _ = worlds.secretly(owner: team.giulia, outsiders: [anonymous(), leaver], () => {
+      team.rename(team.giulia, swinging, "Swinging", "Parking")
+      team.settle(at_rest, change_asked, :goes_to(swinging))
+      team.propose(team.giulia, starting, :stays)
+      team.giulia.send(Server.walks.save(team.id, at_rest, [change_asked], swinging, "Start"))
+      team.giulia.post_call(Server.sequences.start(Details { name: "Homing", machine: "VM 900" }))
+    })
+
+    // The test can't make up this call, whose arguments have to fit each other.
+    change = Edit.of(Answer { outcome: :stays }, Answer { outcome: :goes_to(unclamping) })
+    for outsider in [anonymous(), leaver] {
+      _ = outsider.post_call(Server.proposals.revise(team.id, starting, change))
+    }
   })
 }
 
