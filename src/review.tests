@@ -1,0 +1,208 @@
+// Plays generated reviews of one combination on the real server and on a plain model of NOTES.md,
+// and compares them after each step. The proofs show that the rules are kept. This also shows that
+// whatever they allow is accepted, and that the history tells the whole story.
+import calls { Seen }
+import server/scenarios { TestClient, kill, start }
+import ../share/design { Name }
+import ../share/outcomes { Outcome }
+import ../share/versions { Version }
+import ./cells
+import ./decisions
+import ./history { Deed }
+import ./main { play }
+import ./people { invited }
+import ./proposals
+import ./team { Team, starting, swinging }
+
+with scenarios
+
+// Giulia is a programmer, and the others are engineers.
+type Person = giulia | marco | elena
+type Choice = stay | swing
+type Verdict = agree | object | dismiss
+
+type Step =
+  | write(Person, Choice)  // They propose it, or edit their proposal to it.
+  | withdraw(Person)
+  | open
+  | decide(Person, Verdict, author: Person)
+  | take_back(Person)
+  | rename(Person)  // Swinging becomes Parking, or the other way round.
+  | crash
+
+// `is_read` says that it's been opened since it was last written.
+data Draft { choice: Choice, objector: Person? = none, is_read: Bool = false }
+
+// `agreed` has the length of the history at the time, to tell one agreement from the next.
+data Model {
+  drafts: Map<Person, Draft> = Map(),
+  agreed: (Choice, Int)? = none,
+  target: Name = "Swinging",
+  agreed_when_opened: (Choice, Int)? = none,
+  target_when_opened: Name = "Swinging",
+  history: List<(Text, Deed)> = [],
+}
+
+// Returns whether the step is allowed.
+fn Model.take_step(edit self, step: Step) -> Bool {
+  match step {
+    :write(author, choice) => if @drafts.get(author)?.choice != choice {
+      @history.push((author.name, if @drafts.has(author) { :revised } else { :proposed }))
+      @drafts[author] = Draft { choice }
+    }
+    :withdraw(author) => {
+      if @drafts.swap_remove(author) is none { return false }
+      @history.push((author.name, :withdrew))
+    }
+    :open => {
+      for _, edit draft in @drafts { draft.is_read = true }
+      @agreed_when_opened = @agreed
+      @target_when_opened = @target
+    }
+    :decide(person, verdict, author) => return @decide(person, verdict, author)
+    :take_back(person) => {
+      if person is :giulia or @agreed is none { return false }
+      @agreed = none
+      @history.push((person.name, :took_back))
+    }
+    :rename(person) => {
+      if person is :giulia and @agreed is some((:swing, _)) { return false }
+      @target = other_name(@target)
+    }
+    :crash => {}
+  }
+
+  true
+}
+
+fn Model.decide(edit self, person: Person, verdict: Verdict, author: Person) -> Bool {
+  draft = copy @drafts.get(author) else return false
+  is_reworded = draft.choice is :swing and @target != @target_when_opened
+  if person is :giulia or not draft.is_read or is_reworded or @agreed != @agreed_when_opened {
+    return false
+  }
+
+  may_judge = person != author and (draft.objector is none or draft.objector == person)
+  match verdict {
+    :agree if may_judge => {
+      @agreed = (draft.choice, @history.size)
+      _ = @drafts.swap_remove(author)
+      @history.push((person.name, :agreed))
+    }
+    :object if may_judge => {
+      @drafts[author].objector = person
+      @history.push((person.name, :objected))
+    }
+    :dismiss if draft.objector is not none => {
+      _ = @drafts.swap_remove(author)
+      @history.push((person.name, :dismissed))
+    }
+    else => return false
+  }
+
+  true
+}
+
+fn other_name(name: Str) -> Name {
+  if name == "Swinging" { "Parking" } else { "Swinging" }
+}
+
+fn Choice.outcome(self) -> Outcome {
+  if self is :stay { :stays } else { :goes_to(swinging) }
+}
+
+// `opened` has the last version that was opened of each author's proposal.
+data Review { team: Team, people: List<TestClient>, opened: Map<Text, Version> = Map() }
+
+fn Review.cell(self) -> cells.Cell { @team.marco.send(Server.cells.open(@team.id, starting)) }
+
+// Returns whether the server accepts the step.
+fn Review.take_step(edit self, step: Step) -> Bool {
+  (id, cell) = (copy @team.id, @cell())
+  {
+    match step {
+      :write(author, choice) => {
+        person = @people[Int(author)]
+        if cell.proposals.first_where(it => it.author == author.name) is some(own) {
+          @team.revise(person, starting, own.answer.outcome, choice.outcome())
+        } else {
+          @team.propose(person, starting, choice.outcome())
+        }
+      }
+      :withdraw(author) => {
+        revision = cell.proposals.first_where(it => it.author == author.name)?.version.revision
+        @people[Int(author)].send(Server.proposals.withdraw(id, starting, Seen.of(revision else 0)))
+      }
+      :open => for proposal in cell.proposals { @opened[proposal.author] = proposal.version }
+      :decide(person, verdict, author) => {
+        opened = Seen.of(@opened.get(author.name) else return false)
+        @people[Int(person)].send(match verdict {
+          :agree => Server.decisions.agree(id, opened)
+          :object => Server.decisions.object(id, opened, "No.")
+          :dismiss => Server.decisions.dismiss(id, opened)
+        })
+      }
+      :take_back(person) => {
+        revision = Seen.of(cell.agreement?.revision else 0)
+        @people[Int(person)].send(Server.decisions.take_back(id, starting, revision, "No."))
+      }
+      :rename(person) => {
+        name = cell.outline.state(swinging)?.name else panic("it's never removed")
+        @team.rename(@people[Int(person)], swinging, name, other_name(name))
+      }
+      :crash => {
+        kill()
+        start([])
+      }
+    }
+  } catch calls.CallError(refusal) {
+    // A change that only `State.rules` stops is a bug, and gets another kind of error.
+    expect refusal.kind is :forbidden | :not_found | :invalid
+    return false
+  }
+
+  true
+}
+
+fn compare(steps: [Step]) {
+  play(() => {
+    (team, (elena, _)) = (Team(), invited("elena", :engineer))
+    var review = Review { team, people: [team.giulia, team.marco, elena] }, model = Model {}
+    for step in steps {
+      expect review.take_step(step) == model.take_step(step)
+
+      cell = review.cell()
+      expect cell.agreement?.answer.outcome == model.agreed.map(it => it.0.outcome())
+      expect cell.history.map(line => (line.actor, line.deed)) == model.history
+      expect cell.proposals.size == model.drafts.size
+      for author, draft in model.drafts {
+        shown = cell.proposals.first_where(it => it.author == author.name)
+        expect shown?.answer.outcome == draft.choice.outcome()
+        expect shown?.objection?.engineer == draft.objector.map(it => Text(it.name))
+      }
+    }
+  })
+}
+
+type Steps = List<Step> where it.size <= 30
+
+// Each begins with rival proposals that have been opened, so that most decisions have a chance.
+test "the server agrees with a plain model of a review" (steps: Steps) {
+  set_time_limit(3m)
+  opening: List<Step> = [:write(:giulia, :swing), :write(:marco, :stay), :open]
+  compare(opening + steps)
+}
+
+// Generated steps seldom go this deep.
+test "they agree on a long dispute" {
+  compare([
+    :write(:giulia, :swing), :write(:marco, :stay), :open,
+    :decide(:marco, :object, :giulia), :crash, :decide(:elena, :object, :giulia),
+    :write(:giulia, :swing), :decide(:elena, :agree, :giulia),
+    :rename(:giulia), :decide(:marco, :agree, :giulia),
+    :rename(:giulia), :decide(:marco, :agree, :giulia),
+    :rename(:giulia), :decide(:elena, :object, :marco),
+    :take_back(:elena), :decide(:elena, :object, :marco),
+    :decide(:marco, :dismiss, :marco), :withdraw(:marco),
+  ])
+}
