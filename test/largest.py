@@ -93,6 +93,15 @@ try:
     assert timed(engineer, "history/search", sequence_id=id, query={"search": "marco"})["total"] == SIZE**2
     assert len(timed(engineer, "spreadsheet/agreed_behavior", id=id).splitlines()) == SIZE**2 + 1
     timed(engineer, "terms/move", id=id, term_id=1)
+
+    # The trap is now last but one. It has an agreement for each event, and each other state has one to it.
+    trap = engineer.call("sequences/sheet", id=id)["outline"]["states"][-2]
+    going = 2 * SIZE - 1
+    timed(engineer, "terms/remove", id=id, seen={"term": trap, "agreements": going, "proposals": 0})
+    [summary] = engineer.call("sequences/list")
+    assert (summary["agreed"], summary["no_way_back"]) == (SIZE**2 - going, 0), summary
+    took_back = engineer.call("history/search", sequence_id=id, query={"search": "since removed"})
+    assert took_back["total"] == going, took_back["total"]
 finally:
     server.kill()
     server.wait()
