@@ -44,8 +44,18 @@ pub spec fn Outline.has_event(self, id: Int) -> Bool {
   any term in @events { term.id == id }
 }
 
-pub fn Outline.state(self, id: Int) -> Term? { @states.first_where(term => term.id == id) }
-pub fn Outline.event(self, id: Int) -> Term? { @events.first_where(term => term.id == id) }
+// Many claims call these two, so only their own would notice a mistake in them.
+pub fn Outline.state(self, id: Int) -> Term? {
+  claim if result is some(term) { term.id == id and @states.has(term) } else { not @has_state(id) }
+
+  @states.first_where(term => term.id == id)
+}
+
+pub fn Outline.event(self, id: Int) -> Term? {
+  claim if result is some(term) { term.id == id and @events.has(term) } else { not @has_event(id) }
+
+  @events.first_where(term => term.id == id)
+}
 
 // Every id but this one stands for the same term in both outlines, or for none.
 pub spec fn Outline.differs_only_at(self, other: Outline, changed: Int) -> Bool {

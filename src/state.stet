@@ -1,6 +1,7 @@
 // What the server saves, and the rules that it follows. Rows are held in memory, and each change is
 // synced to a log on disk before the reply is sent.
 part rules
+part specs
 
 import server/members
 import server/saved_state
@@ -28,12 +29,6 @@ pub fn Sequence.new(details: Details) -> Sequence {
 
 pub fn Sequence.with_terms(self, kind: Kind, terms: [Term]) -> Sequence {
   Sequence { ..self, outline: @outline.with_terms(kind, terms) }
-}
-
-pub spec fn Sequence.is_numbered(self) -> Bool {
-  @outline.has_distinct_ids()
-    and every term in @outline.states { term.id < @next_term_id }
-    and every term in @outline.events { term.id < @next_term_id }
 }
 
 // A proposal is keyed by its sequence, its place and its author's id.
@@ -143,63 +138,6 @@ pub fn State.put_agreement(edit self, key: AgreementKey, agreement: Agreement) {
 
 pub fn State.remove_agreement(edit self, key: AgreementKey) { @agreements.remove(key) }
 
-// Each combination has its saved agreement's outcome, or else none.
-pub spec fn State.has_behavior(self, id: Str, behavior: Behavior) -> Bool {
-  every place: Place {
-    behavior.outcome(place.state, place.event) == @agreements.row((id, place))?.answer.outcome
-  }
-}
-
-// What `invariants` guarantees of the saved rows, for other proofs to rest on.
-pub spec fn State.is_valid(self) -> Bool {
-  @is_numbered() and @proposals_fit() and @agreements_fit()
-}
-
-spec fn State.is_numbered(self) -> Bool {
-  every id: Text {
-    if @sequences.row(id) is some(sequence) { sequence.is_numbered() }
-  }
-}
-
-spec fn State.proposals_fit(self) -> Bool {
-  every key: ProposalKey {
-    if @proposals.row(key) is some(proposal) { @has_terms_of(key.0, key.1, proposal.answer) }
-  }
-}
-
-spec fn State.agreements_fit(self) -> Bool {
-  every key: AgreementKey {
-    if @agreements.row(key) is some(agreement) { @has_terms_of(key.0, key.1, agreement.answer) }
-  }
-}
-
-spec fn State.has_terms_of(self, id: Str, place: Place, answer: Answer) -> Bool {
-  @sequences.row(id) is some(sequence)
-    and sequence.outline.has_state(place.state)
-    and sequence.outline.has_event(place.event)
-    and if answer.outcome is :goes_to(target) { sequence.outline.has_state(target) }
-}
-
-pub proof fn new_state_is_valid() { claim State {}.is_valid() }
-
-// The sequence's history has gained an entry for this deed at this place.
-pub spec fn State.has_recorded(self, earlier: State, id: Str, place: Place, deed: Deed) -> Bool {
-  any key: (Text, Text) {
-    key.0 == id
-      and earlier.history.row(key) is none
-      and @history.row(key) is some(entry)
-      and entry.place == place
-      and entry.deed == deed
-  }
-}
-
-// For a loop that only adds proposals.
-pub spec fn State.keeps_proposals_of(self, earlier: State) -> Bool {
-  every key: ProposalKey {
-    if earlier.proposals.row(key) is some(proposal) { @proposals.row(key) == proposal }
-  }
-}
-
 pub const database = saved_state.Database<State>.new()
 
 // Users sign in with an email address that they've shown is theirs. Their session is in a cookie.
@@ -285,7 +223,7 @@ pub State is saved_state.Stored {
     )
     proved require kept_record
 
-    // These proofs begin from the valid State that `invariants` guarantees.
+    // These are proved too, from the valid State that `invariants` guarantees at a start.
     if not tx.skips_proof {
       proved require if before.is_valid() { has_reasons }
       proved require if before.is_valid() { keeps_meanings }
