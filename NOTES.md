@@ -5,6 +5,7 @@ The brief is silent on these. Each has the answer that the app gives today.
 
 - **May a mechanical engineer propose too?** Yes, since the brief forbids agreeing to your own proposal. A second engineer then has to agree.
 - **May one engineer overrule another's objection?** No. It stands until the proposal is edited, or the engineer who objected agrees after all. Any engineer may dismiss such a proposal, in case its author has left.
+- **May an author get round an objection without really changing anything?** Yes, by editing the answer and editing it back, or by withdrawing it and proposing it again. Any engineer but the author can then agree. The objection is still in the combination's discussion.
 - **Does renaming a state or an event undo what was agreed about it?** No, but only an engineer may do it then, and the history has both names.
 - **Is any sequence secret from some colleagues?** No. Everyone who has been invited sees all of them.
 - **Should the app speak Italian?** Its own words are English, like the brief. What people type can be in any language.
@@ -21,8 +22,11 @@ A *combination* is one state and one event. Its *outcome* is that the machine go
 7. Only a mechanical engineer agrees, objects, dismisses a proposal or takes an agreement back.
 8. Nobody proposes in someone else's name, or edits someone else's proposal.
 9. No outcome mentions a state or an event that doesn't exist, and every sequence has a rest state.
-10. The history is never changed, and nobody writes in it under another's name.
+10. The history is never changed, and nobody writes in it under another's name. It has each agreement, and each that's taken back.
 11. Someone who isn't signed in sees nothing, and only an admin sees email addresses.
+12. Nobody objects in someone else's name, or clears or changes someone else's objection, except that an author's edit of the answer clears it.
+13. A proposal only goes when it's withdrawn, agreed, or dismissed after an objection, or with a state or an event that it mentions.
+14. A sequence is never deleted. No two of its states and events ever have the same id, even after one is removed.
 
 | Who | May |
 |-|-|
@@ -40,9 +44,9 @@ A *combination* is one state and one event. Its *outcome* is that the machine go
 - An agreed outcome stands until a change to it is agreed. Rival proposals stay open after one is agreed.
 - Taking an agreement back leaves the combination unanswered. It needs a reason, as an objection does.
 - Saving a proposal unchanged isn't an edit, and doesn't clear an objection.
-- An engineer has to read a proposal again if, since they opened it, its state, its event or its target was reworded, or the agreed outcome changed.
+- An engineer has to read a proposal again if, since they opened it, its state, its event or its target was reworded, or the agreed outcome changed. A rewording that has been undone doesn't count, and nor does an agreement that filled a blank and was taken back.
 - Removing a state or an event removes the outcomes that mention it. If any is agreed, only an engineer may.
 - A walk is saved only if it gets to its end, in up to 200 steps. Anyone but a reader can remove one.
-- A sequence is never deleted. Archiving takes it off the first screen, and it can still be changed.
+- Archiving a sequence takes it off the first screen, and it can still be changed.
 - The example is offered while there are no sequences. Its outcomes begin as proposals by whoever asked for it.
 - The spreadsheet has a row for every combination, with semicolons between its cells and times in UTC.
