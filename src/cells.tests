@@ -88,6 +88,23 @@ test "so does a proposal that arrives after the cell was opened" {
   })
 }
 
+test "so does an edit to a proposal that the engineer has come Back to" {
+  play(() => {
+    team = Team()
+    team.propose(team.giulia, starting, :stays)
+    tab = open_cell(team, team.marco)
+    tab.click("Close")
+    tab.set_network(:late_request(3s), only: "cells/open")
+    tab.back()
+    expect tab.texts(css(".answer .outcome")) == ["Stays"] and tab.is_enabled("Agree")
+
+    team.revise(team.giulia, starting, :stays, :goes_to(swinging))
+    wait(10s)
+    expect tab.texts(css(".answer .outcome")) == ["Goes to Swinging"] and tab.is_disabled("Agree")
+    expect shows(tab, "This proposal was edited after you opened it.")
+  })
+}
+
 test "so does a new name for its target, or a change to the agreed outcome" {
   play(() => {
     team = Team()
