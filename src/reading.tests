@@ -1,0 +1,95 @@
+// Plays generated visits to one cell. However an engineer gets there, and whatever happens while
+// they read, they can only decide on the proposal that they were first shown, or have read again.
+import calls { Edit }
+import test_tabs { BrowserTab, css }
+import server/scenarios { becomes_true, wait }
+import ../share/outcomes { Answer }
+import ./main { play }
+import ./proposals
+import ./team { Team, at_rest, change_asked, starting }
+
+with scenarios, test_tabs
+
+type Way = link | back | back_from_findings | forward | reload
+type Mishap = nothing | offline | hidden
+
+data Visit {
+  way: Way,
+  is_slow: Bool,
+  is_edited_before: Bool,
+  mishap: Mishap,
+  is_edited_during: Bool,
+}
+
+type Visits = List<Visit> where it.size <= 4
+
+fn draft(number: Int) -> Answer { Answer { outcome: :stays, note: "Draft {number}" } }
+
+// Giulia edits her proposal.
+fn write_next(team: Team, edit number: Int) {
+  change = Edit.of(draft(number), draft(number + 1))
+  _ = team.giulia.send(Server.proposals.revise(team.id, starting, change))
+  number += 1
+}
+
+fn notes(tab: BrowserTab) -> List<Text> { tab.texts(css(".answer > p:not([role])")) }
+
+fn leave(tab: BrowserTab, way: Way) {
+  match way {
+    :link | :back => tab.click("Close")
+    :back_from_findings => tab.click(css("main nav a[href$=findings]"))
+    :forward => tab.back()
+    :reload => {}
+  }
+}
+
+fn arrive(tab: BrowserTab, way: Way) {
+  match way {
+    :link => tab.click(css("#square-{at_rest}-{change_asked}"))
+    :back | :back_from_findings => tab.back()
+    :forward => tab.forward()
+    :reload => tab.reload()
+  }
+
+  expect becomes_true(15s, () => not notes(tab).is_empty())
+}
+
+test "an engineer only decides on what they've read, however they came to it" (visits: Visits) {
+  set_time_limit(3m)
+  play(() => {
+    team = Team()
+    var latest = 1
+    team.giulia.send(Server.proposals.propose(team.id, starting, draft(latest)))
+    tab = team.open(team.marco, "grid")
+    arrive(tab, :link)
+    for visit in visits {
+      leave(tab, visit.way)
+      if visit.is_edited_before { write_next(team, edit latest) }
+      wait(2s)
+      if visit.is_slow {
+        tab.set_network(:late_request(3s), only: "cells/open", optional: true)
+      }
+
+      arrive(tab, visit.way)
+      first_shown = notes(tab)
+
+      if visit.mishap is :offline { tab.set_network(:offline) }
+      if visit.mishap is :hidden { tab.hide() }
+      if visit.is_edited_during { write_next(team, edit latest) }
+      wait(10s)
+      tab.set_network(:ok)
+      if visit.mishap is :hidden { tab.show() }
+      wait(30s)
+      expect notes(tab) == [draft(latest).note]
+
+      // Back and Forward return to an earlier visit, and anything else opens the cell afresh.
+      is_return = visit.way is not (:link | :reload)
+      must_read = notes(tab) != first_shown or (is_return and visit.is_edited_before)
+      expect tab.is_disabled("Agree") == must_read and tab.is_disabled("Object…") == must_read
+      if must_read { tab.click("I've read it as it is now") }
+    }
+
+    tab.click("Agree")
+    expect team.sheet().answer(starting) == draft(latest)
+  })
+}
