@@ -1,8 +1,9 @@
 // One combination, opened beside the grid.
 import icons { Icon }
+import router
 import ../../share/outcomes { Place }
 import ../../src/account
-import ../../src/cells
+import ../../src/cells { Cell }
 import ../../src/sequences
 import ./agreement_card { AgreementCard }
 import ./discussion { Discussion }
@@ -12,6 +13,19 @@ import ./proposal_card { ProposalCard }
 import ./proposal_forms { NewProposalForm }
 import ./reading { Reading }
 import ./squares { squares_of }
+
+// What was read on the last visit to each cell, by its sequence and its place.
+var last_readings = Map<(Text, Place), Reading>()
+
+// Back and Forward show a cell as it was, and then start the panel over if it has changed. That
+// isn't the person opening it again, so they carry on from what they had read.
+fn reading_on_arrival(id: Text, cell: Cell) -> Reading {
+  if router.arrival is :back_forward and @last_readings.get((id, cell.place)) is some(earlier) {
+    return earlier
+  }
+
+  Reading(cell.proposals)
+}
 
 view CellPanel(
   id: Text,
@@ -23,7 +37,13 @@ view CellPanel(
   live sheet = await Server.sequences.sheet(id)
   live is_blank = @cell.agreement is none and @cell.proposals.is_empty()
   var is_proposing = false
-  var reading = Reading(@cell.proposals)
+  var reading = reading_on_arrival(id, @cell)
+
+  task remember_reading {
+    restart on @reading
+
+    @last_readings[(id, @cell.place)] = @reading
+  }
 
   task show_square { Window.scroll_into_view(square_id(@cell.place)) }
 
