@@ -2,7 +2,7 @@ import calls { Edit }
 import tasks
 import server/scenarios { TestClient, kill, start }
 import ../share/design { Term }
-import ../share/outcomes { Outcome }
+import ../share/outcomes { Answer, Outcome }
 import ./account { signed_in }
 import ./cells
 import ./main { play }
@@ -173,6 +173,19 @@ test "an objection stands until its engineer agrees, or the proposal really chan
       team.revise(team.giulia, starting, :stays, :goes_to(unclamping))
       expect agreeing(team, elena, team.opened(starting)) == ""
     }
+  })
+}
+
+test "an edit that nobody could see doesn't clear an objection" {
+  play(() => {
+    (team, (elena, _)) = (Team(), invited("elena", :engineer))
+    answer = Answer { outcome: :stays, note: "Raise alarm 2010." }
+    team.giulia.send(Server.proposals.propose(team.id, starting, answer))
+    team.marco.send(Server.decisions.object(team.id, team.opened(starting), "It has to start."))
+    retyped = Answer { ..answer, note: each("Raise alarm 2010. ", "Raise  alarm 2010.\n") }
+    _ = team.giulia.send(Server.proposals.revise(team.id, starting, Edit.of(answer, retyped)))
+    expect agreeing(team, elena, team.opened(starting))
+      .starts_with("Another engineer has objected.")
   })
 }
 
