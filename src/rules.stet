@@ -36,13 +36,14 @@ fn only_engineers_decide(before: State, after: State, role: Int) -> Bool {
 }
 
 // Otherwise an engineer could clear a colleague's objection in one change, and agree in the next.
-// A new revision of the same answer isn't an edit.
+// A new revision of an answer that looks the same isn't an edit.
 fn objections_are_own(before: State, after: State, user_id: Str) -> Bool {
   after.proposals.all_changes(before.proposals, (key, old_proposal, new_proposal) => {
     proposal = new_proposal else return true
     (earlier, later) = (old_proposal?.objection, proposal.objection)
     if earlier == later { return true }
-    is_edited = key.2 == user_id and old_proposal?.answer != proposal.answer
+    looks_the_same = old_proposal is some(saved) and are_alike(saved.answer, proposal.answer)
+    is_edited = key.2 == user_id and not looks_the_same
     (is_edited or is_none_or_by(earlier, user_id)) and is_none_or_by(later, user_id)
   })
 }

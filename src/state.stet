@@ -9,6 +9,7 @@ import server/store
 import ../share/behavior { Behavior }
 import ../share/design { Details, Kind, Name, Outline, Remark, Term }
 import ../share/outcomes { Answer, Place, meaning }
+import ./likeness { are_alike }
 import ./roles { Role }
 
 // A form shows the message that follows each `where`.

@@ -184,6 +184,16 @@ test "an author clears an objection by changing the answer, and not by saving it
     == "an objection is its engineer's own, and stands until the answer is edited"
 }
 
+test "nor by changing only what can't be seen" {
+  answer = Answer { outcome: :goes_to(2), note: each(" ", "\u{200b}", "Slowly.") }
+  is_allowed = broken_from(disputed_state(), "giulia", :programmer, db => {
+    db.proposals.put(giulias, Proposal { answer, revision: 2, at: Moment.epoch() })
+    db.last_revision = 2
+  }) == ""
+
+  expect is_allowed == (answer.note == "Slowly.")
+}
+
 test "an agreement is to someone else's proposal, exactly as it stood" {
   rule = "an agreement is to someone else's proposal, exactly as it stood"
   expect broken_by("marco", :engineer, db => write_agreement(edit db, "marco")) == ""

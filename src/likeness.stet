@@ -1,0 +1,18 @@
+// Whether two things that people have typed would look the same on the screen.
+import unicode
+import ../share/outcomes { Answer }
+
+// Text as a reader sees it. A page shows a run of spaces as one, and some characters not at all.
+pub fn as_shown(text: Str) -> Text {
+  var visible = ""
+  for letter in text.chars {
+    if not unicode.is_default_ignorable(letter) { visible.push_char(letter) }
+  }
+
+  lines = visible.lines().map(line => unicode.words(line).list().join(" "))
+  unicode.nfc(unicode.trim(lines.join("\n")))
+}
+
+pub fn are_alike(a: Answer, b: Answer) -> Bool {
+  a.outcome == b.outcome and as_shown(a.note) == as_shown(b.note)
+}
