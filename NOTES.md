@@ -43,7 +43,7 @@ A *combination* is one state and one event. Its *outcome* is that the machine go
 - A proposal that something can't happen has to say why. It counts as an answer once it's agreed, but it leads nowhere.
 - An agreed outcome stands until a change to it is agreed. Rival proposals stay open after one is agreed.
 - Taking an agreement back leaves the combination unanswered. It needs a reason, as an objection does.
-- Saving a proposal unchanged isn't an edit, and doesn't clear an objection.
+- Saving a proposal unchanged isn't an edit, and doesn't clear an objection. Nor is a change that couldn't be seen, such as an extra space, which isn't saved.
 - An engineer has to read a proposal again if, since they opened it, its state, its event or its target was reworded, or the agreed outcome changed. A rewording that has been undone doesn't count, and nor does an agreement that filled a blank and was taken back.
 - Removing a state or an event removes the outcomes that mention it. If any is agreed, only an engineer may.
 - A walk is saved only if it gets to its end, in up to 200 steps. Anyone but a reader can remove one.

@@ -6,6 +6,7 @@ import ../share/design { Outline }
 import ../share/outcomes { Answer, Place }
 import ./access
 import ./history
+import ./likeness { are_alike }
 import ./state { Proposal, State }
 
 // An event such as an emergency stop does the same in many states, and `also_in` has their ids.
@@ -44,8 +45,8 @@ export mutation revise(
   saved = access.own_proposal(db, tx, id, place).answer
   answer = change.over(saved)
 
-  // Saving the form as it was mustn't clear an objection, or make reviewers start again.
-  if answer == saved { return answer }
+  // Saving the form as it looked mustn't clear an objection, or make reviewers start again.
+  if are_alike(saved, answer) { return saved }
 
   proposal = new_revision(edit db, tx, outline, place, answer)
   db.proposals.put((id, place, tx.user_id), proposal)
