@@ -41,6 +41,16 @@ test "a name can't be in a list twice, however it's typed" with test_tabs {
   })
 }
 
+test "nor with an extra space between its words" with test_tabs {
+  play(() => {
+    team = Team()
+    tab = team.open(team.giulia, "outline")
+    tab.type("New event", "Door  opens")
+    tab.click("Add event")
+    expect listed(tab, "Events") == ["Change asked", "Door opens"]
+  })
+}
+
 test "the rest state can only be removed once another has its place" with test_tabs {
   play(() => {
     team = Team()
