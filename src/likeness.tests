@@ -1,29 +1,32 @@
-table Word | text: Str {
-  door     | "door"
-  loud     | "Door"
-  speed    | "velocit\u{e0}"
-  stop     | "."
+pub table Word | text: Str {
+  door         | "door"
+  loud         | "Door"
+  speed        | "velocit\u{e0}"
+  stop         | "."
 }
 
-table Gap | text: Str {
-  space   | " "
-  tab     | "\t"
-  fixed   | "\u{a0}"
-  wide    | "\u{3000}"
+pub table Gap | text: Str {
+  space       | " "
+  tab         | "\t"
+  fixed       | "\u{a0}"
+  wide        | "\u{3000}"
 }
 
-table Unseen | text: Str {
-  nothing    | ""
-  zero_width | "\u{200b}"
-  hyphen     | "\u{ad}"
-  direction  | "\u{200e}"
-  mark       | "\u{feff}"
+pub table Unseen | text: Str {
+  nothing        | ""
+  zero_width     | "\u{200b}"
+  hyphen         | "\u{ad}"
+  direction      | "\u{200e}"
+  mark           | "\u{feff}"
 }
+
+// Three words with this much before each still fit in a name.
+pub type Padding = List<(Gap, Unseen)> where it.size <= 2
 
 // A word, with the spaces that come before it and what can't be seen after it.
-data Typed { gap: Gap, more: List<(Gap, Unseen)>, word: Word, is_split: Bool, after: Unseen }
+pub data Typed { gap: Gap, more: Padding, word: Word, is_split: Bool, after: Unseen }
 
-fn Typed.text(self) -> Text {
+pub fn Typed.text(self) -> Text {
   padding = @more.map(((gap, unseen)) => "{gap.text}{unseen.text}").join("")
   word = if @is_split { @word.text.replace("\u{e0}", "a\u{300}") } else { Text(@word.text) }
   "{@gap.text}{padding}{word}{@after.text}"

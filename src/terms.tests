@@ -1,6 +1,7 @@
 import test_tabs { BrowserTab, css }
 import server/scenarios
 import ../share/outcomes { Place }
+import ./likeness { Typed }
 import ./main { play }
 import ./people { invited }
 import ./team { Team, at_rest, door_opens, swinging, unclamping }
@@ -50,6 +51,24 @@ test "nor with an extra space between its words" with test_tabs {
     expect listed(tab, "Events") == ["Change asked", "Door opens"]
   })
 }
+
+type TypedName = List<Typed> where 1 <= it.size <= 3
+
+// Adding and renaming both get their term from `checked_term`.
+test "a name is refused just if another has the same words" (
+  words: TypedName,
+  is_broken: Bool,
+  has_more: Bool,
+) {
+  typed = words.map(it => it.text()).join(if is_broken { "\n" } else { "" })
+  plain = words.map(it => it.word.text).join(" ") + (if has_more { " again" } else { "" })
+  (first, second) = each((typed, plain), (plain, typed))
+  listed_term = Term { id: 1, name: Name.of(unicode.upper(first)) else panic("it's short") }
+  wording = Wording { name: Name.of(second) else panic("it's short") }
+  expect (checked_term([listed_term], 2, wording) fails _) == not has_more
+}
+
+expect checked_term([], 1, Wording { name: each("\u{ad}", "\u{200e} ") }) fails _
 
 test "the rest state can only be removed once another has its place" with test_tabs {
   play(() => {
