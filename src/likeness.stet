@@ -16,3 +16,6 @@ pub fn as_shown(text: Str) -> Text {
 pub fn are_alike(a: Answer, b: Answer) -> Bool {
   a.outcome == b.outcome and as_shown(a.note) == as_shown(b.note)
 }
+
+// Two names that have the same key can't be told apart. A name is shown on one line.
+pub fn name_key(name: Str) -> Text { unicode.name_key(as_shown(name.replace("\n", " "))) }

@@ -7,6 +7,7 @@ import ../share/outcomes { mentions }
 import ../share/sheet { Usage }
 import ./access
 import ./history
+import ./likeness { name_key }
 import ./sequences
 import ./state { AgreementKey, ProposalKey, Sequence, State }
 
@@ -208,8 +209,9 @@ fn find(outline: Outline, term_id: Int) -> (Kind, Term) {
 // Refuses a name that another of `terms` has, since nobody could tell the two apart.
 fn checked_term(terms: [Term], id: Int, wording: Wording) -> Term {
   name = Name.of(unicode.trim(wording.name)) else fail calls.invalid("Enter a name.", field: "name")
-  key = unicode.name_key(name)
-  if terms.any(other => other.id != id and unicode.name_key(other.name) == key) {
+  key = name_key(name)
+  if key.is_empty() { fail calls.invalid("Enter a name.", field: "name") }
+  if terms.any(other => other.id != id and name_key(other.name) == key) {
     fail calls.invalid("“{name}” is already in this list.", field: "name")
   }
 
