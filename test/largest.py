@@ -1,8 +1,10 @@
 #!/usr/bin/env python3
-"""Fills the largest grid that's allowed through the built server, and reads it back after a restart."""
+"""Fills the largest grid that's allowed through the built server, and reads it back after a restart.
+Then it reviews a combination whose discussion is larger than the memory that one request may use."""
 import http.client, json, os, re, subprocess, time
 
 SIZE = 50
+COMMENTS = 70_000  # of 4 KB each
 PORT = int(os.environ["PORT"])
 SETTINGS = {"ADMIN_EMAIL": "admin@example.com", "ADMIN_PASSWORD": "a-password", "SMTP": "log"}
 
@@ -76,6 +78,18 @@ def timed(person, export, **arguments):
     return result
 
 
+def review_long_discussion(admin, engineer):
+    id, place = admin.call("example/start"), {"state": 1, "event": 9}
+    for _ in range(COMMENTS):
+        admin.call("cells/comment", id=id, place=place, text="🔧" * 1000)
+    [proposal] = timed(engineer, "cells/open", id=id, place=place)["proposals"]
+    timed(engineer, "decisions/agree", id=id, opened=proposal["version"])
+    assert timed(engineer, "history/search", sequence_id=id, query={})["rows"][0]["deed"] == "agreed"
+    assert timed(engineer, "history/search", sequence_id=id, query={"search": "🔧"})["total"] == COMMENTS
+    revision = proposal["version"]["revision"]
+    timed(engineer, "decisions/take_back", id=id, place=place, revision=revision, reason="Unsafe.")
+
+
 server = start_server()
 try:
     wait_for("the server", is_up)
@@ -102,6 +116,8 @@ try:
     assert (summary["agreed"], summary["no_way_back"]) == (SIZE**2 - going, 0), summary
     took_back = engineer.call("history/search", sequence_id=id, query={"search": "since removed"})
     assert took_back["total"] == going, took_back["total"]
+
+    review_long_discussion(Person("admin@example.com"), engineer)
 finally:
     server.kill()
     server.wait()
