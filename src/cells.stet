@@ -57,6 +57,9 @@ export query open(user: User, db: State, id: Text, place: Place) -> Cell {
     }
   }
 
+  // However much has been said about it, a cell can still be opened.
+  claim if succeeds { result.history.size <= 200 }
+
   outline = access.sequence(db, user, id).outline
   (state, event) = terms_at(outline, place)
   agreement = db.agreements.get((id, place)).map(agreed => ShownAgreement {
