@@ -46,6 +46,7 @@ A *combination* is one state and one event. Its *outcome* is that the machine go
 - Saving a proposal unchanged isn't an edit, and doesn't clear an objection. Nor is a change that couldn't be seen, such as an extra space, which isn't saved.
 - An engineer has to read a proposal again if, since they opened it, its state, its event or its target was reworded, or the agreed outcome changed. A rewording that has been undone doesn't count, and nor does an agreement that filled a blank and was taken back.
 - Removing a state or an event removes the outcomes that mention it. If any is agreed, only an engineer may.
+- An opened cell shows the latest 200 entries of its discussion, and the history has them all.
 - A walk is saved only if it gets to its end, in up to 200 steps. Anyone but a reader can remove one.
 - Archiving a sequence takes it off the first screen, and it can still be changed.
 - The example is offered while there are no sequences. Its outcomes begin as proposals by whoever asked for it.

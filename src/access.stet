@@ -33,8 +33,19 @@ pub fn sequences(db: State, _user: User) -> List<(Text, Sequence)> { db.sequence
 
 pub fn sequence(db: State, _user: User, id: Str) -> Sequence { find_sequence(db, id) }
 
-pub fn history(db: State, _user: User, sequence_id: Str) -> List<((Text, Text), Entry)> {
-  db.history.all().under(sequence_id).to_list()
+// Returns the ids of the entries that are wanted, oldest first.
+pub fn history_ids(
+  db: State,
+  _user: User,
+  sequence_id: Str,
+  is_wanted: fn(Entry) -> Bool,
+) -> List<Text> {
+  var ids = List<Text>()
+  for row in db.history.all().under(sequence_id) {
+    if row.read(entry => is_wanted(entry)) { ids.push(row.key().1) }
+  }
+
+  ids
 }
 
 // Returns the sequence if the caller may do `action` to it. Otherwise the page shows why not.

@@ -33,7 +33,8 @@ pub data Cell {
   event: Term,
   agreement: ShownAgreement?,
   proposals: List<ShownProposal>,
-  history: List<Line>,
+  history: List<Line>,  // its latest lines
+  history_size: Int,
   also_blank: List<Term>,  // the other states in which this event has no outcome or proposal
 }
 
@@ -80,6 +81,7 @@ export query open(user: User, db: State, id: Text, place: Place) -> Cell {
     agreement,
     proposals,
     history: history.lines_at(db, id, place),
+    history_size: history.count_at(db, id, place),
     also_blank: outline.states.filter(
       other => other.id != state.id and is_blank(db, id, Place { ..place, state: other.id })
     ),

@@ -2,6 +2,7 @@
 import calls { Seen }
 import test_tabs { BrowserTab, css }
 import server/scenarios { TestClient, becomes_true, wait }
+import ../share/design { Remark }
 import ../share/outcomes { Place }
 import ./main { play }
 import ./people { invited }
@@ -202,6 +203,30 @@ test "a reader can only comment" {
     tab.click("Comment")
     expect tab.texts(css("aside li p")) == ["Stays", "What does the operator see?"]
     expect tab.texts(css("aside button")) == ["Comment"]
+  })
+}
+
+test "a long discussion shows its latest entries, and leads to the rest" {
+  play(() => {
+    team = Team()
+    for n in 1..=200 {
+      text = Remark.of("Point {n}") else panic("it's short")
+      team.giulia.send(Server.cells.comment(team.id, starting, text))
+    }
+
+    tab = open_cell(team, team.marco)
+    expect tab.count(css("aside li")) == 200 and not tab.is_visible("The history has them all.")
+    tab.type("Your comment", "Enough.")
+    tab.click("Comment")
+    lines = tab.texts(css("aside li p"))
+    expect lines.size == 200 and lines[0] == "Point 2" and lines[199] == "Enough."
+    expect shows(tab, "These are the latest 200 of 201 entries.")
+
+    // The sequence was started and got four terms before the first comment.
+    tab.click("The history has them all.")
+    tab.visit("{tab.address()}?page=9")
+    expect tab.texts(css("tbody td:nth-child(3)"))[0] == "Point 1"
+    expect tab.count(css("tbody tr")) == 6
   })
 }
 

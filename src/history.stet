@@ -47,10 +47,20 @@ fn line_for(db: State, id: Str, entry: Entry) -> Line {
   Line { id, at, actor: account.name_of(db, actor_id), deed, subject, detail }
 }
 
-// Gives the oldest lines first, as a conversation is read.
+// The history only grows, so nothing here may copy all of its entries.
+const max_lines_at = 200
+
+// Gives the latest lines about a combination. The oldest is first, as a conversation is read.
 pub fn lines_at(db: State, sequence_id: Str, place: Place) -> List<Line> {
-  entries = db.history.all_with_key(it => it.place, (sequence_id, place)).to_list()
-  entries.map(((key, entry)) => line_for(db, key.1, entry))
+  claim result.size <= max_lines_at
+
+  newest_first = db.history.all_with_key(it => it.place, (sequence_id, place)).reversed()
+  entries = newest_first.limit(max_lines_at).to_list()
+  entries.reversed().map(((key, entry)) => line_for(db, key.1, entry))
+}
+
+pub fn count_at(db: State, sequence_id: Str, place: Place) -> Int {
+  db.history.count_by(it => it.place, (sequence_id, place))
 }
 
 // Gives the newest lines first.
@@ -60,13 +70,21 @@ export query search(
   sequence_id: Text,
   query: data_table.Query,
 ) -> data_table.ServerPage<Line> {
-  var lines =
-    access.history(db, user, sequence_id).map(((key, entry)) => line_for(db, key.1, entry))
   (words, deeds) = (query.search_words(), query.filter_values("deed"))
-  lines.retain(line => deeds.is_empty() or deeds.has(line.deed.name))
-  lines.retain(line => {
-    words.all(word => text_search.contains("{line.actor} {line.subject} {line.detail}", word))
+  ids = access.history_ids(db, user, sequence_id, entry => {
+    (deeds.is_empty() or deeds.has(entry.deed.name)) and has_words(db, entry, words)
   })
 
-  query.page_of(lines.reversed())
+  found = query.page_of(ids.reversed())
+  rows = found.rows.map(id => {
+    line_for(db, id, db.history.get((sequence_id, id)) else panic("it has just been found"))
+  })
+
+  data_table.ServerPage { rows, total: found.total, query: found.query }
+}
+
+fn has_words(db: State, entry: Entry, folded_words: [Text]) -> Bool {
+  if folded_words.is_empty() { return true }
+  text = text_search.fold("{account.name_of(db, entry.actor_id)} {entry.subject} {entry.detail}")
+  folded_words.all(word => text.contains(word))
 }

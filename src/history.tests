@@ -25,6 +25,8 @@ test "the history says who did what, newest first, and can be searched" with tes
     expect tab.texts(css("tbody td:nth-child(4)")) == ["marco", "giulia"]
     tab.visit("/sequences/{id}/history?search=giulia")
     expect tab.texts(css("tbody td:nth-child(2)")) == ["Started"]
+    tab.visit("/sequences/{id}/history?search=t%C3%B2ol+MARCO")
+    expect tab.texts(css("tbody td:nth-child(2)")) == ["Edited details"]
     tab.visit("/sequences/{id}/history?filter=deed:described")
     expect tab.texts(css("tbody td:nth-child(4)")) == ["marco"]
 

@@ -130,12 +130,16 @@ fn agreements_are_recorded(before: State, after: State) -> Bool {
   })
 }
 
-// This reads the index that a combination's discussion is shown from.
+// This reads the index that a combination's discussion is shown from. That may be very long, so it
+// begins with the latest entry.
 fn has_new_entry(before: State, after: State, id: Str, place: Place, deed: Deed) -> Bool {
   claim result == after.has_recorded(before, id, place, deed)
 
-  entries = after.history.all_with_key(it => it.place, (id, place)).to_list()
-  entries.any(((key, entry)) => entry.deed == deed and not before.history.has(key))
+  for row in after.history.all_with_key(it => it.place, (id, place)).reversed() {
+    if row.value().deed == deed and not before.history.has(row.key()) { return true }
+  }
+
+  false
 }
 
 // This can be broken by saving an outcome, or by changing the sequence that it belongs to.

@@ -1,10 +1,16 @@
-// All that has been said and done about one combination.
+// What has been said and done about one combination.
 import widgets/relative_time { RelativeTime }
 import ../../src/cells { Cell }
 import ./history_screen { deed_words }
 
 pub view Discussion(id: Text, cell: Cell) {
   <h3>"Discussion"</h3>
+  if cell.history_size > cell.history.size {
+    <small class="muted">
+      "These are the latest {cell.history.size} of {cell.history_size.with_commas()} entries. "
+      <a href="/sequences/{id}/history">"The history has them all."</a>
+    </small>
+  }
   if not cell.history.is_empty() {
     <ol>
       for line in cell.history {
