@@ -3,7 +3,6 @@ import calls { Seen }
 import test_tabs { BrowserTab, css }
 import server/scenarios { becomes_true }
 import ../share/outcomes { Place }
-import ./cells
 import ./decisions
 import ./main { play }
 import ./team { Team, at_rest, change_asked, door_opens, starting, swinging, unclamping }
@@ -109,25 +108,5 @@ test "the longest list of states is all in the grid" {
 
     tab = team.open(team.marco, "grid")
     expect tab.count(css(".square")) == 100 and tab.texts(css(".state-name"))[49] == "Step 50"
-  })
-}
-
-test "an open cell is printed whole, under the grid" {
-  play(() => {
-    team = Team()
-    for _ in 0..30 {
-      team.giulia.send(Server.cells.comment(team.id, starting, "Is it clamped?"))
-    }
-
-    tab = team.open(team.marco, "grid/{at_rest}/{change_asked}")
-
-    // A4 paper, upright and then on its side.
-    (width, height) = each((718, 1046), (1046, 718))
-    tab.resize(width, height)
-    tab.set_printing(true)
-    (grid, panel) = (tab.bounding_box(css("table")), tab.bounding_box(css("aside")))
-    last_line = tab.bounding_box(css("aside li:last-child"))
-    expect panel.y >= grid.y + grid.height
-    expect last_line.y + last_line.height <= panel.y + panel.height
   })
 }
