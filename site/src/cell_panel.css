@@ -12,6 +12,11 @@
 h2 { flex: 1; margin: 0; font-size: 1.15rem }
 h2 small { color: var(--muted-foreground); font-size: 1em; font-weight: 400 }
 
-@media (max-width: 60rem) {
+@media screen and (max-width: 60rem) {
   .panel { position: fixed; inset: 0; z-index: 50; width: auto; height: auto; border: 0; border-radius: 0 }
+}
+
+@media print {
+  .panel { width: auto; height: auto; overflow: visible; margin-block-start: 1rem }
+  .panel > footer, .panel > header a { display: none }
 }

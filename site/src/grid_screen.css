@@ -25,4 +25,7 @@
 .square:hover { box-shadow: inset 0 0 0 1px var(--edge) }
 .square[aria-current] { box-shadow: inset 0 0 0 3px var(--primary) }
 
-@media print { .review-grid { max-height: none } }
+@media print {
+  .workbench { display: block }
+  .review-grid { max-height: none }
+}
