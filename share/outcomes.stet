@@ -81,4 +81,10 @@ pub fn Outcome.words(self, outline: Outline) -> Text {
   }
 }
 
-pub fn Answer.words(self, outline: Outline) -> Text { with_note(@outcome.words(outline), @note) }
+pub fn Answer.words(self, outline: Outline) -> Text {
+  // The claim that the history has what was agreed calls this, and would share a mistake in it.
+  claim result.starts_with(@outcome.words(outline))
+  claim @note.is_blank() or result.ends_with(@note)
+
+  with_note(@outcome.words(outline), @note)
+}

@@ -14,6 +14,11 @@ pub fn Trace.new(behavior: Behavior, start: Int, events: [Int]) -> Trace {
   claim if result.blocked_by is some(event) { behavior.next(result.state, event) is none }
   claim result.ending() == behavior.ends_at(start, events)
 
+  // Each step has its own event, and the state that the earlier ones led to.
+  claim every i, step in result.steps {
+    step.event == events[i] and behavior.ends_at(start, events[..i]) == step.state
+  }
+
   // No walk ever carries on past a blank.
   claim every step in result.steps { behavior.outcome(step.state, step.event) is not none }
 

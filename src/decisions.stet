@@ -7,7 +7,7 @@ import ../share/versions { Version }
 import ./access
 import ./history
 import ./roles { Role }
-import ./state { Agreement, Objection, Proposal, State }
+import ./state { Agreement, AgreementKey, Objection, Proposal, State }
 
 pub fn version_of(
   db: State,
@@ -144,6 +144,14 @@ export mutation take_back(
   revision: Seen<Int>,
   reason: Remark,
 ) {
+  // Only the agreement that the engineer was looking at goes.
+  claim if succeeds {
+    (old db).agreements.row((id, place))?.revision == revision.value and every key: AgreementKey {
+      db.agreements.row(key)
+        == (if key == (id, place) { none } else { (old db).agreements.row(key) })
+    }
+  }
+
   outline = access.sequence_to(db, tx, :decide, id).outline
   agreement =
     db.agreements.get((id, place)) else fail calls.not_found("That has already been taken back.")

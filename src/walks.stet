@@ -28,6 +28,14 @@ export mutation save(
       and sequences.sheet_of(old db, user, id, saved).behavior().ends_at(start, events) == ending
   }
 
+  claim if succeeds {
+    any key: (Text, Text) {
+      key.0 == id
+        and (old db).walks.row(key) is none
+        and db.walks.row(key) == Walk { name, start, events, ending }
+    }
+  }
+
   sequence = access.sequence_to(db, tx, :design, id)
   if events.is_empty() or events.size > max_steps {
     fail calls.invalid("A saved walk has from 1 to {max_steps} steps.")
