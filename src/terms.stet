@@ -107,6 +107,11 @@ fn with_added(sequence: Sequence, kind: Kind, term: Term) -> Sequence {
 
 fn with_reworded(sequence: Sequence, kind: Kind, term: Term) -> Sequence {
   claim result.outline.differs_only_at(sequence.outline, term.id)
+  claim if sequence.is_numbered() { result.is_numbered() }
+  claim every id: Int {
+    result.outline.has_state(id) == sequence.outline.has_state(id)
+      and result.outline.has_event(id) == sequence.outline.has_event(id)
+  }
 
   terms = sequence.outline.terms(kind).map(other => if other.id == term.id { term } else { other })
   sequence.with_terms(kind, terms)
@@ -208,6 +213,8 @@ fn find(outline: Outline, term_id: Int) -> (Kind, Term) {
 
 // Refuses a name that another of `terms` has, since nobody could tell the two apart.
 fn checked_term(terms: [Term], id: Int, wording: Wording) -> Term {
+  claim if succeeds { result.id == id }
+
   name = Name.of(unicode.trim(wording.name)) else fail calls.invalid("Enter a name.", field: "name")
   key = name_key(name)
   if key.is_empty() { fail calls.invalid("Enter a name.", field: "name") }
