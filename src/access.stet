@@ -103,6 +103,16 @@ pub fn permit_changing(tx: Tx, usage: Usage) {
   }
 }
 
+// Making a trap the rest state would hide it, and what was agreed for one machine may not suit
+// another. `what` names the one that the caller is changing.
+pub fn permit_changing_basis(db: State, tx: Tx, id: Str, what: Str) {
+  if db.has_agreements(id) and not may(tx.role, :decide) {
+    fail calls.forbidden(
+      "This sequence has an agreed outcome, so only a mechanical engineer can change its {what}."
+    )
+  }
+}
+
 fn find_sequence(db: State, id: Str) -> Sequence {
   db.sequences.get(id) else fail calls.not_found("There's no such sequence.")
 }

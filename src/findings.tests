@@ -53,7 +53,7 @@ test "the way into a trap can be tried" {
 test "choosing another rest state changes the findings" {
   play(() => {
     team = with_a_trap()
-    team.giulia.send(Server.terms.set_rest(team.id, swinging))
+    team.marco.send(Server.terms.set_rest(team.id, swinging))
     tab = team.open(team.marco, "findings")
     expect tab.texts(css("#no-way-back b")) == ["At rest", "Unclamping"]
     expect tab.texts(css("#unreachable b")).is_empty()
@@ -63,7 +63,7 @@ test "choosing another rest state changes the findings" {
 test "the first screen has each sequence's figures, and what's waiting for this person" {
   play(() => {
     team = with_a_trap()
-    team.giulia.send(Server.terms.set_rest(team.id, unclamping))
+    team.marco.send(Server.terms.set_rest(team.id, unclamping))
     (marco, giulia) = (team.marco.open_tab("/"), team.giulia.open_tab("/"))
     expect marco.texts(css("tbody td"))
       == ["Cutter change", "VM 800", "2 of 6", "2 unreachable", "1 to review"]
@@ -72,7 +72,7 @@ test "the first screen has each sequence's figures, and what's waiting for this 
     team.marco.send(
       Server.decisions.object(team.id, team.opened(way_back), "Not with the door open.")
     )
-    team.giulia.send(Server.terms.set_rest(team.id, swinging))
+    team.marco.send(Server.terms.set_rest(team.id, swinging))
     expect becomes_true(
       15s,
       () => giulia.texts(css("tbody td"))[3..] == ["2 with no way back", "1 objection"],

@@ -123,6 +123,15 @@ fn agreed_meanings_stay(before: State, after: State) -> Bool {
   })
 }
 
+fn agreed_basis_stays(before: State, after: State) -> Bool {
+  after.sequences.all_changes(before.sequences, (id, old_sequence, new_sequence) => {
+    (some(earlier), some(later)) = (old_sequence, new_sequence) else return true
+    is_same = earlier.outline.rest == later.outline.rest
+      and earlier.details.machine == later.details.machine
+    is_same or not before.has_agreements(id)
+  })
+}
+
 fn agreements_are_recorded(before: State, after: State) -> Bool {
   after.agreements.all_changes(before.agreements, (key, _, agreement) => {
     deed: Deed = if agreement is none { :took_back } else { :agreed }

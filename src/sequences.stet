@@ -124,6 +124,10 @@ export mutation start(edit db: State, edit tx: Tx, details: Details) -> Text {
 export mutation describe(edit db: State, edit tx: Tx, id: Text, change: Edit<Details>) -> Details {
   sequence = access.sequence_to(db, tx, :design, id)
   details = change.over(sequence.details)
+  if details.machine != sequence.details.machine {
+    access.permit_changing_basis(db, tx, id, "machine")
+  }
+
   if details != sequence.details {
     db.sequences.put(id, Sequence { ..sequence, details })
     history.record(

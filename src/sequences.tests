@@ -1,8 +1,12 @@
+import calls { Seen }
 import test_tabs { css }
-import server/scenarios { anonymous }
+import server/scenarios { TestClient, anonymous }
+import ./account { signed_in }
+import ./decisions
+import ./terms
 import ./main { play }
 import ./people { invited }
-import ./team { Team }
+import ./team { Team, at_rest, door_opens, swinging }
 
 with scenarios
 
@@ -46,5 +50,53 @@ test "an archived sequence leaves the first screen, and can be restored" with te
     tab.click("More")
     tab.click("Restore from the archive")
     expect team.giulia.open_tab("/").texts(css("tbody a")) == ["Cutter change"]
+  })
+}
+
+fn set_machine(team: Team, person: TestClient, machine: design.Name) {
+  saved = team.sheet().details
+  _ = person.send(Server.sequences.describe(team.id, Edit.of(saved, Details { ..saved, machine })))
+}
+
+test "only an engineer changes the rest state or the machine while an outcome is agreed" {
+  play(() => {
+    (team, (elena, _)) = (Team(), invited("elena", :engineer))
+    place = Place { state: at_rest, event: door_opens }
+    team.propose(team.giulia, place, :goes_to(swinging))
+    for state in [swinging, at_rest] { team.giulia.send(Server.terms.set_rest(team.id, state)) }
+    set_machine(team, team.giulia, "VM 900")
+
+    team.marco.send(Server.decisions.agree(team.id, team.opened(place)))
+    why = "This sequence has an agreed outcome, so only a mechanical engineer can change its"
+    for person in [copy team.giulia, signed_in("admin")] {
+      expect person.send(Server.terms.set_rest(team.id, swinging)) fails e
+        and e.message == "{why} rest state."
+      expect set_machine(team, person, "VM 1000") fails e and e.message == "{why} machine."
+    }
+
+    elena.send(Server.terms.set_rest(team.id, swinging))
+    set_machine(team, elena, "VM 1000")
+    expect team.sheet().outline.rest == swinging and team.sheet().details.machine == "VM 1000"
+
+    elena.send(Server.decisions.take_back(team.id, place, Seen.of(1), "Unsafe."))
+    team.giulia.send(Server.terms.set_rest(team.id, at_rest))
+    set_machine(team, team.giulia, "VM 800")
+  })
+}
+
+test "a programmer is told why the machine is locked, and changes the name and the purpose"
+    with test_tabs {
+  play(() => {
+    team = Team()
+    team.settle(at_rest, door_opens, :stays)
+    tab = team.open(team.giulia, "grid")
+    tab.click("More")
+    tab.click("Edit details")
+    expect tab.has_text(css("dialog"), "only a mechanical engineer can change its machine.")
+    tab.type("Name", "Tool change")
+    tab.type("What it does (optional)", "Swaps the tool.")
+    tab.click("Save")
+    expect team.sheet().details
+      == Details { name: "Tool change", machine: "VM 800", purpose: "Swaps the tool." }
   })
 }

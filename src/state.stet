@@ -132,6 +132,12 @@ pub fn State.agreements_in(self, id: Str) -> List<(AgreementKey, Agreement)> {
   @agreements.all().under(id).to_list()
 }
 
+pub fn State.has_agreements(self, id: Str) -> Bool {
+  claim result == any place: Place { @agreements.row((id, place)) is not none }
+
+  @agreements.count_under(id) > 0
+}
+
 // This is the only way for another module to write an agreement, and main.stet says who may use it.
 pub fn State.put_agreement(edit self, key: AgreementKey, agreement: Agreement) {
   @agreements.put(key, agreement)
@@ -208,6 +214,12 @@ pub State is saved_state.Stored {
 
     keeps_meanings = tx.role == Role.engineer.rank or agreed_meanings_stay(before, after)
     tx.guard_rule("only an engineer rewords what's agreed", keeps_meanings)
+
+    kept_basis = tx.keeps_rule(
+      "once an outcome is agreed, only an engineer changes the rest state or the machine",
+      tx.role == Role.engineer.rank or agreed_basis_stays(before, after),
+    )
+    proved require kept_basis
 
     is_fixed = history.all_old_rows(before.history, _ => false)
     kept_history = tx.keeps_rule("the history is never changed", is_fixed)

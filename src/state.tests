@@ -258,6 +258,27 @@ test "only an engineer rewords what's agreed" {
     == "only an engineer rewords what's agreed"
 }
 
+fn change_basis(edit db: State, is_rest: Bool) {
+  var sequence = sample_sequence()
+  if is_rest {
+    sequence.outline = Outline { ..sequence.outline, rest: 2 }
+  } else {
+    sequence.details.machine = "VM 900"
+  }
+
+  db.sequences.put("s", sequence)
+}
+
+test "once an outcome is agreed, only an engineer changes the rest state or the machine" {
+  (role, is_rest) = (each(Role.programmer, Role.admin), each(true, false))
+  var settled = sample_state()
+  write_agreement(edit settled, "marco")
+  expect broken_by("giulia", role, db => change_basis(edit db, is_rest)) == ""
+  expect broken_from(settled, "marco", :engineer, db => change_basis(edit db, is_rest)) == ""
+  expect broken_from(settled, "giulia", role, db => change_basis(edit db, is_rest))
+    == "once an outcome is agreed, only an engineer changes the rest state or the machine"
+}
+
 fn add_term(edit db: State, kind: Kind, id: Int, next_term_id: Int) {
   sequence = db.sequences.get("s") else panic("the sample has it")
   terms = sequence.outline.terms(kind) + [Term { id, name: "New" }]

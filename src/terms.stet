@@ -61,6 +61,7 @@ export mutation set_rest(edit db: State, edit tx: Tx, id: Text, state_id: Int) {
   sequence = access.sequence_to(db, tx, :design, id)
   rest = sequence.outline.state(state_id) else fail calls.not_found("That state has been removed.")
   if rest.id == sequence.outline.rest { return }
+  access.permit_changing_basis(db, tx, id, "rest state")
   outline = Outline { ..sequence.outline, rest: rest.id }
   db.sequences.put(id, Sequence { ..sequence, outline })
   history.record(edit db, edit tx, id, :made_rest, title(:state, rest))

@@ -135,8 +135,11 @@ test "a programmer is told why a state is locked, and an engineer what would go 
     team.propose(team.marco, Place { state: swinging, event: door_opens }, :goes_to(at_rest))
     (giulia, marco) = (team.open(team.giulia, "outline"), team.open(team.marco, "outline"))
     giulia.click("Change Swinging")
-    expect giulia.texts(css("[role=menuitem]")) == ["Make this the rest state"]
-    expect giulia.has_text(css(".locked"), "only a mechanical engineer")
+    expect giulia.texts(css("[role=menuitem]")) == []
+    expect giulia.texts(css(".locked")) == [
+      "An agreed outcome mentions this, so only a mechanical engineer can rename or remove it.",
+      "This sequence has an agreed outcome, so only a mechanical engineer can change its rest state.",
+    ]
     marco.click("Change Swinging")
     marco.click("Remove…")
     expect marco.is_visible("1 agreed outcome and 2 proposals will go with it.")

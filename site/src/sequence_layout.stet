@@ -71,7 +71,12 @@ pub view SequenceLayout(id: Text, children: view()) at "/sequences/{id}" in Shel
     children()
   </main>
   if @is_editing {
-    <DetailsDialog id={id} details={@details} on.close={@is_editing = false}/>
+    <DetailsDialog
+      id={id}
+      details={@details}
+      is_machine_locked={not @sheet.agreed.is_empty() and not @me.may_decide}
+      on.close={@is_editing = false}
+    />
   }
 }
 
@@ -84,7 +89,7 @@ view Tab(id: Text, section: Text, children: view()) {
   </a>
 }
 
-view DetailsDialog(id: Text, details: Details, on.close) {
+view DetailsDialog(id: Text, details: Details, is_machine_locked: Bool, on.close) {
   var draft = Draft.of(details)
 
   <dialog.Dialog aria-label="Edit details" on.close={on.close()}>
@@ -99,6 +104,11 @@ view DetailsDialog(id: Text, details: Details, on.close) {
     >
       <Field label="Name" value={edit @draft.name} required/>
       <Field label="Machine" value={edit @draft.machine} required/>
+      if is_machine_locked {
+        <small class="muted">
+          "This sequence has an agreed outcome, so only a mechanical engineer can change its machine."
+        </small>
+      }
       <LongField label="What it does (optional)" value={edit @draft.purpose}/>
       <footer>
         <button class="primary">"Save"</button>

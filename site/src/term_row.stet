@@ -41,9 +41,15 @@ pub view TermRow(sheet: Sheet, kind: Kind, term: Term, me: Me) {
           <menus.MenuItem on.click={@is_editing = true}>"Rename or describe"</menus.MenuItem>
         }
         if kind is :state and not @is_rest {
-          <menus.MenuItem on.click={await Server.terms.set_rest(sheet.id, term.id)}>
-            "Make this the rest state"
-          </menus.MenuItem>
+          if sheet.agreed.is_empty() or me.may_decide {
+            <menus.MenuItem on.click={await Server.terms.set_rest(sheet.id, term.id)}>
+              "Make this the rest state"
+            </menus.MenuItem>
+          } else {
+            <p class="locked muted">
+              "This sequence has an agreed outcome, so only a mechanical engineer can change its rest state."
+            </p>
+          }
         }
         if not @is_rest and not @is_locked {
           <menus.MenuItem on.click={await remove()}>"Remove…"</menus.MenuItem>
