@@ -81,6 +81,23 @@ pub fn Outcome.words(self, outline: Outline) -> Text {
   }
 }
 
+// What an outcome's state, event and target are called at one time. `target` is "" if it has none.
+pub data Names { state: Text, event: Text, target: Text }
+
+pub fn names(outline: Outline, place: Place, outcome: Outcome) -> Names {
+  claim if outline.has_distinct_ids() and meaning(outline, place, outcome) is some(it) {
+    result.state == it.state.name
+      and result.event == it.event.name
+      and result.target == (it.target?.name else "")
+  }
+
+  Names {
+    state: outline.name_of(place.state),
+    event: outline.name_of(place.event),
+    target: if outcome is :goes_to(id) { outline.name_of(id) } else { "" },
+  }
+}
+
 pub fn Answer.words(self, outline: Outline) -> Text {
   // The claim that the history has what was agreed calls this, and would share a mistake in it.
   claim result.starts_with(@outcome.words(outline))

@@ -11,7 +11,15 @@ import ./history
 import ./history { Line }
 import ./state { Proposal, ProposalKey, State }
 
-pub data ShownAgreement { answer: Answer, revision: Int, author: Text, engineer: Text, at: Moment }
+pub data ShownAgreement {
+  answer: Answer,
+  revision: Int,
+  author: Text,
+  engineer: Text,
+  at: Moment,
+  as_proposed: Text?,
+}
+
 pub data ShownObjection { engineer: Text, reason: Text }
 
 // `refusal` says why the person who is looking can't agree or object, and is none if they can.
@@ -47,6 +55,8 @@ export query open(user: User, db: State, id: Text, place: Place) -> Cell {
       and result.state == result.outline.state(place.state)
       and result.event == result.outline.event(place.event)
       and result.agreement?.answer == db.agreements.row((id, place))?.answer
+      and result.agreement?.as_proposed
+        == db.agreements.row((id, place))?.as_proposed(result.outline, place)
       and result.agreement?.revision == db.agreements.row((id, place))?.revision
   }
 
@@ -69,6 +79,7 @@ export query open(user: User, db: State, id: Text, place: Place) -> Cell {
     author: name_of(db, agreed.author_id),
     engineer: name_of(db, agreed.engineer_id),
     at: agreed.at,
+    as_proposed: agreed.as_proposed(outline, place),
   })
 
   proposals =

@@ -79,7 +79,7 @@ export mutation agree(edit db: State, edit tx: Tx, id: Text, opened: Seen<Versio
 
   outline = access.sequence_to(db, tx, :decide, id).outline
   Version { place, author_id, .. } = opened.value
-  Proposal { answer, revision, .. } = unchanged_proposal(db, tx, id, outline, opened)
+  Proposal { answer, revision, names, .. } = unchanged_proposal(db, tx, id, outline, opened)
   db.proposals.remove((id, place, author_id))
   db.put_agreement((id, place), Agreement {
     answer,
@@ -87,6 +87,7 @@ export mutation agree(edit db: State, edit tx: Tx, id: Text, opened: Seen<Versio
     author_id,
     engineer_id: tx.user_id,
     at: tx.now,
+    names,
   })
 
   history.record_at(edit db, edit tx, id, outline, place, :agreed, answer.words(outline))

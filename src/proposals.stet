@@ -77,9 +77,14 @@ fn new_revision(
   place: Place,
   answer: Answer,
 ) -> Proposal {
+  claim if succeeds {
+    result.names == outcomes.names(outline, place, answer.outcome)
+  }
+
   check_answer(outline, place, answer)
   db.last_revision += 1
-  Proposal { answer, revision: db.last_revision, at: tx.now }
+  names = outcomes.names(outline, place, answer.outcome)
+  Proposal { answer, revision: db.last_revision, at: tx.now, names }
 }
 
 fn check_answer(outline: Outline, place: Place, answer: Answer) {

@@ -15,7 +15,9 @@ fn edits_are_own_and_numbered(before: State, after: State, user_id: Str) -> Bool
   before.last_revision <= after.last_revision
     and after.proposals.all_changes(before.proposals, (key, old_proposal, new_proposal) => {
       proposal = new_proposal else return true
-      if old_proposal?.revision == proposal.revision and old_proposal?.answer == proposal.answer {
+      if old_proposal?.revision == proposal.revision
+          and old_proposal?.answer == proposal.answer
+          and old_proposal?.names == proposal.names {
         return true
       }
 
@@ -60,6 +62,7 @@ fn agreements_match_proposals(before: State, after: State, user_id: Str) -> Bool
       and agreement.author_id != user_id
       and agreement.answer == proposal.answer
       and agreement.revision == proposal.revision
+      and agreement.names == proposal.names
       and is_none_or_by(proposal.objection, user_id)
   })
 }

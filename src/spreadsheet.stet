@@ -8,7 +8,7 @@ import ./account { name_of }
 import ./state { State }
 
 const heading: List<Text> = [
-  "State", "Event", "Outcome", "Note", "Proposed by", "Agreed by", "Agreed at",
+  "State", "Event", "Outcome", "Note", "Proposed by", "Agreed by", "Agreed at", "As proposed",
 ]
 
 // Excel in Italy expects semicolons between the cells, and needs the byte-order mark to show
@@ -45,8 +45,9 @@ fn row_for(db: State, id: Str, outline: Outline, place: Place) -> List<Text> {
   if db.agreements.get((id, place)) is some(agreed) {
     row.extend([agreed.answer.outcome.words(outline), agreed.answer.note])
     row.extend([name_of(db, agreed.author_id), name_of(db, agreed.engineer_id), "{agreed.at}"])
+    row.push(agreed.as_proposed(outline, place) else "")
   } else {
-    row.extend(["UNANSWERED", "", "", "", ""])
+    row.extend(["UNANSWERED", "", "", "", "", ""])
   }
 
   row
@@ -58,6 +59,7 @@ spec fn is_row_for(row: [Text], db: State, id: Str, outline: Outline, place: Pla
     and row[0] == outline.name_of(place.state)
     and row[1] == outline.name_of(place.event)
     and (row[2] == "UNANSWERED") == (agreement is none)
+    and row[7] == (agreement?.as_proposed(outline, place) else "")
     and if agreement is some(agreed) {
       row[2] == agreed.answer.outcome.words(outline)
         and row[3] == agreed.answer.note

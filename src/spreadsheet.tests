@@ -1,8 +1,13 @@
+import calls { Edit }
 import csv
-import test_tabs
+import test_tabs { css }
 import server/scenarios
+import ../share/outcomes { Answer }
+import ./decisions
+import ./proposals
 import ./main { play }
 import ./team { Team, at_rest, door_opens, starting, swinging }
+import ./terms { Wording }
 
 test "the download has every combination, and a proposal in it is unanswered"
     with scenarios, test_tabs {
@@ -17,7 +22,7 @@ test "the download has every combination, and a proposal in it is unanswered"
     file = copy tab.downloads()[0]
     lines = file.text().lines().map(line => line.replace("\"", ""))
     expect file.name == "Cutter change.csv" and lines.size == 7
-    expect lines[1] == "At rest;Change asked;UNANSWERED;;;;"
+    expect lines[1] == "At rest;Change asked;UNANSWERED;;;;;"
     expect lines[2].starts_with(
       "At rest;Door opens;Goes to Swinging;Velocità ridotta;giulia;marco;"
     )
@@ -33,7 +38,60 @@ test "what people type stays in its own cell, and never runs as a formula" with 
     team.settle(swinging, door_opens, :cannot_happen, "It's locked.\nAlways.")
     text = team.marco.send(Server.spreadsheet.agreed_behavior(team.id))
     rows = csv.rows(text.strip_prefix("\u{feff}") else panic("Excel needs the mark"), ';')
-    expect rows.size == 7 and rows.all(row => row.size == 7)
+    expect rows.size == 7 and rows.all(row => row.size == 8)
     expect rows[6][..4] == ["'=1+1", "Door; \"front\"", "Can't happen", "It's locked.\nAlways."]
+  })
+}
+
+const opening = Place { state: at_rest, event: door_opens }
+
+// The heading is first, and `opening` is third.
+fn rows_of(team: Team) -> List<List<Text>> {
+  csv.rows(team.marco.send(Server.spreadsheet.agreed_behavior(team.id))[3..], ';')
+}
+
+test "an outcome is also given as it was proposed, while its target has another name"
+    with scenarios, test_tabs {
+  play(() => {
+    team = Team()
+    team.propose(team.giulia, opening, :goes_to(swinging))
+    team.rename(team.marco, swinging, "Swinging", "Clamping")
+    team.marco.send(Server.decisions.agree(team.id, team.opened(opening)))
+    (rows, earlier) = (rows_of(team), "“Door opens” in “At rest”: Goes to Swinging")
+    expect rows.map(row => row[7])[..4] == ["As proposed", "", earlier, ""]
+    expect rows[2][2] == "Goes to Clamping"
+    tab = team.open(team.giulia, "grid/{at_rest}/{door_opens}")
+    expect tab.texts(css(".answer p")) == ["As proposed: {earlier}"]
+
+    team.rename(team.marco, swinging, "Clamping", "Swinging")
+    expect rows_of(team)[2][7] == ""
+    change = Edit.of(Wording { name: "Swinging" }, Wording { name: "Swinging", note: "Arm out." })
+    _ = team.marco.send(Server.terms.reword(team.id, swinging, change))
+    tab.reload()
+    expect rows_of(team)[2][7] == "" and tab.count(css(".answer p")) == 0
+  })
+}
+
+test "so it is once its state or its event is renamed, but not another" with scenarios {
+  play(() => {
+    team = Team()
+    team.settle(at_rest, door_opens, :stays, "Keep it locked.")
+    term = team.usage(each(at_rest, door_opens, swinging)).term
+    team.rename(team.marco, term.id, term.name, "Other")
+    expect rows_of(team)[2][7]
+      == (if term.id == swinging { "" } else { "“Door opens” in “At rest”: Stays" })
+  })
+}
+
+test "an edit takes the names of its time, and saving it unchanged doesn't" with scenarios {
+  play(() => {
+    (team, is_edited) = (Team(), each(true, false))
+    team.propose(team.giulia, opening, :stays)
+    team.rename(team.giulia, door_opens, "Door opens", "Door closes")
+    retyped = Answer { outcome: :stays, note: if is_edited { "Slowly" } else { " " } }
+    change = Edit.of(Answer { outcome: :stays }, retyped)
+    _ = team.giulia.send(Server.proposals.revise(team.id, opening, change))
+    team.marco.send(Server.decisions.agree(team.id, team.opened(opening)))
+    expect rows_of(team)[2][7] == (if is_edited { "" } else { "“Door opens” in “At rest”: Stays" })
   })
 }

@@ -8,7 +8,7 @@ import server/saved_state
 import server/store
 import ../share/behavior { Behavior }
 import ../share/design { Details, Kind, Name, Outline, Remark, Term }
-import ../share/outcomes { Answer, Place, meaning }
+import ../share/outcomes { Answer, Names, Place, meaning }
 import ./likeness { are_alike }
 import ./roles { Role }
 
@@ -35,15 +35,45 @@ pub fn Sequence.with_terms(self, kind: Kind, terms: [Term]) -> Sequence {
 // A proposal is keyed by its sequence, its place and its author's id.
 pub type ProposalKey = (Text, Place, Text)
 
-// Each edit gets a new `revision`, which no other proposal has ever had.
-pub data Proposal { answer: Answer, revision: Int, at: Moment, objection: Objection? = none }
+// Each edit gets a new `revision`, which no other proposal has ever had. `names` are those of
+// its last edit, and are none if that was before they were kept.
+pub data Proposal {
+  answer: Answer,
+  revision: Int,
+  at: Moment,
+  objection: Objection? = none,
+  names: Names? = none,
+}
 
 pub data Objection { engineer_id: Text, reason: Remark }
 
 // An agreement is keyed by its sequence and its place, so a combination can't have two.
 pub type AgreementKey = (Text, Place)
 
-pub data Agreement { answer: Answer, revision: Int, author_id: Text, engineer_id: Text, at: Moment }
+pub data Agreement {
+  answer: Answer,
+  revision: Int,
+  author_id: Text,
+  engineer_id: Text,
+  at: Moment,
+  names: Names? = none,
+}
+
+// The outcome under the names that its author saw, or none if nothing is known to have been
+// renamed.
+pub fn Agreement.as_proposed(self, outline: Outline, place: Place) -> Text? {
+  claim (result is none)
+    == (@names is none or @names == outcomes.names(outline, place, @answer.outcome))
+  claim if result is some(words) and @names is some(it) {
+    words.starts_with("“{it.event}” in “{it.state}”: ")
+      and if @answer.outcome is :goes_to(_) { words.ends_with("Goes to {it.target}") }
+  }
+
+  (earlier, outcome) = (try @names, @answer.outcome)
+  if earlier == outcomes.names(outline, place, outcome) { return none }
+  words = if outcome is :goes_to(_) { "Goes to {earlier.target}" } else { outcome.words(outline) }
+  "“{earlier.event}” in “{earlier.state}”: {words}"
+}
 
 // `ending` is the state that it ended in when it was saved.
 pub data Walk { name: Name, start: Int, events: List<Int>, ending: Int }

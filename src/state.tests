@@ -207,6 +207,18 @@ test "an agreement is to someone else's proposal, exactly as it stood" {
   expect broken_from(disputed, "elena", :engineer, db => write_agreement(edit db, "elena")) == ""
 }
 
+test "nobody changes the names that an outcome was proposed under" {
+  names = Names { state: "At rest", event: "Stop", target: "Swinging" }
+  expect broken_by("marco", :engineer, db => {
+    _ = db.proposals.update(giulias, proposal => { proposal.names = names })
+  }) == "only its author writes a proposal, and each edit has a new revision"
+
+  expect broken_by("marco", :engineer, db => {
+    write_agreement(edit db, "marco")
+    _ = db.agreements.update(("s", place), agreement => { agreement.names = names })
+  }) == "an agreement is to someone else's proposal, exactly as it stood"
+}
+
 fn remove_proposal(edit db: State) { db.proposals.remove(giulias) }
 
 test "a proposal is only removed for a reason" {

@@ -14,6 +14,7 @@ pub view AgreementCard(id: Text, cell: Cell, agreement: ShownAgreement, may_deci
     <h3>"Agreed"</h3>
     <OutcomeLabel outcome={agreement.answer.outcome} outline={cell.outline}/>
     if not agreement.answer.note.is_blank() { <p>{agreement.answer.note}</p> }
+    if agreement.as_proposed is some(words) { <p><b>"As proposed: "</b>{words}</p> }
     <small class="muted">
       "Proposed by {agreement.author}, and agreed by {agreement.engineer} "
       <RelativeTime at={agreement.at} is_past={true}/>
