@@ -7,7 +7,8 @@ import ./traces { Trace }
 
 pub data Agreed { place: Place, answer: Answer }
 
-// `awaits_me` says that the person who is looking may decide on it, and nobody has objected.
+// `is_objected` says that it was objected to as it now reads, and so waits for its author.
+// `awaits_me` says that it waits for the person who is looking to review it.
 pub data Proposed {
   place: Place,
   outcome: Outcome,

@@ -61,23 +61,32 @@ pub fn own_proposal(db: State, tx: Tx, id: Str, place: Place) -> Proposal {
 
 // Returns why this person may not agree or object to a proposal, or none if they may. The queries
 // ask this too, so the page offers only what the server would allow.
-pub fn decision_refusal(user_id: Str, rank: Int, author_id: Str, proposal: Proposal) -> Str? {
+pub fn decision_refusal(user_id: Str, rank: Int, author_id: Str, objectors: [Text]) -> Str? {
   // Refusing everyone would keep every rule, so this says exactly who is let through.
   claim (result is none)
     == (rank == Role.engineer.rank
       and author_id != user_id
-      and (proposal.objection is none or proposal.objection?.engineer_id == user_id))
+      and every id in objectors { id == user_id })
 
   if role_refusal(roles.with_rank(rank), :decide) is some(reason) { return reason }
   if author_id == user_id {
     return "This is your own proposal, so another engineer has to decide."
   }
 
-  if proposal.objection is some(objection) and objection.engineer_id != user_id {
-    return "Another engineer has objected. That stands until they agree, or the proposal is edited."
+  if objectors.any(id => id != user_id) {
+    return "Another engineer has objected. That holds this outcome until they agree or it's lifted."
   }
 
   none
+}
+
+// Whether a proposal waits for this person, unless it was objected to and waits for its author.
+pub fn is_reviewer(user: User, author_id: Str, objectors: [Text]) -> Bool {
+  if objectors.is_empty() {
+    return decision_refusal(user.id, user.role, author_id, []) is none
+  }
+
+  may(user.role, :decide) and objectors.has(user.id)
 }
 
 pub fn find_proposal(db: State, id: Str, place: Place, author_id: Str) -> Proposal {
@@ -87,7 +96,8 @@ pub fn find_proposal(db: State, id: Str, place: Place, author_id: Str) -> Propos
 
 pub fn proposal_to_decide(db: State, tx: Tx, id: Str, place: Place, author_id: Str) -> Proposal {
   found = find_proposal(db, id, place, author_id)
-  if decision_refusal(tx.user_id, tx.role, author_id, found) is some(reason) {
+  objectors = db.objectors(id, place, found.answer.outcome)
+  if decision_refusal(tx.user_id, tx.role, author_id, objectors) is some(reason) {
     fail calls.forbidden(reason)
   }
 

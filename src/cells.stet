@@ -2,7 +2,7 @@
 import calls
 import server/backend { Tx, User }
 import ../share/design { Outline, Remark, Term }
-import ../share/outcomes { Answer, Place }
+import ../share/outcomes { Answer, Outcome, Place }
 import ../share/versions { Version }
 import ./access
 import ./account { name_of }
@@ -20,7 +20,7 @@ pub data ShownAgreement {
   as_proposed: Text?,
 }
 
-pub data ShownObjection { engineer: Text, reason: Text }
+pub data ShownObjection { outcome: Outcome, engineer_id: Text, engineer: Text, reason: Text }
 
 // `refusal` says why the person who is looking can't agree or object, and is none if they can.
 pub data ShownProposal {
@@ -28,7 +28,8 @@ pub data ShownProposal {
   answer: Answer,
   author: Text,
   at: Moment,
-  objection: ShownObjection?,
+  is_held: Bool,
+  is_objected: Bool,
   is_mine: Bool,
   refusal: Text?,
 }
@@ -41,6 +42,7 @@ pub data Cell {
   event: Term,
   agreement: ShownAgreement?,
   proposals: List<ShownProposal>,
+  objections: List<ShownObjection>,
   history: List<Line>,  // its latest lines
   history_size: Int,
   also_blank: List<Term>,  // the other states in which this event has no outcome or proposal
@@ -84,6 +86,16 @@ export query open(user: User, db: State, id: Text, place: Place) -> Cell {
 
   proposals =
     db.proposals_at(id, place).map(((key, proposal)) => shown(db, user, outline, key, proposal))
+  objections = db.objections.all()
+    .under((id, place))
+    .to_list()
+    .map(((key, objection)) => ShownObjection {
+      outcome: key.2.outcome(),
+      engineer_id: key.3,
+      engineer: name_of(db, key.3),
+      reason: objection.reason,
+    })
+
   Cell {
     place,
     outline,
@@ -91,6 +103,7 @@ export query open(user: User, db: State, id: Text, place: Place) -> Cell {
     event,
     agreement,
     proposals,
+    objections,
     history: history.lines_at(db, id, place),
     history_size: history.count_at(db, id, place),
     also_blank: outline.states.filter(
@@ -130,17 +143,16 @@ fn shown(
   }
 
   (id, place, author_id) = key
+  objectors = db.objectors(id, place, proposal.answer.outcome)
   ShownProposal {
     version: decisions.version_of(db, id, outline, place, author_id, proposal),
     answer: proposal.answer,
     author: name_of(db, author_id),
     at: proposal.at,
-    objection: proposal.objection.map(it => ShownObjection {
-      engineer: name_of(db, it.engineer_id),
-      reason: it.reason,
-    }),
+    is_held: not objectors.is_empty(),
+    is_objected: db.is_objected(id, place, proposal),
     is_mine: author_id == user.id,
-    refusal: access.decision_refusal(user.id, user.role, author_id, proposal)
+    refusal: access.decision_refusal(user.id, user.role, author_id, objectors)
       .map(reason => Text(reason)),
   }
 }

@@ -7,7 +7,7 @@ import ../share/versions { Version }
 import ./access
 import ./history
 import ./roles { Role }
-import ./state { Agreement, AgreementKey, Objection, Proposal, State }
+import ./state { Agreement, AgreementKey, Objection, ObjectionKey, OutcomeKey, Proposal, State }
 
 pub fn version_of(
   db: State,
@@ -38,10 +38,14 @@ pub spec fn is_current(db: State, id: Str, version: Version) -> Bool {
 }
 
 spec fn may_decide(db: State, tx: Tx, id: Str, version: Version) -> Bool {
-  objection = db.proposals.row((id, version.place, version.author_id))?.objection
   tx.role == Role.engineer.rank
     and version.author_id != tx.user_id
-    and (objection is none or objection?.engineer_id == tx.user_id)
+    and db.proposals.row((id, version.place, version.author_id)) is some(proposal)
+    and every engineer_id: Text {
+      if db.objects(engineer_id, id, version.place, proposal.answer.outcome) {
+        engineer_id == tx.user_id
+      }
+    }
 }
 
 // allow(mass-assignment): a Place is only a key.
@@ -62,6 +66,15 @@ export mutation agree(edit db: State, edit tx: Tx, id: Text, opened: Seen<Versio
   // also says that nothing else stops them.
   claim succeeds
     == (is_current(old db, id, opened.value) and may_decide(old db, old tx, id, opened.value))
+
+  // Their own objection to it ends, unless another proposal that they objected to still stands.
+  claim if succeeds {
+    db.agreements.row((id, place_opened)) is some(agreed) and every key: ObjectionKey {
+      is_own = key == (id, place_opened, OutcomeKey(agreed.answer.outcome), tx.user_id)
+      saved = (old db).objections.row(key)
+      db.objections.row(key) == (if is_own and not db.has_open(key, saved) { none } else { saved })
+    }
+  }
 
   // The history says what was agreed, in the words of the time.
   claim if succeeds {
@@ -90,6 +103,8 @@ export mutation agree(edit db: State, edit tx: Tx, id: Text, opened: Seen<Versio
     names,
   })
 
+  own_objection: ObjectionKey = (id, place, OutcomeKey(answer.outcome), tx.user_id)
+  if not db.is_in_dispute(own_objection) { db.objections.remove(own_objection) }
   history.record_at(edit db, edit tx, id, outline, place, :agreed, answer.words(outline))
 }
 
@@ -104,20 +119,27 @@ export mutation object(
   claim succeeds
     == (is_current(old db, id, opened.value) and may_decide(old db, old tx, id, opened.value))
   claim if succeeds {
-    db.proposals.row((id, opened.value.place, opened.value.author_id))?.objection
-      == Objection { engineer_id: tx.user_id, reason }
+    db.proposals.row((id, opened.value.place, opened.value.author_id)) is some(proposal)
+      and db.objections.row(
+        (id, opened.value.place, OutcomeKey(proposal.answer.outcome), tx.user_id)
+      ) is some(made)
+      and made.reason == reason
+      and made.objected_to.has(proposal.revision)
   }
 
   outline = access.sequence_to(db, tx, :decide, id).outline
-  Version { place, author_id, .. } = opened.value
+  place = opened.value.place
   proposal = unchanged_proposal(db, tx, id, outline, opened)
-  objection = Objection { engineer_id: tx.user_id, reason }
-  db.proposals.put((id, place, author_id), Proposal { ..proposal, objection })
+  key: ObjectionKey = (id, place, OutcomeKey(proposal.answer.outcome), tx.user_id)
+  var objected_to = db.objections.get(key)?.objected_to else []
+  objected_to.push(proposal.revision)
+  db.last_revision += 1
+  db.objections.put(key, Objection { reason, revision: db.last_revision, objected_to })
   detail = "{proposal.answer.outcome.words(outline)}: “{reason}”"
   history.record_at(edit db, edit tx, id, outline, place, :objected, detail)
 }
 
-// Otherwise a proposal that was objected to would stay for good once its author had left.
+// Otherwise a held proposal would stay for good once its author had left.
 // allow(mass-assignment): a Place is only a key.
 export mutation dismiss(edit db: State, edit tx: Tx, id: Text, opened: Seen<Version>) {
   claim if succeeds { is_current(old db, id, opened.value) }
@@ -126,7 +148,7 @@ export mutation dismiss(edit db: State, edit tx: Tx, id: Text, opened: Seen<Vers
   Version { place, author_id, .. } = opened.value
   proposal = access.find_proposal(db, id, place, author_id)
   opened.check_unchanged(version_of(db, id, outline, place, author_id, proposal))
-  if proposal.objection is none {
+  if db.objectors(id, place, proposal.answer.outcome).is_empty() {
     fail calls.invalid("Object first, so that its author knows why.")
   }
 

@@ -159,7 +159,7 @@ test "an edit that races an agreement is never what gets agreed" {
   })
 }
 
-test "an objection stands until its engineer agrees, or the proposal really changes" {
+test "an objection stands until its engineer agrees, and doesn't hold another outcome" {
   play(() => {
     (team, (elena, _)) = (Team(), invited("elena", :engineer))
     team.propose(team.giulia, starting, :stays)
@@ -176,7 +176,7 @@ test "an objection stands until its engineer agrees, or the proposal really chan
   })
 }
 
-test "an edit that nobody could see doesn't clear an objection" {
+test "an edit that nobody could see doesn't answer an objection" {
   play(() => {
     (team, (elena, _)) = (Team(), invited("elena", :engineer))
     answer = Answer { outcome: :stays, note: "Raise alarm 2010." }
@@ -184,6 +184,7 @@ test "an edit that nobody could see doesn't clear an objection" {
     team.marco.send(Server.decisions.object(team.id, team.opened(starting), "It has to start."))
     retyped = Answer { ..answer, note: each("Raise alarm 2010. ", "Raise  alarm 2010.\n") }
     _ = team.giulia.send(Server.proposals.revise(team.id, starting, Edit.of(answer, retyped)))
+    expect team.sheet().proposed[0].is_objected
     expect agreeing(team, elena, team.opened(starting))
       .starts_with("Another engineer has objected.")
   })

@@ -45,7 +45,8 @@ export mutation revise(
   saved = access.own_proposal(db, tx, id, place).answer
   answer = change.over(saved)
 
-  // Saving the form as it looked mustn't clear an objection, or make reviewers start again.
+  // Saving the form as it looked mustn't pass for an answer to an objection, or make reviewers
+  // start again.
   if are_alike(saved, answer) { return saved }
 
   proposal = new_revision(edit db, tx, outline, place, answer)

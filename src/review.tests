@@ -30,12 +30,13 @@ type Step =
   | rename(Person)  // Swinging becomes Parking, or the other way round.
   | crash
 
-// `is_read` says that it's been opened since it was last written.
-data Draft { choice: Choice, objector: Person? = none, is_read: Bool = false }
+// These say whether it's been objected to, and opened, since it was last written.
+data Draft { choice: Choice, is_objected: Bool = false, is_read: Bool = false }
 
 // `agreed` has the length of the history at the time, to tell one agreement from the next.
 data Model {
   drafts: Map<Person, Draft> = Map(),
+  objectors: Map<Choice, Person> = Map(),
   agreed: (Choice, Int)? = none,
   target: Name = "Swinging",
   agreed_when_opened: (Choice, Int)? = none,
@@ -82,18 +83,24 @@ fn Model.decide(edit self, person: Person, verdict: Verdict, author: Person) -> 
     return false
   }
 
-  may_judge = person != author and (draft.objector is none or draft.objector == person)
+  objector = copy @objectors.get(draft.choice)
+  may_judge = person != author and (objector is none or objector == person)
   match verdict {
     :agree if may_judge => {
       @agreed = (draft.choice, @history.size)
       _ = @drafts.swap_remove(author)
+      if not @drafts.any((_, it) => it.choice == draft.choice and it.is_objected) {
+        _ = @objectors.swap_remove(draft.choice)
+      }
+
       @history.push((person.name, :agreed))
     }
     :object if may_judge => {
-      @drafts[author].objector = person
+      @drafts[author].is_objected = true
+      @objectors[draft.choice] = person
       @history.push((person.name, :objected))
     }
-    :dismiss if draft.objector is not none => {
+    :dismiss if objector is not none => {
       _ = @drafts.swap_remove(author)
       @history.push((person.name, :dismissed))
     }
@@ -178,7 +185,15 @@ fn compare(steps: [Step]) {
       for author, draft in model.drafts {
         shown = cell.proposals.first_where(it => it.author == author.name)
         expect shown?.answer.outcome == draft.choice.outcome()
-        expect shown?.objection?.engineer == draft.objector.map(it => Text(it.name))
+        expect shown?.is_objected == draft.is_objected
+        expect shown?.is_held == model.objectors.has(draft.choice)
+      }
+
+      expect cell.objections.size == model.objectors.size
+      for choice, objector in model.objectors {
+        expect cell.objections.any(
+          it => it.outcome == choice.outcome() and it.engineer == objector.name
+        )
       }
     }
   })

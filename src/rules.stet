@@ -25,33 +25,36 @@ fn edits_are_own_and_numbered(before: State, after: State, user_id: Str) -> Bool
     })
 }
 
-// Anyone else leaves the agreements alone, and only clears an objection by editing its proposal or
-// removing it.
 fn only_engineers_decide(before: State, after: State, role: Int) -> Bool {
   is_engineer = role == Role.engineer.rank
   after.agreements.all_changes(before.agreements, (_, _, _) => is_engineer)
-    and after.proposals.all_changes(before.proposals, (_, old_proposal, new_proposal) => {
-      proposal = new_proposal else return true
-      is_edited = proposal.revision > before.last_revision
-      is_engineer or proposal.objection == (if is_edited { none } else { old_proposal?.objection })
-    })
+    and after.objections.all_changes(before.objections, (_, _, _) => is_engineer)
 }
 
-// Otherwise an engineer could clear a colleague's objection in one change, and agree in the next.
-// A new revision of an answer that looks the same isn't an edit.
 fn objections_are_own(before: State, after: State, user_id: Str) -> Bool {
-  after.proposals.all_changes(before.proposals, (key, old_proposal, new_proposal) => {
-    proposal = new_proposal else return true
-    (earlier, later) = (old_proposal?.objection, proposal.objection)
-    if earlier == later { return true }
-    looks_the_same = old_proposal is some(saved) and are_alike(saved.answer, proposal.answer)
-    is_edited = key.2 == user_id and not looks_the_same
-    (is_edited or is_none_or_by(earlier, user_id)) and is_none_or_by(later, user_id)
+  after.objections.all_changes(before.objections, (key, _, new_objection) => {
+    objection = new_objection else return true
+    key.3 == user_id and before.last_revision < objection.revision <= after.last_revision
   })
 }
 
-fn is_none_or_by(objection: Objection?, user_id: Str) -> Bool {
-  objection is none or objection?.engineer_id == user_id
+fn objections_hold(before: State, after: State, user_id: Str) -> Bool {
+  after.agreements.all_changes(before.agreements, (key, _, new_agreement) => {
+    agreement = new_agreement else return true
+    before.objectors(key.0, key.1, agreement.answer.outcome).all(id => id == user_id)
+  })
+}
+
+// Otherwise an engineer could clear a colleague's objection in one change, and agree in the next.
+fn objections_end_for_a_reason(before: State, after: State, user_id: Str) -> Bool {
+  after.objections.all_changes(before.objections, (key, old_objection, new_objection) => {
+    (some(objection), none) = (old_objection, new_objection) else return true
+    (id, place, outcome, engineer_id) = (key.0, key.1, key.2.outcome(), key.3)
+    engineer_id == user_id
+      and after.agreements.get((id, place))?.answer.outcome == outcome
+      and has_new_entry(before, after, id, place, :agreed)
+      and not after.proposals_at(id, place).any(((_, it)) => objection.objected_to.has(it.revision))
+  })
 }
 
 fn agreements_match_proposals(before: State, after: State, user_id: Str) -> Bool {
@@ -63,7 +66,6 @@ fn agreements_match_proposals(before: State, after: State, user_id: Str) -> Bool
       and agreement.answer == proposal.answer
       and agreement.revision == proposal.revision
       and agreement.names == proposal.names
-      and is_none_or_by(proposal.objection, user_id)
   })
 }
 
@@ -74,7 +76,8 @@ fn proposals_go_for_a_reason(before: State, after: State, user_id: Str, role: In
     (id, place, author_id) = key
     agreement = after.agreements.get((id, place))
     is_agreed = agreement?.author_id == author_id and agreement?.revision == proposal.revision
-    is_dismissed = role == Role.engineer.rank and proposal.objection is not none
+    is_held = not before.objectors(id, place, proposal.answer.outcome).is_empty()
+    is_dismissed = role == Role.engineer.rank and is_held
     author_id == user_id or is_agreed or is_dismissed or not after.fits(id, place, proposal.answer)
   })
 }

@@ -76,13 +76,14 @@ pub fn sheet_of(db: State, user: User, id: Str, sequence: Sequence) -> Sheet {
     .map(((key, agreement)) => Agreed { place: key.1, answer: agreement.answer })
   proposed = db.proposals_in(id).map(((key, proposal)) => {
     (_, place, author_id) = key
-    may_decide = access.decision_refusal(user.id, user.role, author_id, proposal) is none
+    objectors = db.objectors(id, place, proposal.answer.outcome)
+    is_objected = db.is_objected(id, place, proposal)
     Proposed {
       place,
       outcome: proposal.answer.outcome,
-      is_objected: proposal.objection is not none,
+      is_objected,
       is_mine: author_id == user.id,
-      awaits_me: may_decide and proposal.objection is none,
+      awaits_me: not is_objected and access.is_reviewer(user, author_id, objectors),
     }
   })
 

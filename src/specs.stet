@@ -8,6 +8,19 @@ pub spec fn State.has_behavior(self, id: Str, behavior: Behavior) -> Bool {
   }
 }
 
+// This engineer has a standing objection to this outcome here.
+pub spec fn State.objects(self, engineer_id: Str, id: Str, place: Place, outcome: Outcome) -> Bool {
+  @objections.row((id, place, OutcomeKey(outcome), engineer_id)) is not none
+}
+
+// A proposal that this objection was made to is still open and unedited.
+pub spec fn State.has_open(self, key: ObjectionKey, objection: Objection?) -> Bool {
+  objection is some(made) and any author_id: Text {
+    @proposals.row((key.0, key.1, author_id)) is some(proposal)
+      and made.objected_to.has(proposal.revision)
+  }
+}
+
 // What `invariants` guarantees of the saved rows, for other proofs to rest on.
 pub spec fn State.is_valid(self) -> Bool {
   @is_numbered() and @proposals_fit() and @agreements_fit()

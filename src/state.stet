@@ -8,8 +8,7 @@ import server/saved_state
 import server/store
 import ../share/behavior { Behavior }
 import ../share/design { Details, Kind, Name, Outline, Remark, Term }
-import ../share/outcomes { Answer, Names, Place, meaning }
-import ./likeness { are_alike }
+import ../share/outcomes { Answer, Names, Outcome, Place, meaning }
 import ./roles { Role }
 
 // A form shows the message that follows each `where`.
@@ -41,11 +40,45 @@ pub data Proposal {
   answer: Answer,
   revision: Int,
   at: Moment,
-  objection: Objection? = none,
   names: Names? = none,
+
+  // An objection used to be kept on its proposal. Nothing writes this any more.
+  old_objection: OldObjection? = none,
 }
 
-pub data Objection { engineer_id: Text, reason: Remark }
+pub Proposal is store.Row { old_objection as "objection" }
+
+pub data OldObjection { engineer_id: Text, reason: Remark }
+
+// An outcome as part of a key, which can't hold a variant. These numbers are saved.
+pub data OutcomeKey { kind: Int, target: Int = 0 }
+
+pub OutcomeKey is Ordered
+
+pub fn OutcomeKey.new(outcome: Outcome) -> OutcomeKey {
+  claim result.outcome() == outcome
+
+  match outcome {
+    :goes_to(target) => OutcomeKey { kind: 0, target }
+    :stays => OutcomeKey { kind: 1 }
+    :cannot_happen => OutcomeKey { kind: 2 }
+  }
+}
+
+pub fn OutcomeKey.outcome(self) -> Outcome {
+  match @kind {
+    0 => :goes_to(@target)
+    1 => :stays
+    else => :cannot_happen
+  }
+}
+
+// An objection is keyed by its sequence, its place, its outcome and its engineer's id.
+pub type ObjectionKey = (Text, Place, OutcomeKey, Text)
+
+// It gets a new `revision` each time that it's made. `objected_to` has the revisions of the
+// proposals that its engineer objected to, so a proposal that's edited is no longer among them.
+pub data Objection { reason: Text, revision: Int, objected_to: List<Int> }
 
 // An agreement is keyed by its sequence and its place, so a combination can't have two.
 pub type AgreementKey = (Text, Place)
@@ -120,6 +153,7 @@ pub type State {
   pub names: store.Table<Text, UserName> = store.Table(),
   pub sequences: store.Table<Text, Sequence> = store.Table(),
   pub proposals: store.Table<ProposalKey, Proposal> = store.Table(),
+  pub objections: store.Table<ObjectionKey, Objection> = store.Table(),
   pub readonly agreements: store.Table<AgreementKey, Agreement> = store.Table(),
   pub walks: store.Table<(Text, Text), Walk> = store.Table(),  // by sequence and then id
   pub last_revision: Int = 0,
@@ -146,7 +180,36 @@ pub fn State.proposals_at(self, id: Str, place: Place) -> List<(ProposalKey, Pro
     key.0 == id and key.1 == place and @proposals.row(key) == proposal
   }
 
+  claim every key: ProposalKey {
+    if key.0 == id and key.1 == place and @proposals.row(key) is not none {
+      any row in result { row.0 == key }
+    }
+  }
+
   @proposals.all().under((id, place)).to_list()
+}
+
+// The ids of the engineers who object to this outcome here. If there are any, it's *held*.
+pub fn State.objectors(self, id: Str, place: Place, outcome: Outcome) -> List<Text> {
+  claim every engineer_id: Text {
+    result.has(engineer_id) == @objects(engineer_id, id, place, outcome)
+  }
+
+  @objections.all().under((id, place, OutcomeKey(outcome))).keys().map(key => key.3)
+}
+
+// Whether a standing objection was made to this proposal as it now reads.
+pub fn State.is_objected(self, id: Str, place: Place, proposal: Proposal) -> Bool {
+  standing = @objections.all().under((id, place, OutcomeKey(proposal.answer.outcome))).values()
+  standing.any(objection => objection.objected_to.has(proposal.revision))
+}
+
+// Whether a proposal that this objection was made to is still open and unedited.
+pub fn State.is_in_dispute(self, key: ObjectionKey) -> Bool {
+  claim result == @has_open(key, @objections.row(key))
+
+  objection = @objections.get(key) else return false
+  @proposals_at(key.0, key.1).any(((_, proposal)) => objection.objected_to.has(proposal.revision))
 }
 
 pub fn State.agreements_in(self, id: Str) -> List<(AgreementKey, Agreement)> {
@@ -197,8 +260,16 @@ pub State is saved_state.Stored {
   // nothing is saved. state.tests breaks each one on purpose.
   fn rules(before: State, after: State, edit tx: saved_state.Tx) {
     // A new table won't compile until it's listed here. rules.stet covers those that are unnamed.
-    State { names, history, sequences, proposals: _, agreements: _, walks: _, last_revision: _ } =
-      after
+    State {
+      names,
+      history,
+      sequences,
+      proposals: _,
+      objections: _,
+      agreements: _,
+      walks: _,
+      last_revision: _,
+    } = after
 
     only_own_name = names.all_changes(before.names, (member_id, _, _) => member_id == tx.user_id)
     tx.guard_rule(
@@ -221,10 +292,19 @@ pub State is saved_state.Stored {
     proved require kept_engineers
 
     kept_objections = tx.keeps_rule(
-      "an objection is its engineer's own, and stands until the answer is edited",
+      "an objection is its engineer's own, and has a new revision each time",
       objections_are_own(before, after, tx.user_id),
     )
     proved require kept_objections
+
+    kept_holds = tx.keeps_rule(
+      "nobody agrees to an outcome that another engineer objects to",
+      objections_hold(before, after, tx.user_id),
+    )
+    proved require kept_holds
+
+    objections_last = objections_end_for_a_reason(before, after, tx.user_id)
+    tx.guard_rule("an objection only ends for a reason", objections_last)
 
     kept_agreements = tx.keeps_rule(
       "an agreement is to someone else's proposal, exactly as it stood",
@@ -269,6 +349,7 @@ pub State is saved_state.Stored {
     // These are proved too, from the valid State that `invariants` guarantees at a start.
     if not tx.skips_proof {
       proved require if before.is_valid() { has_reasons }
+      proved require if before.is_valid() { objections_last }
       proved require if before.is_valid() { keeps_meanings }
       proved require if before.is_valid() { after.is_valid() }
     }

@@ -137,61 +137,88 @@ fn write_entry(edit db: State, actor_id: Str, deed: Deed, id: Str = "s", at: Pla
   })
 }
 
-fn set_objection(edit db: State, engineer_id: Str?) {
-  objection = engineer_id.map(id => Objection { engineer_id: id, reason: "The arm is still out." })
-  _ = db.proposals.update(giulias, proposal => { proposal.objection = objection })
+fn objection_key(engineer_id: Str) -> ObjectionKey {
+  ("s", place, OutcomeKey(:goes_to(2)), engineer_id)
 }
 
-test "only an engineer decides" {
-  (rule, role) = ("only an engineer decides", each(Role.programmer, Role.admin))
-  var settled = sample_state()
-  write_agreement(edit settled, "marco")
-  set_objection(edit settled, "marco")
-  expect broken_by("ann", role, db => write_agreement(edit db, "ann")) == rule
-  expect broken_by("ann", role, db => set_objection(edit db, "ann")) == rule
-  expect broken_from(settled, "giulia", role, db => set_objection(edit db, none)) == rule
-  expect broken_from(settled, "giulia", role, db => db.agreements.remove(("s", place))) == rule
+fn write_objection(edit db: State, engineer_id: Str) {
+  db.last_revision += 1
+  db.objections.put(objection_key(engineer_id), Objection {
+    reason: "The arm is still out.",
+    revision: db.last_revision,
+    objected_to: [1],
+  })
 }
 
 // Elena has objected to Giulia's proposal.
 fn disputed_state() -> State {
   var db = sample_state()
-  set_objection(edit db, "elena")
+  write_objection(edit db, "elena")
   db
 }
 
-test "an objection is its engineer's own, and stands until the answer is edited" {
-  rule = "an objection is its engineer's own, and stands until the answer is edited"
-  expect broken_by("marco", :engineer, db => set_objection(edit db, "marco")) == ""
-  expect broken_by("marco", :engineer, db => set_objection(edit db, "elena")) == rule
+fn end_objection(edit db: State) { db.objections.remove(objection_key("elena")) }
+
+test "only an engineer decides" {
+  (rule, role) = ("only an engineer decides", each(Role.programmer, Role.admin))
+  var settled = disputed_state()
+  write_agreement(edit settled, "elena")
+  expect broken_by("ann", role, db => write_agreement(edit db, "ann")) == rule
+  expect broken_by("ann", role, db => write_objection(edit db, "ann")) == rule
+  expect broken_from(settled, each("giulia", "elena"), role, end_objection) == rule
+  expect broken_from(settled, "giulia", role, db => db.agreements.remove(("s", place))) == rule
+}
+
+test "an objection is its engineer's own, and has a new revision each time" {
+  rule = "an objection is its engineer's own, and has a new revision each time"
+  expect broken_by("marco", :engineer, db => write_objection(edit db, "marco")) == ""
+  expect broken_by("marco", :engineer, db => write_objection(edit db, "elena")) == rule
 
   disputed = disputed_state()
-  expect broken_from(disputed, "marco", :engineer, db => set_objection(edit db, none)) == rule
-  expect broken_from(disputed, "marco", :engineer, db => set_objection(edit db, "marco")) == rule
-  expect broken_from(disputed, "elena", :engineer, db => reword_objection(edit db)) == ""
-  expect broken_from(disputed, "marco", :engineer, db => reword_objection(edit db)) == rule
+  expect broken_from(disputed, "elena", :engineer, db => write_objection(edit db, "elena")) == ""
+  expect broken_from(disputed, "marco", :engineer, db => write_objection(edit db, "elena")) == rule
+  expect broken_from(disputed, "elena", :engineer, db => {
+    _ = db.objections.update(objection_key("elena"), it => { it.reason = "It's a small point." })
+  }) == rule
 }
 
-fn reword_objection(edit db: State) {
-  objection = Objection { engineer_id: "elena", reason: "It's only a small point." }
-  _ = db.proposals.update(giulias, proposal => { proposal.objection = objection })
+test "nobody agrees to an outcome that another engineer objects to" {
+  var edited = disputed_state()
+  write_proposal(edit edited, giulias, :goes_to(2), revision: 3)
+  (before, revision) = each((disputed_state(), 1), (edited, 3))
+  for (engineer_id, broken) in [
+    ("elena", ""),
+    ("marco", "nobody agrees to an outcome that another engineer objects to"),
+  ] {
+    expect broken_from(before, engineer_id, :engineer, db => {
+      write_agreement(edit db, engineer_id, revision: revision)
+    }) == broken
+  }
 }
 
-test "an author clears an objection by changing the answer, and not by saving it again" {
-  (disputed, role) = (disputed_state(), each(Role.programmer, Role.engineer))
-  expect broken_from(disputed, "giulia", role, db => write_proposal(edit db, giulias, :stays)) == ""
-  expect broken_from(disputed, "giulia", role, db => write_proposal(edit db, giulias, :goes_to(2)))
-    == "an objection is its engineer's own, and stands until the answer is edited"
-}
+test "an objection only ends for a reason" {
+  (rule, disputed) = ("an objection only ends for a reason", disputed_state())
+  expect broken_from(disputed, each("marco", "elena"), :engineer, end_objection) == rule
+  expect broken_from(disputed, "giulia", :engineer, db => {
+    write_proposal(edit db, giulias, :stays, revision: 3)
+    end_objection(edit db)
+  }) == rule
 
-test "nor by changing only what can't be seen" {
-  answer = Answer { outcome: :goes_to(2), note: each(" ", "\u{200b}", "Slowly.") }
-  is_allowed = broken_from(disputed_state(), "giulia", :programmer, db => {
-    db.proposals.put(giulias, Proposal { answer, revision: 2, at: Moment.epoch() })
-    db.last_revision = 2
-  }) == ""
+  // She agrees. That only ends it if it's to this outcome, and nothing that she objected to is
+  // left.
+  (outcome, is_left) = (each(Outcome.goes_to(2), Outcome.stays), each(true, false))
+  var before = disputed_state()
+  write_proposal(edit before, giulias, outcome, revision: 3)
+  if is_left {
+    write_proposal(edit before, ("s", place, "paolo"), :goes_to(2), revision: 1)
+    before.last_revision = 3
+  }
 
-  expect is_allowed == (answer.note == "Slowly.")
+  expect broken_from(before, "elena", :engineer, db => {
+    write_agreement(edit db, "elena", outcome, revision: 3)
+    remove_proposal(edit db)
+    end_objection(edit db)
+  }) == (if outcome is :stays or is_left { rule } else { "" })
 }
 
 test "an agreement is to someone else's proposal, exactly as it stood" {
@@ -201,10 +228,6 @@ test "an agreement is to someone else's proposal, exactly as it stood" {
     == rule
   expect broken_by("marco", :engineer, db => write_agreement(edit db, "marco", :stays)) == rule
   expect broken_by("marco", :engineer, db => write_agreement(edit db, "marco", revision: 0)) == rule
-
-  disputed = disputed_state()
-  expect broken_from(disputed, "marco", :engineer, db => write_agreement(edit db, "marco")) == rule
-  expect broken_from(disputed, "elena", :engineer, db => write_agreement(edit db, "elena")) == ""
 }
 
 test "nobody changes the names that an outcome was proposed under" {

@@ -9,6 +9,7 @@ import ./agreement_card { AgreementCard }
 import ./discussion { Discussion }
 import ./grid_screen { GridLayout, square_id }
 import ./next_links { NextLinks }
+import ./objection_card { ObjectionCard }
 import ./proposal_card { ProposalCard }
 import ./proposal_forms { NewProposalForm }
 import ./reading { Reading }
@@ -75,6 +76,10 @@ view CellPanel(
         reading={@reading}
         on.open={@reading.read_again(proposal.version)}
       />
+    }
+
+    for objection in @cell.objections key (objection.outcome, objection.engineer_id) {
+      <ObjectionCard cell={@cell} objection={objection}/>
     }
 
     if @me.may_design and not @cell.proposals.any(proposal => proposal.is_mine) {

@@ -26,12 +26,16 @@ pub view ProposalCard(
   var is_editing = false
 
   <article
-    class="answer {if proposal.objection is none { "is-proposed" } else { "is-objected" }}"
+    class="answer {if proposal.is_objected { "is-objected" } else { "is-proposed" }}"
     aria-label="{proposal.author}'s proposal"
   >
     <h3>
       if cell.agreement is none { "Proposed" } else { "Proposed change" }
-      if proposal.objection is not none { ", with an objection" }
+      if proposal.is_objected {
+        ", with an objection"
+      } else if proposal.is_held {
+        ", and held by an objection"
+      }
     </h3>
     if @is_editing {
       <ProposalEditor id={id} cell={cell} answer={proposal.answer} on.close={@is_editing = false}/>
@@ -42,9 +46,6 @@ pub view ProposalCard(
         "By {proposal.author}, " <RelativeTime at={proposal.at} is_past={true}/>
       </small>
     }
-    if proposal.objection is some(objection) {
-      <blockquote><b>"{objection.engineer} objects: "</b>{objection.reason}</blockquote>
-    }
 
     if proposal.refusal is none {
       <Verdict id={id} current={proposal.version} reading={reading} on.open={on.open()}/>
@@ -52,7 +53,7 @@ pub view ProposalCard(
       <small>{proposal.refusal else ""}</small>
     }
 
-    if me.may_decide and proposal.objection is not none and not proposal.is_mine {
+    if me.may_decide and proposal.is_held and not proposal.is_mine {
       <div>
         <button class="link" on.click={await Server.decisions.dismiss(id, @dismissal.seen)}>
           "Dismiss this proposal"

@@ -1,0 +1,166 @@
+// Scenes of an objection's life, from the moment that it's made.
+import calls { Edit, Seen }
+import test_tabs { BrowserTab, css }
+import server/scenarios { TestClient, kill, start }
+import ../share/design { Note, Remark }
+import ../share/outcomes { Answer, Outcome, Place }
+import ./cells
+import ./decisions
+import ./main { play }
+import ./people { invited }
+import ./proposals
+import ./sequences
+import ./team { Team, at_rest, change_asked, door_opens, swinging }
+
+with scenarios
+
+const place = Place { state: at_rest, event: door_opens }
+const swings = Outcome.goes_to(swinging)
+const standing = "elena: Goes to Swinging: The arm hits the door"
+
+// Giulia has proposed going to Swinging, and Elena has objected. Paolo is another programmer.
+data Dispute { team: Team, elena: TestClient, elena_id: Text, paolo: TestClient }
+
+fn Dispute.new() -> Dispute {
+  (team, (elena, elena_id)) = (Team(), invited("elena", :engineer))
+  dispute = Dispute { team, elena, elena_id, paolo: invited("paolo", :programmer).0 }
+  dispute.propose(dispute.team.giulia, "Slowly")
+  dispute.object(dispute.elena, "The arm hits the door")
+  dispute
+}
+
+fn Dispute.propose(self, person: TestClient, note: Note = "") {
+  person.send(Server.proposals.propose(@team.id, place, Answer { outcome: swings, note }))
+}
+
+fn Dispute.revise(self, outcome: Outcome, note: Note = "Slowly") {
+  saved = copy (@cell().proposals.first_where(it => it.is_mine) else panic("it's open")).answer
+  change = Edit.of(saved, Answer { outcome, note })
+  _ = @team.giulia.send(Server.proposals.revise(@team.id, place, change))
+}
+
+fn Dispute.object(self, person: TestClient, reason: Remark, author: Str = "giulia") {
+  person.send(Server.decisions.object(@team.id, @team.opened(place, author), reason))
+}
+
+fn Dispute.agree(self, person: TestClient, author: Str = "giulia") {
+  person.send(Server.decisions.agree(@team.id, @team.opened(place, author)))
+}
+
+// Whether Marco is refused both ways, because of the objection.
+fn Dispute.holds(self, author: Str = "giulia") -> Bool {
+  why = "Another engineer has objected."
+  (@agree(@team.marco, author) fails e and e.message.starts_with(why))
+    and (@object(@team.marco, "No.", author) fails e and e.message.starts_with(why))
+}
+
+fn Dispute.cell(self) -> cells.Cell { @team.giulia.send(Server.cells.open(@team.id, place)) }
+
+fn Dispute.objections(self) -> List<Text> {
+  cell = @cell()
+  cell.objections.map(it => "{it.engineer}: {it.outcome.words(cell.outline)}: {it.reason}")
+}
+
+// What the first screen has for Elena and Marco to review, and for Giulia to answer.
+fn Dispute.waiting(self) -> (Int, Int, Int) {
+  (summary(@elena).to_review, summary(@team.marco).to_review, summary(@team.giulia).objections)
+}
+
+fn summary(person: TestClient) -> sequences.Summary { person.send(Server.sequences.list())[0] }
+
+fn Dispute.open(self, person: TestClient) -> BrowserTab {
+  @team.open(person, "grid/{at_rest}/{door_opens}")
+}
+
+test "a full stop hands the proposal to the objector alone, whose agreement ends the objection"
+    with test_tabs {
+  play(() => {
+    dispute = Dispute()
+    expect dispute.waiting() == (0, 0, 1)
+    dispute.revise(swings, "Slowly.")
+    expect dispute.waiting() == (1, 0, 0) and dispute.holds()
+
+    marco = dispute.open(dispute.team.marco)
+    expect marco.texts(css(".answer h3"))
+      == ["Proposed, and held by an objection", "Standing objection to"]
+    expect not marco.is_visible("Agree") and not marco.is_visible("Object…")
+    expect marco.is_visible("Dismiss this proposal")
+    dispute.open(dispute.elena).click("Agree")
+    expect dispute.team.agreed() == [swings] and dispute.objections().is_empty()
+  })
+}
+
+test "an objection outlasts an edit there and back, and the agreement of another outcome" {
+  play(() => {
+    dispute = Dispute()
+    dispute.revise(:stays)
+    expect dispute.waiting() == (1, 1, 0)
+    dispute.revise(swings)
+    expect dispute.waiting() == (1, 0, 0) and dispute.holds()
+    dispute.revise(:stays)
+    dispute.agree(each(dispute.team.marco, dispute.elena))
+    expect dispute.team.agreed() == [:stays] and dispute.objections() == [standing]
+  })
+}
+
+test "it outlasts its proposal and a restart, and holds one that's made later" with test_tabs {
+  play(() => {
+    dispute = Dispute()
+    (team, opened) = (dispute.team, dispute.team.opened(place))
+    if each(true, false) {
+      team.marco.send(Server.decisions.dismiss(team.id, opened))
+    } else {
+      team.giulia.send(Server.proposals.withdraw(team.id, place, Seen.of(opened.value.revision)))
+    }
+
+    kill()
+    start([])
+    tab = dispute.open(team.giulia)
+    expect tab.is_visible("Unanswered. Nothing has been agreed.")
+    expect tab.texts(css(".answer"))
+      == ["Standing objection to Goes to Swinging elena objects: The arm hits the door"]
+
+    dispute.propose(dispute.paolo)
+    team.rename(team.giulia, swinging, "Swinging", "Parking")
+    expect dispute.holds("paolo") and dispute.waiting() == (1, 0, 0)
+    team.marco.send(Server.decisions.dismiss(team.id, team.opened(place, "paolo")))
+    expect dispute.objections() == ["elena: Goes to Parking: The arm hits the door"]
+  })
+}
+
+test "it holds nothing at another combination, and changes nothing that's agreed" {
+  play(() => {
+    dispute = Dispute()
+    dispute.team.settle(at_rest, change_asked, swings)
+    dispute.agree(dispute.elena)
+    dispute.propose(dispute.paolo, "Quickly")
+    dispute.object(dispute.elena, "Too fast", "paolo")
+    expect dispute.team.agreed() == [swings, swings]
+      and dispute.cell().agreement?.author == "giulia"
+  })
+}
+
+test "objecting again replaces the reason, and it lasts until neither proposal is in dispute" {
+  play(() => {
+    dispute = Dispute()
+    dispute.propose(dispute.paolo, "Only with the guard down")
+    dispute.object(dispute.elena, "It also hits the cable", "paolo")
+    expect dispute.objections() == ["elena: Goes to Swinging: It also hits the cable"]
+    expect dispute.waiting() == (0, 0, 1) and summary(dispute.paolo).objections == 1
+
+    is_edited = each(true, false)
+    if is_edited { dispute.revise(swings, "Slowly.") }
+    dispute.agree(dispute.elena, "paolo")
+    expect dispute.objections().is_empty() == is_edited and dispute.holds() != is_edited
+  })
+}
+
+test "the objector's own proposal of that outcome is held, and they can't agree to it" {
+  play(() => {
+    dispute = Dispute()
+    dispute.propose(dispute.elena)
+    expect dispute.holds("elena") and dispute.waiting() == (1, 0, 1)
+    expect dispute.agree(dispute.elena, "elena") fails e
+      and e.message.starts_with("This is your own proposal")
+  })
+}
