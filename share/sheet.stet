@@ -17,6 +17,9 @@ pub data Proposed {
   awaits_me: Bool,
 }
 
+// What a standing objection is to.
+pub data Objected { place: Place, outcome: Outcome }
+
 pub data SavedWalk { key id: Text, name: Text, start: Int, events: List<Int>, ending: Int }
 
 pub data Sheet {
@@ -26,6 +29,7 @@ pub data Sheet {
   outline: Outline,
   agreed: List<Agreed>,
   proposed: List<Proposed>,
+  objected: List<Objected>,
   walks: List<SavedWalk>,
 }
 
@@ -73,15 +77,17 @@ pub fn Sheet.changed_walks(self) -> List<SavedWalk> {
 }
 
 // How much would go with a state or an event, if it were removed.
-pub data Usage { term: Term, agreements: Int, proposals: Int }
+pub data Usage { term: Term, agreements: Int, proposals: Int, objections: Int = 0 }
 
 pub fn Sheet.usage(self, term: Term) -> Usage {
   claim (result.agreements > 0)
     == any it in @agreed { mentions(it.place, it.answer.outcome, term.id) }
+  claim (result.objections > 0) == any it in @objected { mentions(it.place, it.outcome, term.id) }
 
   Usage {
     term,
     agreements: @agreed.count(it => mentions(it.place, it.answer.outcome, term.id)),
     proposals: @proposed.count(it => mentions(it.place, it.outcome, term.id)),
+    objections: @objected.count(it => mentions(it.place, it.outcome, term.id)),
   }
 }

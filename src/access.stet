@@ -113,6 +113,14 @@ pub fn permit_changing(tx: Tx, usage: Usage) {
   }
 }
 
+// Removing a term also ends the objections that mention it.
+pub fn permit_removing(tx: Tx, usage: Usage) {
+  permit_changing(tx, usage)
+  if usage.objections > 0 and not may(tx.role, :decide) {
+    fail calls.forbidden("An objection mentions this, so only a mechanical engineer can remove it.")
+  }
+}
+
 // Making a trap the rest state would hide it, and what was agreed for one machine may not suit
 // another. `what` names the one that the caller is changing.
 pub fn permit_changing_basis(db: State, tx: Tx, id: Str, what: Str) {

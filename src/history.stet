@@ -7,7 +7,7 @@ import ../share/design { Outline }
 import ../share/outcomes { Place }
 import ./access
 import ./account
-import ./state { Entry, State }
+import ./state { Entry, ObjectionKey, State }
 
 pub type Deed = state.Deed
 
@@ -40,6 +40,12 @@ pub fn record_at(
   subject = place.words(outline)
   entry = Entry { at: tx.now, actor_id: tx.user_id, deed, subject, detail, place }
   db.history.insert((sequence_id, tx.new_id()), entry)
+}
+
+// Records that an objection was lifted. `why` follows the words that say whose it was.
+pub fn record_lift(edit db: State, edit tx: Tx, outline: Outline, key: ObjectionKey, why: Str) {
+  detail = "{account.name_of(db, key.3)}'s objection to {key.2.outcome().words(outline)}{why}"
+  record_at(edit db, edit tx, key.0, outline, key.1, :lifted, detail)
 }
 
 fn line_for(db: State, id: Str, entry: Entry) -> Line {

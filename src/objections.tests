@@ -4,13 +4,15 @@ import test_tabs { BrowserTab, css }
 import server/scenarios { TestClient, kill, start }
 import ../share/design { Note, Remark }
 import ../share/outcomes { Answer, Outcome, Place }
+import ./account { signed_in }
 import ./cells
 import ./decisions
 import ./main { play }
 import ./people { invited }
 import ./proposals
 import ./sequences
-import ./team { Team, at_rest, change_asked, door_opens, swinging }
+import ./team { Team, at_rest, change_asked, door_opens, swinging, unclamping }
+import ./terms
 
 with scenarios
 
@@ -162,5 +164,57 @@ test "the objector's own proposal of that outcome is held, and they can't agree 
     expect dispute.holds("elena") and dispute.waiting() == (1, 0, 1)
     expect dispute.agree(dispute.elena, "elena") fails e
       and e.message.starts_with("This is your own proposal")
+  })
+}
+
+test "it goes with its target, which only an engineer may remove" with test_tabs {
+  play(() => {
+    dispute = Dispute()
+    team = dispute.team
+    team.marco.send(Server.decisions.dismiss(team.id, team.opened(place)))
+    why = "An objection mentions this, so only a mechanical engineer can remove it."
+    giulia = team.open(team.giulia, "outline")
+    giulia.click("Change Swinging")
+    expect giulia.is_visible(why) and not giulia.is_visible("Remove…")
+
+    dispute.propose(dispute.paolo)
+    elena = team.open(dispute.elena, "outline")
+    elena.click("Change Swinging")
+    elena.click("Remove…")
+    expect elena.is_visible("0 agreed outcomes, 1 proposal and 1 objection will go with it.")
+    elena.click("Remove")
+    cell = dispute.cell()
+    expect cell.proposals.is_empty() and cell.objections.is_empty()
+    expect cell.history.last()?.detail
+      == "elena's objection to Goes to Swinging, since “Swinging” was removed"
+  })
+}
+
+test "it goes with its state or its event too, and with no other" {
+  play(() => {
+    dispute = Dispute()
+    team = dispute.team
+    team.giulia.send(Server.terms.remove(team.id, Seen.of(team.usage(change_asked))))
+    team.giulia.send(Server.terms.set_rest(team.id, unclamping))
+    removing =
+      Server.terms.remove(team.id, Seen.of(team.usage(each(at_rest, door_opens, swinging))))
+    for person in [copy team.giulia, signed_in("admin")] {
+      expect person.send(removing) fails e and e.message.starts_with("An objection mentions this")
+    }
+
+    expect dispute.objections() == [standing]
+    team.marco.send(removing)
+    expect team.sheet().objected.is_empty()
+  })
+}
+
+test "a state isn't removed if an objection has come to mention it since the engineer looked" {
+  play(() => {
+    team = Team()
+    team.propose(team.giulia, place, swings)
+    seen = Seen.of(team.usage(swinging))
+    invited("elena", :engineer).0.send(Server.decisions.object(team.id, team.opened(place), "No."))
+    expect team.marco.send(Server.terms.remove(team.id, seen)) fails e
+      and e.code == "changed_elsewhere"
   })
 }

@@ -50,10 +50,11 @@ fn objections_end_for_a_reason(before: State, after: State, user_id: Str) -> Boo
   after.objections.all_changes(before.objections, (key, old_objection, new_objection) => {
     (some(objection), none) = (old_objection, new_objection) else return true
     (id, place, outcome, engineer_id) = (key.0, key.1, key.2.outcome(), key.3)
-    engineer_id == user_id
+    is_agreed = engineer_id == user_id
       and after.agreements.get((id, place))?.answer.outcome == outcome
       and has_new_entry(before, after, id, place, :agreed)
       and not after.proposals_at(id, place).any(((_, it)) => objection.objected_to.has(it.revision))
+    is_agreed or not after.fits(id, place, outcome)
   })
 }
 
@@ -78,7 +79,10 @@ fn proposals_go_for_a_reason(before: State, after: State, user_id: Str, role: In
     is_agreed = agreement?.author_id == author_id and agreement?.revision == proposal.revision
     is_held = not before.objectors(id, place, proposal.answer.outcome).is_empty()
     is_dismissed = role == Role.engineer.rank and is_held
-    author_id == user_id or is_agreed or is_dismissed or not after.fits(id, place, proposal.answer)
+    author_id == user_id
+      or is_agreed
+      or is_dismissed
+      or not after.fits(id, place, proposal.answer.outcome)
   })
 }
 
@@ -160,24 +164,34 @@ fn has_new_entry(before: State, after: State, id: Str, place: Place, deed: Deed)
 // This can be broken by saving an outcome, or by changing the sequence that it belongs to.
 fn outcomes_fit_outlines(before: State, after: State) -> Bool {
   proposals_fit = after.proposals.all_changes(before.proposals, (key, _, proposal) => {
-    if proposal is some(saved) { after.fits(key.0, key.1, saved.answer) } else { true }
+    if proposal is some(saved) { after.fits(key.0, key.1, saved.answer.outcome) } else { true }
   })
 
   agreements_fit = after.agreements.all_changes(before.agreements, (key, _, agreement) => {
-    if agreement is some(saved) { after.fits(key.0, key.1, saved.answer) } else { true }
+    if agreement is some(saved) { after.fits(key.0, key.1, saved.answer.outcome) } else { true }
   })
 
   none_is_stranded = after.sequences.all_changes(before.sequences, (id, _, _) => {
-    after.proposals_in(id).all(((key, proposal)) => after.fits(id, key.1, proposal.answer))
-      and after.agreements_in(id).all(((key, agreement)) => after.fits(id, key.1, agreement.answer))
+    after.proposals_in(id).all(((key, proposal)) => after.fits(id, key.1, proposal.answer.outcome))
+      and after.agreements_in(id)
+        .all(((key, agreement)) => after.fits(id, key.1, agreement.answer.outcome))
   })
 
   proposals_fit and agreements_fit and none_is_stranded
 }
 
-fn State.fits(self, id: Str, place: Place, answer: Answer) -> Bool {
-  claim result == @has_terms_of(id, place, answer)
+fn objections_fit_outlines(before: State, after: State) -> Bool {
+  new_ones_fit = after.objections.all_changes(before.objections, (key, _, objection) => {
+    objection is none or after.fits(key.0, key.1, key.2.outcome())
+  })
 
-  @sequences.read(id, sequence => meaning(sequence.outline, place, answer.outcome) is not none)
-    else false
+  new_ones_fit and after.sequences.all_changes(before.sequences, (id, _, _) => {
+    after.objections_in(id).all(key => after.fits(id, key.1, key.2.outcome()))
+  })
+}
+
+fn State.fits(self, id: Str, place: Place, outcome: Outcome) -> Bool {
+  claim result == @has_terms_of(id, place, outcome)
+
+  @sequences.read(id, sequence => meaning(sequence.outline, place, outcome) is not none) else false
 }

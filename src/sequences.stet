@@ -4,10 +4,10 @@ import fields
 import server/backend { Tx, User }
 import ../share/design { Details, with_note }
 import ../share/outcomes { Place }
-import ../share/sheet { Agreed, Proposed, SavedWalk, Sheet }
+import ../share/sheet { Agreed, Objected, Proposed, SavedWalk, Sheet }
 import ./access
 import ./history
-import ./state { Sequence, State }
+import ./state { ObjectionKey, Sequence, State }
 
 // `to_review` and `objections` count the proposals that are waiting for the person who asked.
 pub data Summary {
@@ -71,6 +71,11 @@ export query sheet(user: User, db: State, id: Text) -> Sheet {
 pub fn sheet_of(db: State, user: User, id: Str, sequence: Sequence) -> Sheet {
   claim result.id == id and result.outline == sequence.outline
   claim has_agreements_of(result, db, id)
+  claim every key: ObjectionKey {
+    if key.0 == id and db.objections.row(key) is not none {
+      result.objected.has(Objected { place: key.1, outcome: key.2.outcome() })
+    }
+  }
 
   agreed = db.agreements_in(id)
     .map(((key, agreement)) => Agreed { place: key.1, answer: agreement.answer })
@@ -87,6 +92,7 @@ pub fn sheet_of(db: State, user: User, id: Str, sequence: Sequence) -> Sheet {
     }
   })
 
+  objected = db.objections_in(id).map(key => Objected { place: key.1, outcome: key.2.outcome() })
   walks = db.walks.all().under(id).to_list().map(((key, walk)) => {
     SavedWalk {
       id: key.1,
@@ -98,7 +104,7 @@ pub fn sheet_of(db: State, user: User, id: Str, sequence: Sequence) -> Sheet {
   })
 
   Sequence { details, is_archived, outline, .. } = sequence
-  Sheet { id, details, is_archived, outline, agreed, proposed, walks }
+  Sheet { id, details, is_archived, outline, agreed, proposed, objected, walks }
 }
 
 // The sheet has each of the sequence's saved agreements once, and nothing else.

@@ -23,7 +23,7 @@ pub spec fn State.has_open(self, key: ObjectionKey, objection: Objection?) -> Bo
 
 // What `invariants` guarantees of the saved rows, for other proofs to rest on.
 pub spec fn State.is_valid(self) -> Bool {
-  @is_numbered() and @proposals_fit() and @agreements_fit()
+  @is_numbered() and @proposals_fit() and @agreements_fit() and @objections_fit()
 }
 
 // Each id in it is distinct, and has already been given out.
@@ -41,21 +41,31 @@ spec fn State.is_numbered(self) -> Bool {
 
 spec fn State.proposals_fit(self) -> Bool {
   every key: ProposalKey {
-    if @proposals.row(key) is some(proposal) { @has_terms_of(key.0, key.1, proposal.answer) }
+    if @proposals.row(key) is some(proposal) {
+      @has_terms_of(key.0, key.1, proposal.answer.outcome)
+    }
   }
 }
 
 spec fn State.agreements_fit(self) -> Bool {
   every key: AgreementKey {
-    if @agreements.row(key) is some(agreement) { @has_terms_of(key.0, key.1, agreement.answer) }
+    if @agreements.row(key) is some(agreement) {
+      @has_terms_of(key.0, key.1, agreement.answer.outcome)
+    }
   }
 }
 
-spec fn State.has_terms_of(self, id: Str, place: Place, answer: Answer) -> Bool {
+spec fn State.objections_fit(self) -> Bool {
+  every key: ObjectionKey {
+    if @objections.row(key) is not none { @has_terms_of(key.0, key.1, key.2.outcome()) }
+  }
+}
+
+spec fn State.has_terms_of(self, id: Str, place: Place, outcome: Outcome) -> Bool {
   @sequences.row(id) is some(sequence)
     and sequence.outline.has_state(place.state)
     and sequence.outline.has_event(place.event)
-    and if answer.outcome is :goes_to(target) { sequence.outline.has_state(target) }
+    and if outcome is :goes_to(target) { sequence.outline.has_state(target) }
 }
 
 pub proof fn new_state_is_valid() { claim State {}.is_valid() }

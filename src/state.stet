@@ -125,6 +125,7 @@ pub type Deed =
   | withdrew
   | agreed
   | objected
+  | lifted
   | dismissed
   | took_back
   | commented
@@ -187,6 +188,14 @@ pub fn State.proposals_at(self, id: Str, place: Place) -> List<(ProposalKey, Pro
   }
 
   @proposals.all().under((id, place)).to_list()
+}
+
+pub fn State.objections_in(self, id: Str) -> List<ObjectionKey> {
+  claim every key: ObjectionKey {
+    result.has(key) == (key.0 == id and @objections.row(key) is not none)
+  }
+
+  @objections.all().under(id).keys()
 }
 
 // The ids of the engineers who object to this outcome here. If there are any, it's *held*.
@@ -357,6 +366,10 @@ pub State is saved_state.Stored {
 
   fn invariants(before: State, after: State, edit checks: saved_state.Checks) {
     checks.guard_rule("an outcome's states and event exist", outcomes_fit_outlines(before, after))
+    checks.guard_rule(
+      "an objection's states and event exist",
+      objections_fit_outlines(before, after),
+    )
 
     are_numbered = after.sequences.all_changes(before.sequences, (_, _, sequence) => {
       if sequence is some(saved) { has_own_ids(saved) } else { true }
@@ -366,5 +379,6 @@ pub State is saved_state.Stored {
     proved require if before.is_valid() and checks.have_passed() { after.is_numbered() }
     proved require if before.is_valid() and checks.have_passed() { after.proposals_fit() }
     proved require if before.is_valid() and checks.have_passed() { after.agreements_fit() }
+    proved require if before.is_valid() and checks.have_passed() { after.objections_fit() }
   }
 }

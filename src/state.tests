@@ -196,6 +196,19 @@ test "nobody agrees to an outcome that another engineer objects to" {
   }
 }
 
+test "an objection goes with what it mentions, which only an engineer may then remove" {
+  var before = disputed_state()
+  remove_proposal(edit before)
+  expect broken_from(before, "marco", :engineer, remove_swinging)
+    == "an objection's states and event exist"
+  for (role, broken) in [(Role.engineer, ""), (Role.programmer, "only an engineer decides")] {
+    expect broken_from(before, "marco", role, db => {
+      remove_swinging(edit db)
+      end_objection(edit db)
+    }) == broken
+  }
+}
+
 test "an objection only ends for a reason" {
   (rule, disputed) = ("an objection only ends for a reason", disputed_state())
   expect broken_from(disputed, each("marco", "elena"), :engineer, end_objection) == rule

@@ -9,7 +9,7 @@ import ./access
 import ./history
 import ./likeness { name_key }
 import ./sequences
-import ./state { AgreementKey, ProposalKey, Sequence, State }
+import ./state { AgreementKey, ObjectionKey, ProposalKey, Sequence, State }
 
 pub data Wording { name: Name, note: Note = "" }
 
@@ -81,7 +81,7 @@ export mutation remove(user: User, edit db: State, edit tx: Tx, id: Text, seen: 
   sequence = access.sequence_to(db, tx, :design, id)
   (kind, term) = find(sequence.outline, seen.value.term.id)
   usage = sequences.sheet_of(db, user, id, sequence).usage(term)
-  access.permit_changing(tx, usage)
+  access.permit_removing(tx, usage)
   seen.check_unchanged(usage)
   if term.id == sequence.outline.rest {
     fail calls.invalid("This is the rest state. Choose another before you remove it.")
@@ -90,7 +90,11 @@ export mutation remove(user: User, edit db: State, edit tx: Tx, id: Text, seen: 
   db.sequences.put(id, without(sequence, kind, term))
   remove_proposals(edit db, edit tx, id, sequence.outline, term)
 
-  // This test lets the prover see that only an engineer removes an agreement.
+  // These tests let the prover see that only an engineer removes an objection or an agreement.
+  if usage.objections > 0 {
+    remove_objections(edit db, edit tx, id, sequence.outline, term)
+  }
+
   if usage.agreements > 0 {
     remove_agreements(edit db, edit tx, id, sequence.outline, term)
   }
@@ -164,6 +168,25 @@ fn remove_proposals(edit db: State, edit tx: Tx, id: Str, outline: Outline, term
     db.proposals.remove(key)
     detail = "{proposal.answer.outcome.words(outline)}, since “{term.name}” was removed"
     history.record_at(edit db, edit tx, id, outline, key.1, :withdrew, detail)
+  }
+}
+
+fn remove_objections(edit db: State, edit tx: Tx, id: Str, outline: Outline, term: Term) {
+  claim every key: ObjectionKey {
+    goes = key.0 == id and mentions(key.1, key.2.outcome(), term.id)
+    db.objections.row(key) == (if goes { none } else { (old db).objections.row(key) })
+  }
+
+  keys = db.objections_in(id)
+  for done, key in keys {
+    invariant every other: ObjectionKey {
+      goes = keys[..done].has(other) and mentions(other.1, other.2.outcome(), term.id)
+      db.objections.row(other) == (if goes { none } else { (old db).objections.row(other) })
+    }
+
+    if not mentions(key.1, key.2.outcome(), term.id) { continue }
+    db.objections.remove(key)
+    history.record_lift(edit db, edit tx, outline, key, ", since “{term.name}” was removed")
   }
 }
 

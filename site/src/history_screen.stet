@@ -19,6 +19,7 @@ pub table deed_words(deed: Deed) -> Str {
   :withdrew  => "Withdrew a proposal"
   :agreed    => "Agreed"
   :objected  => "Objected"
+  :lifted    => "Lifted an objection"
   :dismissed => "Dismissed a proposal"
   :took_back => "Took back an agreement"
   :commented => "Commented"

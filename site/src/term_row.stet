@@ -52,7 +52,13 @@ pub view TermRow(sheet: Sheet, kind: Kind, term: Term, me: Me) {
           }
         }
         if not @is_rest and not @is_locked {
-          <menus.MenuItem on.click={await remove()}>"Remove…"</menus.MenuItem>
+          if @usage.objections == 0 or me.may_decide {
+            <menus.MenuItem on.click={await remove()}>"Remove…"</menus.MenuItem>
+          } else {
+            <p class="locked muted">
+              "An objection mentions this, so only a mechanical engineer can remove it."
+            </p>
+          }
         }
       </menus.Menu>
     }
@@ -63,9 +69,12 @@ pub view TermRow(sheet: Sheet, kind: Kind, term: Term, me: Me) {
 }
 
 fn what_goes_with(usage: Usage) -> Text {
-  if usage.agreements + usage.proposals == 0 { return "No outcome mentions it." }
+  if usage.agreements + usage.proposals + usage.objections == 0 { return "No outcome mentions it." }
   agreements = usage.agreements.with_noun("agreed outcome", "agreed outcomes")
-  "{agreements} and {usage.proposals.with_noun("proposal", "proposals")} will go with it."
+  proposals = usage.proposals.with_noun("proposal", "proposals")
+  if usage.objections == 0 { return "{agreements} and {proposals} will go with it." }
+  objections = usage.objections.with_noun("objection", "objections")
+  "{agreements}, {proposals} and {objections} will go with it."
 }
 
 view TermDialog(id: Text, kind: Kind, term: Term, on.close) {
