@@ -1,4 +1,4 @@
-import ./outcomes { Meaning, Place }
+import ./outcomes { Meaning, Outcome, Place }
 
 // A proposal as an engineer opened it, with everything else that their decision rests on: what its
 // states and its event were called, and the revision of the agreed outcome that it would replace.
@@ -13,3 +13,6 @@ pub fn Version.change_since(self, opened: Version) -> Str {
 
   "The agreed outcome changed after you opened this."
 }
+
+// An objection as it was shown to an engineer who would lift it.
+pub data ObjectionVersion { place: Place, outcome: Outcome, engineer_id: Text, revision: Int }

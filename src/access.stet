@@ -2,6 +2,7 @@
 // user themselves. Everyone who is signed in may read every sequence.
 import calls
 import server/backend { Tx, User }
+import server/members { Members }
 import ../share/outcomes { Place }
 import ../share/sheet { Usage }
 import ./roles
@@ -80,13 +81,30 @@ pub fn decision_refusal(user_id: Str, rank: Int, author_id: Str, objectors: [Tex
   none
 }
 
+// Returns why this person may not lift an objection, or none if they may.
+pub fn lift_refusal(accounts: Members, user_id: Str, rank: Int, objector_id: Str) -> Str? {
+  claim (result is none)
+    == (rank == Role.engineer.rank
+      and (objector_id == user_id or roles.is_away(accounts, objector_id)))
+
+  if role_refusal(roles.with_rank(rank), :decide) is some(reason) { return reason }
+  if objector_id == user_id or roles.is_away(accounts, objector_id) { return none }
+  "Only the engineer who objected can lift this, unless they're disabled or no longer an engineer."
+}
+
+pub fn permit_lifting(tx: Tx, objector_id: Str) {
+  if lift_refusal(tx.members, tx.user_id, tx.role, objector_id) is some(reason) {
+    fail calls.forbidden(reason)
+  }
+}
+
 // Whether a proposal waits for this person, unless it was objected to and waits for its author.
-pub fn is_reviewer(user: User, author_id: Str, objectors: [Text]) -> Bool {
+pub fn is_reviewer(accounts: Members, user: User, author_id: Str, objectors: [Text]) -> Bool {
   if objectors.is_empty() {
     return decision_refusal(user.id, user.role, author_id, []) is none
   }
 
-  may(user.role, :decide) and objectors.has(user.id)
+  objectors.any(id => lift_refusal(accounts, user.id, user.role, id) is none)
 }
 
 pub fn find_proposal(db: State, id: Str, place: Place, author_id: Str) -> Proposal {

@@ -1,15 +1,16 @@
 // One cell of the grid in full, as a reviewer opens it, and the comments on it.
 import calls
-import server/backend { Tx, User }
+import server/backend { Request, Tx, User }
+import server/members { Members }
 import ../share/design { Outline, Remark, Term }
-import ../share/outcomes { Answer, Outcome, Place }
-import ../share/versions { Version }
+import ../share/outcomes { Answer, Place }
+import ../share/versions { ObjectionVersion, Version }
 import ./access
 import ./account { name_of }
 import ./decisions
 import ./history
 import ./history { Line }
-import ./state { Proposal, ProposalKey, State }
+import ./state { database, Objection, ObjectionKey, Proposal, ProposalKey, State }
 
 pub data ShownAgreement {
   answer: Answer,
@@ -20,7 +21,8 @@ pub data ShownAgreement {
   as_proposed: Text?,
 }
 
-pub data ShownObjection { outcome: Outcome, engineer_id: Text, engineer: Text, reason: Text }
+// `refusal` says why the person who is looking can't lift it, and is none if they can.
+pub data ShownObjection { version: ObjectionVersion, engineer: Text, reason: Text, refusal: Text? }
 
 // `refusal` says why the person who is looking can't agree or object, and is none if they can.
 pub data ShownProposal {
@@ -49,7 +51,12 @@ pub data Cell {
 }
 
 // allow(mass-assignment): a Place is only a key.
-export query open(user: User, db: State, id: Text, place: Place) -> Cell {
+export query open(user: User, request: Request, id: Text, place: Place) -> Cell {
+  accounts = database.members()
+  database.read(request, db => find_cell(db, accounts, user, id, place))
+}
+
+fn find_cell(db: State, accounts: Members, user: User, id: Str, place: Place) -> Cell {
   // What an engineer reads is what the versions that they'll send back stand for.
   claim if succeeds {
     result.place == place
@@ -67,6 +74,15 @@ export query open(user: User, db: State, id: Text, place: Place) -> Cell {
       it.version.place == place
         and decisions.is_current(db, id, it.version)
         and it.answer == db.proposals.row((id, place, it.version.author_id))?.answer
+    }
+  }
+
+  // Each standing objection is there, whether or not anything is proposed.
+  claim if succeeds {
+    every key: ObjectionKey {
+      if key.0 == id and key.1 == place and db.objections.row(key) is some(saved) {
+        any it in result.objections { shows_objection(it, key, saved) }
+      }
     }
   }
 
@@ -89,13 +105,7 @@ export query open(user: User, db: State, id: Text, place: Place) -> Cell {
   objections = db.objections.all()
     .under((id, place))
     .to_list()
-    .map(((key, objection)) => ShownObjection {
-      outcome: key.2.outcome(),
-      engineer_id: key.3,
-      engineer: name_of(db, key.3),
-      reason: objection.reason,
-    })
-
+    .map(((key, objection)) => shown_objection(db, accounts, user, key, objection))
   Cell {
     place,
     outline,
@@ -155,4 +165,36 @@ fn shown(
     refusal: access.decision_refusal(user.id, user.role, author_id, objectors)
       .map(reason => Text(reason)),
   }
+}
+
+fn shown_objection(
+  db: State,
+  accounts: Members,
+  user: User,
+  key: ObjectionKey,
+  objection: Objection,
+) -> ShownObjection {
+  claim shows_objection(result, key, objection)
+
+  (_, place, outcome, engineer_id) = key
+  ShownObjection {
+    version: ObjectionVersion {
+      place,
+      outcome: outcome.outcome(),
+      engineer_id,
+      revision: objection.revision,
+    },
+    engineer: name_of(db, engineer_id),
+    reason: objection.reason,
+    refusal: access.lift_refusal(accounts, user.id, user.role, engineer_id)
+      .map(reason => Text(reason)),
+  }
+}
+
+spec fn shows_objection(it: ShownObjection, key: ObjectionKey, saved: Objection) -> Bool {
+  it.version.place == key.1
+    and it.version.outcome == key.2.outcome()
+    and it.version.engineer_id == key.3
+    and it.version.revision == saved.revision
+    and it.reason == saved.reason
 }

@@ -1,11 +1,13 @@
-// A mechanical engineer's decisions: to agree, to object, to dismiss, or to take an agreement back.
+// A mechanical engineer's decisions: to agree, to object, to lift an objection, to dismiss, or to
+// take an agreement back.
 import calls { Seen }
 import server/backend { Tx }
 import ../share/design { Outline, Remark }
 import ../share/outcomes { Place }
-import ../share/versions { Version }
+import ../share/versions { ObjectionVersion, Version }
 import ./access
 import ./history
+import ./roles
 import ./roles { Role }
 import ./state { Agreement, AgreementKey, Objection, ObjectionKey, OutcomeKey, Proposal, State }
 
@@ -137,6 +139,43 @@ export mutation object(
   db.objections.put(key, Objection { reason, revision: db.last_revision, objected_to })
   detail = "{proposal.answer.outcome.words(outline)}: “{reason}”"
   history.record_at(edit db, edit tx, id, outline, place, :objected, detail)
+}
+
+// This agrees nothing. The proposals that it held then wait for review as usual.
+// allow(mass-assignment): a Place is only a key.
+export mutation lift(
+  edit db: State,
+  edit tx: Tx,
+  id: Text,
+  shown: Seen<ObjectionVersion>,
+  reason: Remark,
+) {
+  spec seen = shown.value
+  spec lifted = (id, seen.place, OutcomeKey(seen.outcome), seen.engineer_id)
+  claim succeeds
+    == ((old db).sequences.row(id) is not none
+      and (old db).objections.row(lifted)?.revision == seen.revision
+      and tx.role == Role.engineer.rank
+      and (seen.engineer_id == tx.user_id or roles.is_away((old tx).members, seen.engineer_id)))
+
+  // Only the objection that the engineer was looking at goes.
+  claim if succeeds {
+    every key: ObjectionKey {
+      db.objections.row(key) == (if key == lifted { none } else { (old db).objections.row(key) })
+    }
+  }
+
+  outline = access.sequence_to(db, tx, :decide, id).outline
+  ObjectionVersion { place, outcome, engineer_id, .. } = shown.value
+  access.permit_lifting(tx, engineer_id)
+  key: ObjectionKey = (id, place, OutcomeKey(outcome), engineer_id)
+  objection = db.objections.get(key) else fail calls.not_found("That objection has already ended.")
+  shown.check_unchanged(
+    ObjectionVersion { ..shown.value, revision: objection.revision },
+    message: "This objection has changed since it was shown. Read it again before you lift it.",
+  )
+  db.objections.remove(key)
+  history.record_lift(edit db, edit tx, outline, key, ": “{reason}”")
 }
 
 // Otherwise a held proposal would stay for good once its author had left.

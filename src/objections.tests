@@ -1,13 +1,15 @@
 // Scenes of an objection's life, from the moment that it's made.
 import calls { Edit, Seen }
+import tasks
 import test_tabs { BrowserTab, css }
-import server/scenarios { TestClient, kill, start }
+import server/scenarios { TestClient, becomes_true, kill, start, wait }
 import ../share/design { Note, Remark }
 import ../share/outcomes { Answer, Outcome, Place }
 import ./account { signed_in }
 import ./cells
 import ./decisions
 import ./main { play }
+import ./people
 import ./people { invited }
 import ./proposals
 import ./sequences
@@ -49,6 +51,10 @@ fn Dispute.agree(self, person: TestClient, author: Str = "giulia") {
   person.send(Server.decisions.agree(@team.id, @team.opened(place, author)))
 }
 
+fn Dispute.lift(self, person: TestClient, reason: Remark = "The guard covers it") {
+  person.send(Server.decisions.lift(@team.id, Seen.of(@cell().objections[0].version), reason))
+}
+
 // Whether Marco is refused both ways, because of the objection.
 fn Dispute.holds(self, author: Str = "giulia") -> Bool {
   why = "Another engineer has objected."
@@ -60,7 +66,7 @@ fn Dispute.cell(self) -> cells.Cell { @team.giulia.send(Server.cells.open(@team.
 
 fn Dispute.objections(self) -> List<Text> {
   cell = @cell()
-  cell.objections.map(it => "{it.engineer}: {it.outcome.words(cell.outline)}: {it.reason}")
+  cell.objections.map(it => "{it.engineer}: {it.version.outcome.words(cell.outline)}: {it.reason}")
 }
 
 // What the first screen has for Elena and Marco to review, and for Giulia to answer.
@@ -216,5 +222,127 @@ test "a state isn't removed if an objection has come to mention it since the eng
     invited("elena", :engineer).0.send(Server.decisions.object(team.id, team.opened(place), "No."))
     expect team.marco.send(Server.terms.remove(team.id, seen)) fails e
       and e.code == "changed_elsewhere"
+  })
+}
+
+test "agreeing to a rival leaves the objection, until its engineer lifts it" with test_tabs {
+  play(() => {
+    dispute = Dispute()
+    dispute.propose(dispute.paolo, "Only with the guard down")
+    dispute.agree(dispute.elena, "paolo")
+    expect dispute.waiting() == (0, 0, 1) and dispute.holds()
+
+    tab = dispute.open(dispute.elena)
+    tab.click("Lift…")
+    tab.type("Why can it be lifted?", "The guard covers it")
+    tab.click("Lift the objection")
+    expect tab.texts(css(".answer h3")) == ["Agreed", "Proposed change"]
+    expect dispute.cell().agreement?.author == "paolo" and dispute.waiting() == (1, 1, 0)
+  })
+}
+
+test "another engineer only lifts it once the objector is disabled or no longer an engineer"
+    with test_tabs {
+  play(() => {
+    (dispute, admin) = (Dispute(), signed_in("admin"))
+    team = dispute.team
+    for person in [team.marco, team.giulia, admin] {
+      expect dispute.lift(person) fails e and e.kind is :forbidden
+    }
+
+    tab = dispute.open(team.marco)
+    expect tab.has_text(css("aside"), "Only the engineer who objected can lift this")
+    expect not tab.is_visible("Lift…")
+    admin.send(
+      each(
+        Server.people.set_disabled(dispute.elena_id, true),
+        Server.people.set_role(dispute.elena_id, :reader),
+      )
+    )
+
+    for person in [team.giulia, admin] {
+      expect dispute.lift(person) fails e and e.kind is :forbidden
+    }
+
+    expect dispute.holds() and becomes_true(15s, () => tab.is_visible("Lift…"))
+    tab.click("Lift…")
+    tab.type("Why can it be lifted?", " ")
+    tab.click("Lift the objection")
+    expect tab.count(css(".field-error")) == 1 and dispute.objections() == [standing]
+    tab.type("Why can it be lifted?", "The arm was shortened")
+    tab.click("Lift the objection")
+    expect team.open(admin, "history").texts(css("tbody td"))[1..4] == [
+      "Lifted an objection",
+      "elena's objection to Goes to Swinging: “The arm was shortened”",
+      "marco",
+    ]
+    expect team.agreed().is_empty()
+    tab.click("Agree")
+    expect team.agreed() == [swings]
+  })
+}
+
+test "what waited for the objector waits for every engineer, but only while the objector is away" {
+  play(() => {
+    (dispute, admin) = (Dispute(), signed_in("admin"))
+    (team, id) = (dispute.team, dispute.elena_id)
+    (leaving, returning) = each(
+      (Server.people.set_disabled(id, true), Server.people.set_disabled(id, false)),
+      (Server.people.set_role(id, :admin), Server.people.set_role(id, :engineer)),
+    )
+    dispute.propose(dispute.paolo)
+    admin.send(leaving)
+    expect summary(team.marco).to_review == 1 and dispute.holds("paolo")
+    expect summary(team.giulia).to_review == 0 and summary(team.giulia).objections == 1
+    admin.send(returning)
+    expect summary(team.marco).to_review == 0 and summary(signed_in("elena")).to_review == 1
+    expect dispute.lift(team.marco) fails e and e.kind is :forbidden
+  })
+}
+
+test "a lift is refused if the objection has changed since it was shown" with test_tabs {
+  play(() => {
+    dispute = Dispute()
+    (first, second) = (dispute.open(dispute.elena), dispute.open(dispute.elena))
+    late =
+      Server.decisions.lift(dispute.team.id, Seen.of(dispute.cell().objections[0].version), "OK")
+    second.click("Lift…")
+    second.type("Why can it be lifted?", "The door was moved")
+    first.click("Object…")
+    first.type("What's wrong with it?", "It also hits the cable")
+    first.click("Send objection")
+    expect becomes_true(15s, () => second.has_text(css("blockquote"), "It also hits the cable"))
+    wait(5s)
+    second.click("Lift the objection")
+    expect dispute.elena.send(late) fails e and e.code == "changed_elsewhere"
+    expect dispute.objections() == ["elena: Goes to Swinging: It also hits the cable"]
+
+    // Nor does it lift a new objection that has the first one's words.
+    dispute.lift(dispute.elena)
+    expect dispute.elena.send(late) fails e and e.kind is :not_found
+    dispute.object(dispute.elena, "The arm hits the door")
+    expect dispute.elena.send(late) fails e and e.code == "changed_elsewhere"
+  })
+}
+
+test "of an objection to one proposal and an agreement to its twin at once, just one succeeds" {
+  play(() => {
+    dispute = Dispute()
+    dispute.propose(dispute.paolo)
+    dispute.lift(dispute.elena)
+    team = dispute.team
+    (engineers, decided) = (
+      [dispute.elena, team.marco],
+      [
+        Server.decisions.object(team.id, team.opened(place), "The arm hits the door"),
+        Server.decisions.agree(team.id, team.opened(place, "paolo")),
+      ],
+    )
+    simulate(only: [], () => {
+      went_through = tasks.map_index(2, i => not (engineers[i].send(decided[i]) fails _))
+      expect went_through[0] != went_through[1]
+      expect dispute.objections().is_empty() == went_through[1]
+      expect team.agreed().is_empty() == went_through[0]
+    })
   })
 }

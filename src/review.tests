@@ -192,7 +192,7 @@ fn compare(steps: [Step]) {
       expect cell.objections.size == model.objectors.size
       for choice, objector in model.objectors {
         expect cell.objections.any(
-          it => it.outcome == choice.outcome() and it.engineer == objector.name
+          it => it.version.outcome == choice.outcome() and it.engineer == objector.name
         )
       }
     }

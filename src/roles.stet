@@ -1,5 +1,6 @@
 // Each account has one role, which is saved as its rank (`user.role`). A higher rank doesn't
 // include a lower one, so access.stet says what each may do.
+import server/members { Members }
 
 // The gap is for roles that are added later, since a saved rank can't change its meaning.
 pub table Role | rank: Int | title: Str {
@@ -18,3 +19,9 @@ pub table with_rank(rank: Int) -> Role {
 }
 
 claim every role: Role { with_rank(role.rank) == role }
+
+// Whether someone is disabled or isn't an engineer, and so can't see to their own objections.
+pub fn is_away(accounts: Members, id: Str) -> Bool {
+  member = accounts.get(id) else return true
+  member.disabled or member.role != Role.engineer.rank
+}

@@ -46,7 +46,12 @@ fn objections_hold(before: State, after: State, user_id: Str) -> Bool {
 }
 
 // Otherwise an engineer could clear a colleague's objection in one change, and agree in the next.
-fn objections_end_for_a_reason(before: State, after: State, user_id: Str) -> Bool {
+fn objections_end_for_a_reason(
+  before: State,
+  after: State,
+  user_id: Str,
+  accounts: members.Members,
+) -> Bool {
   after.objections.all_changes(before.objections, (key, old_objection, new_objection) => {
     (some(objection), none) = (old_objection, new_objection) else return true
     (id, place, outcome, engineer_id) = (key.0, key.1, key.2.outcome(), key.3)
@@ -54,7 +59,9 @@ fn objections_end_for_a_reason(before: State, after: State, user_id: Str) -> Boo
       and after.agreements.get((id, place))?.answer.outcome == outcome
       and has_new_entry(before, after, id, place, :agreed)
       and not after.proposals_at(id, place).any(((_, it)) => objection.objected_to.has(it.revision))
-    is_agreed or not after.fits(id, place, outcome)
+    is_lifted = (engineer_id == user_id or roles.is_away(accounts, engineer_id))
+      and has_new_entry(before, after, id, place, :lifted)
+    is_agreed or is_lifted or not after.fits(id, place, outcome)
   })
 }
 

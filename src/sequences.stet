@@ -1,13 +1,14 @@
 // Starting, describing and reading sequences.
 import calls { Edit }
 import fields
-import server/backend { Tx, User }
+import server/backend { Request, Tx, User }
+import server/members { Members }
 import ../share/design { Details, with_note }
 import ../share/outcomes { Place }
 import ../share/sheet { Agreed, Objected, Proposed, SavedWalk, Sheet }
 import ./access
 import ./history
-import ./state { ObjectionKey, Sequence, State }
+import ./state { database, ObjectionKey, Sequence, State }
 
 // `to_review` and `objections` count the proposals that are waiting for the person who asked.
 pub data Summary {
@@ -24,13 +25,21 @@ pub data Summary {
 
 pub Summary is fields.Fields
 
-export query list(user: User, db: State) -> List<Summary> {
+// Who a held proposal waits for depends on its objector's account, and a query that takes `db`
+// can't read those.
+export query list(user: User, request: Request) -> List<Summary> {
+  accounts = database.members()
+  database.read(request, db => summaries(db, accounts, user))
+}
+
+fn summaries(db: State, accounts: Members, user: User) -> List<Summary> {
   claim succeeds and result.size == db.sequences.entries().size
   claim succeeds and every i, (id, sequence) in db.sequences.entries() {
-    result[i] == summary_of(sheet_of(db, user, id, sequence))
+    result[i] == summary_of(sheet_of(db, accounts, user, id, sequence))
   }
 
-  access.sequences(db, user).map(((id, sequence)) => summary_of(sheet_of(db, user, id, sequence)))
+  access.sequences(db, user)
+    .map(((id, sequence)) => summary_of(sheet_of(db, accounts, user, id, sequence)))
 }
 
 fn summary_of(shown: Sheet) -> Summary {
@@ -53,7 +62,12 @@ fn summary_of(shown: Sheet) -> Summary {
   }
 }
 
-export query sheet(user: User, db: State, id: Text) -> Sheet {
+export query sheet(user: User, request: Request, id: Text) -> Sheet {
+  accounts = database.members()
+  database.read(request, db => find_sheet(db, accounts, user, id))
+}
+
+fn find_sheet(db: State, accounts: Members, user: User, id: Str) -> Sheet {
   claim succeeds == (db.sequences.row(id) is not none)
   claim if succeeds {
     db.sequences.row(id)?.outline == result.outline and has_agreements_of(result, db, id)
@@ -64,11 +78,11 @@ export query sheet(user: User, db: State, id: Text) -> Sheet {
   // So the findings, the routes and the drawing begin from what's saved.
   claim if succeeds { db.has_behavior(id, result.behavior()) }
 
-  sheet_of(db, user, id, access.sequence(db, user, id))
+  sheet_of(db, accounts, user, id, access.sequence(db, user, id))
 }
 
 // The caller gets `sequence` from access.stet, and whoever may read that may read all of this.
-pub fn sheet_of(db: State, user: User, id: Str, sequence: Sequence) -> Sheet {
+pub fn sheet_of(db: State, accounts: Members, user: User, id: Str, sequence: Sequence) -> Sheet {
   claim result.id == id and result.outline == sequence.outline
   claim has_agreements_of(result, db, id)
   claim every key: ObjectionKey {
@@ -88,7 +102,7 @@ pub fn sheet_of(db: State, user: User, id: Str, sequence: Sequence) -> Sheet {
       outcome: proposal.answer.outcome,
       is_objected,
       is_mine: author_id == user.id,
-      awaits_me: not is_objected and access.is_reviewer(user, author_id, objectors),
+      awaits_me: not is_objected and access.is_reviewer(accounts, user, author_id, objectors),
     }
   })
 

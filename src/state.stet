@@ -9,6 +9,7 @@ import server/store
 import ../share/behavior { Behavior }
 import ../share/design { Details, Kind, Name, Outline, Remark, Term }
 import ../share/outcomes { Answer, Names, Outcome, Place, meaning }
+import ./roles
 import ./roles { Role }
 
 // A form shows the message that follows each `where`.
@@ -312,7 +313,7 @@ pub State is saved_state.Stored {
     )
     proved require kept_holds
 
-    objections_last = objections_end_for_a_reason(before, after, tx.user_id)
+    objections_last = objections_end_for_a_reason(before, after, tx.user_id, tx.members)
     tx.guard_rule("an objection only ends for a reason", objections_last)
 
     kept_agreements = tx.keeps_rule(

@@ -209,6 +209,25 @@ test "an objection goes with what it mentions, which only an engineer may then r
   }
 }
 
+test "an objection is lifted by its engineer, or by another while they're away" {
+  var tx = saved_state.fake_tx("marco", Moment.epoch(), Role.engineer.rank)
+  elena_id = members.add_account(edit tx, "elena", members.no_password(), database).id
+  (role, is_disabled) = (each(Role.engineer, Role.admin), each(true, false))
+  members.set_role(edit tx, elena_id, role.rank, members.allowed_by_app(), database)
+  if is_disabled {
+    members.disable(edit tx, elena_id, members.allowed_by_app(), database)
+  }
+
+  var before = sample_state()
+  write_objection(edit before, elena_id)
+  var after = copy before
+  after.objections.remove(objection_key(elena_id))
+  write_entry(edit after, "marco", :lifted)
+  expect objections_end_for_a_reason(before, after, elena_id, tx.members)
+  saved_state.run_rules(before, after, edit tx)
+  expect (tx.broken_rule is none) == (is_disabled or role is :admin)
+}
+
 test "an objection only ends for a reason" {
   (rule, disputed) = ("an objection only ends for a reason", disputed_state())
   expect broken_from(disputed, each("marco", "elena"), :engineer, end_objection) == rule

@@ -41,7 +41,7 @@ export mutation reword(
   terms = sequence.outline.terms(kind)
   term = checked_term(terms, term_id, change.over(Wording { name: saved.name, note: saved.note }))
   if term != saved {
-    access.permit_changing(tx, sequences.sheet_of(db, user, id, sequence).usage(saved))
+    access.permit_changing(tx, sequences.sheet_of(db, tx.members, user, id, sequence).usage(saved))
     db.sequences.put(id, with_reworded(sequence, kind, term))
     detail = with_note(term.name, term.note)
     history.record(edit db, edit tx, id, :reworded, title(kind, saved), detail)
@@ -80,7 +80,7 @@ export mutation remove(user: User, edit db: State, edit tx: Tx, id: Text, seen: 
 
   sequence = access.sequence_to(db, tx, :design, id)
   (kind, term) = find(sequence.outline, seen.value.term.id)
-  usage = sequences.sheet_of(db, user, id, sequence).usage(term)
+  usage = sequences.sheet_of(db, tx.members, user, id, sequence).usage(term)
   access.permit_removing(tx, usage)
   seen.check_unchanged(usage)
   if term.id == sequence.outline.rest {

@@ -25,7 +25,10 @@ export mutation save(
   // A walk is only saved if the saved agreements lead to its ending.
   claim if succeeds {
     (old db).sequences.row(id) is some(saved)
-      and sequences.sheet_of(old db, user, id, saved).behavior().ends_at(start, events) == ending
+      and sequences.sheet_of(old db, (old tx).members, user, id, saved)
+          .behavior()
+          .ends_at(start, events)
+        == ending
   }
 
   claim if succeeds {
@@ -41,7 +44,8 @@ export mutation save(
     fail calls.invalid("A saved walk has from 1 to {max_steps} steps.")
   }
 
-  if Trace(sequences.sheet_of(db, user, id, sequence).behavior(), start, events).ending()
+  if Trace(sequences.sheet_of(db, tx.members, user, id, sequence).behavior(), start, events)
+        .ending()
       != ending {
     fail calls.invalid("The agreed behavior has just changed, and this walk no longer ends there.")
   }

@@ -78,8 +78,9 @@ view CellPanel(
       />
     }
 
-    for objection in @cell.objections key (objection.outcome, objection.engineer_id) {
-      <ObjectionCard cell={@cell} objection={objection}/>
+    for objection in @cell.objections
+        key (objection.version.outcome, objection.version.engineer_id) {
+      <ObjectionCard id={id} cell={@cell} objection={objection} may_decide={@me.may_decide}/>
     }
 
     if @me.may_design and not @cell.proposals.any(proposal => proposal.is_mine) {
