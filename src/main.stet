@@ -11,6 +11,7 @@ import server/compression
 import server/config
 import server/earlier_pages
 import server/http
+import server/rules
 import server/saved_state
 import ./decisions
 import ./people
@@ -34,6 +35,9 @@ fn main() {
     // After a deploy, a returning visitor then downloads only what has changed in the scripts.
     earlier_pages.remember(edit page, database.upload_folder().path)
     people.add_first_admin()
+    if not database.state().has_carried_objections {
+      database.change(rules.no_caller(), (db, _) => db.carry_objections_over())
+    }
 
     // Up to four cores serve requests. They share what's provided above, and each has its own
     // copy of anything that's created inside this call (stet doc SERVICE.cores).

@@ -28,14 +28,35 @@ fn edits_are_own_and_numbered(before: State, after: State, user_id: Str) -> Bool
 fn only_engineers_decide(before: State, after: State, role: Int) -> Bool {
   is_engineer = role == Role.engineer.rank
   after.agreements.all_changes(before.agreements, (_, _, _) => is_engineer)
-    and after.objections.all_changes(before.objections, (_, _, _) => is_engineer)
+    and after.objections.all_changes(
+      before.objections,
+      (key, _, _) => is_engineer or is_carried_over(before, after, key),
+    )
 }
 
 fn objections_are_own(before: State, after: State, user_id: Str) -> Bool {
   after.objections.all_changes(before.objections, (key, _, new_objection) => {
     objection = new_objection else return true
+    if is_carried_over(before, after, key) { return true }
     key.3 == user_id and before.last_revision < objection.revision <= after.last_revision
   })
+}
+
+// The first start saves the objections that an earlier release kept on proposals, for their
+// engineers.
+fn is_carried_over(before: State, after: State, key: ObjectionKey) -> Bool {
+  claim result
+    == (not before.has_carried_objections
+      and after.has_carried_objections
+      and after.objections.row(key) is not none
+      and before.had_objection(key))
+
+  not before.has_carried_objections
+    and after.has_carried_objections
+    and after.objections.has(key)
+    and before.proposals_at(key.0, key.1).any(((_, it)) => {
+      it.old_objection?.engineer_id == key.3 and OutcomeKey(it.answer.outcome) == key.2
+    })
 }
 
 fn objections_hold(before: State, after: State, user_id: Str) -> Bool {

@@ -43,7 +43,7 @@ pub data Proposal {
   at: Moment,
   names: Names? = none,
 
-  // An objection used to be kept on its proposal. Nothing writes this any more.
+  // An objection used to be kept on its proposal. Only `carry_objections_over` uses this now.
   old_objection: OldObjection? = none,
 }
 
@@ -159,6 +159,7 @@ pub type State {
   pub readonly agreements: store.Table<AgreementKey, Agreement> = store.Table(),
   pub walks: store.Table<(Text, Text), Walk> = store.Table(),  // by sequence and then id
   pub last_revision: Int = 0,
+  pub readonly has_carried_objections: Bool = false,
 
   // By sequence and then id, so each sequence's entries are in order.
   pub history: store.Table<(Text, Text), Entry, store.InMemory, EntryIndexes> = store.Table(),
@@ -248,6 +249,35 @@ pub fn State.put_agreement(edit self, key: AgreementKey, agreement: Agreement) {
 
 pub fn State.remove_agreement(edit self, key: AgreementKey) { @agreements.remove(key) }
 
+// Makes each objection that an earlier release kept on a proposal into a standing one, and does
+// that only once. If an engineer had objected to one outcome twice, their objection has both
+// reasons.
+pub fn State.carry_objections_over(edit self) {
+  claim @has_carried_objections
+  claim if not old @has_carried_objections {
+    every key: ProposalKey { @stands_for_old_objection(key) }
+  }
+
+  claim @adds_only_old_objections(old self)
+
+  if @has_carried_objections { return }
+  @has_carried_objections = true
+  keys = @proposals.all().keys()
+  for done, key in keys {
+    invariant every earlier in keys[..done] { @stands_for_old_objection(earlier) }
+    invariant @adds_only_old_objections(old self)
+
+    proposal = @proposals.get(key) else panic("it has just been listed")
+    OldObjection { engineer_id, reason } = proposal.old_objection else continue
+    to: ObjectionKey = (key.0, key.1, OutcomeKey(proposal.answer.outcome), engineer_id)
+    var objection = @objections.get(to)
+      else Objection { reason, revision: proposal.revision, objected_to: [] }
+    if objection.reason != reason { objection.reason.add("\n{reason}") }
+    objection.objected_to.push(proposal.revision)
+    @objections.put(to, objection)
+  }
+}
+
 pub const database = saved_state.Database<State>.new()
 
 // Users sign in with an email address that they've shown is theirs. Their session is in a cookie.
@@ -279,6 +309,7 @@ pub State is saved_state.Stored {
       agreements: _,
       walks: _,
       last_revision: _,
+      has_carried_objections,
     } = after
 
     only_own_name = names.all_changes(before.names, (member_id, _, _) => member_id == tx.user_id)
@@ -306,6 +337,12 @@ pub State is saved_state.Stored {
       objections_are_own(before, after, tx.user_id),
     )
     proved require kept_objections
+
+    kept_carried = tx.keeps_rule(
+      "objections are only carried over once",
+      has_carried_objections or not before.has_carried_objections,
+    )
+    proved require kept_carried
 
     kept_holds = tx.keeps_rule(
       "nobody agrees to an outcome that another engineer objects to",

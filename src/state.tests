@@ -274,6 +274,40 @@ test "nobody changes the names that an outcome was proposed under" {
   }) == "an agreement is to someone else's proposal, exactly as it stood"
 }
 
+fn write_old_objection(edit db: State, author_id: Str, engineer_id: Str, reason: Remark) {
+  key: ProposalKey = ("s", place, author_id)
+  write_proposal(edit db, key, :goes_to(2), revision: db.last_revision + 1)
+  _ = db.proposals.update(key, it => { it.old_objection = OldObjection { engineer_id, reason } })
+}
+
+test "old objections are carried over with all their reasons, and only once" {
+  var db = sample_state()
+  write_old_objection(edit db, "ann", "elena", "It hits the door.")
+  write_old_objection(edit db, "bo", "elena", "It hits the cable.")
+  write_old_objection(edit db, "cy", "marco", "It's still clamped.")
+  expect broken_from(db, "", :reader, after => after.carry_objections_over()) == ""
+  db.carry_objections_over()
+  expect db.objections.all().to_list().map(((key, it)) => (key, it.reason, it.objected_to)) == [
+    (objection_key("elena"), "It hits the door.\nIt hits the cable.", [2, 3]),
+    (objection_key("marco"), "It's still clamped.", [4]),
+  ]
+
+  end_objection(edit db)
+  db.carry_objections_over()
+  expect db.objectors("s", place, :goes_to(2)) == ["marco"]
+  expect broken_from(db, "", :reader, after => write_objection(edit after, "elena"))
+    == "only an engineer decides"
+  expect broken_from(db, "", :reader, after => after.has_carried_objections = false)
+    == "objections are only carried over once"
+}
+
+test "carrying over makes up no objection" {
+  expect broken_by("", :reader, db => {
+    db.carry_objections_over()
+    write_objection(edit db, "elena")
+  }) == "only an engineer decides"
+}
+
 fn remove_proposal(edit db: State) { db.proposals.remove(giulias) }
 
 test "a proposal is only removed for a reason" {

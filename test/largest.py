@@ -1,58 +1,11 @@
 #!/usr/bin/env python3
 """Fills the largest grid that's allowed through the built server, and reads it back after a restart.
 Then it reviews a combination whose discussion is larger than the memory that one request may use."""
-import http.client, json, os, re, subprocess, time
+import time
+from driver import Person, invite, is_up, start_server, wait_for
 
 SIZE = 50
 COMMENTS = 70_000  # of 4 KB each
-PORT = int(os.environ["PORT"])
-SETTINGS = {"ADMIN_EMAIL": "admin@example.com", "ADMIN_PASSWORD": "a-password", "SMTP": "log"}
-
-
-def wait_for(what, find):
-    for _ in range(600):
-        try:
-            if found := find():
-                return found
-        except OSError:
-            pass
-        time.sleep(0.1)
-    raise SystemExit(f"gave up waiting for {what}")
-
-
-def start_server():
-    log = open("server.log", "a")
-    return subprocess.Popen([os.environ["PROGRAM"]], env=os.environ | SETTINGS, stdout=log, stderr=log)
-
-
-def is_up():
-    connection = http.client.HTTPConnection("127.0.0.1", PORT)
-    connection.request("GET", "/healthz")
-    return connection.getresponse().status == 200
-
-
-class Person:
-    def __init__(self, email=None):
-        self.connection = http.client.HTTPConnection("127.0.0.1", PORT, timeout=60)
-        self.headers = {"content-type": "application/json", "origin": f"http://127.0.0.1:{PORT}"}
-        if email:
-            self.call("account/sign_in", email=email, password="a-password")
-
-    def call(self, export, /, **arguments):
-        self.connection.request("POST", f"/_calls/{export}", json.dumps(arguments), self.headers)
-        reply = self.connection.getresponse()
-        body = reply.read()
-        assert reply.status < 300, (export, reply.status, body)
-        if cookies := reply.headers.get_all("set-cookie"):
-            self.headers["cookie"] = "; ".join(cookie.split(";")[0] for cookie in cookies)
-        return json.loads(body) if body else None
-
-
-def invite_engineer(admin):
-    admin.call("people/invite", name="Marco", email="marco@example.com", role="engineer")
-    link = wait_for("the invitation", lambda: re.search(r"/reset#([\w.-]+)", open("server.log").read()))
-    Person().call("reset/set_password", code=link[1], password="a-password")
-    return Person("marco@example.com")
 
 
 def fill_grid(admin, engineer):
@@ -94,7 +47,7 @@ server = start_server()
 try:
     wait_for("the server", is_up)
     admin = Person("admin@example.com")
-    id = fill_grid(admin, invite_engineer(admin))
+    id = fill_grid(admin, invite(admin, "Marco", "engineer"))
 
     server.kill()
     server.wait()
