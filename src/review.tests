@@ -6,17 +6,20 @@ import server/scenarios { TestClient, kill, start }
 import ../share/design { Name }
 import ../share/outcomes { Outcome }
 import ../share/versions { Version }
+import ./account { signed_in }
 import ./cells
 import ./decisions
 import ./history { Deed }
 import ./main { play }
+import ./people
 import ./people { invited }
 import ./proposals
+import ./sequences
 import ./team { Team, starting, swinging }
 
 with scenarios
 
-// Giulia is a programmer, and the others are engineers.
+// Giulia begins as a programmer, and the others as engineers.
 type Person = giulia | marco | elena
 type Choice = stay | swing
 type Verdict = agree | object | dismiss
@@ -26,6 +29,8 @@ type Step =
   | withdraw(Person)
   | open
   | decide(Person, Verdict, author: Person)
+  | lift(Person, Choice)
+  | change_role(Person)  // An engineer becomes a programmer, or the other way round.
   | take_back(Person)
   | rename(Person)  // Swinging becomes Parking, or the other way round.
   | crash
@@ -35,6 +40,7 @@ data Draft { choice: Choice, is_objected: Bool = false, is_read: Bool = false }
 
 // `agreed` has the length of the history at the time, to tell one agreement from the next.
 data Model {
+  engineers: Set<Person> = Set.of([Person.marco, Person.elena]),
   drafts: Map<Person, Draft> = Map(),
   objectors: Map<Choice, Person> = Map(),
   agreed: (Choice, Int)? = none,
@@ -61,13 +67,27 @@ fn Model.take_step(edit self, step: Step) -> Bool {
       @target_when_opened = @target
     }
     :decide(person, verdict, author) => return @decide(person, verdict, author)
+    :lift(person, choice) => {
+      if not @may_lift(person, choice) { return false }
+      _ = @objectors.swap_remove(choice)
+      for _, edit draft in @drafts {
+        if draft.choice == choice { draft.is_objected = false }
+      }
+
+      @history.push((person.name, :lifted))
+    }
+    :change_role(person) => if @engineers.has(person) {
+      _ = @engineers.swap_remove(person)
+    } else {
+      _ = @engineers.add(person)
+    }
     :take_back(person) => {
-      if person is :giulia or @agreed is none { return false }
+      if not @engineers.has(person) or @agreed is none { return false }
       @agreed = none
       @history.push((person.name, :took_back))
     }
     :rename(person) => {
-      if person is :giulia and @agreed is some((:swing, _)) { return false }
+      if not @engineers.has(person) and @agreed is some((:swing, _)) { return false }
       @target = other_name(@target)
     }
     :crash => {}
@@ -79,7 +99,10 @@ fn Model.take_step(edit self, step: Step) -> Bool {
 fn Model.decide(edit self, person: Person, verdict: Verdict, author: Person) -> Bool {
   draft = copy @drafts.get(author) else return false
   is_reworded = draft.choice is :swing and @target != @target_when_opened
-  if person is :giulia or not draft.is_read or is_reworded or @agreed != @agreed_when_opened {
+  if not @engineers.has(person)
+      or not draft.is_read
+      or is_reworded
+      or @agreed != @agreed_when_opened {
     return false
   }
 
@@ -110,6 +133,22 @@ fn Model.decide(edit self, person: Person, verdict: Verdict, author: Person) -> 
   true
 }
 
+fn Model.may_lift(self, person: Person, choice: Choice) -> Bool {
+  objector = @objectors.get(choice) else return false
+  @engineers.has(person) and (objector == person or not @engineers.has(objector))
+}
+
+// How many proposals wait for this person to review them, and to answer an objection.
+fn Model.waiting_for(self, person: Person) -> (Int, Int) {
+  to_review = @drafts.count((author, draft) => {
+    if not @engineers.has(person) or draft.is_objected { return false }
+    objector = @objectors.get(draft.choice) else return author != person
+    objector == person or not @engineers.has(objector)
+  })
+
+  (to_review, if @drafts.get(person)?.is_objected == true { 1 } else { 0 })
+}
+
 fn other_name(name: Str) -> Name {
   if name == "Swinging" { "Parking" } else { "Swinging" }
 }
@@ -119,7 +158,12 @@ fn Choice.outcome(self) -> Outcome {
 }
 
 // `opened` has the last version that was opened of each author's proposal.
-data Review { team: Team, people: List<TestClient>, opened: Map<Text, Version> = Map() }
+data Review {
+  team: Team,
+  admin: TestClient,
+  people: List<TestClient>,
+  opened: Map<Text, Version> = Map(),
+}
 
 fn Review.cell(self) -> cells.Cell { @team.marco.send(Server.cells.open(@team.id, starting)) }
 
@@ -149,6 +193,21 @@ fn Review.take_step(edit self, step: Step) -> Bool {
           :dismiss => Server.decisions.dismiss(id, opened)
         })
       }
+      :lift(person, choice) => {
+        objection = cell.objections.first_where(it => it.version.outcome == choice.outcome())
+        shown = Seen.of(objection?.version else return false)
+        @people[Int(person)].send(Server.decisions.lift(id, shown, "It's been seen to."))
+      }
+      :change_role(person) => {
+        listed = @admin.send(Server.people.list()).first_where(it => it.name == person.name)
+          else panic("they were invited")
+        @admin.send(
+          Server.people.set_role(
+            listed.id,
+            if listed.role is :engineer { :programmer } else { :engineer },
+          )
+        )
+      }
       :take_back(person) => {
         revision = Seen.of(cell.agreement?.revision else 0)
         @people[Int(person)].send(Server.decisions.take_back(id, starting, revision, "No."))
@@ -174,7 +233,13 @@ fn Review.take_step(edit self, step: Step) -> Bool {
 fn compare(steps: [Step]) {
   play(() => {
     (team, (elena, _)) = (Team(), invited("elena", :engineer))
-    var review = Review { team, people: [team.giulia, team.marco, elena] }, model = Model {}
+    var review = Review {
+      team,
+      admin: signed_in("admin"),
+      people: [team.giulia, team.marco, elena],
+    }
+
+    var model = Model {}
     for step in steps {
       expect review.take_step(step) == model.take_step(step)
 
@@ -187,6 +252,11 @@ fn compare(steps: [Step]) {
         expect shown?.answer.outcome == draft.choice.outcome()
         expect shown?.is_objected == draft.is_objected
         expect shown?.is_held == model.objectors.has(draft.choice)
+      }
+
+      for person in Person.all {
+        summary = review.people[Int(person)].send(Server.sequences.list())[0]
+        expect (summary.to_review, summary.objections) == model.waiting_for(person)
       }
 
       expect cell.objections.size == model.objectors.size
@@ -208,6 +278,14 @@ test "the server agrees with a plain model of a review" (steps: Steps) {
   compare(opening + steps)
 }
 
+test "so it does once an objection holds two proposals" (steps: Steps) {
+  set_time_limit(3m)
+  opening: List<Step> = [
+    :write(:giulia, :swing), :write(:marco, :swing), :open, :decide(:elena, :object, :giulia),
+  ]
+  compare(opening + steps)
+}
+
 // Generated steps seldom go this deep.
 test "they agree on a long dispute" {
   compare([
@@ -219,5 +297,16 @@ test "they agree on a long dispute" {
     :rename(:giulia), :decide(:elena, :object, :marco),
     :take_back(:elena), :decide(:elena, :object, :marco),
     :decide(:marco, :dismiss, :marco), :withdraw(:marco),
+  ])
+}
+
+test "they agree on an objection that outlasts its engineer" {
+  compare([
+    :write(:giulia, :swing), :write(:marco, :swing), :open,
+    :decide(:elena, :object, :giulia), :decide(:elena, :agree, :marco), :lift(:marco, :swing),
+    :write(:giulia, :stay), :write(:giulia, :swing), :open, :change_role(:elena), :crash,
+    :lift(:elena, :swing), :decide(:marco, :agree, :giulia), :lift(:marco, :swing),
+    :decide(:marco, :object, :giulia), :change_role(:elena), :decide(:elena, :dismiss, :giulia),
+    :write(:elena, :swing), :open, :decide(:marco, :agree, :elena),
   ])
 }

@@ -1,6 +1,7 @@
 #!/usr/bin/env python3
 """Fills the largest grid that's allowed through the built server, and reads it back after a restart.
-Then it reviews a combination whose discussion is larger than the memory that one request may use."""
+Then it objects to an outcome in every cell, and to every outcome in one.
+Last, it reviews a combination whose discussion is larger than the memory that one request may use."""
 import time
 from driver import Person, invite, is_up, start_server, wait_for
 
@@ -29,6 +30,29 @@ def timed(person, export, **arguments):
     result = person.call(export, **arguments)
     print(f"{export} took {time.monotonic() - began:.3f} s")
     return result
+
+
+def object_everywhere(admin, engineer, id):
+    outline = engineer.call("sequences/sheet", id=id)["outline"]
+    states, events = ([term["id"] for term in outline[kind]] for kind in ("states", "events"))
+    first = {"state": states[0], "event": events[0]}
+    outcomes = [({"state": state, "event": event}, "cannot_happen") for state in states for event in events]
+    outcomes += [(first, {"goes_to": state}) for state in states[1:]] + [(first, "stays")]
+    for place, outcome in outcomes:
+        admin.call("proposals/propose", id=id, place=place, answer={"outcome": outcome, "note": "n" * 500})
+        version = engineer.call("cells/open", id=id, place=place)["proposals"][0]["version"]
+        engineer.call("decisions/object", id=id, opened=version, reason="🔧" * 1000)
+        if place == first:
+            engineer.call("decisions/dismiss", id=id, opened=version)
+
+    assert timed(admin, "sequences/list")[0]["objections"] == len(states) * len(events) - 1
+    assert len(timed(engineer, "sequences/sheet", id=id)["objected"]) == len(outcomes)
+    standing = timed(engineer, "cells/open", id=id, place=first)["objections"]
+    assert len(standing) == len(states) + 1
+    timed(engineer, "decisions/lift", id=id, shown=standing[0]["version"], reason="🔧" * 1000)
+    seen = {"term": outline["events"][0], "agreements": len(states), "proposals": len(states) - 1, "objections": 2 * len(states) - 1}
+    timed(engineer, "terms/remove", id=id, seen=seen)
+    assert len(engineer.call("sequences/sheet", id=id)["objected"]) == len(states) * (len(events) - 1)
 
 
 def review_long_discussion(admin, engineer):
@@ -70,7 +94,9 @@ try:
     took_back = engineer.call("history/search", sequence_id=id, query={"search": "since removed"})
     assert took_back["total"] == going, took_back["total"]
 
-    review_long_discussion(Person("admin@example.com"), engineer)
+    admin = Person("admin@example.com")
+    object_everywhere(admin, engineer, id)
+    review_long_discussion(admin, engineer)
 finally:
     server.kill()
     server.wait()
