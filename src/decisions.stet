@@ -6,6 +6,7 @@ import ../share/design { Outline, Remark }
 import ../share/outcomes { Place }
 import ../share/versions { ObjectionVersion, Version }
 import ./access
+import ./account { name_of }
 import ./history
 import ./roles
 import ./roles { Role }
@@ -157,6 +158,19 @@ export mutation lift(
       and (old db).objections.row(lifted)?.revision == seen.revision
       and tx.role == Role.engineer.rank
       and (seen.engineer_id == tx.user_id or roles.is_away((old tx).members, seen.engineer_id)))
+
+  // The history says whose it was, and why it was lifted.
+  claim if succeeds {
+    any key: (Text, Text) {
+      key.0 == id
+        and (old db).history.row(key) is none
+        and db.history.row(key) is some(entry)
+        and entry.deed == :lifted
+        and entry.place == seen.place
+        and entry.detail.starts_with(name_of(db, seen.engineer_id))
+        and entry.detail.ends_with("“{reason}”")
+    }
+  }
 
   // Only the objection that the engineer was looking at goes.
   claim if succeeds {

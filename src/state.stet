@@ -211,8 +211,16 @@ pub fn State.objectors(self, id: Str, place: Place, outcome: Outcome) -> List<Te
 
 // Whether a standing objection was made to this proposal as it now reads.
 pub fn State.is_objected(self, id: Str, place: Place, proposal: Proposal) -> Bool {
-  standing = @objections.all().under((id, place, OutcomeKey(proposal.answer.outcome))).values()
-  standing.any(objection => objection.objected_to.has(proposal.revision))
+  claim result == any engineer_id: Text {
+    @objections.row((id, place, OutcomeKey(proposal.answer.outcome), engineer_id)) is some(it)
+      and it.objected_to.has(proposal.revision)
+  }
+
+  outcome = proposal.answer.outcome
+  @objectors(id, place, outcome).any(engineer_id => {
+    @objections.get((id, place, OutcomeKey(outcome), engineer_id)) is some(objection)
+      and objection.objected_to.has(proposal.revision)
+  })
 }
 
 // Whether a proposal that this objection was made to is still open and unedited.

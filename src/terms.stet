@@ -154,8 +154,11 @@ fn remove_proposals(edit db: State, edit tx: Tx, id: Str, outline: Outline, term
     db.proposals.row(key) == (if goes { none } else { saved })
   }
 
+  claim records_removals(db, old db)
+
   rows = db.proposals_in(id)
   for done, (key, proposal) in rows {
+    invariant records_removals(db, old db)
     invariant every other: ProposalKey {
       goes = any row in rows[..done] {
         row.0 == other and mentions(other.1, row.1.answer.outcome, term.id)
@@ -177,8 +180,11 @@ fn remove_objections(edit db: State, edit tx: Tx, id: Str, outline: Outline, ter
     db.objections.row(key) == (if goes { none } else { (old db).objections.row(key) })
   }
 
+  claim records_removals(db, old db)
+
   keys = db.objections_in(id)
   for done, key in keys {
+    invariant records_removals(db, old db)
     invariant every other: ObjectionKey {
       goes = keys[..done].has(other) and mentions(other.1, other.2.outcome(), term.id)
       db.objections.row(other) == (if goes { none } else { (old db).objections.row(other) })
