@@ -35,9 +35,7 @@ fn main() {
     // After a deploy, a returning visitor then downloads only what has changed in the scripts.
     earlier_pages.remember(edit page, database.upload_folder().path)
     people.add_first_admin()
-    if not database.state().has_carried_objections {
-      database.change(rules.no_caller(), (db, _) => db.carry_objections_over())
-    }
+    carry_objections_over()
 
     // Up to four cores serve requests. They share what's provided above, and each has its own
     // copy of anything that's created inside this call (stet doc SERVICE.cores).
@@ -59,4 +57,15 @@ fn main() {
       )
     })
   }
+}
+
+// An earlier release kept each objection on its proposal. There may be too many for one change.
+fn carry_objections_over() {
+  if database.state().has_carried_objections { return }
+  proposals = database.state().proposals.all().keys()
+  for keys in proposals.chunks(1_000) {
+    database.change(rules.no_caller(), (db, _) => db.carry_objections_over(keys))
+  }
+
+  database.change(rules.no_caller(), (db, _) => db.finish_carrying())
 }

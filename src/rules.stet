@@ -47,12 +47,10 @@ fn objections_are_own(before: State, after: State, user_id: Str) -> Bool {
 fn is_carried_over(before: State, after: State, key: ObjectionKey) -> Bool {
   claim result
     == (not before.has_carried_objections
-      and after.has_carried_objections
       and after.objections.row(key) is not none
       and before.had_objection(key))
 
   not before.has_carried_objections
-    and after.has_carried_objections
     and after.objections.has(key)
     and before.proposals_at(key.0, key.1).any(((_, it)) => {
       it.old_objection?.engineer_id == key.3 and OutcomeKey(it.answer.outcome) == key.2

@@ -257,34 +257,31 @@ pub fn State.put_agreement(edit self, key: AgreementKey, agreement: Agreement) {
 
 pub fn State.remove_agreement(edit self, key: AgreementKey) { @agreements.remove(key) }
 
-// Makes each objection that an earlier release kept on a proposal into a standing one, and does
-// that only once. If an engineer had objected to one outcome twice, their objection has both
-// reasons.
-pub fn State.carry_objections_over(edit self) {
-  claim @has_carried_objections
-  claim if not old @has_carried_objections {
-    every key: ProposalKey { @stands_for_old_objection(key) }
-  }
-
+// Makes the objections that an earlier release kept on these proposals into standing ones. If an
+// engineer had objected to one outcome twice, their objection has both reasons.
+pub fn State.carry_objections_over(edit self, keys: [ProposalKey]) {
+  claim @has_carried_objections or every key in keys { @stands_for_old_objection(key) }
   claim @adds_only_old_objections(old self)
 
   if @has_carried_objections { return }
-  @has_carried_objections = true
-  keys = @proposals.all().keys()
   for done, key in keys {
     invariant every earlier in keys[..done] { @stands_for_old_objection(earlier) }
     invariant @adds_only_old_objections(old self)
 
-    proposal = @proposals.get(key) else panic("it has just been listed")
+    proposal = @proposals.get(key) else continue
     OldObjection { engineer_id, reason } = proposal.old_objection else continue
     to: ObjectionKey = (key.0, key.1, OutcomeKey(proposal.answer.outcome), engineer_id)
     var objection = @objections.get(to)
       else Objection { reason, revision: proposal.revision, objected_to: [] }
+    if objection.objected_to.has(proposal.revision) { continue }  // by a start that was cut short
     if objection.reason != reason { objection.reason.add("\n{reason}") }
     objection.objected_to.push(proposal.revision)
     @objections.put(to, objection)
   }
 }
+
+// After this, an old objection that has ended can't come back.
+pub fn State.finish_carrying(edit self) { @has_carried_objections = true }
 
 pub const database = saved_state.Database<State>.new()
 

@@ -285,15 +285,20 @@ test "old objections are carried over with all their reasons, and only once" {
   write_old_objection(edit db, "ann", "elena", "It hits the door.")
   write_old_objection(edit db, "bo", "elena", "It hits the cable.")
   write_old_objection(edit db, "cy", "marco", "It's still clamped.")
-  expect broken_from(db, "", :reader, after => after.carry_objections_over()) == ""
-  db.carry_objections_over()
+  keys = db.proposals.all().keys()
+  expect broken_from(db, "", :reader, after => after.carry_objections_over(keys)) == ""
+
+  // The first start is cut short.
+  db.carry_objections_over(keys[..each(0..5)])
+  db.carry_objections_over(keys)
+  db.finish_carrying()
   expect db.objections.all().to_list().map(((key, it)) => (key, it.reason, it.objected_to)) == [
     (objection_key("elena"), "It hits the door.\nIt hits the cable.", [2, 3]),
     (objection_key("marco"), "It's still clamped.", [4]),
   ]
 
   end_objection(edit db)
-  db.carry_objections_over()
+  db.carry_objections_over(keys)
   expect db.objectors("s", place, :goes_to(2)) == ["marco"]
   expect broken_from(db, "", :reader, after => write_objection(edit after, "elena"))
     == "only an engineer decides"
@@ -302,10 +307,8 @@ test "old objections are carried over with all their reasons, and only once" {
 }
 
 test "carrying over makes up no objection" {
-  expect broken_by("", :reader, db => {
-    db.carry_objections_over()
-    write_objection(edit db, "elena")
-  }) == "only an engineer decides"
+  expect broken_by("", :reader, db => write_objection(edit db, "elena"))
+    == "only an engineer decides"
 }
 
 fn remove_proposal(edit db: State) { db.proposals.remove(giulias) }
