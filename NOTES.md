@@ -3,13 +3,13 @@
 ## Open questions
 The brief and the ticket are silent on these. Each has the answer that the app gives today.
 
-- **May a programmer get round an objection with a second state of the same name?** Yes. They can rename "Swinging" while no agreed outcome mentions it, add a new "Swinging", and propose going there. That's another outcome, so it isn't held, though the cell still shows the objection. The same works for the combination's own state or event, and the new cell then shows none. Instead, only an engineer could rename what an objection mentions.
-- **What if two objections that carry over are to the same outcome?** One engineer's become one, with all of their reasons. Two engineers' both stand, so neither can agree or object until the other's is lifted. Instead, the later could replace the earlier.
-- **Who does a held proposal wait for if the objector wrote it?** For them, though they can't agree to their own. They can lift the objection or withdraw the proposal.
-- **Is a proposal that was edited and edited back "objected to as it now reads"?** No. Any edit hands it to the objector, and a rewording of its state or event doesn't.
+- **Is a difference that can't be seen, such as an extra space, a change?** No. A comparison leaves it out, so it isn't enough for a new release. Saving one is still an edit, which makes an open request lapse.
+- **May someone request a release of a design that was edited and edited back since they saw it?** Not until they've looked again. Whatever would make a request lapse counts as a change since it was shown.
+- **May a request's note be blank?** Yes, like any other note. The reason for a state, or for declining, may not.
+- **May an author who has become a reader withdraw their request?** No, just as they can't withdraw a proposal. An engineer can decline it.
 
 ## Rules that must always hold
-A *combination* is one state and one event. Its *outcome* is that the machine goes to another state, that it stays where it is, or that the event can't happen there. An *objection* is to one outcome at one combination. While it stands, it *holds* every proposal of that outcome there, whatever its note, its author or its age.
+A *combination* is one state and one event. Its *outcome* is that the machine goes to another state, that it stays where it is, or that the event can't happen there. An *objection* is to one outcome at one combination. While it stands, it *holds* every proposal of that outcome there, whatever its note, its author or its age. A sequence's *design* is its name, machine, purpose and rest state, its states and events with their notes, and its agreed outcomes. The *working copy* is the design as it stands.
 
 1. A combination has at most one agreed outcome.
 2. A blank is never treated as doing nothing. It's listed as unanswered, no route crosses it, and a walk stops at it.
@@ -20,7 +20,7 @@ A *combination* is one state and one event. Its *outcome* is that the machine go
 7. Only a mechanical engineer agrees, objects, lifts an objection, dismisses a proposal or takes an agreement back.
 8. Nobody proposes in someone else's name, or edits someone else's proposal.
 9. No outcome or objection mentions a state or an event that doesn't exist, and every sequence has a rest state.
-10. The history is never changed, and nobody writes in it under another's name. It has each agreement, each that's taken back, and each objection that's lifted.
+10. The history is never changed, and nobody writes in it under another's name. It has each agreement, each that's taken back, each objection that's lifted, and each request for a release and how it ended.
 11. Someone who isn't signed in sees nothing, and only an admin sees email addresses.
 12. Nobody objects in someone else's name, or changes someone else's objection.
 13. A proposal only goes when it's withdrawn, agreed, or dismissed while it's held, or with a state or an event that it mentions.
@@ -31,13 +31,21 @@ A *combination* is one state and one event. Its *outcome* is that the machine go
     - The objector lifts it. While they're disabled or no longer an engineer, any engineer may.
     - An engineer removes a state or an event that it mentions.
 17. While a sequence has an agreed outcome, only an engineer changes its rest state or its machine.
+18. Only an engineer rewords a state or an event that an agreed outcome or an objection mentions.
+19. A release is exactly the design that was requested and signed. It never changes or goes, whatever happens to the sequence or its people.
+20. Every release was signed by an engineer who didn't request it. It has an agreed outcome for every combination, and a reason for every state that's unreachable or has no way back.
+21. A sequence's releases are numbered 1, 2, 3, without gaps.
+22. A sequence has at most one open request for a release, which is never edited. It ends only in these ways:
+    - Its author withdraws it, or an engineer declines or signs it.
+    - It lapses, as it always does when the design is edited or an agreement is made or goes, even if that's undone. Reordering doesn't count.
+23. A comparison lists every change, and nothing else.
 
 | Who | May |
 |-|-|
-| Reader | See every sequence, comment, and step through events |
-| Programmer | Also start sequences, list their states and events, propose outcomes and save walks |
-| Mechanical engineer | Do all that a programmer may, and agree, object, lift, dismiss or take an agreement back |
-| Admin | Do all that a programmer may, and invite people, give roles and disable accounts. An admin can't agree |
+| Reader | See every sequence and release, compare them, comment, and step through events |
+| Programmer | Also start sequences, list their states and events, propose outcomes, save walks and request releases |
+| Mechanical engineer | Do all that a programmer may, and agree, object, lift, dismiss or take an agreement back, and sign or decline a request |
+| Admin | Do all that a programmer may, and invite people, give roles and disable accounts. An admin can't agree or sign |
 
 ## Other rules
 - Nobody joins without an invitation.
@@ -51,18 +59,30 @@ A *combination* is one state and one event. Its *outcome* is that the machine go
 - A proposal that something can't happen has to say why. It counts as an answer once it's agreed, but it leads nowhere.
 - An agreed outcome stands until a change to it is agreed. Rival proposals stay open after one is agreed.
 - Taking an agreement back leaves the combination unanswered. It needs a reason, as an objection does.
-- An objection changes nothing that's already agreed. An opened cell shows each that stands, even when no proposal is left.
+- An objection changes nothing that's already agreed. An opened cell shows each that stands, even when no proposal is left, and the grid marks that cell. It's still counted as agreed, proposed or blank.
 - A held proposal that was objected to, and hasn't been edited since, waits for its author. Any other waits for the objector alone, or for every engineer while the objector is disabled or no longer an engineer.
+- That goes for the objector's own proposal too, though they can't agree to it. A proposal that's edited and edited back counts as edited, and rewording its state or event doesn't.
 - Objecting again replaces the reason. Any engineer may dismiss a held proposal.
 - Lifting an objection needs a reason, and agrees nothing. It's refused if the objection has changed since it was shown.
-- Objections on proposals that were open before objections lasted carry over. Those that had been cleared don't.
+- Objections on proposals that were open before objections lasted carry over. Those that had been cleared don't. One engineer's to the same outcome become one, with all of their reasons. Two engineers' both stand, so neither can agree or object until the other's is lifted.
 - Saving a proposal unchanged isn't an edit. Nor is a change that couldn't be seen, such as an extra space, which isn't saved.
 - An engineer has to read a proposal again if, since they opened it, its state, its event or its target was reworded, or the agreed outcome changed. A link or a reload opens a cell afresh, but Back and Forward don't.
 - Removing a state or an event removes the outcomes and objections that mention it. If there's an agreed outcome or an objection among them, only an engineer may.
-- Renaming keeps agreements. If an agreed outcome's state, event or target had another name when it was proposed or last edited, the opened cell and the spreadsheet's last column also give it "As proposed". Nothing is given for a proposal from before those names were kept.
+- Renaming keeps agreements. If an agreed outcome's state, event or target had another name when it was proposed or last edited, the opened cell and the spreadsheet also give it "As proposed". Nothing is given for a proposal from before those names were kept.
 - An opened cell shows the latest 200 entries of its discussion, and the history has them all.
 - A walk is saved only if it gets to its end, in up to 200 steps. Anyone but a reader can remove one.
 - Archiving a sequence takes it off the first screen, and it can still be changed.
 - The example is offered while there are no sequences. Its outcomes begin as proposals by whoever asked for it.
 - A wide grid runs off the paper when it's printed, unless it's scaled down.
-- The spreadsheet has a row for every combination, with semicolons between its cells and times in UTC.
+- The spreadsheet has a row for every combination, with semicolons between its cells and times in UTC. Its last four columns are "Sequence", "Machine", "Rest state" and "Release", which is the number or "Working copy".
+
+### Releases
+- A request is refused, saying all that's in the way, if there's no event, a combination is unanswered, a saved walk is flagged, an objection stands to an outcome that's agreed at that combination, a state that's unreachable or has no way back has no written reason, or nothing has changed since the latest release. So is signing, though the request then stays open.
+- A request is also refused if the design has changed since it was shown. Open proposals don't prevent a release, and are no part of it.
+- A request keeps one reason for each state that needs one, and no others.
+- Each request has its own address, and an engineer signs the one that they opened there. They're shown its note, its reasons, the changes since the latest release, and how many proposals are open.
+- An open request waits for each engineer but its author. The first screen also shows each sequence's latest release, and whether the design has changed since.
+- Any engineer may decline a request with a reason, even their own. The history puts a lapse under the name of whoever made the edit.
+- A release has its states and events in the order that they had when it was requested, and people's names as they were then. It has no saved walks, proposals, objections or discussion.
+- A release is compared with a later one or with the working copy. The changes are a different name, machine, purpose or rest state, each state or event that's added, removed or reworded, and each combination whose agreed outcome or its note is new, gone or different.
+- A renaming is one change, however many outcomes mention it. A new state with a removed one's name is another state. Reordering is no change, and nor is the same outcome and note agreed again.
