@@ -2,6 +2,7 @@
 import calls
 import server/backend { Request, Tx, User }
 import server/members { Members }
+import server/saved_state { Store }
 import ../share/design { Outline, Remark, Term }
 import ../share/outcomes { Answer, Place }
 import ../share/versions { ObjectionVersion, Version }
@@ -52,41 +53,32 @@ pub data Cell {
 
 // allow(mass-assignment): a Place is only a key.
 export query open(user: User, request: Request, id: Text, place: Place) -> Cell {
+  // So the `db` in the next claim is what the store has saved.
+  claim before find_cell(db, accounts, asker, _, _) {
+    identical(asker, user)
+      and (last Store<State>.state returned saved and identical(saved.value, db))
+      and (last Store<State>.members returned people and identical(people.value, accounts))
+  }
+
+  claim if succeeds {
+    any find_cell(db, _, _, _, _) returned _ {
+      shows_agreement(result, db, id, place)
+        and shows_proposals(result, db, id, place)
+        and shows_objections(result, db, id, place)
+    }
+  }
+
+  // However much has been said about it, a cell can still be opened.
+  claim if succeeds { result.history.size <= 200 }
+
   accounts = database.members()
   database.read(request, db => find_cell(db, accounts, user, id, place))
 }
 
 fn find_cell(db: State, accounts: Members, user: User, id: Str, place: Place) -> Cell {
-  // What an engineer reads is what the versions that they'll send back stand for.
-  claim if succeeds {
-    result.place == place
-      and result.outline == db.sequences.row(id)?.outline
-      and result.state == result.outline.state(place.state)
-      and result.event == result.outline.event(place.event)
-      and result.agreement?.answer == db.agreements.row((id, place))?.answer
-      and result.agreement?.as_proposed
-        == db.agreements.row((id, place))?.as_proposed(result.outline, place)
-      and result.agreement?.revision == db.agreements.row((id, place))?.revision
-  }
-
-  claim if succeeds {
-    every it in result.proposals {
-      it.version.place == place
-        and decisions.is_current(db, id, it.version)
-        and it.answer == db.proposals.row((id, place, it.version.author_id))?.answer
-    }
-  }
-
-  // Each standing objection is there, whether or not anything is proposed.
-  claim if succeeds {
-    every key: ObjectionKey {
-      if key.0 == id and key.1 == place and db.objections.row(key) is some(saved) {
-        any it in result.objections { shows_objection(it, key, saved) }
-      }
-    }
-  }
-
-  // However much has been said about it, a cell can still be opened.
+  claim if succeeds { shows_agreement(result, db, id, place) }
+  claim if succeeds { shows_proposals(result, db, id, place) }
+  claim if succeeds { shows_objections(result, db, id, place) }
   claim if succeeds { result.history.size <= 200 }
 
   outline = access.sequence(db, user, id).outline
@@ -188,6 +180,35 @@ fn shown_objection(
     reason: objection.reason,
     refusal: access.lift_refusal(accounts, user.id, user.role, engineer_id)
       .map(reason => Text(reason)),
+  }
+}
+
+spec fn shows_agreement(cell: Cell, db: State, id: Str, place: Place) -> Bool {
+  saved = db.agreements.row((id, place))
+  cell.place == place
+    and cell.outline == db.sequences.row(id)?.outline
+    and cell.state == cell.outline.state(place.state)
+    and cell.event == cell.outline.event(place.event)
+    and cell.agreement?.answer == saved?.answer
+    and cell.agreement?.as_proposed == saved?.as_proposed(cell.outline, place)
+    and cell.agreement?.revision == saved?.revision
+}
+
+// What an engineer reads is what the versions that they'll send back stand for.
+spec fn shows_proposals(cell: Cell, db: State, id: Str, place: Place) -> Bool {
+  every it in cell.proposals {
+    it.version.place == place
+      and decisions.is_current(db, id, it.version)
+      and it.answer == db.proposals.row((id, place, it.version.author_id))?.answer
+  }
+}
+
+// Each standing objection is there, whether or not anything is proposed.
+spec fn shows_objections(cell: Cell, db: State, id: Str, place: Place) -> Bool {
+  every key: ObjectionKey {
+    if key.0 == id and key.1 == place and db.objections.row(key) is some(saved) {
+      any it in cell.objections { shows_objection(it, key, saved) }
+    }
   }
 }
 

@@ -3,6 +3,7 @@ import calls { Edit }
 import fields
 import server/backend { Request, Tx, User }
 import server/members { Members }
+import server/saved_state { Store }
 import ../share/design { Details, with_note }
 import ../share/outcomes { Place }
 import ../share/sheet { Agreed, Objected, Proposed, SavedWalk, Sheet }
@@ -26,20 +27,34 @@ pub data Summary {
 pub Summary is fields.Fields
 
 // Who a held proposal waits for depends on its objector's account, and a query that takes `db`
-// can't read those.
+// can't read those. So a claim here has no `db` to speak of. The first shows that the `db` in the
+// second is what the store has saved.
 export query list(user: User, request: Request) -> List<Summary> {
+  claim before summaries(db, accounts, asker) {
+    identical(asker, user)
+      and (last Store<State>.state returned saved and identical(saved.value, db))
+      and (last Store<State>.members returned people and identical(people.value, accounts))
+  }
+
+  claim if succeeds {
+    any summaries(db, accounts, _) returned _ { are_summaries_of(result, db, accounts, user) }
+  }
+
   accounts = database.members()
   database.read(request, db => summaries(db, accounts, user))
 }
 
 fn summaries(db: State, accounts: Members, user: User) -> List<Summary> {
-  claim succeeds and result.size == db.sequences.entries().size
-  claim succeeds and every i, (id, sequence) in db.sequences.entries() {
-    result[i] == summary_of(sheet_of(db, accounts, user, id, sequence))
-  }
+  claim succeeds and are_summaries_of(result, db, accounts, user)
 
   access.sequences(db, user)
     .map(((id, sequence)) => summary_of(sheet_of(db, accounts, user, id, sequence)))
+}
+
+spec fn are_summaries_of(listed: [Summary], db: State, accounts: Members, user: User) -> Bool {
+  listed.size == db.sequences.entries().size and every i, (id, sequence) in db.sequences.entries() {
+    listed[i] == summary_of(sheet_of(db, accounts, user, id, sequence))
+  }
 }
 
 fn summary_of(shown: Sheet) -> Summary {
@@ -63,19 +78,30 @@ fn summary_of(shown: Sheet) -> Summary {
 }
 
 export query sheet(user: User, request: Request, id: Text) -> Sheet {
+  claim before find_sheet(db, accounts, asker, asked) {
+    identical(asker, user)
+      and asked == id
+      and (last Store<State>.state returned saved and identical(saved.value, db))
+      and (last Store<State>.members returned people and identical(people.value, accounts))
+  }
+
+  claim if succeeds {
+    any find_sheet(db, _, _, _) returned _ { is_sheet_of(result, db, id) }
+  }
+
+  // So the findings, the routes and the drawing begin from what's saved.
+  claim if succeeds and result.behavior() returns behavior {
+    any find_sheet(db, _, _, _) returned _ { db.has_behavior(id, behavior) }
+  }
+
   accounts = database.members()
   database.read(request, db => find_sheet(db, accounts, user, id))
 }
 
 fn find_sheet(db: State, accounts: Members, user: User, id: Str) -> Sheet {
+  // This can't be claimed of the query, since a busy store may turn any read away.
   claim succeeds == (db.sequences.row(id) is not none)
-  claim if succeeds {
-    db.sequences.row(id)?.outline == result.outline and has_agreements_of(result, db, id)
-  }
-
-  claim if succeeds and db.is_valid() { result.outline.has_distinct_ids() }
-
-  // So the findings, the routes and the drawing begin from what's saved.
+  claim if succeeds { is_sheet_of(result, db, id) }
   claim if succeeds { db.has_behavior(id, result.behavior()) }
 
   sheet_of(db, accounts, user, id, access.sequence(db, user, id))
@@ -119,6 +145,12 @@ pub fn sheet_of(db: State, accounts: Members, user: User, id: Str, sequence: Seq
 
   Sequence { details, is_archived, outline, .. } = sequence
   Sheet { id, details, is_archived, outline, agreed, proposed, objected, walks }
+}
+
+spec fn is_sheet_of(shown: Sheet, db: State, id: Str) -> Bool {
+  db.sequences.row(id)?.outline == shown.outline
+    and has_agreements_of(shown, db, id)
+    and if db.is_valid() { shown.outline.has_distinct_ids() }
 }
 
 // The sheet has each of the sequence's saved agreements once, and nothing else.
