@@ -122,20 +122,17 @@ pub fn proposal_to_decide(db: State, tx: Tx, id: Str, place: Place, author_id: S
   found
 }
 
-// Rewording or removing a term changes the agreed outcomes that mention it.
+// Rewording or removing a term changes the agreed outcomes and the objections that mention it.
 pub fn permit_changing(tx: Tx, usage: Usage) {
-  if usage.agreements > 0 and not may(tx.role, :decide) {
+  if may(tx.role, :decide) { return }
+  if usage.agreements > 0 {
     fail calls.forbidden(
       "An agreed outcome mentions this, so only a mechanical engineer can change it."
     )
   }
-}
 
-// Removing a term also ends the objections that mention it.
-pub fn permit_removing(tx: Tx, usage: Usage) {
-  permit_changing(tx, usage)
-  if usage.objections > 0 and not may(tx.role, :decide) {
-    fail calls.forbidden("An objection mentions this, so only a mechanical engineer can remove it.")
+  if usage.objections > 0 {
+    fail calls.forbidden("An objection mentions this, so only a mechanical engineer can change it.")
   }
 }
 

@@ -14,7 +14,7 @@ import ./people { invited }
 import ./proposals
 import ./sequences
 import ./team { Team, at_rest, change_asked, door_opens, swinging, unclamping }
-import ./terms
+import ./terms { Wording }
 
 with scenarios
 
@@ -129,7 +129,7 @@ test "it outlasts its proposal and a restart, and holds one that's made later" w
       == ["Standing objection to Goes to Swinging elena objects: The arm hits the door"]
 
     dispute.propose(dispute.paolo)
-    team.rename(team.giulia, swinging, "Swinging", "Parking")
+    team.rename(team.marco, swinging, "Swinging", "Parking")
     expect dispute.holds("paolo") and dispute.waiting() == (1, 0, 0)
     team.marco.send(Server.decisions.dismiss(team.id, team.opened(place, "paolo")))
     expect dispute.objections() == ["elena: Goes to Parking: The arm hits the door"]
@@ -178,10 +178,11 @@ test "it goes with its target, which only an engineer may remove" with test_tabs
     dispute = Dispute()
     team = dispute.team
     team.marco.send(Server.decisions.dismiss(team.id, team.opened(place)))
-    why = "An objection mentions this, so only a mechanical engineer can remove it."
+    why = "An objection mentions this, so only a mechanical engineer can rename or remove it."
     giulia = team.open(team.giulia, "outline")
     giulia.click("Change Swinging")
     expect giulia.is_visible(why) and not giulia.is_visible("Remove…")
+    expect not giulia.is_visible("Rename or describe")
 
     dispute.propose(dispute.paolo)
     elena = team.open(dispute.elena, "outline")
@@ -211,6 +212,23 @@ test "it goes with its state or its event too, and with no other" {
     expect dispute.objections() == [standing]
     team.marco.send(removing)
     expect team.sheet().objected.is_empty()
+  })
+}
+
+test "only an engineer changes the name or the note of what it mentions" {
+  play(() => {
+    dispute = Dispute()
+    team = dispute.team
+    team.marco.send(Server.decisions.dismiss(team.id, team.opened(place)))
+    term = team.usage(each(at_rest, door_opens, swinging)).term
+    typed = each(Wording { name: "Paused" }, Wording { name: term.name, note: "Nothing moves." })
+    rewording = Server.terms.reword(team.id, term.id, Edit.of(Wording { name: term.name }, typed))
+    for person in [copy team.giulia, signed_in("admin")] {
+      expect person.send(rewording) fails e and e.message.starts_with("An objection mentions this")
+    }
+
+    expect team.marco.send(rewording) == typed
+    team.rename(team.giulia, unclamping, "Unclamping", "Releasing")
   })
 }
 

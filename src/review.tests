@@ -87,7 +87,8 @@ fn Model.take_step(edit self, step: Step) -> Bool {
       @history.push((person.name, :took_back))
     }
     :rename(person) => {
-      if not @engineers.has(person) and @agreed is some((:swing, _)) { return false }
+      is_mentioned = @agreed is some((:swing, _)) or @objectors.has(:swing)
+      if not @engineers.has(person) and is_mentioned { return false }
       @target = other_name(@target)
     }
     :crash => {}
@@ -292,8 +293,8 @@ test "they agree on a long dispute" {
     :write(:giulia, :swing), :write(:marco, :stay), :open,
     :decide(:marco, :object, :giulia), :crash, :decide(:elena, :object, :giulia),
     :write(:giulia, :swing), :decide(:elena, :agree, :giulia),
-    :rename(:giulia), :decide(:marco, :agree, :giulia),
-    :rename(:giulia), :decide(:marco, :agree, :giulia),
+    :rename(:giulia), :rename(:elena), :decide(:marco, :agree, :giulia),
+    :rename(:elena), :decide(:marco, :agree, :giulia),
     :rename(:giulia), :decide(:elena, :object, :marco),
     :take_back(:elena), :decide(:elena, :object, :marco),
     :decide(:marco, :dismiss, :marco), :withdraw(:marco),

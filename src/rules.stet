@@ -159,6 +159,17 @@ fn agreed_meanings_stay(before: State, after: State) -> Bool {
   })
 }
 
+// Otherwise a programmer could rename what's objected to, and give its name to a new state.
+fn objected_meanings_stay(before: State, after: State) -> Bool {
+  after.sequences.all_changes(before.sequences, (id, old_sequence, new_sequence) => {
+    (some(earlier), some(later)) = (old_sequence, new_sequence) else return true
+    after.objections_in(id).all(key => {
+      outcome = key.2.outcome()
+      meaning(earlier.outline, key.1, outcome) == meaning(later.outline, key.1, outcome)
+    })
+  })
+}
+
 fn agreed_basis_stays(before: State, after: State) -> Bool {
   after.sequences.all_changes(before.sequences, (id, old_sequence, new_sequence) => {
     (some(earlier), some(later)) = (old_sequence, new_sequence) else return true

@@ -377,6 +377,9 @@ pub State is saved_state.Stored {
     keeps_meanings = tx.role == Role.engineer.rank or agreed_meanings_stay(before, after)
     tx.guard_rule("only an engineer rewords what's agreed", keeps_meanings)
 
+    keeps_objected = tx.role == Role.engineer.rank or objected_meanings_stay(before, after)
+    tx.guard_rule("only an engineer rewords what's objected to", keeps_objected)
+
     kept_basis = tx.keeps_rule(
       "once an outcome is agreed, only an engineer changes the rest state or the machine",
       tx.role == Role.engineer.rank or agreed_basis_stays(before, after),
@@ -403,6 +406,7 @@ pub State is saved_state.Stored {
       proved require if before.is_valid() { has_reasons }
       proved require if before.is_valid() { objections_last }
       proved require if before.is_valid() { keeps_meanings }
+      proved require if before.is_valid() { keeps_objected }
       proved require if before.is_valid() { after.is_valid() }
     }
   }

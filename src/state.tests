@@ -362,6 +362,12 @@ test "only an engineer rewords what's agreed" {
     == "only an engineer rewords what's agreed"
 }
 
+test "only an engineer rewords what's objected to" {
+  expect broken_from(disputed_state(), "marco", :engineer, rename_event) == ""
+  expect broken_from(disputed_state(), "giulia", each(Role.programmer, Role.admin), rename_event)
+    == "only an engineer rewords what's objected to"
+}
+
 fn change_basis(edit db: State, is_rest: Bool) {
   var sequence = sample_sequence()
   if is_rest {

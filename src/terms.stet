@@ -81,7 +81,7 @@ export mutation remove(user: User, edit db: State, edit tx: Tx, id: Text, seen: 
   sequence = access.sequence_to(db, tx, :design, id)
   (kind, term) = find(sequence.outline, seen.value.term.id)
   usage = sequences.sheet_of(db, tx.members, user, id, sequence).usage(term)
-  access.permit_removing(tx, usage)
+  access.permit_changing(tx, usage)
   seen.check_unchanged(usage)
   if term.id == sequence.outline.rest {
     fail calls.invalid("This is the rest state. Choose another before you remove it.")

@@ -13,7 +13,7 @@ import ./layout { Field, LongField }
 pub view TermRow(sheet: Sheet, kind: Kind, term: Term, me: Me) {
   live is_rest = term.id == sheet.outline.rest
   live usage = sheet.usage(term)
-  live is_locked = @usage.agreements > 0 and not me.may_decide
+  live is_locked = @usage.agreements + @usage.objections > 0 and not me.may_decide
   live decision = calls.deciding_on(@usage)
   var is_editing = false
 
@@ -35,7 +35,8 @@ pub view TermRow(sheet: Sheet, kind: Kind, term: Term, me: Me) {
         view label() { <Icon name={icons.ellipsis}/> }
         if @is_locked {
           <p class="locked muted">
-            "An agreed outcome mentions this, so only a mechanical engineer can rename or remove it."
+            if @usage.agreements > 0 { "An agreed outcome" } else { "An objection" }
+            " mentions this, so only a mechanical engineer can rename or remove it."
           </p>
         } else {
           <menus.MenuItem on.click={@is_editing = true}>"Rename or describe"</menus.MenuItem>
@@ -52,13 +53,7 @@ pub view TermRow(sheet: Sheet, kind: Kind, term: Term, me: Me) {
           }
         }
         if not @is_rest and not @is_locked {
-          if @usage.objections == 0 or me.may_decide {
-            <menus.MenuItem on.click={await remove()}>"Remove…"</menus.MenuItem>
-          } else {
-            <p class="locked muted">
-              "An objection mentions this, so only a mechanical engineer can remove it."
-            </p>
-          }
+          <menus.MenuItem on.click={await remove()}>"Remove…"</menus.MenuItem>
         }
       </menus.Menu>
     }
