@@ -32,9 +32,27 @@ test "the grid shows where each combination stands, and a blank as a blank" {
     expect tab.texts(css(".square")) == [
       "Goes to Unclamping Change proposed", "Stays",
       "Blank", "Stays Objected to",
-      "2 proposals Proposed", "Blank",
+      "2 proposals Proposed Objection", "Blank",
     ]
     expect legend(tab) == ["Agreed 2", "Proposed 1", "Objected to 1", "Blank 2"]
+  })
+}
+
+test "a cell is marked for as long as an objection stands there, even with nothing proposed" {
+  play(() => {
+    (team, is_agreed) = (Team(), each(true, false))
+    if is_agreed { team.settle(at_rest, change_asked, :stays) }
+    team.propose(team.giulia, starting, :goes_to(swinging))
+    team.marco.send(Server.decisions.object(team.id, team.opened(starting), "It's clamped."))
+    team.marco.send(Server.decisions.dismiss(team.id, team.opened(starting)))
+
+    tab = team.open(team.marco, "grid/{at_rest}/{change_asked}")
+    words = if is_agreed { "Stays" } else { "Blank" }
+    expect tab.texts(css(".square"))[..2] == ["{words} Objection", "Blank"]
+    tab.click("Lift…")
+    tab.type("Why can it be lifted?", "It's released first.")
+    tab.click("Lift the objection")
+    expect tab.texts(css(".square"))[0] == words
   })
 }
 

@@ -21,7 +21,9 @@
 }
 .square small { color: var(--edge) }
 .square .pending { color: var(--proposed-ink); font-weight: 600 }
-.square.is-blank { justify-content: center; color: var(--muted-foreground) }
+.square .objection { display: flex; align-items: center; gap: .35em; color: var(--objected-ink); font-weight: 600 }
+.square .objection :global(svg) { width: 1em; height: 1em }
+.square.is-blank { justify-content: center; justify-items: center; color: var(--muted-foreground) }
 .square:hover { box-shadow: inset 0 0 0 1px var(--edge) }
 .square[aria-current] { box-shadow: inset 0 0 0 3px var(--primary) }
 

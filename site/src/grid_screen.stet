@@ -136,5 +136,10 @@ view SquareLink(sheet: Sheet, square: Square, ...a) {
       "{square.proposed.size} proposals"
       <small>{@standing.title}</small>
     }
+
+    // A square that says "Objected to" needs no other mark.
+    if square.has_objection and @standing is not :objected {
+      <small class="objection"><Icon name={icons.flag}/>"Objection"</small>
+    }
   </a>
 }

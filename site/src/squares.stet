@@ -9,7 +9,12 @@ pub table Standing | title: Str {
   blank            | "Blank"
 }
 
-pub data Square { place: Place, agreed: Answer? = none, proposed: List<Proposed> = [] }
+pub data Square {
+  place: Place,
+  has_objection: Bool,
+  agreed: Answer? = none,
+  proposed: List<Proposed> = [],
+}
 
 // An agreed outcome stands while a change to it is being discussed.
 pub fn Square.standing(self) -> Standing {
@@ -26,7 +31,16 @@ pub fn squares_of(sheet: Sheet) -> Map<Place, Square> {
   claim every place in places(sheet.outline) { result.has(place) }
   claim shows_answers(result, sheet.agreed)
 
-  var squares = Map.of(places(sheet.outline), place => (place, Square { place }))
+  // It's marked exactly when an objection stands there, whatever is agreed or proposed.
+  claim every place, square in result {
+    square.has_objection == any it in sheet.objected { it.place == place }
+  }
+
+  disputed = Set.of(sheet.objected.map(it => it.place))
+  var squares = Map.of(
+    places(sheet.outline),
+    place => (place, Square { place, has_objection: disputed.has(place) }),
+  )
   for done, agreed in sheet.agreed {
     invariant shows_answers(squares, sheet.agreed[..done])
 
