@@ -5,6 +5,7 @@ import server/backend { Tx, User }
 import server/members { Members }
 import ../share/outcomes { Place }
 import ../share/sheet { Usage }
+import ../share/snapshot { Snapshot }
 import ./roles
 import ./roles { Role }
 import ./state { Entry, Proposal, Sequence, State }
@@ -33,6 +34,10 @@ pub fn permit(tx: Tx, action: Action) {
 pub fn sequences(db: State, _user: User) -> List<(Text, Sequence)> { db.sequences.all().to_list() }
 
 pub fn sequence(db: State, _user: User, id: Str) -> Sequence { find_sequence(db, id) }
+
+pub fn design(db: State, _user: User, id: Str) -> Snapshot {
+  db.working_copy(id) else fail calls.not_found("There's no such sequence.")
+}
 
 // Returns the ids of the entries that are wanted, oldest first.
 pub fn history_ids(

@@ -8,6 +8,29 @@ pub spec fn State.has_behavior(self, id: Str, behavior: Behavior) -> Bool {
   }
 }
 
+// The snapshot has the sequence's details, its outline and each of its agreements, and no others.
+pub spec fn State.has_design(self, id: Str, design: Snapshot) -> Bool {
+  @sequences.row(id) is some(sequence)
+    and design.details == sequence.details
+    and design.outline == sequence.outline
+    and every place: Place {
+      if design.agreed.get(place) is some(settled) {
+        @has_settled(id, sequence.outline, place, settled)
+      } else {
+        @agreements.row((id, place)) is none
+      }
+    }
+}
+
+spec fn State.has_settled(self, id: Str, outline: Outline, place: Place, it: Settled) -> Bool {
+  @agreements.row((id, place)) is some(saved)
+    and it.answer == saved.answer
+    and it.author == name_of(self, saved.author_id)
+    and it.engineer == name_of(self, saved.engineer_id)
+    and it.at == saved.at
+    and it.as_proposed == saved.as_proposed(outline, place)
+}
+
 // This engineer has a standing objection to this outcome here.
 pub spec fn State.objects(self, engineer_id: Str, id: Str, place: Place, outcome: Outcome) -> Bool {
   @objections.row((id, place, OutcomeKey(outcome), engineer_id)) is not none

@@ -22,7 +22,9 @@ test "the download has every combination, and a proposal in it is unanswered"
     file = copy tab.downloads()[0]
     lines = file.text().lines().map(line => line.replace("\"", ""))
     expect file.name == "Cutter change.csv" and lines.size == 7
-    expect lines[1] == "At rest;Change asked;UNANSWERED;;;;;"
+    expect lines[0].ends_with(";As proposed;Sequence;Machine;Rest state;Release")
+    expect lines[1]
+      == "At rest;Change asked;UNANSWERED;;;;;;Cutter change;VM 800;At rest;Working copy"
     expect lines[2].starts_with(
       "At rest;Door opens;Goes to Swinging;Velocità ridotta;giulia;marco;"
     )
@@ -38,7 +40,7 @@ test "what people type stays in its own cell, and never runs as a formula" with 
     team.settle(swinging, door_opens, :cannot_happen, "It's locked.\nAlways.")
     text = team.marco.send(Server.spreadsheet.agreed_behavior(team.id))
     rows = csv.rows(text.strip_prefix("\u{feff}") else panic("Excel needs the mark"), ';')
-    expect rows.size == 7 and rows.all(row => row.size == 8)
+    expect rows.size == 7 and rows.all(row => row.size == 12)
     expect rows[6][..4] == ["'=1+1", "Door; \"front\"", "Can't happen", "It's locked.\nAlways."]
   })
 }

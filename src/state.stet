@@ -9,6 +9,8 @@ import server/store
 import ../share/behavior { Behavior }
 import ../share/design { Details, Kind, Name, Outline, Remark, Term }
 import ../share/outcomes { Answer, Names, Outcome, Place, meaning }
+import ../share/snapshot { Settled, Snapshot }
+import ./account { name_of }
 import ./roles
 import ./roles { Role }
 
@@ -248,6 +250,32 @@ pub fn State.has_agreements(self, id: Str) -> Bool {
   claim result == any place: Place { @agreements.row((id, place)) is not none }
 
   @agreements.count_under(id) > 0
+}
+
+// The design as it stands, or none if there's no such sequence.
+pub fn State.working_copy(self, id: Str) -> Snapshot? {
+  claim if result is some(design) { @has_design(id, design) } else { @sequences.row(id) is none }
+
+  Sequence { details, outline, .. } = try @sequences.get(id)
+  rows = @agreements_in(id)
+  var agreed = Map<Place, Settled>()
+  for done, (key, it) in rows {
+    invariant every place: Place {
+      agreed.has(place) == any row in rows[..done] { row.0.1 == place }
+    }
+
+    invariant every place, settled in agreed { @has_settled(id, outline, place, settled) }
+
+    agreed[key.1] = Settled {
+      answer: it.answer,
+      author: name_of(self, it.author_id),
+      engineer: name_of(self, it.engineer_id),
+      at: it.at,
+      as_proposed: it.as_proposed(outline, key.1),
+    }
+  }
+
+  Snapshot { details, outline, agreed }
 }
 
 // This is the only way for another module to write an agreement, and main.stet says who may use it.
