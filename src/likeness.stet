@@ -13,8 +13,10 @@ pub fn as_shown(text: Str) -> Text {
   unicode.nfc(unicode.trim(lines.join("\n")))
 }
 
+pub fn look_alike(a: Str, b: Str) -> Bool { a == b or as_shown(a) == as_shown(b) }
+
 pub fn are_alike(a: Answer, b: Answer) -> Bool {
-  a.outcome == b.outcome and as_shown(a.note) == as_shown(b.note)
+  a.outcome == b.outcome and look_alike(a.note, b.note)
 }
 
 // Two names that have the same key can't be told apart. A name is shown on one line.
