@@ -1,9 +1,52 @@
 // A sequence's design at one time. It refers to no other row, so nothing that's done later can
 // change what it says.
-import ./design { Details, Outline }
+import ./behavior { Behavior }
+import ./design { Details, Outline, Remark, Term }
+import ./findings { Findings }
 import ./outcomes { Answer, Place }
 
 // An agreed outcome, with the names of its people.
 pub data Settled { answer: Answer, author: Text, engineer: Text, at: Moment, as_proposed: Text? }
 
 pub data Snapshot { details: Details, outline: Outline, agreed: Map<Place, Settled> }
+
+// Why a state may be released, though it's unreachable or has no way back.
+pub data Reason { state: Int, text: Remark }
+
+pub fn Snapshot.behavior(self) -> Behavior {
+  claim every place: Place {
+    result.outcome(place.state, place.event) == @agreed.get(place)?.answer.outcome
+  }
+
+  var built = Behavior {}
+  for place, settled in @agreed {
+    built.rows.get_or_insert(place.state, Map())[place.event] = settled.answer.outcome
+  }
+
+  built
+}
+
+pub fn Snapshot.unanswered(self) -> List<Place> {
+  claim result.is_empty() == @is_answered()
+
+  outcomes.places(@outline).filter(place => not @agreed.has(place))
+}
+
+pub spec fn Snapshot.is_answered(self) -> Bool {
+  every place: Place {
+    if @outline.has_state(place.state) and @outline.has_event(place.event) { @agreed.has(place) }
+  }
+}
+
+// The states that are unreachable or have no way back.
+pub fn Snapshot.cut_off(self) -> List<Term> {
+  claim every state in result { @outline.states.has(state) }
+  claim every state in @outline.states {
+    result.has(state)
+      == (every events: List<Int> { @behavior().ends_at(@outline.rest, events) != state.id }
+        or every events: List<Int> { @behavior().ends_at(state.id, events) != @outline.rest })
+  }
+
+  found = Findings(@outline, @behavior())
+  @outline.states.filter(it => found.unreachable.has(it.id) or found.no_way_back.has(it.id))
+}

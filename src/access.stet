@@ -8,7 +8,7 @@ import ../share/sheet { Usage }
 import ../share/snapshot { Snapshot }
 import ./roles
 import ./roles { Role }
-import ./state { Entry, Proposal, Sequence, State }
+import ./state { Entry, Proposal, ReleaseRequest, Sequence, State }
 
 pub type Action = comment | design | decide
 
@@ -35,9 +35,7 @@ pub fn sequences(db: State, _user: User) -> List<(Text, Sequence)> { db.sequence
 
 pub fn sequence(db: State, _user: User, id: Str) -> Sequence { find_sequence(db, id) }
 
-pub fn design(db: State, _user: User, id: Str) -> Snapshot {
-  db.working_copy(id) else fail calls.not_found("There's no such sequence.")
-}
+pub fn design(db: State, _user: User, id: Str) -> Snapshot { find_design(db, id) }
 
 // Returns the ids of the entries that are wanted, oldest first.
 pub fn history_ids(
@@ -149,6 +147,31 @@ pub fn permit_changing_basis(db: State, tx: Tx, id: Str, what: Str) {
       "This sequence has an agreed outcome, so only a mechanical engineer can change its {what}."
     )
   }
+}
+
+pub fn design_to_request(db: State, tx: Tx, id: Str) -> Snapshot {
+  permit(tx, :design)
+  find_design(db, id)
+}
+
+// Returns the open request, if it's the one with this revision and the caller may do `action`.
+pub fn request_to(db: State, tx: Tx, action: Action, id: Str, revision: Int) -> ReleaseRequest {
+  permit(tx, action)
+  if db.requests.get(id) is some(request) and request.revision == revision { return request }
+  fail calls.not_found("That request is no longer open. The history says how it ended.")
+}
+
+pub fn own_request(db: State, tx: Tx, id: Str, revision: Int) -> ReleaseRequest {
+  request = request_to(db, tx, :design, id, revision)
+  if request.author_id != tx.user_id {
+    fail calls.forbidden("Only its author can withdraw a request. An engineer can decline it.")
+  }
+
+  request
+}
+
+fn find_design(db: State, id: Str) -> Snapshot {
+  db.working_copy(id) else fail calls.not_found("There's no such sequence.")
 }
 
 fn find_sequence(db: State, id: Str) -> Sequence {

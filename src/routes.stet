@@ -9,6 +9,7 @@ import ./example
 import ./history
 import ./people
 import ./proposals
+import ./requests
 import ./reset
 import ./sequences
 import ./spreadsheet
@@ -31,6 +32,7 @@ pub fn add(edit router: backend.Router) {
   history.add_routes(edit router)
   people.add_routes(edit router)
   proposals.add_routes(edit router)
+  requests.add_routes(edit router)
   reset.add_routes(edit router)
   sequences.add_routes(edit router)
   spreadsheet.add_routes(edit router)

@@ -7,6 +7,7 @@ fn only_designers_design(before: State, after: State, role: Int) -> Bool {
   after.sequences.all_changes(before.sequences, (_, _, _) => may_design)
     and after.proposals.all_changes(before.proposals, (_, _, _) => may_design)
     and after.walks.all_changes(before.walks, (_, _, _) => may_design)
+    and after.requests.all_changes(before.requests, (_, _, _) => may_design)
 }
 
 // Every answer that's proposed is by its author, and has a revision that has never been used. So a

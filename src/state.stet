@@ -1,5 +1,6 @@
 // What the server saves, and the rules that it follows. Rows are held in memory, and each change is
 // synced to a log on disk before the reply is sent.
+part release_rules
 part rules
 part specs
 
@@ -7,9 +8,9 @@ import server/members
 import server/saved_state
 import server/store
 import ../share/behavior { Behavior }
-import ../share/design { Details, Kind, Name, Outline, Remark, Term }
+import ../share/design { Details, Kind, Name, Note, Outline, Remark, Term }
 import ../share/outcomes { Answer, Names, Outcome, Place, meaning }
-import ../share/snapshot { Settled, Snapshot }
+import ../share/snapshot { Reason, Settled, Snapshot }
 import ./account { name_of }
 import ./roles
 import ./roles { Role }
@@ -114,6 +115,17 @@ pub fn Agreement.as_proposed(self, outline: Outline, place: Place) -> Text? {
 // `ending` is the state that it ended in when it was saved.
 pub data Walk { name: Name, start: Int, events: List<Int>, ending: Int }
 
+// A request for a release has the design that it's for, and a `revision` that no other has had.
+pub data ReleaseRequest {
+  revision: Int,
+  author_id: Text,
+  author: Text,
+  at: Moment,
+  note: Note,
+  reasons: List<Reason>,
+  design: Snapshot,
+}
+
 pub type Deed =
   | started
   | described
@@ -132,6 +144,9 @@ pub type Deed =
   | dismissed
   | took_back
   | commented
+  | requested
+  | withdrew_request
+  | declined
 
 // An entry in a sequence's history. It has the names as they were at the time.
 pub data Entry {
@@ -159,7 +174,8 @@ pub type State {
   pub proposals: store.Table<ProposalKey, Proposal> = store.Table(),
   pub objections: store.Table<ObjectionKey, Objection> = store.Table(),
   pub readonly agreements: store.Table<AgreementKey, Agreement> = store.Table(),
-  pub walks: store.Table<(Text, Text), Walk> = store.Table(),  // by sequence and then id
+  pub walks: store.Table<(Text, Text), Walk> = store.Table(),       // by sequence and then id
+  pub requests: store.Table<Text, ReleaseRequest> = store.Table(),  // the open ones, by sequence
   pub last_revision: Int = 0,
   pub readonly has_carried_objections: Bool = false,
 
@@ -332,7 +348,7 @@ pub State is saved_state.Stored {
   // This runs after every change, whichever mutation, job or sign-up made it. If a rule is broken,
   // nothing is saved. state.tests breaks each one on purpose.
   fn rules(before: State, after: State, edit tx: saved_state.Tx) {
-    // A new table won't compile until it's listed here. rules.stet covers those that are unnamed.
+    // A new table won't compile until it's listed here. The parts cover those that are unnamed.
     State {
       names,
       history,
@@ -341,6 +357,7 @@ pub State is saved_state.Stored {
       objections: _,
       agreements: _,
       walks: _,
+      requests: _,
       last_revision: _,
       has_carried_objections,
     } = after
@@ -428,6 +445,18 @@ pub State is saved_state.Stored {
       agreements_are_recorded(before, after),
     )
     proved require kept_record
+
+    kept_requests = tx.keeps_rule(
+      "a request is its author's own, has the design as it stands, and is never edited",
+      requests_are_own_and_current(before, after, tx.user_id),
+    )
+    proved require kept_requests
+
+    kept_endings = tx.keeps_rule(
+      "a request only ends for a reason, which is in the history",
+      requests_end_for_a_reason(before, after, tx.user_id, tx.role),
+    )
+    proved require kept_endings
 
     // These are proved too, from the valid State that `invariants` guarantees at a start.
     if not tx.skips_proof {

@@ -443,3 +443,63 @@ test "the history has each agreement, and each that's taken back" {
     }) == broken
   }
 }
+
+fn write_request(edit db: State, author_id: Str) {
+  db.last_revision += 1
+  db.requests.put("s", ReleaseRequest {
+    revision: db.last_revision,
+    author_id,
+    author: name_of(db, author_id),
+    at: Moment.epoch(),
+    note: "",
+    reasons: [],
+    design: db.working_copy("s") else panic("the sample has it"),
+  })
+}
+
+// Giulia has requested a release.
+fn requested_state() -> State {
+  var db = sample_state()
+  write_request(edit db, "giulia")
+  write_entry(edit db, "giulia", :requested)
+  db
+}
+
+// Returns the rule that Giulia breaks, if she makes a request that's spoiled in this way.
+fn broken_by_request(before: State, role: Role, spoil: fn(edit ReleaseRequest)) -> Text {
+  broken_from(before, "giulia", role, db => {
+    write_request(edit db, "giulia")
+    write_entry(edit db, "giulia", :requested)
+    _ = db.requests.update("s", it => spoil(edit it))
+  })
+}
+
+test "a request is its author's own, has the design as it stands, and is never edited" {
+  rule = "a request is its author's own, has the design as it stands, and is never edited"
+  db = sample_state()
+  expect broken_by_request(db, :programmer, _ => {}) == ""
+  expect broken_by_request(db, :reader, _ => {}) == "a reader can't change a design"
+  expect broken_by_request(db, :programmer, it => { it.author_id = "paolo" }) == rule
+  expect broken_by_request(db, :programmer, it => { it.author = "Paolo" }) == rule
+  expect broken_by_request(db, :programmer, it => { it.revision = 1 }) == rule
+  expect broken_by_request(db, :programmer, it => { it.design.details.machine = "VM 900" }) == rule
+  expect broken_by_request(requested_state(), :programmer, _ => {}) == rule
+  expect broken_by("giulia", :programmer, after => write_request(edit after, "giulia")) == rule
+}
+
+test "a request only ends for a reason, which is in the history" {
+  rule = "a request only ends for a reason, which is in the history"
+  for (user_id, role, deed, id, broken) in [
+    ("giulia", Role.programmer, Deed.withdrew_request, "s", ""),
+    ("giulia", Role.programmer, Deed.withdrew_request, "t", rule),
+    ("giulia", Role.programmer, Deed.declined, "s", rule),
+    ("marco", Role.engineer, Deed.declined, "s", ""),
+    ("marco", Role.engineer, Deed.withdrew_request, "s", rule),
+    ("marco", Role.engineer, Deed.commented, "s", rule),
+  ] {
+    expect broken_from(requested_state(), user_id, role, db => {
+      db.requests.remove("s")
+      write_entry(edit db, user_id, deed, id: id)
+    }) == broken
+  }
+}

@@ -6,23 +6,26 @@ import ../../src/history { Deed }
 import ./sequence_layout { SequenceLayout }
 
 pub table deed_words(deed: Deed) -> Str {
-  :started   => "Started"
-  :described => "Edited details"
-  :archived  => "Archived"
-  :restored  => "Restored"
-  :added     => "Added"
-  :reworded  => "Reworded"
-  :made_rest => "Made the rest state"
-  :removed   => "Removed"
-  :proposed  => "Proposed"
-  :revised   => "Edited a proposal"
-  :withdrew  => "Withdrew a proposal"
-  :agreed    => "Agreed"
-  :objected  => "Objected"
-  :lifted    => "Lifted an objection"
-  :dismissed => "Dismissed a proposal"
-  :took_back => "Took back an agreement"
-  :commented => "Commented"
+  :started          => "Started"
+  :described        => "Edited details"
+  :archived         => "Archived"
+  :restored         => "Restored"
+  :added            => "Added"
+  :reworded         => "Reworded"
+  :made_rest        => "Made the rest state"
+  :removed          => "Removed"
+  :proposed         => "Proposed"
+  :revised          => "Edited a proposal"
+  :withdrew         => "Withdrew a proposal"
+  :agreed           => "Agreed"
+  :objected         => "Objected"
+  :lifted           => "Lifted an objection"
+  :dismissed        => "Dismissed a proposal"
+  :took_back        => "Took back an agreement"
+  :commented        => "Commented"
+  :requested        => "Requested a release"
+  :withdrew_request => "Withdrew a request"
+  :declined         => "Declined a request"
 }
 
 view HistoryScreen(

@@ -1,0 +1,123 @@
+// Whether a design may be released. Requesting and signing both ask this.
+import calls
+import ../share/design { Term }
+import ../share/snapshot { Reason, Snapshot }
+import ../share/traces { Trace }
+import ./likeness
+import ./state { ObjectionKey, State }
+
+// Refuses the call, and says all that's in the way.
+pub fn check(db: State, id: Str, design: Snapshot, reasons: [Reason]) {
+  claim succeeds == is_ready(db, id, design, reasons)
+
+  var found = obstacles(db, id, design)
+  missing = unexplained(design, reasons).map(state => "“{state.name}”")
+  if not missing.is_empty() {
+    found.push(
+      "A state that's unreachable or has no way back needs a reason: {first_few(missing)}."
+    )
+  }
+
+  if not found.is_empty() { fail calls.invalid(found.join(" ")) }
+}
+
+pub spec fn is_ready(db: State, id: Str, design: Snapshot, reasons: [Reason]) -> Bool {
+  is_clear(db, id, design) and is_explained(design, reasons)
+}
+
+// What has to be put right before a request, in which the reasons can then be given.
+pub fn obstacles(db: State, id: Str, design: Snapshot) -> List<Text> {
+  claim result.is_empty() == is_clear(db, id, design)
+
+  var found = List<Text>()
+  if design.outline.events.is_empty() { found.push("There's no event yet.") }
+
+  blanks = design.unanswered().map(place => place.words(design.outline))
+  if not blanks.is_empty() {
+    count = blanks.size.with_noun("combination is", "combinations are")
+    found.push("{count} unanswered: {first_few(blanks)}.")
+  }
+
+  walks = flagged_walks(db, id, design)
+  if not walks.is_empty() {
+    count = walks.size.with_noun("saved walk is", "saved walks are")
+    found.push("{count} flagged: {first_few(walks)}.")
+  }
+
+  disputes = objections_to(db, id, design).map(key => key.1.words(design.outline))
+  if not disputes.is_empty() {
+    found.push("An objection stands to what's agreed for {first_few(disputes)}.")
+  }
+
+  found
+}
+
+pub spec fn is_clear(db: State, id: Str, design: Snapshot) -> Bool {
+  not design.outline.events.is_empty()
+    and design.is_answered()
+    and keeps_walks(db, id, design)
+    and every key: ObjectionKey { not is_to_agreed(db, id, design, key) }
+}
+
+fn flagged_walks(db: State, id: Str, design: Snapshot) -> List<Text> {
+  claim result.is_empty() == keeps_walks(db, id, design)
+
+  agreed = design.behavior()
+  db.walks.all()
+    .under(id)
+    .to_list()
+    .filter(((_, walk)) => Trace(agreed, walk.start, walk.events).ending() != walk.ending)
+    .map(((_, walk)) => "“{walk.name}”")
+}
+
+spec fn keeps_walks(db: State, id: Str, design: Snapshot) -> Bool {
+  agreed = design.behavior()
+  every key: (Text, Text) {
+    if key.0 == id and db.walks.row(key) is some(walk) {
+      agreed.ends_at(walk.start, walk.events) == walk.ending
+    }
+  }
+}
+
+fn objections_to(db: State, id: Str, design: Snapshot) -> List<ObjectionKey> {
+  claim every key: ObjectionKey { result.has(key) == is_to_agreed(db, id, design, key) }
+
+  db.objections_in(id).filter(key => design.agreed.get(key.1)?.answer.outcome == key.2.outcome())
+}
+
+spec fn is_to_agreed(db: State, id: Str, design: Snapshot, key: ObjectionKey) -> Bool {
+  key.0 == id
+    and db.objections.row(key) is not none
+    and design.agreed.get(key.1)?.answer.outcome == key.2.outcome()
+}
+
+// The states that need a reason, and have none that can be read.
+pub fn unexplained(design: Snapshot, reasons: [Reason]) -> List<Term> {
+  claim result.is_empty() == is_explained(design, reasons)
+
+  design.cut_off().filter(state => not reasons.any(it => explains(it, state)))
+}
+
+pub spec fn is_explained(design: Snapshot, reasons: [Reason]) -> Bool {
+  every state in design.cut_off() {
+    any it in reasons { explains(it, state) }
+  }
+}
+
+// Keeps one reason for each state that needs one.
+pub fn needed(design: Snapshot, reasons: [Reason]) -> List<Reason> {
+  claim is_explained(design, result) == is_explained(design, reasons)
+  claim every it in result { reasons.has(it) }
+
+  design.cut_off().filter_map(state => copy reasons.first_where(it => explains(it, state)))
+}
+
+fn explains(reason: Reason, state: Term) -> Bool {
+  reason.state == state.id and not likeness.as_shown(reason.text).is_empty()
+}
+
+// There may be thousands.
+fn first_few(items: [Text]) -> Text {
+  if items.size <= 3 { return items.join(", ") }
+  "{items[..3].join(", ")} and {(items.size - 3).with_commas()} more"
+}

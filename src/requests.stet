@@ -1,0 +1,63 @@
+// A request for a release, from when it's made until it ends.
+import calls
+import server/backend { Tx }
+import ../share/design { Note, Remark }
+import ../share/snapshot { Reason }
+import ./access
+import ./account { name_of }
+import ./history
+import ./history { Deed }
+import ./readiness
+import ./state { ReleaseRequest, State }
+
+// Returns the request's revision, by which it's opened.
+export mutation submit(
+  edit db: State,
+  edit tx: Tx,
+  id: Text,
+  note: Note,
+  reasons: List<Reason> = [],
+) -> Int {
+  design = access.design_to_request(db, tx, id)
+  if db.requests.has(id) {
+    fail calls.invalid("This sequence already has an open request.")
+  }
+
+  kept = readiness.needed(design, reasons)
+  readiness.check(db, id, design, kept)
+
+  lines = [Text(note)] + kept.map(it => "“{design.outline.name_of(it.state)}”: {it.text}")
+  db.last_revision += 1
+  db.requests.insert(id, ReleaseRequest {
+    revision: db.last_revision,
+    author_id: tx.user_id,
+    author: name_of(db, tx.user_id),
+    at: tx.now,
+    note,
+    reasons: kept,
+    design,
+  })
+
+  detail = lines.filter(line => not line.is_blank()).join(" · ")
+  record(edit db, edit tx, id, name_of(db, tx.user_id), :requested, detail)
+  db.last_revision
+}
+
+export mutation withdraw(edit db: State, edit tx: Tx, id: Text, revision: Int) {
+  request = access.own_request(db, tx, id, revision)
+  end(edit db, edit tx, id, request.author, :withdrew_request, "")
+}
+
+export mutation decline(edit db: State, edit tx: Tx, id: Text, revision: Int, reason: Remark) {
+  request = access.request_to(db, tx, :decide, id, revision)
+  end(edit db, edit tx, id, request.author, :declined, "“{reason}”")
+}
+
+fn end(edit db: State, edit tx: Tx, id: Str, author: Str, deed: Deed, detail: Str) {
+  db.requests.remove(id)
+  record(edit db, edit tx, id, author, deed, detail)
+}
+
+fn record(edit db: State, edit tx: Tx, id: Str, author: Str, deed: Deed, detail: Str) {
+  history.record(edit db, edit tx, id, deed, "{author}'s request for a release", detail)
+}
