@@ -5,6 +5,8 @@ import server/scenarios { TestClient }
 import ../share/design { Details, Note }
 import ../share/outcomes { Place }
 import ../share/snapshot { Reason }
+import ./cells
+import ./decisions
 import ./history
 import ./people { invited }
 import ./requests
@@ -49,8 +51,17 @@ pub fn Cutter.new() -> Cutter {
   Cutter { team, id, giulia, giulia_id, paolo, marco, elena }
 }
 
+pub fn Cutter.take_back(self, person: TestClient, place: Place = restart) {
+  agreement = person.send(Server.cells.open(@id, place)).agreement else panic("it's agreed")
+  person.send(Server.decisions.take_back(@id, place, Seen.of(agreement.revision), "Unsafe."))
+}
+
+pub fn Cutter.shown(self) -> Seen<Int> {
+  Seen.of(@giulia.send(Server.requests.prospect(@id)).edit_count)
+}
+
 pub fn Cutter.request(self, person: TestClient, note: Note = "", reasons: [Reason] = []) -> Int {
-  person.send(Server.requests.submit(@id, note, reasons))
+  person.send(Server.requests.submit(@id, @shown(), note, reasons))
 }
 
 // Returns why a request by Giulia is refused.

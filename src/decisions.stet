@@ -8,6 +8,7 @@ import ../share/versions { ObjectionVersion, Version }
 import ./access
 import ./account { name_of }
 import ./history
+import ./requests
 import ./roles
 import ./roles { Role }
 import ./state { Agreement, AgreementKey, Objection, ObjectionKey, OutcomeKey, Proposal, State }
@@ -109,6 +110,7 @@ export mutation agree(edit db: State, edit tx: Tx, id: Text, opened: Seen<Versio
   own_objection: ObjectionKey = (id, place, OutcomeKey(answer.outcome), tx.user_id)
   if not db.is_in_dispute(own_objection) { db.objections.remove(own_objection) }
   history.record_at(edit db, edit tx, id, outline, place, :agreed, answer.words(outline))
+  requests.note_edit(edit db, edit tx, id)
 }
 
 // allow(mass-assignment): a Place is only a key.
@@ -235,6 +237,7 @@ export mutation take_back(
   db.remove_agreement((id, place))
   detail = "{agreement.answer.outcome.words(outline)}: “{reason}”"
   history.record_at(edit db, edit tx, id, outline, place, :took_back, detail)
+  requests.note_edit(edit db, edit tx, id)
 }
 
 fn unchanged_proposal(

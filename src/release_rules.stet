@@ -14,13 +14,42 @@ fn requests_are_own_and_current(before: State, after: State, user_id: Str) -> Bo
   })
 }
 
+// So while a request is open, its design is the one on the sequence's screens.
+fn edits_end_requests(before: State, after: State) -> Bool {
+  after.edit_counts.all_changes(before.edit_counts, (id, _, _) => is_edited(before, after, id))
+    and after.agreements.all_changes(
+      before.agreements,
+      (key, _, _) => is_edited(before, after, key.0),
+    )
+    and after.sequences.all_changes(before.sequences, (id, old_sequence, new_sequence) => {
+      (some(earlier), some(later)) = (old_sequence, new_sequence) else return true
+      is_same_but_for_order(earlier, later) or is_edited(before, after, id)
+    })
+}
+
+fn is_edited(before: State, after: State, id: Str) -> Bool {
+  after.edit_count(id) > before.edit_count(id) and not after.requests.has(id)
+}
+
+fn is_same_but_for_order(earlier: Sequence, later: Sequence) -> Bool {
+  earlier.details == later.details
+    and earlier.outline.rest == later.outline.rest
+    and are_same_terms(earlier.outline.states, later.outline.states)
+    and are_same_terms(earlier.outline.events, later.outline.events)
+}
+
+fn are_same_terms(earlier: [Term], later: [Term]) -> Bool {
+  earlier.all(term => later.has(term)) and later.all(term => earlier.has(term))
+}
+
 fn requests_end_for_a_reason(before: State, after: State, user_id: Str, role: Int) -> Bool {
   after.requests.all_changes(before.requests, (id, old_request, new_request) => {
     (some(request), none) = (old_request, new_request) else return true
     is_withdrawn =
       request.author_id == user_id and has_new_deed(before, after, id, :withdrew_request)
     is_declined = role == Role.engineer.rank and has_new_deed(before, after, id, :declined)
-    is_withdrawn or is_declined
+    has_lapsed = is_edited(before, after, id) and has_new_deed(before, after, id, :lapsed)
+    is_withdrawn or is_declined or has_lapsed
   })
 }
 

@@ -1,7 +1,7 @@
 // A request for a release, from when it's made until it ends.
-import calls
-import server/backend { Tx }
-import ../share/design { Note, Remark }
+import calls { Seen }
+import server/backend { Tx, User }
+import ../share/design { Note, Remark, Term }
 import ../share/snapshot { Reason }
 import ./access
 import ./account { name_of }
@@ -10,11 +10,25 @@ import ./history { Deed }
 import ./readiness
 import ./state { ReleaseRequest, State }
 
-// Returns the request's revision, by which it's opened.
+// What someone needs to see before they request a release.
+pub data Prospect { edit_count: Int, obstacles: List<Text>, cut_off: List<Term> }
+
+export query prospect(user: User, db: State, id: Text) -> Prospect {
+  design = access.design(db, user, id)
+  Prospect {
+    edit_count: db.edit_count(id),
+    obstacles: readiness.obstacles(db, id, design),
+    cut_off: design.cut_off(),
+  }
+}
+
+// `shown` is the design's count of edits, as the person saw it. This returns the request's
+// revision.
 export mutation submit(
   edit db: State,
   edit tx: Tx,
   id: Text,
+  shown: Seen<Int>,
   note: Note,
   reasons: List<Reason> = [],
 ) -> Int {
@@ -23,6 +37,10 @@ export mutation submit(
     fail calls.invalid("This sequence already has an open request.")
   }
 
+  shown.check_unchanged(
+    db.edit_count(id),
+    message: "The design has changed since it was shown. Look at it again before you request a release.",
+  )
   kept = readiness.needed(design, reasons)
   readiness.check(db, id, design, kept)
 
@@ -51,6 +69,13 @@ export mutation withdraw(edit db: State, edit tx: Tx, id: Text, revision: Int) {
 export mutation decline(edit db: State, edit tx: Tx, id: Text, revision: Int, reason: Remark) {
   request = access.request_to(db, tx, :decide, id, revision)
   end(edit db, edit tx, id, request.author, :declined, "“{reason}”")
+}
+
+// Every mutation that edits a design, or makes or removes an agreement, ends with this.
+pub fn note_edit(edit db: State, edit tx: Tx, id: Str) {
+  db.edit_counts.put(id, db.edit_count(id) + 1)
+  author = db.requests.read(id, request => copy request.author) else return
+  end(edit db, edit tx, id, author, :lapsed, "The design was changed.")
 }
 
 fn end(edit db: State, edit tx: Tx, id: Str, author: Str, deed: Deed, detail: Str) {

@@ -1,8 +1,9 @@
 // Scenes of a request for a release, up to its signing.
-import calls { Seen }
+import calls { Edit, Seen }
 import server/scenarios
 import ../share/design { Details, Remark }
 import ./account { signed_in }
+import ./cells
 import ./cutter { Cutter, at_rest, done, restart, start, swinging }
 import ./decisions
 import ./main { play }
@@ -108,5 +109,67 @@ test "an objection is only in the way if it's to the outcome that's agreed there
     } else {
       _ = cutter.request(cutter.giulia)
     }
+  })
+}
+
+type Touch = describe | add | reword | set_rest | remove | agree_again | take_back
+
+fn Cutter.touch(self, how: Touch) {
+  (id, details) = (@id, @team.sheet().details)
+  match how {
+    :describe => {
+      change = Edit.of(details, Details { ..details, purpose: "Swaps the cutter." })
+      _ = @elena.send(Server.sequences.describe(id, change))
+    }
+    :add => _ = @elena.send(Server.terms.add(id, :state, Wording { name: "Paused" }))
+    :reword => {
+      @team.rename(@elena, swinging, "Swinging", "Clamping")
+      @team.rename(@elena, swinging, "Clamping", "Swinging")
+    }
+    :set_rest => @elena.send(Server.terms.set_rest(id, swinging))
+    :remove => @elena.send(Server.terms.remove(id, Seen.of(@team.usage(done))))
+    :agree_again => {
+      @team.propose(@giulia, restart, :stays)
+      @elena.send(Server.decisions.agree(id, @team.opened(restart)))
+    }
+    :take_back => @take_back(@elena)
+  }
+}
+
+test "a request lapses at any edit or agreement, and one that's on its way is refused" {
+  play(() => {
+    cutter = Cutter()
+    late = Server.requests.submit(cutter.id, cutter.shown(), "", [])
+    revision = cutter.request(cutter.giulia)
+    cutter.touch(each(Touch.all))
+    expect cutter.paolo.send(late) fails e and e.code == "changed_elsewhere"
+    expect cutter.giulia.send(Server.requests.withdraw(cutter.id, revision)) fails e
+      and e.kind is :not_found
+    expect cutter.requests() == ["giulia requested", "elena lapsed The design was changed."]
+  })
+}
+
+test "it outlasts whatever leaves the design alone" {
+  play(() => {
+    cutter = Cutter()
+    (team, id, paolo) = (cutter.team, cutter.id, cutter.paolo)
+    (shown, revision) = (cutter.shown(), cutter.request(cutter.giulia))
+    paolo.send(Server.cells.comment(id, restart, "Is it clamped?"))
+    paolo.send(Server.terms.move(id, swinging, at_rest))
+    paolo.send(Server.walks.save(id, at_rest, [start], swinging, "Start"))
+    paolo.send(Server.sequences.set_archived(id, true))
+    team.propose(paolo, restart, :goes_to(at_rest))
+    cutter.marco.send(Server.decisions.object(id, team.opened(restart, "paolo"), "No."))
+
+    // These are saved unchanged, or belong to another sequence.
+    details = team.sheet().details
+    _ = paolo.send(Server.sequences.describe(id, Edit.of(details, details)))
+    team.rename(paolo, swinging, "Swinging", "Swinging")
+    paolo.send(Server.terms.set_rest(id, at_rest))
+    other = paolo.send(Server.sequences.start(details))
+    _ = paolo.send(Server.terms.add(other, :event, Wording { name: "Start" }))
+
+    cutter.giulia.send(Server.requests.withdraw(id, revision))
+    _ = paolo.send(Server.requests.submit(id, shown, "", []))
   })
 }

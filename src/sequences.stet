@@ -9,6 +9,7 @@ import ../share/outcomes { Place }
 import ../share/sheet { Agreed, Objected, Proposed, SavedWalk, Sheet }
 import ./access
 import ./history
+import ./requests
 import ./state { database, ObjectionKey, Sequence, State }
 
 // `to_review` and `objections` count the proposals that are waiting for the person who asked.
@@ -191,6 +192,7 @@ export mutation describe(edit db: State, edit tx: Tx, id: Text, change: Edit<Det
       details.name,
       with_note(details.machine, details.purpose),
     )
+    requests.note_edit(edit db, edit tx, id)
   }
 
   details

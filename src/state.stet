@@ -147,6 +147,7 @@ pub type Deed =
   | requested
   | withdrew_request
   | declined
+  | lapsed
 
 // An entry in a sequence's history. It has the names as they were at the time.
 pub data Entry {
@@ -176,6 +177,7 @@ pub type State {
   pub readonly agreements: store.Table<AgreementKey, Agreement> = store.Table(),
   pub walks: store.Table<(Text, Text), Walk> = store.Table(),       // by sequence and then id
   pub requests: store.Table<Text, ReleaseRequest> = store.Table(),  // the open ones, by sequence
+  pub edit_counts: store.Table<Text, Int> = store.Table(),          // by sequence
   pub last_revision: Int = 0,
   pub readonly has_carried_objections: Bool = false,
 
@@ -268,6 +270,9 @@ pub fn State.has_agreements(self, id: Str) -> Bool {
   @agreements.count_under(id) > 0
 }
 
+// This goes up whenever the design is edited or an agreement is made or goes, and never comes down.
+pub fn State.edit_count(self, id: Str) -> Int { @edit_counts.get(id) else 0 }
+
 // The design as it stands, or none if there's no such sequence.
 pub fn State.working_copy(self, id: Str) -> Snapshot? {
   claim if result is some(design) { @has_design(id, design) } else { @sequences.row(id) is none }
@@ -358,6 +363,7 @@ pub State is saved_state.Stored {
       agreements: _,
       walks: _,
       requests: _,
+      edit_counts: _,
       last_revision: _,
       has_carried_objections,
     } = after
@@ -451,6 +457,12 @@ pub State is saved_state.Stored {
       requests_are_own_and_current(before, after, tx.user_id),
     )
     proved require kept_requests
+
+    kept_lapses = tx.keeps_rule(
+      "each edit of a design is counted, and leaves no request open",
+      edits_end_requests(before, after),
+    )
+    proved require kept_lapses
 
     kept_endings = tx.keeps_rule(
       "a request only ends for a reason, which is in the history",

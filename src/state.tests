@@ -37,6 +37,8 @@ fn entry_by(actor_id: Str) -> Entry {
   Entry { at: Moment.epoch(), actor_id, deed: :started, subject: "Cutter change", detail: "" }
 }
 
+fn count_edit(edit db: State) { db.edit_counts.put("s", db.edit_count("s") + 1) }
+
 // Returns the name of the rule that this edit breaks, or "" if it's allowed.
 fn broken_by(user_id: Str, role: Role, make_edit: fn(edit State)) -> Text {
   broken_from(sample_state(), user_id, role, make_edit)
@@ -101,6 +103,7 @@ test "an outcome's states and event exist" {
 
 fn remove_swinging(edit db: State) {
   db.sequences.put("s", sample_sequence().with_terms(:state, [Term { id: 1, name: "At rest" }]))
+  count_edit(edit db)
 }
 
 test "a sequence is never deleted, even an empty one" {
@@ -127,6 +130,7 @@ fn write_agreement(
 
   db.agreements.put(("s", place), agreement)
   write_entry(edit db, engineer_id, :agreed)
+  count_edit(edit db)
 }
 
 fn write_entry(edit db: State, actor_id: Str, deed: Deed, id: Str = "s", at: Place = place) {
@@ -351,6 +355,7 @@ fn rename_event(edit db: State) {
   sequence = sample_sequence()
   outline = sequence.outline.with_terms(:event, [Term { id: 3, name: "Stop" }])
   db.sequences.put("s", Sequence { ..sequence, outline })
+  count_edit(edit db)
 }
 
 test "only an engineer rewords what's agreed" {
@@ -377,6 +382,7 @@ fn change_basis(edit db: State, is_rest: Bool) {
   }
 
   db.sequences.put("s", sequence)
+  count_edit(edit db)
 }
 
 test "once an outcome is agreed, only an engineer changes the rest state or the machine" {
@@ -393,6 +399,7 @@ fn add_term(edit db: State, kind: Kind, id: Int, next_term_id: Int) {
   sequence = db.sequences.get("s") else panic("the sample has it")
   terms = sequence.outline.terms(kind) + [Term { id, name: "New" }]
   db.sequences.put("s", Sequence { ..sequence.with_terms(kind, terms), next_term_id })
+  count_edit(edit db)
 }
 
 test "each state and event has an id of its own" {
@@ -440,6 +447,7 @@ test "the history has each agreement, and each that's taken back" {
     expect broken_from(settled, "marco", :engineer, db => {
       db.agreements.remove(("s", place))
       write_entry(edit db, "marco", deed, id: id, at: at)
+      count_edit(edit db)
     }) == broken
   }
 }
@@ -495,6 +503,7 @@ test "a request only ends for a reason, which is in the history" {
     ("giulia", Role.programmer, Deed.declined, "s", rule),
     ("marco", Role.engineer, Deed.declined, "s", ""),
     ("marco", Role.engineer, Deed.withdrew_request, "s", rule),
+    ("marco", Role.engineer, Deed.lapsed, "s", rule),
     ("marco", Role.engineer, Deed.commented, "s", rule),
   ] {
     expect broken_from(requested_state(), user_id, role, db => {
@@ -502,4 +511,33 @@ test "a request only ends for a reason, which is in the history" {
       write_entry(edit db, user_id, deed, id: id)
     }) == broken
   }
+}
+
+fn edit_design(edit db: State, how: Int) {
+  match how {
+    0 => rename_event(edit db)
+    1 => change_basis(edit db, true)
+    2 => change_basis(edit db, false)
+    3 => add_term(edit db, :state, 4, 5)
+    else => write_agreement(edit db, "marco")
+  }
+}
+
+test "each edit of a design is counted, and leaves no request open" {
+  (rule, how) = ("each edit of a design is counted, and leaves no request open", each(0..5))
+  expect broken_from(requested_state(), "marco", :engineer, db => edit_design(edit db, how)) == rule
+  expect broken_by("marco", :engineer, db => {
+    edit_design(edit db, how)
+    db.edit_counts.remove("s")
+  }) == rule
+
+  expect broken_from(requested_state(), "marco", :engineer, db => {
+    edit_design(edit db, how)
+    db.requests.remove("s")
+    write_entry(edit db, "marco", :lapsed)
+  }) == ""
+
+  var edited = sample_state()
+  count_edit(edit edited)
+  expect broken_from(edited, "marco", :engineer, db => db.edit_counts.remove("s")) == rule
 }

@@ -8,6 +8,7 @@ import ../share/sheet { Usage }
 import ./access
 import ./history
 import ./likeness { name_key }
+import ./requests
 import ./sequences
 import ./state { AgreementKey, ObjectionKey, ProposalKey, Sequence, State }
 
@@ -25,6 +26,7 @@ export mutation add(edit db: State, edit tx: Tx, id: Text, kind: Kind, wording: 
   term = checked_term(terms, sequence.next_term_id, wording)
   db.sequences.put(id, with_added(sequence, kind, term))
   history.record(edit db, edit tx, id, :added, title(kind, term), term.note)
+  requests.note_edit(edit db, edit tx, id)
   term.id
 }
 
@@ -45,6 +47,7 @@ export mutation reword(
     db.sequences.put(id, with_reworded(sequence, kind, term))
     detail = with_note(term.name, term.note)
     history.record(edit db, edit tx, id, :reworded, title(kind, saved), detail)
+    requests.note_edit(edit db, edit tx, id)
   }
 
   Wording { name: term.name, note: term.note }
@@ -65,6 +68,7 @@ export mutation set_rest(edit db: State, edit tx: Tx, id: Text, state_id: Int) {
   outline = Outline { ..sequence.outline, rest: rest.id }
   db.sequences.put(id, Sequence { ..sequence, outline })
   history.record(edit db, edit tx, id, :made_rest, title(:state, rest))
+  requests.note_edit(edit db, edit tx, id)
 }
 
 export mutation remove(user: User, edit db: State, edit tx: Tx, id: Text, seen: Seen<Usage>) {
@@ -101,6 +105,7 @@ export mutation remove(user: User, edit db: State, edit tx: Tx, id: Text, seen: 
 
   prove records_removals(db, old db)
   history.record(edit db, edit tx, id, :removed, title(kind, term))
+  requests.note_edit(edit db, edit tx, id)
 }
 
 fn with_added(sequence: Sequence, kind: Kind, term: Term) -> Sequence {

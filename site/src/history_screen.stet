@@ -26,6 +26,7 @@ pub table deed_words(deed: Deed) -> Str {
   :requested        => "Requested a release"
   :withdrew_request => "Withdrew a request"
   :declined         => "Declined a request"
+  :lapsed           => "Made a request lapse"
 }
 
 view HistoryScreen(
