@@ -170,6 +170,27 @@ pub fn own_request(db: State, tx: Tx, id: Str, revision: Int) -> ReleaseRequest 
   request
 }
 
+// Returns why this person may not sign a request, or none if they may.
+pub fn signing_refusal(user_id: Str, rank: Int, author_id: Str) -> Str? {
+  claim (result is none) == (rank == Role.engineer.rank and author_id != user_id)
+
+  if role_refusal(roles.with_rank(rank), :decide) is some(reason) { return reason }
+  if author_id == user_id {
+    return "This is your own request, so another engineer has to sign it."
+  }
+
+  none
+}
+
+pub fn request_to_sign(db: State, tx: Tx, id: Str, revision: Int) -> ReleaseRequest {
+  request = request_to(db, tx, :decide, id, revision)
+  if signing_refusal(tx.user_id, tx.role, request.author_id) is some(reason) {
+    fail calls.forbidden(reason)
+  }
+
+  request
+}
+
 fn find_design(db: State, id: Str) -> Snapshot {
   db.working_copy(id) else fail calls.not_found("There's no such sequence.")
 }

@@ -38,6 +38,17 @@ pub fn Cutter.new() -> Cutter {
   ((giulia, giulia_id), (paolo, _)) =
     (invited("giulia", :programmer), invited("paolo", :programmer))
   ((marco, _), (elena, _)) = (invited("marco", :engineer), invited("elena", :engineer))
+  id = start_cutter_change(giulia, marco)
+  Cutter { team: Team { giulia, marco, id }, id, giulia, giulia_id, paolo, marco, elena }
+}
+
+// The same people, with a second sequence like the first.
+pub fn Cutter.another(self) -> Cutter {
+  id = start_cutter_change(@giulia, @marco)
+  Cutter { ..self, id, team: Team { ..@team, id } }
+}
+
+fn start_cutter_change(giulia: TestClient, marco: TestClient) -> Text {
   id = giulia.send(Server.sequences.start(Details { name: "Cutter change", machine: "VM 800" }))
   _ = giulia.send(Server.terms.add(id, :state, Wording { name: "Swinging" }))
   _ = giulia.send(Server.terms.add(id, :event, Wording { name: "Start" }))
@@ -48,7 +59,7 @@ pub fn Cutter.new() -> Cutter {
   team.settle(at_rest, done, :cannot_happen, "Nothing is moving")
   team.settle(swinging, start, :stays)
   team.settle(swinging, done, :goes_to(at_rest))
-  Cutter { team, id, giulia, giulia_id, paolo, marco, elena }
+  id
 }
 
 pub fn Cutter.take_back(self, person: TestClient, place: Place = restart) {
@@ -62,6 +73,15 @@ pub fn Cutter.shown(self) -> Seen<Int> {
 
 pub fn Cutter.request(self, person: TestClient, note: Note = "", reasons: [Reason] = []) -> Int {
   person.send(Server.requests.submit(@id, @shown(), note, reasons))
+}
+
+pub fn Cutter.sign(self, person: TestClient, revision: Int) -> Int {
+  person.send(Server.requests.sign(@id, revision))
+}
+
+// Giulia requests a release, and Marco signs.
+pub fn Cutter.release(self, note: Note = "", reasons: [Reason] = []) -> Int {
+  @sign(@marco, @request(@giulia, note, reasons))
 }
 
 // Returns why a request by Giulia is refused.

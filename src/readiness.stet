@@ -3,6 +3,8 @@ import calls
 import ../share/design { Term }
 import ../share/snapshot { Reason, Snapshot }
 import ../share/traces { Trace }
+import ./comparison
+import ./comparison { Part }
 import ./likeness
 import ./state { ObjectionKey, State }
 
@@ -49,6 +51,10 @@ pub fn obstacles(db: State, id: Str, design: Snapshot) -> List<Text> {
     found.push("An objection stands to what's agreed for {first_few(disputes)}.")
   }
 
+  if db.latest_release(id) is some(latest) and not differs_from_release(db, id, latest, design) {
+    found.push("Nothing has changed since release {latest}.")
+  }
+
   found
 }
 
@@ -57,6 +63,20 @@ pub spec fn is_clear(db: State, id: Str, design: Snapshot) -> Bool {
     and design.is_answered()
     and keeps_walks(db, id, design)
     and every key: ObjectionKey { not is_to_agreed(db, id, design, key) }
+    and if db.latest_release(id) is some(latest) { has_changed(db, id, latest, design) }
+}
+
+pub fn differs_from_release(db: State, id: Str, number: Int, design: Snapshot) -> Bool {
+  claim result == has_changed(db, id, number, design)
+
+  changed =
+    db.releases.read((id, number), it => comparison.changed_parts(it.request.design, design))
+  changed is some(parts) and not parts.is_empty()
+}
+
+pub spec fn has_changed(db: State, id: Str, number: Int, design: Snapshot) -> Bool {
+  db.releases.row((id, number)) is some(release)
+    and any part: Part { comparison.is_changed(part, release.request.design, design) }
 }
 
 fn flagged_walks(db: State, id: Str, design: Snapshot) -> List<Text> {

@@ -49,8 +49,40 @@ fn requests_end_for_a_reason(before: State, after: State, user_id: Str, role: In
       request.author_id == user_id and has_new_deed(before, after, id, :withdrew_request)
     is_declined = role == Role.engineer.rank and has_new_deed(before, after, id, :declined)
     has_lapsed = is_edited(before, after, id) and has_new_deed(before, after, id, :lapsed)
-    is_withdrawn or is_declined or has_lapsed
+    is_signed = has_new_release(before, after, id) and has_new_deed(before, after, id, :signed)
+    is_withdrawn or is_declined or has_lapsed or is_signed
   })
+}
+
+fn releases_are_signed_requests(before: State, after: State, user_id: Str, role: Int) -> Bool {
+  after.releases.all_changes(before.releases, (key, _, new_release) => {
+    release = new_release else return true
+    before.requests.get(key.0) == release.request
+      and not after.requests.has(key.0)
+      and role == Role.engineer.rank
+      and release.engineer_id == user_id
+      and release.engineer == name_of(before, user_id)
+      and release.request.author_id != user_id
+      and has_new_deed(before, after, key.0, :signed)
+  })
+}
+
+fn releases_are_in_order(before: State, after: State) -> Bool {
+  after.releases.all_changes(before.releases, ((id, number), _, _) => {
+    number - 1 == (before.latest_release(id) else 0)
+  })
+}
+
+fn releases_are_complete(before: State, after: State) -> Bool {
+  after.releases.all_changes(before.releases, (_, _, new_release) => {
+    release = new_release else return true
+    ReleaseRequest { design, reasons, .. } = release.request
+    design.unanswered().is_empty() and readiness.unexplained(design, reasons).is_empty()
+  })
+}
+
+fn has_new_release(before: State, after: State, id: Str) -> Bool {
+  not after.releases.all_changes(before.releases, (key, _, _) => key.0 != id)
 }
 
 // This only reads the entries that are new.

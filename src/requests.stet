@@ -8,7 +8,7 @@ import ./account { name_of }
 import ./history
 import ./history { Deed }
 import ./readiness
-import ./state { ReleaseRequest, State }
+import ./state { Release, ReleaseRequest, State }
 
 // What someone needs to see before they request a release.
 pub data Prospect { edit_count: Int, obstacles: List<Text>, cut_off: List<Term> }
@@ -69,6 +69,22 @@ export mutation withdraw(edit db: State, edit tx: Tx, id: Text, revision: Int) {
 export mutation decline(edit db: State, edit tx: Tx, id: Text, revision: Int, reason: Remark) {
   request = access.request_to(db, tx, :decide, id, revision)
   end(edit db, edit tx, id, request.author, :declined, "“{reason}”")
+}
+
+// `revision` is that of the request which the engineer opened. This returns the release's number.
+export mutation sign(edit db: State, edit tx: Tx, id: Text, revision: Int) -> Int {
+  request = access.request_to_sign(db, tx, id, revision)
+  readiness.check(db, id, request.design, request.reasons)
+  number = (db.latest_release(id) else 0) + 1
+  end(edit db, edit tx, id, request.author, :signed, "Release {number}")
+  db.releases.insert((id, number), Release {
+    request,
+    engineer_id: tx.user_id,
+    engineer: name_of(db, tx.user_id),
+    at: tx.now,
+  })
+
+  number
 }
 
 // Every mutation that edits a design, or makes or removes an agreement, ends with this.

@@ -12,6 +12,7 @@ import ../share/design { Details, Kind, Name, Note, Outline, Remark, Term }
 import ../share/outcomes { Answer, Names, Outcome, Place, meaning }
 import ../share/snapshot { Reason, Settled, Snapshot }
 import ./account { name_of }
+import ./readiness
 import ./roles
 import ./roles { Role }
 
@@ -126,6 +127,9 @@ pub data ReleaseRequest {
   design: Snapshot,
 }
 
+// A release is keyed by its sequence and its number. It keeps the request that was signed.
+pub data Release { request: ReleaseRequest, engineer_id: Text, engineer: Text, at: Moment }
+
 pub type Deed =
   | started
   | described
@@ -148,6 +152,7 @@ pub type Deed =
   | withdrew_request
   | declined
   | lapsed
+  | signed
 
 // An entry in a sequence's history. It has the names as they were at the time.
 pub data Entry {
@@ -177,7 +182,8 @@ pub type State {
   pub readonly agreements: store.Table<AgreementKey, Agreement> = store.Table(),
   pub walks: store.Table<(Text, Text), Walk> = store.Table(),       // by sequence and then id
   pub requests: store.Table<Text, ReleaseRequest> = store.Table(),  // the open ones, by sequence
-  pub edit_counts: store.Table<Text, Int> = store.Table(),          // by sequence
+  pub releases: store.Table<(Text, Int), Release> = store.Table(),
+  pub edit_counts: store.Table<Text, Int> = store.Table(),  // by sequence
   pub last_revision: Int = 0,
   pub readonly has_carried_objections: Bool = false,
 
@@ -273,6 +279,15 @@ pub fn State.has_agreements(self, id: Str) -> Bool {
 // This goes up whenever the design is edited or an agreement is made or goes, and never comes down.
 pub fn State.edit_count(self, id: Str) -> Int { @edit_counts.get(id) else 0 }
 
+pub fn State.latest_release(self, id: Str) -> Int? {
+  claim if result is some(latest) { @releases.row((id, latest)) is not none }
+  claim every number: Int {
+    if @releases.row((id, number)) is not none { result is some(latest) and number <= latest }
+  }
+
+  @releases.all().under(id).keys().map(key => key.1).max()
+}
+
 // The design as it stands, or none if there's no such sequence.
 pub fn State.working_copy(self, id: Str) -> Snapshot? {
   claim if result is some(design) { @has_design(id, design) } else { @sequences.row(id) is none }
@@ -363,6 +378,7 @@ pub State is saved_state.Stored {
       agreements: _,
       walks: _,
       requests: _,
+      releases,
       edit_counts: _,
       last_revision: _,
       has_carried_objections,
@@ -469,6 +485,26 @@ pub State is saved_state.Stored {
       requests_end_for_a_reason(before, after, tx.user_id, tx.role),
     )
     proved require kept_endings
+
+    are_fixed = releases.all_old_rows(before.releases, _ => false)
+    kept_releases = tx.keeps_rule("a release never changes or goes", are_fixed)
+    proved require kept_releases
+
+    kept_signings = tx.keeps_rule(
+      "a release is the open request, signed by an engineer who didn't make it",
+      releases_are_signed_requests(before, after, tx.user_id, tx.role),
+    )
+    proved require kept_signings
+
+    kept_numbers =
+      tx.keeps_rule("releases are numbered without gaps", releases_are_in_order(before, after))
+    proved require kept_numbers
+
+    kept_complete = tx.keeps_rule(
+      "a release answers every combination, and explains every state that's cut off",
+      releases_are_complete(before, after),
+    )
+    proved require kept_complete
 
     // These are proved too, from the valid State that `invariants` guarantees at a start.
     if not tx.skips_proof {

@@ -504,6 +504,7 @@ test "a request only ends for a reason, which is in the history" {
     ("marco", Role.engineer, Deed.declined, "s", ""),
     ("marco", Role.engineer, Deed.withdrew_request, "s", rule),
     ("marco", Role.engineer, Deed.lapsed, "s", rule),
+    ("marco", Role.engineer, Deed.signed, "s", rule),
     ("marco", Role.engineer, Deed.commented, "s", rule),
   ] {
     expect broken_from(requested_state(), user_id, role, db => {
@@ -540,4 +541,80 @@ test "each edit of a design is counted, and leaves no request open" {
   var edited = sample_state()
   count_edit(edit edited)
   expect broken_from(edited, "marco", :engineer, db => db.edit_counts.remove("s")) == rule
+}
+
+// Every combination has been agreed, and "Swinging" has no way back. Giulia has said why.
+fn signable_state() -> State {
+  var db = sample_state()
+  write_agreement(edit db, "marco")
+  agreement = db.agreements.get(("s", place)) else panic("it has just been written")
+  db.agreements.put(("s", Place { state: 2, event: 3 }), agreement)
+  write_request(edit db, "giulia")
+  _ = db.requests.update("s", it => { it.reasons = [Reason { state: 2, text: "It's bolted." }] })
+  db
+}
+
+fn write_release(edit db: State, engineer_id: Str, number: Int = 1) {
+  request = db.requests.get("s") else panic("it's open")
+  db.releases.put(("s", number), Release { request, engineer_id, engineer: "", at: Moment.epoch() })
+  db.requests.remove("s")
+  write_entry(edit db, engineer_id, :signed)
+}
+
+// Returns the rule that Marco breaks, if he signs and then spoils the release.
+fn broken_by_release(before: State, spoil: fn(edit Release)) -> Text {
+  broken_from(before, "marco", :engineer, db => {
+    write_release(edit db, "marco")
+    _ = db.releases.update(("s", 1), it => spoil(edit it))
+  })
+}
+
+test "a release is the open request, signed by an engineer who didn't make it" {
+  (rule, open) =
+    ("a release is the open request, signed by an engineer who didn't make it", signable_state())
+  expect broken_by_release(open, _ => {}) == ""
+  expect broken_by_release(open, it => { it.request.design.details.machine = "VM 900" }) == rule
+  expect broken_by_release(open, it => { it.request.note = "Tested" }) == rule
+  expect broken_by_release(open, it => { it.engineer_id = "elena" }) == rule
+  expect broken_by_release(open, it => { it.engineer = "Elena" }) == rule
+  expect broken_from(open, "giulia", :engineer, db => write_release(edit db, "giulia")) == rule
+  expect broken_from(open, "ann", :admin, db => write_release(edit db, "ann")) == rule
+  expect broken_from(open, "marco", :engineer, db => {
+    write_release(edit db, "marco")
+    db.requests = copy open.requests
+  }) == rule
+}
+
+test "a release never changes or goes, and the next has the next number" {
+  var released = signable_state()
+  write_release(edit released, "marco")
+  expect broken_from(released, "marco", :engineer, db => db.releases.remove(("s", 1)))
+    == "a release never changes or goes"
+  expect broken_from(released, "marco", :engineer, db => {
+    _ = db.releases.update(("s", 1), it => { it.at += 1h })
+  }) == "a release never changes or goes"
+
+  released.requests = signable_state().requests
+  ((before, next), number) = (each((signable_state(), 1), (released, 2)), each(0, 2, 3))
+  expect broken_from(
+    before,
+    "marco",
+    :engineer,
+    db => write_release(edit db, "marco", number: number),
+  ) == (if number == next { "" } else { "releases are numbered without gaps" })
+}
+
+test "a release answers every combination, and explains every state that's cut off" {
+  is_blank = each(true, false)
+  var open = signable_state()
+  _ = open.requests.update("s", it => {
+    if is_blank {
+      _ = it.design.agreed.swap_remove(Place { state: 2, event: 3 })
+    } else {
+      it.reasons[0].state = 1
+    }
+  })
+
+  expect broken_by_release(open, _ => {})
+    == "a release answers every combination, and explains every state that's cut off"
 }

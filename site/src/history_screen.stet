@@ -27,6 +27,7 @@ pub table deed_words(deed: Deed) -> Str {
   :withdrew_request => "Withdrew a request"
   :declined         => "Declined a request"
   :lapsed           => "Made a request lapse"
+  :signed           => "Signed a release"
 }
 
 view HistoryScreen(
