@@ -3,6 +3,7 @@ import ./behavior { Behavior }
 import ./design { Details, Outline, Term }
 import ./findings { Findings }
 import ./outcomes { Answer, Outcome, Place, mentions }
+import ./snapshot { Snapshot }
 import ./traces { Trace }
 
 pub data Agreed { place: Place, answer: Answer }
@@ -31,6 +32,27 @@ pub data Sheet {
   proposed: List<Proposed>,
   objected: List<Objected>,
   walks: List<SavedWalk>,
+  release: Int? = none,  // none for the working copy
+}
+
+// A release's screens are drawn from a sheet too.
+pub fn Sheet.of_release(id: Str, release: Int, design: Snapshot) -> Sheet {
+  claim result.release == release and result.outline == design.outline
+  claim every it: Agreed {
+    result.agreed.has(it) == (design.agreed.get(it.place)?.answer == it.answer)
+  }
+
+  Sheet {
+    id,
+    details: design.details,
+    is_archived: false,
+    outline: design.outline,
+    agreed: design.agreed.map((place, it) => Agreed { place, answer: it.answer }),
+    proposed: [],
+    objected: [],
+    walks: [],
+    release,
+  }
 }
 
 pub fn Sheet.behavior(self) -> Behavior {

@@ -8,7 +8,7 @@ import ../share/sheet { Usage }
 import ../share/snapshot { Snapshot }
 import ./roles
 import ./roles { Role }
-import ./state { Entry, Proposal, ReleaseRequest, Sequence, State }
+import ./state { Entry, Proposal, Release, ReleaseRequest, Sequence, State }
 
 pub type Action = comment | design | decide
 
@@ -35,7 +35,20 @@ pub fn sequences(db: State, _user: User) -> List<(Text, Sequence)> { db.sequence
 
 pub fn sequence(db: State, _user: User, id: Str) -> Sequence { find_sequence(db, id) }
 
-pub fn design(db: State, _user: User, id: Str) -> Snapshot { find_design(db, id) }
+pub fn release(db: State, _user: User, id: Str, number: Int) -> Release {
+  db.releases.get((id, number)) else fail calls.not_found("There's no such release.")
+}
+
+// Returns the design of the release with this number, or else the working copy.
+pub fn design(db: State, user: User, id: Str, number: Int? = none) -> Snapshot {
+  claim if succeeds { db.design_of(id, number) == result }
+
+  if number is some(wanted) {
+    release(db, user, id, wanted).request.design
+  } else {
+    find_design(db, id)
+  }
+}
 
 // Returns the ids of the entries that are wanted, oldest first.
 pub fn history_ids(

@@ -29,6 +29,7 @@ test "each route keeps users apart" with scenarios {
     :shared("/_calls/example/*"),
     :shared("/_calls/history/*"),
     :shared("/_calls/proposals/*"),
+    :shared("/_calls/releases/*"),
     :shared("/_calls/requests/*"),
     :shared("/_calls/sequences/*"),
     :shared("/_calls/spreadsheet/*"),

@@ -9,6 +9,7 @@ import ./example
 import ./history
 import ./people
 import ./proposals
+import ./releases
 import ./requests
 import ./reset
 import ./sequences
@@ -32,6 +33,7 @@ pub fn add(edit router: backend.Router) {
   history.add_routes(edit router)
   people.add_routes(edit router)
   proposals.add_routes(edit router)
+  releases.add_routes(edit router)
   requests.add_routes(edit router)
   reset.add_routes(edit router)
   sequences.add_routes(edit router)

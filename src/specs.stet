@@ -8,6 +8,15 @@ pub spec fn State.has_behavior(self, id: Str, behavior: Behavior) -> Bool {
   }
 }
 
+// The design of the release with this number, or else the working copy.
+pub spec fn State.design_of(self, id: Str, release: Int?) -> Snapshot? {
+  if release is some(number) {
+    @releases.row((id, number))?.request.design
+  } else {
+    @working_copy(id)
+  }
+}
+
 // The snapshot has the sequence's details, its outline and each of its agreements, and no others.
 pub spec fn State.has_design(self, id: Str, design: Snapshot) -> Bool {
   @sequences.row(id) is some(sequence)

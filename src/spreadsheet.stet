@@ -12,11 +12,11 @@ const heading: List<Text> = [
 ]
 
 // Excel in Italy expects semicolons between the cells, and needs the byte-order mark to show
-// accents.
-export query agreed_behavior(user: User, db: State, id: Text) -> Text {
+// accents. With no `release`, this gives the working copy.
+export query agreed_behavior(user: User, db: State, id: Text, release: Int? = none) -> Text {
   // Every combination has its row, in order, so that a blank can't be overlooked.
   claim if succeeds {
-    db.working_copy(id) is some(design)
+    db.design_of(id, release) is some(design)
       and csv.Writer.write_row.calls.size == 1 + places(design.outline).size
   }
 
@@ -25,21 +25,21 @@ export query agreed_behavior(user: User, db: State, id: Text) -> Text {
     if written == 0 {
       cells == heading
     } else {
-      db.working_copy(id) is some(design)
+      db.design_of(id, release) is some(design)
         and places(design.outline).get(written - 1) is some(place)
-        and is_row_for(cells, design, place)
+        and is_row_for(cells, design, release, place)
     }
   }
 
-  shown = access.design(db, user, id)
+  shown = access.design(db, user, id, release)
   var file = csv.Writer.for_people(';', List.filled(heading.size, csv.ColumnFormat.words))
   file.write_row(heading)
-  for place in places(shown.outline) { file.write_row(row_for(shown, place)) }
+  for place in places(shown.outline) { file.write_row(row_for(shown, release, place)) }
   "\u{feff}{file.take_text()}"
 }
 
-fn row_for(design: Snapshot, place: Place) -> List<Text> {
-  claim is_row_for(result, design, place)
+fn row_for(design: Snapshot, release: Int?, place: Place) -> List<Text> {
+  claim is_row_for(result, design, release, place)
 
   Snapshot { details, outline, .. } = design
   var row: List<Text> = [outline.name_of(place.state), outline.name_of(place.event)]
@@ -50,11 +50,12 @@ fn row_for(design: Snapshot, place: Place) -> List<Text> {
     row.extend(["UNANSWERED", "", "", "", "", ""])
   }
 
-  row.extend([details.name, details.machine, outline.name_of(outline.rest), "Working copy"])
+  row.extend([details.name, details.machine, outline.name_of(outline.rest)])
+  row.push(release.map(number => "{number}") else "Working copy")
   row
 }
 
-spec fn is_row_for(row: [Text], design: Snapshot, place: Place) -> Bool {
+spec fn is_row_for(row: [Text], design: Snapshot, release: Int?, place: Place) -> Bool {
   (outline, agreement) = (design.outline, design.agreed.get(place))
   row.size == heading.size
     and row[0] == outline.name_of(place.state)
@@ -64,7 +65,7 @@ spec fn is_row_for(row: [Text], design: Snapshot, place: Place) -> Bool {
     and row[8] == design.details.name
     and row[9] == design.details.machine
     and row[10] == outline.name_of(outline.rest)
-    and row[11] == "Working copy"
+    and row[11] == (if release is some(number) { "{number}" } else { "Working copy" })
     and if agreement is some(agreed) {
       row[2] == agreed.answer.outcome.words(outline)
         and row[3] == agreed.answer.note

@@ -1,6 +1,8 @@
 // The outcome that has been agreed for a combination.
 import calls
 import widgets/relative_time { RelativeTime }
+import ../../share/design { Outline }
+import ../../share/outcomes { Answer }
 import ../../src/cells { Cell, ShownAgreement }
 import ../../src/decisions
 import ./layout { LongField }
@@ -12,9 +14,11 @@ pub view AgreementCard(id: Text, cell: Cell, agreement: ShownAgreement, may_deci
 
   <article class="answer is-agreed" aria-label="Agreed outcome">
     <h3>"Agreed"</h3>
-    <OutcomeLabel outcome={agreement.answer.outcome} outline={cell.outline}/>
-    if not agreement.answer.note.is_blank() { <p>{agreement.answer.note}</p> }
-    if agreement.as_proposed is some(words) { <p><b>"As proposed: "</b>{words}</p> }
+    <AgreedAnswer
+      answer={agreement.answer}
+      as_proposed={agreement.as_proposed}
+      outline={cell.outline}
+    />
     <small class="muted">
       "Proposed by {agreement.author}, and agreed by {agreement.engineer} "
       <RelativeTime at={agreement.at} is_past={true}/>
@@ -33,4 +37,10 @@ pub view AgreementCard(id: Text, cell: Cell, agreement: ShownAgreement, may_deci
       </div>
     }
   </article>
+}
+
+pub view AgreedAnswer(answer: Answer, as_proposed: Text?, outline: Outline) {
+  <OutcomeLabel outcome={answer.outcome} outline={outline}/>
+  if not answer.note.is_blank() { <p>{answer.note}</p> }
+  if as_proposed is some(words) { <p><b>"As proposed: "</b>{words}</p> }
 }

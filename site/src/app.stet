@@ -13,6 +13,7 @@ import ./layout { Doorway, Layout }
 import ./outline_screen
 import ./people_screen
 import ./reading { Reading }
+import ./release_screens
 import ./reset_screens
 import ./sign_in { SignInForm }
 import ./try_screen

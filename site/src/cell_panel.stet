@@ -1,6 +1,7 @@
 // One combination, opened beside the grid.
 import icons { Icon }
 import router
+import ../../share/design { Term }
 import ../../share/outcomes { Place }
 import ../../src/account
 import ../../src/cells { Cell }
@@ -46,21 +47,7 @@ view CellPanel(
     @last_readings[(id, @cell.place)] = @reading
   }
 
-  task show_square { Window.scroll_into_view(square_id(@cell.place)) }
-
-  <aside class="panel stack" aria-label="This combination">
-    <header>
-      <h2>
-        <small>"What if"</small> " {@cell.event.name} " <small>"in"</small> " {@cell.state.name}?"
-      </h2>
-      <a class="button ghost icon small" href="/sequences/{id}/grid" aria-label="Close">
-        <Icon name={icons.x}/>
-      </a>
-    </header>
-    for term in [@cell.event, @cell.state] if not term.note.is_blank() {
-      <small class="muted"><b>"{term.name}: "</b>{term.note}</small>
-    }
-
+  <Panel state={@cell.state} event={@cell.event} grid="/sequences/{id}/grid">
     if @cell.agreement is some(agreement) {
       <AgreementCard id={id} cell={@cell} agreement={agreement} may_decide={@me.may_decide}/>
     } else {
@@ -101,5 +88,25 @@ view CellPanel(
     <footer>
       <NextLinks id={id} squares={squares_of(@sheet).values()} current={@cell.place}/>
     </footer>
+  </Panel>
+}
+
+// Closing it leads to `grid`.
+pub view Panel(state: Term, event: Term, grid: Href, children: view()) {
+  task show_square {
+    restart on (state.id, event.id)
+
+    Window.scroll_into_view(square_id(Place { state: state.id, event: event.id }))
+  }
+
+  <aside class="panel stack" aria-label="This combination">
+    <header>
+      <h2><small>"What if"</small> " {event.name} " <small>"in"</small> " {state.name}?"</h2>
+      <a class="button ghost icon small" href={grid} aria-label="Close"><Icon name={icons.x}/></a>
+    </header>
+    for term in [event, state] if not term.note.is_blank() {
+      <small class="muted"><b>"{term.name}: "</b>{term.note}</small>
+    }
+    children()
   </aside>
 }

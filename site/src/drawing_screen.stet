@@ -13,14 +13,19 @@ view DrawingScreen(
   edit state: Int? = none,
 ) at "/sequences/{id}/drawing" in SequenceLayout {
   live sheet = await Server.sequences.sheet(id)
-  live chosen = @sheet.outline.states.first_where(term => term.id == @state)
-  live its_moves = @sheet.agreed.map(agreed => agreed.place).filter(place => place.state == @state)
+
+  <StateExplorer sheet={@sheet} state={edit @state}/>
+}
+
+pub view StateExplorer(sheet: Sheet, edit state: Int?) {
+  live chosen = sheet.outline.states.first_where(term => term.id == @state)
+  live its_moves = sheet.agreed.map(agreed => agreed.place).filter(place => place.state == @state)
 
   <div class="with-drawing">
-    <Drawing sheet={@sheet} current={@state} lit={@its_moves} on.pick={@state = value}/>
+    <Drawing sheet={sheet} current={@state} lit={@its_moves} on.pick={@state = value}/>
     <aside class="card stack">
       if @chosen is some(term) {
-        <StateDetails sheet={@sheet} state={term}/>
+        <StateDetails sheet={sheet} state={term}/>
       } else {
         <h2>"The agreed behavior"</h2>
         <p>
@@ -43,7 +48,7 @@ view StateDetails(sheet: Sheet, state: Term) {
     for term in sheet.outline.events {
       place = Place { state: state.id, event: term.id }
       <div>
-        <dt><a href={cell_address(sheet.id, place)}>{term.name}</a></dt>
+        <dt><a href={cell_address(sheet.id, place, release: sheet.release)}>{term.name}</a></dt>
         <dd>
           if sheet.answer(place) is some(answer) {
             <OutcomeLabel outcome={answer.outcome} outline={sheet.outline}/>

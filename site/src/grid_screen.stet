@@ -16,31 +16,44 @@ import ./squares { Square, Standing, cell_address, squares_of }
 
 pub view GridLayout(id: Text, children: view()) at "/sequences/{id}/grid" in SequenceLayout {
   live sheet = await Server.sequences.sheet(id)
-  live squares = squares_of(@sheet)
 
-  if @squares.size == 0 {
+  if @sheet.outline.events.is_empty() {
     <div class="empty">
       <h2>"There's nothing to ask yet"</h2>
       <p>"The grid needs at least one event."</p>
       <a class="button" href="/sequences/{id}/outline">"List the states and events"</a>
     </div>
   } else {
-    <div class="workbench">
-      <div class="stack">
-        <div class="row toolbar">
-          <Legend squares={@squares.values()}/>
-
-          // While a cell is open, its panel has these.
-          if router.segments().last() == "grid" { <NextLinks id={id} squares={@squares.values()}/> }
-        </div>
-        <Grid sheet={@sheet} squares={@squares}/>
-      </div>
-      children()
-    </div>
+    <Workbench sheet={@sheet}>children()</Workbench>
   }
 }
 
 view GridScreen(id: Text) at "/sequences/{id}/grid" in GridLayout {}
+
+pub view Workbench(sheet: Sheet, children: view()) {
+  live squares = squares_of(sheet)
+
+  <div class="workbench">
+    <div class="stack">
+      <div class="row toolbar">
+        if sheet.release is some(number) {
+          <span class="muted">
+            "Release {number} never changes. Open a cell for its note, and who proposed and agreed it."
+          </span>
+        } else {
+          <Legend squares={@squares.values()}/>
+
+          // While a cell is open, its panel has these.
+          if router.segments().last() == "grid" {
+            <NextLinks id={sheet.id} squares={@squares.values()}/>
+          }
+        }
+      </div>
+      <Grid sheet={sheet} squares={@squares}/>
+    </div>
+    children()
+  </div>
+}
 
 view Legend(squares: List<Square>) {
   <ul class="legend" aria-label="Progress">
@@ -114,7 +127,7 @@ fn neighbor(outline: Outline, place: Place, move: cells.Move) -> Place {
 pub fn square_id(place: Place) -> HtmlName { "square-{place.state}-{place.event}" }
 
 view SquareLink(sheet: Sheet, square: Square, ...a) {
-  live address = cell_address(sheet.id, square.place)
+  live address = cell_address(sheet.id, square.place, release: sheet.release)
   live standing = square.standing()
 
   <a

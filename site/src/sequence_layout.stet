@@ -17,6 +17,7 @@ pub view SequenceLayout(id: Text, children: view()) at "/sequences/{id}" in Shel
   live sheet = await Server.sequences.sheet(id)
   live details = @sheet.details
   live finding_count = @sheet.findings().count() + @sheet.changed_walks().size
+  live address: Href = "/sequences/{id}"
   var is_editing = false
 
   fn download() {
@@ -25,51 +26,32 @@ pub view SequenceLayout(id: Text, children: view()) at "/sequences/{id}" in Shel
   }
 
   <title>{@details.name}</title>
-  <main class="sequence">
-    <header class="row">
-      <hgroup>
-        <h1>
-          {@details.name}
-          if @sheet.is_archived { " "<span class="badge">"Archived"</span> }
-        </h1>
-        <p>
-          {@details.machine}
-          if not @details.purpose.is_blank() { " · {@details.purpose}" }
-        </p>
-      </hgroup>
-      <menus.Menu
-        class="ghost end"
-        aria-label="More"
-        placement={floating.Placement { align: :end }}
-      >
-        view label() {
-          <Icon name={icons.ellipsis}/><span class="wide-only">"More"</span>
-        }
-        if @me.may_design {
-          <menus.MenuItem on.click={@is_editing = true}>"Edit details"</menus.MenuItem>
-          <menus.MenuItem
-            on.click={await Server.sequences.set_archived(id, not @sheet.is_archived)}
-          >
-            if @sheet.is_archived { "Restore from the archive" } else { "Archive" }
-          </menus.MenuItem>
-        }
-        <menus.MenuItem on.click={await download()}>"Download as a spreadsheet"</menus.MenuItem>
-        <menus.MenuItem on.click={Window.print()}>"Print this screen"</menus.MenuItem>
-      </menus.Menu>
-    </header>
-    <nav aria-label="This sequence">
-      <Tab id={id} section="grid"><Icon name={icons.grid_3x3}/>"Grid"</Tab>
-      <Tab id={id} section="findings">
+  <Frame details={@details} label="This sequence">
+    view badge() {
+      if @sheet.is_archived { " "<span class="badge">"Archived"</span> }
+    }
+    view menu() {
+      if @me.may_design {
+        <menus.MenuItem on.click={@is_editing = true}>"Edit details"</menus.MenuItem>
+        <menus.MenuItem on.click={await Server.sequences.set_archived(id, not @sheet.is_archived)}>
+          if @sheet.is_archived { "Restore from the archive" } else { "Archive" }
+        </menus.MenuItem>
+      }
+      <menus.MenuItem on.click={await download()}>"Download as a spreadsheet"</menus.MenuItem>
+    }
+    view tabs() {
+      <Tab under={@address} section="grid"><Icon name={icons.grid_3x3}/>"Grid"</Tab>
+      <Tab under={@address} section="findings">
         <Icon name={icons.triangle_alert}/>"Findings"
         if @finding_count > 0 { <span class="badge danger">"{@finding_count}"</span> }
       </Tab>
-      <Tab id={id} section="drawing"><Icon name={icons.workflow}/>"Drawing"</Tab>
-      <Tab id={id} section="try"><Icon name={icons.play}/>"Try it"</Tab>
-      <Tab id={id} section="outline"><Icon name={icons.list}/>"States and events"</Tab>
-      <Tab id={id} section="history"><Icon name={icons.history}/>"History"</Tab>
-    </nav>
+      <Tab under={@address} section="drawing"><Icon name={icons.workflow}/>"Drawing"</Tab>
+      <Tab under={@address} section="try"><Icon name={icons.play}/>"Try it"</Tab>
+      <Tab under={@address} section="outline"><Icon name={icons.list}/>"States and events"</Tab>
+      <Tab under={@address} section="history"><Icon name={icons.history}/>"History"</Tab>
+    }
     children()
-  </main>
+  </Frame>
   if @is_editing {
     <DetailsDialog
       id={id}
@@ -80,11 +62,45 @@ pub view SequenceLayout(id: Text, children: view()) at "/sequences/{id}" in Shel
   }
 }
 
-view Tab(id: Text, section: Text, children: view()) {
-  <a
-    href="/sequences/{id}/{section}"
-    aria-current={if router.segments().get(2) == section { "page" }}
-  >
+// Goes around the screens of the working copy, and those of a release.
+pub view Frame(
+  details: Details,
+  label: Str,
+  badge: view(),
+  menu: view(),
+  tabs: view(),
+  children: view(),
+) {
+  <main class="sequence">
+    <header class="row">
+      <hgroup>
+        <h1>{details.name} badge()</h1>
+        <p>
+          {details.machine}
+          if not details.purpose.is_blank() { " · {details.purpose}" }
+        </p>
+      </hgroup>
+      <menus.Menu
+        class="ghost end"
+        aria-label="More"
+        placement={floating.Placement { align: :end }}
+      >
+        view label() {
+          <Icon name={icons.ellipsis}/><span class="wide-only">"More"</span>
+        }
+        menu()
+        <menus.MenuItem on.click={Window.print()}>"Print this screen"</menus.MenuItem>
+      </menus.Menu>
+    </header>
+    <nav aria-label={label}>tabs()</nav>
+    children()
+  </main>
+}
+
+pub view Tab(under: Href, section: Text, children: view()) {
+  live address: Href = "{under}/{section}"
+
+  <a href={@address} aria-current={if router.url.starts_with("{@address}") { "page" }}>
     children()
   </a>
 }

@@ -67,6 +67,7 @@ spec fn shows_answers(squares: Map<Place, Square>, agreed: [Agreed]) -> Bool {
   }
 }
 
-pub fn cell_address(id: Str, place: Place) -> Href {
-  "/sequences/{id}/grid/{place.state}/{place.event}"
+pub fn cell_address(id: Str, place: Place, release: Int? = none) -> Href {
+  number = release else return "/sequences/{id}/grid/{place.state}/{place.event}"
+  "/sequences/{id}/release/{number}/grid/{place.state}/{place.event}"
 }

@@ -18,8 +18,13 @@ view TryScreen(
 ) at "/sequences/{id}/try" in SequenceLayout {
   live me = await Server.account.me()
   live sheet = await Server.sequences.sheet(id)
-  live start = @from else @sheet.outline.rest
-  live walked = Trace(@sheet.behavior(), @start, @events)
+
+  <Stepper sheet={@sheet} may_design={@me.may_design} from={edit @from} events={edit @events}/>
+}
+
+pub view Stepper(sheet: Sheet, may_design: Bool, edit from: Int?, edit events: List<Int>) {
+  live start = @from else sheet.outline.rest
+  live walked = Trace(sheet.behavior(), @start, @events)
   live last_step: List<Place> = if @walked.steps.last() is some(step) { [step] } else { [] }
 
   fn start_in(state: Int) {
@@ -39,16 +44,16 @@ view TryScreen(
 
   <div class="with-drawing">
     <Drawing
-      sheet={@sheet}
+      sheet={sheet}
       current={@walked.state}
       lit={@last_step}
       on.pick={if @events.is_empty() { start_in(value) }}
     />
     <aside class="card stack">
-      <Position sheet={@sheet} state={@walked.state}/>
+      <Position sheet={sheet} state={@walked.state}/>
       <div class="events" role="group" aria-label="What happens next?">
-        for term in @sheet.outline.events {
-          is_blank = @sheet.answer(Place { state: @walked.state, event: term.id }) is none
+        for term in sheet.outline.events {
+          is_blank = sheet.answer(Place { state: @walked.state, event: term.id }) is none
           <button
             class.is-blank={is_blank}
             title={if is_blank { "Unanswered here" }}
@@ -59,7 +64,7 @@ view TryScreen(
         }
       </div>
       if @walked.blocked_by is some(event_id) {
-        <Blocked sheet={@sheet} place={Place { state: @walked.state, event: event_id }}/>
+        <Blocked sheet={sheet} place={Place { state: @walked.state, event: event_id }}/>
       }
       if @events.is_empty() {
         <p class="muted">
@@ -70,14 +75,14 @@ view TryScreen(
           <button class="small" on.click={undo()}><Icon name={icons.undo_2}/>"Step back"</button>
           <button class="small" on.click={start_in(@start)}>"Start again"</button>
         </div>
-        <Steps sheet={@sheet} start={@start} steps={@walked.steps}/>
-        if @me.may_design and @walked.ending() is some(ending) {
-          <SaveWalkForm id={id} start={@start} events={@events} ending={ending}/>
+        <Steps sheet={sheet} start={@start} steps={@walked.steps}/>
+        if may_design and @walked.ending() is some(ending) {
+          <SaveWalkForm id={sheet.id} start={@start} events={@events} ending={ending}/>
         }
       }
-      if not @sheet.walks.is_empty() {
+      if not sheet.walks.is_empty() {
         <h3>"Saved walks"</h3>
-        <WalkList sheet={@sheet} listed={@sheet.walks} may_remove={@me.may_design}/>
+        <WalkList sheet={sheet} listed={sheet.walks} may_remove={may_design}/>
       }
     </aside>
   </div>
@@ -112,7 +117,7 @@ view Blocked(sheet: Sheet, place: Place) {
         "Nothing has been agreed for {@words}, so the walk stops here."
       }
       " "
-      <a href={cell_address(sheet.id, place)}>"Open it in the grid"</a>
+      <a href={cell_address(sheet.id, place, release: sheet.release)}>"Open it in the grid"</a>
     </p>
   </div>
 }
