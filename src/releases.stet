@@ -1,8 +1,11 @@
-// Reading releases. All that's shown comes from the release's own row.
+// Reading and comparing releases. All that's shown of one comes from its own row.
+import calls
 import fields
 import server/backend { User }
 import ../share/snapshot { Snapshot }
 import ./access
+import ./comparison
+import ./comparison { Change }
 import ./state { Release, ReleaseRequest, State }
 
 pub data ShownReason { state: Text, text: Text }
@@ -20,6 +23,10 @@ pub data SignOff {
 
 pub SignOff is fields.Fields
 
+export query list(user: User, db: State, id: Text) -> List<SignOff> {
+  access.releases(db, user, id, sign_off)
+}
+
 pub data ShownRelease { sign_off: SignOff, design: Snapshot }
 
 export query open(user: User, db: State, id: Text, number: Int) -> ShownRelease {
@@ -32,6 +39,28 @@ export query open(user: User, db: State, id: Text, number: Int) -> ShownRelease 
 
   release = access.release(db, user, id, number)
   ShownRelease { sign_off: sign_off(number, release), design: release.request.design }
+}
+
+// With no `to`, it's with the working copy.
+pub data Comparison { from: Int, to: Int?, changes: List<Change> }
+
+export query compare(user: User, db: State, id: Text, from: Int, to: Int?) -> Comparison {
+  claim succeeds
+    == (db.design_of(id, from) is not none
+      and db.design_of(id, to) is not none
+      and if to is some(number) { from < number })
+  claim if succeeds {
+    db.design_of(id, from) is some(earlier)
+      and db.design_of(id, to) is some(later)
+      and comparison.lists_changes(result.changes, earlier, later)
+  }
+
+  if to is some(number) and number <= from {
+    fail calls.invalid("Compare a release with a later one, or with the working copy.")
+  }
+
+  changes = comparison.changes(access.design(db, user, id, from), access.design(db, user, id, to))
+  Comparison { from, to, changes }
 }
 
 fn sign_off(number: Int, release: Release) -> SignOff {

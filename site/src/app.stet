@@ -4,6 +4,7 @@ import site
 import ../../src/decisions
 import ./account_screen
 import ./cell_panel
+import ./changes_screen
 import ./drawing_screen
 import ./findings_screen
 import ./grid_screen
@@ -14,6 +15,7 @@ import ./outline_screen
 import ./people_screen
 import ./reading { Reading }
 import ./release_screens
+import ./releases_screen
 import ./reset_screens
 import ./sign_in { SignInForm }
 import ./try_screen

@@ -48,6 +48,7 @@ pub view SequenceLayout(id: Text, children: view()) at "/sequences/{id}" in Shel
       <Tab under={@address} section="drawing"><Icon name={icons.workflow}/>"Drawing"</Tab>
       <Tab under={@address} section="try"><Icon name={icons.play}/>"Try it"</Tab>
       <Tab under={@address} section="outline"><Icon name={icons.list}/>"States and events"</Tab>
+      <Tab under={@address} section="releases"><Icon name={icons.stamp}/>"Releases"</Tab>
       <Tab under={@address} section="history"><Icon name={icons.history}/>"History"</Tab>
     }
     children()

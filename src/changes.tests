@@ -1,0 +1,114 @@
+// Scenes of the list of releases, and of comparing them.
+import calls { Edit }
+import test_tabs { BrowserTab, css }
+import server/scenarios { becomes_true }
+import ../share/design { Details }
+import ../share/snapshot { Reason }
+import ./cutter { Cutter, done, restart, start, swinging }
+import ./decisions
+import ./main { play }
+import ./people { invited }
+import ./releases
+import ./sequences
+import ./terms { Wording }
+
+with scenarios, test_tabs
+
+pub fn changes_in(tab: BrowserTab) -> List<Text> {
+  tab.texts(css("tbody td")).chunks(3).map(cells => cells.join(" | "))
+}
+
+test "the tab lists each release, newest first, with its people, its note and its reasons" {
+  play(() => {
+    cutter = Cutter()
+    tab = cutter.team.open(invited("rita").0, "grid")
+    tab.click("Releases")
+    expect tab.is_visible("No releases yet")
+
+    _ = cutter.release("First machine")
+    cutter.team.settle(swinging, done, :stays)
+    reason = Reason { state: swinging, text: "Only a technician can free the arm" }
+    _ = cutter.sign(cutter.elena, cutter.request(cutter.paolo, "", [reason]))
+    expect becomes_true(15s, () => tab.count(css("tbody tr")) == 2)
+    expect tab.texts(css("tbody td:first-child")) == ["Release 2", "Release 1"]
+    expect tab.texts(css(".remarks p"))
+      == ["Swinging: Only a technician can free the arm", "First machine"]
+    expect tab.texts(css(".signature div")) == ["paolo", "elena", "giulia", "marco"]
+    expect tab.texts(css(".signature small")).all(when => when.contains("2027"))
+
+    tab.click("Release 1")
+    expect tab.texts(css("h1")) == ["Cutter change Release 1"]
+    tab.click("All releases")
+    expect tab.texts(css("main nav a[aria-current]")) == ["Releases"]
+  })
+}
+
+test "a renamed state, an added event and a new note are three changes" {
+  play(() => {
+    cutter = Cutter()
+    _ = cutter.release()
+    cutter.team.rename(cutter.marco, swinging, "Swinging", "Clamping")
+    cutter.team.settle(swinging, start, :stays, "Raise alarm 2010")
+    _ = cutter.giulia.send(Server.terms.add(cutter.id, :event, Wording { name: "Door opens" }))
+
+    tab = cutter.team.open(cutter.paolo, "releases")
+    tab.click("Compare release 1")
+    expect tab.texts(css("h2")) == ["3 changes from release 1 to the working copy"]
+    expect changes_in(tab) == [
+      "State reworded | Swinging | Clamping",
+      "Event added | None | Door opens",
+      "“Start” in “Clamping” | Stays | Stays — Raise alarm 2010",
+    ]
+  })
+}
+
+test "an outcome that's agreed again is no change, though each release credits its own people" {
+  play(() => {
+    cutter = Cutter()
+    (team, id) = (cutter.team, cutter.id)
+    _ = cutter.release()
+    cutter.take_back(cutter.marco)
+    tab = team.open(cutter.paolo, "releases/changes")
+    expect changes_in(tab) == ["“Start” in “Swinging” | Stays | Unanswered"]
+
+    team.propose(cutter.paolo, restart, :stays)
+    cutter.elena.send(Server.decisions.agree(id, team.opened(restart, "paolo")))
+    expect becomes_true(15s, () => tab.is_visible("No changes from release 1 to the working copy"))
+    expect cutter.refusal() == "Nothing has changed since release 1."
+
+    details = team.sheet().details
+    change = Edit.of(details, Details { ..details, machine: "VM 1000" })
+    _ = cutter.elena.send(Server.sequences.describe(id, change))
+    expect cutter.sign(cutter.marco, cutter.request(cutter.paolo)) == 2
+    team.rename(cutter.marco, done, "Done", "Finished")
+    tab.reload()
+    tab.type("To", "Release 2")
+    expect tab.texts(css("h2")) == ["1 change from release 1 to release 2"]
+    expect changes_in(tab) == ["Machine | VM 800 | VM 1000"]
+    tab.type("From", "Release 2")
+    expect changes_in(tab) == ["Event reworded | Done | Finished"]
+
+    for (number, people) in [
+      (1, "giulia, and agreed by marco"),
+      (2, "paolo, and agreed by elena"),
+    ] {
+      tab.visit("/sequences/{id}/release/{number}/grid/{swinging}/{start}")
+      expect tab.has_text(css(".answer small"), "Proposed by {people}")
+    }
+  })
+}
+
+test "a release is only compared with a later one that exists" {
+  play(() => {
+    cutter = Cutter()
+    _ = cutter.release()
+    cutter.team.rename(cutter.marco, done, "Done", "Finished")
+    _ = cutter.release()
+    for (from, to, kind) in [
+      (2, 1, "invalid"), (1, 1, "invalid"), (1, 3, "not_found"), (0, 1, "not_found"),
+    ] {
+      expect cutter.paolo.send(Server.releases.compare(cutter.id, from, to)) fails e
+        and e.kind.name == kind
+    }
+  })
+}
