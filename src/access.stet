@@ -39,6 +39,11 @@ pub fn release(db: State, _user: User, id: Str, number: Int) -> Release {
   db.releases.get((id, number)) else fail calls.not_found("There's no such release.")
 }
 
+// Hands the open request to `show`, if there is one, without copying its design.
+pub fn request<T: Owned>(db: State, _user: User, id: Str, show: fn(ReleaseRequest) -> T) -> T? {
+  db.requests.read(id, it => show(it))
+}
+
 // Hands each of a sequence's releases to `show`, newest first, without copying its design.
 pub fn releases<T: Owned>(db: State, _user: User, id: Str, show: fn(Int, Release) -> T) -> List<T> {
   db.releases.all().under(id).reversed().map(row => row.read(it => show(row.key().1, it)))

@@ -2,23 +2,94 @@
 import calls { Seen }
 import server/backend { Tx, User }
 import ../share/design { Note, Remark, Term }
-import ../share/snapshot { Reason }
+import ../share/snapshot { Reason, Snapshot }
 import ./access
 import ./account { name_of }
+import ./comparison
+import ./comparison { Change }
 import ./history
 import ./history { Deed }
 import ./readiness
+import ./releases
+import ./releases { ShownReason }
 import ./state { Release, ReleaseRequest, State }
 
-// What someone needs to see before they request a release.
-pub data Prospect { edit_count: Int, obstacles: List<Text>, cut_off: List<Term> }
+// How a design stands for release. `changes` are those since the `latest` release, if there is one.
+pub data Outlook { obstacles: List<Text>, latest: Int?, changes: List<Change>, proposals: Int }
+
+fn outlook(db: State, user: User, id: Str, design: Snapshot) -> Outlook {
+  claim if succeeds and db.latest_release(id) is some(latest) {
+    db.design_of(id, latest) is some(released)
+      and comparison.lists_changes(result.changes, released, design)
+  }
+
+  latest = db.latest_release(id)
+  changes = if latest is none {
+    []
+  } else {
+    comparison.changes(access.design(db, user, id, latest), design)
+  }
+
+  obstacles = readiness.obstacles(db, id, design)
+  Outlook { obstacles, latest, changes, proposals: db.proposals.count_under(id) }
+}
+
+// What someone sees before they request a release. The states that are `cut_off` need reasons.
+pub data Prospect { edit_count: Int, cut_off: List<Term>, outlook: Outlook }
 
 export query prospect(user: User, db: State, id: Text) -> Prospect {
   design = access.design(db, user, id)
   Prospect {
     edit_count: db.edit_count(id),
-    obstacles: readiness.obstacles(db, id, design),
     cut_off: design.cut_off(),
+    outlook: outlook(db, user, id, design),
+  }
+}
+
+pub data Pending { revision: Int, author: Text }
+
+export query pending(user: User, db: State, id: Text) -> Pending? {
+  access.request(db, user, id, it => Pending { revision: it.revision, author: it.author })
+}
+
+// `number` is the one that its release would have. `refusal` says why the person who is looking
+// can't sign it, and is none if they can.
+pub data ShownRequest {
+  number: Int,
+  author: Text,
+  at: Moment,
+  note: Text,
+  reasons: List<ShownReason>,
+  outlook: Outlook,
+  is_mine: Bool,
+  refusal: Text?,
+}
+
+// Returns none once the request with this revision has ended.
+export query open(user: User, db: State, id: Text, revision: Int) -> ShownRequest? {
+  // An engineer reads the request that this revision would sign.
+  claim if succeeds and result is some(shown) {
+    db.requests.row(id) is some(saved)
+      and saved.revision == revision
+      and shown.note == saved.note
+      and shown.reasons == releases.reasons_of(saved)
+      and if db.latest_release(id) is some(latest) {
+        db.design_of(id, latest) is some(released)
+          and comparison.lists_changes(shown.outlook.changes, released, saved.design)
+      }
+  }
+
+  request = try access.request(db, user, id, it => copy it)
+  if request.revision != revision { return none }
+  ShownRequest {
+    number: db.next_release(id),
+    author: request.author,
+    at: request.at,
+    note: request.note,
+    reasons: releases.reasons_of(request),
+    outlook: outlook(db, user, id, request.design),
+    is_mine: request.author_id == user.id,
+    refusal: access.signing_refusal(user.id, user.role, request.author_id).map(it => Text(it)),
   }
 }
 
@@ -75,7 +146,7 @@ export mutation decline(edit db: State, edit tx: Tx, id: Text, revision: Int, re
 export mutation sign(edit db: State, edit tx: Tx, id: Text, revision: Int) -> Int {
   request = access.request_to_sign(db, tx, id, revision)
   readiness.check(db, id, request.design, request.reasons)
-  number = (db.latest_release(id) else 0) + 1
+  number = db.next_release(id)
   end(edit db, edit tx, id, request.author, :signed, "Release {number}")
   db.releases.insert((id, number), Release {
     request,

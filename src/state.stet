@@ -288,6 +288,8 @@ pub fn State.latest_release(self, id: Str) -> Int? {
   @releases.all().under(id).keys().map(key => key.1).max()
 }
 
+pub fn State.next_release(self, id: Str) -> Int { (@latest_release(id) else 0) + 1 }
+
 // The design as it stands, or none if there's no such sequence.
 pub fn State.working_copy(self, id: Str) -> Snapshot? {
   claim if result is some(design) { @has_design(id, design) } else { @sequences.row(id) is none }

@@ -16,6 +16,7 @@ import ./people_screen
 import ./reading { Reading }
 import ./release_screens
 import ./releases_screen
+import ./request_screens
 import ./reset_screens
 import ./sign_in { SignInForm }
 import ./try_screen

@@ -45,15 +45,20 @@ pub fn count_of(changes: [Change]) -> Text {
 }
 
 pub view ChangeTable(changes: List<Change>) {
-  live columns = [("about", "What"), ("before", "Before"), ("after", "After")]
-    .map(((field, label)) => data_table.column(field, label, sortable: false, cell_class: "wrap"))
+  live columns = [("about", "What"), ("before", "Before"), ("after", "After")].map(
+    ((field, label)) => data_table.column(field, label, sortable: false, cell_class: "wrap")
+  )
   live table = data_table.table(changes, change => "{change.number}", @columns)
 
   if changes.is_empty() { return }
   <data_table.Table table={@table} label="Changes">
     view cell(change, field) {
       words = @table.cell_text(change, field)
-      if words.is_blank() { <span class="muted">"None"</span> } else { <span class="words">{words}</span> }
+      if words.is_blank() {
+        <span class="muted">"None"</span>
+      } else {
+        <span class="words">{words}</span>
+      }
     }
   </data_table.Table>
   <data_table.Footer table={@table}/>

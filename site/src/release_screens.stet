@@ -40,7 +40,9 @@ view ReleaseLayout(
       <Tab under={@address} section="drawing"><Icon name={icons.workflow}/>"Drawing"</Tab>
       <Tab under={@address} section="try"><Icon name={icons.play}/>"Try it"</Tab>
       <Tab under={@address} section="sign-off"><Icon name={icons.stamp}/>"Sign-off"</Tab>
-      <Tab under="/sequences/{id}" section="releases"><Icon name={icons.undo_2}/>"All releases"</Tab>
+      <Tab under="/sequences/{id}" section="releases">
+        <Icon name={icons.undo_2}/>"All releases"
+      </Tab>
     }
     children()
   </Frame>

@@ -1,17 +1,36 @@
 // The tab that lists a sequence's releases.
 import locale
 import extra/data_table
+import ../../src/account
 import ../../src/releases { SignOff }
+import ../../src/requests
 import ./release_screens { Remarks }
 import ./sequence_layout { SequenceLayout }
 
 view ReleasesScreen(id: Text) at "/sequences/{id}/releases" in SequenceLayout {
+  live me = await Server.account.me()
   live listed = await Server.releases.list(id)
+  live pending = await Server.requests.pending(id)
+
+  if @pending is some(request) {
+    <div class="card row">
+      <span>"{request.author} has requested a release."</span>
+      <a class="button primary end" href="/sequences/{id}/releases/request/{request.revision}">
+        "Open the request"
+      </a>
+    </div>
+  } else if @me.may_design {
+    <div class="row">
+      <a class="button primary" href="/sequences/{id}/releases/request">"Request a release"</a>
+    </div>
+  }
 
   if @listed.is_empty() {
     <div class="empty">
       <h2>"No releases yet"</h2>
-      <p>"A release is a numbered copy of the design, which an engineer has signed. It never changes."</p>
+      <p>
+        "A release is a numbered copy of the design, which an engineer has signed. It never changes."
+      </p>
     </div>
   } else {
     <ReleaseTable id={id} listed={@listed}/>

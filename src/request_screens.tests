@@ -1,0 +1,149 @@
+// Scenes of requesting and signing a release, played through the page.
+import calls { Seen }
+import test_tabs { BrowserTab, css }
+import server/scenarios { TestClient, becomes_true, wait }
+import ../share/outcomes { Answer, Place }
+import ./account { signed_in }
+import ./cells
+import ./changes { changes_in }
+import ./cutter { Cutter, at_rest, done, restart, start, swinging }
+import ./decisions
+import ./main { play }
+import ./people { invited }
+import ./proposals
+import ./releases
+
+with scenarios, test_tabs
+
+fn open_request(cutter: Cutter, person: TestClient) -> BrowserTab {
+  tab = cutter.team.open(person, "releases")
+  tab.click("Open the request")
+  tab
+}
+
+fn buttons(tab: BrowserTab) -> List<Text> { tab.texts(css("section button")) }
+
+test "a programmer gives a reason for a trap, and an engineer reads it and signs" {
+  play(() => {
+    cutter = Cutter()
+    cutter.team.settle(swinging, done, :stays)
+    expect not cutter.team.open(invited("rita").0, "releases").is_visible("Request a release")
+    giulia = cutter.team.open(cutter.giulia, "releases")
+    giulia.click("Request a release")
+    giulia.type("Note (optional)", "First machine")
+    giulia.click("Send request")
+    expect giulia.count(css(".field-error")) == 1 and cutter.requests().is_empty()
+    giulia.type(
+      "“Swinging” is unreachable or has no way back. Why is that right?",
+      "Only a technician can free the arm",
+    )
+    giulia.click("Send request")
+    expect buttons(giulia) == ["Withdraw"]
+    expect buttons(open_request(cutter, each(cutter.paolo, signed_in("admin")))).is_empty()
+
+    remarks: List<Text> = ["First machine", "Swinging: Only a technician can free the arm"]
+    marco = open_request(cutter, cutter.marco)
+    expect marco.texts(css("h2")) == ["giulia's request for release 1", "This is the first release"]
+    expect marco.texts(css(".remarks p")) == remarks
+    expect marco.has_text(css(".contents"), "No proposals are open.")
+    marco.set_network(each(:ok, :lost_reply(1)))
+    marco.click("Sign release 1")
+    expect becomes_true(30s, () => marco.texts(css("h1")) == ["Cutter change Release 1"])
+    expect marco.texts(css(".remarks p")) == remarks
+  })
+}
+
+test "the form says what's in the way, and its first press after an edit is stopped" {
+  play(() => {
+    cutter = Cutter()
+    (team, id) = (cutter.team, cutter.id)
+    _ = cutter.release()
+    tab = team.open(cutter.giulia, "releases/request")
+    expect tab.texts(css(".obstacles li")) == ["Nothing has changed since release 1."]
+    tab.type("Note (optional)", "Second machine")
+
+    team.rename(cutter.marco, swinging, "Swinging", "Clamping")
+    expect becomes_true(15s, () => changes_in(tab) == ["State reworded | Swinging | Clamping"])
+    wait(5s)
+    tab.click("Send request")
+    expect cutter.requests().size == 2
+    tab.click("Send request")
+    expect cutter.requests()[2] == "giulia requested Second machine"
+
+    marco = open_request(cutter, cutter.marco)
+    expect marco.texts(css("h2")) == ["giulia's request for release 2", "1 change since release 1"]
+    expect changes_in(marco) == ["State reworded | Swinging | Clamping"]
+  })
+}
+
+test "an engineer's own request is withdrawn, or decided by another" {
+  play(() => {
+    cutter = Cutter()
+    _ = cutter.request(cutter.marco)
+    expect buttons(open_request(cutter, cutter.marco)) == ["Decline…", "Withdraw"]
+    elena = open_request(cutter, cutter.elena)
+    elena.click("Decline…")
+    elena.type("Why shouldn't it be released?", "Wait for the trial run")
+    elena.click("Decline the request")
+    _ = cutter.request(cutter.marco)
+    open_request(cutter, cutter.marco).click("Withdraw")
+    elena.click("See how it ended")
+    expect elena.texts(css("tbody td:nth-child(2)"))[..4]
+      == ["Withdrew a request", "Requested a release", "Declined a request", "Requested a release"]
+  })
+}
+
+test "open proposals are counted, and are no part of the release" {
+  play(() => {
+    cutter = Cutter()
+    (team, id, elena) = (cutter.team, cutter.id, cutter.elena)
+    _ = cutter.request(cutter.giulia)
+    alarm = Answer { outcome: :stays, note: "Raise alarm 2010" }
+    cutter.paolo.send(Server.proposals.propose(id, restart, alarm))
+    elena.send(Server.decisions.object(id, team.opened(restart, "paolo"), "No."))
+    tab = open_request(cutter, cutter.marco)
+    expect tab.texts(css(".obstacles li"))
+      == ["An objection stands to what's agreed for “Start” in “Swinging”."]
+
+    objection = elena.send(Server.cells.open(id, restart)).objections[0].version
+    elena.send(Server.decisions.lift(id, Seen.of(objection), "It's harmless."))
+    finishing = Place { state: swinging, event: done }
+    team.propose(cutter.paolo, finishing, :stays)
+    elena.send(Server.decisions.object(id, team.opened(finishing, "paolo"), "It would be stuck."))
+    expect becomes_true(15s, () => tab.has_text(css(".contents"), "2 proposals are open"))
+    expect tab.count(css(".obstacles")) == 0
+    tab.click("Sign release 1")
+
+    released = elena.send(Server.releases.open(id, 1)).design.agreed
+    expect released.values().map(it => it.answer) == [
+      Answer { outcome: :goes_to(swinging) },
+      Answer { outcome: :cannot_happen, note: "Nothing is moving" },
+      Answer { outcome: :stays },
+      Answer { outcome: :goes_to(at_rest) },
+    ]
+    expect team.sheet().proposed.size == 2
+      and team.sheet().objected.map(it => it.place) == [finishing]
+  })
+}
+
+test "a later request never takes the place of the one that an engineer opened" {
+  play(() => {
+    cutter = Cutter()
+    _ = cutter.request(cutter.giulia)
+    tab = open_request(cutter, cutter.marco)
+    tab.set_network(:late_request(20s))
+    tab.click("Sign release 1")
+    cutter.team.rename(cutter.elena, swinging, "Swinging", "Clamping")
+    cutter.team.rename(cutter.elena, swinging, "Clamping", "Swinging")
+    _ = cutter.request(cutter.giulia)
+    tab.set_network(:ok)
+    wait(1m)
+    expect tab.is_visible("This request is no longer open") and not tab.is_visible("Sign release 1")
+    expect cutter.marco.send(Server.releases.list(cutter.id)).is_empty()
+
+    tab.click("Releases")
+    tab.click("Open the request")
+    tab.click("Sign release 1")
+    expect tab.texts(css("h1")) == ["Cutter change Release 1"]
+  })
+}
