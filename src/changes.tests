@@ -1,9 +1,10 @@
 // Scenes of the list of releases, and of comparing them.
 import calls { Edit }
 import test_tabs { BrowserTab, css }
-import server/scenarios { becomes_true }
+import server/scenarios { TestClient, becomes_true }
 import ../share/design { Details }
 import ../share/snapshot { Reason }
+import ./account { signed_in }
 import ./cutter { Cutter, done, restart, start, swinging }
 import ./decisions
 import ./main { play }
@@ -110,5 +111,35 @@ test "a release is only compared with a later one that exists" {
       expect cutter.paolo.send(Server.releases.compare(cutter.id, from, to)) fails e
         and e.kind.name == kind
     }
+  })
+}
+
+// The last two cells of the sequence's row on the first screen.
+fn status(person: TestClient) -> Text {
+  person.open_tab("/").texts(css("tbody td"))[4..].join(" | ").trim()
+}
+
+test "the first screen has the latest release, whether it has changed, and who a request waits for" {
+  play(() => {
+    cutter = Cutter()
+    (team, giulia, marco, elena) = (cutter.team, cutter.giulia, cutter.marco, cutter.elena)
+    revision = cutter.request(giulia, "First machine")
+    expect [marco, elena].all(person => status(person) == "None yet | 1 release to sign")
+    expect [giulia, cutter.paolo, signed_in("admin")].all(person => status(person) == "None yet |")
+
+    _ = cutter.sign(marco, revision)
+    giulia.send(Server.terms.move(cutter.id, done, start))
+    expect status(elena) == "Release 1 Unchanged |"
+    team.rename(marco, swinging, "Swinging", "Clamping")
+    expect status(elena) == "Release 1 Changed since |"
+    team.rename(marco, swinging, "Clamping", "Swinging")
+    expect status(elena) == "Release 1 Unchanged |"
+
+    team.settle(swinging, start, :stays, "Raise alarm 2010")
+    second = cutter.request(marco)
+    expect status(marco) == "Release 1 Changed since |"
+    expect status(elena) == "Release 1 Changed since | 1 release to sign"
+    _ = cutter.sign(elena, second)
+    expect status(elena) == "Release 2 Unchanged |"
   })
 }

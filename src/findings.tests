@@ -66,8 +66,8 @@ test "the first screen has each sequence's figures, and what's waiting for this 
     team.marco.send(Server.terms.set_rest(team.id, unclamping))
     (marco, giulia) = (team.marco.open_tab("/"), team.giulia.open_tab("/"))
     expect marco.texts(css("tbody td"))
-      == ["Cutter change", "VM 800", "2 of 6", "2 unreachable", "1 to review"]
-    expect giulia.texts(css("tbody td"))[4] == ""
+      == ["Cutter change", "VM 800", "2 of 6", "2 unreachable", "None yet", "1 to review"]
+    expect giulia.texts(css("tbody td"))[5] == ""
 
     team.marco.send(
       Server.decisions.object(team.id, team.opened(way_back), "Not with the door open.")
@@ -75,9 +75,9 @@ test "the first screen has each sequence's figures, and what's waiting for this 
     team.marco.send(Server.terms.set_rest(team.id, swinging))
     expect becomes_true(
       15s,
-      () => giulia.texts(css("tbody td"))[3..] == ["2 with no way back", "1 objection"],
+      () => giulia.texts(css("tbody td"))[3..] == ["2 with no way back", "None yet", "1 objection"],
     )
-    expect becomes_true(15s, () => marco.texts(css("tbody td"))[4] == "")
+    expect becomes_true(15s, () => marco.texts(css("tbody td"))[5] == "")
   })
 }
 

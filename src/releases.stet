@@ -6,6 +6,8 @@ import ../share/snapshot { Snapshot }
 import ./access
 import ./comparison
 import ./comparison { Change }
+import ./readiness
+import ./roles { Role }
 import ./state { Release, ReleaseRequest, State }
 
 pub data ShownReason { state: Text, text: Text }
@@ -61,6 +63,36 @@ export query compare(user: User, db: State, id: Text, from: Int, to: Int?) -> Co
 
   changes = comparison.changes(access.design(db, user, id, from), access.design(db, user, id, to))
   Comparison { from, to, changes }
+}
+
+// What the first screen says about a sequence's releases. `has_changed` is since the `latest`, and
+// `awaits_me` says that a request waits for the person who is looking to sign it.
+pub data ReleaseStatus { latest: Int?, has_changed: Bool, awaits_me: Bool }
+
+pub ReleaseStatus is fields.Fields
+
+pub fn status(db: State, user: User, id: Str) -> ReleaseStatus {
+  claim result.latest == db.latest_release(id)
+  claim result.has_changed
+    == (result.latest is some(number)
+      and db.working_copy(id) is some(design)
+      and readiness.has_changed(db, id, number, design))
+  claim result.awaits_me
+    == (db.requests.row(id) is some(request)
+      and user.role == Role.engineer.rank
+      and request.author_id != user.id)
+
+  latest = db.latest_release(id)
+  has_changed = latest is some(number)
+    and db.working_copy(id) is some(design)
+    and readiness.differs_from_release(db, id, number, design)
+  may_sign = access.request(
+    db,
+    user,
+    id,
+    it => access.signing_refusal(user.id, user.role, it.author_id) is none,
+  )
+  ReleaseStatus { latest, has_changed, awaits_me: may_sign == true }
 }
 
 fn sign_off(number: Int, release: Release) -> SignOff {

@@ -9,6 +9,8 @@ import ../share/outcomes { Place }
 import ../share/sheet { Agreed, Objected, Proposed, SavedWalk, Sheet }
 import ./access
 import ./history
+import ./releases
+import ./releases { ReleaseStatus }
 import ./requests
 import ./state { database, ObjectionKey, Sequence, State }
 
@@ -23,6 +25,7 @@ pub data Summary {
   no_way_back: Int,
   to_review: Int,
   objections: Int,
+  release: ReleaseStatus,
 }
 
 pub Summary is fields.Fields
@@ -48,18 +51,20 @@ export query list(user: User, request: Request) -> List<Summary> {
 fn summaries(db: State, accounts: Members, user: User) -> List<Summary> {
   claim succeeds and are_summaries_of(result, db, accounts, user)
 
-  access.sequences(db, user)
-    .map(((id, sequence)) => summary_of(sheet_of(db, accounts, user, id, sequence)))
+  access.sequences(db, user).map(((id, sequence)) => {
+    summary_of(sheet_of(db, accounts, user, id, sequence), releases.status(db, user, id))
+  })
 }
 
 spec fn are_summaries_of(listed: [Summary], db: State, accounts: Members, user: User) -> Bool {
   listed.size == db.sequences.entries().size and every i, (id, sequence) in db.sequences.entries() {
-    listed[i] == summary_of(sheet_of(db, accounts, user, id, sequence))
+    listed[i]
+      == summary_of(sheet_of(db, accounts, user, id, sequence), releases.status(db, user, id))
   }
 }
 
-fn summary_of(shown: Sheet) -> Summary {
-  claim result.id == shown.id and result.agreed == shown.agreed.size
+fn summary_of(shown: Sheet, release: ReleaseStatus) -> Summary {
+  claim result.id == shown.id and result.agreed == shown.agreed.size and result.release == release
   claim result.combinations == outcomes.places(shown.outline).size
   claim result.unreachable == shown.findings().unreachable.size
   claim result.no_way_back == shown.findings().no_way_back.size
@@ -75,6 +80,7 @@ fn summary_of(shown: Sheet) -> Summary {
     no_way_back: found.no_way_back.size,
     to_review: shown.proposed.count(it => it.awaits_me),
     objections: shown.proposed.count(it => it.is_mine and it.is_objected),
+    release,
   }
 }
 

@@ -9,6 +9,7 @@ pub view SequenceTable(summaries: List<Summary>, children: view()) {
     data_table.column("details.machine", "Machine", filter: true, cell_class: "wrap"),
     data_table.column("progress", "Agreed", has_data: false),
     data_table.column("findings", "States", has_data: false),
+    data_table.column("latest", "Release", has_data: false),
     data_table.column("waiting", "Waiting for you", has_data: false),
   ]
   live table =
@@ -23,6 +24,7 @@ pub view SequenceTable(summaries: List<Summary>, children: view()) {
         </a>
         "progress" => <Progress summary={summary}/>
         "findings" => <StateFindings summary={summary}/>
+        "latest" => <LatestRelease summary={summary}/>
         "waiting" => <Waiting summary={summary}/>
         else => "{@table.cell_text(summary, field)}"
       }
@@ -53,8 +55,24 @@ view StateFindings(summary: Summary) {
   </span>
 }
 
+view LatestRelease(summary: Summary) {
+  <span class="row release">
+    if summary.release.latest is some(number) {
+      "Release {number} "
+      if summary.release.has_changed {
+        <span class="badge warning">"Changed since"</span>
+      } else {
+        <span class="muted">"Unchanged"</span>
+      }
+    } else {
+      <span class="muted">"None yet"</span>
+    }
+  </span>
+}
+
 view Waiting(summary: Summary) {
   <span class="row">
+    if summary.release.awaits_me { <span class="badge primary">"1 release to sign"</span> }
     if summary.to_review > 0 {
       <span class="badge primary">"{summary.to_review} to review"</span>
     }
