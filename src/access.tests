@@ -1,4 +1,4 @@
-import calls { Edit }
+import calls { Edit, Seen }
 import extra/data_table
 import server/access_test { Customer }
 import server/scenarios { anonymous }
@@ -11,9 +11,12 @@ import ./history
 import ./main { play }
 import ./people { invited }
 import ./proposals
+import ./releases
+import ./requests
 import ./sequences
 import ./spreadsheet
 import ./team { Team, at_rest, change_asked, starting, swinging, unclamping }
+import ./terms { Wording }
 import ./walks
 import ./decisions
 
@@ -59,6 +62,9 @@ test "only an admin can tell what a member's email address is" with scenarios {
     team.propose(team.giulia, starting, :stays)
     team.marco.send(Server.decisions.object(team.id, team.opened(starting), "It has to start."))
     team.marco.send(Server.decisions.dismiss(team.id, team.opened(starting)))
+    release_and_request(team)
+    own = team.opened(starting, "marco").value.revision
+    team.marco.send(Server.proposals.withdraw(team.id, starting, Seen.of(own)))
   })
 }
 
@@ -73,13 +79,16 @@ test "a stranger, or someone who has left, can't tell what work has been done" w
       team.settle(at_rest, change_asked, :goes_to(swinging))
       team.propose(team.giulia, starting, :stays)
       team.giulia.send(Server.walks.save(team.id, at_rest, [change_asked], swinging, "Start"))
+      release_and_request(team)
       team.giulia.post_call(Server.sequences.start(Details { name: "Homing", machine: "VM 900" }))
     })
 
-    // The test can't make up this call, whose arguments have to fit each other.
+    // The test can't make up these calls, whose arguments have to fit each other.
     change = Edit.of(Answer { outcome: :stays }, Answer { outcome: :goes_to(unclamping) })
     for outsider in [anonymous(), leaver] {
       _ = outsider.post_call(Server.proposals.revise(team.id, starting, change))
+      _ = outsider.post_call(Server.cells.open(team.id, starting))
+      _ = outsider.post_call(Server.requests.submit(team.id, Seen.of(4), "", []))
     }
   })
 }
@@ -95,11 +104,30 @@ test "a stranger, or someone who has left, can't read any part of a sequence" wi
         outsider.post_call(Server.cells.open(team.id, starting)).status(),
         outsider.post_call(Server.history.search(team.id, data_table.Query {})).status(),
         outsider.post_call(Server.spreadsheet.agreed_behavior(team.id)).status(),
+        outsider.post_call(Server.releases.list(team.id)).status(),
+        outsider.post_call(Server.releases.open(team.id, 1)).status(),
+        outsider.post_call(Server.releases.compare(team.id, 1, none)).status(),
+        outsider.post_call(Server.requests.prospect(team.id)).status(),
+        outsider.post_call(Server.requests.pending(team.id)).status(),
+        outsider.post_call(Server.requests.open(team.id, 1)).status(),
+        outsider.post_call(Server.requests.submit(team.id, Seen.of(4), "", [])).status(),
         outsider.post_call(Server.cells.comment(team.id, starting, "Hello")).status(),
       ]
       expect statuses.all(status => status == 401)
     }
   })
+}
+
+// Starts a sequence that's released once, and has an open request for a second release.
+fn release_and_request(team: Team) {
+  (giulia, marco) = (team.giulia, team.marco)
+  id = giulia.send(Server.sequences.start(Details { name: "Idling", machine: "VM 800" }))
+  event = giulia.send(Server.terms.add(id, :event, Wording { name: "Start" }))
+  Team { ..team, id }.settle(at_rest, event, :stays)
+  request = giulia.send(Server.requests.submit(id, Seen.of(2), "First machine", []))
+  _ = marco.send(Server.requests.sign(id, request))
+  Team { ..team, id }.settle(at_rest, event, :stays, "Beep.")
+  _ = marco.send(Server.requests.submit(id, Seen.of(3), "Second machine", []))
 }
 
 // This is called for each of two users, on one server.
