@@ -1,6 +1,7 @@
 """What the scripts use to start the built server and call it."""
 import http.client, json, os, re, subprocess, time
 
+SIZE = 50  # the most states, and the most events
 PORT = int(os.environ["PORT"])
 SETTINGS = {"ADMIN_EMAIL": "admin@example.com", "ADMIN_PASSWORD": "a-password", "SMTP": "log"}
 
@@ -51,3 +52,30 @@ def invite(admin, name, role):
     [code] = wait_for("the invitation", lambda: links()[sent:])
     Person().call("reset/set_password", code=code, password="a-password")
     return Person(email)
+
+
+def settle(admin, engineer, id, place, answer):
+    admin.call("proposals/propose", id=id, place=place, answer=answer)
+    version = engineer.call("cells/open", id=id, place=place)["proposals"][0]["version"]
+    engineer.call("decisions/agree", id=id, opened=version)
+
+
+def fill_grid(admin, engineer, note):
+    """Each event leads to its own state, apart from in the last state, which is a trap."""
+    id = admin.call("sequences/start", details={"name": "Largest", "machine": "VM 800"})
+    add = lambda kind, n: admin.call("terms/add", id=id, kind=kind, wording={"name": f"{kind} {n}"})
+    states = [1] + [add("state", n) for n in range(1, SIZE)]
+    for target in states:
+        event = add("event", target)
+        for state in states:
+            place = {"state": state, "event": event}
+            outcome = "stays" if state in (target, states[-1]) else {"goes_to": target}
+            settle(admin, engineer, id, place, {"outcome": outcome, "note": note})
+    return id
+
+
+def timed(person, export, **arguments):
+    began = time.monotonic()
+    result = person.call(export, **arguments)
+    print(f"{export} took {time.monotonic() - began:.3f} s")
+    return result

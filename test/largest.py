@@ -2,34 +2,9 @@
 """Fills the largest grid that's allowed through the built server, and reads it back after a restart.
 Then it objects to an outcome in every cell, and to every outcome in one.
 Last, it reviews a combination whose discussion is larger than the memory that one request may use."""
-import time
-from driver import Person, invite, is_up, start_server, wait_for
+from driver import SIZE, Person, fill_grid, invite, is_up, start_server, timed, wait_for
 
-SIZE = 50
 COMMENTS = 70_000  # of 4 KB each
-
-
-def fill_grid(admin, engineer):
-    """Each event leads to its own state, apart from in the last state, which is a trap."""
-    id = admin.call("sequences/start", details={"name": "Largest", "machine": "VM 800"})
-    add = lambda kind, n: admin.call("terms/add", id=id, kind=kind, wording={"name": f"{kind} {n}"})
-    states = [1] + [add("state", n) for n in range(1, SIZE)]
-    for target in states:
-        event = add("event", target)
-        for state in states:
-            place = {"state": state, "event": event}
-            outcome = "stays" if state in (target, states[-1]) else {"goes_to": target}
-            admin.call("proposals/propose", id=id, place=place, answer={"outcome": outcome, "note": "n" * 500})
-            version = engineer.call("cells/open", id=id, place=place)["proposals"][0]["version"]
-            engineer.call("decisions/agree", id=id, opened=version)
-    return id
-
-
-def timed(person, export, **arguments):
-    began = time.monotonic()
-    result = person.call(export, **arguments)
-    print(f"{export} took {time.monotonic() - began:.3f} s")
-    return result
 
 
 def object_everywhere(admin, engineer, id):
@@ -71,7 +46,7 @@ server = start_server()
 try:
     wait_for("the server", is_up)
     admin = Person("admin@example.com")
-    id = fill_grid(admin, invite(admin, "Marco", "engineer"))
+    id = fill_grid(admin, invite(admin, "Marco", "engineer"), "n" * 500)
 
     server.kill()
     server.wait()
