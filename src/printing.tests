@@ -3,6 +3,8 @@ import test_tabs { css }
 import server/scenarios
 import ../share/design { Name }
 import ./cells
+import ./cutter
+import ./cutter { Cutter }
 import ./main { play }
 import ./team { Team, at_rest, change_asked, door_opens, starting }
 import ./terms { Wording }
@@ -57,5 +59,17 @@ test "every screen is printed to its end, however long it is" {
         expect parts.all(part => part.y + part.height <= whole.y + whole.height)
       }
     }
+  })
+}
+
+test "a release is printed with its number, and its open cell under the grid" {
+  play(() => {
+    released = Cutter()
+    _ = released.release()
+    tab = released.team.open(released.marco, "release/1/grid/{cutter.at_rest}/{cutter.done}")
+    tab.resize(papers[0].0, papers[0].1)
+    tab.set_printing(true)
+    (grid, panel) = (tab.bounding_box(css("table")), tab.bounding_box(css("aside")))
+    expect tab.is_visible("Release 1") and panel.y >= grid.y + grid.height
   })
 }

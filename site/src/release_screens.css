@@ -1,2 +1,5 @@
 .remarks { display: grid; gap: .25rem; overflow-wrap: anywhere }
 .remarks p { margin: 0; white-space: pre-line }
+
+/* Nobody should take a release for the working copy. */
+.release { padding: .15em .45em; font-size: .75em; font-weight: 600; border: 1px solid }

@@ -39,7 +39,7 @@ view ReleasesScreen(id: Text) at "/sequences/{id}/releases" in SequenceLayout {
 
 view ReleaseTable(id: Text, listed: List<SignOff>) {
   live columns = [
-    data_table.column("number", "Release", sortable: false),
+    data_table.column("release", "Release", has_data: false),
     data_table.column("note", "Note and reasons", sortable: false, cell_class: "wrap"),
     data_table.column("author", "Requested by", sortable: false),
     data_table.column("engineer", "Signed by", sortable: false),
@@ -50,7 +50,7 @@ view ReleaseTable(id: Text, listed: List<SignOff>) {
   <data_table.Table table={@table} label="Releases">
     view cell(it, field) {
       match field {
-        "number" => <a href="/sequences/{id}/release/{it.number}/grid">"Release {it.number}"</a>
+        "release" => <a href="/sequences/{id}/release/{it.number}/grid">"Release {it.number}"</a>
         "note" => <Remarks note={it.note} reasons={it.reasons}/>
         "author" => <Signature name={it.author} at={it.requested_at}/>
         "engineer" => <Signature name={it.engineer} at={it.signed_at}/>

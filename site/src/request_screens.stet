@@ -118,7 +118,7 @@ view WhatIsReleased(id: Text, outlook: Outlook) {
       <h2>"This is the first release"</h2>
     }
     <p>
-      "It has all that's agreed in " <a href="/sequences/{id}/grid">"the grid"</a> ". "
+      "The release has all that's agreed in " <a href="/sequences/{id}/grid">"the grid"</a> ". "
       match outlook.proposals {
         0 => "No proposals are open."
         1 => "1 proposal is open, and is no part of it."
