@@ -44,9 +44,13 @@ pub fn request<T: Owned>(db: State, _user: User, id: Str, show: fn(ReleaseReques
   db.requests.read(id, it => show(it))
 }
 
-// Hands each of a sequence's releases to `show`, newest first, without copying its design.
-pub fn releases<T: Owned>(db: State, _user: User, id: Str, show: fn(Int, Release) -> T) -> List<T> {
-  db.releases.all().under(id).reversed().map(row => row.read(it => show(row.key().1, it)))
+// Newest first.
+pub fn release_numbers(db: State, _user: User, id: Str) -> List<Int> {
+  claim every number: Int {
+    result.has(number) == (db.releases.row((id, number)) is not none)
+  }
+
+  db.releases.all().under(id).keys().map(key => key.1).reversed()
 }
 
 // Returns the design of the release with this number, or else the working copy.

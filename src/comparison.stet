@@ -96,6 +96,15 @@ spec fn differ(before: Str, after: Str) -> Bool {
   before != after and likeness.as_shown(before) != likeness.as_shown(after)
 }
 
+// Whoever is told that nothing has changed won't reprogram the machine, so it has to do the same.
+pub proof fn no_changes_hide_nothing(earlier: Snapshot, later: Snapshot, place: Place) {
+  claim if changes(earlier, later).is_empty() {
+    earlier.outline.rest == later.outline.rest
+      and earlier.behavior().outcome(place.state, place.event)
+        == later.behavior().outcome(place.state, place.event)
+  }
+}
+
 // A change in words. `before` or `after` is "" if there was or is no such thing.
 pub data Change { key number: Int, about: Text, before: Text, after: Text }
 

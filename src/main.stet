@@ -15,6 +15,7 @@ import server/rules
 import server/saved_state
 import ./decisions
 import ./people
+import ./requests
 import ./routes
 import ./state { database }
 
@@ -22,7 +23,10 @@ import ./state { database }
 // nothing else can write an agreement.
 claim never uses state.State.put_agreement except [decisions.agree]
 
-// Nor can another mutation make up a version, and pass it to `agree` as one that was opened.
+// Nor can they see which request an engineer opened, or what's in its way. `sign` checks both.
+claim never uses state.State.add_release except [requests.sign]
+
+// No other mutation can make up a version, and pass it to `agree` as one that was opened.
 claim never uses calls.Seen.of
 
 fn main() {

@@ -1,12 +1,13 @@
 // Whether a design may be released. Requesting and signing both ask this.
 import calls
+import ../share/behavior { Behavior }
 import ../share/design { Term }
 import ../share/snapshot { Reason, Snapshot }
 import ../share/traces { Trace }
 import ./comparison
 import ./comparison { Part }
 import ./likeness
-import ./state { ObjectionKey, State }
+import ./state { ObjectionKey, State, Walk }
 
 // Refuses the call, and says all that's in the way.
 pub fn check(db: State, id: Str, design: Snapshot, reasons: [Reason]) {
@@ -40,7 +41,7 @@ pub fn obstacles(db: State, id: Str, design: Snapshot) -> List<Text> {
     found.push("{count} unanswered: {first_few(blanks)}.")
   }
 
-  walks = flagged_walks(db, id, design)
+  walks = flagged_walks(db, id, design.behavior()).map(walk => "“{walk.name}”")
   if not walks.is_empty() {
     count = walks.size.with_noun("saved walk is", "saved walks are")
     found.push("{count} flagged: {first_few(walks)}.")
@@ -61,7 +62,7 @@ pub fn obstacles(db: State, id: Str, design: Snapshot) -> List<Text> {
 pub spec fn is_clear(db: State, id: Str, design: Snapshot) -> Bool {
   not design.outline.events.is_empty()
     and design.is_answered()
-    and keeps_walks(db, id, design)
+    and keeps_walks(db, id, design.behavior())
     and every key: ObjectionKey { not is_to_agreed(db, id, design, key) }
     and if db.latest_release(id) is some(latest) { has_changed(db, id, latest, design) }
 }
@@ -79,19 +80,15 @@ pub spec fn has_changed(db: State, id: Str, number: Int, design: Snapshot) -> Bo
     and any part: Part { comparison.is_changed(part, release.request.design, design) }
 }
 
-fn flagged_walks(db: State, id: Str, design: Snapshot) -> List<Text> {
-  claim result.is_empty() == keeps_walks(db, id, design)
+fn flagged_walks(db: State, id: Str, agreed: Behavior) -> List<Walk> {
+  claim result.is_empty() == keeps_walks(db, id, agreed)
 
-  agreed = design.behavior()
-  db.walks.all()
-    .under(id)
-    .to_list()
-    .filter(((_, walk)) => Trace(agreed, walk.start, walk.events).ending() != walk.ending)
-    .map(((_, walk)) => "“{walk.name}”")
+  db.walks_in(id)
+    .map(row => row.1)
+    .filter(walk => Trace(agreed, walk.start, walk.events).ending() != walk.ending)
 }
 
-spec fn keeps_walks(db: State, id: Str, design: Snapshot) -> Bool {
-  agreed = design.behavior()
+spec fn keeps_walks(db: State, id: Str, agreed: Behavior) -> Bool {
   every key: (Text, Text) {
     if key.0 == id and db.walks.row(key) is some(walk) {
       agreed.ends_at(walk.start, walk.events) == walk.ending

@@ -9,7 +9,6 @@ import ./cells
 import ./cutter { Cutter, at_rest, done, restart, start, swinging }
 import ./decisions
 import ./main { play }
-import ./proposals
 import ./releases
 import ./requests
 import ./sequences

@@ -10,7 +10,7 @@ fn requests_are_own_and_current(before: State, after: State, user_id: Str) -> Bo
       and request.author == name_of(before, user_id)
       and before.last_revision < request.revision <= after.last_revision
       and before.working_copy(id) == request.design
-      and has_new_deed(before, after, id, :requested)
+      and has_new_deed(before, after, id, [:requested])
   })
 }
 
@@ -45,12 +45,12 @@ fn are_same_terms(earlier: [Term], later: [Term]) -> Bool {
 fn requests_end_for_a_reason(before: State, after: State, user_id: Str, role: Int) -> Bool {
   after.requests.all_changes(before.requests, (id, old_request, new_request) => {
     (some(request), none) = (old_request, new_request) else return true
-    is_withdrawn =
-      request.author_id == user_id and has_new_deed(before, after, id, :withdrew_request)
-    is_declined = role == Role.engineer.rank and has_new_deed(before, after, id, :declined)
-    has_lapsed = is_edited(before, after, id) and has_new_deed(before, after, id, :lapsed)
-    is_signed = has_new_release(before, after, id) and has_new_deed(before, after, id, :signed)
-    is_withdrawn or is_declined or has_lapsed or is_signed
+    var endings = List<Deed>()
+    if request.author_id == user_id { endings.push(:withdrew_request) }
+    if role == Role.engineer.rank { endings.push(:declined) }
+    if is_edited(before, after, id) { endings.push(:lapsed) }
+    if after.releases.has((id, before.next_release(id))) { endings.push(:signed) }
+    has_new_deed(before, after, id, endings)
   })
 }
 
@@ -63,7 +63,7 @@ fn releases_are_signed_requests(before: State, after: State, user_id: Str, role:
       and release.engineer_id == user_id
       and release.engineer == name_of(before, user_id)
       and release.request.author_id != user_id
-      and has_new_deed(before, after, key.0, :signed)
+      and has_new_deed(before, after, key.0, [:signed])
   })
 }
 
@@ -81,17 +81,23 @@ fn releases_are_complete(before: State, after: State) -> Bool {
   })
 }
 
-fn has_new_release(before: State, after: State, id: Str) -> Bool {
-  not after.releases.all_changes(before.releases, (key, _, _) => key.0 != id)
-}
+// The history may be very long, so this begins with the latest entry.
+fn has_new_deed(before: State, after: State, id: Str, deeds: [Deed]) -> Bool {
+  claim result == any key: (Text, Text) { key.0 == id and is_new_deed(before, after, key, deeds) }
 
-// This only reads the entries that are new.
-fn has_new_deed(before: State, after: State, id: Str, deed: Deed) -> Bool {
-  claim result == any key: (Text, Text) {
-    key.0 == id and before.history.row(key) is none and after.history.row(key)?.deed == deed
+  for row in after.history.all().under(id).reversed() {
+    invariant every key: (Text, Text) {
+      if key.0 == id and is_new_deed(before, after, key, deeds) { _rest.rows_left().has(key) }
+    }
+
+    if deeds.has(row.value().deed) and not before.history.has(row.key()) { return true }
   }
 
-  not after.history.all_changes(before.history, (key, old_entry, entry) => {
-    key.0 != id or old_entry is not none or entry?.deed != deed
-  })
+  false
+}
+
+spec fn is_new_deed(before: State, after: State, key: (Text, Text), deeds: [Deed]) -> Bool {
+  before.history.row(key) is none
+    and after.history.row(key) is some(entry)
+    and deeds.has(entry.deed)
 }

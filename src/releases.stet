@@ -26,7 +26,13 @@ pub data SignOff {
 pub SignOff is fields.Fields
 
 export query list(user: User, db: State, id: Text) -> List<SignOff> {
-  access.releases(db, user, id, sign_off)
+  claim succeeds and every number: Int {
+    if db.releases.row((id, number)) is some(saved) { result.has(sign_off(number, saved)) }
+  }
+
+  // This reads each row in place, since a design may be large.
+  access.release_numbers(db, user, id)
+    .filter_map(number => db.releases.read((id, number), it => sign_off(number, it)))
 }
 
 pub data ShownRelease { sign_off: SignOff, design: Snapshot }

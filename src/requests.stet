@@ -12,6 +12,7 @@ import ./history { Deed }
 import ./readiness
 import ./releases
 import ./releases { ShownReason }
+import ./roles { Role }
 import ./state { Release, ReleaseRequest, State }
 
 // How a design stands for release. `changes` are those since the `latest` release, if there is one.
@@ -103,6 +104,20 @@ export mutation submit(
   note: Note,
   reasons: List<Reason> = [],
 ) -> Int {
+  // A server that refused everyone would keep every rule, so this says exactly when it's accepted.
+  claim succeeds
+    == (access.may(tx.role, :design)
+      and (old db).requests.row(id) is none
+      and shown.value == (old db).edit_count(id)
+      and (old db).working_copy(id) is some(design)
+      and readiness.is_ready(old db, id, design, reasons))
+  claim if succeeds {
+    db.requests.row(id) is some(made)
+      and made.revision == result
+      and made.note == note
+      and every it in made.reasons { reasons.has(it) }
+  }
+
   design = access.design_to_request(db, tx, id)
   if db.requests.has(id) {
     fail calls.invalid("This sequence already has an open request.")
@@ -144,11 +159,21 @@ export mutation decline(edit db: State, edit tx: Tx, id: Text, revision: Int, re
 
 // `revision` is that of the request which the engineer opened. This returns the release's number.
 export mutation sign(edit db: State, edit tx: Tx, id: Text, revision: Int) -> Int {
+  claim succeeds
+    == ((old db).requests.row(id) is some(opened)
+      and opened.revision == revision
+      and tx.role == Role.engineer.rank
+      and opened.author_id != tx.user_id
+      and readiness.is_ready(old db, id, opened.design, opened.reasons))
+  claim if succeeds {
+    db.releases.row((id, result)) is some(made) and made.request == (old db).requests.row(id)
+  }
+
   request = access.request_to_sign(db, tx, id, revision)
   readiness.check(db, id, request.design, request.reasons)
   number = db.next_release(id)
   end(edit db, edit tx, id, request.author, :signed, "Release {number}")
-  db.releases.insert((id, number), Release {
+  db.add_release(id, number, Release {
     request,
     engineer_id: tx.user_id,
     engineer: name_of(db, tx.user_id),

@@ -140,7 +140,7 @@ pub fn sheet_of(db: State, accounts: Members, user: User, id: Str, sequence: Seq
   })
 
   objected = db.objections_in(id).map(key => Objected { place: key.1, outcome: key.2.outcome() })
-  walks = db.walks.all().under(id).to_list().map(((key, walk)) => {
+  walks = db.walks_in(id).map(((key, walk)) => {
     SavedWalk {
       id: key.1,
       name: walk.name,

@@ -182,7 +182,7 @@ pub type State {
   pub readonly agreements: store.Table<AgreementKey, Agreement> = store.Table(),
   pub walks: store.Table<(Text, Text), Walk> = store.Table(),       // by sequence and then id
   pub requests: store.Table<Text, ReleaseRequest> = store.Table(),  // the open ones, by sequence
-  pub releases: store.Table<(Text, Int), Release> = store.Table(),
+  pub readonly releases: store.Table<(Text, Int), Release> = store.Table(),
   pub edit_counts: store.Table<Text, Int> = store.Table(),  // by sequence
   pub last_revision: Int = 0,
   pub readonly has_carried_objections: Bool = false,
@@ -222,6 +222,8 @@ pub fn State.objections_in(self, id: Str) -> List<ObjectionKey> {
   claim every key: ObjectionKey {
     result.has(key) == (key.0 == id and @objections.row(key) is not none)
   }
+
+  claim every key in result { key.0 == id and @objections.row(key) is not none }
 
   @objections.all().under(id).keys()
 }
@@ -268,6 +270,17 @@ pub fn State.agreements_in(self, id: Str) -> List<(AgreementKey, Agreement)> {
   claim result.all_distinct(row => row.0)
 
   @agreements.all().under(id).to_list()
+}
+
+pub fn State.walks_in(self, id: Str) -> List<((Text, Text), Walk)> {
+  claim every (key, walk) in result { key.0 == id and @walks.row(key) == walk }
+  claim every key: (Text, Text) {
+    if key.0 == id and @walks.row(key) is not none {
+      any row in result { row.0 == key }
+    }
+  }
+
+  @walks.all().under(id).to_list()
 }
 
 pub fn State.has_agreements(self, id: Str) -> Bool {
@@ -319,6 +332,11 @@ pub fn State.working_copy(self, id: Str) -> Snapshot? {
 // This is the only way for another module to write an agreement, and main.stet says who may use it.
 pub fn State.put_agreement(edit self, key: AgreementKey, agreement: Agreement) {
   @agreements.put(key, agreement)
+}
+
+// The same goes for a release.
+pub fn State.add_release(edit self, id: Str, number: Int, release: Release) {
+  @releases.insert((id, number), release)
 }
 
 pub fn State.remove_agreement(edit self, key: AgreementKey) { @agreements.remove(key) }
@@ -482,12 +500,6 @@ pub State is saved_state.Stored {
     )
     proved require kept_lapses
 
-    kept_endings = tx.keeps_rule(
-      "a request only ends for a reason, which is in the history",
-      requests_end_for_a_reason(before, after, tx.user_id, tx.role),
-    )
-    proved require kept_endings
-
     are_fixed = releases.all_old_rows(before.releases, _ => false)
     kept_releases = tx.keeps_rule("a release never changes or goes", are_fixed)
     proved require kept_releases
@@ -507,6 +519,12 @@ pub State is saved_state.Stored {
       releases_are_complete(before, after),
     )
     proved require kept_complete
+
+    kept_endings = tx.keeps_rule(
+      "a request only ends for a reason, which is in the history",
+      requests_end_for_a_reason(before, after, tx.user_id, tx.role),
+    )
+    proved require kept_endings
 
     // These are proved too, from the valid State that `invariants` guarantees at a start.
     if not tx.skips_proof {

@@ -55,6 +55,8 @@ export mutation reword(
 
 // The order means nothing to the machine, so the history leaves this out.
 export mutation move(edit db: State, edit tx: Tx, id: Text, term_id: Int, before: Int?) {
+  claim identical(db.requests, (old db).requests) and db.edit_count(id) == (old db).edit_count(id)
+
   sequence = access.sequence_to(db, tx, :design, id)
   (kind, _) = find(sequence.outline, term_id)
   db.sequences.put(id, with_moved(sequence, kind, term_id, before))

@@ -31,7 +31,9 @@ view ReleaseLayout(
 
   <title>"{@details.name}, release {number}"</title>
   <Frame details={@details} label="This release">
-    view badge() { " "<span class="badge success release">"Release {number}"</span> }
+    view badge() {
+      " "<span class="badge success release">"Release {number}"</span>
+    }
     view menu() {
       <menus.MenuItem on.click={await download()}>"Download as a spreadsheet"</menus.MenuItem>
     }
