@@ -65,6 +65,7 @@ test "only an admin can tell what a member's email address is" with scenarios {
     release_and_request(team)
     own = team.opened(starting, "marco").value.revision
     team.marco.send(Server.proposals.withdraw(team.id, starting, Seen.of(own)))
+    _ = anonymous().post_call(Server.cells.open(team.id, starting))
   })
 }
 

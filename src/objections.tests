@@ -7,6 +7,7 @@ import ../share/design { Note, Remark }
 import ../share/outcomes { Answer, Outcome, Place }
 import ./account { signed_in }
 import ./cells
+import ./cutter
 import ./decisions
 import ./main { play }
 import ./people
@@ -362,5 +363,23 @@ test "of an objection to one proposal and an agreement to its twin at once, just
       expect dispute.objections().is_empty() == went_through[1]
       expect team.agreed().is_empty() == went_through[0]
     })
+  })
+}
+
+test "it marks an agreed cell, and locks a new state, after its proposal is dismissed"
+    with test_tabs {
+  play(() => {
+    cutter.Cutter { team, id, giulia, marco, elena, .. } = cutter.Cutter()
+    wording = Wording { name: "Paused" }
+    paused = giulia.send(Server.terms.add(id, :state, wording))
+    team.propose(giulia, cutter.restart, :goes_to(paused))
+    marco.send(Server.decisions.object(id, team.opened(cutter.restart), "The arm is out."))
+    elena.send(Server.decisions.dismiss(id, team.opened(cutter.restart)))
+    expect team.open(giulia, "grid").texts(css(".square"))[2] == "Stays Objection"
+
+    typed = each(Wording { name: "Waiting" }, Wording { ..wording, note: "Nothing moves." })
+    rewording = Server.terms.reword(id, paused, Edit.of(wording, typed))
+    expect giulia.send(rewording) fails e and e.kind is :forbidden
+    expect marco.send(rewording) == typed
   })
 }

@@ -12,6 +12,7 @@ import ./history { Deed }
 import ./readiness
 import ./releases
 import ./releases { ShownReason }
+import ./roles
 import ./roles { Role }
 import ./state { Release, ReleaseRequest, State }
 
@@ -106,7 +107,7 @@ export mutation submit(
 ) -> Int {
   // A server that refused everyone would keep every rule, so this says exactly when it's accepted.
   claim succeeds
-    == (access.may(tx.role, :design)
+    == (roles.with_rank(tx.role) != :reader
       and (old db).requests.row(id) is none
       and shown.value == (old db).edit_count(id)
       and (old db).working_copy(id) is some(design)
