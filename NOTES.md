@@ -85,4 +85,5 @@ A *combination* is one state and one event. Its *outcome* is that the machine go
 - Any engineer may decline a request with a reason, even their own. The history puts a lapse under the name of whoever made the edit.
 - A release has its states and events in the order that they had when it was requested, and people's names as they were then. It has no saved walks, proposals, objections or discussion.
 - A release is compared with a later one or with the working copy. The changes are a different name, machine, purpose or rest state, each state or event that's added, removed or reworded, and each combination whose agreed outcome or its note is new, gone or different.
+- A long comparison is shown, and printed, a page at a time. A state or an event that has gone is marked "(removed)" in its combinations.
 - A renaming is one change, however many outcomes mention it. A new state with a removed one's name is another state. Reordering is no change, and nor is the same outcome and note agreed again.
