@@ -18,17 +18,8 @@ pub fn changed_parts(earlier: Snapshot, later: Snapshot) -> List<Part> {
 
 // Every part that either snapshot has.
 fn parts_of(earlier: Snapshot, later: Snapshot) -> Set<Part> {
-  claim result.has(:name) and result.has(:machine) and result.has(:purpose) and result.has(:rest)
-  claim every id: Int {
-    if earlier.outline.has_state(id) or later.outline.has_state(id) { result.has(:state(id)) }
-  }
-
-  claim every id: Int {
-    if earlier.outline.has_event(id) or later.outline.has_event(id) { result.has(:event(id)) }
-  }
-
-  claim every place: Place {
-    if earlier.agreed.has(place) or later.agreed.has(place) { result.has(:combination(place)) }
+  claim every part: Part {
+    result.has(part) == (has_part(earlier, part) or has_part(later, part))
   }
 
   var parts = Set.of([Part.name, Part.machine, Part.purpose, Part.rest])
@@ -36,6 +27,15 @@ fn parts_of(earlier: Snapshot, later: Snapshot) -> Set<Part> {
   parts.extend((later.outline.events + earlier.outline.events).map(it => Part.event(it.id)))
   parts.extend((later.agreed.keys() + earlier.agreed.keys()).map(it => Part.combination(it)))
   parts
+}
+
+spec fn has_part(design: Snapshot, part: Part) -> Bool {
+  match part {
+    :name | :machine | :purpose | :rest => true
+    :state(id) => design.outline.has_state(id)
+    :event(id) => design.outline.has_event(id)
+    :combination(place) => design.agreed.has(place)
+  }
 }
 
 fn is_same(part: Part, earlier: Snapshot, later: Snapshot) -> Bool {
@@ -64,6 +64,10 @@ fn is_same_term(earlier: Term?, later: Term?) -> Bool {
 
 // What NOTES.md calls a change, which the code above is proved against.
 pub spec fn is_changed(part: Part, earlier: Snapshot, later: Snapshot) -> Bool {
+  opaque
+
+  claim not result or has_part(earlier, part) or has_part(later, part)
+
   match part {
     :name => differ(earlier.details.name, later.details.name)
     :machine => differ(earlier.details.machine, later.details.machine)
@@ -102,6 +106,10 @@ pub proof fn no_changes_hide_nothing(earlier: Snapshot, later: Snapshot, place: 
     earlier.outline.rest == later.outline.rest
       and earlier.behavior().outcome(place.state, place.event)
         == later.behavior().outcome(place.state, place.event)
+  }
+
+  prove if changes(earlier, later).is_empty() {
+    not is_changed(:rest, earlier, later) and not is_changed(:combination(place), earlier, later)
   }
 }
 

@@ -537,17 +537,22 @@ pub State is saved_state.Stored {
   }
 
   fn invariants(before: State, after: State, edit checks: saved_state.Checks) {
-    checks.guard_rule("an outcome's states and event exist", outcomes_fit_outlines(before, after))
-    checks.guard_rule(
-      "an objection's states and event exist",
-      objections_fit_outlines(before, after),
-    )
+    outcomes_fit = outcomes_fit_outlines(before, after)
+    checks.guard_rule("an outcome's states and event exist", outcomes_fit)
+    objections_fit = objections_fit_outlines(before, after)
+    checks.guard_rule("an objection's states and event exist", objections_fit)
 
     are_numbered = after.sequences.all_changes(before.sequences, (_, _, sequence) => {
       if sequence is some(saved) { has_own_ids(saved) } else { true }
     })
 
     checks.guard_rule("each state and event has an id of its own", are_numbered)
+
+    // The first of these is a step towards the others, which a start's proof needs.
+    proved require if before.is_valid() and checks.have_passed() {
+      outcomes_fit and objections_fit and are_numbered
+    }
+
     proved require if before.is_valid() and checks.have_passed() { after.is_numbered() }
     proved require if before.is_valid() and checks.have_passed() { after.proposals_fit() }
     proved require if before.is_valid() and checks.have_passed() { after.agreements_fit() }
