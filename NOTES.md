@@ -3,10 +3,10 @@
 ## Open questions
 The brief and the ticket are silent on these. Each has the answer that the app gives today.
 
-- **Is a difference that can't be seen, such as an extra space, a change?** No. A comparison leaves it out, so it isn't enough for a new release. Saving one is still an edit, which makes an open request lapse.
-- **May someone request a release of a design that was edited and edited back since they saw it?** Not until they've looked again. Whatever would make a request lapse counts as a change since it was shown.
-- **May a request's note be blank?** Yes, like any other note. The reason for a state, or for declining, may not.
-- **May an author who has become a reader withdraw their request?** No, just as they can't withdraw a proposal. An engineer can decline it.
+- **Does a line in a column's list start ticked if the engineer can't agree to it?** No. Their own proposal, and one that another engineer's objection holds, are listed with the reason, and can't be ticked (rules 4 and 15).
+- **Does one start ticked if the engineer's own objection holds it?** No, since one press would then end that objection unnoticed. The line says so, and they can tick it.
+- **What becomes of a tick when a colleague changes that cell?** It's cleared if the line has to be read again (rule 5), gains a rival or becomes held. A line that arrives while the list is open has to be read first too, so it's unticked. Nothing is ever ticked for someone once their list is open.
+- **Does a rival that was passed over start ticked the next time that the list is opened?** Yes, if it's then its cell's only proposal. Its line shows what it would replace.
 
 ## Rules that must always hold
 A *combination* is one state and one event. Its *outcome* is that the machine goes to another state, that it stays where it is, or that the event can't happen there. An *objection* is to one outcome at one combination. While it stands, it *holds* every proposal of that outcome there, whatever its note, its author or its age. A sequence's *design* is its name, machine, purpose and rest state, its states and events with their notes, and its agreed outcomes. The *working copy* is the design as it stands.
@@ -39,6 +39,8 @@ A *combination* is one state and one event. Its *outcome* is that the machine go
     - Its author withdraws it, or an engineer declines or signs it.
     - It lapses, as it always does when the design is edited or an agreement is made or goes, even if that's undone. Reordering doesn't count.
 23. A comparison lists every change, and nothing else.
+24. A press in a column's list agrees nothing that's unticked, and nothing outside that column.
+25. The number that such a press reports is the number of cells that it agreed.
 
 | Who | May |
 |-|-|
@@ -59,7 +61,7 @@ A *combination* is one state and one event. Its *outcome* is that the machine go
 - A proposal that something can't happen has to say why. It counts as an answer once it's agreed, but it leads nowhere.
 - An agreed outcome stands until a change to it is agreed. Rival proposals stay open after one is agreed.
 - Taking an agreement back leaves the combination unanswered. It needs a reason, as an objection does.
-- An objection changes nothing that's already agreed. An opened cell shows each that stands, even when no proposal is left, and the grid marks that cell. It's still counted as agreed, proposed or blank.
+- An objection changes nothing that's already agreed. An opened cell shows each that stands, even when no proposal is left, and the grid marks that cell. It's still counted as agreed, proposed or blank, and the grid's key also counts the cells where any objection stands.
 - A held proposal that was objected to, and hasn't been edited since, waits for its author. Any other waits for the objector alone, or for every engineer while the objector is disabled or no longer an engineer.
 - That goes for the objector's own proposal too, though they can't agree to it. A proposal that's edited and edited back counts as edited, and rewording its state or event doesn't.
 - Objecting again replaces the reason. Any engineer may dismiss a held proposal.
@@ -76,14 +78,22 @@ A *combination* is one state and one event. Its *outcome* is that the machine go
 - A wide grid runs off the paper when it's printed, unless it's scaled down.
 - The spreadsheet has a row for every combination, with semicolons between its cells and times in UTC. Its last four columns are "Sequence", "Machine", "Rest state" and "Release", which is the number or "Working copy".
 
+### Agreeing a column
+- An event's heading in the working copy's grid leads an engineer to that column's proposals, in the grid's order. Each line has the state, the outcome, its note, its author, any agreed outcome that it would replace, and a link to its cell. Anyone else who has the address can read the list, and can tick nothing.
+- Lines start ticked, apart from those above and those of a cell with several proposals, of which only one can be ticked.
+- A press agrees each ticked line that Agree in its cell would, as an agreement of its own, and names the rest with why. A line that's refused doesn't stop the others.
+- Opening the list opens each proposal in it. A link or a reload opens it afresh. Back and Forward don't, and keep its ticks.
+
 ### Releases
 - A request is refused, saying all that's in the way, if there's no event, a combination is unanswered, a saved walk is flagged, an objection stands to an outcome that's agreed at that combination, a state that's unreachable or has no way back has no written reason, or nothing has changed since the latest release. So is signing, though the request then stays open.
-- A request is also refused if the design has changed since it was shown. Open proposals don't prevent a release, and are no part of it.
-- A request keeps one reason for each state that needs one, and no others.
+- A request is also refused if the design has changed since it was shown, even if it was edited back. Open proposals don't prevent a release, and are no part of it.
+- A request keeps one reason for each state that needs one, and no others. Its note may be blank. The reason for a state, or for declining, may not.
+- The request form, an opened request and a release say whether each such state is unreachable, has no way back, or both. That's worked out from their own design, so earlier releases say it too.
 - Each request has its own address, and an engineer signs the one that they opened there. They're shown its note, its reasons, the changes since the latest release, and how many proposals are open.
 - An open request waits for each engineer but its author. The first screen also shows each sequence's latest release, and whether the design has changed since.
-- Any engineer may decline a request with a reason, even their own. The history puts a lapse under the name of whoever made the edit.
+- Any engineer may decline a request with a reason, even their own. An author who has become a reader can't withdraw theirs. The history puts a lapse under the name of whoever made the edit.
 - A release has its states and events in the order that they had when it was requested, and people's names as they were then. It has no saved walks, proposals, objections or discussion.
 - A release is compared with a later one or with the working copy. The changes are a different name, machine, purpose or rest state, each state or event that's added, removed or reworded, and each combination whose agreed outcome or its note is new, gone or different.
 - A long comparison is shown, and printed, a page at a time. A state or an event that has gone is marked "(removed)" in its combinations.
 - A renaming is one change, however many outcomes mention it. A new state with a removed one's name is another state. Reordering is no change, and nor is the same outcome and note agreed again.
+- A difference that can't be seen, such as an extra space, is no change either, so it isn't enough for a new release. Saving one is still an edit, which makes an open request lapse.
