@@ -38,6 +38,12 @@ test "an empty first screen offers the example" with scenarios, test_tabs {
   play(() => {
     tab = invited("giulia", :programmer).0.open_tab("/")
     tab.click("Try an example")
-    expect tab.texts(css(".legend li")) == ["Agreed 0", "Proposed 36", "Objected to 0", "Blank 12"]
+    expect tab.texts(css(".legend li")) == [
+      "Agreed 0",
+      "Proposed 36",
+      "Objected to 0",
+      "Blank 12",
+      "Cells with a standing objection 0",
+    ]
   })
 }

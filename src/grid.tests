@@ -2,13 +2,15 @@
 import calls { Seen }
 import test_tabs { BrowserTab, css }
 import server/scenarios { becomes_true }
-import ../share/outcomes { Place }
+import ../share/outcomes { Outcome, Place }
 import ./decisions
 import ./main { play }
 import ./team { Team, at_rest, change_asked, door_opens, starting, swinging, unclamping }
 import ./terms { Wording }
 
 with scenarios, test_tabs
+
+const disputed_cells = "Cells with a standing objection"
 
 fn legend(tab: BrowserTab) -> List<Text> { tab.texts(css(".legend li")) }
 
@@ -34,7 +36,8 @@ test "the grid shows where each combination stands, and a blank as a blank" {
       "Blank", "Stays Objected to",
       "2 proposals Proposed Objection", "Blank",
     ]
-    expect legend(tab) == ["Agreed 2", "Proposed 1", "Objected to 1", "Blank 2"]
+    expect legend(tab)
+      == ["Agreed 2", "Proposed 1", "Objected to 1", "Blank 2", "{disputed_cells} 2"]
   })
 }
 
@@ -49,10 +52,24 @@ test "a cell is marked for as long as an objection stands there, even with nothi
     tab = team.open(team.marco, "grid/{at_rest}/{change_asked}")
     words = if is_agreed { "Stays" } else { "Blank" }
     expect tab.texts(css(".square"))[..2] == ["{words} Objection", "Blank"]
+    expect legend(tab)[2] == "Objected to 0" and legend(tab)[4] == "{disputed_cells} 1"
     tab.click("Lift…")
     tab.type("Why can it be lifted?", "It's released first.")
     tab.click("Lift the objection")
-    expect tab.texts(css(".square"))[0] == words
+    expect tab.texts(css(".square"))[0] == words and legend(tab)[4] == "{disputed_cells} 0"
+  })
+}
+
+test "the key counts a cell once, however many objections stand there" {
+  play(() => {
+    team = Team()
+    for outcome in [Outcome.stays, Outcome.goes_to(swinging)] {
+      team.propose(team.giulia, starting, outcome)
+      team.marco.send(Server.decisions.object(team.id, team.opened(starting), "No."))
+      team.marco.send(Server.decisions.dismiss(team.id, team.opened(starting)))
+    }
+
+    expect legend(team.open(team.giulia, "grid"))[4] == "{disputed_cells} 1"
   })
 }
 
@@ -63,7 +80,8 @@ test "the grid follows what colleagues do" {
     team.propose(team.giulia, starting, :stays)
     expect becomes_true(
       15s,
-      () => legend(tab) == ["Agreed 0", "Proposed 1", "Objected to 0", "Blank 5"],
+      () => legend(tab)
+        == ["Agreed 0", "Proposed 1", "Objected to 0", "Blank 5", "{disputed_cells} 0"],
     )
   })
 }

@@ -5,6 +5,7 @@
 .legend { display: flex; flex-wrap: wrap; gap: .25rem 1.25rem; margin: 0; padding: 0; list-style: none }
 .legend li { display: flex; align-items: center; gap: .4rem }
 .legend i { width: 1rem; height: 1rem; border-radius: 3px; border: 1px solid var(--edge) }
+.legend .objection :global(svg) { width: 1rem; height: 1rem; color: var(--objected-ink) }
 
 .review-grid { margin: 0; padding: 0; max-height: calc(var(--under-tabs) - 2.5rem); border: 1px solid var(--border); border-radius: var(--radius); scroll-padding: 3.5rem 0 0 9rem }
 .review-grid :global(table) { height: 1px; width: 100% }

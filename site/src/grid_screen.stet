@@ -61,6 +61,12 @@ view Legend(squares: List<Square>) {
       count = squares.count(square => square.standing() == standing)
       <li><i class="is-{standing.name}"></i>"{standing.title} "<b>"{count}"</b></li>
     }
+
+    // Each of these cells is in one of the counts above too.
+    <li class="objection">
+      <Icon name={icons.flag}/>"Cells with a standing objection "
+      <b>"{squares.count(square => square.has_objection)}"</b>
+    </li>
   </ul>
 }
 
