@@ -21,6 +21,28 @@ pub fn Findings.new(outline: Outline, behavior: Behavior) -> Findings {
 
 pub fn Findings.count(self) -> Int { @unanswered.size + @unreachable.size + @no_way_back.size }
 
+// How a state is cut off from the rest state. The words follow its name.
+pub table Isolation | words: Str {
+  unreachable | "is unreachable"
+  no_way_back | "has no way back"
+  both | "is unreachable and has no way back"
+}
+
+// Returns none if the state isn't cut off.
+pub fn isolation(behavior: Behavior, rest: Int, state: Int) -> Isolation? {
+  claim (result is some(:unreachable | :both))
+    == every events: List<Int> { behavior.ends_at(rest, events) != state }
+  claim (result is some(:no_way_back | :both))
+    == every events: List<Int> { behavior.ends_at(state, events) != rest }
+
+  match (behavior.route(rest, state), behavior.route(state, rest)) {
+    (none, none) => :both
+    (none, some(_)) => :unreachable
+    (some(_), none) => :no_way_back
+    (some(_), some(_)) => none
+  }
+}
+
 fn unanswered(outline: Outline, behavior: Behavior) -> List<Place> {
   claim every state in outline.states {
     every event in outline.events {

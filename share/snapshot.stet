@@ -2,7 +2,7 @@
 // change what it says.
 import ./behavior { Behavior }
 import ./design { Details, Outline, Remark, Term }
-import ./findings { Findings }
+import ./findings { Findings, Isolation }
 import ./outcomes { Answer, Place }
 
 // An agreed outcome, with the names of its people.
@@ -49,4 +49,17 @@ pub fn Snapshot.cut_off(self) -> List<Term> {
 
   found = Findings(@outline, @behavior())
   @outline.states.filter(it => found.unreachable.has(it.id) or found.no_way_back.has(it.id))
+}
+
+// A state that's cut off, and how.
+pub data Isolated { key id: Int, name: Text, isolation: Isolation }
+
+// Leaves out any of `states` that isn't cut off. Nothing of this is saved, so that a release from
+// any version has it.
+pub fn Snapshot.isolated(self, states: [Term]) -> List<Isolated> {
+  agreed = @behavior()
+  states.filter_map(state => {
+    isolation = try findings.isolation(agreed, @outline.rest, state.id)
+    Isolated { id: state.id, name: state.name, isolation }
+  })
 }

@@ -33,7 +33,7 @@ test "the tab lists each release, newest first, with its people, its note and it
     expect becomes_true(15s, () => tab.count(css("tbody tr")) == 2)
     expect tab.texts(css("tbody td:first-child")) == ["Release 2", "Release 1"]
     expect tab.texts(css(".remarks p"))
-      == ["Swinging: Only a technician can free the arm", "First machine"]
+      == ["“Swinging” has no way back: Only a technician can free the arm", "First machine"]
     expect tab.texts(css(".signature div")) == ["paolo", "elena", "giulia", "marco"]
     expect tab.texts(css(".signature small")).all(when => when.contains("2027"))
 

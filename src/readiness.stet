@@ -14,11 +14,10 @@ pub fn check(db: State, id: Str, design: Snapshot, reasons: [Reason]) {
   claim succeeds == is_ready(db, id, design, reasons)
 
   var found = obstacles(db, id, design)
-  missing = unexplained(design, reasons).map(state => "“{state.name}”")
+  missing = unexplained(design, reasons)
   if not missing.is_empty() {
-    found.push(
-      "A state that's unreachable or has no way back needs a reason: {first_few(missing)}."
-    )
+    named = design.isolated(missing).map(it => "“{it.name}” {it.isolation.words}")
+    found.push("A reason is needed, since {first_few(named)}.")
   }
 
   if not found.is_empty() { fail calls.invalid(found.join(" ")) }

@@ -2,6 +2,7 @@
 import calls
 import fields
 import server/backend { User }
+import ../share/findings { Isolation }
 import ../share/snapshot { Snapshot }
 import ./access
 import ./comparison
@@ -10,7 +11,8 @@ import ./readiness
 import ./roles { Role }
 import ./state { Release, ReleaseRequest, State }
 
-pub data ShownReason { state: Text, text: Text }
+// A request only keeps reasons for states that are cut off, so each has an `isolation`.
+pub data ShownReason { state: Text, isolation: Isolation?, text: Text }
 
 // Who asked for a release and why, and who signed it.
 pub data SignOff {
@@ -114,6 +116,11 @@ fn sign_off(number: Int, release: Release) -> SignOff {
 }
 
 pub fn reasons_of(request: ReleaseRequest) -> List<ShownReason> {
-  outline = request.design.outline
-  request.reasons.map(it => ShownReason { state: outline.name_of(it.state), text: it.text })
+  if request.reasons.is_empty() { return [] }  // so that listing releases needn't read their grids
+  (outline, agreed) = (request.design.outline, request.design.behavior())
+  request.reasons.map(it => ShownReason {
+    state: outline.name_of(it.state),
+    isolation: findings.isolation(agreed, outline.rest, it.state),
+    text: it.text,
+  })
 }

@@ -114,6 +114,6 @@ test "its sign-off has its people, its note and its reasons, under the names of 
     expect tab.has_text(css("section"), "Signed by marco on ")
     expect tab.has_text(css("section"), "Requested by giulia on ")
     expect tab.texts(css(".remarks p"))
-      == ["First machine", "Swinging: Only a technician can free the arm"]
+      == ["First machine", "“Swinging” has no way back: Only a technician can free the arm"]
   })
 }

@@ -34,14 +34,17 @@ test "a programmer gives a reason for a trap, and an engineer reads it and signs
     giulia.click("Send request")
     expect giulia.count(css(".field-error")) == 1 and cutter.requests().is_empty()
     giulia.type(
-      "“Swinging” is unreachable or has no way back. Why is that right?",
+      "“Swinging” has no way back. Why is that right?",
       "Only a technician can free the arm",
     )
     giulia.click("Send request")
     expect buttons(giulia) == ["Withdraw"]
     expect buttons(open_request(cutter, each(cutter.paolo, signed_in("admin")))).is_empty()
 
-    remarks: List<Text> = ["First machine", "Swinging: Only a technician can free the arm"]
+    remarks: List<Text> = [
+      "First machine",
+      "“Swinging” has no way back: Only a technician can free the arm",
+    ]
     marco = open_request(cutter, cutter.marco)
     expect marco.texts(css("h2")) == ["giulia's request for release 1", "This is the first release"]
     expect marco.texts(css(".remarks p")) == remarks
@@ -50,6 +53,29 @@ test "a programmer gives a reason for a trap, and an engineer reads it and signs
     marco.click("Sign release 1")
     expect becomes_true(30s, () => marco.texts(css("h1")) == ["Cutter change Release 1"])
     expect marco.texts(css(".remarks p")) == remarks
+  })
+}
+
+test "a state is said to be unreachable, to have no way back, or both, as it was when released" {
+  play(() => {
+    cutter = Cutter()
+    (blocked, words) = each(
+      ([(at_rest, start)], "is unreachable"),
+      ([(swinging, done)], "has no way back"),
+      ([(at_rest, start), (swinging, done)], "is unreachable and has no way back"),
+    )
+    for (state, event) in blocked { cutter.team.settle(state, event, :stays) }
+    giulia = cutter.team.open(cutter.giulia, "releases/request")
+    giulia.type("“Swinging” {words}. Why is that right?", "It's bolted")
+    giulia.click("Send request")
+    marco = open_request(cutter, cutter.marco)
+    expect marco.texts(css(".remarks")) == ["“Swinging” {words}: It's bolted"]
+    marco.click("Sign release 1")
+
+    cutter.team.settle(at_rest, start, :goes_to(swinging))
+    cutter.team.settle(swinging, done, :goes_to(at_rest))
+    marco.reload()
+    expect marco.texts(css(".remarks")) == ["“Swinging” {words}: It's bolted"]
   })
 }
 

@@ -1,8 +1,8 @@
 // A request for a release, from when it's made until it ends.
 import calls { Seen }
 import server/backend { Tx, User }
-import ../share/design { Note, Remark, Term }
-import ../share/snapshot { Reason, Snapshot }
+import ../share/design { Note, Remark }
+import ../share/snapshot { Isolated, Reason, Snapshot }
 import ./access
 import ./account { name_of }
 import ./comparison
@@ -37,13 +37,13 @@ fn outlook(db: State, user: User, id: Str, design: Snapshot) -> Outlook {
 }
 
 // What someone sees before they request a release. The states that are `cut_off` need reasons.
-pub data Prospect { edit_count: Int, cut_off: List<Term>, outlook: Outlook }
+pub data Prospect { edit_count: Int, cut_off: List<Isolated>, outlook: Outlook }
 
 export query prospect(user: User, db: State, id: Text) -> Prospect {
   design = access.design(db, user, id)
   Prospect {
     edit_count: db.edit_count(id),
-    cut_off: design.cut_off(),
+    cut_off: design.isolated(design.cut_off()),
     outlook: outlook(db, user, id, design),
   }
 }

@@ -74,7 +74,7 @@ test "a blank, a flagged walk and a trap without a reason are each in the way" {
 
     giulia.send(Server.walks.save(id, at_rest, [start, done], at_rest, "Round trip"))
     team.settle(swinging, done, :stays)
-    trap = "A state that's unreachable or has no way back needs a reason: “Swinging”."
+    trap = "A reason is needed, since “Swinging” has no way back."
     reason = Reason { state: swinging, text: "Only a technician can free the arm" }
     expect cutter.refusal() == "1 saved walk is flagged: “Round trip”. {trap}"
     expect cutter.refusal([reason]) == "1 saved walk is flagged: “Round trip”."
@@ -93,7 +93,7 @@ test "an unreachable state needs a reason too" {
   play(() => {
     cutter = Cutter()
     cutter.team.settle(at_rest, start, :stays)
-    expect cutter.refusal().ends_with("needs a reason: “Swinging”.")
+    expect cutter.refusal() == "A reason is needed, since “Swinging” is unreachable."
     _ = cutter.request(cutter.giulia, "", [Reason { state: swinging, text: "For the next model" }])
   })
 }

@@ -138,9 +138,15 @@ view ReleaseSignOff(
 pub view Remarks(note: Text, reasons: List<ShownReason>) {
   <div class="remarks">
     if not note.is_blank() { <p>{note}</p> }
-    if not reasons.is_empty() {
-      <small class="muted">"Unreachable, or with no way back:"</small>
+    for i, reason in reasons key i {
+      <p>
+        <b>
+          "“{reason.state}”"
+          if reason.isolation is some(isolation) { " {isolation.words}" }
+          ": "
+        </b>
+        {reason.text}
+      </p>
     }
-    for i, reason in reasons key i { <p><b>"{reason.state}: "</b>{reason.text}</p> }
   </div>
 }

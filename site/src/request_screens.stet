@@ -30,7 +30,7 @@ view NewRequestScreen(id: Text) at "/sequences/{id}/releases/request" in Sequenc
         for state in @prospect.cut_off {
           <input type="hidden" name="reasons[{state.id}].state" value="{state.id}"/>
           <LongField
-            label="“{state.name}” is unreachable or has no way back. Why is that right?"
+            label="“{state.name}” {state.isolation.words}. Why is that right?"
             name="reasons[{state.id}].text"
             required
           />
