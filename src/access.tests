@@ -7,6 +7,7 @@ import ../share/design { Details }
 import ../share/outcomes { Answer }
 import ./account { joined, signed_in }
 import ./cells
+import ./columns
 import ./history
 import ./main { play }
 import ./people { invited }
@@ -28,6 +29,7 @@ test "each route keeps users apart" with scenarios {
     :shared("/_calls/account/join"),
     :shared("/_calls/reset/*"),
     :shared("/_calls/cells/*"),
+    :shared("/_calls/columns/*"),
     :shared("/_calls/decisions/*"),
     :shared("/_calls/example/*"),
     :shared("/_calls/history/*"),
@@ -103,6 +105,7 @@ test "a stranger, or someone who has left, can't read any part of a sequence" wi
         outsider.post_call(Server.sequences.list()).status(),
         outsider.post_call(Server.sequences.sheet(team.id)).status(),
         outsider.post_call(Server.cells.open(team.id, starting)).status(),
+        outsider.post_call(Server.columns.open(team.id, change_asked)).status(),
         outsider.post_call(Server.history.search(team.id, data_table.Query {})).status(),
         outsider.post_call(Server.spreadsheet.agreed_behavior(team.id)).status(),
         outsider.post_call(Server.releases.list(team.id)).status(),

@@ -131,7 +131,7 @@ fn terms_at(outline: Outline, place: Place) -> (Term, Term) {
   (state, event)
 }
 
-fn shown(
+pub fn shown(
   db: State,
   user: User,
   outline: Outline,

@@ -4,6 +4,7 @@ import server/http
 import ./account
 import ./account_mail
 import ./cells
+import ./columns
 import ./decisions
 import ./example
 import ./history
@@ -28,6 +29,7 @@ pub fn config() -> http.Config {
 pub fn add(edit router: backend.Router) {
   account.add_routes(edit router)
   cells.add_routes(edit router)
+  columns.add_routes(edit router)
   decisions.add_routes(edit router)
   example.add_routes(edit router)
   history.add_routes(edit router)
