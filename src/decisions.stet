@@ -95,8 +95,76 @@ export mutation agree(edit db: State, edit tx: Tx, id: Text, opened: Seen<Versio
   }
 
   outline = access.sequence_to(db, tx, :decide, id).outline
-  Version { place, author_id, .. } = opened.value
-  Proposal { answer, revision, names, .. } = unchanged_proposal(db, tx, id, outline, opened)
+  proposal = unchanged_proposal(db, tx, id, outline, opened)
+  make_agreement(edit db, edit tx, id, outline, opened.value, proposal)
+}
+
+pub data Refused { place: Place, reason: Text }
+
+// What became of each ticked line.
+pub data Tally { agreed: List<Place> = [], refused: List<Refused> = [] }
+
+// Agrees each line that `agree` would. One that's refused doesn't stop the others.
+// allow(mass-assignment): a Place is only a key.
+export mutation agree_column(
+  edit db: State,
+  edit tx: Tx,
+  id: Text,
+  event_id: Int,
+  ticked: Seen<List<Version>>,
+) -> Tally {
+  outline = access.sequence_to(db, tx, :decide, id).outline
+  check_ticks(event_id, ticked.value)
+  var tally = Tally {}
+  for opened in ticked.value {
+    proposal = ticked_proposal(db, tx, id, outline, opened) catch refusal {
+      tally.refused.push(Refused { place: opened.place, reason: refusal.message })
+      continue
+    }
+
+    make_agreement(edit db, edit tx, id, outline, opened, proposal)
+    tally.agreed.push(opened.place)
+  }
+
+  tally
+}
+
+// A second line in a cell could replace the first, and that cell would be counted twice.
+fn check_ticks(event_id: Int, ticked: [Version]) {
+  var places = Set<Place>()
+  for it in ticked {
+    if it.place.event != event_id { fail calls.invalid("A ticked line isn't in this column.") }
+    if not places.add(it.place) { fail calls.invalid("Only one line of a cell can be ticked.") }
+  }
+}
+
+fn ticked_proposal(db: State, tx: Tx, id: Str, outline: Outline, opened: Version) -> Proposal {
+  Version { place, author_id, .. } = opened
+  if not db.proposals.has((id, place, author_id)) { fail calls.not_found(why_gone(db, id, opened)) }
+  proposal = access.proposal_to_decide(db, tx, id, place, author_id)
+  current = version_of(db, id, outline, place, author_id, proposal)
+  if current != opened { fail calls.invalid(current.change_since(opened)) }
+  proposal
+}
+
+fn why_gone(db: State, id: Str, opened: Version) -> Text {
+  if db.agreements.get((id, opened.place)) is some(it) and it.revision == opened.revision {
+    return "It had already been agreed by {name_of(db, it.engineer_id)}."
+  }
+
+  "It has been withdrawn, or has gone in some other way. The history says how."
+}
+
+fn make_agreement(
+  edit db: State,
+  edit tx: Tx,
+  id: Str,
+  outline: Outline,
+  opened: Version,
+  proposal: Proposal,
+) {
+  Version { place, author_id, .. } = opened
+  Proposal { answer, revision, names, .. } = proposal
   db.proposals.remove((id, place, author_id))
   db.put_agreement((id, place), Agreement {
     answer,

@@ -1,7 +1,9 @@
 // A sequence with a whole column of proposals, for "Door opens", and its four people.
+import calls { Seen }
 import server/scenarios { TestClient }
 import ../share/design { Details, Name, Note }
 import ../share/outcomes { Answer, Outcome, Place }
+import ../share/versions { Version }
 import ./cells
 import ./columns
 import ./columns { ColumnLine }
@@ -58,6 +60,19 @@ pub fn Door.propose(self, person: TestClient, place: Place, outcome: Outcome, no
 pub fn Door.lines(self, person: TestClient, event: Int = door_opens) -> List<ColumnLine> {
   person.send(Server.columns.open(@id, event)).lines
 }
+
+// What the page would send if every line were ticked.
+pub fn Door.ticked(self) -> List<Version> {
+  @lines(@marco).map(line => line.proposal.version)
+}
+
+pub fn Door.withdraw(self, person: TestClient, place: Place) {
+  own = @lines(person, place.event)
+    .first_where(it => it.state.id == place.state and it.proposal.is_mine) else panic("there's none")
+  person.send(Server.proposals.withdraw(@id, place, Seen.of(own.proposal.version.revision)))
+}
+
+pub fn Door.agreed(self) -> List<Place> { @team.sheet().agreed.map(it => it.place) }
 
 pub fn Door.cell(self, place: Place) -> cells.Cell { @marco.send(Server.cells.open(@id, place)) }
 

@@ -19,14 +19,14 @@ import ./requests
 import ./routes
 import ./state { database }
 
-// The rules in state.stet can't see what an engineer opened. `agree` is proved to check that, and
-// nothing else can write an agreement.
-claim never uses state.State.put_agreement except [decisions.agree]
+// The rules in state.stet can't see what an engineer opened. These two are proved to check that,
+// and nothing else can write an agreement.
+claim never uses state.State.put_agreement except [decisions.agree, decisions.agree_column]
 
 // Nor can they see which request an engineer opened, or what's in its way. `sign` checks both.
 claim never uses state.State.add_release except [requests.sign]
 
-// No other mutation can make up a version, and pass it to `agree` as one that was opened.
+// No other mutation can make up a version, and pass it to those as one that was opened.
 claim never uses calls.Seen.of
 
 fn main() {
