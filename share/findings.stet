@@ -23,9 +23,9 @@ pub fn Findings.count(self) -> Int { @unanswered.size + @unreachable.size + @no_
 
 // How a state is cut off from the rest state. The words follow its name.
 pub table Isolation | words: Str {
-  unreachable | "is unreachable"
-  no_way_back | "has no way back"
-  both | "is unreachable and has no way back"
+  unreachable       | "is unreachable"
+  no_way_back       | "has no way back"
+  both              | "is unreachable and has no way back"
 }
 
 // Returns none if the state isn't cut off.

@@ -1,5 +1,6 @@
 // The proposals for one event in every state, which an engineer can agree to in one go.
 import calls
+import fields
 import server/backend { User }
 import ../share/design { Outline, Term }
 import ../share/outcomes { Answer, Place }
@@ -11,6 +12,8 @@ import ./state { State }
 
 // `replaces` is what's agreed in its cell, and `rivals` counts the other proposals there.
 pub data ColumnLine { state: Term, proposal: ShownProposal, replaces: Answer?, rivals: Int }
+
+pub ColumnLine is fields.Fields
 
 // The outline comes with it, so that the names on show are the ones in each proposal's version.
 pub data Column { outline: Outline, event: Term, lines: List<ColumnLine> }

@@ -41,8 +41,13 @@ pub fn Door.new() -> Door {
   id = giulia.send(Server.sequences.start(Details { name: "Cutter change", machine: "VM 800" }))
   states: [Name] = ["Swinging", "Clamping", "Paused"]
   events: [Name] = ["Start", "Door opens"]
-  for name in states { _ = giulia.send(Server.terms.add(id, :state, Wording { name })) }
-  for name in events { _ = giulia.send(Server.terms.add(id, :event, Wording { name })) }
+  for name in states {
+    _ = giulia.send(Server.terms.add(id, :state, Wording { name }))
+  }
+
+  for name in events {
+    _ = giulia.send(Server.terms.add(id, :event, Wording { name }))
+  }
 
   door = Door { team: Team { giulia, marco, id }, id, giulia, paolo, marco, elena }
   door.propose(giulia, start_in(at_rest), :goes_to(swinging))
@@ -62,13 +67,12 @@ pub fn Door.lines(self, person: TestClient, event: Int = door_opens) -> List<Col
 }
 
 // What the page would send if every line were ticked.
-pub fn Door.ticked(self) -> List<Version> {
-  @lines(@marco).map(line => line.proposal.version)
-}
+pub fn Door.ticked(self) -> List<Version> { @lines(@marco).map(line => line.proposal.version) }
 
 pub fn Door.withdraw(self, person: TestClient, place: Place) {
   own = @lines(person, place.event)
-    .first_where(it => it.state.id == place.state and it.proposal.is_mine) else panic("there's none")
+      .first_where(it => it.state.id == place.state and it.proposal.is_mine)
+    else panic("there's none")
   person.send(Server.proposals.withdraw(@id, place, Seen.of(own.proposal.version.revision)))
 }
 

@@ -5,6 +5,7 @@ import ../../src/decisions
 import ./account_screen
 import ./cell_panel
 import ./changes_screen
+import ./column_screen
 import ./drawing_screen
 import ./findings_screen
 import ./grid_screen

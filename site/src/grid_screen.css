@@ -12,6 +12,8 @@
 .review-grid :global(:is(th, td)) { white-space: normal; border-inline-end: 1px solid var(--border) }
 .review-grid :global(th) { padding: .5rem; color: var(--foreground); font-weight: 600; line-height: 1.25 }
 .review-grid :global(td) { height: 100%; padding: 0 }
+.event-name { display: flex; align-items: center; justify-content: space-between; gap: .4rem }
+.event-name :global(svg) { flex: none }
 .state-name { display: grid; min-width: 7.5rem; padding: .4rem .5rem; font-weight: 600; line-height: 1.25 }
 .state-name small { font-weight: 400 }
 
@@ -31,4 +33,5 @@
 @media print {
   .workbench { display: block }
   .review-grid { max-height: none }
+  .event-name :global(svg) { display: none }
 }

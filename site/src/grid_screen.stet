@@ -8,6 +8,7 @@ import extra/data_table/cells
 import ../../share/design { Outline, max_terms }
 import ../../share/outcomes { Place }
 import ../../share/sheet { Sheet }
+import ../../src/account
 import ../../src/sequences
 import ./next_links { NextLinks }
 import ./outcome_label { OutcomeLabel }
@@ -15,6 +16,7 @@ import ./sequence_layout { SequenceLayout }
 import ./squares { Square, Standing, cell_address, squares_of }
 
 pub view GridLayout(id: Text, children: view()) at "/sequences/{id}/grid" in SequenceLayout {
+  live me = await Server.account.me()
   live sheet = await Server.sequences.sheet(id)
 
   if @sheet.outline.events.is_empty() {
@@ -24,13 +26,13 @@ pub view GridLayout(id: Text, children: view()) at "/sequences/{id}/grid" in Seq
       <a class="button" href="/sequences/{id}/outline">"List the states and events"</a>
     </div>
   } else {
-    <Workbench sheet={@sheet}>children()</Workbench>
+    <Workbench sheet={@sheet} may_decide={@me.may_decide}>children()</Workbench>
   }
 }
 
 view GridScreen(id: Text) at "/sequences/{id}/grid" in GridLayout {}
 
-pub view Workbench(sheet: Sheet, children: view()) {
+pub view Workbench(sheet: Sheet, may_decide: Bool = false, children: view()) {
   live squares = squares_of(sheet)
 
   <div class="workbench">
@@ -49,7 +51,7 @@ pub view Workbench(sheet: Sheet, children: view()) {
           }
         }
       </div>
-      <Grid sheet={sheet} squares={@squares}/>
+      <Grid sheet={sheet} squares={@squares} may_decide={may_decide}/>
     </div>
     children()
   </div>
@@ -75,7 +77,7 @@ data Row { id: Int, name: Text }
 Row is fields.Fields
 
 // Each event's column has its id for a field.
-view Grid(sheet: Sheet, squares: Map<Place, Square>) {
+view Grid(sheet: Sheet, squares: Map<Place, Square>, may_decide: Bool) {
   live rows = sheet.outline.states.map(state => Row { id: state.id, name: state.name })
   live columns = [data_table.column("name", "In this state", sortable: false)]
     + sheet.outline.events.map(
@@ -83,7 +85,7 @@ view Grid(sheet: Sheet, squares: Map<Place, Square>) {
     )
   live table = data_table.table(@rows, row => "{row.id}", @columns, Query { page_size: max_terms })
 
-  // Tab stops at just one cell, and the arrow keys move among them.
+  // Tab stops at just one cell and its heading, and the arrow keys move among the cells.
   var last_focused: Place? = none
   live tab_stop = if @last_focused is some(place) and squares.has(place) {
     place
@@ -97,6 +99,22 @@ view Grid(sheet: Sheet, squares: Map<Place, Square>) {
     cards={false}
     class="pin-first review-grid"
   >
+    view header(index, column) {
+      if may_decide and column.field.to_int() is some(event_id) {
+        <th scope="col">
+          <a
+            class="event-name"
+            href="/sequences/{sheet.id}/grid/{event_id}"
+            title="List this column's proposals, to agree them in one go"
+            tabindex={if event_id == @tab_stop.event { "0" } else { "-1" }}
+          >
+            {column.label}<Icon name={icons.list_checks}/>
+          </a>
+        </th>
+      } else {
+        <data_table.Header table={@table} index={index} column={column}/>
+      }
+    }
     view cell(row, field) {
       if field.to_int() is some(event_id) {
         square = squares.get(Place { state: row.id, event: event_id }) else return
