@@ -1,9 +1,11 @@
 // Scenes of a column's list, played through the page.
+import csv
 import test_tabs { BrowserTab, css }
-import server/scenarios { TestClient, becomes_true }
+import server/scenarios { TestClient, becomes_true, wait }
 import ./decisions
-import ./door { Door, at_rest, clamping, door_in, door_opens, paused, start_in, swinging }
+import ./door { Door, at_rest, clamping, door_in, door_opens, paused, start, start_in, swinging }
 import ./main { play }
+import ./spreadsheet
 
 with scenarios, test_tabs
 
@@ -12,6 +14,32 @@ pub fn open_list(door: Door, person: TestClient, event: Str = "Door opens") -> B
   tab.click(css("thead a", text: event))
   tab
 }
+
+// The states of the lines that are ticked, with their authors.
+pub fn ticked(tab: BrowserTab) -> List<Text> {
+  (states, authors) =
+    ("tr:has(input:checked) td:first-child a", "tr:has(input:checked) td:nth-child(3)")
+  var found = tab.texts(css(states))
+  for i, author in tab.texts(css(authors)) {
+    if author != "giulia" { found[i].add(" by {author}") }
+  }
+
+  found
+}
+
+// Presses the button, and returns what the screen then says.
+pub fn press(tab: BrowserTab) -> Text {
+  tab.click(css("footer button"))
+  expect becomes_true(1m, () => tab.count(css(".report")) == 1)
+  tab.texts(css(".report"))[0]
+}
+
+const boxes = [
+  "At rest: Stays, by giulia",
+  "Swinging: Goes to Paused, by giulia",
+  "Clamping: Goes to Paused, by giulia",
+  "Paused: Stays, by giulia",
+]
 
 fn lines(tab: BrowserTab) -> List<Text> {
   tab.texts(css("tbody td")).chunks(4).map(cells => cells.join(" | "))
@@ -40,7 +68,11 @@ test "the list follows what colleagues do, and says when nothing is proposed" {
     door.elena.send(Server.decisions.agree(door.id, door.team.opened(start_in(at_rest))))
     expect becomes_true(15s, () => tab.is_visible("Nothing is proposed for this event."))
     door.propose(door.paolo, start_in(at_rest), :stays)
-    expect becomes_true(15s, () => lines(tab) == ["At rest | Stays | paolo | Goes to Swinging"])
+    unread = "This was proposed after you opened the list. I've read it as it is now"
+    expect becomes_true(
+      15s,
+      () => lines(tab) == ["At rest | Stays {unread} | paolo | Goes to Swinging"],
+    )
   })
 }
 
@@ -54,5 +86,112 @@ test "only an engineer's headings are links, and Tab stops at just the one over 
     expect tab.texts(css("thead a[tabindex='0']")) == ["Door opens"]
     for key in ["shift+tab", "enter"] { tab.press(key) }
     expect tab.texts(css("h2")) == ["Proposals for “Door opens”"]
+  })
+}
+
+test "one press agrees a column, as agreements of their own" {
+  play(() => {
+    door = Door()
+    tab = open_list(door, door.marco)
+    expect ticked(tab) == ["At rest", "Swinging", "Clamping", "Paused"]
+    tab.set_network(each(:ok, :lost_reply(1)))
+    expect press(tab) == "4 proposals were agreed." and tab.is_focused(css(".report"))
+
+    rows = csv.rows(door.marco.send(Server.spreadsheet.agreed_behavior(door.id)), ';')
+    expect rows.filter(row => row[4..6] == ["giulia", "marco"]).map(row => row[..4].join(", ")) == [
+      "At rest, Door opens, Stays, ",
+      "Swinging, Door opens, Goes to Paused, Stop the arm",
+      "Clamping, Door opens, Goes to Paused, Hold the drawbar",
+      "Paused, Door opens, Stays, ",
+    ]
+    for state in [at_rest, swinging, clamping, paused] {
+      expect door.deeds(door_in(state)) == [:proposed, :agreed]
+    }
+
+    tab.click("Back to the grid")
+    expect tab.texts(css("#square-{at_rest}-{start}")) == ["Goes to Swinging Proposed"]
+    tab.visit("/")
+    summary = tab.texts(css("tbody td"))
+    expect summary[2] == "4 of 8" and summary[5] == "1 to review"
+  })
+}
+
+test "with nothing ticked there's nothing to press, and an unticked line stays proposed" {
+  play(() => {
+    door = Door()
+    tab = open_list(door, door.marco)
+    for box in boxes { tab.click(box) }
+    expect ticked(tab).is_empty() and tab.count(css("section button")) == 0
+    for i in [0, 1, 3] { tab.click(boxes[i]) }
+    expect press(tab) == "3 proposals were agreed."
+    expect lines(tab) == ["Clamping | Goes to Paused Hold the drawbar | giulia | "]
+    expect ticked(tab).is_empty() and tab.count(css("section button")) == 0
+    cell = door.cell(door_in(clamping))
+    expect cell.agreement is none and cell.proposals.map(it => it.author) == ["giulia"]
+  })
+}
+
+test "rivals start unticked, only one can be ticked, and the other stays open" {
+  play(() => {
+    door = Door()
+    door.propose(door.paolo, door_in(swinging), :stays)
+    tab = open_list(door, door.marco)
+    expect lines(tab).size == 5 and ticked(tab) == ["At rest", "Clamping", "Paused"]
+    tab.click(boxes[1])
+    tab.click("Swinging: Stays, by paolo")
+    expect ticked(tab) == ["At rest", "Swinging by paolo", "Clamping", "Paused"]
+    expect press(tab) == "4 proposals were agreed."
+
+    // A second press mustn't replace what was just chosen.
+    expect lines(tab).size == 1 and ticked(tab).is_empty()
+    cell = door.cell(door_in(swinging))
+    expect cell.agreement is some(it)
+      and it.answer.outcome is :stays
+      and it.author == "paolo"
+      and it.engineer == "marco"
+    expect cell.proposals.map(proposal => proposal.author) == ["giulia"]
+  })
+}
+
+test "a line shows the agreed outcome that it would replace" {
+  play(() => {
+    door = Door()
+    _ = press(open_list(door, door.marco))
+    door.propose(door.paolo, door_in(clamping), :cannot_happen, "The door is locked")
+    tab = open_list(door, door.elena)
+    expect lines(tab)
+      == ["Clamping | Can't happen The door is locked | paolo | Goes to Paused Hold the drawbar"]
+    expect press(tab) == "1 proposal was agreed."
+    expect open_list(door, door.elena).is_visible("Nothing is proposed for this event.")
+  })
+}
+
+test "a line that's withdrawn goes without a reload" {
+  play(() => {
+    door = Door()
+    tab = open_list(door, door.marco)
+    door.withdraw(door.giulia, door_in(paused))
+    expect becomes_true(15s, () => lines(tab).size == 3)
+    expect press(tab) == "3 proposals were agreed." and door.agreed().size == 3
+  })
+}
+
+test "the screen names each ticked line that changed while the press was on its way" {
+  play(() => {
+    door = Door()
+    tab = open_list(door, door.marco)
+    tab.set_network(:late_request(10s), only: "decisions/agree_column")
+    tab.click("Agree to 4 proposals")
+    expect boxes.all(box => tab.is_disabled(box))
+    door.team.revise(door.giulia, door_in(at_rest), :stays, :goes_to(paused))
+    door.withdraw(door.giulia, door_in(paused))
+    tab.set_network(:ok)
+    wait(1m)
+    expect tab.texts(css(".report :is(b, li)")) == [
+      "2 proposals were agreed. 2 ticked lines weren't:",
+      "At rest: Stays, by giulia. This proposal was edited after you opened it.",
+      "Paused: Stays, by giulia. It has been withdrawn, or has gone in some other way. The history says how.",
+    ]
+    expect door.agreed() == [door_in(swinging), door_in(clamping)] and ticked(tab).is_empty()
   })
 }

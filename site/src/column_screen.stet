@@ -1,16 +1,62 @@
 // One event's proposals in every state, which an engineer can agree to in one go.
 import icons { Icon }
+import router
 import extra/data_table
 import extra/data_table { Query }
 import ../../share/design { Outline }
 import ../../share/outcomes { Answer }
 import ../../src/columns { ColumnLine }
+import ../../src/decisions
 import ./outcome_label { OutcomeLabel }
+import ./proposal_card { Unread }
 import ./sequence_layout { SequenceLayout }
 import ./squares { cell_address }
+import ./ticks { Ticks }
+
+// What was read and ticked on the last visit to each list, by its sequence and its event.
+var last_ticks = Map<(Text, Int), Ticks>()
+
+// As with a cell, Back and Forward carry on with an earlier visit.
+fn ticks_on_arrival(id: Text, event_id: Int, lines: [ColumnLine]) -> Ticks {
+  if router.arrival is :back_forward and @last_ticks.get((id, event_id)) is some(earlier) {
+    return earlier
+  }
+
+  Ticks(lines)
+}
+
+// What a press came to. `refused` names each line that wasn't agreed, and says why.
+data Report { agreed: Int, refused: List<(Text, Text)> }
 
 view ColumnScreen(id: Text, event_id: Int) at "/sequences/{id}/grid/{event_id}" in SequenceLayout {
   live column = await Server.columns.open(id, event_id)
+  var ticks = ticks_on_arrival(id, event_id, @column.lines)
+  live ticked = @ticks.among(@column.lines)
+  var report: Report? = none
+
+  task follow_colleagues {
+    restart on @column
+
+    @ticks.follow(@column.lines)
+  }
+
+  task remember_ticks {
+    restart on @ticks
+
+    @last_ticks[(id, event_id)] = @ticks
+  }
+
+  action agree() {
+    skip if running
+
+    // A line that's refused may be gone by the time that the answer comes.
+    titles = Map.of(@ticked, it => (it.proposal.version.place, title(it, @column.outline)))
+    @report = none
+    tally = await Server.decisions.agree_column(id, event_id, @ticks.seen(@column.lines))
+    refused = tally.refused.map(it => (titles[it.place], it.reason))
+    @report = Report { agreed: tally.agreed.size, refused }
+    Window.focus("column-report")
+  }
 
   <section class="stack column-list" aria-label="This column">
     <header class="row">
@@ -22,15 +68,65 @@ view ColumnScreen(id: Text, event_id: Int) at "/sequences/{id}/grid/{event_id}" 
         <Icon name={icons.undo_2}/>"Back to the grid"
       </a>
     </header>
+    if @report is some(latest) { <ReportNotice report={latest}/> }
     if @column.lines.is_empty() {
       <p class="empty">"Nothing is proposed for this event."</p>
     } else {
-      <LineTable id={id} outline={@column.outline} lines={@column.lines}/>
+      // A box that was unticked after the press would still be agreed, so they're locked meanwhile.
+      <LineTable
+        id={id}
+        outline={@column.outline}
+        lines={@column.lines}
+        ticks={edit @ticks}
+        is_locked={agree.running}
+      />
+      <footer class="row">
+        if @ticked.is_empty() {
+          <span class="muted">"Nothing is ticked."</span>
+        } else {
+          <button class="primary" disabled={agree.running} on.click={agree()}>
+            <Icon name={icons.check}/>
+            "Agree to {@ticked.size.with_noun("proposal", "proposals")}"
+          </button>
+        }
+        <small class="muted">"To object, follow a line's link to its cell."</small>
+      </footer>
     }
   </section>
 }
 
-view LineTable(id: Text, outline: Outline, lines: List<ColumnLine>) {
+fn title(line: ColumnLine, outline: Outline) -> Text {
+  "{line.state.name}: {line.proposal.answer.outcome.words(outline)}, by {line.proposal.author}"
+}
+
+view ReportNotice(report: Report) {
+  <div
+    id="column-report"
+    class="alert report {if report.refused.is_empty() { "success" } else { "warning" }}"
+    role="status"
+    tabindex="-1"
+  >
+    <b>
+      "{report.agreed.with_noun("proposal was", "proposals were")} agreed."
+      if not report.refused.is_empty() {
+        " {report.refused.size.with_noun("ticked line wasn't", "ticked lines weren't")}:"
+      }
+    </b>
+    if not report.refused.is_empty() {
+      <ul>
+        for i, (line, reason) in report.refused key i { <li>"{line}. {reason}"</li> }
+      </ul>
+    }
+  </div>
+}
+
+view LineTable(
+  id: Text,
+  outline: Outline,
+  lines: List<ColumnLine>,
+  edit ticks: Ticks,
+  is_locked: Bool,
+) {
   live headings = [
     data_table.column("in", "In this state", cell_class: "wrap", has_data: false),
     data_table.column("proposed", "Proposed", cell_class: "wrap", has_data: false),
@@ -49,11 +145,24 @@ view LineTable(id: Text, outline: Outline, lines: List<ColumnLine>) {
   <data_table.Table table={@table} label="Proposals">
     view cell(line, field) {
       match field {
-        "in" => <div class="words">
-          <a href={cell_address(id, line.proposal.version.place)}>{line.state.name}</a>
-          if not line.state.note.is_blank() { <small class="muted">{line.state.note}</small> }
+        "in" => <div class="state">
+          <input
+            type="checkbox"
+            aria-label={title(line, outline)}
+            data-never-store=""
+            disabled={is_locked or not @ticks.may_tick(line)}
+            checked={@ticks.has(line)}
+            on.change={@ticks.set(line, checked)}
+          />
+          <div class="words">
+            <a href={cell_address(id, line.proposal.version.place)}>{line.state.name}</a>
+            if not line.state.note.is_blank() { <small class="muted">{line.state.note}</small> }
+          </div>
         </div>
-        "proposed" => <WholeAnswer answer={line.proposal.answer} outline={outline}/>
+        "proposed" => <div class="words">
+          <WholeAnswer answer={line.proposal.answer} outline={outline}/>
+          <Caution line={line} ticks={edit @ticks}/>
+        </div>
         "author" => "{line.proposal.author}"
         else => if line.replaces is some(agreed) {
           <WholeAnswer answer={agreed} outline={outline}/>
@@ -61,6 +170,31 @@ view LineTable(id: Text, outline: Outline, lines: List<ColumnLine>) {
       }
     }
   </data_table.Table>
+}
+
+// Says why a line can't be ticked, or doesn't start ticked.
+view Caution(line: ColumnLine, edit ticks: Ticks) {
+  live version = line.proposal.version
+
+  if line.proposal.refusal is some(reason) {
+    <small class="warning">{reason}</small>
+    return
+  }
+
+  if line.proposal.is_held {
+    <small class="danger">"You have a standing objection to this outcome."</small>
+  }
+  if line.rivals > 0 {
+    <small class="warning">"This cell has {line.rivals + 1} proposals. Tick one at most."</small>
+  }
+  if not @ticks.may_tick(line) {
+    <Unread
+      current={@version}
+      reading={@ticks.reading}
+      opened="list"
+      on.open={@ticks.read_again(@version)}
+    />
+  }
 }
 
 view WholeAnswer(answer: Answer, outline: Outline) {

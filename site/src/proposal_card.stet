@@ -111,14 +111,19 @@ view Verdict(id: Text, current: Version, reading: Reading, on.open) {
 
   // This comes last, so that it can't appear under a pointer that was about to press Agree.
   if @is_stale {
-    <p role="alert">
-      if reading.version_by(current.author_id) is some(earlier) {
-        "{current.change_since(earlier)}"
-      } else {
-        "This was proposed after you opened the cell."
-      }
-      " "
-      <button class="link" on.click={on.open()}>"I've read it as it is now"</button>
-    </p>
+    <Unread current={current} reading={reading} opened="cell" on.open={on.open()}/>
   }
+}
+
+// Says why a proposal has to be read again. `opened` names what the person opened.
+pub view Unread(current: Version, reading: Reading, opened: Str, on.open) {
+  <p role="alert">
+    if reading.as_read(current) is some(earlier) {
+      "{current.change_since(earlier)}"
+    } else {
+      "This was proposed after you opened the {opened}."
+    }
+    " "
+    <button class="link" on.click={on.open()}>"I've read it as it is now"</button>
+  </p>
 }

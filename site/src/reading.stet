@@ -1,42 +1,45 @@
-// What a person has read of a cell's proposals. The panel follows other people's edits, but a
-// decision is only ever about one of these versions.
+// What a person has read of a cell's proposals, or a column's. The screen follows other people's
+// edits, but a decision is only ever about one of these versions.
 import calls { Seen }
+import ../../share/outcomes { Place }
 import ../../share/versions { Version }
 import ../../src/cells { ShownProposal }
 
-pub type Reading { versions: Map<Text, Version> }  // by author
+pub type Reading { versions: Map<(Place, Text), Version> }  // by place and author
 
-// Begins with the proposals that were there when the cell was opened.
+// Begins with the proposals that were there when the cell or the list was opened.
 pub fn Reading.new(proposals: [ShownProposal]) -> Reading {
   claim every _, version in result.versions {
     any it in proposals { it.version == version }
   }
 
-  Reading { versions: Map.of(proposals, it => (it.version.author_id, it.version)) }
+  Reading { versions: Map.of(proposals, it => (key_of(it.version), it.version)) }
 }
 
-// Returns none if this author's proposal has come since.
-pub fn Reading.version_by(self, author_id: Str) -> Version? { @versions.get(author_id) }
+// Returns the version of this proposal that was read, or none if the proposal has come since.
+pub fn Reading.as_read(self, shown: Version) -> Version? { @versions.get(key_of(shown)) }
 
 pub fn Reading.read_again(edit self, version: Version) {
-  // Reading one proposal again doesn't vouch for its rivals.
-  claim every author_id: Text {
-    @versions.get(author_id)
-      == (if author_id == version.author_id {
+  // Reading one proposal again doesn't vouch for any other.
+  claim every key: (Place, Text) {
+    @versions.get(key)
+      == (if key == (version.place, version.author_id) {
         some(version)
       } else {
-        (old @versions).get(author_id)
+        (old @versions).get(key)
       })
   }
 
-  @versions[version.author_id] = version
+  @versions[key_of(version)] = version
 }
 
 // Returns what to send with a decision, or none if the version on show isn't the one that was read.
 pub fn Reading.seen(self, shown: Version) -> Seen<Version>? {
-  claim (result is not none) == (@versions.get(shown.author_id) == shown)
+  claim (result is not none) == (@versions.get((shown.place, shown.author_id)) == shown)
   claim if result is some(sent) { sent.value == shown }
 
   // allow(unchecked-edit): no refresh changes a Reading, but only the person's own press.
-  if @versions.get(shown.author_id) == shown { Seen.of(shown) } else { none }
+  if @as_read(shown) == shown { Seen.of(shown) } else { none }
 }
+
+fn key_of(version: Version) -> (Place, Text) { (version.place, version.author_id) }

@@ -1,0 +1,53 @@
+// Which lines of a column's list are ticked. Once the list is open, a colleague's work can clear a
+// tick, but only the person makes one.
+import calls { Seen }
+import ../../share/outcomes { Place }
+import ../../share/versions { Version }
+import ../../src/columns { ColumnLine }
+import ./reading { Reading }
+
+// `ticked` has each line as it was last shown. It's by place, so a cell can't have two.
+pub type Ticks { pub readonly reading: Reading, ticked: Map<Place, ColumnLine> }
+
+// A line that's held is left for the person to tick, since agreeing would end their objection.
+pub fn Ticks.new(lines: [ColumnLine]) -> Ticks {
+  Ticks {
+    reading: Reading(lines.map(it => it.proposal)),
+    ticked: by_place(lines.filter(it => it.rivals == 0 and not it.proposal.is_held)),
+  }
+}
+
+pub fn Ticks.may_tick(self, line: ColumnLine) -> Bool {
+  line.proposal.refusal is none and @reading.seen(line.proposal.version) is not none
+}
+
+pub fn Ticks.has(self, line: ColumnLine) -> Bool {
+  earlier = @ticked.get(line.proposal.version.place) else return false
+  @may_tick(line)
+    and earlier.proposal.version == line.proposal.version
+    and earlier.proposal.refusal is none
+    and earlier.rivals >= line.rivals
+    and (earlier.proposal.is_held or not line.proposal.is_held)
+}
+
+pub fn Ticks.set(edit self, line: ColumnLine, is_ticked: Bool) {
+  place = line.proposal.version.place
+  if is_ticked { @ticked[place] = line } else { _ = @ticked.swap_remove(place) }
+}
+
+pub fn Ticks.read_again(edit self, version: Version) { @reading.read_again(version) }
+
+// Otherwise a tick that a colleague's change had cleared would come back if that were undone.
+pub fn Ticks.follow(edit self, lines: [ColumnLine]) { @ticked = by_place(@among(lines)) }
+
+pub fn Ticks.among(self, lines: [ColumnLine]) -> List<ColumnLine> { lines.filter(it => @has(it)) }
+
+// Returns what to send with a press.
+pub fn Ticks.seen(self, lines: [ColumnLine]) -> Seen<List<Version>> {
+  // allow(unchecked-edit): each of these is the version that was read.
+  Seen.of(@among(lines).map(it => it.proposal.version))
+}
+
+fn by_place(lines: [ColumnLine]) -> Map<Place, ColumnLine> {
+  Map.of(lines, it => (it.proposal.version.place, it))
+}
