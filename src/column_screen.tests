@@ -1,11 +1,13 @@
 // Scenes of a column's list, played through the page.
 import csv
 import test_tabs { BrowserTab, css }
-import server/scenarios { TestClient, becomes_true, wait }
+import server/scenarios { TestClient, becomes_true, kill, wait }
+import ../share/design { Name, Note }
 import ./decisions
 import ./door { Door, at_rest, clamping, door_in, door_opens, paused, start, start_in, swinging }
 import ./main { play }
 import ./spreadsheet
+import ./terms { Wording }
 
 with scenarios, test_tabs
 
@@ -193,5 +195,134 @@ test "the screen names each ticked line that changed while the press was on its 
       "Paused: Stays, by giulia. It has been withdrawn, or has gone in some other way. The history says how.",
     ]
     expect door.agreed() == [door_in(swinging), door_in(clamping)] and ticked(tab).is_empty()
+  })
+}
+
+test "an engineer can't tick their own proposal, or one that another's objection holds" {
+  play(() => {
+    door = Door()
+    door.withdraw(door.giulia, door_in(at_rest))
+    door.propose(door.marco, door_in(at_rest), :stays)
+    door.elena.send(Server.decisions.object(door.id, door.team.opened(door_in(paused)), "No."))
+    tab = open_list(door, door.marco)
+    expect lines(tab)[0].contains("This is your own proposal")
+    expect lines(tab)[3].contains("Another engineer has objected.")
+    expect tab.is_disabled("At rest: Stays, by marco") and tab.is_disabled(boxes[3])
+    expect press(tab) == "2 proposals were agreed."
+
+    programmer = door.team.open(door.paolo, "grid/{door_opens}")
+    expect lines(programmer).size == 2
+      and programmer.count(css("input:enabled, section button")) == 0
+  })
+}
+
+test "an engineer's own objection only ends if they tick its line themselves" {
+  play(() => {
+    door = Door()
+    place = door_in(paused)
+    door.marco.send(Server.decisions.object(door.id, door.team.opened(place), "No."))
+    tab = open_list(door, door.marco)
+    expect lines(tab)[3]
+      == "Paused | Stays You have a standing objection to this outcome. | giulia | "
+    expect press(tab) == "3 proposals were agreed." and door.cell(place).objections.size == 1
+    tab.click(boxes[3])
+    expect press(tab) == "1 proposal was agreed." and door.cell(place).objections.is_empty()
+  })
+}
+
+test "a line that's edited, even if it's edited back, has to be read and ticked again" {
+  play(() => {
+    door = Door()
+    (tab, place) = (open_list(door, door.marco), door_in(at_rest))
+    is_away = each(false, true)
+    if is_away { tab.click(css("tbody a", text: "Clamping")) }
+    door.team.revise(door.giulia, place, :stays, :goes_to(paused))
+    door.team.revise(door.giulia, place, :goes_to(paused), :stays)
+    if is_away { tab.back() }
+    wait(15s)
+    expect lines(tab)[0].contains("This proposal was edited after you opened it.")
+    expect tab.is_disabled(boxes[0]) and press(tab) == "3 proposals were agreed."
+    tab.click("I've read it as it is now")
+    expect ticked(tab).is_empty()
+    tab.click(boxes[0])
+    expect press(tab) == "1 proposal was agreed."
+  })
+}
+
+test "someone who leaves the list to object comes back to the ticks that they left" {
+  play(() => {
+    door = Door()
+    tab = open_list(door, door.marco)
+    tab.click(boxes[0])
+    tab.click(css("tbody a", text: "Clamping"))
+    tab.click("Object…")
+    tab.type("What's wrong with it?", "The drawbar may be half open.")
+    tab.click("Send objection")
+    tab.back()
+    wait(15s)
+    expect ticked(tab) == ["Swinging", "Paused"] and press(tab) == "2 proposals were agreed."
+  })
+}
+
+test "fifty long notes can be read on a phone and on paper, and agreed for good with one press" {
+  set_time_limit(2m)
+  play(() => {
+    door = Door()
+    note = Note.of("{"Brake it. ".repeat(30)}{"w".repeat(200)}") else panic("it's the longest")
+    for n in 5..=50 {
+      name = Name.of("Step {n}") else panic("it's short")
+      state = door.giulia.send(Server.terms.add(door.id, :state, Wording { name }))
+      door.propose(door.giulia, door_in(state), :stays, note)
+    }
+
+    tab = open_list(door, door.marco)
+    for (width, is_printing) in [(1280, false), (718, true), (390, false)] {
+      tab.resize(width, 800)
+      tab.set_printing(is_printing)
+      expect tab.texts(css("tbody p"))[2..] == List.filled(46, Text(note))
+      whole = tab.bounding_box(css("main"))
+      expect tab.bounding_boxes(css("tbody p"))[2..].all(it => {
+        it.width >= 250.0
+          and it.x + it.width <= F64(width)
+          and it.y + it.height <= whole.y + whole.height
+      })
+
+      expect not tab.overflows_horizontally(css("tbody tr:last-child p"))
+    }
+
+    expect press(tab) == "50 proposals were agreed."
+    kill()
+    scenarios.start([])
+    expect door.agreed().size == 50 and door.lines(door.marco).is_empty()
+  })
+}
+
+test "two presses answer the grid, and its release says how each state is cut off" {
+  play(() => {
+    door = Door()
+    _ = press(open_list(door, door.marco))
+    for state in [swinging, clamping] {
+      door.propose(door.giulia, start_in(state), :goes_to(at_rest))
+    }
+
+    door.propose(door.giulia, start_in(paused), :stays)
+    expect press(open_list(door, door.marco, "Start")) == "4 proposals were agreed."
+
+    giulia = door.team.open(door.giulia, "releases/request")
+    questions: List<Text> = [
+      "“Clamping” is unreachable. Why is that right?",
+      "“Paused” has no way back. Why is that right?",
+    ]
+    expect giulia.texts(css("form label"))[1..] == questions
+    giulia.type(questions[0], "For the next model")
+    giulia.type(questions[1], "A technician resets it")
+    giulia.click("Send request")
+
+    remarks = "“Clamping” is unreachable: For the next model “Paused” has no way back: A technician resets it"
+    elena = door.team.open(door.elena, "releases")
+    elena.click("Open the request")
+    expect elena.texts(css(".remarks")) == [remarks]
+    elena.click("Sign release 1")
+    expect elena.is_visible("Release 1") and elena.texts(css(".remarks")) == [remarks]
   })
 }

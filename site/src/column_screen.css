@@ -3,7 +3,10 @@ h2 { margin: 0; font-size: 1.15rem }
 
 /* On a phone, each part of a line has the card's whole width, so that a long note can be read. */
 .column-list :global(td) { grid-column: 1 / -1; flex-basis: 100%; vertical-align: top }
-@media (min-width: 48rem) { .column-list :global(td) { padding-block: .6rem } }
+@media print, (min-width: 48rem) {
+  .column-list :global(td) { min-width: 6rem; padding-block: .6rem }
+  .column-list :global(th:nth-child(2)) { width: 45% }
+}
 
 .words { display: grid; justify-items: start; gap: .2rem }
 .words p { margin: 0; white-space: pre-line }
