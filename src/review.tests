@@ -22,7 +22,7 @@ with scenarios
 // Giulia begins as a programmer, and the others as engineers.
 type Person = giulia | marco | elena
 type Choice = stay | swing
-type Verdict = agree | object | dismiss
+type Verdict = agree | agree_in_column | object | dismiss
 
 type Step =
   | write(Person, Choice)  // They propose it, or edit their proposal to it.
@@ -110,7 +110,7 @@ fn Model.decide(edit self, person: Person, verdict: Verdict, author: Person) -> 
   objector = copy @objectors.get(draft.choice)
   may_judge = person != author and (objector is none or objector == person)
   match verdict {
-    :agree if may_judge => {
+    :agree | :agree_in_column if may_judge => {
       @agreed = (draft.choice, @history.size)
       _ = @drafts.swap_remove(author)
       if not @drafts.any((_, it) => it.choice == draft.choice and it.is_objected) {
@@ -188,11 +188,18 @@ fn Review.take_step(edit self, step: Step) -> Bool {
       :open => for proposal in cell.proposals { @opened[proposal.author] = proposal.version }
       :decide(person, verdict, author) => {
         opened = Seen.of(@opened.get(author.name) else return false)
-        @people[Int(person)].send(match verdict {
-          :agree => Server.decisions.agree(id, opened)
-          :object => Server.decisions.object(id, opened, "No.")
-          :dismiss => Server.decisions.dismiss(id, opened)
-        })
+        engineer = @people[Int(person)]
+        match verdict {
+          :agree => engineer.send(Server.decisions.agree(id, opened))
+          :agree_in_column => {
+            ticked: List<Version> = [opened.value]
+            tally =
+              engineer.send(Server.decisions.agree_column(id, starting.event, Seen.of(ticked)))
+            return tally.agreed == [starting]
+          }
+          :object => engineer.send(Server.decisions.object(id, opened, "No."))
+          :dismiss => engineer.send(Server.decisions.dismiss(id, opened))
+        }
       }
       :lift(person, choice) => {
         objection = cell.objections.first_where(it => it.version.outcome == choice.outcome())

@@ -1,0 +1,215 @@
+// Plays generated work on a column while Marco has its list open, and compares his boxes and what
+// his presses agree with a plain model of NOTES.md.
+import calls { Edit, Seen }
+import test_tabs { BrowserTab, css }
+import server/scenarios { TestClient, wait }
+import ../share/design { Note }
+import ../share/outcomes { Answer }
+import ./column_screen { open_list, press }
+import ./decisions
+import ./door
+import ./door { Door, door_in }
+import ./main { play }
+import ./proposals
+
+with scenarios, test_tabs
+
+table Row | id: Int      | title: Str {
+  first   | door.at_rest | "At rest"
+  last    | door.paused  | "Paused"
+}
+
+// Every proposal here is to stay, so an objection holds all of its cell's.
+type Author = giulia | paolo | marco
+type Engineer = marco | elena
+
+type Step =
+  | write(Row, Author)  // They propose, or edit their note.
+  | withdraw(Row, Author)
+  | dispute(Row, Engineer)  // The objection there is lifted, or else they object to Giulia's.
+  | agree_in_cell(Row)      // Elena agrees to Paolo's.
+  | read(Row, Author)
+  | toggle(Row, Author)
+  | go_back  // He leaves the list, and presses Back.
+  | reload
+  | press
+
+data Line { note: Note, is_read: Bool = false, is_ticked: Bool = false, is_objected: Bool = false }
+
+data Cell { lines: Map<Author, Line> = Map(), objector: Engineer? = none, agreed: Note? = none }
+
+fn Cell.may_agree(self, author: Author) -> Bool { author is not :marco and @objector != :elena }
+
+fn Cell.may_tick(self, author: Author) -> Bool {
+  @may_agree(author) and @lines.get(author)?.is_read == true
+}
+
+fn Cell.clear_ticks(edit self) {
+  for _, edit line in @lines { line.is_ticked = false }
+}
+
+fn Cell.open(edit self) {
+  is_plain = @lines.size == 1 and @objector is none
+  for author, edit line in @lines {
+    (line.is_read, line.is_ticked) = (true, is_plain and author is not :marco)
+  }
+}
+
+fn Cell.agree(edit self, author: Author) {
+  @agreed = @lines.swap_remove(author)?.note
+  if not @lines.any((_, line) => line.is_objected) { @objector = none }
+  for _, edit line in @lines { (line.is_read, line.is_ticked) = (false, false) }
+}
+
+data Played { door: Door, tab: BrowserTab, cells: List<Cell>, drafts: Int = 0 }
+
+fn Played.person(self, name: Str) -> TestClient {
+  match name {
+    "giulia" => @door.giulia
+    "paolo" => @door.paolo
+    "marco" => @door.marco
+    else => @door.elena
+  }
+}
+
+fn box(row: Row, author: Author) -> Text { "{row.title}: Stays, by {author.name}" }
+
+// Takes the step on the page or the server, and in the model. One that can't be taken is skipped.
+fn Played.take_step(edit self, step: Step) {
+  (door, tab) = (copy @door, copy @tab)
+  match step {
+    :write(row, author) => {
+      @drafts += 1
+      note = Note.of("Draft {@drafts}") else panic("it's short")
+      (person, place) = (@person(author.name), door_in(row.id))
+      edit cell = @cells[Int(row)]
+      if cell.lines.get(author) is some(was) {
+        change =
+          Edit.of(Answer { outcome: :stays, note: was.note }, Answer { outcome: :stays, note })
+        _ = person.send(Server.proposals.revise(door.id, place, change))
+      } else {
+        door.propose(person, place, :stays, note)
+        cell.clear_ticks()
+      }
+
+      cell.lines[author] = Line { note }
+    }
+    :withdraw(row, author) => if @cells[Int(row)].lines.swap_remove(author) is not none {
+      door.withdraw(@person(author.name), door_in(row.id))
+    }
+    :dispute(row, engineer) => {
+      place = door_in(row.id)
+      person = @person((@cells[Int(row)].objector else engineer).name)
+      edit cell = @cells[Int(row)]
+      if cell.objector.take() is not none {
+        shown = Seen.of(door.cell(place).objections[0].version)
+        person.send(Server.decisions.lift(door.id, shown, "It's been seen to."))
+        for _, edit line in cell.lines { line.is_objected = false }
+      } else if cell.lines.has(:giulia) {
+        person.send(Server.decisions.object(door.id, door.team.opened(place), "No."))
+        cell.objector = engineer
+        cell.lines[:giulia].is_objected = true
+        cell.clear_ticks()
+      }
+    }
+    :agree_in_cell(row) => {
+      edit cell = @cells[Int(row)]
+      if not cell.lines.has(:paolo) or cell.objector == :marco { return }
+      door.elena.send(Server.decisions.agree(door.id, door.team.opened(door_in(row.id), "paolo")))
+      cell.agree(:paolo)
+    }
+    :read(row, author) => {
+      edit cell = @cells[Int(row)]
+      if not cell.may_agree(author) or cell.lines.get(author)?.is_read != false { return }
+      tab.click(css("tr:has([aria-label='{box(row, author)}']) button"))
+      cell.lines[author].is_read = true
+    }
+    :toggle(row, author) => {
+      edit cell = @cells[Int(row)]
+      if not cell.may_tick(author) { return }
+      tab.click(box(row, author))
+      is_ticked = not cell.lines[author].is_ticked
+      cell.clear_ticks()
+      cell.lines[author].is_ticked = is_ticked
+    }
+    :go_back => {
+      tab.click("Back to the grid")
+      tab.back()
+    }
+    :reload => {
+      tab.reload()
+      for edit cell in @cells { cell.open() }
+    }
+    :press => {
+      var count = 0
+      for edit cell in @cells {
+        for author in Author.all {
+          if cell.lines.get(author)?.is_ticked != true { continue }
+          cell.agree(author)
+          count += 1
+        }
+      }
+
+      if count == 0 {
+        expect tab.count(css("footer button")) == 0
+      } else {
+        expect press(tab) == "{count.with_noun("proposal was", "proposals were")} agreed."
+      }
+    }
+  }
+}
+
+fn compare(steps: [Step]) {
+  play(() => {
+    column = Door()
+    for state in [door.swinging, door.clamping] { column.withdraw(column.giulia, door_in(state)) }
+    var opened = Cell {}
+    opened.lines[:giulia] = Line { note: "" }
+    opened.open()
+    var played = Played {
+      door: column,
+      tab: open_list(column, column.marco),
+      cells: [opened, opened],
+    }
+
+    for step in steps {
+      played.take_step(step)
+      wait(3s)
+
+      expect played.tab.count(css("tbody input")) == played.cells.sum(cell => cell.lines.size)
+      for row in Row.all {
+        cell = played.cells[Int(row)]
+        expect column.cell(door_in(row.id)).agreement?.answer.note == cell.agreed
+        for author, line in cell.lines {
+          expect played.tab.is_checked(box(row, author)) == line.is_ticked
+          expect played.tab.is_enabled(box(row, author)) == cell.may_tick(author)
+        }
+      }
+    }
+  })
+}
+
+type Steps = List<Step> where it.size <= 15
+
+test "the list agrees with a plain model of its ticks" (steps: Steps) {
+  set_time_limit(3m)
+  compare(steps + [Step.press])
+}
+
+test "a tick doesn't come back when what cleared it is undone" {
+  compare([
+    :write(:first, :paolo), :withdraw(:first, :paolo), :dispute(:last, :elena), :go_back,
+    :dispute(:last, :elena), :press, :toggle(:last, :giulia), :dispute(:last, :marco),
+    :dispute(:last, :marco), :press, :reload, :press,
+  ])
+}
+
+test "they agree on a long choice between rivals" {
+  compare([
+    :write(:first, :paolo), :write(:first, :marco), :read(:first, :paolo), :toggle(:first, :paolo),
+    :withdraw(:first, :marco), :write(:first, :giulia), :go_back, :press, :read(:first, :giulia),
+    :toggle(:first, :giulia), :write(:first, :paolo), :toggle(:first, :giulia),
+    :agree_in_cell(:first), :press, :dispute(:first, :marco), :reload, :toggle(:first, :giulia),
+    :press,
+  ])
+}
