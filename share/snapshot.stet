@@ -57,6 +57,15 @@ pub data Isolated { key id: Int, name: Text, isolation: Isolation }
 // Leaves out any of `states` that isn't cut off. Nothing of this is saved, so that a release from
 // any version has it.
 pub fn Snapshot.isolated(self, states: [Term]) -> List<Isolated> {
+  claim every it in result {
+    it.isolation == findings.isolation(@behavior(), @outline.rest, it.id)
+  }
+
+  claim every state in states {
+    findings.isolation(@behavior(), @outline.rest, state.id) is none
+      or result.any(it => it.id == state.id and it.name == state.name)
+  }
+
   agreed = @behavior()
   states.filter_map(state => {
     isolation = try findings.isolation(agreed, @outline.rest, state.id)

@@ -8,7 +8,7 @@ import ./access
 import ./cells
 import ./cells { ShownProposal }
 import ./decisions
-import ./state { State }
+import ./state { ProposalKey, State }
 
 // `replaces` is what's agreed in its cell, and `rivals` counts the other proposals there.
 pub data ColumnLine { state: Term, proposal: ShownProposal, replaces: Answer?, rivals: Int }
@@ -19,6 +19,26 @@ pub ColumnLine is fields.Fields
 pub data Column { outline: Outline, event: Term, lines: List<ColumnLine> }
 
 export query open(user: User, db: State, id: Text, event_id: Int) -> Column {
+  claim succeeds
+    == (db.sequences.row(id) is some(sequence) and sequence.outline.has_event(event_id))
+  claim if succeeds { result.outline == db.sequences.row(id)?.outline }
+  claim if succeeds {
+    every line in result.lines { shows_line(line, db, id, event_id) }
+  }
+
+  // No proposal in the column is left out.
+  claim if succeeds {
+    every key: ProposalKey {
+      is_in_column =
+        key.0 == id and key.1.event == event_id and result.outline.has_state(key.1.state)
+      if is_in_column and db.proposals.row(key) is not none {
+        any line in result.lines {
+          line.proposal.version.place == key.1 and line.proposal.version.author_id == key.2
+        }
+      }
+    }
+  }
+
   outline = access.sequence(db, user, id).outline
   event = outline.event(event_id) else fail calls.not_found("That event has been removed.")
   lines = outline.states.flat_map(state => lines_at(db, user, id, outline, state, event_id))
@@ -41,4 +61,13 @@ fn lines_at(
     replaces: db.agreements.get((id, place))?.answer,
     rivals: rows.size - 1,
   })
+}
+
+// What an engineer reads in a line is what the version that they'll send back stands for.
+spec fn shows_line(line: ColumnLine, db: State, id: Str, event_id: Int) -> Bool {
+  version = line.proposal.version
+  version.place == Place { state: line.state.id, event: event_id }
+    and decisions.is_current(db, id, version)
+    and line.proposal.answer == db.proposals.row((id, version.place, version.author_id))?.answer
+    and line.replaces == db.agreements.row((id, version.place))?.answer
 }

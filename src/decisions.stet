@@ -11,7 +11,9 @@ import ./history
 import ./requests
 import ./roles
 import ./roles { Role }
-import ./state { Agreement, AgreementKey, Objection, ObjectionKey, OutcomeKey, Proposal, State }
+import ./state {
+  Agreement, AgreementKey, Objection, ObjectionKey, OutcomeKey, Proposal, ProposalKey, State,
+}
 
 pub fn version_of(
   db: State,
@@ -97,6 +99,7 @@ export mutation agree(edit db: State, edit tx: Tx, id: Text, opened: Seen<Versio
   outline = access.sequence_to(db, tx, :decide, id).outline
   proposal = unchanged_proposal(db, tx, id, outline, opened)
   make_agreement(edit db, edit tx, id, outline, opened.value, proposal)
+  requests.note_edit(edit db, edit tx, id)
 }
 
 pub data Refused { place: Place, reason: Text }
@@ -113,10 +116,64 @@ export mutation agree_column(
   event_id: Int,
   ticked: Seen<List<Version>>,
 ) -> Tally {
+  claim succeeds
+    == (tx.role == Role.engineer.rank
+      and (old db).sequences.row(id) is not none
+      and every it in ticked.value { it.place.event == event_id }
+      and ticked.value.all_distinct(it => it.place))
+
+  // Nothing is agreed that's unticked, or outside the column, or that isn't reported.
+  claim if succeeds {
+    every key: AgreementKey {
+      if db.agreements.row(key) != (old db).agreements.row(key) {
+        key.0 == id and key.1.event == event_id and result.agreed.has(key.1)
+      }
+    }
+  }
+
+  // Each cell that's reported has been agreed as it was ticked, and is only counted once.
+  claim if succeeds {
+    result.agreed.all_distinct(place => place) and every place in result.agreed {
+      any it in ticked.value {
+        it.place == place and has_agreed(db, old db, tx.user_id, id, it)
+      }
+    }
+  }
+
+  // A line is agreed just when `agree` would accept it, and is otherwise reported as refused.
+  claim if succeeds {
+    every it in ticked.value {
+      is_allowed = is_current(old db, id, it) and may_decide(old db, old tx, id, it)
+      result.agreed.has(it.place) == is_allowed
+        and result.refused.any(refused => refused.place == it.place) != is_allowed
+    }
+  }
+
   outline = access.sequence_to(db, tx, :decide, id).outline
   check_ticks(event_id, ticked.value)
   var tally = Tally {}
-  for opened in ticked.value {
+  for done, opened in ticked.value {
+    invariant differs_only_in(db, old db, id, tally.agreed)
+    invariant only_agrees(db, old db, tx.user_id)
+    invariant keeps_history(db, old db)
+    invariant tally.agreed.all_distinct(place => place)
+    invariant every place in tally.agreed {
+      any it in ticked.value[..done] {
+        it.place == place and has_agreed(db, old db, tx.user_id, id, it)
+      }
+    }
+
+    invariant every refused in tally.refused {
+      any it in ticked.value[..done] { it.place == refused.place }
+    }
+
+    invariant every it in ticked.value[..done] {
+      is_allowed = is_current(old db, id, it) and may_decide(old db, old tx, id, it)
+      tally.agreed.has(it.place) == is_allowed
+        and tally.refused.any(refused => refused.place == it.place) != is_allowed
+    }
+
+    prove not tally.agreed.has(opened.place)
     proposal = ticked_proposal(db, tx, id, outline, opened) catch refusal {
       tally.refused.push(Refused { place: opened.place, reason: refusal.message })
       continue
@@ -126,11 +183,66 @@ export mutation agree_column(
     tally.agreed.push(opened.place)
   }
 
+  if not tally.agreed.is_empty() { requests.note_edit(edit db, edit tx, id) }
   tally
+}
+
+// The proposal that this version stands for has become its cell's agreement, and the history says
+// so.
+spec fn has_agreed(db: State, earlier: State, engineer_id: Str, id: Str, version: Version) -> Bool {
+  db.agreements.row((id, version.place)) is some(agreed)
+    and earlier.proposals.row((id, version.place, version.author_id)) is some(proposed)
+    and db.proposals.row((id, version.place, version.author_id)) is none
+    and agreed.answer == proposed.answer
+    and agreed.revision == version.revision
+    and agreed.author_id == version.author_id
+    and agreed.engineer_id == engineer_id
+    and db.has_recorded(earlier, id, version.place, :agreed)
+}
+
+// So agreeing one cell has no bearing on whether another may be agreed.
+spec fn differs_only_in(db: State, earlier: State, id: Str, places: [Place]) -> Bool {
+  every key: AgreementKey {
+    (key.0 == id and places.has(key.1)) or db.agreements.row(key) == earlier.agreements.row(key)
+  }
+    and every key: ProposalKey {
+      (key.0 == id and places.has(key.1)) or db.proposals.row(key) == earlier.proposals.row(key)
+    }
+    and every key: ObjectionKey {
+      (key.0 == id and places.has(key.1)) or db.objections.row(key) == earlier.objections.row(key)
+    }
+}
+
+// A proposal has only gone by being agreed, and an objection by its engineer agreeing.
+spec fn only_agrees(db: State, earlier: State, engineer_id: Str) -> Bool {
+  every key: ProposalKey {
+    db.proposals.row(key) == earlier.proposals.row(key)
+      or (db.proposals.row(key) is none
+        and db.agreements.row((key.0, key.1)) is some(agreed)
+        and agreed.author_id == key.2
+        and agreed.revision == earlier.proposals.row(key)?.revision)
+  }
+    and every key: ObjectionKey {
+      db.objections.row(key) == earlier.objections.row(key)
+        or (db.objections.row(key) is none
+          and key.3 == engineer_id
+          and db.agreements.row((key.0, key.1))?.answer.outcome == key.2.outcome()
+          and db.has_recorded(earlier, key.0, key.1, :agreed)
+          and not db.has_open(key, earlier.objections.row(key)))
+    }
+}
+
+spec fn keeps_history(db: State, earlier: State) -> Bool {
+  every key: (Text, Text) {
+    if earlier.history.row(key) is some(entry) { db.history.row(key) == entry }
+  }
 }
 
 // A second line in a cell could replace the first, and that cell would be counted twice.
 fn check_ticks(event_id: Int, ticked: [Version]) {
+  claim succeeds
+    == (every it in ticked { it.place.event == event_id } and ticked.all_distinct(it => it.place))
+
   var places = Set<Place>()
   for it in ticked {
     if it.place.event != event_id { fail calls.invalid("A ticked line isn't in this column.") }
@@ -139,6 +251,14 @@ fn check_ticks(event_id: Int, ticked: [Version]) {
 }
 
 fn ticked_proposal(db: State, tx: Tx, id: Str, outline: Outline, opened: Version) -> Proposal {
+  claim if db.sequences.row(id)?.outline == outline {
+    succeeds == (is_current(db, id, opened) and may_decide(db, tx, id, opened))
+  }
+
+  claim if succeeds {
+    db.proposals.row((id, opened.place, opened.author_id)) == result
+  }
+
   Version { place, author_id, .. } = opened
   if not db.proposals.has((id, place, author_id)) { fail calls.not_found(why_gone(db, id, opened)) }
   proposal = access.proposal_to_decide(db, tx, id, place, author_id)
@@ -163,6 +283,8 @@ fn make_agreement(
   opened: Version,
   proposal: Proposal,
 ) {
+  claim keeps_history(db, old db) and db.has_recorded(old db, id, opened.place, :agreed)
+
   Version { place, author_id, .. } = opened
   Proposal { answer, revision, names, .. } = proposal
   db.proposals.remove((id, place, author_id))
@@ -178,7 +300,6 @@ fn make_agreement(
   own_objection: ObjectionKey = (id, place, OutcomeKey(answer.outcome), tx.user_id)
   if not db.is_in_dispute(own_objection) { db.objections.remove(own_objection) }
   history.record_at(edit db, edit tx, id, outline, place, :agreed, answer.words(outline))
-  requests.note_edit(edit db, edit tx, id)
 }
 
 // allow(mass-assignment): a Place is only a key.

@@ -116,6 +116,12 @@ fn sign_off(number: Int, release: Release) -> SignOff {
 }
 
 pub fn reasons_of(request: ReleaseRequest) -> List<ShownReason> {
+  claim result.size == request.reasons.size and every i, saved in request.reasons {
+    result[i].text == saved.text
+      and result[i].isolation
+        == findings.isolation(request.design.behavior(), request.design.outline.rest, saved.state)
+  }
+
   if request.reasons.is_empty() { return [] }  // so that listing releases needn't read their grids
   (outline, agreed) = (request.design.outline, request.design.behavior())
   request.reasons.map(it => ShownReason {

@@ -20,6 +20,7 @@ import ./releases_screen
 import ./request_screens
 import ./reset_screens
 import ./sign_in { SignInForm }
+import ./ticks { Ticks }
 import ./try_screen
 
 // On any screen, a decision is only sent for a version that the person has read.
@@ -29,6 +30,11 @@ claim before Server.decisions.agree(_, sent) {
 
 claim before Server.decisions.object(_, sent, _) {
   any Reading.seen returned some(seen) { seen == sent }
+}
+
+// A press in a column's list only sends lines that are ticked, each of which has been read.
+claim before Server.decisions.agree_column(_, _, sent) {
+  any Ticks.seen returned seen { seen == sent }
 }
 
 // The page's settings.

@@ -22,6 +22,12 @@ pub fn Ticks.may_tick(self, line: ColumnLine) -> Bool {
 }
 
 pub fn Ticks.has(self, line: ColumnLine) -> Bool {
+  // A tick is only ever for the version that was read and ticked, and never for a rival.
+  claim if result {
+    version = line.proposal.version
+    @reading.seen(version) is not none and @ticked.get(version.place)?.proposal.version == version
+  }
+
   earlier = @ticked.get(line.proposal.version.place) else return false
   @may_tick(line)
     and earlier.proposal.version == line.proposal.version
@@ -38,12 +44,26 @@ pub fn Ticks.set(edit self, line: ColumnLine, is_ticked: Bool) {
 pub fn Ticks.read_again(edit self, version: Version) { @reading.read_again(version) }
 
 // Otherwise a tick that a colleague's change had cleared would come back if that were undone.
-pub fn Ticks.follow(edit self, lines: [ColumnLine]) { @ticked = by_place(@among(lines)) }
+pub fn Ticks.follow(edit self, lines: [ColumnLine]) {
+  claim every line: ColumnLine {
+    if @has(line) {
+      (old @ticked).get(line.proposal.version.place)?.proposal.version == line.proposal.version
+    }
+  }
+
+  @ticked = by_place(@among(lines))
+}
 
 pub fn Ticks.among(self, lines: [ColumnLine]) -> List<ColumnLine> { lines.filter(it => @has(it)) }
 
 // Returns what to send with a press.
 pub fn Ticks.seen(self, lines: [ColumnLine]) -> Seen<List<Version>> {
+  claim every version in result.value { @reading.seen(version) is not none }
+  claim every version: Version {
+    result.value.has(version)
+      == any line in lines { line.proposal.version == version and @has(line) }
+  }
+
   // allow(unchecked-edit): each of these is the version that was read.
   Seen.of(@among(lines).map(it => it.proposal.version))
 }
