@@ -90,6 +90,7 @@ test "a stranger, or someone who has left, can't tell what work has been done" w
     change = Edit.of(Answer { outcome: :stays }, Answer { outcome: :goes_to(unclamping) })
     for outsider in [anonymous(), leaver] {
       _ = outsider.post_call(Server.proposals.revise(team.id, starting, change))
+      _ = outsider.post_call(Server.proposals.withdraw(team.id, starting, Seen.of(2)))
       _ = outsider.post_call(Server.cells.open(team.id, starting))
       _ = outsider.post_call(Server.requests.submit(team.id, Seen.of(4), "", []))
     }
