@@ -33,3 +33,33 @@ Each of these was seen, and is allowed by NOTES.md or left open by it.
 - **Two at once:** two engineers pressed in each of 50 columns of rivals while an author withdrew. After a kill and a restart, their counts, the grid and the history all said 955.
 - **Size:** removing a state that 2,500 agreements and 10,000 proposals mention took 0.2 s. With 241 released sequences, 41 of them about 50 by 50, the first screen's query took 0.3 s and a restart 1 s. A list of 142 lines showed them all.
 - **The page:** a list through a restart, an ended session and a late Back; double clicks; a colleague's change under Remove, Take back, Object, Edit and the proposal form; a state or an event removed under five open screens; typing in one cell and opening another; and 1,500 random steps.
+
+## 2027-01-09, second review, at "Say more plainly what's proved…"
+One more bug, in the page's layout, and again none in the server. I looked where the first review didn't, and didn't try its two bugs again. The examples begin as above. Screens were tried in Chromium, against the built server.
+
+### Bug
+
+**3. On a phone, one long state name with no spaces hides the whole grid.**
+- *Input:* P adds the state "ATTESA_CONFERMA_SBLOCCAGGIO_UTENSILE_MANDRINO", as it might be named in the machine's program. That's 45 of the 60 characters that are allowed. E opens the grid on a screen that's 390 pixels wide.
+- *Right answer:* E can scroll to every cell, and to each event's heading, as they can when that name has spaces. The ticket has E open a column's list from its heading, and read it on a phone.
+- *What it did:* The column of names stayed in place, and covered everything else. No part of any cell or event's heading could be seen or pressed, however far the grid was scrolled, so no link led to a column's list. A release's cells are hidden too, and its names can't be changed. A name of 36 characters left a strip of 12 pixels for the cells, and one of 32 left 48.
+- *Also:* A sequence with such a name runs under its "More" button, and makes each of its screens scroll sideways.
+
+### For the owner to decide
+Each of these was seen.
+- **Should an agreement say that its event's meaning has changed?** E agrees "Stays" for "Air drops", whose note is "Below 5 bar". F alone changes that note to "Below 2 bar". The cell shows the new note over "Proposed by P, and agreed by E", with no "As proposed", and nothing in its discussion. The spreadsheet has no notes of states or events at all.
+- **Should a change of machine make an engineer read again?** While E's list is open and nothing is agreed, Q changes the machine from "VM 800" to "HM 2000 lathe". Only the heading changes. E's ticks stay, and one press agrees four proposals that were made for the other machine.
+- **Should Back hide an edit from someone who is requesting a first release?** P fills in the form, and looks at the drawing. Meanwhile "Door opens" in "Clamping" is agreed as "Stays" in place of "Goes to Paused". P comes Back to the filled form, and the request is accepted with no warning. A change stops the first press if P stays on the form, and gives a notice after Back if there's an earlier release.
+- **Should a disabled admin's invitations still work?** An admin invites a second address as an admin, and is then disabled. That link still set a password, and signed in.
+- **Should two people be able to have one name?** A second engineer called "E" was accepted, and each admin from ADMIN_EMAIL is called "Admin". A sign-off, the history and the spreadsheet give only the name, and no screen corrects one once its invitation has been used.
+- **Should archiving hide a request that's waiting?** Q archives a sequence with P's request open, and "1 release to sign" leaves E's first screen.
+- **Should an open cell be trusted after the data is put back?** P edits a note to "Brake on", and E opens that cell. The data is replaced by a copy from just before that edit, and P's next edit there is "Brake off". E's warning then goes by itself, and Agree agrees "Brake off". It takes that coincidence, and I used a plain copy of a stopped server's folder, since this machine can't make out/backup.
+- **Should a zoomed drawing follow a walk?** With 25 states, after one "Zoom in", the current state was out of view near each end of the walk. The zoom buttons are also at the very bottom of that drawing.
+
+### What else I tried, and found right
+- **Accounts:** links that were withdrawn, used twice or sent to someone since disabled; old sessions after a new password; two admins demoting each other at once; restarts with another ADMIN_EMAIL; an invitation through a mail relay that was down, and a kill; and signing out and in on a shared browser.
+- **The data:** a log that was cut short or missing was refused, or after a kill was read as far as it went, with a warning. Also a second server on one folder, a folder reached through a link, and an upgrade from the last version without releases, which then refused the data.
+- **Forms:** typing names faster than a slow server takes them, one proposal edited in two tabs, an edit under Dismiss, and a request's reasons for states with ids over 1,000.
+- **Reading:** downloading twice and under odd names, searching the history with accents, filtering by machines with punctuation, changing a comparison from its third page, saved walks through Back and a reload, and dragging a state while a colleague adds one.
+- **Paper:** a drawing of 25 states is printed whole, though after a blank page. Chromium printed only 8 of a grid's 20 events in full, which bears on the first review's question.
+- **Size:** with a grid of 50 by 50, 2,450 arrows and 100 saved walks of 200 steps, the grid, the drawing and Try it each opened in about a second or less.
