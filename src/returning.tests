@@ -1,0 +1,61 @@
+// Scenes of coming back to a column's list or a cell, after the page has been loaded again.
+import test_tabs { BrowserTab, css }
+import server/scenarios { wait }
+import ./column_screen { open_list, press, ticked }
+import ./door { Door, at_rest, door_in, door_opens, paused, swinging }
+import ./main { play }
+
+with scenarios, test_tabs
+
+const edited = "This proposal was edited after you opened it."
+
+fn warnings(tab: BrowserTab) -> List<Text> {
+  tab.texts(css("main [role=alert]")).map(it => it.replace(" I've read it as it is now", ""))
+}
+
+test "Back keeps a list's ticks and what was read, though another screen was loaded" {
+  play(() => {
+    door = Door()
+    tab = open_list(door, door.marco)
+    tab.click("Clamping: Goes to Paused, by giulia")
+    if each(true, false) {
+      tab.click(css("tbody a", text: "Clamping"))
+      tab.reload()
+    } else {
+      tab.visit("/")
+    }
+
+    door.team.revise(door.giulia, door_in(at_rest), :stays, :goes_to(swinging))
+    tab.back()
+    wait(3s)
+    expect ticked(tab) == ["Swinging", "Paused"] and warnings(tab) == [edited]
+    expect tab.is_disabled("At rest: Goes to Swinging, by giulia")
+    if each(true, false) {
+      expect press(tab) == "2 proposals were agreed."
+      expect door.agreed() == [door_in(swinging), door_in(paused)]
+    } else {
+      tab.reload()
+      expect ticked(tab) == ["At rest", "Swinging", "Clamping", "Paused"]
+    }
+  })
+}
+
+test "Back keeps what was read in a cell, though the grid was reloaded" {
+  play(() => {
+    (door, is_edited) = (Door(), each(true, false))
+    tab = door.team.open(door.marco, "grid")
+    tab.click(css("#square-{at_rest}-{door_opens}"))
+    tab.click("Close")
+    tab.reload()
+    if is_edited {
+      door.team.revise(door.giulia, door_in(at_rest), :stays, :goes_to(swinging))
+    }
+
+    tab.back()
+    wait(3s)
+    expect tab.is_disabled("Agree") == is_edited and tab.is_disabled("Object…") == is_edited
+    if is_edited { tab.click("I've read it as it is now") }
+    tab.click("Agree")
+    expect door.team.agreed() == [if is_edited { :goes_to(swinging) } else { :stays }]
+  })
+}
