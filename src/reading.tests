@@ -10,11 +10,24 @@ import ./team { Team, at_rest, change_asked, starting }
 
 with scenarios, test_tabs
 
-type Way = link | back | back_from_findings | forward | reload
+type Way = link | back | back_from_findings | back_from_address | forward | reload
+
+// What becomes of the page while they're on another screen.
+pub type Detour = untouched | reloaded | forgotten
+
+pub fn Detour.make(self, tab: BrowserTab) {
+  if self is :forgotten {
+    for key in tab.stored_keys(:session) { tab.store(:session, key, none) }
+  }
+
+  if self is not :untouched { tab.reload() }
+}
+
 type Mishap = nothing | offline | hidden
 
 data Visit {
   way: Way,
+  detour: Detour,
   is_slow: Bool,
   is_edited_before: Bool,
   mishap: Mishap,
@@ -38,6 +51,7 @@ fn leave(tab: BrowserTab, way: Way) {
   match way {
     :link | :back => tab.click("Close")
     :back_from_findings => tab.click(css("main nav a[href$=findings]"))
+    :back_from_address => tab.visit("/")
     :forward => tab.back()
     :reload => {}
   }
@@ -46,7 +60,7 @@ fn leave(tab: BrowserTab, way: Way) {
 fn arrive(tab: BrowserTab, way: Way) {
   match way {
     :link => tab.click(css("#square-{at_rest}-{change_asked}"))
-    :back | :back_from_findings => tab.back()
+    :back | :back_from_findings | :back_from_address => tab.back()
     :forward => tab.forward()
     :reload => tab.reload()
   }
@@ -64,6 +78,7 @@ test "an engineer only decides on what they've read, however they came to it" (v
     arrive(tab, :link)
     for visit in visits {
       leave(tab, visit.way)
+      if visit.way is not :reload { visit.detour.make(tab) }
       if visit.is_edited_before { write_next(team, edit latest) }
       wait(2s)
       if visit.is_slow {
@@ -84,7 +99,9 @@ test "an engineer only decides on what they've read, however they came to it" (v
 
       // Back and Forward return to an earlier visit, and anything else opens the cell afresh.
       is_return = visit.way is not (:link | :reload)
-      must_read = notes(tab) != first_shown or (is_return and visit.is_edited_before)
+      is_known = visit.detour is not :forgotten
+      must_read =
+        notes(tab) != first_shown or (is_return and (visit.is_edited_before or not is_known))
       expect tab.is_disabled("Agree") == must_read and tab.is_disabled("Object…") == must_read
       if must_read { tab.click("I've read it as it is now") }
     }

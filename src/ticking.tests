@@ -11,6 +11,7 @@ import ./door
 import ./door { Door, door_in }
 import ./main { play }
 import ./proposals
+import ./reading { Detour }
 
 with scenarios, test_tabs
 
@@ -22,6 +23,7 @@ table Row | id: Int      | title: Str {
 // Every proposal here is to stay, so an objection holds all of its cell's.
 type Author = giulia | paolo | marco
 type Engineer = marco | elena
+type Exit = link | address
 
 type Step =
   | write(Row, Author)  // They propose, or edit their note.
@@ -30,7 +32,7 @@ type Step =
   | agree_in_cell(Row)      // Elena agrees to Paolo's.
   | read(Row, Author)
   | toggle(Row, Author)
-  | go_back  // He leaves the list, and presses Back.
+  | go_back(Exit, Detour)  // He leaves the list, and presses Back.
   | reload
   | press
 
@@ -55,10 +57,14 @@ fn Cell.open(edit self) {
   }
 }
 
+fn Cell.forget(edit self) {
+  for _, edit line in @lines { (line.is_read, line.is_ticked) = (false, false) }
+}
+
 fn Cell.agree(edit self, author: Author) {
   @agreed = @lines.swap_remove(author)?.note
   if not @lines.any((_, line) => line.is_objected) { @objector = none }
-  for _, edit line in @lines { (line.is_read, line.is_ticked) = (false, false) }
+  @forget()
 }
 
 data Played { door: Door, tab: BrowserTab, cells: List<Cell>, drafts: Int = 0 }
@@ -132,9 +138,13 @@ fn Played.take_step(edit self, step: Step) {
       cell.clear_ticks()
       cell.lines[author].is_ticked = is_ticked
     }
-    :go_back => {
-      tab.click("Back to the grid")
+    :go_back(exit, detour) => {
+      if exit is :link { tab.click("Back to the grid") } else { tab.visit("/") }
+      detour.make(tab)
       tab.back()
+      if detour is :forgotten {
+        for edit cell in @cells { cell.forget() }
+      }
     }
     :reload => {
       tab.reload()
@@ -198,18 +208,18 @@ test "the list agrees with a plain model of its ticks" (steps: Steps) {
 
 test "a tick doesn't come back when what cleared it is undone" {
   compare([
-    :write(:first, :paolo), :withdraw(:first, :paolo), :dispute(:last, :elena), :go_back,
-    :dispute(:last, :elena), :press, :toggle(:last, :giulia), :dispute(:last, :marco),
-    :dispute(:last, :marco), :press, :reload, :press,
+    :write(:first, :paolo), :withdraw(:first, :paolo), :dispute(:last, :elena),
+    :go_back(:link, :untouched), :dispute(:last, :elena), :press, :toggle(:last, :giulia),
+    :dispute(:last, :marco), :dispute(:last, :marco), :press, :reload, :press,
   ])
 }
 
 test "they agree on a long choice between rivals" {
   compare([
     :write(:first, :paolo), :write(:first, :marco), :read(:first, :paolo), :toggle(:first, :paolo),
-    :withdraw(:first, :marco), :write(:first, :giulia), :go_back, :press, :read(:first, :giulia),
-    :toggle(:first, :giulia), :write(:first, :paolo), :toggle(:first, :giulia),
-    :agree_in_cell(:first), :press, :dispute(:first, :marco), :reload, :toggle(:first, :giulia),
-    :press,
+    :withdraw(:first, :marco), :write(:first, :giulia), :go_back(:link, :untouched), :press,
+    :read(:first, :giulia), :toggle(:first, :giulia), :write(:first, :paolo),
+    :toggle(:first, :giulia), :agree_in_cell(:first), :press, :dispute(:first, :marco), :reload,
+    :toggle(:first, :giulia), :press,
   ])
 }
