@@ -15,7 +15,7 @@ A *combination* is one state and one event. Its *outcome* is that the machine go
 2. A blank is never treated as doing nothing. It's listed as unanswered, no route crosses it, and a walk stops at it.
 3. Routes, the drawing and walks use only agreed outcomes. A proposal counts for nothing until it's agreed.
 4. Nobody agrees to their own proposal, even after their role has changed.
-5. Nobody agrees to a proposal that was edited after they opened it, even if it was then edited back.
+5. Nobody agrees to a proposal that was edited after they opened it, even if it was then edited back, and however they came back to it.
 6. What's agreed is exactly what was proposed.
 7. Only a mechanical engineer agrees, objects, lifts an objection, dismisses a proposal or takes an agreement back.
 8. Nobody proposes in someone else's name, or edits someone else's proposal.
@@ -68,7 +68,8 @@ A *combination* is one state and one event. Its *outcome* is that the machine go
 - Lifting an objection needs a reason, and agrees nothing. It's refused if the objection has changed since it was shown.
 - Objections on proposals that were open before objections lasted carry over. Those that had been cleared don't. One engineer's to the same outcome become one, with all of their reasons. Two engineers' both stand, so neither can agree or object until the other's is lifted.
 - Saving a proposal unchanged isn't an edit. Nor is a change that couldn't be seen, such as an extra space, which isn't saved.
-- An engineer has to read a proposal again if, since they opened it, its state, its event or its target was reworded, or the agreed outcome changed. A link or a reload opens a cell afresh, but Back and Forward don't.
+- An engineer has to read a proposal again if, since they opened it, its state, its event or its target was reworded, or the agreed outcome changed.
+- A link, a typed address or a reload opens a cell or a column's list afresh. Back and Forward carry on from the latest visit to it in that browser tab, with what was read and ticked, whichever other screens were loaded meanwhile. If that's no longer known, nothing is ticked, and each proposal says so and has to be read again.
 - Removing a state or an event removes the outcomes and objections that mention it. If there's an agreed outcome or an objection among them, only an engineer may.
 - Renaming keeps agreements. If an agreed outcome's state, event or target had another name when it was proposed or last edited, the opened cell and the spreadsheet also give it "As proposed". Nothing is given for a proposal from before those names were kept.
 - An opened cell shows the latest 200 entries of its discussion, and the history has them all.
@@ -82,7 +83,7 @@ A *combination* is one state and one event. Its *outcome* is that the machine go
 - An event's heading in the working copy's grid leads an engineer to that column's proposals, in the grid's order. Each line has the state, the outcome, its note, its author, any agreed outcome that it would replace, and a link to its cell. Anyone else who has the address can read the list, and can tick nothing.
 - Lines start ticked, apart from those above and those of a cell with several proposals, of which only one can be ticked.
 - A press agrees each ticked line that Agree in its cell would, as an agreement of its own, and names the rest with why. A line that's refused doesn't stop the others.
-- Opening the list opens each proposal in it. A link or a reload opens it afresh. Back and Forward don't, and keep its ticks.
+- Opening the list opens each proposal in it.
 
 ### Releases
 - A request is refused, saying all that's in the way, if there's no event, a combination is unanswered, a saved walk is flagged, an objection stands to an outcome that's agreed at that combination, a state that's unreachable or has no way back has no written reason, or nothing has changed since the latest release. So is signing, though the request then stays open.

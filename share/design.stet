@@ -1,4 +1,5 @@
 // A sequence is one job that a machine does, such as changing a cutter.
+import json { Json }
 
 // A form shows the message that follows each `where`.
 pub type Name = Text
@@ -22,6 +23,8 @@ pub table Kind | title: Str {
 
 // States and events are both called terms.
 pub data Term { key id: Int, name: Name, note: Note = "" }
+
+pub Term is Json
 
 // A sequence's states and events, in the order that they're listed. `rest` is a state's id.
 pub data Outline { states: List<Term>, events: List<Term>, rest: Int }

@@ -17,6 +17,8 @@ pub data Answer { outcome: Outcome, note: Note = "" }
 // The state, the event and the target that give an outcome its meaning.
 pub data Meaning { state: Term, event: Term, target: Term? }
 
+pub Meaning is Json
+
 // Returns none if any of them isn't in the outline.
 pub fn meaning(outline: Outline, place: Place, outcome: Outcome) -> Meaning? {
   // The rules and the mutations both call this, so only these claims would notice a mistake in it.

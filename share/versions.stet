@@ -1,8 +1,11 @@
+import json { Json }
 import ./outcomes { Meaning, Outcome, Place }
 
 // A proposal as an engineer opened it, with everything else that their decision rests on: what its
 // states and its event were called, and the revision of the agreed outcome that it would replace.
 pub data Version { place: Place, author_id: Text, revision: Int, meaning: Meaning?, replaces: Int? }
+
+pub Version is Json
 
 // Says how this differs from the version that was opened.
 pub fn Version.change_since(self, opened: Version) -> Str {

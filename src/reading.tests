@@ -12,7 +12,8 @@ with scenarios, test_tabs
 
 type Way = link | back | back_from_findings | back_from_address | forward | reload
 
-// What becomes of the page while they're on another screen.
+// What becomes of the page while they're on another screen. Under --browser, one that was left by
+// an address may be kept whole, and then isn't `forgotten` as these tests expect.
 pub type Detour = untouched | reloaded | forgotten
 
 pub fn Detour.make(self, tab: BrowserTab) {

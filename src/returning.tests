@@ -59,3 +59,50 @@ test "Back keeps what was read in a cell, though the grid was reloaded" {
     expect door.team.agreed() == [if is_edited { :goes_to(swinging) } else { :stays }]
   })
 }
+
+const forgotten = "The page no longer knows what you had read here."
+
+test "a tick that couldn't be stored lasts until the page is loaded again, and then none does" {
+  play(() => {
+    door = Door()
+    tab = open_list(door, door.marco)
+    tab.set_storage_full(true)
+    tab.click("Clamping: Goes to Paused, by giulia")
+    tab.click("Back to the grid")
+    tab.back()
+    expect ticked(tab) == ["At rest", "Swinging", "Paused"]
+
+    tab.forward()
+    tab.reload()
+    tab.back()
+    expect ticked(tab).is_empty() and warnings(tab) == List.filled(4, Text(forgotten))
+    tab.click(css("tbody tr:last-child button"))
+    tab.click("Paused: Stays, by giulia")
+    expect press(tab) == "1 proposal was agreed." and door.agreed() == [door_in(paused)]
+  })
+}
+
+test "what was stored and can't be read counts as forgotten" {
+  play(() => {
+    door = Door()
+    tab = door.team.open(door.marco, "grid/{at_rest}/{door_opens}")
+    tab.click("Close")
+    tab.store(:session, "visit /sequences/{door.id}/grid/{at_rest}/{door_opens}", "[]")
+    tab.reload()
+    tab.back()
+    expect tab.is_disabled("Agree") and warnings(tab) == [forgotten]
+  })
+}
+
+test "another browser tab's visit vouches for nothing in this one" {
+  play(() => {
+    door = Door()
+    tab = open_list(door, door.marco)
+    tab.visit("/")
+    door.team.revise(door.giulia, door_in(at_rest), :stays, :goes_to(swinging))
+    expect ticked(open_list(door, door.marco)).size == 4
+    tab.back()
+    wait(3s)
+    expect ticked(tab) == ["Swinging", "Clamping", "Paused"] and warnings(tab) == [edited]
+  })
+}

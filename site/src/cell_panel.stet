@@ -1,10 +1,9 @@
 // One combination, opened beside the grid.
 import icons { Icon }
-import router
 import ../../share/design { Term }
 import ../../share/outcomes { Place }
 import ../../src/account
-import ../../src/cells { Cell }
+import ../../src/cells
 import ../../src/sequences
 import ./agreement_card { AgreementCard }
 import ./discussion { Discussion }
@@ -14,20 +13,8 @@ import ./objection_card { ObjectionCard }
 import ./proposal_card { ProposalCard }
 import ./proposal_forms { NewProposalForm }
 import ./reading { Reading }
-import ./squares { squares_of }
-
-// What was read on the last visit to each cell, by its sequence and its place.
-var last_readings = Map<(Text, Place), Reading>()
-
-// Back and Forward show a cell as it was, and then start the panel over if it has changed. That
-// isn't the person opening it again, so they carry on from what they had read.
-fn reading_on_arrival(id: Text, cell: Cell) -> Reading {
-  if router.arrival is :back_forward and @last_readings.get((id, cell.place)) is some(earlier) {
-    return earlier
-  }
-
-  Reading(cell.proposals)
-}
+import ./squares { cell_address, squares_of }
+import ./visits
 
 view CellPanel(
   id: Text,
@@ -38,13 +25,18 @@ view CellPanel(
   live cell = await Server.cells.open(id, Place { state: state_id, event: event_id })
   live sheet = await Server.sequences.sheet(id)
   live is_blank = @cell.agreement is none and @cell.proposals.is_empty()
+  live address = "{cell_address(id, @cell.place)}"
   var is_proposing = false
-  var reading = reading_on_arrival(id, @cell)
+  var reading = Reading.empty(:pending)
+
+  task begin_visit {
+    @reading = visits.begin(@address, Reading(@cell.proposals), Reading.empty(:forgotten))
+  }
 
   task remember_reading {
     restart on @reading
 
-    @last_readings[(id, @cell.place)] = @reading
+    visits.keep(@address, @reading)
   }
 
   <Panel state={@cell.state} event={@cell.event} grid="/sequences/{id}/grid">

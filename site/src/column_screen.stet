@@ -1,6 +1,5 @@
 // One event's proposals in every state, which an engineer can agree to in one go.
 import icons { Icon }
-import router
 import extra/data_table
 import extra/data_table { Query }
 import ../../share/design { Outline }
@@ -12,27 +11,21 @@ import ./proposal_card { Unread }
 import ./sequence_layout { SequenceLayout }
 import ./squares { cell_address }
 import ./ticks { Ticks }
-
-// What was read and ticked on the last visit to each list, by its sequence and its event.
-var last_ticks = Map<(Text, Int), Ticks>()
-
-// As with a cell, Back and Forward carry on with an earlier visit.
-fn ticks_on_arrival(id: Text, event_id: Int, lines: [ColumnLine]) -> Ticks {
-  if router.arrival is :back_forward and @last_ticks.get((id, event_id)) is some(earlier) {
-    return earlier
-  }
-
-  Ticks(lines)
-}
+import ./visits
 
 // What a press came to. `refused` names each line that wasn't agreed, and says why.
 data Report { agreed: Int, refused: List<(Text, Text)> }
 
 view ColumnScreen(id: Text, event_id: Int) at "/sequences/{id}/grid/{event_id}" in SequenceLayout {
   live column = await Server.columns.open(id, event_id)
-  var ticks = ticks_on_arrival(id, event_id, @column.lines)
+  live address = "/sequences/{id}/grid/{event_id}"
+  var ticks = Ticks.empty(:pending)
   live ticked = @ticks.among(@column.lines)
   var report: Report? = none
+
+  task begin_visit {
+    @ticks = visits.begin(@address, Ticks(@column.lines), Ticks.empty(:forgotten))
+  }
 
   task follow_colleagues {
     restart on @column
@@ -43,7 +36,7 @@ view ColumnScreen(id: Text, event_id: Int) at "/sequences/{id}/grid/{event_id}" 
   task remember_ticks {
     restart on @ticks
 
-    @last_ticks[(id, event_id)] = @ticks
+    visits.keep(@address, @ticks)
   }
 
   action agree() {

@@ -117,9 +117,13 @@ view Verdict(id: Text, current: Version, reading: Reading, on.open) {
 
 // Says why a proposal has to be read again. `opened` names what the person opened.
 pub view Unread(current: Version, reading: Reading, opened: Str, on.open) {
+  if reading.start is :pending { return }
+
   <p role="alert">
     if reading.as_read(current) is some(earlier) {
       "{current.change_since(earlier)}"
+    } else if reading.start is :forgotten {
+      "The page no longer knows what you had read here."
     } else {
       "This was proposed after you opened the {opened}."
     }

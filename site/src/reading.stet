@@ -1,11 +1,23 @@
 // What a person has read of a cell's proposals, or a column's. The screen follows other people's
 // edits, but a decision is only ever about one of these versions.
 import calls { Seen }
+import json { Json }
 import ../../share/outcomes { Place }
 import ../../share/versions { Version }
 import ../../src/cells { ShownProposal }
 
-pub type Reading { versions: Map<(Place, Text), Version> }  // by place and author
+// A reading is `pending` until the page knows how the person came, and `forgotten` if they came
+// back to one that's no longer known.
+pub type Start = pending | opened | forgotten
+
+pub Start is Json
+
+pub type Reading {
+  pub readonly start: Start,
+  versions: Map<(Place, Text), Version>,  // by place and author
+}
+
+pub Reading is Json
 
 // Begins with the proposals that were there when the cell or the list was opened.
 pub fn Reading.new(proposals: [ShownProposal]) -> Reading {
@@ -13,7 +25,13 @@ pub fn Reading.new(proposals: [ShownProposal]) -> Reading {
     any it in proposals { it.version == version }
   }
 
-  Reading { versions: Map.of(proposals, it => (key_of(it.version), it.version)) }
+  Reading { start: :opened, versions: Map.of(proposals, it => (key_of(it.version), it.version)) }
+}
+
+pub fn Reading.empty(start: Start) -> Reading {
+  claim every version: Version { result.seen(version) is none }
+
+  Reading { start, versions: Map() }
 }
 
 // Returns the version of this proposal that was read, or none if the proposal has come since.

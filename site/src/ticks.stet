@@ -1,21 +1,37 @@
 // Which lines of a column's list are ticked. Once the list is open, a colleague's work can clear a
 // tick, but only the person makes one.
 import calls { Seen }
+import json { Json }
 import ../../share/outcomes { Place }
 import ../../share/versions { Version }
 import ../../src/columns { ColumnLine }
-import ./reading { Reading }
+import ./reading { Reading, Start }
 
-// `ticked` has each line as it was last shown. It's by place, so a cell can't have two.
-pub type Ticks { pub readonly reading: Reading, ticked: Map<Place, ColumnLine> }
+// A ticked line, as it was last shown.
+data Tick { version: Version, rivals: Int, is_held: Bool }
+
+Tick is Json
+
+fn Tick.new(line: ColumnLine) -> Tick {
+  Tick { version: line.proposal.version, rivals: line.rivals, is_held: line.proposal.is_held }
+}
+
+// `ticked` is by place, so a cell can't have two.
+pub type Ticks { pub readonly reading: Reading, ticked: Map<Place, Tick> }
+
+pub Ticks is Json
 
 // A line that's held is left for the person to tick, since agreeing would end their objection.
 pub fn Ticks.new(lines: [ColumnLine]) -> Ticks {
   Ticks {
     reading: Reading(lines.map(it => it.proposal)),
-    ticked: by_place(lines.filter(it => it.rivals == 0 and not it.proposal.is_held)),
+    ticked: by_place(
+      lines.filter(it => it.rivals == 0 and it.proposal.refusal is none and not it.proposal.is_held)
+    ),
   }
 }
+
+pub fn Ticks.empty(start: Start) -> Ticks { Ticks { reading: Reading.empty(start), ticked: Map() } }
 
 pub fn Ticks.may_tick(self, line: ColumnLine) -> Bool {
   line.proposal.refusal is none and @reading.seen(line.proposal.version) is not none
@@ -25,20 +41,19 @@ pub fn Ticks.has(self, line: ColumnLine) -> Bool {
   // A tick is only ever for the version that was read and ticked, and never for a rival.
   claim if result {
     version = line.proposal.version
-    @reading.seen(version) is not none and @ticked.get(version.place)?.proposal.version == version
+    @reading.seen(version) is not none and @ticked.get(version.place)?.version == version
   }
 
   earlier = @ticked.get(line.proposal.version.place) else return false
   @may_tick(line)
-    and earlier.proposal.version == line.proposal.version
-    and earlier.proposal.refusal is none
+    and earlier.version == line.proposal.version
     and earlier.rivals >= line.rivals
-    and (earlier.proposal.is_held or not line.proposal.is_held)
+    and (earlier.is_held or not line.proposal.is_held)
 }
 
 pub fn Ticks.set(edit self, line: ColumnLine, is_ticked: Bool) {
   place = line.proposal.version.place
-  if is_ticked { @ticked[place] = line } else { _ = @ticked.swap_remove(place) }
+  if is_ticked { @ticked[place] = Tick(line) } else { _ = @ticked.swap_remove(place) }
 }
 
 pub fn Ticks.read_again(edit self, version: Version) { @reading.read_again(version) }
@@ -47,7 +62,7 @@ pub fn Ticks.read_again(edit self, version: Version) { @reading.read_again(versi
 pub fn Ticks.follow(edit self, lines: [ColumnLine]) {
   claim every line: ColumnLine {
     if @has(line) {
-      (old @ticked).get(line.proposal.version.place)?.proposal.version == line.proposal.version
+      (old @ticked).get(line.proposal.version.place)?.version == line.proposal.version
     }
   }
 
@@ -68,6 +83,6 @@ pub fn Ticks.seen(self, lines: [ColumnLine]) -> Seen<List<Version>> {
   Seen.of(@among(lines).map(it => it.proposal.version))
 }
 
-fn by_place(lines: [ColumnLine]) -> Map<Place, ColumnLine> {
-  Map.of(lines, it => (it.proposal.version.place, it))
+fn by_place(lines: [ColumnLine]) -> Map<Place, Tick> {
+  Map.of(lines, it => (it.proposal.version.place, Tick(it)))
 }
