@@ -1,11 +1,14 @@
 // Scenes of a column's list, played through the page.
+import calls { Edit, Seen }
 import csv
 import test_tabs { BrowserTab, css }
 import server/scenarios { TestClient, becomes_true, kill, wait }
 import ../share/design { Name, Note }
+import ../share/outcomes { Answer }
 import ./decisions
 import ./door { Door, at_rest, clamping, door_in, door_opens, paused, start, start_in, swinging }
 import ./main { play }
+import ./proposals
 import ./spreadsheet
 import ./terms { Wording }
 
@@ -152,6 +155,55 @@ test "rivals start unticked, only one can be ticked, and the other stays open" {
       and it.author == "paolo"
       and it.engineer == "marco"
     expect cell.proposals.map(proposal => proposal.author) == ["giulia"]
+  })
+}
+
+pub const passed_over = "This was passed over when the present outcome was agreed."
+
+// Marco agrees to Giulia's proposal for "Swinging", and passes over Paolo's.
+fn with_passed_over() -> Door {
+  door = Door()
+  door.propose(door.paolo, door_in(swinging), :stays)
+  tab = open_list(door, door.marco)
+  tab.click(boxes[1])
+  expect press(tab) == "4 proposals were agreed."
+  door
+}
+
+test "a proposal that was passed over starts unticked, says so, and can still be chosen" {
+  play(() => {
+    door = with_passed_over()
+    if each(false, true) {
+      kill()
+      scenarios.start([])
+    }
+
+    tab = open_list(door, door.elena)
+    expect ticked(tab).is_empty() and tab.count(css("section button")) == 0
+    expect lines(tab) == ["Swinging | Stays {passed_over} | paolo | Goes to Paused Stop the arm"]
+    tab.click("Swinging: Stays, by paolo")
+    expect press(tab) == "1 proposal was agreed."
+    expect door.cell(door_in(swinging)).agreement is some(it)
+      and it.answer.outcome is :stays
+      and it.author == "paolo"
+      and it.engineer == "elena"
+  })
+}
+
+test "it starts ticked again once it's edited, or its cell is unanswered" {
+  play(() => {
+    (door, place) = (with_passed_over(), door_in(swinging))
+    if each(true, false) {
+      change =
+        Edit.of(Answer { outcome: :stays }, Answer { outcome: :stays, note: "The arm is clear" })
+      _ = door.paolo.send(Server.proposals.revise(door.id, place, change))
+    } else {
+      agreed = door.cell(place).agreement else panic("it was just agreed")
+      door.marco.send(Server.decisions.take_back(door.id, place, Seen.of(agreed.revision), "No."))
+    }
+
+    tab = open_list(door, door.elena)
+    expect ticked(tab) == ["Swinging by paolo"] and not lines(tab)[0].contains(passed_over)
   })
 }
 
