@@ -5,7 +5,7 @@ import test_tabs { BrowserTab, css }
 import server/scenarios { TestClient, wait }
 import ../share/design { Note }
 import ../share/outcomes { Answer }
-import ./column_screen { open_list, press }
+import ./column_screen { open_list, passed_over, press }
 import ./decisions
 import ./door
 import ./door { Door, door_in }
@@ -28,15 +28,22 @@ type Exit = link | address
 type Step =
   | write(Row, Author)  // They propose, or edit their note.
   | withdraw(Row, Author)
-  | dispute(Row, Engineer)  // The objection there is lifted, or else they object to Giulia's.
-  | agree_in_cell(Row)      // Elena agrees to Paolo's.
+  | dispute(Row, Engineer)      // The objection there is lifted, or else they object to Giulia's.
+  | agree_in_cell(Row, Author)  // by Elena
+  | take_back(Row)
   | read(Row, Author)
   | toggle(Row, Author)
   | go_back(Exit, Detour)  // He leaves the list, and presses Back.
   | reload
   | press
 
-data Line { note: Note, is_read: Bool = false, is_ticked: Bool = false, is_objected: Bool = false }
+data Line {
+  note: Note,
+  is_read: Bool = false,
+  is_ticked: Bool = false,
+  is_objected: Bool = false,
+  is_passed_over: Bool = false,
+}
 
 data Cell { lines: Map<Author, Line> = Map(), objector: Engineer? = none, agreed: Note? = none }
 
@@ -53,7 +60,8 @@ fn Cell.clear_ticks(edit self) {
 fn Cell.open(edit self) {
   is_plain = @lines.size == 1 and @objector is none
   for author, edit line in @lines {
-    (line.is_read, line.is_ticked) = (true, is_plain and author is not :marco)
+    (line.is_read, line.is_ticked) =
+      (true, is_plain and author is not :marco and not line.is_passed_over)
   }
 }
 
@@ -64,6 +72,7 @@ fn Cell.forget(edit self) {
 fn Cell.agree(edit self, author: Author) {
   @agreed = @lines.swap_remove(author)?.note
   if not @lines.any((_, line) => line.is_objected) { @objector = none }
+  for _, edit line in @lines { line.is_passed_over = true }
   @forget()
 }
 
@@ -79,6 +88,10 @@ fn Played.person(self, name: Str) -> TestClient {
 }
 
 fn box(row: Row, author: Author) -> Text { "{row.title}: Stays, by {author.name}" }
+
+fn line_of(row: Row, author: Author, part: Str = "") -> Text {
+  css("tr:has([aria-label='{box(row, author)}']) {part}")
+}
 
 // Takes the step on the page or the server, and in the model. One that can't be taken is skipped.
 fn Played.take_step(edit self, step: Step) {
@@ -118,16 +131,27 @@ fn Played.take_step(edit self, step: Step) {
         cell.clear_ticks()
       }
     }
-    :agree_in_cell(row) => {
+    :agree_in_cell(row, author) => {
       edit cell = @cells[Int(row)]
-      if not cell.lines.has(:paolo) or cell.objector == :marco { return }
-      door.elena.send(Server.decisions.agree(door.id, door.team.opened(door_in(row.id), "paolo")))
-      cell.agree(:paolo)
+      if not cell.lines.has(author) or cell.objector == :marco { return }
+      door.elena.send(
+        Server.decisions.agree(door.id, door.team.opened(door_in(row.id), author.name))
+      )
+      cell.agree(author)
+    }
+    :take_back(row) => {
+      place = door_in(row.id)
+      agreed = door.cell(place).agreement else return
+      door.elena.send(Server.decisions.take_back(door.id, place, Seen.of(agreed.revision), "No."))
+      edit cell = @cells[Int(row)]
+      cell.agreed = none
+      for _, edit line in cell.lines { line.is_passed_over = false }
+      cell.forget()
     }
     :read(row, author) => {
       edit cell = @cells[Int(row)]
       if not cell.may_agree(author) or cell.lines.get(author)?.is_read != false { return }
-      tab.click(css("tr:has([aria-label='{box(row, author)}']) button"))
+      tab.click(line_of(row, author, "button"))
       cell.lines[author].is_read = true
     }
     :toggle(row, author) => {
@@ -193,6 +217,7 @@ fn compare(steps: [Step]) {
         for author, line in cell.lines {
           expect played.tab.is_checked(box(row, author)) == line.is_ticked
           expect played.tab.is_enabled(box(row, author)) == cell.may_tick(author)
+          expect played.tab.has_text(line_of(row, author), passed_over) == line.is_passed_over
         }
       }
     }
@@ -204,6 +229,23 @@ type Steps = List<Step> where it.size <= 15
 test "the list agrees with a plain model of its ticks" (steps: Steps) {
   set_time_limit(3m)
   compare(steps + [Step.press])
+}
+
+// Those steps seldom meet in one cell, so these all do, and he opens the list afresh after each.
+type Turn = write(Author) | withdraw(Author) | agree(Author) | take_back | press
+type Turns = List<Turn> where it.size <= 8
+
+table step_for(turn: Turn) -> Step {
+  :write(author)    => :write(:first, author)
+  :withdraw(author) => :withdraw(:first, author)
+  :agree(author)    => :agree_in_cell(:first, author)
+  :take_back        => :take_back(:first)
+  :press            => :press
+}
+
+test "only what was open at the agreement, and is unedited, counts as passed over" (turns: Turns) {
+  set_time_limit(3m)
+  compare(([Turn.write(:paolo)] + turns).flat_map(turn => [step_for(turn), Step.reload]))
 }
 
 test "a tick doesn't come back when what cleared it is undone" {
@@ -219,7 +261,7 @@ test "they agree on a long choice between rivals" {
     :write(:first, :paolo), :write(:first, :marco), :read(:first, :paolo), :toggle(:first, :paolo),
     :withdraw(:first, :marco), :write(:first, :giulia), :go_back(:link, :untouched), :press,
     :read(:first, :giulia), :toggle(:first, :giulia), :write(:first, :paolo),
-    :toggle(:first, :giulia), :agree_in_cell(:first), :press, :dispute(:first, :marco), :reload,
-    :toggle(:first, :giulia), :press,
+    :toggle(:first, :giulia), :agree_in_cell(:first, :paolo), :press, :dispute(:first, :marco),
+    :reload, :toggle(:first, :giulia), :press,
   ])
 }
