@@ -6,10 +6,9 @@ The brief and the ticket are silent on these. Each has the answer that the app g
 - **Does a line in a column's list start ticked if the engineer can't agree to it?** No. Their own proposal, and one that another engineer's objection holds, are listed with the reason, and can't be ticked (rules 4 and 15).
 - **Does one start ticked if the engineer's own objection holds it?** No, since one press would then end that objection unnoticed. The line says so, and they can tick it.
 - **What becomes of a tick when a colleague changes that cell?** It's cleared if the line has to be read again (rule 5), gains a rival or becomes held. A line that arrives while the list is open has to be read first too, so it's unticked. Nothing is ever ticked for someone once their list is open.
-- **Does a rival that was passed over start ticked the next time that the list is opened?** Yes, if it's then its cell's only proposal. Its line shows what it would replace.
 
 ## Rules that must always hold
-A *combination* is one state and one event. Its *outcome* is that the machine goes to another state, that it stays where it is, or that the event can't happen there. An *objection* is to one outcome at one combination. While it stands, it *holds* every proposal of that outcome there, whatever its note, its author or its age. A sequence's *design* is its name, machine, purpose and rest state, its states and events with their notes, and its agreed outcomes. The *working copy* is the design as it stands.
+A *combination* is one state and one event. Its *outcome* is that the machine goes to another state, that it stays where it is, or that the event can't happen there. An *objection* is to one outcome at one combination. While it stands, it *holds* every proposal of that outcome there, whatever its note, its author or its age. A sequence's *design* is its name, machine, purpose and rest state, its states and events with their notes, and its agreed outcomes. The *working copy* is the design as it stands. A proposal is *passed over* if it was already open when its cell's present outcome was agreed, and hasn't been edited since.
 
 1. A combination has at most one agreed outcome.
 2. A blank is never treated as doing nothing. It's listed as unanswered, no route crosses it, and a walk stops at it.
@@ -41,6 +40,7 @@ A *combination* is one state and one event. Its *outcome* is that the machine go
 23. A comparison lists every change, and nothing else.
 24. A press in a column's list agrees nothing that's unticked, and nothing outside that column.
 25. The number that such a press reports is the number of cells that it agreed.
+26. A passed-over proposal is only agreed if an engineer chooses it.
 
 | Who | May |
 |-|-|
@@ -81,7 +81,8 @@ A *combination* is one state and one event. Its *outcome* is that the machine go
 
 ### Agreeing a column
 - An event's heading in the working copy's grid leads an engineer to that column's proposals, in the grid's order. Each line has the state, the outcome, its note, its author, any agreed outcome that it would replace, and a link to its cell. Anyone else who has the address can read the list, and can tick nothing.
-- Lines start ticked, apart from those above and those of a cell with several proposals, of which only one can be ticked.
+- Lines start ticked, apart from those above, those that were passed over, and those of a cell with several proposals, of which only one can be ticked.
+- A line that was passed over says so, and can still be ticked. That goes for proposals from earlier versions too. It ends when the proposal is edited, even if it's edited back, or when its cell is unanswered again.
 - A press agrees each ticked line that Agree in its cell would, as an agreement of its own, and names the rest with why. A line that's refused doesn't stop the others.
 - Opening the list opens each proposal in it.
 

@@ -11,7 +11,13 @@ import ./decisions
 import ./state { ProposalKey, State }
 
 // `replaces` is what's agreed in its cell, and `rivals` counts the other proposals there.
-pub data ColumnLine { state: Term, proposal: ShownProposal, replaces: Answer?, rivals: Int }
+pub data ColumnLine {
+  state: Term,
+  proposal: ShownProposal,
+  replaces: Answer?,
+  rivals: Int,
+  is_passed_over: Bool,
+}
 
 pub ColumnLine is fields.Fields
 
@@ -60,6 +66,7 @@ fn lines_at(
     proposal: cells.shown(db, user, outline, key, proposal),
     replaces: db.agreements.get((id, place))?.answer,
     rivals: rows.size - 1,
+    is_passed_over: db.is_passed_over(key),
   })
 }
 
@@ -70,4 +77,5 @@ spec fn shows_line(line: ColumnLine, db: State, id: Str, event_id: Int) -> Bool 
     and decisions.is_current(db, id, version)
     and line.proposal.answer == db.proposals.row((id, version.place, version.author_id))?.answer
     and line.replaces == db.agreements.row((id, version.place))?.answer
+    and line.is_passed_over == db.was_agreed_since((id, version.place, version.author_id))
 }

@@ -1,9 +1,10 @@
 // Reading a column, and agreeing to its lines, as the page's calls would.
 import calls { Edit, Seen }
 import tasks
-import server/scenarios { TestClient }
+import server/scenarios { TestClient, move_clock }
 import ../share/versions { Version }
 import ./account { signed_in }
+import ./cells
 import ./cutter
 import ./cutter { Cutter }
 import ./decisions { Tally }
@@ -30,6 +31,27 @@ test "a column has its own proposals, in the grid's order, with what each would 
     expect lines[4].replaces == Answer { outcome: :goes_to(paused), note: "Hold the drawbar" }
     expect lines[4].proposal == door.cell(door_in(clamping)).proposals[0]
     expect door.lines(door.marco, start).map(it => it.state.name) == ["At rest"]
+  })
+}
+
+test "what was passed over goes by the order of things, even if the clock is set back" {
+  play(() => {
+    (door, place) = (Door(), door_in(swinging))
+    door.propose(door.paolo, place, :stays)
+    move_clock(-2h)
+    door.marco.send(Server.decisions.agree(door.id, door.team.opened(place)))
+    move_clock(-2h)
+    door.propose(door.giulia, place, :goes_to(at_rest))
+
+    // Neither of these is an edit.
+    door.team.revise(door.paolo, place, :stays, :stays)
+    door.paolo.send(Server.cells.comment(door.id, place, "Why not?"))
+    expect door.lines(door.marco).filter(it => it.is_passed_over).map(it => it.proposal.author)
+      == ["paolo"]
+
+    door.team.revise(door.paolo, place, :stays, :goes_to(clamping))
+    door.team.revise(door.paolo, place, :goes_to(clamping), :stays)
+    expect not door.lines(door.marco).any(it => it.is_passed_over)
   })
 }
 

@@ -53,6 +53,22 @@ pub spec fn State.has_open(self, key: ObjectionKey, objection: Objection?) -> Bo
   }
 }
 
+// Its cell is agreed, and the history has an agreement there after each time that it was written.
+pub spec fn State.was_agreed_since(self, key: ProposalKey) -> Bool {
+  (id, place, author_id) = key
+  @agreements.row((id, place)) is not none and any agreed: (Text, Text) {
+    agreed.0 == id
+      and @history.row(agreed) is some(agreement)
+      and agreement.deed == :agreed
+      and agreement.place == place
+      and every written: (Text, Text) {
+        if written.0 == id and @history.row(written) is some(entry) and entry.place == place and entry.actor_id == author_id and entry.deed is :proposed | :revised {
+          written < agreed
+        }
+      }
+  }
+}
+
 // If this proposal had an objection on it, that now stands, and the proposal waits for its author.
 spec fn State.stands_for_old_objection(self, key: ProposalKey) -> Bool {
   if @proposals.row(key) is some(proposal) and proposal.old_objection is some(earlier) {

@@ -164,11 +164,18 @@ pub data Entry {
   place: Place? = none,
 }
 
-pub data EntryIndexes { place: store.Index<(Text, Place)> }
+pub data EntryIndexes {
+  place: store.Index<(Text, Place)>,
+  agreed: store.Index<AgreementKey>,
+  written: store.Index<ProposalKey>,  // when a proposal was made or edited
+}
 
 pub EntryIndexes is store.Indexes<(Text, Text), Entry> {
   fn add_keys(edit self, key: (Text, Text), entry: Entry) {
-    if entry.place is some(place) { @place.add((key.0, place)) }
+    place = entry.place else return
+    @place.add((key.0, place))
+    if entry.deed is :agreed { @agreed.add((key.0, place)) }
+    if entry.deed is :proposed | :revised { @written.add((key.0, place, entry.actor_id)) }
   }
 }
 
@@ -216,6 +223,17 @@ pub fn State.proposals_at(self, id: Str, place: Place) -> List<(ProposalKey, Pro
   }
 
   @proposals.all().under((id, place)).to_list()
+}
+
+// Whether this proposal was already open when its cell's present outcome was agreed, and hasn't been
+// edited since. The history's order says so exactly, where two times may be equal or out of order.
+pub fn State.is_passed_over(self, key: ProposalKey) -> Bool {
+  claim result == @was_agreed_since(key)
+
+  if not @agreements.has((key.0, key.1)) { return false }
+  agreed = @history.all_with_key(it => it.agreed, (key.0, key.1)).keys()
+  written = @history.all_with_key(it => it.written, key).keys()
+  agreed.max() is some(latest) and written.all(it => it < latest)
 }
 
 pub fn State.objections_in(self, id: Str) -> List<ObjectionKey> {

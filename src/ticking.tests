@@ -37,9 +37,10 @@ type Step =
   | reload
   | press
 
+// `read_beside` is what was agreed in its cell when he read it, and is none if he hasn't.
 data Line {
   note: Note,
-  is_read: Bool = false,
+  read_beside: Text? = none,
   is_ticked: Bool = false,
   is_objected: Bool = false,
   is_passed_over: Bool = false,
@@ -47,10 +48,12 @@ data Line {
 
 data Cell { lines: Map<Author, Line> = Map(), objector: Engineer? = none, agreed: Note? = none }
 
+fn Cell.standing(self) -> Text { @agreed else "unanswered" }
+
 fn Cell.may_agree(self, author: Author) -> Bool { author is not :marco and @objector != :elena }
 
 fn Cell.may_tick(self, author: Author) -> Bool {
-  @may_agree(author) and @lines.get(author)?.is_read == true
+  @may_agree(author) and @lines.get(author)?.read_beside == @standing()
 }
 
 fn Cell.clear_ticks(edit self) {
@@ -58,22 +61,22 @@ fn Cell.clear_ticks(edit self) {
 }
 
 fn Cell.open(edit self) {
-  is_plain = @lines.size == 1 and @objector is none
+  (is_plain, standing) = (@lines.size == 1 and @objector is none, @standing())
   for author, edit line in @lines {
-    (line.is_read, line.is_ticked) =
-      (true, is_plain and author is not :marco and not line.is_passed_over)
+    (line.read_beside, line.is_ticked) =
+      (standing, is_plain and author is not :marco and not line.is_passed_over)
   }
 }
 
 fn Cell.forget(edit self) {
-  for _, edit line in @lines { (line.is_read, line.is_ticked) = (false, false) }
+  for _, edit line in @lines { (line.read_beside, line.is_ticked) = (none, false) }
 }
 
 fn Cell.agree(edit self, author: Author) {
   @agreed = @lines.swap_remove(author)?.note
   if not @lines.any((_, line) => line.is_objected) { @objector = none }
   for _, edit line in @lines { line.is_passed_over = true }
-  @forget()
+  @clear_ticks()
 }
 
 data Played { door: Door, tab: BrowserTab, cells: List<Cell>, drafts: Int = 0 }
@@ -146,13 +149,16 @@ fn Played.take_step(edit self, step: Step) {
       edit cell = @cells[Int(row)]
       cell.agreed = none
       for _, edit line in cell.lines { line.is_passed_over = false }
-      cell.forget()
+      cell.clear_ticks()
     }
     :read(row, author) => {
       edit cell = @cells[Int(row)]
-      if not cell.may_agree(author) or cell.lines.get(author)?.is_read != false { return }
+      if not cell.may_agree(author) or not cell.lines.has(author) or cell.may_tick(author) {
+        return
+      }
+
       tab.click(line_of(row, author, "button"))
-      cell.lines[author].is_read = true
+      cell.lines[author].read_beside = cell.standing()
     }
     :toggle(row, author) => {
       edit cell = @cells[Int(row)]
@@ -253,6 +259,13 @@ test "a tick doesn't come back when what cleared it is undone" {
     :write(:first, :paolo), :withdraw(:first, :paolo), :dispute(:last, :elena),
     :go_back(:link, :untouched), :dispute(:last, :elena), :press, :toggle(:last, :giulia),
     :dispute(:last, :marco), :dispute(:last, :marco), :press, :reload, :press,
+  ])
+}
+
+test "an agreement that came and went clears a tick, and forces no second reading" {
+  compare([
+    :write(:first, :paolo), :toggle(:first, :giulia), :agree_in_cell(:first, :paolo),
+    :take_back(:first), :press,
   ])
 }
 

@@ -169,6 +169,9 @@ view LineTable(
 view Caution(line: ColumnLine, edit ticks: Ticks) {
   live version = line.proposal.version
 
+  if line.is_passed_over {
+    <small class="warning">"This was passed over when the present outcome was agreed."</small>
+  }
   if line.proposal.refusal is some(reason) {
     <small class="warning">{reason}</small>
     return

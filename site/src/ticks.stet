@@ -21,14 +21,23 @@ pub type Ticks { pub readonly reading: Reading, ticked: Map<Place, Tick> }
 
 pub Ticks is Json
 
-// A line that's held is left for the person to tick, since agreeing would end their objection.
 pub fn Ticks.new(lines: [ColumnLine]) -> Ticks {
+  // No press undoes a colleague's choice unless the person ticks that line.
+  claim every line: ColumnLine {
+    if result.has(line) {
+      any it in lines { it.proposal.version == line.proposal.version and not it.is_passed_over }
+    }
+  }
+
   Ticks {
     reading: Reading(lines.map(it => it.proposal)),
-    ticked: by_place(
-      lines.filter(it => it.rivals == 0 and it.proposal.refusal is none and not it.proposal.is_held)
-    ),
+    ticked: by_place(lines.filter(starts_ticked)),
   }
+}
+
+// A line that's held is left for the person to tick, since agreeing would end their objection.
+fn starts_ticked(line: ColumnLine) -> Bool {
+  line.proposal.refusal is none and line.rivals == 0 and not line.proposal.is_held and not line.is_passed_over
 }
 
 pub fn Ticks.empty(start: Start) -> Ticks { Ticks { reading: Reading.empty(start), ticked: Map() } }
