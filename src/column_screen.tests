@@ -207,6 +207,61 @@ test "it starts ticked again once it's edited, or its cell is unanswered" {
   })
 }
 
+// Marco has ticked Giulia's line for "Swinging", and not Paolo's.
+fn with_choice(door: Door) -> BrowserTab {
+  door.propose(door.paolo, door_in(swinging), :stays)
+  tab = open_list(door, door.marco)
+  tab.click(boxes[1])
+  tab
+}
+
+test "a new rival clears a tick, though another went while the engineer wasn't looking" {
+  play(() => {
+    door = Door()
+    (tab, is_in_cell) = (with_choice(door), each(false, true))
+    if is_in_cell { tab.click(css("tbody a", text: "Clamping")) } else { tab.hide() }
+    door.propose(door.elena, door_in(swinging), :goes_to(at_rest))
+    door.withdraw(door.paolo, door_in(swinging))
+    if is_in_cell { tab.back() } else { tab.show() }
+    wait(3s)
+    expect ticked(tab) == ["At rest", "Clamping", "Paused"]
+    expect press(tab) == "3 proposals were agreed."
+  })
+}
+
+test "a rival that's edited clears a tick, and one that only goes doesn't" {
+  play(() => {
+    (door, place) = (Door(), door_in(swinging))
+    (tab, is_edited) = (with_choice(door), each(true, false))
+    if is_edited {
+      door.team.revise(door.paolo, place, :stays, :goes_to(at_rest))
+    } else {
+      door.withdraw(door.paolo, place)
+    }
+
+    wait(3s)
+    expect tab.is_checked(boxes[1]) != is_edited
+    expect press(tab) == "{if is_edited { 3 } else { 4 }} proposals were agreed."
+  })
+}
+
+test "a tick isn't agreed over a rival that came before the page could show it" {
+  play(() => {
+    door = Door()
+    tab = with_choice(door)
+    tab.set_network(:late_request(10s), only: "decisions/agree_column")
+    tab.click("Agree to 4 proposals")
+    door.team.revise(door.paolo, door_in(swinging), :stays, :goes_to(at_rest))
+    tab.set_network(:ok)
+    wait(1m)
+    expect tab.texts(css(".report :is(b, li)")) == [
+      "3 proposals were agreed. 1 ticked line wasn't:",
+      "Swinging: Goes to Paused, by giulia. Another proposal there was made or edited after it was ticked.",
+    ]
+    expect ticked(tab).is_empty() and door.cell(door_in(swinging)).agreement is none
+  })
+}
+
 test "a line shows the agreed outcome that it would replace" {
   play(() => {
     door = Door()
