@@ -23,7 +23,7 @@ table Row | id: Int      | title: Str {
 // Every proposal here is to stay, so an objection holds all of its cell's.
 type Author = giulia | paolo | marco
 type Engineer = marco | elena
-type Exit = link | address
+type Exit = link(Detour) | address(Detour) | other_tab
 
 type Step =
   | write(Row, Author)  // They propose, or edit their note.
@@ -33,20 +33,28 @@ type Step =
   | take_back(Row)
   | read(Row, Author)
   | toggle(Row, Author)
-  | go_back(Exit, Detour)  // He leaves the list, and presses Back.
+  | leave(Exit)  // He sees nothing until his next step.
+  | come_back
   | reload
   | press
 
 // `read_beside` is what was agreed in its cell when he read it, and is none if he hasn't.
+// `written_at` and `ticked_at` count the drafts that there had been by then.
 data Line {
   note: Note,
   read_beside: Text? = none,
-  is_ticked: Bool = false,
+  written_at: Int = 0,
+  ticked_at: Int? = none,
   is_objected: Bool = false,
   is_passed_over: Bool = false,
 }
 
-data Cell { lines: Map<Author, Line> = Map(), objector: Engineer? = none, agreed: Note? = none }
+data Cell {
+  lines: Map<Author, Line> = Map(),
+  objector: Engineer? = none,
+  agreed: Note? = none,
+  was_held: Bool = false,
+}
 
 fn Cell.standing(self) -> Text { @agreed else "unanswered" }
 
@@ -56,30 +64,42 @@ fn Cell.may_tick(self, author: Author) -> Bool {
   @may_agree(author) and @lines.get(author)?.read_beside == @standing()
 }
 
-fn Cell.clear_ticks(edit self) {
-  for _, edit line in @lines { line.is_ticked = false }
+// The page shows it as it is now.
+fn Cell.show(edit self) {
+  is_newly_held = @objector is not none and not @was_held
+  @was_held = @objector is not none
+  for author in @lines.keys() {
+    ticked_at = @lines[author].ticked_at else continue
+    has_newer_rival = @lines.any((other, it) => other != author and it.written_at > ticked_at)
+    if has_newer_rival or is_newly_held or not @may_tick(author) { @lines[author].ticked_at = none }
+  }
 }
 
-fn Cell.open(edit self) {
+fn Cell.open(edit self, now: Int) {
   (is_plain, standing) = (@lines.size == 1 and @objector is none, @standing())
   for author, edit line in @lines {
-    (line.read_beside, line.is_ticked) =
-      (standing, is_plain and author is not :marco and not line.is_passed_over)
+    is_ticked = is_plain and author is not :marco and not line.is_passed_over
+    (line.read_beside, line.ticked_at) = (standing, if is_ticked { some(now) } else { none })
   }
 }
 
 fn Cell.forget(edit self) {
-  for _, edit line in @lines { (line.read_beside, line.is_ticked) = (none, false) }
+  for _, edit line in @lines { (line.read_beside, line.ticked_at) = (none, none) }
 }
 
 fn Cell.agree(edit self, author: Author) {
   @agreed = @lines.swap_remove(author)?.note
   if not @lines.any((_, line) => line.is_objected) { @objector = none }
   for _, edit line in @lines { line.is_passed_over = true }
-  @clear_ticks()
 }
 
-data Played { door: Door, tab: BrowserTab, cells: List<Cell>, drafts: Int = 0 }
+data Played {
+  door: Door,
+  tab: BrowserTab,
+  cells: List<Cell>,
+  drafts: Int = 0,
+  left_by: Exit? = none,
+}
 
 fn Played.person(self, name: Str) -> TestClient {
   match name {
@@ -96,9 +116,27 @@ fn line_of(row: Row, author: Author, part: Str = "") -> Text {
   css("tr:has([aria-label='{box(row, author)}']) {part}")
 }
 
+fn Played.come_back(edit self) {
+  exit = @left_by.take() else return
+  match exit {
+    :other_tab => @tab.show()
+    :link(detour) | :address(detour) => {
+      detour.make(@tab)
+      @tab.back()
+      if detour is :forgotten {
+        for edit cell in @cells { cell.forget() }
+      }
+    }
+  }
+
+  wait(3s)
+  for edit cell in @cells { cell.show() }
+}
+
 // Takes the step on the page or the server, and in the model. One that can't be taken is skipped.
 fn Played.take_step(edit self, step: Step) {
   (door, tab) = (copy @door, copy @tab)
+  if step is :read(_, _) | :toggle(_, _) | :leave(_) | :reload | :press { @come_back() }
   match step {
     :write(row, author) => {
       @drafts += 1
@@ -111,10 +149,9 @@ fn Played.take_step(edit self, step: Step) {
         _ = person.send(Server.proposals.revise(door.id, place, change))
       } else {
         door.propose(person, place, :stays, note)
-        cell.clear_ticks()
       }
 
-      cell.lines[author] = Line { note }
+      cell.lines[author] = Line { note, written_at: @drafts }
     }
     :withdraw(row, author) => if @cells[Int(row)].lines.swap_remove(author) is not none {
       door.withdraw(@person(author.name), door_in(row.id))
@@ -131,7 +168,6 @@ fn Played.take_step(edit self, step: Step) {
         person.send(Server.decisions.object(door.id, door.team.opened(place), "No."))
         cell.objector = engineer
         cell.lines[:giulia].is_objected = true
-        cell.clear_ticks()
       }
     }
     :agree_in_cell(row, author) => {
@@ -149,7 +185,6 @@ fn Played.take_step(edit self, step: Step) {
       edit cell = @cells[Int(row)]
       cell.agreed = none
       for _, edit line in cell.lines { line.is_passed_over = false }
-      cell.clear_ticks()
     }
     :read(row, author) => {
       edit cell = @cells[Int(row)]
@@ -164,27 +199,29 @@ fn Played.take_step(edit self, step: Step) {
       edit cell = @cells[Int(row)]
       if not cell.may_tick(author) { return }
       tab.click(box(row, author))
-      is_ticked = not cell.lines[author].is_ticked
-      cell.clear_ticks()
-      cell.lines[author].is_ticked = is_ticked
+      was_ticked = cell.lines[author].ticked_at is not none
+      for _, edit line in cell.lines { line.ticked_at = none }
+      if not was_ticked { cell.lines[author].ticked_at = @drafts }
     }
-    :go_back(exit, detour) => {
-      if exit is :link { tab.click("Back to the grid") } else { tab.visit("/") }
-      detour.make(tab)
-      tab.back()
-      if detour is :forgotten {
-        for edit cell in @cells { cell.forget() }
+    :leave(exit) => {
+      match exit {
+        :link(_) => tab.click("Back to the grid")
+        :address(_) => tab.visit("/")
+        :other_tab => tab.hide()
       }
+
+      @left_by = exit
     }
+    :come_back => @come_back()
     :reload => {
       tab.reload()
-      for edit cell in @cells { cell.open() }
+      for edit cell in @cells { cell.open(@drafts) }
     }
     :press => {
       var count = 0
       for edit cell in @cells {
         for author in Author.all {
-          if cell.lines.get(author)?.is_ticked != true { continue }
+          if cell.lines.get(author)?.ticked_at is none { continue }
           cell.agree(author)
           count += 1
         }
@@ -205,7 +242,7 @@ fn compare(steps: [Step]) {
     for state in [door.swinging, door.clamping] { column.withdraw(column.giulia, door_in(state)) }
     var opened = Cell {}
     opened.lines[:giulia] = Line { note: "" }
-    opened.open()
+    opened.open(0)
     var played = Played {
       door: column,
       tab: open_list(column, column.marco),
@@ -215,13 +252,15 @@ fn compare(steps: [Step]) {
     for step in steps {
       played.take_step(step)
       wait(3s)
+      if played.left_by is not none { continue }
+      for edit cell in played.cells { cell.show() }
 
       expect played.tab.count(css("tbody input")) == played.cells.sum(cell => cell.lines.size)
       for row in Row.all {
         cell = played.cells[Int(row)]
         expect column.cell(door_in(row.id)).agreement?.answer.note == cell.agreed
         for author, line in cell.lines {
-          expect played.tab.is_checked(box(row, author)) == line.is_ticked
+          expect played.tab.is_checked(box(row, author)) == (line.ticked_at is not none)
           expect played.tab.is_enabled(box(row, author)) == cell.may_tick(author)
           expect played.tab.has_text(line_of(row, author), passed_over) == line.is_passed_over
         }
@@ -254,10 +293,27 @@ test "only what was open at the agreement, and is unedited, counts as passed ove
   compare(([Turn.write(:paolo)] + turns).flat_map(turn => [step_for(turn), Step.reload]))
 }
 
+type Change = write(Author) | withdraw(Author)
+type Changes = List<Change> where it.size <= 4
+
+test "a choice between rivals lasts until there's a newer one" (exit: Exit?, changes: Changes) {
+  set_time_limit(3m)
+  var steps: List<Step> = [:write(:first, :paolo), :toggle(:first, :giulia)]
+  if exit is some(it) { steps.push(:leave(it)) }
+  for change in changes {
+    steps.push(match change {
+      :write(author) => :write(:first, author)
+      :withdraw(author) => :withdraw(:first, author)
+    })
+  }
+
+  compare(steps + [Step.come_back, Step.press])
+}
+
 test "a tick doesn't come back when what cleared it is undone" {
   compare([
     :write(:first, :paolo), :withdraw(:first, :paolo), :dispute(:last, :elena),
-    :go_back(:link, :untouched), :dispute(:last, :elena), :press, :toggle(:last, :giulia),
+    :leave(:link(:untouched)), :come_back, :dispute(:last, :elena), :press, :toggle(:last, :giulia),
     :dispute(:last, :marco), :dispute(:last, :marco), :press, :reload, :press,
   ])
 }
@@ -272,8 +328,8 @@ test "an agreement that came and went clears a tick, and forces no second readin
 test "they agree on a long choice between rivals" {
   compare([
     :write(:first, :paolo), :write(:first, :marco), :read(:first, :paolo), :toggle(:first, :paolo),
-    :withdraw(:first, :marco), :write(:first, :giulia), :go_back(:link, :untouched), :press,
-    :read(:first, :giulia), :toggle(:first, :giulia), :write(:first, :paolo),
+    :withdraw(:first, :marco), :write(:first, :giulia), :leave(:link(:untouched)), :come_back,
+    :press, :read(:first, :giulia), :toggle(:first, :giulia), :write(:first, :paolo),
     :toggle(:first, :giulia), :agree_in_cell(:first, :paolo), :press, :dispute(:first, :marco),
     :reload, :toggle(:first, :giulia), :press,
   ])
