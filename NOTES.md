@@ -5,7 +5,7 @@ The brief and the ticket are silent on these. Each has the answer that the app g
 
 - **Does a line in a column's list start ticked if the engineer can't agree to it?** No. Their own proposal, and one that another engineer's objection holds, are listed with the reason, and can't be ticked (rules 4 and 15).
 - **Does one start ticked if the engineer's own objection holds it?** No, since one press would then end that objection unnoticed. The line says so, and they can tick it.
-- **What becomes of a tick when a colleague changes that cell?** It's cleared if the line has to be read again (rule 5), gains a rival or becomes held. A line that arrives while the list is open has to be read first too, so it's unticked. Nothing is ever ticked for someone once their list is open.
+- **What becomes of a tick when a colleague changes that cell?** It's cleared if the line has to be read again (rule 5), gains a newer rival (rule 27) or becomes held. A line that arrives while the list is open has to be read first too, so it's unticked. Nothing is ever ticked for someone once their list is open.
 
 ## Rules that must always hold
 A *combination* is one state and one event. Its *outcome* is that the machine goes to another state, that it stays where it is, or that the event can't happen there. An *objection* is to one outcome at one combination. While it stands, it *holds* every proposal of that outcome there, whatever its note, its author or its age. A sequence's *design* is its name, machine, purpose and rest state, its states and events with their notes, and its agreed outcomes. The *working copy* is the design as it stands. A proposal is *passed over* if it was already open when its cell's present outcome was agreed, and hasn't been edited since.
@@ -41,6 +41,7 @@ A *combination* is one state and one event. Its *outcome* is that the machine go
 24. A press in a column's list agrees nothing that's unticked, and nothing outside that column.
 25. The number that such a press reports is the number of cells that it agreed.
 26. A passed-over proposal is only agreed if an engineer chooses it.
+27. No tick outlasts an open rival that's newer: one that was made or edited after the line was ticked.
 
 | Who | May |
 |-|-|
@@ -84,6 +85,7 @@ A *combination* is one state and one event. Its *outcome* is that the machine go
 - Lines start ticked, apart from those above, those that were passed over, and those of a cell with several proposals, of which only one can be ticked.
 - A line that was passed over says so, and can still be ticked. That goes for proposals from earlier versions too. It ends when the proposal is edited, even if it's edited back, or when its cell is unanswered again.
 - A press agrees each ticked line that Agree in its cell would, as an agreement of its own, and names the rest with why. A line that's refused doesn't stop the others.
+- A rival that only goes leaves a tick, and so does one that came and went while the list was out of sight. If a newer rival comes before the page can show it, the press refuses that line and says why.
 - Opening the list opens each proposal in it.
 
 ### Releases

@@ -10,12 +10,14 @@ import ./cells { ShownProposal }
 import ./decisions
 import ./state { ProposalKey, State }
 
-// `replaces` is what's agreed in its cell, and `rivals` counts the other proposals there.
+// `replaces` is what's agreed in its cell, and `rivals` counts the other proposals there. `newest`
+// is the highest revision in the cell, which any proposal that's made or edited later will pass.
 pub data ColumnLine {
   state: Term,
   proposal: ShownProposal,
   replaces: Answer?,
   rivals: Int,
+  newest: Int,
   is_passed_over: Bool,
 }
 
@@ -61,11 +63,13 @@ fn lines_at(
 ) -> List<ColumnLine> {
   place = Place { state: state.id, event: event_id }
   rows = db.proposals_at(id, place)
+  newest = rows.map(row => row.1.revision).max() else return []
   rows.map(((key, proposal)) => ColumnLine {
     state,
     proposal: cells.shown(db, user, outline, key, proposal),
     replaces: db.agreements.get((id, place))?.answer,
     rivals: rows.size - 1,
+    newest,
     is_passed_over: db.is_passed_over(key),
   })
 }
@@ -78,4 +82,5 @@ spec fn shows_line(line: ColumnLine, db: State, id: Str, event_id: Int) -> Bool 
     and line.proposal.answer == db.proposals.row((id, version.place, version.author_id))?.answer
     and line.replaces == db.agreements.row((id, version.place))?.answer
     and line.is_passed_over == db.was_agreed_since((id, version.place, version.author_id))
+    and not db.has_newer(id, version.place, line.newest)
 }

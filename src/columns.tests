@@ -62,8 +62,16 @@ test "a row has no such list" {
   })
 }
 
-fn press(door: Door, person: TestClient, ticked: List<Version>) -> Tally {
-  person.send(Server.decisions.agree_column(door.id, door_opens, Seen.of(ticked)))
+// The revision to send from a list that has shown every rival.
+const up_to_date = 1_000_000
+
+fn press(
+  door: Door,
+  person: TestClient,
+  ticked: List<Version>,
+  newest_shown: Int = up_to_date,
+) -> Tally {
+  person.send(Server.decisions.agree_column(door.id, door_opens, Seen.of(ticked), newest_shown))
 }
 
 test "a press makes an ordinary agreement of each ticked line, and of no other" {
@@ -127,6 +135,19 @@ test "a line that Agree would refuse is named with why, and the others are agree
   })
 }
 
+test "a line is refused for a rival that the list hadn't shown, but not for one that has gone again" {
+  play(() => {
+    door = Door()
+    (ticked, newest_shown) = (door.ticked(), door.lines(door.marco)[3].newest)
+    for state in [swinging, clamping] { door.propose(door.paolo, door_in(state), :stays) }
+    door.withdraw(door.paolo, door_in(clamping))
+    door.propose(door.paolo, start_in(paused), :stays)
+    tally = press(door, door.marco, ticked, newest_shown)
+    expect tally.agreed == [door_in(at_rest), door_in(clamping), door_in(paused)]
+    expect tally.refused.map(it => it.place) == [door_in(swinging)]
+  })
+}
+
 test "a press by anyone but an engineer, or with a line from another column, agrees nothing" {
   play(() => {
     door = Door()
@@ -163,12 +184,13 @@ test "a press makes an open request lapse once, and only if it agrees something"
 
     stale = ticked.map(it => Version { ..it, revision: 0 })
     for lines in [stale, []] {
-      tally = marco.send(Server.decisions.agree_column(id, cutter.start, Seen.of(lines)))
+      tally =
+        marco.send(Server.decisions.agree_column(id, cutter.start, Seen.of(lines), up_to_date))
       expect tally.agreed.is_empty() and tally.refused.size == lines.size
     }
 
     expect released.requests() == ["giulia requested"]
-    _ = marco.send(Server.decisions.agree_column(id, cutter.start, Seen.of(ticked)))
+    _ = marco.send(Server.decisions.agree_column(id, cutter.start, Seen.of(ticked), up_to_date))
     expect released.requests() == ["giulia requested", "marco lapsed The design was changed."]
   })
 }
@@ -199,7 +221,7 @@ test "of two engineers who press at once while a line is withdrawn, each is told
 test "a press is saved whole and once, even if the server crashes or its disk fails" {
   play(() => {
     door = Door()
-    call = Server.decisions.agree_column(door.id, door_opens, Seen.of(door.ticked()))
+    call = Server.decisions.agree_column(door.id, door_opens, Seen.of(door.ticked()), up_to_date)
     same_call = door.marco.with_header("idempotency-key", "k1")
     _ = simulate(() => same_call.post_call(call))
     expect same_call.send(call) == Tally { agreed: door.agreed() } and door.agreed().size == 4

@@ -107,7 +107,8 @@ pub data Refused { place: Place, reason: Text }
 // What became of each ticked line.
 pub data Tally { agreed: List<Place> = [], refused: List<Refused> = [] }
 
-// Agrees each line that `agree` would. One that's refused doesn't stop the others.
+// Agrees each line that `agree` would, unless it has a rival that the list had yet to show, which is
+// one with a revision above `newest_shown`. A line that's refused doesn't stop the others.
 // allow(mass-assignment): a Place is only a key.
 export mutation agree_column(
   edit db: State,
@@ -115,6 +116,7 @@ export mutation agree_column(
   id: Text,
   event_id: Int,
   ticked: Seen<List<Version>>,
+  newest_shown: Int,
 ) -> Tally {
   claim succeeds
     == (tx.role == Role.engineer.rank
@@ -140,10 +142,11 @@ export mutation agree_column(
     }
   }
 
-  // A line is agreed just when `agree` would accept it, and is otherwise reported as refused.
+  // A line is agreed just when `agree` would accept it and it has no newer rival, and is otherwise
+  // reported as refused.
   claim if succeeds {
     every it in ticked.value {
-      is_allowed = is_current(old db, id, it) and may_decide(old db, old tx, id, it)
+      is_allowed = may_agree_ticked(old db, old tx, id, it, newest_shown)
       result.agreed.has(it.place) == is_allowed
         and result.refused.any(refused => refused.place == it.place) != is_allowed
     }
@@ -168,13 +171,13 @@ export mutation agree_column(
     }
 
     invariant every it in ticked.value[..done] {
-      is_allowed = is_current(old db, id, it) and may_decide(old db, old tx, id, it)
+      is_allowed = may_agree_ticked(old db, old tx, id, it, newest_shown)
       tally.agreed.has(it.place) == is_allowed
         and tally.refused.any(refused => refused.place == it.place) != is_allowed
     }
 
     prove not tally.agreed.has(opened.place)
-    proposal = ticked_proposal(db, tx, id, outline, opened) catch refusal {
+    proposal = ticked_proposal(db, tx, id, outline, opened, newest_shown) catch refusal {
       tally.refused.push(Refused { place: opened.place, reason: refusal.message })
       continue
     }
@@ -185,6 +188,12 @@ export mutation agree_column(
 
   if not tally.agreed.is_empty() { requests.note_edit(edit db, edit tx, id) }
   tally
+}
+
+spec fn may_agree_ticked(db: State, tx: Tx, id: Str, version: Version, newest_shown: Int) -> Bool {
+  is_current(db, id, version) and may_decide(db, tx, id, version) and every author_id: Text {
+    if db.proposals.row((id, version.place, author_id)) is some(it) { it.revision <= newest_shown }
+  }
 }
 
 // The proposal that this version stands for has become its cell's agreement, and the history says
@@ -250,9 +259,9 @@ fn check_ticks(event_id: Int, ticked: [Version]) {
   }
 }
 
-fn ticked_proposal(db: State, tx: Tx, id: Str, outline: Outline, opened: Version) -> Proposal {
+fn ticked_proposal(db: State, tx: Tx, id: Str, outline: Outline, opened: Version, newest_shown: Int) -> Proposal {
   claim if db.sequences.row(id)?.outline == outline {
-    succeeds == (is_current(db, id, opened) and may_decide(db, tx, id, opened))
+    succeeds == may_agree_ticked(db, tx, id, opened, newest_shown)
   }
 
   claim if succeeds {
@@ -264,6 +273,10 @@ fn ticked_proposal(db: State, tx: Tx, id: Str, outline: Outline, opened: Version
   proposal = access.proposal_to_decide(db, tx, id, place, author_id)
   current = version_of(db, id, outline, place, author_id, proposal)
   if current != opened { fail calls.invalid(current.change_since(opened)) }
+  if db.has_newer(id, place, newest_shown) {
+    fail calls.invalid("Another proposal there was made or edited after it was ticked.")
+  }
+
   proposal
 }
 

@@ -193,8 +193,10 @@ fn Review.take_step(edit self, step: Step) -> Bool {
           :agree => engineer.send(Server.decisions.agree(id, opened))
           :agree_in_column => {
             ticked: List<Version> = [opened.value]
-            tally =
-              engineer.send(Server.decisions.agree_column(id, starting.event, Seen.of(ticked)))
+            newest_shown = cell.proposals.map(it => it.version.revision).max() else 0
+            tally = engineer.send(
+              Server.decisions.agree_column(id, starting.event, Seen.of(ticked), newest_shown)
+            )
             return tally.agreed == [starting]
           }
           :object => engineer.send(Server.decisions.object(id, opened, "No."))

@@ -225,6 +225,15 @@ pub fn State.proposals_at(self, id: Str, place: Place) -> List<(ProposalKey, Pro
   @proposals.all().under((id, place)).to_list()
 }
 
+// Whether a proposal here was made or edited after the one with this revision.
+pub fn State.has_newer(self, id: Str, place: Place, revision: Int) -> Bool {
+  claim result == any author_id: Text {
+    @proposals.row((id, place, author_id)) is some(it) and it.revision > revision
+  }
+
+  @proposals_at(id, place).any(((_, it)) => it.revision > revision)
+}
+
 // Whether this proposal was already open when its cell's present outcome was agreed, and hasn't been
 // edited since. The history's order says so exactly, where two times may be equal or out of order.
 pub fn State.is_passed_over(self, key: ProposalKey) -> Bool {

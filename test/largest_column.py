@@ -30,9 +30,10 @@ try:
         lines = call(engineer, "columns/open", id=id, event_id=event)["lines"]
         assert [line["proposal"]["answer"]["note"] for line in lines] == [NOTE] * 2 * SIZE
         versions = [line["proposal"]["version"] for line in lines]
-        tally = call(engineer, "decisions/agree_column", id=id, event_id=event, ticked=versions[::2])
+        shown = {"id": id, "event_id": event, "newest_shown": max(line["newest"] for line in lines)}
+        tally = call(engineer, "decisions/agree_column", ticked=versions[::2], **shown)
         assert (len(tally["agreed"]), tally["refused"]) == (SIZE, []), tally
-        tally = call(engineer, "decisions/agree_column", id=id, event_id=event, ticked=versions[1::2])
+        tally = call(engineer, "decisions/agree_column", ticked=versions[1::2], **shown)
         assert (tally["agreed"], len(tally["refused"])) == ([], SIZE), tally
 
     server.kill()
@@ -45,6 +46,7 @@ try:
     assert engineer.call("history/search", sequence_id=id, query={"search": "marco"})["total"] == SIZE**2
     lines = timed(engineer, "columns/open", id=id, event_id=events[0])["lines"]
     assert [line["replaces"]["note"] for line in lines] == [NOTE] * SIZE
+    assert all(line["is_passed_over"] for line in lines)
 finally:
     server.kill()
     server.wait()

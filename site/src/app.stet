@@ -33,7 +33,7 @@ claim before Server.decisions.object(_, sent, _) {
 }
 
 // A press in a column's list only sends lines that are ticked, each of which has been read.
-claim before Server.decisions.agree_column(_, _, sent) {
+claim before Server.decisions.agree_column(_, _, sent, _) {
   any Ticks.seen returned seen { seen == sent }
 }
 

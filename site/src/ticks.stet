@@ -8,12 +8,12 @@ import ../../src/columns { ColumnLine }
 import ./reading { Reading, Start }
 
 // A ticked line, as it was last shown.
-data Tick { version: Version, rivals: Int, is_held: Bool }
+data Tick { version: Version, newest: Int, is_held: Bool }
 
 Tick is Json
 
 fn Tick.new(line: ColumnLine) -> Tick {
-  Tick { version: line.proposal.version, rivals: line.rivals, is_held: line.proposal.is_held }
+  Tick { version: line.proposal.version, newest: line.newest, is_held: line.proposal.is_held }
 }
 
 // `ticked` is by place, so a cell can't have two.
@@ -53,10 +53,13 @@ pub fn Ticks.has(self, line: ColumnLine) -> Bool {
     @reading.seen(version) is not none and @ticked.get(version.place)?.version == version
   }
 
+  // Nor does it outlast anything newer in its cell.
+  claim if result { @ticked.get(line.proposal.version.place) is some(it) and line.newest <= it.newest }
+
   earlier = @ticked.get(line.proposal.version.place) else return false
   @may_tick(line)
     and earlier.version == line.proposal.version
-    and earlier.rivals >= line.rivals
+    and earlier.newest >= line.newest
     and (earlier.is_held or not line.proposal.is_held)
 }
 
