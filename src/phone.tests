@@ -1,16 +1,17 @@
 // Scenes of long names on a phone's screen.
-import calls { Edit }
+import calls { Edit, Seen }
 import test_tabs { BrowserTab, css }
 import server/scenarios
 import ../share/design { Details, Name }
-import ../share/outcomes
+import ../share/outcomes { Answer, Place }
 import ../share/snapshot { Reason }
 import ./decisions
-import ./door { Door, at_rest, clamping, door_opens, paused, swinging }
+import ./door { Door, at_rest, door_opens }
 import ./main { play }
 import ./requests
 import ./sequences
 import ./terms { Wording }
+import ./walks
 
 with scenarios, test_tabs
 
@@ -48,7 +49,7 @@ fn release(door: Door) {
 fn request(door: Door) -> Int {
   prospect = door.giulia.send(Server.requests.prospect(door.id))
   reasons = prospect.cut_off.map(it => Reason { state: it.id, text: "A technician resets it." })
-  door.giulia.send(Server.requests.submit(door.id, calls.Seen.of(prospect.edit_count), "", reasons))
+  door.giulia.send(Server.requests.submit(door.id, Seen.of(prospect.edit_count), "", reasons))
 }
 
 fn on_phone(door: Door, screen: Str) -> BrowserTab {
@@ -82,5 +83,80 @@ test "with long names, every cell and heading can be reached on a phone, in a re
 
     tab.visit("/")
     expect not tab.overflows_horizontally(css("html, td"))
+  })
+}
+
+// Nothing runs off the page, or out of the box that it's in, where it could be cut off or covered.
+fn expect_to_fit(tab: BrowserTab) {
+  boxes = "html, h1, h2, p, a, b, small, button, label, li, dt, dd, th, td, aside, dialog, .card"
+  expect not tab.overflows_horizontally(css(":is({boxes}):not(.table-cards thead *)"))
+}
+
+// The names stay in place, so each column has to fit beside them, and some rows under them.
+fn expect_room_in_grid(tab: BrowserTab) {
+  (grid, headings) = (tab.bounding_box(css(".review-grid")), tab.bounding_boxes(css("thead th")))
+  expect headings[1..].all(it => headings[0].width + it.width <= grid.width)
+  expect headings[0].height <= grid.height / 2.0
+  expect not tab.overflows_horizontally(css("th, .state-name"))
+}
+
+fn expect_names_in_drawing(tab: BrowserTab) {
+  (paper, boxes) =
+    (tab.bounding_box(css(".paper svg:has(.state)")), tab.bounding_boxes(css(".state rect")))
+  for i, name in tab.bounding_boxes(css(".state .name")) { expect name.width <= boxes[i].width }
+  for label in tab.bounding_boxes(css(".arrow text")) {
+    expect paper.x <= label.x and label.x + label.width <= paper.x + paper.width
+  }
+}
+
+// Between them, these can be broken anywhere, nowhere or at each line, and are as wide as any.
+const fillings: [Str] = [
+  "W",
+  "m\u{a0}",
+  "Wide ",
+  "\u{6f22}",
+  "\u{1f527}",
+  "\u{2e3b}",
+  "\u{fdfd}",
+  "M\n",
+]
+
+test "the longest name of any kind can be read on each of a phone's screens" {
+  set_time_limit(5m)
+  play(() => {
+    filling = each(fillings)
+    long = Name("A{filling.repeat(58 / filling.char_count())}Z")
+    door = with_names(long, long)
+    (id, far_corner) = (door.id, Place { state: long_state, event: long_event })
+    release(door)
+    door.giulia.send(Server.walks.save(id, at_rest, [long_event], long_state, long))
+    door.team.rename(door.marco, at_rest, "At rest", Name(long.replace("A", "B")))
+    request_id = request(door)
+    door.propose(door.paolo, far_corner, :goes_to(at_rest))
+
+    tab = on_phone(door, "grid")
+    shared = [
+      "grid",
+      "grid/{long_state}/{long_event}",
+      "drawing?state={at_rest}",
+      "try?events={long_event}",
+    ]
+    others = [
+      "grid/{long_event}", "findings", "outline", "history", "releases", "releases/request",
+      "releases/request/{request_id}", "releases/changes", "release/1/sign-off",
+    ]
+    for screen in shared + shared.map(it => "release/1/{it}") + others {
+      tab.visit("/sequences/{id}/{screen}")
+      expect_to_fit(tab)
+      if screen.ends_with("grid") { expect_room_in_grid(tab) }
+      if screen.contains("drawing") { expect_names_in_drawing(tab) }
+    }
+
+    tab.visit("/sequences/{id}/outline")
+    tab.click(css("[aria-label=Events] li:last-child .term button[aria-haspopup]"))
+    tab.click("Remove…")
+    expect_to_fit(tab)
+    tab.visit("/")
+    expect_to_fit(tab)
   })
 }
