@@ -107,8 +107,8 @@ pub data Refused { place: Place, reason: Text }
 // What became of each ticked line.
 pub data Tally { agreed: List<Place> = [], refused: List<Refused> = [] }
 
-// Agrees each line that `agree` would, unless it has a rival that the list had yet to show, which is
-// one with a revision above `newest_shown`. A line that's refused doesn't stop the others.
+// Agrees each line that `agree` would, unless it has a rival that the list had yet to show, which
+// is one with a revision above `newest_shown`. A line that's refused doesn't stop the others.
 // allow(mass-assignment): a Place is only a key.
 export mutation agree_column(
   edit db: State,
@@ -259,7 +259,14 @@ fn check_ticks(event_id: Int, ticked: [Version]) {
   }
 }
 
-fn ticked_proposal(db: State, tx: Tx, id: Str, outline: Outline, opened: Version, newest_shown: Int) -> Proposal {
+fn ticked_proposal(
+  db: State,
+  tx: Tx,
+  id: Str,
+  outline: Outline,
+  opened: Version,
+  newest_shown: Int,
+) -> Proposal {
   claim if db.sequences.row(id)?.outline == outline {
     succeeds == may_agree_ticked(db, tx, id, opened, newest_shown)
   }

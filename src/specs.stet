@@ -62,7 +62,11 @@ pub spec fn State.was_agreed_since(self, key: ProposalKey) -> Bool {
       and agreement.deed == :agreed
       and agreement.place == place
       and every written: (Text, Text) {
-        if written.0 == id and @history.row(written) is some(entry) and entry.place == place and entry.actor_id == author_id and entry.deed is :proposed | :revised {
+        if written.0 == id
+            and @history.row(written) is some(entry)
+            and entry.place == place
+            and entry.actor_id == author_id
+            and entry.deed is :proposed | :revised {
           written < agreed
         }
       }

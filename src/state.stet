@@ -234,8 +234,9 @@ pub fn State.has_newer(self, id: Str, place: Place, revision: Int) -> Bool {
   @proposals_at(id, place).any(((_, it)) => it.revision > revision)
 }
 
-// Whether this proposal was already open when its cell's present outcome was agreed, and hasn't been
-// edited since. The history's order says so exactly, where two times may be equal or out of order.
+// Whether this proposal was already open when its cell's present outcome was agreed, and hasn't
+// been edited since. The history's order says so exactly, where two times may be equal or out of
+// order.
 pub fn State.is_passed_over(self, key: ProposalKey) -> Bool {
   claim result == @was_agreed_since(key)
 

@@ -46,7 +46,8 @@ view ColumnScreen(id: Text, event_id: Int) at "/sequences/{id}/grid/{event_id}" 
     titles = Map.of(@ticked, it => (it.proposal.version.place, title(it, @column.outline)))
     @report = none
     newest_shown = @column.lines.map(it => it.newest).max() else 0
-    tally = await Server.decisions.agree_column(id, event_id, @ticks.seen(@column.lines), newest_shown)
+    tally =
+      await Server.decisions.agree_column(id, event_id, @ticks.seen(@column.lines), newest_shown)
     refused = tally.refused.map(it => (titles[it.place], it.reason))
     @report = Report { agreed: tally.agreed.size, refused }
     Window.focus("column-report")

@@ -25,7 +25,9 @@ pub fn Ticks.new(lines: [ColumnLine]) -> Ticks {
   // No press undoes a colleague's choice unless the person ticks that line.
   claim every line: ColumnLine {
     if result.has(line) {
-      any it in lines { it.proposal.version == line.proposal.version and not it.is_passed_over }
+      any it in lines {
+        it.proposal.version == line.proposal.version and not it.is_passed_over
+      }
     }
   }
 
@@ -37,7 +39,10 @@ pub fn Ticks.new(lines: [ColumnLine]) -> Ticks {
 
 // A line that's held is left for the person to tick, since agreeing would end their objection.
 fn starts_ticked(line: ColumnLine) -> Bool {
-  line.proposal.refusal is none and line.rivals == 0 and not line.proposal.is_held and not line.is_passed_over
+  line.proposal.refusal is none
+    and line.rivals == 0
+    and not line.proposal.is_held
+    and not line.is_passed_over
 }
 
 pub fn Ticks.empty(start: Start) -> Ticks { Ticks { reading: Reading.empty(start), ticked: Map() } }
@@ -54,7 +59,9 @@ pub fn Ticks.has(self, line: ColumnLine) -> Bool {
   }
 
   // Nor does it outlast anything newer in its cell.
-  claim if result { @ticked.get(line.proposal.version.place) is some(it) and line.newest <= it.newest }
+  claim if result {
+    @ticked.get(line.proposal.version.place) is some(it) and line.newest <= it.newest
+  }
 
   earlier = @ticked.get(line.proposal.version.place) else return false
   @may_tick(line)
