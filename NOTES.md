@@ -77,6 +77,7 @@ A *combination* is one state and one event. Its *outcome* is that the machine go
 - A walk is saved only if it gets to its end, in up to 200 steps. Anyone but a reader can remove one.
 - Archiving a sequence takes it off the first screen, and it can still be changed.
 - The example is offered while there are no sequences. Its outcomes begin as proposals by whoever asked for it.
+- A long name wraps, in the middle of a word if it has to, so no screen scrolls sideways as a whole, and the grid's names always leave room for a cell. An event's heading that would be too tall scrolls by itself.
 - A wide grid runs off the paper when it's printed, unless it's scaled down.
 - The spreadsheet has a row for every combination, with semicolons between its cells and times in UTC. Its last four columns are "Sequence", "Machine", "Rest state" and "Release", which is the number or "Working copy".
 

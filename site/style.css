@@ -17,6 +17,9 @@
 /* What's left of the window under a sequence's heading and tabs. */
 .sequence { --under-tabs: max(20rem, 100dvh - var(--look-bars) - 10.75rem) }
 
+/* A name may be one long word, which would otherwise widen whatever it's in. */
+main, dialog { overflow-wrap: anywhere }
+
 .shell > header { padding-inline: var(--page-edge) }
 .error-page { margin: 1.5rem }
 .error-page h1 { font-size: 1.25rem }
@@ -55,7 +58,7 @@ fieldset[name=code] { display: contents }
 
 /* A drawing with a panel beside it. Each scrolls by itself, so that the panel's buttons stay put. */
 .with-drawing { display: grid; grid-template-columns: minmax(0, 1fr); gap: 1.25rem; align-items: start }
-.with-drawing > aside { order: -1; box-sizing: border-box; overflow-wrap: anywhere }
+.with-drawing > aside { order: -1; box-sizing: border-box }
 @media screen and (min-width: 60.1rem) {
   .with-drawing { grid-template-columns: minmax(0, 1fr) 26rem }
   .with-drawing > * { max-height: var(--under-tabs); overflow-y: auto }

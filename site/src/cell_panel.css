@@ -1,5 +1,5 @@
 .panel {
-  flex: none; width: 24rem; box-sizing: border-box; padding: 1rem; --gap: .75rem; overflow-wrap: anywhere;
+  flex: none; width: 24rem; box-sizing: border-box; padding: 1rem; --gap: .75rem;
   height: var(--under-tabs); overflow-y: auto; align-content: start;
   background: var(--card); border: 1px solid var(--border); border-radius: var(--radius);
 }

@@ -1,4 +1,4 @@
-.column-list { grid-template-columns: minmax(0, 1fr); max-width: 75rem; overflow-wrap: anywhere }
+.column-list { grid-template-columns: minmax(0, 1fr); max-width: 75rem }
 h2 { margin: 0; font-size: 1.15rem }
 
 /* On a phone, each part of a line has the card's whole width, so that a long note can be read. */

@@ -4,6 +4,9 @@
 }
 svg { display: block; max-width: 100%; height: auto; margin-inline: auto }
 
+/* Long names shrink it on a phone, and there has to be room to zoom in. */
+@media screen and (max-width: 48rem) { svg { min-height: 12rem } }
+
 .arrow { color: var(--muted-foreground) }
 .arrow polyline { fill: none; stroke: currentColor; stroke-width: 1.25; stroke-linejoin: round }
 .arrow :is(path, circle) { fill: currentColor }

@@ -234,7 +234,12 @@ fn Plan.labels_reach(self, side: Side) -> Int {
 fn text_width(text: Str, font_size: Int) -> Int {
   var percent = 0
   for letter in text.chars {
-    percent += if letter is 'a'..='l' | 'n'..='v' | ' ' { 54 } else { 84 }
+    percent += match letter {
+      'a'..='l' | 'n'..='v' | ' ' => 54
+      'M' | 'W' | 'm' | '@' | '%' => 104
+      '!'..='~' => 84
+      else => 130
+    }
   }
 
   percent * font_size / 100

@@ -1,4 +1,4 @@
-.findings { display: grid; grid-template-columns: 1fr 1fr; gap: 1.25rem; overflow-wrap: anywhere }
+.findings { display: grid; grid-template-columns: 1fr 1fr; gap: 1.25rem }
 .findings section { align-content: start; --gap: .5rem }
 .findings ul:empty, .findings dl:empty { display: none }
 .findings li { align-items: center }

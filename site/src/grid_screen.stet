@@ -100,15 +100,19 @@ view Grid(sheet: Sheet, squares: Map<Place, Square>, may_decide: Bool) {
     class="pin-first review-grid"
   >
     view header(index, column) {
-      if may_decide and column.field.to_int() is some(event_id) {
+      if column.field.to_int() is some(event_id) {
         <th scope="col">
+          if not may_decide {
+            <div class="event-name"><span class="name">{column.label}</span></div>
+            return
+          }
           <a
             class="event-name"
             href="/sequences/{sheet.id}/grid/{event_id}"
             title="List this column's proposals, to agree them in one go"
             tabindex={if event_id == @tab_stop.event { "0" } else { "-1" }}
           >
-            {column.label}<Icon name={icons.list_checks}/>
+            <span class="name">{column.label}</span><Icon name={icons.list_checks}/>
           </a>
         </th>
       } else {

@@ -1,4 +1,4 @@
-.remarks { display: grid; gap: .25rem; overflow-wrap: anywhere }
+.remarks { display: grid; gap: .25rem }
 .remarks p { margin: 0; white-space: pre-line }
 
 /* Nobody should take a release for the working copy. */

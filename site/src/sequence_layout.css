@@ -1,7 +1,6 @@
 .sequence { display: grid; grid-template-columns: minmax(0, 1fr); align-content: start; gap: 1rem; padding: 1.25rem var(--page-edge) }
 .sequence > header { flex-wrap: nowrap; align-items: start }
 .sequence > header hgroup { flex: 1 }
-hgroup p { overflow-wrap: anywhere }
 
 nav { display: flex; gap: .25rem; overflow-x: auto; border-block-end: 1px solid var(--border) }
 nav a {
