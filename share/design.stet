@@ -1,5 +1,15 @@
 // A sequence is one job that a machine does, such as changing a cutter.
 import json { Json }
+import unicode
+
+// Whether there's more to it than spaces and invisible characters.
+pub fn can_be_seen(text: Str) -> Bool {
+  for letter in text.chars {
+    if not letter.is_space() and not unicode.is_default_ignorable(letter) { return true }
+  }
+
+  false
+}
 
 // A form shows the message that follows each `where`.
 pub type Name = Text

@@ -18,6 +18,8 @@ pub table Unseen | text: Str {
   hyphen         | "\u{ad}"
   direction      | "\u{200e}"
   mark           | "\u{feff}"
+  filler         | "\u{3164}"
+  tag            | "\u{e0041}"
 }
 
 // Three words with this much before each still fit in a name.

@@ -180,6 +180,27 @@ fn agreed_basis_stays(before: State, after: State) -> Bool {
   })
 }
 
+// An earlier version saved some that can't be seen, and those may stay as they are.
+fn new_words_can_be_seen(before: State, after: State) -> Bool {
+  after.names.all_new_values(before.names, name => copy name, name => can_be_seen(name))
+    and after.walks.all_new_values(before.walks, walk => walk.name, name => can_be_seen(name))
+    and after.sequences.all_new_values(
+      before.sequences,
+      it => it.details.name,
+      name => can_be_seen(name),
+    )
+    and after.sequences.all_new_values(
+      before.sequences,
+      it => it.details.machine,
+      name => can_be_seen(name),
+    )
+    and after.proposals.all_new_values(
+      before.proposals,
+      it => it.answer,
+      answer => answer.outcome is not :cannot_happen or can_be_seen(answer.note),
+    )
+}
+
 fn agreements_are_recorded(before: State, after: State) -> Bool {
   after.agreements.all_changes(before.agreements, (key, _, agreement) => {
     deed: Deed = if agreement is none { :took_back } else { :agreed }

@@ -8,7 +8,7 @@ import server/members
 import server/saved_state
 import server/store
 import ../share/behavior { Behavior }
-import ../share/design { Details, Kind, Name, Note, Outline, Remark, Term }
+import ../share/design { Details, Kind, Name, Note, Outline, Remark, Term, can_be_seen }
 import ../share/outcomes { Answer, Names, Outcome, Place, meaning }
 import ../share/snapshot { Reason, Settled, Snapshot }
 import ./account { name_of }
@@ -500,6 +500,11 @@ pub State is saved_state.Stored {
       tx.role == Role.engineer.rank or agreed_basis_stays(before, after),
     )
     proved require kept_basis
+
+    tx.guard_rule(
+      "a name, or why something can't happen, can be seen",
+      new_words_can_be_seen(before, after),
+    )
 
     is_fixed = history.all_old_rows(before.history, _ => false)
     kept_history = tx.keeps_rule("the history is never changed", is_fixed)

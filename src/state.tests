@@ -69,6 +69,36 @@ test "a reader can't change a design" {
     == "a reader can't change a design"
 }
 
+test "a name, or why something can't happen, can be seen, unless it was saved before" {
+  (rule, unseen) = ("a name, or why something can't happen, can be seen", Name("\u{3164}"))
+  expect broken_by("ann", :reader, db => db.names.put("ann", "\u{3164}")) == rule
+  walk = Walk { name: unseen, start: 1, events: [3], ending: 2 }
+  expect broken_by("ann", :programmer, db => db.walks.put(("s", "w"), walk)) == rule
+  proposal = Proposal {
+    answer: Answer { outcome: :cannot_happen, note: "\u{ad}" },
+    revision: 2,
+    at: Moment.epoch(),
+  }
+
+  expect broken_by("giulia", :programmer, db => {
+    db.proposals.put(giulias, proposal)
+    db.last_revision = 2
+  }) == rule
+
+  for details in [
+    Details { name: unseen, machine: "VM 800" },
+    Details { name: "Homing", machine: unseen },
+  ] {
+    sequence = Sequence { ..sample_sequence(), details }
+    expect broken_by("ann", :programmer, db => db.sequences.put("t", sequence)) == rule
+
+    var earlier = sample_state()
+    earlier.sequences.put("t", sequence)
+    archived = Sequence { ..sequence, is_archived: true }
+    expect broken_from(earlier, "ann", :programmer, db => db.sequences.put("t", archived)) == ""
+  }
+}
+
 test "the history is only added to, under one's own name" {
   expect broken_by("ann", :admin, db => db.history.put(("s", "2"), entry_by("ann"))) == ""
   expect broken_by("ann", :admin, db => db.history.put(("s", "2"), entry_by("bo")))

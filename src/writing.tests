@@ -1,9 +1,23 @@
 // Whatever has to be written is refused if none of it can be seen.
+import calls { Edit, Seen }
 import test_tabs { BrowserTab, css }
 import server/scenarios
+import ../share/design { Details, Name, Note, Remark }
+import ../share/outcomes { Answer }
+import ./account { UserName, signed_in }
+import ./cells
+import ./cutter
+import ./cutter { Cutter, restart }
+import ./decisions
 import ./door { Door, at_rest, paused, start, start_in }
+import ./likeness { Gap, Unseen, Word }
 import ./main { play }
+import ./people
+import ./proposals
+import ./requests
 import ./sequences
+import ./terms { Wording }
+import ./walks
 
 with scenarios, test_tabs
 
@@ -38,5 +52,97 @@ test "a reason, a comment or a name that can't be seen is refused, and nothing i
     giulia.type(css("dialog [name=machine]"), "VM 900")
     giulia.click("Start sequence")
     expect says(giulia, "Enter a name") and door.giulia.send(Server.sequences.list()).size == 1
+  })
+}
+
+// Everything that has to be written, apart from a release's reasons, which requests.tests has.
+type Field =
+  | comment
+  | declining
+  | walk_name
+  | new_reason
+  | edited_reason
+  | objection
+  | lifting
+  | taking_back
+  | new_name
+  | new_machine
+  | edited_name
+  | edited_machine
+  | new_term
+  | edited_term
+  | person
+
+// Sets up what the field needs, and sends it. Text that its type refuses never reaches the server.
+fn write(it: Cutter, field: Field, text: Str) -> Bool {
+  (id, team, giulia, marco) = (it.id, it.team, it.giulia, it.marco)
+  (details, stays) = (team.sheet().details, Answer { outcome: :stays })
+  cannot = Answer { outcome: :cannot_happen, note: Note(text) }
+  if field is :edited_reason | :objection | :lifting { team.propose(giulia, restart, :stays) }
+  if field is :comment | :declining | :objection | :lifting | :taking_back {
+    remark = Remark.of(text) else return false
+    match field {
+      :comment => giulia.send(Server.cells.comment(id, restart, remark))
+      :declining => marco.send(Server.requests.decline(id, it.request(giulia), remark))
+      :objection => marco.send(Server.decisions.object(id, team.opened(restart), remark))
+      :lifting => {
+        marco.send(Server.decisions.object(id, team.opened(restart), "No."))
+        shown = marco.send(Server.cells.open(id, restart)).objections[0].version
+        marco.send(Server.decisions.lift(id, Seen.of(shown), remark))
+      }
+      else => {
+        agreed = marco.send(Server.cells.open(id, restart)).agreement else panic("it's agreed")
+        marco.send(Server.decisions.take_back(id, restart, Seen.of(agreed.revision), remark))
+      }
+    }
+
+    return true
+  }
+
+  name = Name.of(text) else return false
+  changed = if field is :new_name | :edited_name {
+    Details { ..details, name }
+  } else {
+    Details { ..details, machine: name }
+  }
+
+  match field {
+    :walk_name =>
+      giulia.send(Server.walks.save(id, cutter.at_rest, [cutter.start], cutter.swinging, name))
+    :new_reason => giulia.send(Server.proposals.propose(id, restart, cannot))
+    :edited_reason => {
+      _ = giulia.send(Server.proposals.revise(id, restart, Edit.of(stays, cannot)))
+    }
+    :new_name | :new_machine => { _ = giulia.send(Server.sequences.start(changed)) }
+    :edited_name | :edited_machine => {
+      _ = marco.send(Server.sequences.describe(id, Edit.of(details, changed)))
+    }
+    :new_term => {
+      _ = giulia.send(Server.terms.add(id, :event, Wording { name }))
+    }
+    :edited_term => team.rename(marco, cutter.swinging, "Swinging", name)
+    else =>
+      signed_in("admin").send(Server.people.invite(UserName(text), "ann@example.com", :reader))
+  }
+
+  true
+}
+
+type Blanks = List<(Unseen, Gap?)> where it.size <= 5
+
+test "each of them is accepted just when some of it can be seen" (blanks: Blanks, word: Word?) {
+  set_time_limit(3m)
+  text = blanks.map(((unseen, gap)) => "{unseen.text}{gap?.text else ""}").join("")
+    + (word?.text else "")
+  play(() => {
+    people = Cutter()
+    for field in Field.all {
+      is_accepted = write(people.another(), field, text) catch calls.CallError(error) {
+        expect error.kind is :invalid
+        false
+      }
+
+      expect (field, is_accepted) == (field, word is not none)
+    }
   })
 }
