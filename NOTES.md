@@ -58,6 +58,7 @@ A *combination* is one state and one event. Its *outcome* is that the machine go
 - An undone rewording, or an agreement that came and went, forces no second reading.
 - A new sequence has one state, "At rest". Another can be made the rest state, which can't be removed.
 - A sequence has up to 50 states and 50 events. No two in a list have the same name, whatever their case, their spacing or the invisible characters in them.
+- Whatever has to be written, such as a name, a reason or a comment, is refused if it has only spaces and characters that Unicode lists as invisible (default ignorable). Such text that's already saved stays, and has to be put right only when it's changed. A proposal that has it can still be agreed.
 - A person has at most one proposal for a combination, and several people may each have one.
 - A proposal that something can't happen has to say why. It counts as an answer once it's agreed, but it leads nowhere.
 - An agreed outcome stands until a change to it is agreed. Rival proposals stay open after one is agreed.

@@ -11,13 +11,18 @@ pub fn can_be_seen(text: Str) -> Bool {
   false
 }
 
-// A form shows the message that follows each `where`.
+// A form shows the message that follows each `where`. Some saved names can't be seen, so it's the
+// server that refuses a new one.
 pub type Name = Text
   where not it.is_blank() and it.char_count() <= 60, "Enter a name of up to 60 characters."
 
 pub type Note = Text where it.char_count() <= 500, "Keep this to 500 characters."
 
 pub type Remark = Text
+  where can_be_seen(it) and it.char_count() <= 1_000, "Write something, in up to 1,000 characters."
+
+// An earlier version saved some that can't be seen, and those still have to open.
+pub type SavedRemark = Text
   where not it.is_blank() and it.char_count() <= 1_000,
     "Write something, in up to 1,000 characters."
 

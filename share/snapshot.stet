@@ -1,7 +1,7 @@
 // A sequence's design at one time. It refers to no other row, so nothing that's done later can
 // change what it says.
 import ./behavior { Behavior }
-import ./design { Details, Outline, Remark, Term }
+import ./design { Details, Outline, SavedRemark, Term }
 import ./findings { Findings, Isolation }
 import ./outcomes { Answer, Place }
 
@@ -11,7 +11,7 @@ pub data Settled { answer: Answer, author: Text, engineer: Text, at: Moment, as_
 pub data Snapshot { details: Details, outline: Outline, agreed: Map<Place, Settled> }
 
 // Why a state may be released, though it's unreachable or has no way back.
-pub data Reason { state: Int, text: Remark }
+pub data Reason { state: Int, text: SavedRemark }
 
 pub fn Snapshot.behavior(self) -> Behavior {
   claim every place: Place {

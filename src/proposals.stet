@@ -2,7 +2,7 @@
 // `place` is enough to say which of theirs they mean.
 import calls { Edit, Seen }
 import server/backend { Tx }
-import ../share/design { Outline }
+import ../share/design { Outline, can_be_seen }
 import ../share/outcomes { Answer, Place }
 import ./access
 import ./history
@@ -97,7 +97,7 @@ fn check_answer(outline: Outline, place: Place, answer: Answer) {
     fail calls.invalid("It's already in that state, so choose “Stays”.")
   }
 
-  if answer.outcome is :cannot_happen and answer.note.is_blank() {
+  if answer.outcome is :cannot_happen and not can_be_seen(answer.note) {
     fail calls.invalid("Say why it can't happen, so that an engineer can check.", field: "note")
   }
 }

@@ -1,12 +1,11 @@
 // Whether a design may be released. Requesting and signing both ask this.
 import calls
 import ../share/behavior { Behavior }
-import ../share/design { Term }
+import ../share/design { Term, can_be_seen }
 import ../share/snapshot { Reason, Snapshot }
 import ../share/traces { Trace }
 import ./comparison
 import ./comparison { Part }
-import ./likeness
 import ./state { ObjectionKey, State, Walk }
 
 // Refuses the call, and says all that's in the way.
@@ -129,7 +128,7 @@ pub fn needed(design: Snapshot, reasons: [Reason]) -> List<Reason> {
 }
 
 fn explains(reason: Reason, state: Term) -> Bool {
-  reason.state == state.id and not likeness.as_shown(reason.text).is_empty()
+  reason.state == state.id and can_be_seen(reason.text)
 }
 
 // There may be thousands.

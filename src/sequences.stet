@@ -9,6 +9,7 @@ import ../share/outcomes { Place }
 import ../share/sheet { Agreed, Objected, Proposed, SavedWalk, Sheet }
 import ./access
 import ./history
+import ./likeness { check_name }
 import ./releases
 import ./releases { ReleaseStatus }
 import ./requests
@@ -175,6 +176,8 @@ spec fn has_agreements_of(shown: Sheet, db: State, id: Str) -> Bool {
 
 export mutation start(edit db: State, edit tx: Tx, details: Details) -> Text {
   access.permit(tx, :design)
+  check_name(details.name)
+  check_name(details.machine, field: "machine")
   id = tx.new_id()
   db.sequences.insert(id, Sequence(details))
   history.record(edit db, edit tx, id, :started, details.name, details.machine)
@@ -184,7 +187,11 @@ export mutation start(edit db: State, edit tx: Tx, details: Details) -> Text {
 export mutation describe(edit db: State, edit tx: Tx, id: Text, change: Edit<Details>) -> Details {
   sequence = access.sequence_to(db, tx, :design, id)
   details = change.over(sequence.details)
+
+  // One that an earlier version saved may stay, since this person may not be allowed to change it.
+  if details.name != sequence.details.name { check_name(details.name) }
   if details.machine != sequence.details.machine {
+    check_name(details.machine, field: "machine")
     access.permit_changing_basis(db, tx, id, "machine")
   }
 

@@ -8,7 +8,7 @@ import server/members
 import server/saved_state
 import server/store
 import ../share/behavior { Behavior }
-import ../share/design { Details, Kind, Name, Note, Outline, Remark, Term, can_be_seen }
+import ../share/design { Details, Kind, Name, Note, Outline, SavedRemark, Term, can_be_seen }
 import ../share/outcomes { Answer, Names, Outcome, Place, meaning }
 import ../share/snapshot { Reason, Settled, Snapshot }
 import ./account { name_of }
@@ -53,7 +53,7 @@ pub data Proposal {
 
 pub Proposal is store.Row { old_objection as "objection" }
 
-pub data OldObjection { engineer_id: Text, reason: Remark }
+pub data OldObjection { engineer_id: Text, reason: SavedRemark }
 
 // An outcome as part of a key, which can't hold a variant. These numbers are saved.
 pub data OutcomeKey { kind: Int, target: Int = 0 }

@@ -308,7 +308,7 @@ test "nobody changes the names that an outcome was proposed under" {
   }) == "an agreement is to someone else's proposal, exactly as it stood"
 }
 
-fn write_old_objection(edit db: State, author_id: Str, engineer_id: Str, reason: Remark) {
+fn write_old_objection(edit db: State, author_id: Str, engineer_id: Str, reason: SavedRemark) {
   key: ProposalKey = ("s", place, author_id)
   write_proposal(edit db, key, :goes_to(2), revision: db.last_revision + 1)
   _ = db.proposals.update(key, it => { it.old_objection = OldObjection { engineer_id, reason } })

@@ -7,7 +7,7 @@ import ../share/outcomes { mentions }
 import ../share/sheet { Usage }
 import ./access
 import ./history
-import ./likeness { name_key }
+import ./likeness { check_name, name_key }
 import ./requests
 import ./sequences
 import ./state { AgreementKey, ObjectionKey, ProposalKey, Sequence, State }
@@ -253,8 +253,8 @@ fn checked_term(terms: [Term], id: Int, wording: Wording) -> Term {
   claim if succeeds { result.id == id }
 
   name = Name.of(unicode.trim(wording.name)) else fail calls.invalid("Enter a name.", field: "name")
+  check_name(name)
   key = name_key(name)
-  if key.is_empty() { fail calls.invalid("Enter a name.", field: "name") }
   if terms.any(other => other.id != id and name_key(other.name) == key) {
     fail calls.invalid("“{name}” is already in this list.", field: "name")
   }

@@ -6,6 +6,7 @@ import ../share/design { Name }
 import ../share/traces { Trace }
 import ./access
 import ./history
+import ./likeness { check_name }
 import ./sequences
 import ./state { State, Walk }
 
@@ -40,6 +41,7 @@ export mutation save(
   }
 
   sequence = access.sequence_to(db, tx, :design, id)
+  check_name(name)
   if events.is_empty() or events.size > max_steps {
     fail calls.invalid("A saved walk has from 1 to {max_steps} steps.")
   }
