@@ -55,22 +55,23 @@ pub spec fn State.has_open(self, key: ObjectionKey, objection: Objection?) -> Bo
 
 // Its cell is agreed, and the history has an agreement there after each time that it was written.
 pub spec fn State.was_agreed_since(self, key: ProposalKey) -> Bool {
-  (id, place, author_id) = key
-  @agreements.row((id, place)) is not none and any agreed: (Text, Text) {
-    agreed.0 == id
-      and @history.row(agreed) is some(agreement)
-      and agreement.deed == :agreed
-      and agreement.place == place
-      and every written: (Text, Text) {
-        if written.0 == id
-            and @history.row(written) is some(entry)
-            and entry.place == place
-            and entry.actor_id == author_id
-            and entry.deed is :proposed | :revised {
-          written < agreed
-        }
-      }
+  @agreements.row((key.0, key.1)) is not none and any agreed: (Text, Text) {
+    @records_agreeing(agreed, key.0, key.1) and every written: (Text, Text) {
+      if @records_writing(written, key) { written.1 < agreed.1 }
+    }
   }
+}
+
+spec fn State.records_agreeing(self, at: (Text, Text), id: Str, place: Place) -> Bool {
+  at.0 == id and @history.row(at) is some(entry) and entry.place == place and entry.deed == :agreed
+}
+
+spec fn State.records_writing(self, at: (Text, Text), key: ProposalKey) -> Bool {
+  at.0 == key.0
+    and @history.row(at) is some(entry)
+    and entry.place == key.1
+    and entry.actor_id == key.2
+    and entry.deed is :proposed | :revised
 }
 
 // If this proposal had an objection on it, that now stands, and the proposal waits for its author.

@@ -243,7 +243,9 @@ pub fn State.is_passed_over(self, key: ProposalKey) -> Bool {
   if not @agreements.has((key.0, key.1)) { return false }
   agreed = @history.all_with_key(it => it.agreed, (key.0, key.1)).keys()
   written = @history.all_with_key(it => it.written, key).keys()
-  agreed.max() is some(latest) and written.all(it => it < latest)
+  prove every at: (Text, Text) { agreed.has(at) == @records_agreeing(at, key.0, key.1) }
+  prove every at: (Text, Text) { written.has(at) == @records_writing(at, key) }
+  agreed.map(it => copy it.1).max() is some(latest) and written.all(it => it.1 < latest)
 }
 
 pub fn State.objections_in(self, id: Str) -> List<ObjectionKey> {
