@@ -61,6 +61,8 @@ table suggestion(step: Step, happening: Happening) -> Answer? {
 }
 
 fn cutter_change() -> Sequence {
+  claim design.can_be_seen(result.details.name) and design.can_be_seen(result.details.machine)
+
   states = Step.all.map(step => Term { id: step.id(), name: step.title, note: step.note })
   events = Happening.all.map(it => Term { id: it.id(), name: it.title, note: it.note })
   Sequence {

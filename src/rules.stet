@@ -182,8 +182,7 @@ fn agreed_basis_stays(before: State, after: State) -> Bool {
 
 // An earlier version saved some that can't be seen, and those may stay as they are.
 fn new_words_can_be_seen(before: State, after: State) -> Bool {
-  after.names.all_new_values(before.names, name => copy name, name => can_be_seen(name))
-    and after.walks.all_new_values(before.walks, walk => walk.name, name => can_be_seen(name))
+  after.walks.all_new_values(before.walks, walk => walk.name, name => can_be_seen(name))
     and after.sequences.all_new_values(
       before.sequences,
       it => it.details.name,

@@ -503,10 +503,14 @@ pub State is saved_state.Stored {
     )
     proved require kept_basis
 
-    tx.guard_rule(
+    are_named = names.all_new_values(before.names, name => copy name, name => can_be_seen(name))
+    tx.guard_rule("a person's name can be seen", are_named)
+
+    kept_words = tx.keeps_rule(
       "a name, or why something can't happen, can be seen",
       new_words_can_be_seen(before, after),
     )
+    proved require kept_words
 
     is_fixed = history.all_old_rows(before.history, _ => false)
     kept_history = tx.keeps_rule("the history is never changed", is_fixed)

@@ -71,7 +71,8 @@ test "a reader can't change a design" {
 
 test "a name, or why something can't happen, can be seen, unless it was saved before" {
   (rule, unseen) = ("a name, or why something can't happen, can be seen", Name("\u{3164}"))
-  expect broken_by("ann", :reader, db => db.names.put("ann", "\u{3164}")) == rule
+  expect broken_by("ann", :reader, db => db.names.put("ann", "\u{3164}"))
+    == "a person's name can be seen"
   walk = Walk { name: unseen, start: 1, events: [3], ending: 2 }
   expect broken_by("ann", :programmer, db => db.walks.put(("s", "w"), walk)) == rule
   proposal = Proposal {
