@@ -13,6 +13,8 @@ data Tick { version: Version, newest: Int, is_held: Bool }
 Tick is Json
 
 fn Tick.new(line: ColumnLine) -> Tick {
+  claim result.newest == line.newest
+
   Tick { version: line.proposal.version, newest: line.newest, is_held: line.proposal.is_held }
 }
 
@@ -83,6 +85,11 @@ pub fn Ticks.follow(edit self, lines: [ColumnLine]) {
     if @has(line) {
       (old @ticked).get(line.proposal.version.place)?.version == line.proposal.version
     }
+  }
+
+  // A tick never comes to allow a newer rival than it did.
+  claim every place, tick in @ticked {
+    (old @ticked).get(place) is some(earlier) and tick.newest <= earlier.newest
   }
 
   @ticked = by_place(@among(lines))
