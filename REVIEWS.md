@@ -1,5 +1,7 @@
 # Reviews
 
+Bugs 1 to 3 have since been fixed. NOTES.md has the owner's answers on passed-over rivals and invisible reasons, and the other questions keep the answers that they had.
+
 ## 2027-01-09, at "Have outsiders try to withdraw a proposal…"
 Two bugs, both in the page. I found none in the server.
 
