@@ -59,7 +59,7 @@ test "only an admin can tell what a member's email address is" with scenarios {
     // The test can't make up these calls, whose arguments have to fit each other.
     team.settle(at_rest, change_asked, :goes_to(swinging))
     team.propose(team.marco, starting, :stays)
-    team.revise(team.marco, starting, :stays, :goes_to(unclamping))
+    team.revise(team.marco, starting, :goes_to(unclamping))
     team.marco.send(Server.walks.save(team.id, at_rest, [change_asked], swinging, "Start"))
     team.propose(team.giulia, starting, :stays)
     team.marco.send(Server.decisions.object(team.id, team.opened(starting), "It has to start."))
@@ -75,7 +75,7 @@ test "only an admin can tell what a member's email address is" with scenarios {
 test "a stranger, or someone who has left, can't tell what work has been done" with scenarios {
   set_time_limit(5m)
   two_worlds.run(play, worlds => {
-    (team, (leaver, leaver_id)) = (Team(), invited("paolo", :engineer))
+    (team, (leaver, leaver_id)) = (Team(), invited("luca", :engineer))
     signed_in("admin").send(Server.people.set_disabled(leaver_id, true))
     _ = worlds.secretly(owner: team.giulia, outsiders: [anonymous(), leaver], () => {
       team.rename(team.giulia, swinging, "Swinging", "Parking")
@@ -99,7 +99,7 @@ test "a stranger, or someone who has left, can't tell what work has been done" w
 
 test "a stranger, or someone who has left, can't read any part of a sequence" with scenarios {
   play(() => {
-    (team, (leaver, leaver_id)) = (Team(), invited("paolo", :engineer))
+    (team, (leaver, leaver_id)) = (Team(), invited("luca", :engineer))
     signed_in("admin").send(Server.people.set_disabled(leaver_id, true))
     for outsider in [anonymous(), leaver] {
       statuses = [

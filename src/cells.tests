@@ -70,7 +70,7 @@ test "an edit that arrives while a proposal is open stops Agree until it has bee
     team = Team()
     team.propose(team.giulia, starting, :stays)
     tab = open_cell(team, team.marco)
-    team.revise(team.giulia, starting, :stays, :goes_to(swinging))
+    team.revise(team.giulia, starting, :goes_to(swinging))
     expect shows(tab, "This proposal was edited after you opened it.")
     wait(1h)
     expect tab.is_disabled("Agree") and tab.is_disabled("Object…")
@@ -99,7 +99,7 @@ test "so does an edit to a proposal that the engineer has come Back to" {
     tab.back()
     expect tab.texts(css(".answer .outcome")) == ["Stays"] and tab.is_enabled("Agree")
 
-    team.revise(team.giulia, starting, :stays, :goes_to(swinging))
+    team.revise(team.giulia, starting, :goes_to(swinging))
     wait(10s)
     expect tab.texts(css(".answer .outcome")) == ["Goes to Swinging"] and tab.is_disabled("Agree")
     expect shows(tab, "This proposal was edited after you opened it.")
@@ -129,12 +129,12 @@ test "so does a new name for its target, or a change to the agreed outcome" {
 
 test "reading one edited proposal again doesn't let its edited rival be agreed" {
   play(() => {
-    (team, (paolo, _)) = (Team(), invited("paolo", :programmer))
+    team = Team()
     team.propose(team.giulia, starting, :stays)
-    team.propose(paolo, starting, :stays)
+    team.propose(team.paolo, starting, :stays)
     tab = open_cell(team, team.marco)
-    team.revise(team.giulia, starting, :stays, :goes_to(swinging))
-    team.revise(paolo, starting, :stays, :goes_to(unclamping))
+    team.revise(team.giulia, starting, :goes_to(swinging))
+    team.revise(team.paolo, starting, :goes_to(unclamping))
     expect shows(tab, "Goes to Swinging") and shows(tab, "Goes to Unclamping")
 
     (giulias, paolos) = ("[aria-label^=giulia]", "[aria-label^=paolo]")
@@ -152,7 +152,7 @@ test "an Agree that's overtaken by an edit is refused, and the engineer is told"
     tab = open_cell(team, team.marco)
     tab.set_network(:late_request(2s))
     tab.click("Agree")
-    team.revise(team.giulia, starting, :stays, :goes_to(swinging))
+    team.revise(team.giulia, starting, :goes_to(swinging))
     expect shows(tab, "Read it again before you decide.") and team.agreed().is_empty()
   })
 }
@@ -259,10 +259,10 @@ test "a proposal can be dismissed, but only while an objection to it stands" {
     expect not open_cell(team, team.marco).is_visible("Dismiss this proposal")
     expect team.marco.send(dismissing) fails e and e.message.starts_with("Object first")
 
-    team.revise(team.giulia, starting, :stays, :goes_to(swinging))
+    team.revise(team.giulia, starting, :goes_to(swinging))
     team.marco.send(Server.decisions.object(team.id, team.opened(starting), "It's still clamped."))
     expect team.marco.send(dismissing) fails e and e.code == "changed_elsewhere"
-    open_cell(team, invited("elena", :engineer).0).click("Dismiss this proposal")
+    open_cell(team, team.elena).click("Dismiss this proposal")
     expect team.sheet().proposed.is_empty()
   })
 }

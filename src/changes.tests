@@ -5,7 +5,7 @@ import server/scenarios { TestClient, becomes_true }
 import ../share/design { Details }
 import ../share/snapshot { Reason }
 import ./account { signed_in }
-import ./cutter { Cutter, done, restart, start, swinging }
+import ./cutter { done, ready_to_release, restart, start, swinging }
 import ./decisions
 import ./main { play }
 import ./people { invited }
@@ -21,15 +21,15 @@ pub fn changes_in(tab: BrowserTab) -> List<Text> {
 
 test "the tab lists each release, newest first, with its people, its note and its reasons" {
   play(() => {
-    cutter = Cutter()
-    tab = cutter.team.open(invited("rita").0, "grid")
+    team = ready_to_release()
+    tab = team.open(invited("rita").0, "grid")
     tab.click("Releases")
     expect tab.is_visible("No releases yet")
 
-    _ = cutter.release("First machine")
-    cutter.team.settle(swinging, done, :stays)
+    _ = team.release("First machine")
+    team.settle(swinging, done, :stays)
     reason = Reason { state: swinging, text: "Only a technician can free the arm" }
-    _ = cutter.sign(cutter.elena, cutter.request(cutter.paolo, "", [reason]))
+    _ = team.sign(team.elena, team.request(team.paolo, "", [reason]))
     expect becomes_true(15s, () => tab.count(css("tbody tr")) == 2)
     expect tab.texts(css("tbody td:first-child")) == ["Release 2", "Release 1"]
     expect tab.texts(css(".remarks p"))
@@ -46,13 +46,13 @@ test "the tab lists each release, newest first, with its people, its note and it
 
 test "a renamed state, an added event and a new note are three changes" {
   play(() => {
-    cutter = Cutter()
-    _ = cutter.release()
-    cutter.team.rename(cutter.marco, swinging, "Swinging", "Clamping")
-    cutter.team.settle(swinging, start, :stays, "Raise alarm 2010")
-    _ = cutter.giulia.send(Server.terms.add(cutter.id, :event, Wording { name: "Door opens" }))
+    team = ready_to_release()
+    _ = team.release()
+    team.rename(team.marco, swinging, "Swinging", "Clamping")
+    team.settle(swinging, start, :stays, "Raise alarm 2010")
+    _ = team.giulia.send(Server.terms.add(team.id, :event, Wording { name: "Door opens" }))
 
-    tab = cutter.team.open(cutter.paolo, "releases")
+    tab = team.open(team.paolo, "releases")
     tab.click("Compare release 1")
     expect tab.texts(css("h2")) == ["3 changes from release 1 to the working copy"]
     expect changes_in(tab) == [
@@ -65,23 +65,23 @@ test "a renamed state, an added event and a new note are three changes" {
 
 test "an outcome that's agreed again is no change, though each release credits its own people" {
   play(() => {
-    cutter = Cutter()
-    (team, id) = (cutter.team, cutter.id)
-    _ = cutter.release()
-    cutter.take_back(cutter.marco)
-    tab = team.open(cutter.paolo, "releases/changes")
+    team = ready_to_release()
+    id = team.id
+    _ = team.release()
+    team.take_back(team.marco, restart)
+    tab = team.open(team.paolo, "releases/changes")
     expect changes_in(tab) == ["“Start” in “Swinging” | Stays | Unanswered"]
 
-    team.propose(cutter.paolo, restart, :stays)
-    cutter.elena.send(Server.decisions.agree(id, team.opened(restart, "paolo")))
+    team.propose(team.paolo, restart, :stays)
+    team.elena.send(Server.decisions.agree(id, team.opened(restart, "paolo")))
     expect becomes_true(15s, () => tab.is_visible("No changes from release 1 to the working copy"))
-    expect cutter.refusal() == "Nothing has changed since release 1."
+    expect team.refusal() == "Nothing has changed since release 1."
 
     details = team.sheet().details
     change = Edit.of(details, Details { ..details, machine: "VM 1000" })
-    _ = cutter.elena.send(Server.sequences.describe(id, change))
-    expect cutter.sign(cutter.marco, cutter.request(cutter.paolo)) == 2
-    team.rename(cutter.marco, done, "Done", "Finished")
+    _ = team.elena.send(Server.sequences.describe(id, change))
+    expect team.sign(team.marco, team.request(team.paolo)) == 2
+    team.rename(team.marco, done, "Done", "Finished")
     tab.reload()
     tab.type("To", "Release 2")
     expect tab.texts(css("h2")) == ["1 change from release 1 to release 2"]
@@ -101,14 +101,14 @@ test "an outcome that's agreed again is no change, though each release credits i
 
 test "a release is only compared with a later one that exists" {
   play(() => {
-    cutter = Cutter()
-    _ = cutter.release()
-    cutter.team.rename(cutter.marco, done, "Done", "Finished")
-    _ = cutter.release()
+    team = ready_to_release()
+    _ = team.release()
+    team.rename(team.marco, done, "Done", "Finished")
+    _ = team.release()
     for (from, to, kind) in [
       (2, 1, "invalid"), (1, 1, "invalid"), (1, 3, "not_found"), (0, 1, "not_found"),
     ] {
-      expect cutter.paolo.send(Server.releases.compare(cutter.id, from, to)) fails e
+      expect team.paolo.send(Server.releases.compare(team.id, from, to)) fails e
         and e.kind.name == kind
     }
   })
@@ -121,14 +121,14 @@ fn status(person: TestClient) -> Text {
 
 test "the first screen has the latest release, whether it has changed, and who a request waits for" {
   play(() => {
-    cutter = Cutter()
-    (team, giulia, marco, elena) = (cutter.team, cutter.giulia, cutter.marco, cutter.elena)
-    revision = cutter.request(giulia, "First machine")
+    team = ready_to_release()
+    (giulia, marco, elena) = (team.giulia, team.marco, team.elena)
+    revision = team.request(giulia, "First machine")
     expect [marco, elena].all(person => status(person) == "None yet | 1 release to sign")
-    expect [giulia, cutter.paolo, signed_in("admin")].all(person => status(person) == "None yet |")
+    expect [giulia, team.paolo, signed_in("admin")].all(person => status(person) == "None yet |")
 
-    _ = cutter.sign(marco, revision)
-    giulia.send(Server.terms.move(cutter.id, done, start))
+    _ = team.sign(marco, revision)
+    giulia.send(Server.terms.move(team.id, done, start))
     expect status(elena) == "Release 1 Unchanged |"
     team.rename(marco, swinging, "Swinging", "Clamping")
     expect status(elena) == "Release 1 Changed since |"
@@ -136,10 +136,10 @@ test "the first screen has the latest release, whether it has changed, and who a
     expect status(elena) == "Release 1 Unchanged |"
 
     team.settle(swinging, start, :stays, "Raise alarm 2010")
-    second = cutter.request(marco)
+    second = team.request(marco)
     expect status(marco) == "Release 1 Changed since |"
     expect status(elena) == "Release 1 Changed since | 1 release to sign"
-    _ = cutter.sign(elena, second)
+    _ = team.sign(elena, second)
     expect status(elena) == "Release 2 Unchanged |"
   })
 }

@@ -6,16 +6,19 @@ import server/scenarios { TestClient, becomes_true, kill, wait }
 import ../share/design { Name, Note }
 import ../share/outcomes { Answer }
 import ./decisions
-import ./door { Door, at_rest, clamping, door_in, door_opens, paused, start, start_in, swinging }
+import ./door {
+  at_rest, clamping, door_in, door_opens, paused, start, start_in, swinging, with_door_column,
+}
 import ./main { play }
 import ./proposals
 import ./spreadsheet
+import ./team { Team }
 import ./terms { Wording }
 
 with scenarios, test_tabs
 
-pub fn open_list(door: Door, person: TestClient, event: Str = "Door opens") -> BrowserTab {
-  tab = door.team.open(person, "grid")
+pub fn open_list(team: Team, person: TestClient, event: Str = "Door opens") -> BrowserTab {
+  tab = team.open(person, "grid")
   tab.click(css("thead a", text: event))
   tab
 }
@@ -52,8 +55,8 @@ fn lines(tab: BrowserTab) -> List<Text> {
 
 test "an event's heading leads to its proposals, and each line to its cell" {
   play(() => {
-    door = Door()
-    tab = open_list(door, door.marco)
+    team = with_door_column()
+    tab = open_list(team, team.marco)
     expect tab.texts(css("h2")) == ["Proposals for “Door opens”"]
     expect lines(tab) == [
       "At rest | Stays | giulia | ",
@@ -68,11 +71,11 @@ test "an event's heading leads to its proposals, and each line to its cell" {
 
 test "the list follows what colleagues do, and says when nothing is proposed" {
   play(() => {
-    door = Door()
-    tab = open_list(door, door.marco, "Start")
-    door.elena.send(Server.decisions.agree(door.id, door.team.opened(start_in(at_rest))))
+    team = with_door_column()
+    tab = open_list(team, team.marco, "Start")
+    team.elena.send(Server.decisions.agree(team.id, team.opened(start_in(at_rest))))
     expect becomes_true(15s, () => tab.is_visible("Nothing is proposed for this event."))
-    door.propose(door.paolo, start_in(at_rest), :stays)
+    team.propose(team.paolo, start_in(at_rest), :stays)
     unread = "This was proposed after you opened the list. I've read it as it is now"
     expect becomes_true(
       15s,
@@ -83,9 +86,9 @@ test "the list follows what colleagues do, and says when nothing is proposed" {
 
 test "only an engineer's headings are links, and Tab stops at just the one over their cell" {
   play(() => {
-    door = Door()
-    expect door.team.open(door.giulia, "grid").count(css("thead a")) == 0
-    tab = door.team.open(door.marco, "grid")
+    team = with_door_column()
+    expect team.open(team.giulia, "grid").count(css("thead a")) == 0
+    tab = team.open(team.marco, "grid")
     expect tab.texts(css("table a:not(.square)")) == ["Start", "Door opens"]
     tab.focus(css("#square-{paused}-{door_opens}"))
     expect tab.texts(css("thead a[tabindex='0']")) == ["Door opens"]
@@ -96,13 +99,13 @@ test "only an engineer's headings are links, and Tab stops at just the one over 
 
 test "one press agrees a column, as agreements of their own" {
   play(() => {
-    door = Door()
-    tab = open_list(door, door.marco)
+    team = with_door_column()
+    tab = open_list(team, team.marco)
     expect ticked(tab) == ["At rest", "Swinging", "Clamping", "Paused"]
     tab.set_network(each(:ok, :lost_reply(1)))
     expect press(tab) == "4 proposals were agreed." and tab.is_focused(css(".report"))
 
-    rows = csv.rows(door.marco.send(Server.spreadsheet.agreed_behavior(door.id)), ';')
+    rows = csv.rows(team.marco.send(Server.spreadsheet.agreed_behavior(team.id)), ';')
     expect rows.filter(row => row[4..6] == ["giulia", "marco"]).map(row => row[..4].join(", ")) == [
       "At rest, Door opens, Stays, ",
       "Swinging, Door opens, Goes to Paused, Stop the arm",
@@ -110,7 +113,7 @@ test "one press agrees a column, as agreements of their own" {
       "Paused, Door opens, Stays, ",
     ]
     for state in [at_rest, swinging, clamping, paused] {
-      expect door.deeds(door_in(state)) == [:proposed, :agreed]
+      expect team.deeds(door_in(state)) == [:proposed, :agreed]
     }
 
     tab.click("Back to the grid")
@@ -123,24 +126,24 @@ test "one press agrees a column, as agreements of their own" {
 
 test "with nothing ticked there's nothing to press, and an unticked line stays proposed" {
   play(() => {
-    door = Door()
-    tab = open_list(door, door.marco)
+    team = with_door_column()
+    tab = open_list(team, team.marco)
     for box in boxes { tab.click(box) }
     expect ticked(tab).is_empty() and tab.count(css("section button")) == 0
     for i in [0, 1, 3] { tab.click(boxes[i]) }
     expect press(tab) == "3 proposals were agreed."
     expect lines(tab) == ["Clamping | Goes to Paused Hold the drawbar | giulia | "]
     expect ticked(tab).is_empty() and tab.count(css("section button")) == 0
-    cell = door.cell(door_in(clamping))
+    cell = team.cell(door_in(clamping))
     expect cell.agreement is none and cell.proposals.map(it => it.author) == ["giulia"]
   })
 }
 
 test "rivals start unticked, only one can be ticked, and the other stays open" {
   play(() => {
-    door = Door()
-    door.propose(door.paolo, door_in(swinging), :stays)
-    tab = open_list(door, door.marco)
+    team = with_door_column()
+    team.propose(team.paolo, door_in(swinging), :stays)
+    tab = open_list(team, team.marco)
     expect lines(tab).size == 5 and ticked(tab) == ["At rest", "Clamping", "Paused"]
     tab.click(boxes[1])
     tab.click("Swinging: Stays, by paolo")
@@ -149,7 +152,7 @@ test "rivals start unticked, only one can be ticked, and the other stays open" {
 
     // A second press mustn't replace what was just chosen.
     expect lines(tab).size == 1 and ticked(tab).is_empty()
-    cell = door.cell(door_in(swinging))
+    cell = team.cell(door_in(swinging))
     expect cell.agreement is some(it)
       and it.answer.outcome is :stays
       and it.author == "paolo"
@@ -161,29 +164,29 @@ test "rivals start unticked, only one can be ticked, and the other stays open" {
 pub const passed_over = "This was passed over when the present outcome was agreed."
 
 // Marco agrees to Giulia's proposal for "Swinging", and passes over Paolo's.
-fn with_passed_over() -> Door {
-  door = Door()
-  door.propose(door.paolo, door_in(swinging), :stays)
-  tab = open_list(door, door.marco)
+fn with_passed_over() -> Team {
+  team = with_door_column()
+  team.propose(team.paolo, door_in(swinging), :stays)
+  tab = open_list(team, team.marco)
   tab.click(boxes[1])
   expect press(tab) == "4 proposals were agreed."
-  door
+  team
 }
 
 test "a proposal that was passed over starts unticked, says so, and can still be chosen" {
   play(() => {
-    door = with_passed_over()
+    team = with_passed_over()
     if each(false, true) {
       kill()
       scenarios.start([])
     }
 
-    tab = open_list(door, door.elena)
+    tab = open_list(team, team.elena)
     expect ticked(tab).is_empty() and tab.count(css("section button")) == 0
     expect lines(tab) == ["Swinging | Stays {passed_over} | paolo | Goes to Paused Stop the arm"]
     tab.click("Swinging: Stays, by paolo")
     expect press(tab) == "1 proposal was agreed."
-    expect door.cell(door_in(swinging)).agreement is some(it)
+    expect team.cell(door_in(swinging)).agreement is some(it)
       and it.answer.outcome is :stays
       and it.author == "paolo"
       and it.engineer == "elena"
@@ -192,36 +195,36 @@ test "a proposal that was passed over starts unticked, says so, and can still be
 
 test "it starts ticked again once it's edited, or its cell is unanswered" {
   play(() => {
-    (door, place) = (with_passed_over(), door_in(swinging))
+    (team, place) = (with_passed_over(), door_in(swinging))
     if each(true, false) {
       change =
         Edit.of(Answer { outcome: :stays }, Answer { outcome: :stays, note: "The arm is clear" })
-      _ = door.paolo.send(Server.proposals.revise(door.id, place, change))
+      _ = team.paolo.send(Server.proposals.revise(team.id, place, change))
     } else {
-      agreed = door.cell(place).agreement else panic("it was just agreed")
-      door.marco.send(Server.decisions.take_back(door.id, place, Seen.of(agreed.revision), "No."))
+      agreed = team.cell(place).agreement else panic("it was just agreed")
+      team.marco.send(Server.decisions.take_back(team.id, place, Seen.of(agreed.revision), "No."))
     }
 
-    tab = open_list(door, door.elena)
+    tab = open_list(team, team.elena)
     expect ticked(tab) == ["Swinging by paolo"] and not lines(tab)[0].contains(passed_over)
   })
 }
 
 // Marco has ticked Giulia's line for "Swinging", and not Paolo's.
-fn with_choice(door: Door) -> BrowserTab {
-  door.propose(door.paolo, door_in(swinging), :stays)
-  tab = open_list(door, door.marco)
+fn with_choice(team: Team) -> BrowserTab {
+  team.propose(team.paolo, door_in(swinging), :stays)
+  tab = open_list(team, team.marco)
   tab.click(boxes[1])
   tab
 }
 
 test "a new rival clears a tick, though another went while the engineer wasn't looking" {
   play(() => {
-    door = Door()
-    (tab, is_in_cell) = (with_choice(door), each(false, true))
+    team = with_door_column()
+    (tab, is_in_cell) = (with_choice(team), each(false, true))
     if is_in_cell { tab.click(css("tbody a", text: "Clamping")) } else { tab.hide() }
-    door.propose(door.elena, door_in(swinging), :goes_to(at_rest))
-    door.withdraw(door.paolo, door_in(swinging))
+    team.propose(team.elena, door_in(swinging), :goes_to(at_rest))
+    team.withdraw(team.paolo, door_in(swinging))
     if is_in_cell { tab.back() } else { tab.show() }
     wait(3s)
     expect ticked(tab) == ["At rest", "Clamping", "Paused"]
@@ -231,12 +234,12 @@ test "a new rival clears a tick, though another went while the engineer wasn't l
 
 test "a rival that's edited clears a tick, and one that only goes doesn't" {
   play(() => {
-    (door, place) = (Door(), door_in(swinging))
-    (tab, is_edited) = (with_choice(door), each(true, false))
+    (team, place) = (with_door_column(), door_in(swinging))
+    (tab, is_edited) = (with_choice(team), each(true, false))
     if is_edited {
-      door.team.revise(door.paolo, place, :stays, :goes_to(at_rest))
+      team.revise(team.paolo, place, :goes_to(at_rest))
     } else {
-      door.withdraw(door.paolo, place)
+      team.withdraw(team.paolo, place)
     }
 
     wait(3s)
@@ -247,53 +250,53 @@ test "a rival that's edited clears a tick, and one that only goes doesn't" {
 
 test "a tick isn't agreed over a rival that came before the page could show it" {
   play(() => {
-    door = Door()
-    tab = with_choice(door)
+    team = with_door_column()
+    tab = with_choice(team)
     tab.set_network(:late_request(10s), only: "decisions/agree_column")
     tab.click("Agree to 4 proposals")
-    door.team.revise(door.paolo, door_in(swinging), :stays, :goes_to(at_rest))
+    team.revise(team.paolo, door_in(swinging), :goes_to(at_rest))
     tab.set_network(:ok)
     wait(1m)
     expect tab.texts(css(".report :is(b, li)")) == [
       "3 proposals were agreed. 1 ticked line wasn't:",
       "Swinging: Goes to Paused, by giulia. Another proposal there was made or edited after it was ticked.",
     ]
-    expect ticked(tab).is_empty() and door.cell(door_in(swinging)).agreement is none
+    expect ticked(tab).is_empty() and team.cell(door_in(swinging)).agreement is none
   })
 }
 
 test "a line shows the agreed outcome that it would replace" {
   play(() => {
-    door = Door()
-    _ = press(open_list(door, door.marco))
-    door.propose(door.paolo, door_in(clamping), :cannot_happen, "The door is locked")
-    tab = open_list(door, door.elena)
+    team = with_door_column()
+    _ = press(open_list(team, team.marco))
+    team.propose(team.paolo, door_in(clamping), :cannot_happen, "The door is locked")
+    tab = open_list(team, team.elena)
     expect lines(tab)
       == ["Clamping | Can't happen The door is locked | paolo | Goes to Paused Hold the drawbar"]
     expect press(tab) == "1 proposal was agreed."
-    expect open_list(door, door.elena).is_visible("Nothing is proposed for this event.")
+    expect open_list(team, team.elena).is_visible("Nothing is proposed for this event.")
   })
 }
 
 test "a line that's withdrawn goes without a reload" {
   play(() => {
-    door = Door()
-    tab = open_list(door, door.marco)
-    door.withdraw(door.giulia, door_in(paused))
+    team = with_door_column()
+    tab = open_list(team, team.marco)
+    team.withdraw(team.giulia, door_in(paused))
     expect becomes_true(15s, () => lines(tab).size == 3)
-    expect press(tab) == "3 proposals were agreed." and door.agreed().size == 3
+    expect press(tab) == "3 proposals were agreed." and team.agreed_places().size == 3
   })
 }
 
 test "the screen names each ticked line that changed while the press was on its way" {
   play(() => {
-    door = Door()
-    tab = open_list(door, door.marco)
+    team = with_door_column()
+    tab = open_list(team, team.marco)
     tab.set_network(:late_request(10s), only: "decisions/agree_column")
     tab.click("Agree to 4 proposals")
     expect boxes.all(box => tab.is_disabled(box))
-    door.team.revise(door.giulia, door_in(at_rest), :stays, :goes_to(paused))
-    door.withdraw(door.giulia, door_in(paused))
+    team.revise(team.giulia, door_in(at_rest), :goes_to(paused))
+    team.withdraw(team.giulia, door_in(paused))
     tab.set_network(:ok)
     wait(1m)
     expect tab.texts(css(".report :is(b, li)")) == [
@@ -301,23 +304,23 @@ test "the screen names each ticked line that changed while the press was on its 
       "At rest: Stays, by giulia. This proposal was edited after you opened it.",
       "Paused: Stays, by giulia. It has been withdrawn, or has gone in some other way. The history says how.",
     ]
-    expect door.agreed() == [door_in(swinging), door_in(clamping)] and ticked(tab).is_empty()
+    expect team.agreed_places() == [door_in(swinging), door_in(clamping)] and ticked(tab).is_empty()
   })
 }
 
 test "an engineer can't tick their own proposal, or one that another's objection holds" {
   play(() => {
-    door = Door()
-    door.withdraw(door.giulia, door_in(at_rest))
-    door.propose(door.marco, door_in(at_rest), :stays)
-    door.elena.send(Server.decisions.object(door.id, door.team.opened(door_in(paused)), "No."))
-    tab = open_list(door, door.marco)
+    team = with_door_column()
+    team.withdraw(team.giulia, door_in(at_rest))
+    team.propose(team.marco, door_in(at_rest), :stays)
+    team.elena.send(Server.decisions.object(team.id, team.opened(door_in(paused)), "No."))
+    tab = open_list(team, team.marco)
     expect lines(tab)[0].contains("This is your own proposal")
     expect lines(tab)[3].contains("Another engineer has objected.")
     expect tab.is_disabled("At rest: Stays, by marco") and tab.is_disabled(boxes[3])
     expect press(tab) == "2 proposals were agreed."
 
-    programmer = door.team.open(door.paolo, "grid/{door_opens}")
+    programmer = team.open(team.paolo, "grid/{door_opens}")
     expect lines(programmer).size == 2
       and programmer.count(css("input:enabled, section button")) == 0
   })
@@ -325,26 +328,26 @@ test "an engineer can't tick their own proposal, or one that another's objection
 
 test "an engineer's own objection only ends if they tick its line themselves" {
   play(() => {
-    door = Door()
+    team = with_door_column()
     place = door_in(paused)
-    door.marco.send(Server.decisions.object(door.id, door.team.opened(place), "No."))
-    tab = open_list(door, door.marco)
+    team.marco.send(Server.decisions.object(team.id, team.opened(place), "No."))
+    tab = open_list(team, team.marco)
     expect lines(tab)[3]
       == "Paused | Stays You have a standing objection to this outcome. | giulia | "
-    expect press(tab) == "3 proposals were agreed." and door.cell(place).objections.size == 1
+    expect press(tab) == "3 proposals were agreed." and team.cell(place).objections.size == 1
     tab.click(boxes[3])
-    expect press(tab) == "1 proposal was agreed." and door.cell(place).objections.is_empty()
+    expect press(tab) == "1 proposal was agreed." and team.cell(place).objections.is_empty()
   })
 }
 
 test "a line that's edited, even if it's edited back, has to be read and ticked again" {
   play(() => {
-    door = Door()
-    (tab, place) = (open_list(door, door.marco), door_in(at_rest))
+    team = with_door_column()
+    (tab, place) = (open_list(team, team.marco), door_in(at_rest))
     is_away = each(false, true)
     if is_away { tab.click(css("tbody a", text: "Clamping")) }
-    door.team.revise(door.giulia, place, :stays, :goes_to(paused))
-    door.team.revise(door.giulia, place, :goes_to(paused), :stays)
+    team.revise(team.giulia, place, :goes_to(paused))
+    team.revise(team.giulia, place, :stays)
     if is_away { tab.back() }
     wait(15s)
     expect lines(tab)[0].contains("This proposal was edited after you opened it.")
@@ -358,8 +361,8 @@ test "a line that's edited, even if it's edited back, has to be read and ticked 
 
 test "someone who leaves the list to object comes back to the ticks that they left" {
   play(() => {
-    door = Door()
-    tab = open_list(door, door.marco)
+    team = with_door_column()
+    tab = open_list(team, team.marco)
     tab.click(boxes[0])
     tab.click(css("tbody a", text: "Clamping"))
     tab.click("Object…")
@@ -374,15 +377,15 @@ test "someone who leaves the list to object comes back to the ticks that they le
 test "fifty long notes can be read on a phone and on paper, and agreed for good with one press" {
   set_time_limit(2m)
   play(() => {
-    door = Door()
+    team = with_door_column()
     note = Note.of("{"Brake it. ".repeat(30)}{"w".repeat(200)}") else panic("it's the longest")
     for n in 5..=50 {
       name = Name.of("Step {n}") else panic("it's short")
-      state = door.giulia.send(Server.terms.add(door.id, :state, Wording { name }))
-      door.propose(door.giulia, door_in(state), :stays, note)
+      state = team.giulia.send(Server.terms.add(team.id, :state, Wording { name }))
+      team.propose(team.giulia, door_in(state), :stays, note)
     }
 
-    tab = open_list(door, door.marco)
+    tab = open_list(team, team.marco)
     for (width, is_printing) in [(1280, false), (718, true), (390, false)] {
       tab.resize(width, 800)
       tab.set_printing(is_printing)
@@ -400,22 +403,22 @@ test "fifty long notes can be read on a phone and on paper, and agreed for good 
     expect press(tab) == "50 proposals were agreed."
     kill()
     scenarios.start([])
-    expect door.agreed().size == 50 and door.lines(door.marco).is_empty()
+    expect team.agreed_places().size == 50 and team.column(team.marco, door_opens).is_empty()
   })
 }
 
 test "two presses answer the grid, and its release says how each state is cut off" {
   play(() => {
-    door = Door()
-    _ = press(open_list(door, door.marco))
+    team = with_door_column()
+    _ = press(open_list(team, team.marco))
     for state in [swinging, clamping] {
-      door.propose(door.giulia, start_in(state), :goes_to(at_rest))
+      team.propose(team.giulia, start_in(state), :goes_to(at_rest))
     }
 
-    door.propose(door.giulia, start_in(paused), :stays)
-    expect press(open_list(door, door.marco, "Start")) == "4 proposals were agreed."
+    team.propose(team.giulia, start_in(paused), :stays)
+    expect press(open_list(team, team.marco, "Start")) == "4 proposals were agreed."
 
-    giulia = door.team.open(door.giulia, "releases/request")
+    giulia = team.open(team.giulia, "releases/request")
     questions: List<Text> = [
       "“Clamping” is unreachable. Why is that right?",
       "“Paused” has no way back. Why is that right?",
@@ -426,7 +429,7 @@ test "two presses answer the grid, and its release says how each state is cut of
     giulia.click("Send request")
 
     remarks = "“Clamping” is unreachable: For the next model “Paused” has no way back: A technician resets it"
-    elena = door.team.open(door.elena, "releases")
+    elena = team.open(team.elena, "releases")
     elena.click("Open the request")
     expect elena.texts(css(".remarks")) == [remarks]
     elena.click("Sign release 1")

@@ -6,7 +6,7 @@ import ../share/outcomes { Answer, Outcome }
 import ./account { signed_in }
 import ./cells
 import ./main { play }
-import ./people { invited }
+import ./people { id_of, invited }
 import ./proposals
 import ./team { Team, at_rest, change_asked, door_opens, starting, swinging, unclamping }
 import ./terms { Wording }
@@ -37,7 +37,7 @@ test "only an engineer agrees, objects, dismisses or takes back" {
     team = Team()
     team.settle(at_rest, change_asked, :stays)
     team.propose(team.giulia, starting, :goes_to(swinging))
-    for person in [invited("rita").0, invited("paolo", :programmer).0, signed_in("admin")] {
+    for person in [invited("rita").0, copy team.paolo, signed_in("admin")] {
       for call in [
         Server.decisions.agree(team.id, team.opened(starting)),
         Server.decisions.object(team.id, team.opened(starting), "No."),
@@ -53,11 +53,11 @@ test "only an engineer agrees, objects, dismisses or takes back" {
 
 test "nobody agrees to their own proposal, even after being made an engineer" {
   play(() => {
-    (team, (paolo, paolo_id)) = (Team(), invited("paolo", :programmer))
-    team.propose(paolo, starting, :stays)
-    signed_in("admin").send(Server.people.set_role(paolo_id, :engineer))
+    team = Team()
+    team.propose(team.paolo, starting, :stays)
+    signed_in("admin").send(Server.people.set_role(id_of("paolo"), :engineer))
     opened = team.opened(starting, "paolo")
-    expect agreeing(team, paolo, opened).starts_with("This is your own proposal")
+    expect agreeing(team, team.paolo, opened).starts_with("This is your own proposal")
     expect agreeing(team, team.marco, opened) == ""
   })
 }
@@ -67,9 +67,9 @@ test "a proposal that was edited after it was opened isn't agreed, even if it wa
     team = Team()
     team.propose(team.giulia, starting, :stays)
     opened = team.opened(starting)
-    team.revise(team.giulia, starting, :stays, :goes_to(swinging))
+    team.revise(team.giulia, starting, :goes_to(swinging))
     expect agreeing(team, team.marco, opened).starts_with("This proposal was edited after you")
-    team.revise(team.giulia, starting, :goes_to(swinging), :stays)
+    team.revise(team.giulia, starting, :stays)
     expect agreeing(team, team.marco, opened).starts_with("This proposal was edited after you")
     expect team.marco.send(Server.decisions.object(team.id, opened, "No.")) fails e
       and e.code == "changed_elsewhere"
@@ -127,12 +127,11 @@ test "a proposal has to be read again once the agreement that it would replace i
 
 test "of two engineers who agree to rival proposals at once, just one succeeds" {
   play(() => {
-    (team, (paolo, _), (elena, _)) =
-      (Team(), invited("paolo", :programmer), invited("elena", :engineer))
+    team = Team()
     team.propose(team.giulia, starting, :stays)
-    team.propose(paolo, starting, :goes_to(swinging))
+    team.propose(team.paolo, starting, :goes_to(swinging))
     (engineers, opened) =
-      ([copy team.marco, elena], [team.opened(starting), team.opened(starting, "paolo")])
+      ([team.marco, team.elena], [team.opened(starting), team.opened(starting, "paolo")])
     simulate(only: [], () => {
       refusals = tasks.map_index(2, i => agreeing(team, engineers[i], opened[i]))
       expect refusals.count(it => it.starts_with("The agreed outcome changed")) == 1
@@ -147,10 +146,11 @@ test "an edit that races an agreement is never what gets agreed" {
     team = Team()
     team.propose(team.giulia, starting, :stays)
     opened = team.opened(starting)
+    change = Edit.of(Answer { outcome: :stays }, Answer { outcome: :goes_to(swinging) })
     simulate(only: [], () => {
       went_through = tasks.map_index(2, i => {
         if i == 0 { return agreeing(team, team.marco, opened) == "" }
-        not (team.revise(team.giulia, starting, :stays, :goes_to(swinging)) fails _)
+        not (team.giulia.send(Server.proposals.revise(team.id, starting, change)) fails _)
       })
 
       expect went_through[0] != went_through[1]
@@ -161,31 +161,31 @@ test "an edit that races an agreement is never what gets agreed" {
 
 test "an objection stands until its engineer agrees, and doesn't hold another outcome" {
   play(() => {
-    (team, (elena, _)) = (Team(), invited("elena", :engineer))
+    team = Team()
     team.propose(team.giulia, starting, :stays)
     team.marco.send(Server.decisions.object(team.id, team.opened(starting), "It has to start."))
-    team.revise(team.giulia, starting, :stays, :stays)
-    expect agreeing(team, elena, team.opened(starting))
+    team.revise(team.giulia, starting, :stays)
+    expect agreeing(team, team.elena, team.opened(starting))
       .starts_with("Another engineer has objected.")
     if each(true, false) {
       expect agreeing(team, team.marco, team.opened(starting)) == ""
     } else {
-      team.revise(team.giulia, starting, :stays, :goes_to(unclamping))
-      expect agreeing(team, elena, team.opened(starting)) == ""
+      team.revise(team.giulia, starting, :goes_to(unclamping))
+      expect agreeing(team, team.elena, team.opened(starting)) == ""
     }
   })
 }
 
 test "an edit that nobody could see doesn't answer an objection" {
   play(() => {
-    (team, (elena, _)) = (Team(), invited("elena", :engineer))
+    team = Team()
     answer = Answer { outcome: :stays, note: "Raise alarm 2010." }
     team.giulia.send(Server.proposals.propose(team.id, starting, answer))
     team.marco.send(Server.decisions.object(team.id, team.opened(starting), "It has to start."))
     retyped = Answer { ..answer, note: each("Raise alarm 2010. ", "Raise  alarm 2010.\n") }
     _ = team.giulia.send(Server.proposals.revise(team.id, starting, Edit.of(answer, retyped)))
     expect team.sheet().proposed[0].is_objected
-    expect agreeing(team, elena, team.opened(starting))
+    expect agreeing(team, team.elena, team.opened(starting))
       .starts_with("Another engineer has objected.")
   })
 }

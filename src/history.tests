@@ -3,16 +3,15 @@ import test_tabs { css }
 import server/scenarios
 import ../share/design { Details }
 import ./main { play }
-import ./people { invited }
 import ./sequences
+import ./team { Team }
 
 with scenarios
 
 test "the history says who did what, newest first, and can be searched" with test_tabs {
   play(() => {
-    ((giulia, _), (marco, _)) = (invited("giulia", :programmer), invited("marco", :engineer))
-    details = Details { name: "Cutter change", machine: "VM 800" }
-    id = giulia.send(Server.sequences.start(details))
+    team = Team(states: [], events: [])
+    (giulia, marco, id, details) = (team.giulia, team.marco, team.id, team.sheet().details)
     _ = giulia.send(Server.sequences.start(Details { name: "Homing", machine: "VM 800" }))
 
     tab = marco.open_tab("/sequences/{id}/history")

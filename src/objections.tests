@@ -11,7 +11,7 @@ import ./cutter
 import ./decisions
 import ./main { play }
 import ./people
-import ./people { invited }
+import ./people { id_of }
 import ./proposals
 import ./sequences
 import ./team { Team, at_rest, change_asked, door_opens, swinging, unclamping }
@@ -27,8 +27,8 @@ const standing = "elena: Goes to Swinging: The arm hits the door"
 data Dispute { team: Team, elena: TestClient, elena_id: Text, paolo: TestClient }
 
 fn Dispute.new() -> Dispute {
-  (team, (elena, elena_id)) = (Team(), invited("elena", :engineer))
-  dispute = Dispute { team, elena, elena_id, paolo: invited("paolo", :programmer).0 }
+  team = Team()
+  dispute = Dispute { team, elena: team.elena, elena_id: id_of("elena"), paolo: team.paolo }
   dispute.propose(dispute.team.giulia, "Slowly")
   dispute.object(dispute.elena, "The arm hits the door")
   dispute
@@ -238,7 +238,7 @@ test "a state isn't removed if an objection has come to mention it since the eng
     team = Team()
     team.propose(team.giulia, place, swings)
     seen = Seen.of(team.usage(swinging))
-    invited("elena", :engineer).0.send(Server.decisions.object(team.id, team.opened(place), "No."))
+    team.elena.send(Server.decisions.object(team.id, team.opened(place), "No."))
     expect team.marco.send(Server.terms.remove(team.id, seen)) fails e
       and e.code == "changed_elsewhere"
   })
@@ -369,7 +369,8 @@ test "of an objection to one proposal and an agreement to its twin at once, just
 test "it marks an agreed cell, and locks a new state, after its proposal is dismissed"
     with test_tabs {
   play(() => {
-    cutter.Cutter { team, id, giulia, marco, elena, .. } = cutter.Cutter()
+    team = cutter.ready_to_release()
+    Team { id, giulia, marco, elena, .. } = team
     wording = Wording { name: "Paused" }
     paused = giulia.send(Server.terms.add(id, :state, wording))
     team.propose(giulia, cutter.restart, :goes_to(paused))

@@ -6,10 +6,11 @@ import ../share/design { Details, Name }
 import ../share/outcomes { Answer, Place }
 import ../share/snapshot { Reason }
 import ./decisions
-import ./door { Door, at_rest, door_opens }
+import ./door { at_rest, door_opens, with_door_column }
 import ./main { play }
 import ./requests
 import ./sequences
+import ./team { Team }
 import ./terms { Wording }
 import ./walks
 
@@ -22,38 +23,38 @@ const long_state = 7
 const long_event = 8
 
 // `long` is the name of the event, the sequence and its machine.
-fn with_names(state: Name, long: Name) -> Door {
-  door = Door()
-  _ = door.giulia.send(Server.terms.add(door.id, :state, Wording { name: state }))
-  _ = door.giulia.send(Server.terms.add(door.id, :event, Wording { name: long }))
-  change = Edit.of(door.team.sheet().details, Details { name: long, machine: long })
-  _ = door.giulia.send(Server.sequences.describe(door.id, change))
-  door
+fn with_names(state: Name, long: Name) -> Team {
+  team = with_door_column()
+  _ = team.giulia.send(Server.terms.add(team.id, :state, Wording { name: state }))
+  _ = team.giulia.send(Server.terms.add(team.id, :event, Wording { name: long }))
+  change = Edit.of(team.sheet().details, Details { name: long, machine: long })
+  _ = team.giulia.send(Server.sequences.describe(team.id, change))
+  team
 }
 
 // Agrees every cell, and releases that. The long event leads to the long state, which is a trap.
-fn release(door: Door) {
-  sheet = door.team.sheet()
+fn release(team: Team) {
+  sheet = team.sheet()
   for place in outcomes.places(sheet.outline) {
     if not sheet.proposed.any(it => it.place == place) {
       is_move = place.event == long_event and place.state != long_state
-      door.propose(door.giulia, place, if is_move { :goes_to(long_state) } else { :stays })
+      team.propose(team.giulia, place, if is_move { :goes_to(long_state) } else { :stays })
     }
 
-    door.marco.send(Server.decisions.agree(door.id, door.team.opened(place)))
+    team.marco.send(Server.decisions.agree(team.id, team.opened(place)))
   }
 
-  _ = door.marco.send(Server.requests.sign(door.id, request(door)))
+  _ = team.marco.send(Server.requests.sign(team.id, request(team)))
 }
 
-fn request(door: Door) -> Int {
-  prospect = door.giulia.send(Server.requests.prospect(door.id))
+fn request(team: Team) -> Int {
+  prospect = team.giulia.send(Server.requests.prospect(team.id))
   reasons = prospect.cut_off.map(it => Reason { state: it.id, text: "A technician resets it." })
-  door.giulia.send(Server.requests.submit(door.id, Seen.of(prospect.edit_count), "", reasons))
+  team.giulia.send(Server.requests.submit(team.id, Seen.of(prospect.edit_count), "", reasons))
 }
 
-fn on_phone(door: Door, screen: Str) -> BrowserTab {
-  tab = door.team.open(door.marco, screen)
+fn on_phone(team: Team, screen: Str) -> BrowserTab {
+  tab = team.open(team.marco, screen)
   tab.resize(phone_width, 800)
   tab
 }
@@ -62,8 +63,8 @@ test "with long names, every cell and heading can be reached on a phone, in a re
   set_time_limit(2m)
   play(() => {
     (state, long) = (Name("ATTESA_CONFERMA_SBLOCCAGGIO_UTENSILE_MANDRINO"), Name("W".repeat(60)))
-    door = with_names(state, long)
-    tab = on_phone(door, "grid")
+    team = with_names(state, long)
+    tab = on_phone(team, "grid")
     tab.click(css("#square-{long_state}-{door_opens}"))
     expect tab.texts(css("aside h2")) == ["What if Door opens in {state}?"]
     tab.click("Close")
@@ -73,9 +74,9 @@ test "with long names, every cell and heading can be reached on a phone, in a re
     tab.click("More")
     expect tab.is_visible("Print this screen")
 
-    release(door)
-    tab.visit("/sequences/{door.id}/release/1/grid")
-    for place in outcomes.places(door.team.sheet().outline) {
+    release(team)
+    tab.visit("/sequences/{team.id}/release/1/grid")
+    for place in outcomes.places(team.sheet().outline) {
       tab.click(css("#square-{place.state}-{place.event}"))
       expect tab.address().ends_with("/{place.state}/{place.event}")
       tab.click("Close")
@@ -126,15 +127,15 @@ test "the longest name of any kind can be read on each of a phone's screens" {
   play(() => {
     filling = each(fillings)
     long = Name("A{filling.repeat(58 / filling.char_count())}Z")
-    door = with_names(long, long)
-    (id, far_corner) = (door.id, Place { state: long_state, event: long_event })
-    release(door)
-    door.giulia.send(Server.walks.save(id, at_rest, [long_event], long_state, long))
-    door.team.rename(door.marco, at_rest, "At rest", Name(long.replace("A", "B")))
-    request_id = request(door)
-    door.propose(door.paolo, far_corner, :goes_to(at_rest))
+    team = with_names(long, long)
+    (id, far_corner) = (team.id, Place { state: long_state, event: long_event })
+    release(team)
+    team.giulia.send(Server.walks.save(id, at_rest, [long_event], long_state, long))
+    team.rename(team.marco, at_rest, "At rest", Name(long.replace("A", "B")))
+    request_id = request(team)
+    team.propose(team.paolo, far_corner, :goes_to(at_rest))
 
-    tab = on_phone(door, "grid")
+    tab = on_phone(team, "grid")
     shared = [
       "grid",
       "grid/{long_state}/{long_event}",

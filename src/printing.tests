@@ -4,7 +4,7 @@ import server/scenarios
 import ../share/design { Name }
 import ./cells
 import ./cutter
-import ./cutter { Cutter }
+import ./cutter { ready_to_release }
 import ./main { play }
 import ./team { Team, at_rest, change_asked, door_opens, starting }
 import ./terms { Wording }
@@ -64,9 +64,9 @@ test "every screen is printed to its end, however long it is" {
 
 test "a release is printed with its number, and its open cell under the grid" {
   play(() => {
-    released = Cutter()
-    _ = released.release()
-    tab = released.team.open(released.marco, "release/1/grid/{cutter.at_rest}/{cutter.done}")
+    team = ready_to_release()
+    _ = team.release()
+    tab = team.open(team.marco, "release/1/grid/{cutter.at_rest}/{cutter.done}")
     tab.resize(papers[0].0, papers[0].1)
     tab.set_printing(true)
     (grid, panel) = (tab.bounding_box(css("table")), tab.bounding_box(css("aside")))

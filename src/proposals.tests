@@ -39,12 +39,13 @@ test "only its author can edit or withdraw a proposal, and a reader can't make o
     team = Team()
     team.propose(team.giulia, starting, :stays)
     withdrawing = Server.proposals.withdraw(team.id, starting, Seen.of(1))
-    expect team.revise(team.marco, starting, :stays, :goes_to(swinging)) fails e
+    change = Edit.of(Answer { outcome: :stays }, Answer { outcome: :goes_to(swinging) })
+    expect team.marco.send(Server.proposals.revise(team.id, starting, change)) fails e
       and e.kind is :not_found
     expect team.marco.send(withdrawing) fails e and e.kind is :not_found
     expect team.propose(invited("rita").0, starting, :stays) fails e and e.kind is :forbidden
 
-    team.revise(team.giulia, starting, :stays, :goes_to(swinging))
+    team.revise(team.giulia, starting, :goes_to(swinging))
     expect outcomes_proposed(team) == [:goes_to(swinging)]
     expect team.giulia.send(withdrawing) fails e and e.code == "changed_elsewhere"
     team.giulia.send(Server.proposals.withdraw(team.id, starting, Seen.of(2)))

@@ -6,12 +6,13 @@ import ../share/design { Name }
 import ../share/outcomes { Answer, Place }
 import ../share/snapshot { Reason, Snapshot }
 import ./cells
-import ./cutter { Cutter, at_rest, done, restart, start, swinging }
+import ./cutter { at_rest, done, ready_to_release, restart, start, swinging }
 import ./decisions
 import ./main { play }
 import ./releases
 import ./requests
 import ./sequences
+import ./team { Team }
 import ./terms
 
 with scenarios
@@ -132,11 +133,12 @@ fn is_design(saved: Snapshot, design: Design) -> Bool {
 }
 
 // `opened` is the revision of the request that was last opened.
-data Played { cutter: Cutter, people: List<TestClient>, opened: Int = 0 }
+data Played { team: Team, people: List<TestClient>, opened: Int = 0 }
 
 // Returns whether the server accepts the step.
 fn Played.take_step(edit self, step: Step) -> Bool {
-  Cutter { team, id, giulia, marco, .. } = copy @cutter
+  team = copy @team
+  Team { id, giulia, marco, .. } = team
   {
     match step {
       :settle(event, choice) => {
@@ -161,10 +163,10 @@ fn Played.take_step(edit self, step: Step) -> Bool {
       }
       :request(person, has_reason) => {
         reason = Reason { state: if has_reason { swinging } else { at_rest }, text: "It's bolted." }
-        _ = @cutter.request(@people[Int(person)], "", [reason])
+        _ = team.request(@people[Int(person)], "", [reason])
       }
       :open => @opened = marco.send(Server.requests.pending(id))?.revision else @opened
-      :sign(person) => _ = @cutter.sign(@people[Int(person)], @opened)
+      :sign(person) => _ = team.sign(@people[Int(person)], @opened)
       :decline(person) => @people[Int(person)].send(Server.requests.decline(id, @opened, "No."))
       :withdraw(person) => @people[Int(person)].send(Server.requests.withdraw(id, @opened))
       :crash => {
@@ -183,9 +185,9 @@ fn Played.take_step(edit self, step: Step) -> Bool {
 
 fn compare(steps: [Step]) {
   play(() => {
-    cutter = Cutter()
-    (id, marco) = (cutter.id, cutter.marco)
-    var played = Played { cutter, people: [cutter.giulia, marco, cutter.elena] }, model = Model {}
+    team = ready_to_release()
+    (id, marco) = (team.id, team.marco)
+    var played = Played { team, people: [team.giulia, marco, team.elena] }, model = Model {}
     for step in steps {
       expect played.take_step(step) == model.take_step(step)
 
@@ -205,7 +207,7 @@ fn compare(steps: [Step]) {
       }
     }
 
-    expect cutter.requests().map(line => line.words().list()[..2].join(" ")) == model.history
+    expect team.requests().map(line => line.words().list()[..2].join(" ")) == model.history
   })
 }
 

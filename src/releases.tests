@@ -6,10 +6,10 @@ import server/scenarios { kill }
 import ../share/design { Details }
 import ../share/snapshot { Reason }
 import ./account { signed_in }
-import ./cutter { Cutter, at_rest, done, restart, start, swinging }
+import ./cutter { at_rest, done, ready_to_release, restart, start, swinging }
 import ./main { play }
 import ./people
-import ./people { invited }
+import ./people { id_of, invited }
 import ./sequences
 import ./spreadsheet
 import ./terms
@@ -25,13 +25,13 @@ fn download(tab: BrowserTab) -> (Text, List<List<Text>>) {
 
 test "each row of a spreadsheet says which sequence and which release it's from" {
   play(() => {
-    cutter = Cutter()
-    _ = cutter.release("First machine")
+    team = ready_to_release()
+    _ = team.release("First machine")
     for (screen, file_name, release) in [
       ("release/1/grid", "Cutter change, release 1.csv", "1"),
       ("grid", "Cutter change.csv", "Working copy"),
     ] {
-      (name, rows) = download(cutter.team.open(cutter.paolo, screen))
+      (name, rows) = download(team.open(team.paolo, screen))
       expect name == file_name and rows.size == 5
       expect rows[2][..6]
         == ["At rest", "Done", "Can't happen", "Nothing is moving", "giulia", "marco"]
@@ -42,9 +42,9 @@ test "each row of a spreadsheet says which sequence and which release it's from"
 
 test "a release is as it was, whatever happens to the sequence and its people" {
   play(() => {
-    cutter = Cutter()
-    (team, id, marco) = (cutter.team, cutter.id, cutter.marco)
-    _ = cutter.release()
+    team = ready_to_release()
+    (id, marco) = (team.id, team.marco)
+    _ = team.release()
     file = marco.send(Server.spreadsheet.agreed_behavior(id, 1))
 
     team.rename(marco, swinging, "Swinging", "Clamping")
@@ -54,7 +54,7 @@ test "a release is as it was, whatever happens to the sequence and its people" {
     change = Edit.of(team.sheet().details, Details { name: "Homing", machine: "VM 1000" })
     _ = marco.send(Server.sequences.describe(id, change))
     marco.send(Server.sequences.set_archived(id, true))
-    signed_in("admin").send(Server.people.set_disabled(cutter.giulia_id, true))
+    signed_in("admin").send(Server.people.set_disabled(id_of("giulia"), true))
     kill()
     scenarios.start([])
 
@@ -81,15 +81,15 @@ test "a release is as it was, whatever happens to the sequence and its people" {
 
 test "each of its screens names the release, leads only within it, and offers no edits" {
   play(() => {
-    cutter = Cutter()
-    cutter.team.propose(cutter.paolo, restart, :goes_to(at_rest))
-    _ = cutter.release()
-    tab = cutter.team.open(cutter.marco, "grid")
+    team = ready_to_release()
+    team.propose(team.paolo, restart, :goes_to(at_rest))
+    _ = team.release()
+    tab = team.open(team.marco, "grid")
     for screen in [
       "grid", "grid/{swinging}/{start}", "grid/9/9", "drawing?state={swinging}",
       "try?events={start}", "try?events={done}", "sign-off",
     ] {
-      tab.visit("/sequences/{cutter.id}/release/1/{screen}")
+      tab.visit("/sequences/{team.id}/release/1/{screen}")
       expect tab.texts(css("h1")) == ["Cutter change Release 1"]
       expect tab.count(css("main nav a[aria-current]")) == 1
       expect tab.count(css("main a:not([href*='/release/1/'], nav a)")) == 0
@@ -98,19 +98,19 @@ test "each of its screens names the release, leads only within it, and offers no
 
     tab.click("More")
     expect tab.texts(css("[role=menuitem]")) == ["Download as a spreadsheet", "Print this screen"]
-    tab.visit("/sequences/{cutter.id}/release/2/grid")
+    tab.visit("/sequences/{team.id}/release/2/grid")
     expect tab.is_visible("There's no such release.")
   })
 }
 
 test "its sign-off has its people, its note and its reasons, under the names of the time" {
   play(() => {
-    cutter = Cutter()
-    cutter.team.settle(swinging, done, :stays)
+    team = ready_to_release()
+    team.settle(swinging, done, :stays)
     reason = Reason { state: swinging, text: "Only a technician can free the arm" }
-    _ = cutter.release("First machine", [reason])
-    cutter.team.rename(cutter.marco, swinging, "Swinging", "Clamping")
-    tab = cutter.team.open(cutter.paolo, "release/1/sign-off")
+    _ = team.release("First machine", [reason])
+    team.rename(team.marco, swinging, "Swinging", "Clamping")
+    tab = team.open(team.paolo, "release/1/sign-off")
     expect tab.has_text(css("section"), "Signed by marco on ")
     expect tab.has_text(css("section"), "Requested by giulia on ")
     expect tab.texts(css(".remarks p"))

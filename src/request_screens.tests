@@ -6,17 +6,18 @@ import ../share/outcomes { Answer, Place }
 import ./account { signed_in }
 import ./cells
 import ./changes { changes_in }
-import ./cutter { Cutter, at_rest, done, restart, start, swinging }
+import ./cutter { at_rest, done, ready_to_release, restart, start, swinging }
 import ./decisions
 import ./main { play }
 import ./people { invited }
 import ./proposals
 import ./releases
+import ./team { Team }
 
 with scenarios, test_tabs
 
-fn open_request(cutter: Cutter, person: TestClient) -> BrowserTab {
-  tab = cutter.team.open(person, "releases")
+fn open_request(team: Team, person: TestClient) -> BrowserTab {
+  tab = team.open(person, "releases")
   tab.click("Open the request")
   tab
 }
@@ -25,27 +26,27 @@ fn buttons(tab: BrowserTab) -> List<Text> { tab.texts(css("section button")) }
 
 test "a programmer gives a reason for a trap, and an engineer reads it and signs" {
   play(() => {
-    cutter = Cutter()
-    cutter.team.settle(swinging, done, :stays)
-    expect not cutter.team.open(invited("rita").0, "releases").is_visible("Request a release")
-    giulia = cutter.team.open(cutter.giulia, "releases")
+    team = ready_to_release()
+    team.settle(swinging, done, :stays)
+    expect not team.open(invited("rita").0, "releases").is_visible("Request a release")
+    giulia = team.open(team.giulia, "releases")
     giulia.click("Request a release")
     giulia.type("Note (optional)", "First machine")
     giulia.click("Send request")
-    expect giulia.count(css(".field-error")) == 1 and cutter.requests().is_empty()
+    expect giulia.count(css(".field-error")) == 1 and team.requests().is_empty()
     giulia.type(
       "“Swinging” has no way back. Why is that right?",
       "Only a technician can free the arm",
     )
     giulia.click("Send request")
     expect buttons(giulia) == ["Withdraw"]
-    expect buttons(open_request(cutter, each(cutter.paolo, signed_in("admin")))).is_empty()
+    expect buttons(open_request(team, each(team.paolo, signed_in("admin")))).is_empty()
 
     remarks: List<Text> = [
       "First machine",
       "“Swinging” has no way back: Only a technician can free the arm",
     ]
-    marco = open_request(cutter, cutter.marco)
+    marco = open_request(team, team.marco)
     expect marco.texts(css("h2")) == ["giulia's request for release 1", "This is the first release"]
     expect marco.texts(css(".remarks p")) == remarks
     expect marco.has_text(css(".contents"), "No proposals are open.")
@@ -58,22 +59,22 @@ test "a programmer gives a reason for a trap, and an engineer reads it and signs
 
 test "a state is said to be unreachable, to have no way back, or both, as it was when released" {
   play(() => {
-    cutter = Cutter()
+    team = ready_to_release()
     (blocked, words) = each(
       ([(at_rest, start)], "is unreachable"),
       ([(swinging, done)], "has no way back"),
       ([(at_rest, start), (swinging, done)], "is unreachable and has no way back"),
     )
-    for (state, event) in blocked { cutter.team.settle(state, event, :stays) }
-    giulia = cutter.team.open(cutter.giulia, "releases/request")
+    for (state, event) in blocked { team.settle(state, event, :stays) }
+    giulia = team.open(team.giulia, "releases/request")
     giulia.type("“Swinging” {words}. Why is that right?", "It's bolted")
     giulia.click("Send request")
-    marco = open_request(cutter, cutter.marco)
+    marco = open_request(team, team.marco)
     expect marco.texts(css(".remarks")) == ["“Swinging” {words}: It's bolted"]
     marco.click("Sign release 1")
 
-    cutter.team.settle(at_rest, start, :goes_to(swinging))
-    cutter.team.settle(swinging, done, :goes_to(at_rest))
+    team.settle(at_rest, start, :goes_to(swinging))
+    team.settle(swinging, done, :goes_to(at_rest))
     marco.reload()
     expect marco.texts(css(".remarks")) == ["“Swinging” {words}: It's bolted"]
   })
@@ -81,22 +82,22 @@ test "a state is said to be unreachable, to have no way back, or both, as it was
 
 test "the form says what's in the way, and its first press after an edit is stopped" {
   play(() => {
-    cutter = Cutter()
-    (team, id) = (cutter.team, cutter.id)
-    _ = cutter.release()
-    tab = team.open(cutter.giulia, "releases/request")
+    team = ready_to_release()
+    id = team.id
+    _ = team.release()
+    tab = team.open(team.giulia, "releases/request")
     expect tab.texts(css(".obstacles li")) == ["Nothing has changed since release 1."]
     tab.type("Note (optional)", "Second machine")
 
-    team.rename(cutter.marco, swinging, "Swinging", "Clamping")
+    team.rename(team.marco, swinging, "Swinging", "Clamping")
     expect becomes_true(15s, () => changes_in(tab) == ["State reworded | Swinging | Clamping"])
     wait(5s)
     tab.click("Send request")
-    expect cutter.requests().size == 2
+    expect team.requests().size == 2
     tab.click("Send request")
-    expect cutter.requests()[2] == "giulia requested Second machine"
+    expect team.requests()[2] == "giulia requested Second machine"
 
-    marco = open_request(cutter, cutter.marco)
+    marco = open_request(team, team.marco)
     expect marco.texts(css("h2")) == ["giulia's request for release 2", "1 change since release 1"]
     expect changes_in(marco) == ["State reworded | Swinging | Clamping"]
   })
@@ -104,15 +105,15 @@ test "the form says what's in the way, and its first press after an edit is stop
 
 test "an engineer's own request is withdrawn, or decided by another" {
   play(() => {
-    cutter = Cutter()
-    _ = cutter.request(cutter.marco)
-    expect buttons(open_request(cutter, cutter.marco)) == ["Decline…", "Withdraw"]
-    elena = open_request(cutter, cutter.elena)
+    team = ready_to_release()
+    _ = team.request(team.marco)
+    expect buttons(open_request(team, team.marco)) == ["Decline…", "Withdraw"]
+    elena = open_request(team, team.elena)
     elena.click("Decline…")
     elena.type("Why shouldn't it be released?", "Wait for the trial run")
     elena.click("Decline the request")
-    _ = cutter.request(cutter.marco)
-    open_request(cutter, cutter.marco).click("Withdraw")
+    _ = team.request(team.marco)
+    open_request(team, team.marco).click("Withdraw")
     elena.click("See how it ended")
     expect elena.texts(css("tbody td:nth-child(2)"))[..4]
       == ["Withdrew a request", "Requested a release", "Declined a request", "Requested a release"]
@@ -121,20 +122,20 @@ test "an engineer's own request is withdrawn, or decided by another" {
 
 test "open proposals are counted, and are no part of the release" {
   play(() => {
-    cutter = Cutter()
-    (team, id, elena) = (cutter.team, cutter.id, cutter.elena)
-    _ = cutter.request(cutter.giulia)
+    team = ready_to_release()
+    (id, elena) = (team.id, team.elena)
+    _ = team.request(team.giulia)
     alarm = Answer { outcome: :stays, note: "Raise alarm 2010" }
-    cutter.paolo.send(Server.proposals.propose(id, restart, alarm))
+    team.paolo.send(Server.proposals.propose(id, restart, alarm))
     elena.send(Server.decisions.object(id, team.opened(restart, "paolo"), "No."))
-    tab = open_request(cutter, cutter.marco)
+    tab = open_request(team, team.marco)
     expect tab.texts(css(".obstacles li"))
       == ["An objection stands to what's agreed for “Start” in “Swinging”."]
 
     objection = elena.send(Server.cells.open(id, restart)).objections[0].version
     elena.send(Server.decisions.lift(id, Seen.of(objection), "It's harmless."))
     finishing = Place { state: swinging, event: done }
-    team.propose(cutter.paolo, finishing, :stays)
+    team.propose(team.paolo, finishing, :stays)
     elena.send(Server.decisions.object(id, team.opened(finishing, "paolo"), "It would be stuck."))
     expect becomes_true(15s, () => tab.has_text(css(".contents"), "2 proposals are open"))
     expect tab.count(css(".obstacles")) == 0
@@ -154,18 +155,18 @@ test "open proposals are counted, and are no part of the release" {
 
 test "a later request never takes the place of the one that an engineer opened" {
   play(() => {
-    cutter = Cutter()
-    _ = cutter.request(cutter.giulia)
-    tab = open_request(cutter, cutter.marco)
+    team = ready_to_release()
+    _ = team.request(team.giulia)
+    tab = open_request(team, team.marco)
     tab.set_network(:late_request(20s))
     tab.click("Sign release 1")
-    cutter.team.rename(cutter.elena, swinging, "Swinging", "Clamping")
-    cutter.team.rename(cutter.elena, swinging, "Clamping", "Swinging")
-    _ = cutter.request(cutter.giulia)
+    team.rename(team.elena, swinging, "Swinging", "Clamping")
+    team.rename(team.elena, swinging, "Clamping", "Swinging")
+    _ = team.request(team.giulia)
     tab.set_network(:ok)
     wait(1m)
     expect tab.is_visible("This request is no longer open") and not tab.is_visible("Sign release 1")
-    expect cutter.marco.send(Server.releases.list(cutter.id)).is_empty()
+    expect team.marco.send(Server.releases.list(team.id)).is_empty()
 
     tab.click("Releases")
     tab.click("Open the request")

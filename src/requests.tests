@@ -4,12 +4,13 @@ import server/scenarios
 import ../share/design { Details, Remark }
 import ./account { signed_in }
 import ./cells
-import ./cutter { Cutter, at_rest, done, restart, start, swinging }
+import ./cutter { at_rest, done, ready_to_release, restart, start, swinging }
 import ./decisions
 import ./main { play }
 import ./people
-import ./people { invited }
+import ./people { id_of, invited }
 import ./sequences
+import ./team { Team }
 import ./terms { Wording }
 import ./walks
 
@@ -17,36 +18,36 @@ with scenarios
 
 test "anyone but a reader requests a release, and a sequence has one open request at most" {
   play(() => {
-    cutter = Cutter()
-    expect cutter.request(invited("rita").0) fails e and e.kind is :forbidden
-    _ = cutter.request(each(cutter.giulia, cutter.marco, signed_in("admin")), "First machine")
-    expect cutter.request(cutter.paolo) fails e
+    team = ready_to_release()
+    expect team.request(invited("rita").0) fails e and e.kind is :forbidden
+    _ = team.request(each(team.giulia, team.marco, signed_in("admin")), "First machine")
+    expect team.request(team.paolo) fails e
       and e.message == "This sequence already has an open request."
   })
 }
 
 test "only its author withdraws a request, and only an engineer declines one" {
   play(() => {
-    cutter = Cutter()
-    (id, first) = (cutter.id, cutter.request(cutter.giulia, "First machine"))
-    for person in [copy cutter.paolo, copy cutter.marco, signed_in("admin")] {
+    team = ready_to_release()
+    (id, first) = (team.id, team.request(team.giulia, "First machine"))
+    for person in [copy team.paolo, copy team.marco, signed_in("admin")] {
       expect person.send(Server.requests.withdraw(id, first)) fails e and e.kind is :forbidden
     }
 
-    for person in [copy cutter.giulia, signed_in("admin")] {
+    for person in [copy team.giulia, signed_in("admin")] {
       expect person.send(Server.requests.decline(id, first, "No")) fails e and e.kind is :forbidden
     }
 
-    cutter.giulia.send(Server.requests.withdraw(id, first))
-    second = cutter.request(cutter.giulia)
-    expect cutter.giulia.send(Server.requests.withdraw(id, first)) fails e and e.kind is :not_found
-    expect cutter.elena.send(Server.requests.decline(id, first, "No")) fails e
+    team.giulia.send(Server.requests.withdraw(id, first))
+    second = team.request(team.giulia)
+    expect team.giulia.send(Server.requests.withdraw(id, first)) fails e and e.kind is :not_found
+    expect team.elena.send(Server.requests.decline(id, first, "No")) fails e
       and e.kind is :not_found
 
-    signed_in("admin").send(Server.people.set_role(cutter.giulia_id, :reader))
-    expect cutter.giulia.send(Server.requests.withdraw(id, second)) fails e and e.kind is :forbidden
-    cutter.elena.send(Server.requests.decline(id, second, "Wait for the trial run"))
-    expect cutter.requests() == [
+    signed_in("admin").send(Server.people.set_role(id_of("giulia"), :reader))
+    expect team.giulia.send(Server.requests.withdraw(id, second)) fails e and e.kind is :forbidden
+    team.elena.send(Server.requests.decline(id, second, "Wait for the trial run"))
+    expect team.requests() == [
       "giulia requested First machine",
       "giulia withdrew_request",
       "giulia requested",
@@ -57,18 +58,18 @@ test "only its author withdraws a request, and only an engineer declines one" {
 
 test "a sequence with no event can't be released" {
   play(() => {
-    cutter = Cutter()
-    id = cutter.giulia.send(Server.sequences.start(Details { name: "Homing", machine: "VM 800" }))
-    expect Cutter { ..cutter, id }.refusal() == "There's no event yet."
+    team = ready_to_release()
+    id = team.giulia.send(Server.sequences.start(Details { name: "Homing", machine: "VM 800" }))
+    expect Team { ..team, id }.refusal() == "There's no event yet."
   })
 }
 
 test "a blank, a flagged walk and a trap without a reason are each in the way" {
   play(() => {
-    cutter = Cutter()
-    (team, id, giulia) = (cutter.team, cutter.id, cutter.giulia)
+    team = ready_to_release()
+    (id, giulia) = (team.id, team.giulia)
     door = giulia.send(Server.terms.add(id, :event, Wording { name: "Door opens" }))
-    expect cutter.refusal()
+    expect team.refusal()
       == "2 combinations are unanswered: “Door opens” in “At rest”, “Door opens” in “Swinging”."
     giulia.send(Server.terms.remove(id, Seen.of(team.usage(door))))
 
@@ -76,46 +77,46 @@ test "a blank, a flagged walk and a trap without a reason are each in the way" {
     team.settle(swinging, done, :stays)
     trap = "A reason is needed, since “Swinging” has no way back."
     reason = Reason { state: swinging, text: "Only a technician can free the arm" }
-    expect cutter.refusal() == "1 saved walk is flagged: “Round trip”. {trap}"
-    expect cutter.refusal([reason]) == "1 saved walk is flagged: “Round trip”."
+    expect team.refusal() == "1 saved walk is flagged: “Round trip”. {trap}"
+    expect team.refusal([reason]) == "1 saved walk is flagged: “Round trip”."
 
     giulia.send(Server.walks.remove(id, team.sheet().walks[0].id))
     (invisible, stray) =
       (Reason { ..reason, text: "\u{200e}" }, Reason { ..reason, state: at_rest })
-    expect cutter.refusal() == trap and cutter.refusal([invisible, stray]) == trap
-    _ = cutter.request(giulia, "First machine", [invisible, stray, reason, reason])
-    expect cutter.requests()
+    expect team.refusal() == trap and team.refusal([invisible, stray]) == trap
+    _ = team.request(giulia, "First machine", [invisible, stray, reason, reason])
+    expect team.requests()
       == ["giulia requested First machine · “Swinging”: Only a technician can free the arm"]
   })
 }
 
 test "an unreachable state needs a reason too" {
   play(() => {
-    cutter = Cutter()
-    cutter.team.settle(at_rest, start, :stays)
-    expect cutter.refusal() == "A reason is needed, since “Swinging” is unreachable."
-    _ = cutter.request(cutter.giulia, "", [Reason { state: swinging, text: "For the next model" }])
+    team = ready_to_release()
+    team.settle(at_rest, start, :stays)
+    expect team.refusal() == "A reason is needed, since “Swinging” is unreachable."
+    _ = team.request(team.giulia, "", [Reason { state: swinging, text: "For the next model" }])
   })
 }
 
 test "an objection is only in the way if it's to the outcome that's agreed there" {
   play(() => {
-    cutter = Cutter()
-    (team, is_agreed) = (cutter.team, each(true, false))
-    team.propose(cutter.paolo, restart, if is_agreed { :stays } else { :goes_to(at_rest) })
-    cutter.elena.send(Server.decisions.object(cutter.id, team.opened(restart, "paolo"), "No."))
+    team = ready_to_release()
+    is_agreed = each(true, false)
+    team.propose(team.paolo, restart, if is_agreed { :stays } else { :goes_to(at_rest) })
+    team.elena.send(Server.decisions.object(team.id, team.opened(restart, "paolo"), "No."))
     if is_agreed {
-      expect cutter.refusal() == "An objection stands to what's agreed for “Start” in “Swinging”."
+      expect team.refusal() == "An objection stands to what's agreed for “Start” in “Swinging”."
     } else {
-      _ = cutter.request(cutter.giulia)
+      _ = team.request(team.giulia)
     }
   })
 }
 
 type Touch = describe | add | reword | set_rest | remove | agree_again | take_back
 
-fn Cutter.touch(self, how: Touch) {
-  (id, details) = (@id, @team.sheet().details)
+fn Team.touch(self, how: Touch) {
+  (id, details) = (@id, @sheet().details)
   match how {
     :describe => {
       change = Edit.of(details, Details { ..details, purpose: "Swaps the cutter." })
@@ -123,43 +124,43 @@ fn Cutter.touch(self, how: Touch) {
     }
     :add => _ = @elena.send(Server.terms.add(id, :state, Wording { name: "Paused" }))
     :reword => {
-      @team.rename(@elena, swinging, "Swinging", "Clamping")
-      @team.rename(@elena, swinging, "Clamping", "Swinging")
+      @rename(@elena, swinging, "Swinging", "Clamping")
+      @rename(@elena, swinging, "Clamping", "Swinging")
     }
     :set_rest => @elena.send(Server.terms.set_rest(id, swinging))
-    :remove => @elena.send(Server.terms.remove(id, Seen.of(@team.usage(done))))
+    :remove => @elena.send(Server.terms.remove(id, Seen.of(@usage(done))))
     :agree_again => {
-      @team.propose(@giulia, restart, :stays)
-      @elena.send(Server.decisions.agree(id, @team.opened(restart)))
+      @propose(@giulia, restart, :stays)
+      @elena.send(Server.decisions.agree(id, @opened(restart)))
     }
-    :take_back => @take_back(@elena)
+    :take_back => @take_back(@elena, restart)
   }
 }
 
 test "a request lapses at any edit or agreement, and one that's on its way is refused" {
   play(() => {
-    cutter = Cutter()
-    late = Server.requests.submit(cutter.id, cutter.shown(), "", [])
-    revision = cutter.request(cutter.giulia)
-    cutter.touch(each(Touch.all))
-    expect cutter.paolo.send(late) fails e and e.code == "changed_elsewhere"
-    expect cutter.giulia.send(Server.requests.withdraw(cutter.id, revision)) fails e
+    team = ready_to_release()
+    late = Server.requests.submit(team.id, team.shown_design(), "", [])
+    revision = team.request(team.giulia)
+    team.touch(each(Touch.all))
+    expect team.paolo.send(late) fails e and e.code == "changed_elsewhere"
+    expect team.giulia.send(Server.requests.withdraw(team.id, revision)) fails e
       and e.kind is :not_found
-    expect cutter.requests() == ["giulia requested", "elena lapsed The design was changed."]
+    expect team.requests() == ["giulia requested", "elena lapsed The design was changed."]
   })
 }
 
 test "it outlasts whatever leaves the design alone" {
   play(() => {
-    cutter = Cutter()
-    (team, id, paolo) = (cutter.team, cutter.id, cutter.paolo)
-    (shown, revision) = (cutter.shown(), cutter.request(cutter.giulia))
+    team = ready_to_release()
+    (id, paolo) = (team.id, team.paolo)
+    (shown, revision) = (team.shown_design(), team.request(team.giulia))
     paolo.send(Server.cells.comment(id, restart, "Is it clamped?"))
     paolo.send(Server.terms.move(id, swinging, at_rest))
     paolo.send(Server.walks.save(id, at_rest, [start], swinging, "Start"))
     paolo.send(Server.sequences.set_archived(id, true))
     team.propose(paolo, restart, :goes_to(at_rest))
-    cutter.marco.send(Server.decisions.object(id, team.opened(restart, "paolo"), "No."))
+    team.marco.send(Server.decisions.object(id, team.opened(restart, "paolo"), "No."))
 
     // These are saved unchanged, or belong to another sequence.
     details = team.sheet().details
@@ -169,7 +170,7 @@ test "it outlasts whatever leaves the design alone" {
     other = paolo.send(Server.sequences.start(details))
     _ = paolo.send(Server.terms.add(other, :event, Wording { name: "Start" }))
 
-    cutter.giulia.send(Server.requests.withdraw(id, revision))
+    team.giulia.send(Server.requests.withdraw(id, revision))
     _ = paolo.send(Server.requests.submit(id, shown, "", []))
   })
 }

@@ -2,7 +2,7 @@
 import test_tabs { BrowserTab, css }
 import server/scenarios { wait }
 import ./column_screen { open_list, press, ticked }
-import ./door { Door, at_rest, door_in, door_opens, paused, swinging }
+import ./door { at_rest, door_in, door_opens, paused, swinging, with_door_column }
 import ./main { play }
 
 with scenarios, test_tabs
@@ -15,8 +15,8 @@ fn warnings(tab: BrowserTab) -> List<Text> {
 
 test "Back keeps a list's ticks and what was read, though another screen was loaded" {
   play(() => {
-    door = Door()
-    tab = open_list(door, door.marco)
+    team = with_door_column()
+    tab = open_list(team, team.marco)
     tab.click("Clamping: Goes to Paused, by giulia")
     if each(true, false) {
       tab.click(css("tbody a", text: "Clamping"))
@@ -25,14 +25,14 @@ test "Back keeps a list's ticks and what was read, though another screen was loa
       tab.visit("/")
     }
 
-    door.team.revise(door.giulia, door_in(at_rest), :stays, :goes_to(swinging))
+    team.revise(team.giulia, door_in(at_rest), :goes_to(swinging))
     tab.back()
     wait(3s)
     expect ticked(tab) == ["Swinging", "Paused"] and warnings(tab) == [edited]
     expect tab.is_disabled("At rest: Goes to Swinging, by giulia")
     if each(true, false) {
       expect press(tab) == "2 proposals were agreed."
-      expect door.agreed() == [door_in(swinging), door_in(paused)]
+      expect team.agreed_places() == [door_in(swinging), door_in(paused)]
     } else {
       tab.reload()
       expect ticked(tab) == ["At rest", "Swinging", "Clamping", "Paused"]
@@ -42,13 +42,13 @@ test "Back keeps a list's ticks and what was read, though another screen was loa
 
 test "Back keeps what was read in a cell, though the grid was reloaded" {
   play(() => {
-    (door, is_edited) = (Door(), each(true, false))
-    tab = door.team.open(door.marco, "grid")
+    (team, is_edited) = (with_door_column(), each(true, false))
+    tab = team.open(team.marco, "grid")
     tab.click(css("#square-{at_rest}-{door_opens}"))
     tab.click("Close")
     tab.reload()
     if is_edited {
-      door.team.revise(door.giulia, door_in(at_rest), :stays, :goes_to(swinging))
+      team.revise(team.giulia, door_in(at_rest), :goes_to(swinging))
     }
 
     tab.back()
@@ -56,7 +56,7 @@ test "Back keeps what was read in a cell, though the grid was reloaded" {
     expect tab.is_disabled("Agree") == is_edited and tab.is_disabled("Object…") == is_edited
     if is_edited { tab.click("I've read it as it is now") }
     tab.click("Agree")
-    expect door.team.agreed() == [if is_edited { :goes_to(swinging) } else { :stays }]
+    expect team.agreed() == [if is_edited { :goes_to(swinging) } else { :stays }]
   })
 }
 
@@ -64,8 +64,8 @@ const forgotten = "The page no longer knows what you had read here."
 
 test "a tick that couldn't be stored lasts until the page is loaded again, and then none does" {
   play(() => {
-    door = Door()
-    tab = open_list(door, door.marco)
+    team = with_door_column()
+    tab = open_list(team, team.marco)
     tab.set_storage_full(true)
     tab.click("Clamping: Goes to Paused, by giulia")
     tab.click("Back to the grid")
@@ -78,16 +78,16 @@ test "a tick that couldn't be stored lasts until the page is loaded again, and t
     expect ticked(tab).is_empty() and warnings(tab) == List.filled(4, Text(forgotten))
     tab.click(css("tbody tr:last-child button"))
     tab.click("Paused: Stays, by giulia")
-    expect press(tab) == "1 proposal was agreed." and door.agreed() == [door_in(paused)]
+    expect press(tab) == "1 proposal was agreed." and team.agreed_places() == [door_in(paused)]
   })
 }
 
 test "what was stored and can't be read counts as forgotten" {
   play(() => {
-    door = Door()
-    tab = door.team.open(door.marco, "grid/{at_rest}/{door_opens}")
+    team = with_door_column()
+    tab = team.open(team.marco, "grid/{at_rest}/{door_opens}")
     tab.click("Close")
-    tab.store(:session, "visit /sequences/{door.id}/grid/{at_rest}/{door_opens}", "[]")
+    tab.store(:session, "visit /sequences/{team.id}/grid/{at_rest}/{door_opens}", "[]")
     tab.reload()
     tab.back()
     expect tab.is_disabled("Agree") and warnings(tab) == [forgotten]
@@ -96,11 +96,11 @@ test "what was stored and can't be read counts as forgotten" {
 
 test "another browser tab's visit vouches for nothing in this one" {
   play(() => {
-    door = Door()
-    tab = open_list(door, door.marco)
+    team = with_door_column()
+    tab = open_list(team, team.marco)
     tab.visit("/")
-    door.team.revise(door.giulia, door_in(at_rest), :stays, :goes_to(swinging))
-    expect ticked(open_list(door, door.marco)).size == 4
+    team.revise(team.giulia, door_in(at_rest), :goes_to(swinging))
+    expect ticked(open_list(team, team.marco)).size == 4
     tab.back()
     wait(3s)
     expect ticked(tab) == ["Swinging", "Clamping", "Paused"] and warnings(tab) == [edited]

@@ -12,7 +12,6 @@ import ./decisions
 import ./history { Deed }
 import ./main { play }
 import ./people
-import ./people { invited }
 import ./proposals
 import ./sequences
 import ./team { Team, starting, swinging }
@@ -175,8 +174,8 @@ fn Review.take_step(edit self, step: Step) -> Bool {
     match step {
       :write(author, choice) => {
         person = @people[Int(author)]
-        if cell.proposals.first_where(it => it.author == author.name) is some(own) {
-          @team.revise(person, starting, own.answer.outcome, choice.outcome())
+        if cell.proposals.any(it => it.author == author.name) {
+          @team.revise(person, starting, choice.outcome())
         } else {
           @team.propose(person, starting, choice.outcome())
         }
@@ -242,11 +241,11 @@ fn Review.take_step(edit self, step: Step) -> Bool {
 
 fn compare(steps: [Step]) {
   play(() => {
-    (team, (elena, _)) = (Team(), invited("elena", :engineer))
+    team = Team()
     var review = Review {
       team,
       admin: signed_in("admin"),
-      people: [team.giulia, team.marco, elena],
+      people: [team.giulia, team.marco, team.elena],
     }
 
     var model = Model {}

@@ -60,7 +60,7 @@ fn set_machine(team: Team, person: TestClient, machine: design.Name) {
 
 test "only an engineer changes the rest state or the machine while an outcome is agreed" {
   play(() => {
-    (team, (elena, _)) = (Team(), invited("elena", :engineer))
+    team = Team()
     place = Place { state: at_rest, event: door_opens }
     team.propose(team.giulia, place, :goes_to(swinging))
     for state in [swinging, at_rest] { team.giulia.send(Server.terms.set_rest(team.id, state)) }
@@ -74,11 +74,11 @@ test "only an engineer changes the rest state or the machine while an outcome is
       expect set_machine(team, person, "VM 1000") fails e and e.message == "{why} machine."
     }
 
-    elena.send(Server.terms.set_rest(team.id, swinging))
-    set_machine(team, elena, "VM 1000")
+    team.elena.send(Server.terms.set_rest(team.id, swinging))
+    set_machine(team, team.elena, "VM 1000")
     expect team.sheet().outline.rest == swinging and team.sheet().details.machine == "VM 1000"
 
-    elena.send(Server.decisions.take_back(team.id, place, Seen.of(1), "Unsafe."))
+    team.elena.send(Server.decisions.take_back(team.id, place, Seen.of(1), "Unsafe."))
     team.giulia.send(Server.terms.set_rest(team.id, at_rest))
     set_machine(team, team.giulia, "VM 800")
   })

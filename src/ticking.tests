@@ -8,10 +8,11 @@ import ../share/outcomes { Answer }
 import ./column_screen { open_list, passed_over, press }
 import ./decisions
 import ./door
-import ./door { Door, door_in }
+import ./door { door_in, with_door_column }
 import ./main { play }
 import ./proposals
 import ./reading { Detour }
+import ./team { Team }
 
 with scenarios, test_tabs
 
@@ -94,7 +95,7 @@ fn Cell.agree(edit self, author: Author) {
 }
 
 data Played {
-  door: Door,
+  team: Team,
   tab: BrowserTab,
   cells: List<Cell>,
   drafts: Int = 0,
@@ -103,10 +104,10 @@ data Played {
 
 fn Played.person(self, name: Str) -> TestClient {
   match name {
-    "giulia" => @door.giulia
-    "paolo" => @door.paolo
-    "marco" => @door.marco
-    else => @door.elena
+    "giulia" => @team.giulia
+    "paolo" => @team.paolo
+    "marco" => @team.marco
+    else => @team.elena
   }
 }
 
@@ -135,7 +136,7 @@ fn Played.come_back(edit self) {
 
 // Takes the step on the page or the server, and in the model. One that can't be taken is skipped.
 fn Played.take_step(edit self, step: Step) {
-  (door, tab) = (copy @door, copy @tab)
+  (team, tab) = (copy @team, copy @tab)
   if step is :read(_, _) | :toggle(_, _) | :leave(_) | :reload | :press { @come_back() }
   match step {
     :write(row, author) => {
@@ -146,26 +147,26 @@ fn Played.take_step(edit self, step: Step) {
       if cell.lines.get(author) is some(was) {
         change =
           Edit.of(Answer { outcome: :stays, note: was.note }, Answer { outcome: :stays, note })
-        _ = person.send(Server.proposals.revise(door.id, place, change))
+        _ = person.send(Server.proposals.revise(team.id, place, change))
       } else {
-        door.propose(person, place, :stays, note)
+        team.propose(person, place, :stays, note)
       }
 
       cell.lines[author] = Line { note, written_at: @drafts }
     }
     :withdraw(row, author) => if @cells[Int(row)].lines.swap_remove(author) is not none {
-      door.withdraw(@person(author.name), door_in(row.id))
+      team.withdraw(@person(author.name), door_in(row.id))
     }
     :dispute(row, engineer) => {
       place = door_in(row.id)
       person = @person((@cells[Int(row)].objector else engineer).name)
       edit cell = @cells[Int(row)]
       if cell.objector.take() is not none {
-        shown = Seen.of(door.cell(place).objections[0].version)
-        person.send(Server.decisions.lift(door.id, shown, "It's been seen to."))
+        shown = Seen.of(team.cell(place).objections[0].version)
+        person.send(Server.decisions.lift(team.id, shown, "It's been seen to."))
         for _, edit line in cell.lines { line.is_objected = false }
       } else if cell.lines.has(:giulia) {
-        person.send(Server.decisions.object(door.id, door.team.opened(place), "No."))
+        person.send(Server.decisions.object(team.id, team.opened(place), "No."))
         cell.objector = engineer
         cell.lines[:giulia].is_objected = true
       }
@@ -173,15 +174,13 @@ fn Played.take_step(edit self, step: Step) {
     :agree_in_cell(row, author) => {
       edit cell = @cells[Int(row)]
       if not cell.lines.has(author) or cell.objector == :marco { return }
-      door.elena.send(
-        Server.decisions.agree(door.id, door.team.opened(door_in(row.id), author.name))
-      )
+      team.elena.send(Server.decisions.agree(team.id, team.opened(door_in(row.id), author.name)))
       cell.agree(author)
     }
     :take_back(row) => {
       place = door_in(row.id)
-      agreed = door.cell(place).agreement else return
-      door.elena.send(Server.decisions.take_back(door.id, place, Seen.of(agreed.revision), "No."))
+      agreed = team.cell(place).agreement else return
+      team.elena.send(Server.decisions.take_back(team.id, place, Seen.of(agreed.revision), "No."))
       edit cell = @cells[Int(row)]
       cell.agreed = none
       for _, edit line in cell.lines { line.is_passed_over = false }
@@ -238,16 +237,12 @@ fn Played.take_step(edit self, step: Step) {
 
 fn compare(steps: [Step]) {
   play(() => {
-    column = Door()
-    for state in [door.swinging, door.clamping] { column.withdraw(column.giulia, door_in(state)) }
+    team = with_door_column()
+    for state in [door.swinging, door.clamping] { team.withdraw(team.giulia, door_in(state)) }
     var opened = Cell {}
     opened.lines[:giulia] = Line { note: "" }
     opened.open(0)
-    var played = Played {
-      door: column,
-      tab: open_list(column, column.marco),
-      cells: [opened, opened],
-    }
+    var played = Played { team, tab: open_list(team, team.marco), cells: [opened, opened] }
 
     for step in steps {
       played.take_step(step)
@@ -258,7 +253,7 @@ fn compare(steps: [Step]) {
       expect played.tab.count(css("tbody input")) == played.cells.sum(cell => cell.lines.size)
       for row in Row.all {
         cell = played.cells[Int(row)]
-        expect column.cell(door_in(row.id)).agreement?.answer.note == cell.agreed
+        expect team.cell(door_in(row.id)).agreement?.answer.note == cell.agreed
         for author, line in cell.lines {
           expect played.tab.is_checked(box(row, author)) == (line.ticked_at is not none)
           expect played.tab.is_enabled(box(row, author)) == cell.may_tick(author)

@@ -7,15 +7,16 @@ import ../share/outcomes { Answer }
 import ./account { UserName, signed_in }
 import ./cells
 import ./cutter
-import ./cutter { Cutter, restart }
+import ./cutter { another_to_release, ready_to_release, restart }
 import ./decisions
-import ./door { Door, at_rest, paused, start, start_in }
+import ./door { at_rest, paused, start, start_in, with_door_column }
 import ./likeness { Gap, Unseen, Word }
 import ./main { play }
 import ./people
 import ./proposals
 import ./requests
 import ./sequences
+import ./team { Team }
 import ./terms { Wording }
 import ./walks
 
@@ -25,33 +26,33 @@ fn says(tab: BrowserTab, words: Str) -> Bool { tab.screen().contains(words) }
 
 test "a reason, a comment or a name that can't be seen is refused, and nothing is saved" {
   play(() => {
-    door = Door()
-    giulia = door.team.open(door.giulia, "grid/{paused}/{start}")
+    team = with_door_column()
+    giulia = team.open(team.giulia, "grid/{paused}/{start}")
     giulia.click("This can't happen here")
     giulia.type("Why can't it?", "\u{3164}")
     giulia.click("Propose")
-    expect says(giulia, "Say why it can't happen") and door.deeds(start_in(paused)).is_empty()
+    expect says(giulia, "Say why it can't happen") and team.deeds(start_in(paused)).is_empty()
     giulia.type("Why can't it?", "Door locked\u{200e}")
     giulia.click("Propose")
-    expect door.cell(start_in(paused)).proposals.map(it => Text(it.answer.note))
+    expect team.cell(start_in(paused)).proposals.map(it => Text(it.answer.note))
       == ["Door locked\u{200e}"]
 
-    marco = door.team.open(door.marco, "grid/{at_rest}/{start}")
+    marco = team.open(team.marco, "grid/{at_rest}/{start}")
     marco.click("Object…")
     marco.type("What's wrong with it?", "\u{ad}")
     marco.click("Send objection")
-    paolo = door.team.open(door.paolo, "grid/{at_rest}/{start}")
+    paolo = team.open(team.paolo, "grid/{at_rest}/{start}")
     paolo.type("Your comment", " \u{200e}")
     paolo.click("Comment")
     expect says(marco, "Write something") and says(paolo, "Write something")
-    expect door.deeds(start_in(at_rest)) == [:proposed]
+    expect team.deeds(start_in(at_rest)) == [:proposed]
 
     giulia.visit("/")
     giulia.click("New sequence")
     giulia.type(css("dialog [name=name]"), "\u{3164}")
     giulia.type(css("dialog [name=machine]"), "VM 900")
     giulia.click("Start sequence")
-    expect says(giulia, "Enter a name") and door.giulia.send(Server.sequences.list()).size == 1
+    expect says(giulia, "Enter a name") and team.giulia.send(Server.sequences.list()).size == 1
   })
 }
 
@@ -74,8 +75,8 @@ type Field =
   | person
 
 // Sets up what the field needs, and sends it. Text that its type refuses never reaches the server.
-fn write(it: Cutter, field: Field, text: Str) -> Bool {
-  (id, team, giulia, marco) = (it.id, it.team, it.giulia, it.marco)
+fn write(team: Team, field: Field, text: Str) -> Bool {
+  (id, giulia, marco) = (team.id, team.giulia, team.marco)
   (details, stays) = (team.sheet().details, Answer { outcome: :stays })
   cannot = Answer { outcome: :cannot_happen, note: Note(text) }
   if field is :edited_reason | :objection | :lifting { team.propose(giulia, restart, :stays) }
@@ -83,7 +84,7 @@ fn write(it: Cutter, field: Field, text: Str) -> Bool {
     remark = Remark.of(text) else return false
     match field {
       :comment => giulia.send(Server.cells.comment(id, restart, remark))
-      :declining => marco.send(Server.requests.decline(id, it.request(giulia), remark))
+      :declining => marco.send(Server.requests.decline(id, team.request(giulia), remark))
       :objection => marco.send(Server.decisions.object(id, team.opened(restart), remark))
       :lifting => {
         marco.send(Server.decisions.object(id, team.opened(restart), "No."))
@@ -135,9 +136,9 @@ test "each of them is accepted just when some of it can be seen" (blanks: Blanks
   text = blanks.map(((unseen, gap)) => "{unseen.text}{gap?.text else ""}").join("")
     + (word?.text else "")
   play(() => {
-    people = Cutter()
+    team = ready_to_release()
     for field in Field.all {
-      is_accepted = write(people.another(), field, text) catch calls.CallError(error) {
+      is_accepted = write(another_to_release(team), field, text) catch calls.CallError(error) {
         expect error.kind is :invalid
         false
       }
