@@ -17,9 +17,7 @@ import ./requests
 import ./sequences
 import ./spreadsheet
 import ./team { Team, at_rest, change_asked, starting, swinging, unclamping }
-import ./terms { Wording }
 import ./walks
-import ./decisions
 
 // This fails if a user can see or change what's another's, or use what's only for admins. It finds
 // each export by itself. Colleagues work on the same sequences, so those exports are `:shared`.
@@ -62,11 +60,10 @@ test "only an admin can tell what a member's email address is" with scenarios {
     team.revise(team.marco, starting, :goes_to(unclamping))
     team.marco.send(Server.walks.save(team.id, at_rest, [change_asked], swinging, "Start"))
     team.propose(team.giulia, starting, :stays)
-    team.marco.send(Server.decisions.object(team.id, team.opened(starting), "It has to start."))
-    team.marco.send(Server.decisions.dismiss(team.id, team.opened(starting)))
+    team.object(team.marco, starting, "It has to start.")
+    team.dismiss(team.marco, starting)
     release_and_request(team)
-    own = team.opened(starting, "marco").value.revision
-    team.marco.send(Server.proposals.withdraw(team.id, starting, Seen.of(own)))
+    team.withdraw(team.marco, starting)
     _ = anonymous().post_call(Server.cells.open(team.id, starting))
   })
 }
@@ -86,13 +83,15 @@ test "a stranger, or someone who has left, can't tell what work has been done" w
       team.giulia.post_call(Server.sequences.start(Details { name: "Homing", machine: "VM 900" }))
     })
 
-    // The test can't make up these calls, whose arguments have to fit each other.
+    // The test can't make up these calls, whose arguments have to fit each other. They have to be
+    // the same in both worlds, so these two numbers can't be read from the server.
+    (revision, edit_count) = (Seen.of(2), Seen.of(4))
     change = Edit.of(Answer { outcome: :stays }, Answer { outcome: :goes_to(unclamping) })
     for outsider in [anonymous(), leaver] {
       _ = outsider.post_call(Server.proposals.revise(team.id, starting, change))
-      _ = outsider.post_call(Server.proposals.withdraw(team.id, starting, Seen.of(2)))
+      _ = outsider.post_call(Server.proposals.withdraw(team.id, starting, revision))
       _ = outsider.post_call(Server.cells.open(team.id, starting))
-      _ = outsider.post_call(Server.requests.submit(team.id, Seen.of(4), "", []))
+      _ = outsider.post_call(Server.requests.submit(team.id, edit_count, "", []))
     }
   })
 }
@@ -115,7 +114,7 @@ test "a stranger, or someone who has left, can't read any part of a sequence" wi
         outsider.post_call(Server.requests.prospect(team.id)).status(),
         outsider.post_call(Server.requests.pending(team.id)).status(),
         outsider.post_call(Server.requests.open(team.id, 1)).status(),
-        outsider.post_call(Server.requests.submit(team.id, Seen.of(4), "", [])).status(),
+        outsider.post_call(Server.requests.submit(team.id, team.shown_design(), "", [])).status(),
         outsider.post_call(Server.cells.comment(team.id, starting, "Hello")).status(),
       ]
       expect statuses.all(status => status == 401)
@@ -125,14 +124,12 @@ test "a stranger, or someone who has left, can't read any part of a sequence" wi
 
 // Starts a sequence that's released once, and has an open request for a second release.
 fn release_and_request(team: Team) {
-  (giulia, marco) = (team.giulia, team.marco)
-  id = giulia.send(Server.sequences.start(Details { name: "Idling", machine: "VM 800" }))
-  event = giulia.send(Server.terms.add(id, :event, Wording { name: "Start" }))
-  Team { ..team, id }.settle(at_rest, event, :stays)
-  request = giulia.send(Server.requests.submit(id, Seen.of(2), "First machine", []))
-  _ = marco.send(Server.requests.sign(id, request))
-  Team { ..team, id }.settle(at_rest, event, :stays, "Beep.")
-  _ = marco.send(Server.requests.submit(id, Seen.of(3), "Second machine", []))
+  second = team.with_sequence([], [])
+  event = second.add(:event, "Start")
+  second.settle(at_rest, event, :stays)
+  _ = second.release("First machine")
+  second.settle(at_rest, event, :stays, "Beep.")
+  _ = second.request(team.marco, "Second machine")
 }
 
 // This is called for each of two users, on one server.

@@ -1,19 +1,14 @@
 // Scenes of the panel in which a combination is proposed, discussed and decided.
-import calls { Seen }
+import calls
 import test_tabs { BrowserTab, css }
-import server/scenarios { TestClient, becomes_true, wait }
+import server/scenarios { becomes_true, wait }
 import ../share/design { Remark }
 import ../share/outcomes { Place }
 import ./main { play }
 import ./people { invited }
 import ./team { Team, at_rest, change_asked, starting, swinging, unclamping }
-import ./terms { Wording }
 
 with scenarios, test_tabs
-
-fn open_cell(team: Team, person: TestClient) -> BrowserTab {
-  team.open(person, "grid/{at_rest}/{change_asked}")
-}
 
 fn shows(tab: BrowserTab, text: Str) -> Bool {
   becomes_true(15s, () => tab.has_text(css("body"), text))
@@ -30,7 +25,7 @@ test "a proposal is made, objected to, edited and agreed" {
     giulia.click("Propose")
     expect shows(giulia, "Goes to Swinging") and not giulia.is_visible("Agree")
 
-    marco = open_cell(team, team.marco)
+    marco = team.open_cell(team.marco, starting)
     marco.click("Object…")
     marco.type("What's wrong with it?", "It's still clamped.")
     marco.click("Send objection")
@@ -56,7 +51,7 @@ test "a proposal is made, objected to, edited and agreed" {
 test "the form has no default outcome, and asks why something can't happen" {
   play(() => {
     team = Team()
-    tab = open_cell(team, team.giulia)
+    tab = team.open_cell(team.giulia, starting)
     tab.click("Propose")
     expect tab.count(css(".field-error")) == 1
     tab.click("This can't happen here")
@@ -69,7 +64,7 @@ test "an edit that arrives while a proposal is open stops Agree until it has bee
   play(() => {
     team = Team()
     team.propose(team.giulia, starting, :stays)
-    tab = open_cell(team, team.marco)
+    tab = team.open_cell(team.marco, starting)
     team.revise(team.giulia, starting, :goes_to(swinging))
     expect shows(tab, "This proposal was edited after you opened it.")
     wait(1h)
@@ -83,7 +78,7 @@ test "an edit that arrives while a proposal is open stops Agree until it has bee
 test "so does a proposal that arrives after the cell was opened" {
   play(() => {
     team = Team()
-    tab = open_cell(team, team.marco)
+    tab = team.open_cell(team.marco, starting)
     team.propose(team.giulia, starting, :stays)
     expect shows(tab, "This was proposed after you opened the cell.") and tab.is_disabled("Agree")
   })
@@ -93,7 +88,7 @@ test "so does an edit to a proposal that the engineer has come Back to" {
   play(() => {
     team = Team()
     team.propose(team.giulia, starting, :stays)
-    tab = open_cell(team, team.marco)
+    tab = team.open_cell(team.marco, starting)
     tab.click("Close")
     tab.set_network(:late_request(3s), only: "cells/open")
     tab.back()
@@ -111,12 +106,12 @@ test "so does a new name for its target, or a change to the agreed outcome" {
     team = Team()
     team.settle(at_rest, change_asked, :stays)
     team.propose(team.giulia, starting, :goes_to(swinging))
-    tab = open_cell(team, team.marco)
+    tab = team.open_cell(team.marco, starting)
     if each(true, false) {
       team.rename(team.giulia, swinging, "Swinging", "Parking")
       expect shows(tab, "Its state or event was reworded after you opened it.")
     } else {
-      team.marco.send(Server.decisions.take_back(team.id, starting, Seen.of(1), "Unsafe."))
+      team.take_back(team.marco, starting)
       expect shows(tab, "The agreed outcome changed after you opened this.")
     }
 
@@ -132,7 +127,7 @@ test "reading one edited proposal again doesn't let its edited rival be agreed" 
     team = Team()
     team.propose(team.giulia, starting, :stays)
     team.propose(team.paolo, starting, :stays)
-    tab = open_cell(team, team.marco)
+    tab = team.open_cell(team.marco, starting)
     team.revise(team.giulia, starting, :goes_to(swinging))
     team.revise(team.paolo, starting, :goes_to(unclamping))
     expect shows(tab, "Goes to Swinging") and shows(tab, "Goes to Unclamping")
@@ -149,7 +144,7 @@ test "an Agree that's overtaken by an edit is refused, and the engineer is told"
   play(() => {
     team = Team()
     team.propose(team.giulia, starting, :stays)
-    tab = open_cell(team, team.marco)
+    tab = team.open_cell(team.marco, starting)
     tab.set_network(:late_request(2s))
     tab.click("Agree")
     team.revise(team.giulia, starting, :goes_to(swinging))
@@ -161,7 +156,7 @@ test "an agreement is saved once, whatever the network does" {
   play(() => {
     team = Team()
     team.propose(team.giulia, starting, :stays)
-    tab = open_cell(team, team.marco)
+    tab = team.open_cell(team.marco, starting)
     tab.set_network(each(:lost_request(1), :lost_reply(1), :repeat(5s)))
     tab.click("Agree")
     wait(45s)
@@ -174,7 +169,7 @@ test "an engineer is told why they can't agree to their own proposal, and withdr
   play(() => {
     team = Team()
     team.propose(team.marco, starting, :stays)
-    tab = open_cell(team, team.marco)
+    tab = team.open_cell(team.marco, starting)
     expect shows(tab, "This is your own proposal") and not tab.is_visible("Agree")
     tab.click("Withdraw")
     expect team.sheet().proposed.is_empty()
@@ -185,8 +180,8 @@ test "an engineer takes an agreement back" {
   play(() => {
     team = Team()
     team.settle(at_rest, change_asked, :stays)
-    expect not open_cell(team, team.giulia).is_visible("Take back…")
-    tab = open_cell(team, team.marco)
+    expect not team.open_cell(team.giulia, starting).is_visible("Take back…")
+    tab = team.open_cell(team.marco, starting)
     tab.click("Take back…")
     tab.type("Why is it wrong?", "It has to start.")
     tab.click("Leave it unanswered")
@@ -198,7 +193,7 @@ test "a reader can only comment" {
   play(() => {
     team = Team()
     team.propose(team.giulia, starting, :stays)
-    tab = open_cell(team, invited("rita").0)
+    tab = team.open_cell(invited("rita").0, starting)
     tab.type("Your comment", "What does the operator see?")
     tab.click("Comment")
     expect tab.texts(css("aside li p")) == ["Stays", "What does the operator see?"]
@@ -211,10 +206,10 @@ test "a long discussion shows its latest entries, and leads to the rest" {
     team = Team()
     for n in 1..=200 {
       text = Remark.of("Point {n}") else panic("it's short")
-      team.giulia.send(Server.cells.comment(team.id, starting, text))
+      team.comment(team.giulia, starting, text)
     }
 
-    tab = open_cell(team, team.marco)
+    tab = team.open_cell(team.marco, starting)
     expect tab.count(css("aside li")) == 200 and not tab.is_visible("The history has them all.")
     tab.type("Your comment", "Enough.")
     tab.click("Comment")
@@ -233,11 +228,11 @@ test "a long discussion shows its latest entries, and leads to the rest" {
 test "one answer is proposed in several blank states at once" {
   play(() => {
     team = Team()
-    clamping = team.giulia.send(Server.terms.add(team.id, :state, Wording { name: "Clamping" }))
+    clamping = team.add(:state, "Clamping")
     team.propose(team.marco, Place { state: unclamping, event: change_asked }, :stays)
-    parking = team.giulia.send(Server.terms.add(team.id, :state, Wording { name: "Parking" }))
+    parking = team.add(:state, "Parking")
     team.settle(parking, change_asked, :stays)
-    tab = open_cell(team, team.giulia)
+    tab = team.open_cell(team.giulia, starting)
     tab.click("Propose the same in other blank states")
     expect tab.texts(css("details label")) == ["Swinging", "Clamping"]
     tab.click("Go to another state")
@@ -256,13 +251,13 @@ test "a proposal can be dismissed, but only while an objection to it stands" {
     team = Team()
     team.propose(team.giulia, starting, :stays)
     dismissing = Server.decisions.dismiss(team.id, team.opened(starting))
-    expect not open_cell(team, team.marco).is_visible("Dismiss this proposal")
+    expect not team.open_cell(team.marco, starting).is_visible("Dismiss this proposal")
     expect team.marco.send(dismissing) fails e and e.message.starts_with("Object first")
 
     team.revise(team.giulia, starting, :goes_to(swinging))
-    team.marco.send(Server.decisions.object(team.id, team.opened(starting), "It's still clamped."))
+    team.object(team.marco, starting, "It's still clamped.")
     expect team.marco.send(dismissing) fails e and e.code == "changed_elsewhere"
-    open_cell(team, team.elena).click("Dismiss this proposal")
+    team.open_cell(team.elena, starting).click("Dismiss this proposal")
     expect team.sheet().proposed.is_empty()
   })
 }

@@ -6,12 +6,11 @@ import ../share/design { Details }
 import ../share/snapshot { Reason }
 import ./account { signed_in }
 import ./cutter { done, ready_to_release, restart, start, swinging }
-import ./decisions
 import ./main { play }
 import ./people { invited }
 import ./releases
 import ./sequences
-import ./terms { Wording }
+import ./terms
 
 with scenarios, test_tabs
 
@@ -50,7 +49,7 @@ test "a renamed state, an added event and a new note are three changes" {
     _ = team.release()
     team.rename(team.marco, swinging, "Swinging", "Clamping")
     team.settle(swinging, start, :stays, "Raise alarm 2010")
-    _ = team.giulia.send(Server.terms.add(team.id, :event, Wording { name: "Door opens" }))
+    _ = team.add(:event, "Door opens")
 
     tab = team.open(team.paolo, "releases")
     tab.click("Compare release 1")
@@ -73,7 +72,7 @@ test "an outcome that's agreed again is no change, though each release credits i
     expect changes_in(tab) == ["“Start” in “Swinging” | Stays | Unanswered"]
 
     team.propose(team.paolo, restart, :stays)
-    team.elena.send(Server.decisions.agree(id, team.opened(restart, "paolo")))
+    team.agree(team.elena, restart, "paolo")
     expect becomes_true(15s, () => tab.is_visible("No changes from release 1 to the working copy"))
     expect team.refusal() == "Nothing has changed since release 1."
 

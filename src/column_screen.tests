@@ -1,19 +1,15 @@
 // Scenes of a column's list, played through the page.
-import calls { Edit, Seen }
+import calls
 import csv
 import test_tabs { BrowserTab, css }
 import server/scenarios { TestClient, becomes_true, kill, wait }
 import ../share/design { Name, Note }
-import ../share/outcomes { Answer }
-import ./decisions
 import ./door {
   at_rest, clamping, door_in, door_opens, paused, start, start_in, swinging, with_door_column,
 }
 import ./main { play }
-import ./proposals
 import ./spreadsheet
 import ./team { Team }
-import ./terms { Wording }
 
 with scenarios, test_tabs
 
@@ -73,7 +69,7 @@ test "the list follows what colleagues do, and says when nothing is proposed" {
   play(() => {
     team = with_door_column()
     tab = open_list(team, team.marco, "Start")
-    team.elena.send(Server.decisions.agree(team.id, team.opened(start_in(at_rest))))
+    team.agree(team.elena, start_in(at_rest))
     expect becomes_true(15s, () => tab.is_visible("Nothing is proposed for this event."))
     team.propose(team.paolo, start_in(at_rest), :stays)
     unread = "This was proposed after you opened the list. I've read it as it is now"
@@ -197,12 +193,9 @@ test "it starts ticked again once it's edited, or its cell is unanswered" {
   play(() => {
     (team, place) = (with_passed_over(), door_in(swinging))
     if each(true, false) {
-      change =
-        Edit.of(Answer { outcome: :stays }, Answer { outcome: :stays, note: "The arm is clear" })
-      _ = team.paolo.send(Server.proposals.revise(team.id, place, change))
+      team.revise(team.paolo, place, :stays, "The arm is clear")
     } else {
-      agreed = team.cell(place).agreement else panic("it was just agreed")
-      team.marco.send(Server.decisions.take_back(team.id, place, Seen.of(agreed.revision), "No."))
+      team.take_back(team.marco, place)
     }
 
     tab = open_list(team, team.elena)
@@ -313,7 +306,7 @@ test "an engineer can't tick their own proposal, or one that another's objection
     team = with_door_column()
     team.withdraw(team.giulia, door_in(at_rest))
     team.propose(team.marco, door_in(at_rest), :stays)
-    team.elena.send(Server.decisions.object(team.id, team.opened(door_in(paused)), "No."))
+    team.object(team.elena, door_in(paused), "No.")
     tab = open_list(team, team.marco)
     expect lines(tab)[0].contains("This is your own proposal")
     expect lines(tab)[3].contains("Another engineer has objected.")
@@ -330,7 +323,7 @@ test "an engineer's own objection only ends if they tick its line themselves" {
   play(() => {
     team = with_door_column()
     place = door_in(paused)
-    team.marco.send(Server.decisions.object(team.id, team.opened(place), "No."))
+    team.object(team.marco, place, "No.")
     tab = open_list(team, team.marco)
     expect lines(tab)[3]
       == "Paused | Stays You have a standing objection to this outcome. | giulia | "
@@ -381,7 +374,7 @@ test "fifty long notes can be read on a phone and on paper, and agreed for good 
     note = Note.of("{"Brake it. ".repeat(30)}{"w".repeat(200)}") else panic("it's the longest")
     for n in 5..=50 {
       name = Name.of("Step {n}") else panic("it's short")
-      state = team.giulia.send(Server.terms.add(team.id, :state, Wording { name }))
+      state = team.add(:state, name)
       team.propose(team.giulia, door_in(state), :stays, note)
     }
 

@@ -1,10 +1,9 @@
 // Reading a column, and agreeing to its lines, as the page's calls would.
-import calls { Edit, Seen }
+import calls { Seen }
 import tasks
 import server/scenarios { TestClient, move_clock }
 import ../share/versions { Version }
 import ./account { signed_in }
-import ./cells
 import ./cutter
 import ./cutter { ready_to_release }
 import ./decisions { Tally }
@@ -22,7 +21,7 @@ with scenarios
 test "a column has its own proposals, in the grid's order, with what each would replace" {
   play(() => {
     team = with_door_column()
-    team.marco.send(Server.decisions.agree(team.id, team.opened(door_in(clamping))))
+    team.agree(team.marco, door_in(clamping))
     team.propose(team.paolo, door_in(clamping), :stays)
     team.propose(team.paolo, door_in(swinging), :stays)
     team.giulia.send(Server.terms.move(team.id, paused, at_rest))
@@ -42,13 +41,13 @@ test "what was passed over goes by the order of things, even if the clock is set
     (team, place) = (with_door_column(), door_in(swinging))
     team.propose(team.paolo, place, :stays)
     move_clock(-2h)
-    team.marco.send(Server.decisions.agree(team.id, team.opened(place)))
+    team.agree(team.marco, place)
     move_clock(-2h)
     team.propose(team.giulia, place, :goes_to(at_rest))
 
     // Neither of these is an edit.
     team.revise(team.paolo, place, :stays)
-    team.paolo.send(Server.cells.comment(team.id, place, "Why not?"))
+    team.comment(team.paolo, place, "Why not?")
     expect team.column(team.marco, door_opens)
         .filter(it => it.is_passed_over)
         .map(it => it.proposal.author)
@@ -106,7 +105,7 @@ test "a press makes an ordinary agreement of each ticked line, and of no other" 
 test "a line that Agree would refuse is named with why, and the others are agreed" {
   play(() => {
     team = with_door_column()
-    (id, place) = (team.id, door_in(swinging))
+    place = door_in(swinging)
     var ticked = all_ticked(team)
     why = each(
       "edited",
@@ -118,20 +117,15 @@ test "a line that Agree would refuse is named with why, and the others are agree
       "your own",
     )
     match why {
-      "edited" => {
-        was = Answer { outcome: :goes_to(paused), note: "Stop the arm" }
-        _ = team.giulia.send(Server.proposals.revise(id, place, Edit.of(was, Answer {
-          outcome: :stays,
-        })))
-      }
+      "edited" => team.revise(team.giulia, place, :stays)
       "reworded" => team.rename(team.giulia, swinging, "Swinging", "Parking")
       "agreed outcome changed" => {
         team.propose(team.paolo, place, :stays)
-        team.elena.send(Server.decisions.agree(id, team.opened(place, "paolo")))
+        team.agree(team.elena, place, "paolo")
       }
-      "agreed by elena" => team.elena.send(Server.decisions.agree(id, team.opened(place)))
+      "agreed by elena" => team.agree(team.elena, place)
       "withdrawn" => team.withdraw(team.giulia, place)
-      "objected" => team.elena.send(Server.decisions.object(id, team.opened(place), "No."))
+      "objected" => team.object(team.elena, place, "No.")
       else => {
         team.propose(team.marco, place, :stays)
         ticked[1] = team.opened(place, "marco").value

@@ -4,7 +4,6 @@ import server/scenarios { TestClient, kill, start }
 import ../share/design { Term }
 import ../share/outcomes { Answer, Outcome }
 import ./account { signed_in }
-import ./cells
 import ./main { play }
 import ./people { id_of, invited }
 import ./proposals
@@ -42,7 +41,7 @@ test "only an engineer agrees, objects, dismisses or takes back" {
         Server.decisions.agree(team.id, team.opened(starting)),
         Server.decisions.object(team.id, team.opened(starting), "No."),
         Server.decisions.dismiss(team.id, team.opened(starting)),
-        Server.decisions.take_back(team.id, starting, Seen.of(1), "No."),
+        Server.decisions.take_back(team.id, starting, team.shown_agreement(starting), "No."),
       ] {
         expect person.send(call) fails e
           and e.message == "Only a mechanical engineer can decide that."
@@ -82,7 +81,7 @@ test "withdrawing a proposal and making another doesn't get round that" {
     team = Team()
     team.propose(team.giulia, starting, :stays)
     opened = team.opened(starting)
-    team.giulia.send(Server.proposals.withdraw(team.id, starting, Seen.of(opened.value.revision)))
+    team.withdraw(team.giulia, starting)
     expect agreeing(team, team.marco, opened) == "That proposal has just been agreed or withdrawn."
     team.propose(team.giulia, starting, :goes_to(swinging))
     expect agreeing(team, team.marco, opened).starts_with("This proposal was edited after you")
@@ -119,7 +118,7 @@ test "a proposal has to be read again once the agreement that it would replace i
     team.settle(at_rest, change_asked, :stays)
     team.propose(team.giulia, starting, :goes_to(swinging))
     opened = team.opened(starting)
-    team.marco.send(Server.decisions.take_back(team.id, starting, Seen.of(1), "Unsafe."))
+    team.take_back(team.marco, starting)
     expect agreeing(team, team.marco, opened).starts_with("The agreed outcome changed")
     expect team.agreed().is_empty()
   })
@@ -163,7 +162,7 @@ test "an objection stands until its engineer agrees, and doesn't hold another ou
   play(() => {
     team = Team()
     team.propose(team.giulia, starting, :stays)
-    team.marco.send(Server.decisions.object(team.id, team.opened(starting), "It has to start."))
+    team.object(team.marco, starting, "It has to start.")
     team.revise(team.giulia, starting, :stays)
     expect agreeing(team, team.elena, team.opened(starting))
       .starts_with("Another engineer has objected.")
@@ -179,11 +178,9 @@ test "an objection stands until its engineer agrees, and doesn't hold another ou
 test "an edit that nobody could see doesn't answer an objection" {
   play(() => {
     team = Team()
-    answer = Answer { outcome: :stays, note: "Raise alarm 2010." }
-    team.giulia.send(Server.proposals.propose(team.id, starting, answer))
-    team.marco.send(Server.decisions.object(team.id, team.opened(starting), "It has to start."))
-    retyped = Answer { ..answer, note: each("Raise alarm 2010. ", "Raise  alarm 2010.\n") }
-    _ = team.giulia.send(Server.proposals.revise(team.id, starting, Edit.of(answer, retyped)))
+    team.propose(team.giulia, starting, :stays, "Raise alarm 2010.")
+    team.object(team.marco, starting, "It has to start.")
+    team.revise(team.giulia, starting, :stays, each("Raise alarm 2010. ", "Raise  alarm 2010.\n"))
     expect team.sheet().proposed[0].is_objected
     expect agreeing(team, team.elena, team.opened(starting))
       .starts_with("Another engineer has objected.")
@@ -194,11 +191,10 @@ test "taking back leaves a blank, and doesn't take a newer agreement" {
   play(() => {
     team = Team()
     team.settle(at_rest, change_asked, :stays)
+    late = Server.decisions.take_back(team.id, starting, team.shown_agreement(starting), "Unsafe.")
     team.settle(at_rest, change_asked, :goes_to(swinging))
-    expect team.marco.send(
-      Server.decisions.take_back(team.id, starting, Seen.of(1), "Unsafe.")
-    ) fails e and e.code == "changed_elsewhere"
-    team.marco.send(Server.decisions.take_back(team.id, starting, Seen.of(2), "Unsafe."))
+    expect team.marco.send(late) fails e and e.code == "changed_elsewhere"
+    team.take_back(team.marco, starting)
     expect team.agreed().is_empty()
   })
 }
@@ -228,7 +224,6 @@ test "an agreement is saved whole and once, even if the server crashes or its di
     _ = simulate(() => same_call.post_call(call))
     same_call.send(call)
     expect team.agreed() == [:goes_to(swinging)] and team.sheet().proposed.is_empty()
-    deeds = team.marco.send(Server.cells.open(team.id, starting)).history.map(line => line.deed)
-    expect deeds == [:proposed, :agreed]
+    expect team.deeds(starting) == [:proposed, :agreed]
   })
 }

@@ -1,7 +1,6 @@
-import calls { Seen }
+import calls
 import test_tabs { css }
 import server/scenarios
-import ./decisions
 import ./main { play }
 import ./people { invited }
 import ./team { Team }
@@ -10,9 +9,7 @@ import ./team { Team }
 fn agreed_example() -> Team {
   var team = Team()
   team.id = team.giulia.send(Server.example.start())
-  for proposed in team.sheet().proposed {
-    team.marco.send(Server.decisions.agree(team.id, team.opened(proposed.place)))
-  }
+  for proposed in team.sheet().proposed { team.agree(team.marco, proposed.place) }
 
   team
 }

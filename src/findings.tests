@@ -2,7 +2,6 @@
 import test_tabs { css }
 import server/scenarios { becomes_true }
 import ../share/outcomes { Place }
-import ./decisions
 import ./main { play }
 import ./team { Team, at_rest, change_asked, door_opens, swinging, unclamping }
 import ./terms
@@ -33,7 +32,7 @@ test "a proposal clears no finding until it's agreed" {
     expect tab.texts(css("#unanswered a"))
       == ["Change asked", "Change asked", "Door opens Proposed", "Door opens"]
 
-    team.marco.send(Server.decisions.agree(team.id, team.opened(way_back)))
+    team.agree(team.marco, way_back)
     expect becomes_true(
       15s,
       () => tab.texts(css("main h2")) == ["No way back 0", "Unreachable 1", "Unanswered 3"],
@@ -69,9 +68,7 @@ test "the first screen has each sequence's figures, and what's waiting for this 
       == ["Cutter change", "VM 800", "2 of 6", "2 unreachable", "None yet", "1 to review"]
     expect giulia.texts(css("tbody td"))[5] == ""
 
-    team.marco.send(
-      Server.decisions.object(team.id, team.opened(way_back), "Not with the door open.")
-    )
+    team.object(team.marco, way_back, "Not with the door open.")
     team.marco.send(Server.terms.set_rest(team.id, swinging))
     expect becomes_true(
       15s,

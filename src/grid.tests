@@ -1,12 +1,9 @@
 // Scenes of the grid, read back through the page.
-import calls { Seen }
 import test_tabs { BrowserTab, css }
 import server/scenarios { becomes_true }
 import ../share/outcomes { Outcome, Place }
-import ./decisions
 import ./main { play }
 import ./team { Team, at_rest, change_asked, door_opens, starting, swinging, unclamping }
-import ./terms { Wording }
 
 with scenarios, test_tabs
 
@@ -22,11 +19,11 @@ test "the grid shows where each combination stands, and a blank as a blank" {
     team.settle(at_rest, door_opens, :stays)
     disputed = Place { state: unclamping, event: door_opens }
     team.propose(team.giulia, disputed, :stays)
-    team.marco.send(Server.decisions.object(team.id, team.opened(disputed), "A cutter is loose."))
+    team.object(team.marco, disputed, "A cutter is loose.")
     contested = Place { state: swinging, event: change_asked }
     team.propose(team.giulia, contested, :stays)
     team.propose(team.marco, contested, :goes_to(at_rest))
-    team.marco.send(Server.decisions.object(team.id, team.opened(contested), "No."))
+    team.object(team.marco, contested, "No.")
 
     tab = team.open(team.marco, "grid")
     expect tab.texts(css("thead th")) == ["In this state", "Change asked", "Door opens"]
@@ -46,10 +43,10 @@ test "a cell is marked for as long as an objection stands there, even with nothi
     (team, is_agreed) = (Team(), each(true, false))
     if is_agreed { team.settle(at_rest, change_asked, :stays) }
     team.propose(team.giulia, starting, :goes_to(swinging))
-    team.marco.send(Server.decisions.object(team.id, team.opened(starting), "It's clamped."))
-    team.marco.send(Server.decisions.dismiss(team.id, team.opened(starting)))
+    team.object(team.marco, starting, "It's clamped.")
+    team.dismiss(team.marco, starting)
 
-    tab = team.open(team.marco, "grid/{at_rest}/{change_asked}")
+    tab = team.open_cell(team.marco, starting)
     words = if is_agreed { "Stays" } else { "Blank" }
     expect tab.texts(css(".square"))[..2] == ["{words} Objection", "Blank"]
     expect legend(tab)[2] == "Objected to 0" and legend(tab)[4] == "{disputed_cells} 1"
@@ -65,8 +62,8 @@ test "the key counts a cell once, however many objections stand there" {
     team = Team()
     for outcome in [Outcome.stays, Outcome.goes_to(swinging)] {
       team.propose(team.giulia, starting, outcome)
-      team.marco.send(Server.decisions.object(team.id, team.opened(starting), "No."))
-      team.marco.send(Server.decisions.dismiss(team.id, team.opened(starting)))
+      team.object(team.marco, starting, "No.")
+      team.dismiss(team.marco, starting)
     }
 
     expect legend(team.open(team.giulia, "grid"))[4] == "{disputed_cells} 1"
@@ -127,9 +124,7 @@ test "a grid whose last event is removed says what to do" {
   play(() => {
     team = Team()
     tab = team.open(team.marco, "grid/{at_rest}/{door_opens}")
-    for event in [change_asked, door_opens] {
-      team.giulia.send(Server.terms.remove(team.id, Seen.of(team.usage(event))))
-    }
+    for event in [change_asked, door_opens] { team.remove(team.giulia, event) }
 
     expect becomes_true(15s, () => tab.is_visible("The grid needs at least one event."))
   })
@@ -138,9 +133,7 @@ test "a grid whose last event is removed says what to do" {
 test "the longest list of states is all in the grid" {
   play(() => {
     team = Team()
-    for n in 4..=50 {
-      _ = team.giulia.send(Server.terms.add(team.id, :state, Wording { name: "Step {n}" }))
-    }
+    for n in 4..=50 { _ = team.add(:state, "Step {n}") }
 
     tab = team.open(team.marco, "grid")
     expect tab.count(css(".square")) == 100 and tab.texts(css(".state-name"))[49] == "Step 50"

@@ -1,18 +1,15 @@
 // Scenes of an objection's life, from the moment that it's made.
 import calls { Edit, Seen }
 import tasks
-import test_tabs { BrowserTab, css }
+import test_tabs { css }
 import server/scenarios { TestClient, becomes_true, kill, start, wait }
-import ../share/design { Note, Remark }
-import ../share/outcomes { Answer, Outcome, Place }
+import ../share/outcomes { Outcome, Place }
 import ./account { signed_in }
-import ./cells
 import ./cutter
 import ./decisions
 import ./main { play }
 import ./people
 import ./people { id_of }
-import ./proposals
 import ./sequences
 import ./team { Team, at_rest, change_asked, door_opens, swinging, unclamping }
 import ./terms { Wording }
@@ -100,7 +97,7 @@ test "it outlasts its proposal and a restart, and holds one that's made later" w
     team.propose(team.paolo, place, swings)
     team.rename(team.marco, swinging, "Swinging", "Parking")
     expect is_held(team, "paolo") and waiting(team) == (1, 0, 0)
-    team.marco.send(Server.decisions.dismiss(team.id, team.opened(place, "paolo")))
+    team.dismiss(team.marco, place, "paolo")
     expect objections(team) == ["elena: Goes to Parking: The arm hits the door"]
   })
 }
@@ -144,7 +141,7 @@ test "the objector's own proposal of that outcome is held, and they can't agree 
 test "it goes with its target, which only an engineer may remove" with test_tabs {
   play(() => {
     team = with_objection()
-    team.marco.send(Server.decisions.dismiss(team.id, team.opened(place)))
+    team.dismiss(team.marco, place)
     why = "An objection mentions this, so only a mechanical engineer can rename or remove it."
     giulia = team.open(team.giulia, "outline")
     giulia.click("Change Swinging")
@@ -167,7 +164,7 @@ test "it goes with its target, which only an engineer may remove" with test_tabs
 test "it goes with its state or its event too, and with no other" {
   play(() => {
     team = with_objection()
-    team.giulia.send(Server.terms.remove(team.id, Seen.of(team.usage(change_asked))))
+    team.remove(team.giulia, change_asked)
     team.giulia.send(Server.terms.set_rest(team.id, unclamping))
     removing =
       Server.terms.remove(team.id, Seen.of(team.usage(each(at_rest, door_opens, swinging))))
@@ -184,7 +181,7 @@ test "it goes with its state or its event too, and with no other" {
 test "only an engineer changes the name or the note of what it mentions" {
   play(() => {
     team = with_objection()
-    team.marco.send(Server.decisions.dismiss(team.id, team.opened(place)))
+    team.dismiss(team.marco, place)
     term = team.usage(each(at_rest, door_opens, swinging)).term
     typed = each(Wording { name: "Paused" }, Wording { name: term.name, note: "Nothing moves." })
     rewording = Server.terms.reword(team.id, term.id, Edit.of(Wording { name: term.name }, typed))
@@ -202,7 +199,7 @@ test "a state isn't removed if an objection has come to mention it since the eng
     team = Team()
     team.propose(team.giulia, place, swings)
     seen = Seen.of(team.usage(swinging))
-    team.elena.send(Server.decisions.object(team.id, team.opened(place), "No."))
+    team.object(team.elena, place, "No.")
     expect team.marco.send(Server.terms.remove(team.id, seen)) fails e
       and e.code == "changed_elsewhere"
   })
@@ -333,10 +330,10 @@ test "it marks an agreed cell, and locks a new state, after its proposal is dism
     team = cutter.ready_to_release()
     Team { id, giulia, marco, elena, .. } = team
     wording = Wording { name: "Paused" }
-    paused = giulia.send(Server.terms.add(id, :state, wording))
+    paused = team.add(:state, wording.name)
     team.propose(giulia, cutter.restart, :goes_to(paused))
-    marco.send(Server.decisions.object(id, team.opened(cutter.restart), "The arm is out."))
-    elena.send(Server.decisions.dismiss(id, team.opened(cutter.restart)))
+    team.object(marco, cutter.restart, "The arm is out.")
+    team.dismiss(elena, cutter.restart)
     expect team.open(giulia, "grid").texts(css(".square"))[2] == "Stays Objection"
 
     typed = each(Wording { name: "Waiting" }, Wording { ..wording, note: "Nothing moves." })

@@ -1,17 +1,15 @@
 // Scenes of long names on a phone's screen.
-import calls { Edit, Seen }
+import calls { Edit }
 import test_tabs { BrowserTab, css }
 import server/scenarios
 import ../share/design { Details, Name }
-import ../share/outcomes { Answer, Place }
+import ../share/outcomes { Place }
 import ../share/snapshot { Reason }
-import ./decisions
 import ./door { at_rest, door_opens, with_door_column }
 import ./main { play }
 import ./requests
 import ./sequences
 import ./team { Team }
-import ./terms { Wording }
 import ./walks
 
 with scenarios, test_tabs
@@ -25,15 +23,15 @@ const long_event = 8
 // `long` is the name of the event, the sequence and its machine.
 fn with_names(state: Name, long: Name) -> Team {
   team = with_door_column()
-  _ = team.giulia.send(Server.terms.add(team.id, :state, Wording { name: state }))
-  _ = team.giulia.send(Server.terms.add(team.id, :event, Wording { name: long }))
+  _ = team.add(:state, state)
+  _ = team.add(:event, long)
   change = Edit.of(team.sheet().details, Details { name: long, machine: long })
   _ = team.giulia.send(Server.sequences.describe(team.id, change))
   team
 }
 
-// Agrees every cell, and releases that. The long event leads to the long state, which is a trap.
-fn release(team: Team) {
+// The long event leads to the long state, which is a trap.
+fn agree_every_cell(team: Team) {
   sheet = team.sheet()
   for place in outcomes.places(sheet.outline) {
     if not sheet.proposed.any(it => it.place == place) {
@@ -41,16 +39,13 @@ fn release(team: Team) {
       team.propose(team.giulia, place, if is_move { :goes_to(long_state) } else { :stays })
     }
 
-    team.marco.send(Server.decisions.agree(team.id, team.opened(place)))
+    team.agree(team.marco, place)
   }
-
-  _ = team.marco.send(Server.requests.sign(team.id, request(team)))
 }
 
-fn request(team: Team) -> Int {
+fn reasons_needed(team: Team) -> List<Reason> {
   prospect = team.giulia.send(Server.requests.prospect(team.id))
-  reasons = prospect.cut_off.map(it => Reason { state: it.id, text: "A technician resets it." })
-  team.giulia.send(Server.requests.submit(team.id, Seen.of(prospect.edit_count), "", reasons))
+  prospect.cut_off.map(it => Reason { state: it.id, text: "A technician resets it." })
 }
 
 fn on_phone(team: Team, screen: Str) -> BrowserTab {
@@ -74,7 +69,8 @@ test "with long names, every cell and heading can be reached on a phone, in a re
     tab.click("More")
     expect tab.is_visible("Print this screen")
 
-    release(team)
+    agree_every_cell(team)
+    _ = team.release("", reasons_needed(team))
     tab.visit("/sequences/{team.id}/release/1/grid")
     for place in outcomes.places(team.sheet().outline) {
       tab.click(css("#square-{place.state}-{place.event}"))
@@ -129,10 +125,11 @@ test "the longest name of any kind can be read on each of a phone's screens" {
     long = Name("A{filling.repeat(58 / filling.char_count())}Z")
     team = with_names(long, long)
     (id, far_corner) = (team.id, Place { state: long_state, event: long_event })
-    release(team)
+    agree_every_cell(team)
+    _ = team.release("", reasons_needed(team))
     team.giulia.send(Server.walks.save(id, at_rest, [long_event], long_state, long))
     team.rename(team.marco, at_rest, "At rest", Name(long.replace("A", "B")))
-    request_id = request(team)
+    request_id = team.request(team.giulia, "", reasons_needed(team))
     team.propose(team.paolo, far_corner, :goes_to(at_rest))
 
     tab = on_phone(team, "grid")

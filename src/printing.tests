@@ -2,12 +2,10 @@
 import test_tabs { css }
 import server/scenarios
 import ../share/design { Name }
-import ./cells
 import ./cutter
 import ./cutter { ready_to_release }
 import ./main { play }
 import ./team { Team, at_rest, change_asked, door_opens, starting }
-import ./terms { Wording }
 
 with scenarios, test_tabs
 
@@ -17,11 +15,9 @@ const papers = [(718, 1046), (1046, 718)]
 test "an open cell is printed whole, under the grid" {
   play(() => {
     team = Team()
-    for _ in 0..30 {
-      team.giulia.send(Server.cells.comment(team.id, starting, "Is it clamped?"))
-    }
+    for _ in 0..30 { team.comment(team.giulia, starting, "Is it clamped?") }
 
-    tab = team.open(team.marco, "grid/{at_rest}/{change_asked}")
+    tab = team.open_cell(team.marco, starting)
 
     (width, height) = each(papers)
     tab.resize(width, height)
@@ -40,12 +36,10 @@ test "every screen is printed to its end, however long it is" {
     team.settle(at_rest, door_opens, :stays)
     for n in 0..25 {
       name = Name.of("Step {n}") else panic("it's short")
-      _ = team.giulia.send(Server.terms.add(team.id, :state, Wording { name }))
+      _ = team.add(:state, name)
     }
 
-    for _ in 0..60 {
-      team.giulia.send(Server.cells.comment(team.id, starting, "Is it clamped?"))
-    }
+    for _ in 0..60 { team.comment(team.giulia, starting, "Is it clamped?") }
 
     (cell, walk) = ("grid/{at_rest}/{change_asked}", "events={door_opens}&".repeat(80))
     tab = team.open(team.marco, "grid")

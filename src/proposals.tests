@@ -38,7 +38,8 @@ test "only its author can edit or withdraw a proposal, and a reader can't make o
   play(() => {
     team = Team()
     team.propose(team.giulia, starting, :stays)
-    withdrawing = Server.proposals.withdraw(team.id, starting, Seen.of(1))
+    revision = Seen.of(team.opened(starting).value.revision)
+    withdrawing = Server.proposals.withdraw(team.id, starting, revision)
     change = Edit.of(Answer { outcome: :stays }, Answer { outcome: :goes_to(swinging) })
     expect team.marco.send(Server.proposals.revise(team.id, starting, change)) fails e
       and e.kind is :not_found
@@ -48,7 +49,7 @@ test "only its author can edit or withdraw a proposal, and a reader can't make o
     team.revise(team.giulia, starting, :goes_to(swinging))
     expect outcomes_proposed(team) == [:goes_to(swinging)]
     expect team.giulia.send(withdrawing) fails e and e.code == "changed_elsewhere"
-    team.giulia.send(Server.proposals.withdraw(team.id, starting, Seen.of(2)))
+    team.withdraw(team.giulia, starting)
     expect outcomes_proposed(team).is_empty()
   })
 }
@@ -71,7 +72,7 @@ test "removing a state removes the proposals in it and to it, and no others" {
     team.propose(team.giulia, starting, :goes_to(swinging))
     team.propose(team.marco, starting, :goes_to(unclamping))
     team.propose(team.marco, Place { state: swinging, event: door_opens }, :stays)
-    team.giulia.send(Server.terms.remove(team.id, Seen.of(team.usage(swinging))))
+    team.remove(team.giulia, swinging)
     expect outcomes_proposed(team) == [:goes_to(unclamping)]
   })
 }

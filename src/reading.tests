@@ -1,11 +1,10 @@
 // Plays generated visits to one cell. However an engineer gets there, and whatever happens while
 // they read, they can only decide on the proposal that they were first shown, or have read again.
-import calls { Edit }
 import test_tabs { BrowserTab, css }
 import server/scenarios { becomes_true, wait }
+import ../share/design { Note }
 import ../share/outcomes { Answer }
 import ./main { play }
-import ./proposals
 import ./team { Team, at_rest, change_asked, starting }
 
 with scenarios, test_tabs
@@ -37,13 +36,12 @@ data Visit {
 
 type Visits = List<Visit> where it.size <= 4
 
-fn draft(number: Int) -> Answer { Answer { outcome: :stays, note: "Draft {number}" } }
+fn draft(number: Int) -> Note { "Draft {number}" }
 
 // Giulia edits her proposal.
 fn write_next(team: Team, edit number: Int) {
-  change = Edit.of(draft(number), draft(number + 1))
-  _ = team.giulia.send(Server.proposals.revise(team.id, starting, change))
   number += 1
+  team.revise(team.giulia, starting, :stays, draft(number))
 }
 
 fn notes(tab: BrowserTab) -> List<Text> { tab.texts(css(".answer > p:not([role])")) }
@@ -74,7 +72,7 @@ test "an engineer only decides on what they've read, however they came to it" (v
   play(() => {
     team = Team()
     var latest = 1
-    team.giulia.send(Server.proposals.propose(team.id, starting, draft(latest)))
+    team.propose(team.giulia, starting, :stays, draft(latest))
     tab = team.open(team.marco, "grid")
     arrive(tab, :link)
     for visit in visits {
@@ -96,7 +94,7 @@ test "an engineer only decides on what they've read, however they came to it" (v
       tab.set_network(:ok)
       if visit.mishap is :hidden { tab.show() }
       wait(30s)
-      expect notes(tab) == [draft(latest).note]
+      expect notes(tab) == [Text(draft(latest))]
 
       // Back and Forward return to an earlier visit, and anything else opens the cell afresh.
       is_return = visit.way is not (:link | :reload)
@@ -108,6 +106,6 @@ test "an engineer only decides on what they've read, however they came to it" (v
     }
 
     tab.click("Agree")
-    expect team.sheet().answer(starting) == draft(latest)
+    expect team.sheet().answer(starting) == Answer { outcome: :stays, note: draft(latest) }
   })
 }

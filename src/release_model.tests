@@ -5,7 +5,6 @@ import server/scenarios { TestClient, kill }
 import ../share/design { Name }
 import ../share/outcomes { Answer, Place }
 import ../share/snapshot { Reason, Snapshot }
-import ./cells
 import ./cutter { at_rest, done, ready_to_release, restart, start, swinging }
 import ./decisions
 import ./main { play }
@@ -146,7 +145,7 @@ fn Played.take_step(edit self, step: Step) -> Bool {
         team.settle(swinging, event.place().event, outcome, note)
       }
       :take_back(event) => {
-        revision = marco.send(Server.cells.open(id, event.place())).agreement?.revision else 0
+        revision = team.cell(event.place()).agreement?.revision else 0
         marco.send(Server.decisions.take_back(id, event.place(), Seen.of(revision), "No."))
       }
       :rename => {
@@ -154,12 +153,12 @@ fn Played.take_step(edit self, step: Step) -> Bool {
         team.rename(marco, swinging, name, other_name(name))
       }
       :reorder => giulia.send(Server.terms.move(id, team.sheet().outline.events[0].id, none))
-      :dispute => if marco.send(Server.cells.open(id, restart)).objections is [standing] {
-        marco.send(Server.decisions.lift(id, Seen.of(standing.version), "It's been seen to."))
+      :dispute => if team.cell(restart).objections is [_] {
+        team.lift(marco, restart)
       } else {
         team.propose(giulia, restart, :stays)
-        marco.send(Server.decisions.object(id, team.opened(restart), "No."))
-        marco.send(Server.decisions.dismiss(id, team.opened(restart)))
+        team.object(marco, restart, "No.")
+        team.dismiss(marco, restart)
       }
       :request(person, has_reason) => {
         reason = Reason { state: if has_reason { swinging } else { at_rest }, text: "It's bolted." }

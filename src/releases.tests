@@ -1,5 +1,5 @@
 // Scenes of reading a release.
-import calls { Edit, Seen }
+import calls { Edit }
 import csv
 import test_tabs { BrowserTab, css }
 import server/scenarios { kill }
@@ -49,7 +49,7 @@ test "a release is as it was, whatever happens to the sequence and its people" {
 
     team.rename(marco, swinging, "Swinging", "Clamping")
     team.settle(swinging, start, :stays, "Raise alarm 2010")
-    marco.send(Server.terms.remove(id, Seen.of(team.usage(swinging))))
+    team.remove(marco, swinging)
     marco.send(Server.terms.move(id, done, start))
     change = Edit.of(team.sheet().details, Details { name: "Homing", machine: "VM 1000" })
     _ = marco.send(Server.sequences.describe(id, change))

@@ -1,16 +1,13 @@
 // Scenes of requesting and signing a release, played through the page.
-import calls { Seen }
+import calls
 import test_tabs { BrowserTab, css }
 import server/scenarios { TestClient, becomes_true, wait }
 import ../share/outcomes { Answer, Place }
 import ./account { signed_in }
-import ./cells
 import ./changes { changes_in }
 import ./cutter { at_rest, done, ready_to_release, restart, start, swinging }
-import ./decisions
 import ./main { play }
 import ./people { invited }
-import ./proposals
 import ./releases
 import ./team { Team }
 
@@ -125,18 +122,16 @@ test "open proposals are counted, and are no part of the release" {
     team = ready_to_release()
     (id, elena) = (team.id, team.elena)
     _ = team.request(team.giulia)
-    alarm = Answer { outcome: :stays, note: "Raise alarm 2010" }
-    team.paolo.send(Server.proposals.propose(id, restart, alarm))
-    elena.send(Server.decisions.object(id, team.opened(restart, "paolo"), "No."))
+    team.propose(team.paolo, restart, :stays, "Raise alarm 2010")
+    team.object(elena, restart, "No.", "paolo")
     tab = open_request(team, team.marco)
     expect tab.texts(css(".obstacles li"))
       == ["An objection stands to what's agreed for “Start” in “Swinging”."]
 
-    objection = elena.send(Server.cells.open(id, restart)).objections[0].version
-    elena.send(Server.decisions.lift(id, Seen.of(objection), "It's harmless."))
+    team.lift(elena, restart)
     finishing = Place { state: swinging, event: done }
     team.propose(team.paolo, finishing, :stays)
-    elena.send(Server.decisions.object(id, team.opened(finishing, "paolo"), "It would be stuck."))
+    team.object(elena, finishing, "It would be stuck.", "paolo")
     expect becomes_true(15s, () => tab.has_text(css(".contents"), "2 proposals are open"))
     expect tab.count(css(".obstacles")) == 0
     tab.click("Sign release 1")

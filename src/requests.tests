@@ -1,11 +1,9 @@
 // Scenes of a request for a release, up to its signing.
-import calls { Edit, Seen }
+import calls { Edit }
 import server/scenarios
-import ../share/design { Details, Remark }
+import ../share/design { Details }
 import ./account { signed_in }
-import ./cells
 import ./cutter { at_rest, done, ready_to_release, restart, start, swinging }
-import ./decisions
 import ./main { play }
 import ./people
 import ./people { id_of, invited }
@@ -68,10 +66,10 @@ test "a blank, a flagged walk and a trap without a reason are each in the way" {
   play(() => {
     team = ready_to_release()
     (id, giulia) = (team.id, team.giulia)
-    door = giulia.send(Server.terms.add(id, :event, Wording { name: "Door opens" }))
+    door = team.add(:event, "Door opens")
     expect team.refusal()
       == "2 combinations are unanswered: “Door opens” in “At rest”, “Door opens” in “Swinging”."
-    giulia.send(Server.terms.remove(id, Seen.of(team.usage(door))))
+    team.remove(giulia, door)
 
     giulia.send(Server.walks.save(id, at_rest, [start, done], at_rest, "Round trip"))
     team.settle(swinging, done, :stays)
@@ -104,7 +102,7 @@ test "an objection is only in the way if it's to the outcome that's agreed there
     team = ready_to_release()
     is_agreed = each(true, false)
     team.propose(team.paolo, restart, if is_agreed { :stays } else { :goes_to(at_rest) })
-    team.elena.send(Server.decisions.object(team.id, team.opened(restart, "paolo"), "No."))
+    team.object(team.elena, restart, "No.", "paolo")
     if is_agreed {
       expect team.refusal() == "An objection stands to what's agreed for “Start” in “Swinging”."
     } else {
@@ -128,10 +126,10 @@ fn Team.touch(self, how: Touch) {
       @rename(@elena, swinging, "Clamping", "Swinging")
     }
     :set_rest => @elena.send(Server.terms.set_rest(id, swinging))
-    :remove => @elena.send(Server.terms.remove(id, Seen.of(@usage(done))))
+    :remove => @remove(@elena, done)
     :agree_again => {
       @propose(@giulia, restart, :stays)
-      @elena.send(Server.decisions.agree(id, @opened(restart)))
+      @agree(@elena, restart)
     }
     :take_back => @take_back(@elena, restart)
   }
@@ -155,12 +153,12 @@ test "it outlasts whatever leaves the design alone" {
     team = ready_to_release()
     (id, paolo) = (team.id, team.paolo)
     (shown, revision) = (team.shown_design(), team.request(team.giulia))
-    paolo.send(Server.cells.comment(id, restart, "Is it clamped?"))
+    team.comment(paolo, restart, "Is it clamped?")
     paolo.send(Server.terms.move(id, swinging, at_rest))
     paolo.send(Server.walks.save(id, at_rest, [start], swinging, "Start"))
     paolo.send(Server.sequences.set_archived(id, true))
     team.propose(paolo, restart, :goes_to(at_rest))
-    team.marco.send(Server.decisions.object(id, team.opened(restart, "paolo"), "No."))
+    team.object(team.marco, restart, "No.", "paolo")
 
     // These are saved unchanged, or belong to another sequence.
     details = team.sheet().details

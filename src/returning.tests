@@ -85,7 +85,7 @@ test "a tick that couldn't be stored lasts until the page is loaded again, and t
 test "what was stored and can't be read counts as forgotten" {
   play(() => {
     team = with_door_column()
-    tab = team.open(team.marco, "grid/{at_rest}/{door_opens}")
+    tab = team.open_cell(team.marco, door_in(at_rest))
     tab.click("Close")
     tab.store(:session, "visit /sequences/{team.id}/grid/{at_rest}/{door_opens}", "[]")
     tab.reload()

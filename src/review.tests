@@ -7,7 +7,6 @@ import ../share/design { Name }
 import ../share/outcomes { Outcome }
 import ../share/versions { Version }
 import ./account { signed_in }
-import ./cells
 import ./decisions
 import ./history { Deed }
 import ./main { play }
@@ -165,11 +164,9 @@ data Review {
   opened: Map<Text, Version> = Map(),
 }
 
-fn Review.cell(self) -> cells.Cell { @team.marco.send(Server.cells.open(@team.id, starting)) }
-
 // Returns whether the server accepts the step.
 fn Review.take_step(edit self, step: Step) -> Bool {
-  (id, cell) = (copy @team.id, @cell())
+  (id, cell) = (copy @team.id, @team.cell(starting))
   {
     match step {
       :write(author, choice) => {
@@ -252,7 +249,7 @@ fn compare(steps: [Step]) {
     for step in steps {
       expect review.take_step(step) == model.take_step(step)
 
-      cell = review.cell()
+      cell = team.cell(starting)
       expect cell.agreement?.answer.outcome == model.agreed.map(it => it.0.outcome())
       expect cell.history.map(line => (line.actor, line.deed)) == model.history
       expect cell.proposals.size == model.drafts.size

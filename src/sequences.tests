@@ -1,8 +1,7 @@
-import calls { Seen }
+import calls
 import test_tabs { css }
 import server/scenarios { TestClient, anonymous }
 import ./account { signed_in }
-import ./decisions
 import ./terms
 import ./main { play }
 import ./people { invited }
@@ -66,7 +65,7 @@ test "only an engineer changes the rest state or the machine while an outcome is
     for state in [swinging, at_rest] { team.giulia.send(Server.terms.set_rest(team.id, state)) }
     set_machine(team, team.giulia, "VM 900")
 
-    team.marco.send(Server.decisions.agree(team.id, team.opened(place)))
+    team.agree(team.marco, place)
     why = "This sequence has an agreed outcome, so only a mechanical engineer can change its"
     for person in [copy team.giulia, signed_in("admin")] {
       expect person.send(Server.terms.set_rest(team.id, swinging)) fails e
@@ -78,7 +77,7 @@ test "only an engineer changes the rest state or the machine while an outcome is
     set_machine(team, team.elena, "VM 1000")
     expect team.sheet().outline.rest == swinging and team.sheet().details.machine == "VM 1000"
 
-    team.elena.send(Server.decisions.take_back(team.id, place, Seen.of(1), "Unsafe."))
+    team.take_back(team.elena, place)
     team.giulia.send(Server.terms.set_rest(team.id, at_rest))
     set_machine(team, team.giulia, "VM 800")
   })

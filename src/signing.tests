@@ -1,15 +1,11 @@
 // Scenes of signing a request for a release.
-import calls { Seen }
+import calls
 import tasks
 import server/scenarios
-import ../share/outcomes { Answer }
 import ./account { signed_in }
-import ./cells
 import ./cutter { another_to_release, at_rest, done, ready_to_release, restart, start, swinging }
-import ./decisions
 import ./main { play }
 import ./people { id_of }
-import ./proposals
 import ./requests
 import ./terms
 
@@ -101,16 +97,14 @@ test "an objection to an agreed outcome leaves the request open, but nobody can 
   play(() => {
     team = ready_to_release()
     (id, revision) = (team.id, team.request(team.giulia))
-    alarm = Answer { outcome: :stays, note: "Raise alarm 2010" }
-    team.paolo.send(Server.proposals.propose(id, restart, alarm))
-    team.elena.send(Server.decisions.object(id, team.opened(restart, "paolo"), "No."))
+    team.propose(team.paolo, restart, :stays, "Raise alarm 2010")
+    team.object(team.elena, restart, "No.", "paolo")
     for engineer in [team.marco, team.elena] {
       expect team.sign(engineer, revision) fails e
         and e.message == "An objection stands to what's agreed for “Start” in “Swinging”."
     }
 
-    objection = team.elena.send(Server.cells.open(id, restart)).objections[0].version
-    team.elena.send(Server.decisions.lift(id, Seen.of(objection), "It's harmless."))
+    team.lift(team.elena, restart)
     expect team.sign(team.marco, revision) == 1
   })
 }
@@ -124,7 +118,7 @@ test "a request that has lapsed can't be signed, even once there's another just 
     expect team.sign(team.marco, first) fails e and e.kind is :not_found
     second = team.request(team.giulia)
     expect team.sign(team.marco, first) fails e and e.kind is :not_found
-    team.paolo.send(Server.cells.comment(team.id, restart, "Is it clamped?"))
+    team.comment(team.paolo, restart, "Is it clamped?")
     team.paolo.send(Server.terms.move(team.id, swinging, at_rest))
     expect team.sign(team.marco, second) == 1
   })

@@ -2,9 +2,7 @@ import calls { Edit }
 import csv
 import test_tabs { css }
 import server/scenarios
-import ../share/outcomes { Answer }
-import ./decisions
-import ./proposals
+import ../share/outcomes
 import ./main { play }
 import ./team { Team, at_rest, door_opens, starting, swinging }
 import ./terms { Wording }
@@ -58,11 +56,11 @@ test "an outcome is also given as it was proposed, while its target has another 
     team = Team()
     team.propose(team.giulia, opening, :goes_to(swinging))
     team.rename(team.marco, swinging, "Swinging", "Clamping")
-    team.marco.send(Server.decisions.agree(team.id, team.opened(opening)))
+    team.agree(team.marco, opening)
     (rows, earlier) = (rows_of(team), "“Door opens” in “At rest”: Goes to Swinging")
     expect rows.map(row => row[7])[..4] == ["As proposed", "", earlier, ""]
     expect rows[2][2] == "Goes to Clamping"
-    tab = team.open(team.giulia, "grid/{at_rest}/{door_opens}")
+    tab = team.open_cell(team.giulia, opening)
     expect tab.texts(css(".answer p")) == ["As proposed: {earlier}"]
 
     team.rename(team.marco, swinging, "Clamping", "Swinging")
@@ -90,10 +88,8 @@ test "an edit takes the names of its time, and saving it unchanged doesn't" with
     (team, is_edited) = (Team(), each(true, false))
     team.propose(team.giulia, opening, :stays)
     team.rename(team.giulia, door_opens, "Door opens", "Door closes")
-    retyped = Answer { outcome: :stays, note: if is_edited { "Slowly" } else { " " } }
-    change = Edit.of(Answer { outcome: :stays }, retyped)
-    _ = team.giulia.send(Server.proposals.revise(team.id, opening, change))
-    team.marco.send(Server.decisions.agree(team.id, team.opened(opening)))
+    team.revise(team.giulia, opening, :stays, if is_edited { "Slowly" } else { " " })
+    team.agree(team.marco, opening)
     expect rows_of(team)[2][7] == (if is_edited { "" } else { "“Door opens” in “At rest”: Stays" })
   })
 }

@@ -161,7 +161,7 @@ test "a combination's discussion says that its outcome went with its target" wit
   play(() => {
     team = Team()
     team.settle(at_rest, door_opens, :goes_to(swinging))
-    team.marco.send(Server.terms.remove(team.id, Seen.of(team.usage(swinging))))
+    team.remove(team.marco, swinging)
     tab = team.open(team.giulia, "grid/{at_rest}/{door_opens}")
     expect tab.is_visible("Unanswered. Nothing has been agreed.")
     expect tab.texts(css("aside li"))[2]

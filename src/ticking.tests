@@ -1,16 +1,12 @@
 // Plays generated work on a column while Marco has its list open, and compares his boxes and what
 // his presses agree with a plain model of NOTES.md.
-import calls { Edit, Seen }
 import test_tabs { BrowserTab, css }
 import server/scenarios { TestClient, wait }
 import ../share/design { Note }
-import ../share/outcomes { Answer }
 import ./column_screen { open_list, passed_over, press }
-import ./decisions
 import ./door
 import ./door { door_in, with_door_column }
 import ./main { play }
-import ./proposals
 import ./reading { Detour }
 import ./team { Team }
 
@@ -144,10 +140,8 @@ fn Played.take_step(edit self, step: Step) {
       note = Note.of("Draft {@drafts}") else panic("it's short")
       (person, place) = (@person(author.name), door_in(row.id))
       edit cell = @cells[Int(row)]
-      if cell.lines.get(author) is some(was) {
-        change =
-          Edit.of(Answer { outcome: :stays, note: was.note }, Answer { outcome: :stays, note })
-        _ = person.send(Server.proposals.revise(team.id, place, change))
+      if cell.lines.has(author) {
+        team.revise(person, place, :stays, note)
       } else {
         team.propose(person, place, :stays, note)
       }
@@ -162,11 +156,10 @@ fn Played.take_step(edit self, step: Step) {
       person = @person((@cells[Int(row)].objector else engineer).name)
       edit cell = @cells[Int(row)]
       if cell.objector.take() is not none {
-        shown = Seen.of(team.cell(place).objections[0].version)
-        person.send(Server.decisions.lift(team.id, shown, "It's been seen to."))
+        team.lift(person, place)
         for _, edit line in cell.lines { line.is_objected = false }
       } else if cell.lines.has(:giulia) {
-        person.send(Server.decisions.object(team.id, team.opened(place), "No."))
+        team.object(person, place, "No.")
         cell.objector = engineer
         cell.lines[:giulia].is_objected = true
       }
@@ -174,13 +167,13 @@ fn Played.take_step(edit self, step: Step) {
     :agree_in_cell(row, author) => {
       edit cell = @cells[Int(row)]
       if not cell.lines.has(author) or cell.objector == :marco { return }
-      team.elena.send(Server.decisions.agree(team.id, team.opened(door_in(row.id), author.name)))
+      team.agree(team.elena, door_in(row.id), author.name)
       cell.agree(author)
     }
     :take_back(row) => {
       place = door_in(row.id)
-      agreed = team.cell(place).agreement else return
-      team.elena.send(Server.decisions.take_back(team.id, place, Seen.of(agreed.revision), "No."))
+      if team.cell(place).agreement is none { return }
+      team.take_back(team.elena, place)
       edit cell = @cells[Int(row)]
       cell.agreed = none
       for _, edit line in cell.lines { line.is_passed_over = false }

@@ -2,7 +2,6 @@
 import test_tabs { BrowserTab, css }
 import server/scenarios { becomes_true }
 import ../share/outcomes { Place }
-import ./decisions
 import ./main { play }
 import ./people { invited }
 import ./team { Team, at_rest, change_asked, door_opens, swinging, unclamping }
@@ -55,7 +54,7 @@ test "a walk stops at a blank, even with a proposal there, and goes on once that
     expect position(tab) == "Unclamping"
     expect tab.has_text(css(".alert"), "Nothing has been agreed for “Door opens” in “Unclamping”")
 
-    team.marco.send(Server.decisions.agree(team.id, team.opened(blank)))
+    team.agree(team.marco, blank)
     expect becomes_true(15s, () => position(tab) == "Swinging") and tab.count(css(".alert")) == 0
   })
 }

@@ -1,7 +1,6 @@
-import calls { Seen }
+import calls
 import test_tabs { css }
 import server/scenarios { becomes_true }
-import ./decisions
 import ./main { play }
 import ./people { invited }
 import ./team { at_rest, change_asked, door_opens, starting, swinging, unclamping }
@@ -27,7 +26,7 @@ test "a saved walk becomes a finding when a later decision changes where it ends
 
     // The door is unanswered while unclamping, that state is now unreachable, and the walk is off.
     expect findings.texts(css("main nav .badge")) == ["3"]
-    team.marco.send(Server.decisions.take_back(team.id, starting, Seen.of(6), "Unsafe."))
+    team.take_back(team.marco, starting)
     expect becomes_true(
       15s,
       () => tab.is_visible("Now stops at step 1. It used to end in Swinging."),

@@ -1,23 +1,18 @@
 // Whatever has to be written is refused if none of it can be seen.
-import calls { Edit, Seen }
+import calls { Edit }
 import test_tabs { BrowserTab, css }
 import server/scenarios
 import ../share/design { Details, Name, Note, Remark }
-import ../share/outcomes { Answer }
 import ./account { UserName, signed_in }
-import ./cells
 import ./cutter
 import ./cutter { another_to_release, ready_to_release, restart }
-import ./decisions
-import ./door { at_rest, paused, start, start_in, with_door_column }
+import ./door { at_rest, paused, start_in, with_door_column }
 import ./likeness { Gap, Unseen, Word }
 import ./main { play }
 import ./people
-import ./proposals
 import ./requests
 import ./sequences
 import ./team { Team }
-import ./terms { Wording }
 import ./walks
 
 with scenarios, test_tabs
@@ -27,7 +22,7 @@ fn says(tab: BrowserTab, words: Str) -> Bool { tab.screen().contains(words) }
 test "a reason, a comment or a name that can't be seen is refused, and nothing is saved" {
   play(() => {
     team = with_door_column()
-    giulia = team.open(team.giulia, "grid/{paused}/{start}")
+    giulia = team.open_cell(team.giulia, start_in(paused))
     giulia.click("This can't happen here")
     giulia.type("Why can't it?", "\u{3164}")
     giulia.click("Propose")
@@ -37,11 +32,11 @@ test "a reason, a comment or a name that can't be seen is refused, and nothing i
     expect team.cell(start_in(paused)).proposals.map(it => Text(it.answer.note))
       == ["Door locked\u{200e}"]
 
-    marco = team.open(team.marco, "grid/{at_rest}/{start}")
+    marco = team.open_cell(team.marco, start_in(at_rest))
     marco.click("Object…")
     marco.type("What's wrong with it?", "\u{ad}")
     marco.click("Send objection")
-    paolo = team.open(team.paolo, "grid/{at_rest}/{start}")
+    paolo = team.open_cell(team.paolo, start_in(at_rest))
     paolo.type("Your comment", " \u{200e}")
     paolo.click("Comment")
     expect says(marco, "Write something") and says(paolo, "Write something")
@@ -77,24 +72,19 @@ type Field =
 // Sets up what the field needs, and sends it. Text that its type refuses never reaches the server.
 fn write(team: Team, field: Field, text: Str) -> Bool {
   (id, giulia, marco) = (team.id, team.giulia, team.marco)
-  (details, stays) = (team.sheet().details, Answer { outcome: :stays })
-  cannot = Answer { outcome: :cannot_happen, note: Note(text) }
+  details = team.sheet().details
   if field is :edited_reason | :objection | :lifting { team.propose(giulia, restart, :stays) }
   if field is :comment | :declining | :objection | :lifting | :taking_back {
     remark = Remark.of(text) else return false
     match field {
-      :comment => giulia.send(Server.cells.comment(id, restart, remark))
+      :comment => team.comment(giulia, restart, remark)
       :declining => marco.send(Server.requests.decline(id, team.request(giulia), remark))
-      :objection => marco.send(Server.decisions.object(id, team.opened(restart), remark))
+      :objection => team.object(marco, restart, remark)
       :lifting => {
-        marco.send(Server.decisions.object(id, team.opened(restart), "No."))
-        shown = marco.send(Server.cells.open(id, restart)).objections[0].version
-        marco.send(Server.decisions.lift(id, Seen.of(shown), remark))
+        team.object(marco, restart, "No.")
+        team.lift(marco, restart, remark)
       }
-      else => {
-        agreed = marco.send(Server.cells.open(id, restart)).agreement else panic("it's agreed")
-        marco.send(Server.decisions.take_back(id, restart, Seen.of(agreed.revision), remark))
-      }
+      else => team.take_back(marco, restart, remark)
     }
 
     return true
@@ -110,17 +100,13 @@ fn write(team: Team, field: Field, text: Str) -> Bool {
   match field {
     :walk_name =>
       giulia.send(Server.walks.save(id, cutter.at_rest, [cutter.start], cutter.swinging, name))
-    :new_reason => giulia.send(Server.proposals.propose(id, restart, cannot))
-    :edited_reason => {
-      _ = giulia.send(Server.proposals.revise(id, restart, Edit.of(stays, cannot)))
-    }
+    :new_reason => team.propose(giulia, restart, :cannot_happen, Note(text))
+    :edited_reason => team.revise(giulia, restart, :cannot_happen, Note(text))
     :new_name | :new_machine => { _ = giulia.send(Server.sequences.start(changed)) }
     :edited_name | :edited_machine => {
       _ = marco.send(Server.sequences.describe(id, Edit.of(details, changed)))
     }
-    :new_term => {
-      _ = giulia.send(Server.terms.add(id, :event, Wording { name }))
-    }
+    :new_term => { _ = team.add(:event, name) }
     :edited_term => team.rename(marco, cutter.swinging, "Swinging", name)
     else =>
       signed_in("admin").send(Server.people.invite(UserName(text), "ann@example.com", :reader))
