@@ -4,6 +4,7 @@ import csv
 import test_tabs { BrowserTab, css }
 import server/scenarios { TestClient, becomes_true, kill, wait }
 import ../share/design { Name, Note }
+import ./decisions
 import ./door {
   at_rest, clamping, door_in, door_opens, paused, start, start_in, swinging, with_door_column,
 }
@@ -203,6 +204,21 @@ test "it starts ticked again once it's edited, or its cell is unanswered" {
   })
 }
 
+test "a renaming, a comment and an edit that can't be seen all leave it passed over" {
+  play(() => {
+    (team, place) = (with_door_column(), door_in(swinging))
+    team.propose(team.paolo, place, :stays)
+    team.agree(team.marco, place)
+    team.rename(team.marco, swinging, "Swinging", "Turning")
+    team.comment(team.paolo, place, "Why not?")
+    team.revise(team.paolo, place, :stays, " ")
+
+    tab = open_list(team, team.elena)
+    expect lines(tab)[1] == "Turning | Stays {passed_over} | paolo | Goes to Paused Stop the arm"
+    expect ticked(tab) == ["At rest", "Clamping", "Paused"]
+  })
+}
+
 // Marco has ticked Giulia's line for "Swinging", and not Paolo's.
 fn with_choice(team: Team) -> BrowserTab {
   team.propose(team.paolo, door_in(swinging), :stays)
@@ -298,6 +314,24 @@ test "the screen names each ticked line that changed while the press was on its 
       "Paused: Stays, by giulia. It has been withdrawn, or has gone in some other way. The history says how.",
     ]
     expect team.agreed_places() == [door_in(swinging), door_in(clamping)] and ticked(tab).is_empty()
+  })
+}
+
+test "a press and Agree in the cell each have their own words for what a colleague has just agreed" {
+  play(() => {
+    (team, place) = (with_door_column(), door_in(at_rest))
+    (tab, late) = (open_list(team, team.marco), Server.decisions.agree(team.id, team.opened(place)))
+    tab.set_network(:late_request(10s), only: "decisions/agree_column")
+    tab.click("Agree to 4 proposals")
+    team.agree(team.elena, place)
+    tab.set_network(:ok)
+    wait(1m)
+    expect tab.texts(css(".report :is(b, li)")) == [
+      "3 proposals were agreed. 1 ticked line wasn't:",
+      "At rest: Stays, by giulia. It had already been agreed by elena.",
+    ]
+    expect team.marco.send(late) fails e
+      and e.message == "That proposal has just been agreed or withdrawn."
   })
 }
 

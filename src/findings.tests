@@ -2,6 +2,7 @@
 import test_tabs { css }
 import server/scenarios { becomes_true }
 import ../share/outcomes { Place }
+import ./door
 import ./main { play }
 import ./team { Team, at_rest, change_asked, door_opens, swinging, unclamping }
 import ./terms
@@ -85,6 +86,33 @@ test "states that only lead to each other are all unreachable" {
     expect team.open(team.marco, "findings").texts(css("#unreachable li > div")) == [
       "Unclamping No agreed outcome leads here.",
       "Swinging Only other unreachable states lead here.",
+    ]
+  })
+}
+
+test "a state that's cut off both ways is a finding twice, and needs one reason" {
+  play(() => {
+    team = door.with_door_column()
+    team.propose(team.giulia, door.start_in(door.swinging), :goes_to(door.at_rest))
+    for state in [door.clamping, door.paused] {
+      team.propose(team.giulia, door.start_in(state), :stays)
+    }
+
+    for proposed in team.sheet().proposed { team.agree(team.marco, proposed.place) }
+
+    tab = team.open(team.giulia, "findings")
+    expect tab.texts(css("#no-way-back li > div")) == [
+      "Clamping It can't be reached yet either.",
+      "Paused The machine gets stuck here after: Start → Door opens",
+    ]
+    expect tab.texts(css("#unreachable b")) == ["Clamping"]
+    expect tab.texts(css("main nav .badge")) == ["3"]
+    tab.visit("/")
+    expect tab.texts(css("tbody td"))[2..4] == ["8 of 8", "2 with no way back 1 unreachable"]
+    tab.visit("/sequences/{team.id}/releases/request")
+    expect tab.texts(css("form label"))[1..] == [
+      "“Clamping” is unreachable and has no way back. Why is that right?",
+      "“Paused” has no way back. Why is that right?",
     ]
   })
 }

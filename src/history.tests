@@ -2,6 +2,7 @@ import calls { Edit }
 import test_tabs { css }
 import server/scenarios
 import ../share/design { Details }
+import ./door { at_rest, door_in, with_door_column }
 import ./main { play }
 import ./sequences
 import ./team { Team }
@@ -33,5 +34,18 @@ test "the history says who did what, newest first, and can be searched" with tes
     late = Edit.of(details, Details { ..details, machine: "VM 900" })
     expect giulia.send(Server.sequences.describe(id, late)) fails e
       and e.code == "changed_elsewhere"
+  })
+}
+
+test "a later page of a filtered history is the same after a reload" with test_tabs {
+  play(() => {
+    team = with_door_column()
+    for n in 1..=30 { team.comment(team.paolo, door_in(at_rest), "Point {n}") }
+    tab = team.open(team.marco, "history?filter=deed:commented")
+    tab.click("Next page")
+    oldest: List<Text> = ["Point 5", "Point 4", "Point 3", "Point 2", "Point 1"]
+    expect tab.texts(css("tbody td:nth-child(3)")) == oldest
+    tab.reload()
+    expect tab.texts(css("tbody td:nth-child(3)")) == oldest
   })
 }

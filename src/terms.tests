@@ -1,6 +1,7 @@
 import test_tabs { BrowserTab, css }
 import server/scenarios
 import ../share/outcomes { Place }
+import ./door
 import ./likeness { Typed }
 import ./main { play }
 import ./people { invited }
@@ -49,6 +50,26 @@ test "nor with an extra space between its words" with test_tabs {
     tab.type("New event", "Door  opens")
     tab.click("Add event")
     expect listed(tab, "Events") == ["Change asked", "Door opens"]
+  })
+}
+
+test "a new name has to be visible, and is compared and saved without its outer spaces"
+    with test_tabs {
+  play(() => {
+    team = door.with_door_column()
+    tab = team.open(team.giulia, "outline")
+    for (typed, refusal) in [
+      ("\u{3164}", "Enter a name."),
+      (" swin\u{ad}ging ", "“swin\u{ad}ging” is already in this list."),
+      ("  Parked ", ""),
+    ] {
+      tab.type("New state", typed)
+      tab.click("Add state")
+      expect tab.texts(css(".field-error")).join("") == refusal
+    }
+
+    expect team.sheet().outline.states.map(it => it.name)
+      == ["At rest", "Swinging", "Clamping", "Paused", "Parked"]
   })
 }
 
@@ -166,5 +187,27 @@ test "a combination's discussion says that its outcome went with its target" wit
     expect tab.is_visible("Unanswered. Nothing has been agreed.")
     expect tab.texts(css("aside li"))[2]
       == "marco took back an agreement · now Goes to Swinging, since “Swinging” was removed"
+  })
+}
+
+test "a removal ends a cell's proposal, its objection and its agreement, in that order"
+    with test_tabs {
+  play(() => {
+    (team, place) = (door.with_door_column(), door.start_in(door.at_rest))
+    team.agree(team.marco, place)
+    team.propose(team.paolo, place, :goes_to(door.swinging), "Slowly")
+    team.object(team.elena, place, "The arm hits the door", "paolo")
+    tab = team.open(team.marco, "outline")
+    tab.click("Change Swinging")
+    tab.click("Remove…")
+    expect tab.is_visible("1 agreed outcome, 2 proposals and 1 objection will go with it.")
+    tab.click("Remove")
+
+    since = "Goes to Swinging, since “Swinging” was removed"
+    expect team.cell(place).history[4..].map(it => "{it.actor} {it.deed.name}: {it.detail}") == [
+      "marco withdrew: {since}",
+      "marco lifted: elena's objection to {since}",
+      "marco took_back: {since}",
+    ]
   })
 }
