@@ -1,5 +1,5 @@
 """What the scripts use to start the built server and call it."""
-import http.client, json, os, re, subprocess, time
+import contextlib, http.client, json, os, pathlib, re, subprocess, tarfile, time
 
 SIZE = 50  # the most states, and the most events
 PORT = int(os.environ["PORT"])
@@ -17,15 +17,29 @@ def wait_for(what, find):
     raise SystemExit(f"gave up waiting for {what}")
 
 
-def start_server():
-    log = open("server.log", "a")
-    return subprocess.Popen([os.environ["PROGRAM"]], env=os.environ | SETTINGS, stdout=log, stderr=log)
-
-
 def is_up():
     connection = http.client.HTTPConnection("127.0.0.1", PORT)
     connection.request("GET", "/healthz")
     return connection.getresponse().status == 200
+
+
+@contextlib.contextmanager
+def running_server():
+    """Ends by killing the server, so a second one starts as it would after a crash."""
+    with open("server.log", "a") as log:
+        server = subprocess.Popen([os.environ["PROGRAM"]], env=os.environ | SETTINGS, stdout=log, stderr=log)
+    try:
+        wait_for("the server", is_up)
+        yield
+    finally:
+        server.kill()
+        server.wait()
+
+
+def unpack_data(archive):
+    """Gives the server data that an earlier version of the app saved."""
+    os.mkdir("data", 0o700)
+    tarfile.open(pathlib.Path(__file__).with_name(archive)).extractall()
 
 
 class Person:

@@ -2,7 +2,7 @@
 """Fills the largest grid that's allowed through the built server, and reads it back after a restart.
 Then it objects to an outcome in every cell, and to every outcome in one.
 Last, it reviews a combination whose discussion is larger than the memory that one request may use."""
-from driver import SIZE, Person, fill_grid, invite, is_up, start_server, timed, wait_for
+from driver import SIZE, Person, fill_grid, invite, running_server, timed
 
 COMMENTS = 70_000  # of 4 KB each
 
@@ -42,16 +42,11 @@ def review_long_discussion(admin, engineer):
     timed(engineer, "decisions/take_back", id=id, place=place, revision=revision, reason="Unsafe.")
 
 
-server = start_server()
-try:
-    wait_for("the server", is_up)
+with running_server():
     admin = Person("admin@example.com")
     id = fill_grid(admin, invite(admin, "Marco", "engineer"), "n" * 500)
 
-    server.kill()
-    server.wait()
-    server = start_server()
-    wait_for("the server", is_up)
+with running_server():
     engineer = Person("marco@example.com")
     [summary] = timed(engineer, "sequences/list")
     assert (summary["agreed"], summary["unreachable"], summary["no_way_back"]) == (SIZE**2, 0, 1), summary
@@ -72,6 +67,3 @@ try:
     admin = Person("admin@example.com")
     object_everywhere(admin, engineer, id)
     review_long_discussion(admin, engineer)
-finally:
-    server.kill()
-    server.wait()

@@ -1,7 +1,7 @@
 #!/usr/bin/env python3
 """Agrees the largest grid that's allowed a column at a time through the built server, with the longest names and notes.
 Every cell has a rival, which a second press is refused. Then it reads the grid back after a restart."""
-from driver import SIZE, Person, invite, is_up, start_server, timed, wait_for
+from driver import SIZE, Person, invite, running_server, timed
 
 NOTE = "🔧" * 500
 
@@ -19,9 +19,7 @@ def propose_everywhere(people):
     return id, events
 
 
-server = start_server()
-try:
-    wait_for("the server", is_up)
+with running_server():
     admin = Person("admin@example.com")
     engineer = invite(admin, "Marco", "engineer")
     id, events = propose_everywhere([admin, invite(admin, "Paolo", "programmer")])
@@ -36,10 +34,7 @@ try:
         tally = call(engineer, "decisions/agree_column", ticked=versions[1::2], **shown)
         assert (tally["agreed"], len(tally["refused"])) == ([], SIZE), tally
 
-    server.kill()
-    server.wait()
-    server = start_server()
-    wait_for("the server", is_up)
+with running_server():
     engineer = Person("marco@example.com")
     [summary] = engineer.call("sequences/list")
     assert (summary["agreed"], summary["to_review"]) == (SIZE**2, SIZE**2), summary
@@ -47,6 +42,3 @@ try:
     lines = timed(engineer, "columns/open", id=id, event_id=events[0])["lines"]
     assert [line["replaces"]["note"] for line in lines] == [NOTE] * SIZE
     assert all(line["is_passed_over"] for line in lines)
-finally:
-    server.kill()
-    server.wait()

@@ -1,7 +1,7 @@
 #!/usr/bin/env python3
 """Releases the largest grid that's allowed through the built server, with the longest note on every outcome.
 Then it changes them all and releases it again, and reads and compares the two after a restart."""
-from driver import SIZE, Person, fill_grid, invite, is_up, settle, start_server, timed, wait_for
+from driver import SIZE, Person, fill_grid, invite, running_server, settle, timed
 
 
 def release(admin, engineer, id):
@@ -16,9 +16,7 @@ def count_changes(person, id, to):
     return len(timed(person, "releases/compare", **{"id": id, "from": 1, "to": to})["changes"])
 
 
-server = start_server()
-try:
-    wait_for("the server", is_up)
+with running_server():
     admin = Person("admin@example.com")
     engineer = invite(admin, "Marco", "engineer")
     id = fill_grid(admin, engineer, "🔧" * 500)
@@ -33,16 +31,10 @@ try:
     assert count_changes(engineer, id, None) == SIZE**2
     assert release(admin, engineer, id) == 2
 
-    server.kill()
-    server.wait()
-    server = start_server()
-    wait_for("the server", is_up)
+with running_server():
     engineer = Person("marco@example.com")
     assert timed(engineer, "spreadsheet/agreed_behavior", id=id, release=1) == file
     assert [len(it["reasons"]) for it in timed(engineer, "releases/list", id=id)] == [SIZE - 1, 1]
     assert len(timed(engineer, "releases/open", id=id, number=2)["design"]["agreed"]) == SIZE**2
     assert count_changes(engineer, id, 2) == SIZE**2
     assert not timed(engineer, "sequences/list")[0]["release"]["has_changed"]
-finally:
-    server.kill()
-    server.wait()

@@ -10,16 +10,12 @@ Marco agreed to Giulia's proposals for "Door opens" in three states, and Paolo h
 - Clamping: it was open by then, and he has edited it since.
 - Paused: he made it since.
 """
-import os, pathlib, tarfile
-from driver import Person, is_up, start_server, wait_for
+from driver import Person, running_server, unpack_data
 
 AT_REST, PAUSED, START, DOOR_OPENS = 1, 4, 5, 6
 
-os.mkdir("data", 0o700)
-tarfile.open(pathlib.Path(__file__).with_name("before_visible_text.tar.gz")).extractall()
-server = start_server()
-try:
-    wait_for("the server", is_up)
+unpack_data("before_visible_text.tar.gz")
+with running_server():
     giulia, marco = Person("giulia@example.com"), Person("marco@example.com")
     [summary] = giulia.call("sequences/list")
     id, details = summary["id"], summary["details"]
@@ -44,6 +40,3 @@ try:
     assert details == {"name": "Cutter change", "machine": "\u00ad", "purpose": "Swaps the cutter"}, details
     [walk] = giulia.call("sequences/sheet", id=id)["walks"]
     giulia.call("walks/remove", id=id, walk_id=walk["id"])
-finally:
-    server.kill()
-    server.wait()

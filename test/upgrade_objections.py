@@ -7,8 +7,7 @@ Giulia had proposed "Goes to Swinging" for each of four events in "At rest":
 - Power fails: Elena objected, and Giulia cleared that by withdrawing it and proposing it again.
 - Change asked: Marco agreed.
 """
-import os, pathlib, tarfile
-from driver import Person, is_up, start_server, wait_for
+from driver import Person, running_server, unpack_data
 
 SWINGING, DOOR_OPENS, AIR_FAILS, POWER_FAILS, CHANGE_ASKED = 2, 3, 4, 5, 6
 
@@ -25,11 +24,8 @@ def decidable(person, event):
     return [it for it in cell(person, event)["proposals"] if not it.get("refusal")]
 
 
-os.mkdir("data", 0o700)
-tarfile.open(pathlib.Path(__file__).with_name("before_lasting_objections.tar.gz")).extractall()
-server = start_server()
-try:
-    wait_for("the server", is_up)
+unpack_data("before_lasting_objections.tar.gz")
+with running_server():
     giulia, elena, marco = (Person(f"{name}@example.com") for name in ("giulia", "elena", "marco"))
     [summary] = giulia.call("sequences/list")
     id = summary["id"]
@@ -51,13 +47,8 @@ try:
     # One that has been lifted doesn't come back at the next start.
     [objection] = cell(elena, DOOR_OPENS)["objections"]
     elena.call("decisions/lift", id=id, shown=objection["version"], reason="The guard covers it")
-    server.kill()
-    server.wait()
-    server = start_server()
-    wait_for("the server", is_up)
+
+with running_server():
     marco = Person("marco@example.com")
     assert objections(marco, DOOR_OPENS) == [] and len(decidable(marco, DOOR_OPENS)) == 2
     assert len(objections(marco, AIR_FAILS)) == 2
-finally:
-    server.kill()
-    server.wait()
