@@ -1,8 +1,10 @@
 // What the server saves, and the rules that it follows. Rows are held in memory, and each change is
 // synced to a log on disk before the reply is sent.
-part release_rules
-part rules
-part specs
+part state/queries
+part state/release_rules
+part state/rows
+part state/rules
+part state/specs
 
 import server/members
 import server/saved_state
@@ -15,169 +17,6 @@ import ./account { name_of }
 import ./readiness
 import ./roles
 import ./roles { Role }
-
-// A form shows the message that follows each `where`.
-pub type UserName = Text
-  where not it.is_blank() and it.char_count() <= 100, "Enter a name of up to 100 characters."
-
-pub data Sequence {
-  details: Details,
-  outline: Outline,
-  next_term_id: Int,
-  is_archived: Bool = false,
-}
-
-pub fn Sequence.new(details: Details) -> Sequence {
-  outline = Outline { states: [Term { id: 1, name: "At rest" }], events: [], rest: 1 }
-  Sequence { details, outline, next_term_id: 2 }
-}
-
-pub fn Sequence.with_terms(self, kind: Kind, terms: [Term]) -> Sequence {
-  Sequence { ..self, outline: @outline.with_terms(kind, terms) }
-}
-
-// A proposal is keyed by its sequence, its place and its author's id.
-pub type ProposalKey = (Text, Place, Text)
-
-// Each edit gets a new `revision`, which no other proposal has ever had. `names` are those of
-// its last edit, and are none if that was before they were kept.
-pub data Proposal {
-  answer: Answer,
-  revision: Int,
-  at: Moment,
-  names: Names? = none,
-
-  // An objection used to be kept on its proposal. Only `carry_objections_over` uses this now.
-  old_objection: OldObjection? = none,
-}
-
-pub Proposal is store.Row { old_objection as "objection" }
-
-pub data OldObjection { engineer_id: Text, reason: SavedRemark }
-
-// An outcome as part of a key, which can't hold a variant. These numbers are saved.
-pub data OutcomeKey { kind: Int, target: Int = 0 }
-
-pub OutcomeKey is Ordered
-
-pub fn OutcomeKey.new(outcome: Outcome) -> OutcomeKey {
-  claim result.outcome() == outcome
-
-  match outcome {
-    :goes_to(target) => OutcomeKey { kind: 0, target }
-    :stays => OutcomeKey { kind: 1 }
-    :cannot_happen => OutcomeKey { kind: 2 }
-  }
-}
-
-pub fn OutcomeKey.outcome(self) -> Outcome {
-  match @kind {
-    0 => :goes_to(@target)
-    1 => :stays
-    else => :cannot_happen
-  }
-}
-
-// An objection is keyed by its sequence, its place, its outcome and its engineer's id.
-pub type ObjectionKey = (Text, Place, OutcomeKey, Text)
-
-// It gets a new `revision` each time that it's made. `objected_to` has the revisions of the
-// proposals that its engineer objected to, so a proposal that's edited is no longer among them.
-pub data Objection { reason: Text, revision: Int, objected_to: List<Int> }
-
-// An agreement is keyed by its sequence and its place, so a combination can't have two.
-pub type AgreementKey = (Text, Place)
-
-pub data Agreement {
-  answer: Answer,
-  revision: Int,
-  author_id: Text,
-  engineer_id: Text,
-  at: Moment,
-  names: Names? = none,
-}
-
-// The outcome under the names that its author saw, or none if nothing is known to have been
-// renamed.
-pub fn Agreement.as_proposed(self, outline: Outline, place: Place) -> Text? {
-  claim (result is none)
-    == (@names is none or @names == outcomes.names(outline, place, @answer.outcome))
-  claim if result is some(words) and @names is some(it) {
-    words.starts_with("“{it.event}” in “{it.state}”: ")
-      and if @answer.outcome is :goes_to(_) { words.ends_with("Goes to {it.target}") }
-  }
-
-  (earlier, outcome) = (try @names, @answer.outcome)
-  if earlier == outcomes.names(outline, place, outcome) { return none }
-  words = if outcome is :goes_to(_) { "Goes to {earlier.target}" } else { outcome.words(outline) }
-  "“{earlier.event}” in “{earlier.state}”: {words}"
-}
-
-// `ending` is the state that it ended in when it was saved.
-pub data Walk { name: Name, start: Int, events: List<Int>, ending: Int }
-
-// A request for a release has the design that it's for, and a `revision` that no other has had.
-pub data ReleaseRequest {
-  revision: Int,
-  author_id: Text,
-  author: Text,
-  at: Moment,
-  note: Note,
-  reasons: List<Reason>,
-  design: Snapshot,
-}
-
-// A release is keyed by its sequence and its number. It keeps the request that was signed.
-pub data Release { request: ReleaseRequest, engineer_id: Text, engineer: Text, at: Moment }
-
-pub type Deed =
-  | started
-  | described
-  | archived
-  | restored
-  | added
-  | reworded
-  | made_rest
-  | removed
-  | proposed
-  | revised
-  | withdrew
-  | agreed
-  | objected
-  | lifted
-  | dismissed
-  | took_back
-  | commented
-  | requested
-  | withdrew_request
-  | declined
-  | lapsed
-  | signed
-
-// An entry in a sequence's history. It has the names as they were at the time.
-pub data Entry {
-  at: Moment,
-  actor_id: Text,
-  deed: Deed,
-  subject: Text,
-  detail: Text,
-  place: Place? = none,
-}
-
-pub data EntryIndexes {
-  place: store.Index<(Text, Place)>,
-  agreed: store.Index<AgreementKey>,
-  written: store.Index<ProposalKey>,  // when a proposal was made or edited
-}
-
-pub EntryIndexes is store.Indexes<(Text, Text), Entry> {
-  fn add_keys(edit self, key: (Text, Text), entry: Entry) {
-    place = entry.place else return
-    @place.add((key.0, place))
-    if entry.deed is :agreed { @agreed.add((key.0, place)) }
-    if entry.deed is :proposed | :revised { @written.add((key.0, place, entry.actor_id)) }
-  }
-}
 
 // Everyone who is signed in may see all of these rows.
 pub type State {
@@ -199,165 +38,6 @@ pub type State {
 }
 
 pub State is store.Tables
-
-pub fn State.proposals_in(self, id: Str) -> List<(ProposalKey, Proposal)> {
-  claim every (key, proposal) in result { key.0 == id and @proposals.row(key) == proposal }
-  claim every key: ProposalKey {
-    if key.0 == id and @proposals.row(key) is not none {
-      any row in result { row.0 == key }
-    }
-  }
-
-  @proposals.all().under(id).to_list()
-}
-
-pub fn State.proposals_at(self, id: Str, place: Place) -> List<(ProposalKey, Proposal)> {
-  claim every (key, proposal) in result {
-    key.0 == id and key.1 == place and @proposals.row(key) == proposal
-  }
-
-  claim every key: ProposalKey {
-    if key.0 == id and key.1 == place and @proposals.row(key) is not none {
-      any row in result { row.0 == key }
-    }
-  }
-
-  @proposals.all().under((id, place)).to_list()
-}
-
-// Whether a proposal here was made or edited after the one with this revision.
-pub fn State.has_newer(self, id: Str, place: Place, revision: Int) -> Bool {
-  claim result == any author_id: Text {
-    @proposals.row((id, place, author_id)) is some(it) and it.revision > revision
-  }
-
-  @proposals_at(id, place).any(((_, it)) => it.revision > revision)
-}
-
-// Whether this proposal was already open when its cell's present outcome was agreed, and hasn't
-// been edited since. The history's order says so exactly, where two times may be equal or out of
-// order.
-pub fn State.is_passed_over(self, key: ProposalKey) -> Bool {
-  claim result == @was_agreed_since(key)
-
-  if not @agreements.has((key.0, key.1)) { return false }
-  agreed = @history.all_with_key(it => it.agreed, (key.0, key.1)).keys()
-  written = @history.all_with_key(it => it.written, key).keys()
-  prove every at: (Text, Text) { agreed.has(at) == @records_agreeing(at, key.0, key.1) }
-  prove every at: (Text, Text) { written.has(at) == @records_writing(at, key) }
-  agreed.map(it => copy it.1).max() is some(latest) and written.all(it => it.1 < latest)
-}
-
-pub fn State.objections_in(self, id: Str) -> List<ObjectionKey> {
-  claim every key: ObjectionKey {
-    result.has(key) == (key.0 == id and @objections.row(key) is not none)
-  }
-
-  claim every key in result { key.0 == id and @objections.row(key) is not none }
-
-  @objections.all().under(id).keys()
-}
-
-// The ids of the engineers who object to this outcome here. If there are any, it's *held*.
-pub fn State.objectors(self, id: Str, place: Place, outcome: Outcome) -> List<Text> {
-  claim every engineer_id: Text {
-    result.has(engineer_id) == @objects(engineer_id, id, place, outcome)
-  }
-
-  @objections.all().under((id, place, OutcomeKey(outcome))).keys().map(key => key.3)
-}
-
-// Whether a standing objection was made to this proposal as it now reads.
-pub fn State.is_objected(self, id: Str, place: Place, proposal: Proposal) -> Bool {
-  claim result == any engineer_id: Text {
-    @objections.row((id, place, OutcomeKey(proposal.answer.outcome), engineer_id)) is some(it)
-      and it.objected_to.has(proposal.revision)
-  }
-
-  outcome = proposal.answer.outcome
-  @objectors(id, place, outcome).any(engineer_id => {
-    @objections.get((id, place, OutcomeKey(outcome), engineer_id)) is some(objection)
-      and objection.objected_to.has(proposal.revision)
-  })
-}
-
-// Whether a proposal that this objection was made to is still open and unedited.
-pub fn State.is_in_dispute(self, key: ObjectionKey) -> Bool {
-  claim result == @has_open(key, @objections.row(key))
-
-  objection = @objections.get(key) else return false
-  @proposals_at(key.0, key.1).any(((_, proposal)) => objection.objected_to.has(proposal.revision))
-}
-
-pub fn State.agreements_in(self, id: Str) -> List<(AgreementKey, Agreement)> {
-  claim every (key, agreement) in result { key.0 == id and @agreements.row(key) == agreement }
-  claim every key: AgreementKey {
-    if key.0 == id and @agreements.row(key) is not none {
-      any row in result { row.0 == key }
-    }
-  }
-
-  claim result.all_distinct(row => row.0)
-
-  @agreements.all().under(id).to_list()
-}
-
-pub fn State.walks_in(self, id: Str) -> List<((Text, Text), Walk)> {
-  claim every (key, walk) in result { key.0 == id and @walks.row(key) == walk }
-  claim every key: (Text, Text) {
-    if key.0 == id and @walks.row(key) is not none {
-      any row in result { row.0 == key }
-    }
-  }
-
-  @walks.all().under(id).to_list()
-}
-
-pub fn State.has_agreements(self, id: Str) -> Bool {
-  claim result == any place: Place { @agreements.row((id, place)) is not none }
-
-  @agreements.count_under(id) > 0
-}
-
-// This goes up whenever the design is edited or an agreement is made or goes, and never comes down.
-pub fn State.edit_count(self, id: Str) -> Int { @edit_counts.get(id) else 0 }
-
-pub fn State.latest_release(self, id: Str) -> Int? {
-  claim if result is some(latest) { @releases.row((id, latest)) is not none }
-  claim every number: Int {
-    if @releases.row((id, number)) is not none { result is some(latest) and number <= latest }
-  }
-
-  @releases.all().under(id).keys().map(key => key.1).max()
-}
-
-pub fn State.next_release(self, id: Str) -> Int { (@latest_release(id) else 0) + 1 }
-
-// The design as it stands, or none if there's no such sequence.
-pub fn State.working_copy(self, id: Str) -> Snapshot? {
-  claim if result is some(design) { @has_design(id, design) } else { @sequences.row(id) is none }
-
-  Sequence { details, outline, .. } = try @sequences.get(id)
-  rows = @agreements_in(id)
-  var agreed = Map<Place, Settled>()
-  for done, (key, it) in rows {
-    invariant every place: Place {
-      agreed.has(place) == any row in rows[..done] { row.0.1 == place }
-    }
-
-    invariant every place, settled in agreed { @has_settled(id, outline, place, settled) }
-
-    agreed[key.1] = Settled {
-      answer: it.answer,
-      author: name_of(self, it.author_id),
-      engineer: name_of(self, it.engineer_id),
-      at: it.at,
-      as_proposed: it.as_proposed(outline, key.1),
-    }
-  }
-
-  Snapshot { details, outline, agreed }
-}
 
 // This is the only way for another module to write an agreement, and main.stet says who may use it.
 pub fn State.put_agreement(edit self, key: AgreementKey, agreement: Agreement) {
