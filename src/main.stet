@@ -11,7 +11,6 @@ import server/compression
 import server/config
 import server/earlier_pages
 import server/http
-import server/rules
 import server/saved_state
 import ./decisions
 import ./people
@@ -39,7 +38,7 @@ fn main() {
     // After a deploy, a returning visitor then downloads only what has changed in the scripts.
     earlier_pages.remember(edit page, database.upload_folder().path)
     people.add_first_admin()
-    carry_objections_over()
+    state.upgrade_old_objections()
 
     // Up to four cores serve requests. They share what's provided above, and each has its own
     // copy of anything that's created inside this call (stet doc SERVICE.cores).
@@ -61,15 +60,4 @@ fn main() {
       )
     })
   }
-}
-
-// An earlier release kept each objection on its proposal. There may be too many for one change.
-fn carry_objections_over() {
-  if database.state().has_carried_objections { return }
-  proposals = database.state().proposals.all().keys()
-  for keys in proposals.chunks(1_000) {
-    database.change(rules.no_caller(), (db, _) => db.carry_objections_over(keys))
-  }
-
-  database.change(rules.no_caller(), (db, _) => db.finish_carrying())
 }

@@ -1,5 +1,6 @@
 // What the server saves, and the rules that it follows. Rows are held in memory, and each change is
 // synced to a log on disk before the reply is sent.
+part state/old_objections
 part state/queries
 part state/release_rules
 part state/rows
@@ -7,6 +8,7 @@ part state/rules
 part state/specs
 
 import server/members
+import server/rules
 import server/saved_state
 import server/store
 import ../share/behavior { Behavior }
@@ -31,7 +33,7 @@ pub type State {
   pub readonly releases: store.Table<(Text, Int), Release> = store.Table(),
   pub edit_counts: store.Table<Text, Int> = store.Table(),  // by sequence
   pub last_revision: Int = 0,
-  pub readonly has_carried_objections: Bool = false,
+  has_carried_objections: Bool = false,  // See state/old_objections.stet.
 
   // By sequence and then id, so each sequence's entries are in order.
   pub history: store.Table<(Text, Text), Entry, store.InMemory, EntryIndexes> = store.Table(),
@@ -50,32 +52,6 @@ pub fn State.add_release(edit self, id: Str, number: Int, release: Release) {
 }
 
 pub fn State.remove_agreement(edit self, key: AgreementKey) { @agreements.remove(key) }
-
-// Makes the objections that an earlier release kept on these proposals into standing ones. If an
-// engineer had objected to one outcome twice, their objection has both reasons.
-pub fn State.carry_objections_over(edit self, keys: [ProposalKey]) {
-  claim @has_carried_objections or every key in keys { @stands_for_old_objection(key) }
-  claim @adds_only_old_objections(old self)
-
-  if @has_carried_objections { return }
-  for done, key in keys {
-    invariant every earlier in keys[..done] { @stands_for_old_objection(earlier) }
-    invariant @adds_only_old_objections(old self)
-
-    proposal = @proposals.get(key) else continue
-    OldObjection { engineer_id, reason } = proposal.old_objection else continue
-    to: ObjectionKey = (key.0, key.1, OutcomeKey(proposal.answer.outcome), engineer_id)
-    var objection = @objections.get(to)
-      else Objection { reason, revision: proposal.revision, objected_to: [] }
-    if objection.objected_to.has(proposal.revision) { continue }  // by a start that was cut short
-    if objection.reason != reason { objection.reason.add("\n{reason}") }
-    objection.objected_to.push(proposal.revision)
-    @objections.put(to, objection)
-  }
-}
-
-// After this, an old objection that has ended can't come back.
-pub fn State.finish_carrying(edit self) { @has_carried_objections = true }
 
 pub const database = saved_state.Database<State>.new()
 

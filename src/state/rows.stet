@@ -32,13 +32,11 @@ pub data Proposal {
   at: Moment,
   names: Names? = none,
 
-  // An objection used to be kept on its proposal. Only `carry_objections_over` uses this now.
+  // An objection used to be kept on its proposal. Only old_objections.stet uses this now.
   old_objection: OldObjection? = none,
 }
 
 pub Proposal is store.Row { old_objection as "objection" }
-
-pub data OldObjection { engineer_id: Text, reason: SavedRemark }
 
 // An outcome as part of a key, which can't hold a variant. These numbers are saved.
 pub data OutcomeKey { kind: Int, target: Int = 0 }

@@ -43,21 +43,6 @@ fn objections_are_own(before: State, after: State, user_id: Str) -> Bool {
   })
 }
 
-// The first start saves the objections that an earlier release kept on proposals, for their
-// engineers.
-fn is_carried_over(before: State, after: State, key: ObjectionKey) -> Bool {
-  claim result
-    == (not before.has_carried_objections
-      and after.objections.row(key) is not none
-      and before.had_objection(key))
-
-  not before.has_carried_objections
-    and after.objections.has(key)
-    and before.proposals_at(key.0, key.1).any(((_, it)) => {
-      it.old_objection?.engineer_id == key.3 and OutcomeKey(it.answer.outcome) == key.2
-    })
-}
-
 fn objections_hold(before: State, after: State, user_id: Str) -> Bool {
   after.agreements.all_changes(before.agreements, (key, _, new_agreement) => {
     agreement = new_agreement else return true

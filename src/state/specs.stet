@@ -74,32 +74,6 @@ spec fn State.records_writing(self, at: (Text, Text), key: ProposalKey) -> Bool 
     and entry.deed is :proposed | :revised
 }
 
-// If this proposal had an objection on it, that now stands, and the proposal waits for its author.
-spec fn State.stands_for_old_objection(self, key: ProposalKey) -> Bool {
-  if @proposals.row(key) is some(proposal) and proposal.old_objection is some(earlier) {
-    @objections.row((key.0, key.1, OutcomeKey(proposal.answer.outcome), earlier.engineer_id))
-        is some(standing)
-      and standing.objected_to.has(proposal.revision)
-  }
-}
-
-spec fn State.adds_only_old_objections(self, earlier: State) -> Bool {
-  every key: ObjectionKey {
-    @objections.row(key) == earlier.objections.row(key)
-      or (not earlier.has_carried_objections
-        and @objections.row(key) is not none
-        and earlier.had_objection(key))
-  }
-}
-
-spec fn State.had_objection(self, key: ObjectionKey) -> Bool {
-  any author_id: Text {
-    @proposals.row((key.0, key.1, author_id)) is some(proposal)
-      and proposal.old_objection?.engineer_id == key.3
-      and OutcomeKey(proposal.answer.outcome) == key.2
-  }
-}
-
 // What `invariants` guarantees of the saved rows, for other proofs to rest on.
 pub spec fn State.is_valid(self) -> Bool {
   @is_numbered() and @proposals_fit() and @agreements_fit() and @objections_fit()
