@@ -1,11 +1,18 @@
-// What the server saves, and the rules that it follows. Rows are held in memory, and each change is
-// synced to a log on disk before the reply is sent.
-part state/old_objections
-part state/queries
-part state/release_rules
+// What the server saves. Rows are held in memory, and each change is synced to a log on disk before
+// the reply is sent.
 part state/rows
-part state/rules
+part state/queries
 part state/specs
+
+// What every change has to keep. Each of these compares the State before it with the State after.
+part state/people_rules
+part state/review_rules
+part state/sequence_rules
+part state/history_rules
+part state/release_rules
+part state/invariants
+
+part state/old_objections
 
 import server/members
 import server/rules
@@ -73,164 +80,38 @@ pub State is saved_state.Stored {
 
   // This runs after every change, whichever mutation, job or sign-up made it. If a rule is broken,
   // nothing is saved. state.tests breaks each one on purpose.
+  //
+  // A `proved require` is proved of every change. One that begins `if before.is_valid()` rests on
+  // what `invariants` guarantees at a start.
   fn rules(before: State, after: State, edit tx: saved_state.Tx) {
-    // A new table won't compile until it's listed here. The parts cover those that are unnamed.
+    // A new table won't compile until it's listed here. Give it rules too.
     State {
-      names,
-      history,
-      sequences,
+      names: _,
+      sequences: _,
       proposals: _,
       objections: _,
       agreements: _,
       walks: _,
       requests: _,
-      releases,
+      releases: _,
       edit_counts: _,
       last_revision: _,
-      has_carried_objections,
+      has_carried_objections: _,
+      history: _,
     } = after
 
-    only_own_name = names.all_changes(before.names, (member_id, _, _) => member_id == tx.user_id)
-    tx.guard_rule(
-      "only an admin can set someone else's name",
-      only_own_name or tx.role == Role.admin.rank,
-    )
-
-    kept_designers =
-      tx.keeps_rule("a reader can't change a design", only_designers_design(before, after, tx.role))
-    proved require kept_designers
-
-    kept_edits = tx.keeps_rule(
-      "only its author writes a proposal, and each edit has a new revision",
-      edits_are_own_and_numbered(before, after, tx.user_id),
-    )
-    proved require kept_edits
-
-    kept_engineers =
-      tx.keeps_rule("only an engineer decides", only_engineers_decide(before, after, tx.role))
-    proved require kept_engineers
-
-    kept_objections = tx.keeps_rule(
-      "an objection is its engineer's own, and has a new revision each time",
-      objections_are_own(before, after, tx.user_id),
-    )
-    proved require kept_objections
-
-    kept_carried = tx.keeps_rule(
-      "objections are only carried over once",
-      has_carried_objections or not before.has_carried_objections,
-    )
-    proved require kept_carried
-
-    kept_holds = tx.keeps_rule(
-      "nobody agrees to an outcome that another engineer objects to",
-      objections_hold(before, after, tx.user_id),
-    )
-    proved require kept_holds
-
-    objections_last = objections_end_for_a_reason(before, after, tx.user_id, tx.members)
-    tx.guard_rule("an objection only ends for a reason", objections_last)
-
-    kept_agreements = tx.keeps_rule(
-      "an agreement is to someone else's proposal, exactly as it stood",
-      agreements_match_proposals(before, after, tx.user_id),
-    )
-    proved require kept_agreements
-
-    has_reasons = proposals_go_for_a_reason(before, after, tx.user_id, tx.role)
-    tx.guard_rule("a proposal is only removed for a reason", has_reasons)
-
-    none_is_deleted = sequences.all_changes(before.sequences, (_, _, later) => later is not none)
-    kept_sequences = tx.keeps_rule("a sequence is never deleted", none_is_deleted)
-    proved require kept_sequences
-
-    kept_ids = tx.keeps_rule("an id is never used again", ids_are_new(before, after))
-    proved require kept_ids
-
-    keeps_meanings = tx.role == Role.engineer.rank or agreed_meanings_stay(before, after)
-    tx.guard_rule("only an engineer rewords what's agreed", keeps_meanings)
-
-    keeps_objected = tx.role == Role.engineer.rank or objected_meanings_stay(before, after)
-    tx.guard_rule("only an engineer rewords what's objected to", keeps_objected)
-
-    kept_basis = tx.keeps_rule(
-      "once an outcome is agreed, only an engineer changes the rest state or the machine",
-      tx.role == Role.engineer.rank or agreed_basis_stays(before, after),
-    )
-    proved require kept_basis
-
-    are_named = names.all_new_values(before.names, name => copy name, name => can_be_seen(name))
-    tx.guard_rule("a person's name can be seen", are_named)
-
-    kept_words = tx.keeps_rule(
-      "a name, or why something can't happen, can be seen",
-      new_words_can_be_seen(before, after),
-    )
-    proved require kept_words
-
-    is_fixed = history.all_old_rows(before.history, _ => false)
-    kept_history = tx.keeps_rule("the history is never changed", is_fixed)
-    proved require kept_history
-
-    is_signed =
-      history.all_new_values(before.history, entry => entry.actor_id, id => id == tx.user_id)
-    kept_signed = tx.keeps_rule("nobody writes history under another's name", is_signed)
-    proved require kept_signed
-
-    kept_record = tx.keeps_rule(
-      "the history has each agreement, and each that's taken back",
-      agreements_are_recorded(before, after),
-    )
-    proved require kept_record
-
-    kept_requests = tx.keeps_rule(
-      "a request is its author's own, has the design as it stands, and is never edited",
-      requests_are_own_and_current(before, after, tx.user_id),
-    )
-    proved require kept_requests
-
-    kept_lapses = tx.keeps_rule(
-      "each edit of a design is counted, and leaves no request open",
-      edits_end_requests(before, after),
-    )
-    proved require kept_lapses
-
-    are_fixed = releases.all_old_rows(before.releases, _ => false)
-    kept_releases = tx.keeps_rule("a release never changes or goes", are_fixed)
-    proved require kept_releases
-
-    kept_signings = tx.keeps_rule(
-      "a release is the open request, signed by an engineer who didn't make it",
-      releases_are_signed_requests(before, after, tx.user_id, tx.role),
-    )
-    proved require kept_signings
-
-    kept_numbers =
-      tx.keeps_rule("releases are numbered without gaps", releases_are_in_order(before, after))
-    proved require kept_numbers
-
-    kept_complete = tx.keeps_rule(
-      "a release answers every combination, and explains every state that's cut off",
-      releases_are_complete(before, after),
-    )
-    proved require kept_complete
-
-    kept_endings = tx.keeps_rule(
-      "a request only ends for a reason, which is in the history",
-      requests_end_for_a_reason(before, after, tx.user_id, tx.role),
-    )
-    proved require kept_endings
-
-    // These are proved too, from the valid State that `invariants` guarantees at a start.
+    people_rules(before, after, edit tx)
+    review_rules(before, after, edit tx)
+    old_objection_rules(before, after, edit tx)
+    sequence_rules(before, after, edit tx)
+    history_rules(before, after, edit tx)
+    release_rules(before, after, edit tx)
     if not tx.skips_proof {
-      proved require if before.is_valid() { has_reasons }
-      proved require if before.is_valid() { objections_last }
-      proved require if before.is_valid() { keeps_meanings }
-      proved require if before.is_valid() { keeps_objected }
       proved require if before.is_valid() { after.is_valid() }
     }
   }
 
+  // This runs after every change too, and on all of the rows when a new version first starts.
   fn invariants(before: State, after: State, edit checks: saved_state.Checks) {
     outcomes_fit = outcomes_fit_outlines(before, after)
     checks.guard_rule("an outcome's states and event exist", outcomes_fit)

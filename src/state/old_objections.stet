@@ -41,6 +41,14 @@ fn State.carry_objections_over(edit self, keys: [ProposalKey]) {
 // After this, an old objection that has ended can't come back.
 fn State.finish_carrying(edit self) { @has_carried_objections = true }
 
+fn old_objection_rules(before: State, after: State, edit tx: saved_state.Tx) {
+  kept_carried = tx.keeps_rule(
+    "objections are only carried over once",
+    after.has_carried_objections or not before.has_carried_objections,
+  )
+  proved require kept_carried
+}
+
 // The one exception to the rules that only an engineer objects, and only in their own name.
 fn is_carried_over(before: State, after: State, key: ObjectionKey) -> Bool {
   claim result

@@ -1,5 +1,45 @@
-// The tests in `State.rules` that are about releases, and the requests for them.
+// The rules for releases, and the requests for them.
 part of state
+
+fn release_rules(before: State, after: State, edit tx: saved_state.Tx) {
+  kept_requests = tx.keeps_rule(
+    "a request is its author's own, has the design as it stands, and is never edited",
+    requests_are_own_and_current(before, after, tx.user_id),
+  )
+  proved require kept_requests
+
+  kept_lapses = tx.keeps_rule(
+    "each edit of a design is counted, and leaves no request open",
+    edits_end_requests(before, after),
+  )
+  proved require kept_lapses
+
+  are_fixed = after.releases.all_old_rows(before.releases, _ => false)
+  kept_releases = tx.keeps_rule("a release never changes or goes", are_fixed)
+  proved require kept_releases
+
+  kept_signings = tx.keeps_rule(
+    "a release is the open request, signed by an engineer who didn't make it",
+    releases_are_signed_requests(before, after, tx.user_id, tx.role),
+  )
+  proved require kept_signings
+
+  kept_numbers =
+    tx.keeps_rule("releases are numbered without gaps", releases_are_in_order(before, after))
+  proved require kept_numbers
+
+  kept_complete = tx.keeps_rule(
+    "a release answers every combination, and explains every state that's cut off",
+    releases_are_complete(before, after),
+  )
+  proved require kept_complete
+
+  kept_endings = tx.keeps_rule(
+    "a request only ends for a reason, which is in the history",
+    requests_end_for_a_reason(before, after, tx.user_id, tx.role),
+  )
+  proved require kept_endings
+}
 
 // A request's revision has never been used, so it stands for one note and one design for good.
 fn requests_are_own_and_current(before: State, after: State, user_id: Str) -> Bool {
@@ -79,25 +119,4 @@ fn releases_are_complete(before: State, after: State) -> Bool {
     ReleaseRequest { design, reasons, .. } = release.request
     design.unanswered().is_empty() and readiness.unexplained(design, reasons).is_empty()
   })
-}
-
-// The history may be very long, so this begins with the latest entry.
-fn has_new_deed(before: State, after: State, id: Str, deeds: [Deed]) -> Bool {
-  claim result == any key: (Text, Text) { key.0 == id and is_new_deed(before, after, key, deeds) }
-
-  for row in after.history.all().under(id).reversed() {
-    invariant every key: (Text, Text) {
-      if key.0 == id and is_new_deed(before, after, key, deeds) { _rest.rows_left().has(key) }
-    }
-
-    if deeds.has(row.value().deed) and not before.history.has(row.key()) { return true }
-  }
-
-  false
-}
-
-spec fn is_new_deed(before: State, after: State, key: (Text, Text), deeds: [Deed]) -> Bool {
-  before.history.row(key) is none
-    and after.history.row(key) is some(entry)
-    and deeds.has(entry.deed)
 }

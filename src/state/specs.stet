@@ -74,55 +74,6 @@ spec fn State.records_writing(self, at: (Text, Text), key: ProposalKey) -> Bool 
     and entry.deed is :proposed | :revised
 }
 
-// What `invariants` guarantees of the saved rows, for other proofs to rest on.
-pub spec fn State.is_valid(self) -> Bool {
-  @is_numbered() and @proposals_fit() and @agreements_fit() and @objections_fit()
-}
-
-// Each id in it is distinct, and has already been given out.
-pub spec fn Sequence.is_numbered(self) -> Bool {
-  @outline.has_distinct_ids()
-    and every term in @outline.states { term.id < @next_term_id }
-    and every term in @outline.events { term.id < @next_term_id }
-}
-
-spec fn State.is_numbered(self) -> Bool {
-  every id: Text {
-    if @sequences.row(id) is some(sequence) { sequence.is_numbered() }
-  }
-}
-
-spec fn State.proposals_fit(self) -> Bool {
-  every key: ProposalKey {
-    if @proposals.row(key) is some(proposal) {
-      @has_terms_of(key.0, key.1, proposal.answer.outcome)
-    }
-  }
-}
-
-spec fn State.agreements_fit(self) -> Bool {
-  every key: AgreementKey {
-    if @agreements.row(key) is some(agreement) {
-      @has_terms_of(key.0, key.1, agreement.answer.outcome)
-    }
-  }
-}
-
-spec fn State.objections_fit(self) -> Bool {
-  every key: ObjectionKey {
-    if @objections.row(key) is not none { @has_terms_of(key.0, key.1, key.2.outcome()) }
-  }
-}
-
-spec fn State.has_terms_of(self, id: Str, place: Place, outcome: Outcome) -> Bool {
-  @sequences.row(id) is some(sequence)
-    and sequence.outline.has_state(place.state)
-    and sequence.outline.has_event(place.event)
-    and if outcome is :goes_to(target) { sequence.outline.has_state(target) }
-}
-
-pub proof fn new_state_is_valid() { claim State {}.is_valid() }
-
 // The sequence's history has gained an entry for this deed at this place.
 pub spec fn State.has_recorded(self, earlier: State, id: Str, place: Place, deed: Deed) -> Bool {
   any key: (Text, Text) {

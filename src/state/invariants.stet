@@ -1,0 +1,108 @@
+// The tests that `State.invariants` is made of, and what they guarantee. They cover all of the
+// saved rows, even those from an earlier version of the app.
+part of state
+
+// This can be broken by saving an outcome, or by changing the sequence that it belongs to.
+fn outcomes_fit_outlines(before: State, after: State) -> Bool {
+  proposals_fit = after.proposals.all_changes(before.proposals, (key, _, proposal) => {
+    if proposal is some(saved) { after.fits(key.0, key.1, saved.answer.outcome) } else { true }
+  })
+
+  agreements_fit = after.agreements.all_changes(before.agreements, (key, _, agreement) => {
+    if agreement is some(saved) { after.fits(key.0, key.1, saved.answer.outcome) } else { true }
+  })
+
+  none_is_stranded = after.sequences.all_changes(before.sequences, (id, _, _) => {
+    after.proposals_in(id).all(((key, proposal)) => after.fits(id, key.1, proposal.answer.outcome))
+      and after.agreements_in(id)
+        .all(((key, agreement)) => after.fits(id, key.1, agreement.answer.outcome))
+  })
+
+  proposals_fit and agreements_fit and none_is_stranded
+}
+
+fn objections_fit_outlines(before: State, after: State) -> Bool {
+  new_ones_fit = after.objections.all_changes(before.objections, (key, _, objection) => {
+    objection is none or after.fits(key.0, key.1, key.2.outcome())
+  })
+
+  new_ones_fit and after.sequences.all_changes(before.sequences, (id, _, _) => {
+    after.objections_in(id).all(key => after.fits(id, key.1, key.2.outcome()))
+  })
+}
+
+fn State.fits(self, id: Str, place: Place, outcome: Outcome) -> Bool {
+  claim result == @has_terms_of(id, place, outcome)
+
+  @sequences.read(id, sequence => meaning(sequence.outline, place, outcome) is not none) else false
+}
+
+fn has_own_ids(sequence: Sequence) -> Bool {
+  claim result == sequence.is_numbered()
+
+  Outline { states, events, .. } = sequence.outline
+  have_distinct_ids(states)
+    and have_distinct_ids(events)
+    and states.all(state => events.all(event => event.id != state.id))
+    and states.all(state => state.id < sequence.next_term_id)
+    and events.all(event => event.id < sequence.next_term_id)
+}
+
+fn have_distinct_ids(terms: [Term]) -> Bool {
+  claim result == terms.all_distinct(term => term.id)
+
+  for i, term in terms {
+    if terms[..i].any(other => other.id == term.id) { return false }
+  }
+
+  true
+}
+
+// What `invariants` guarantees of the saved rows, for other proofs to rest on.
+pub spec fn State.is_valid(self) -> Bool {
+  @is_numbered() and @proposals_fit() and @agreements_fit() and @objections_fit()
+}
+
+// Each id in it is distinct, and has already been given out.
+pub spec fn Sequence.is_numbered(self) -> Bool {
+  @outline.has_distinct_ids()
+    and every term in @outline.states { term.id < @next_term_id }
+    and every term in @outline.events { term.id < @next_term_id }
+}
+
+spec fn State.is_numbered(self) -> Bool {
+  every id: Text {
+    if @sequences.row(id) is some(sequence) { sequence.is_numbered() }
+  }
+}
+
+spec fn State.proposals_fit(self) -> Bool {
+  every key: ProposalKey {
+    if @proposals.row(key) is some(proposal) {
+      @has_terms_of(key.0, key.1, proposal.answer.outcome)
+    }
+  }
+}
+
+spec fn State.agreements_fit(self) -> Bool {
+  every key: AgreementKey {
+    if @agreements.row(key) is some(agreement) {
+      @has_terms_of(key.0, key.1, agreement.answer.outcome)
+    }
+  }
+}
+
+spec fn State.objections_fit(self) -> Bool {
+  every key: ObjectionKey {
+    if @objections.row(key) is not none { @has_terms_of(key.0, key.1, key.2.outcome()) }
+  }
+}
+
+spec fn State.has_terms_of(self, id: Str, place: Place, outcome: Outcome) -> Bool {
+  @sequences.row(id) is some(sequence)
+    and sequence.outline.has_state(place.state)
+    and sequence.outline.has_event(place.event)
+    and if outcome is :goes_to(target) { sequence.outline.has_state(target) }
+}
+
+pub proof fn new_state_is_valid() { claim State {}.is_valid() }
