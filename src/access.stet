@@ -50,7 +50,7 @@ pub fn release_numbers(db: State, _user: User, id: Str) -> List<Int> {
     result.has(number) == (db.releases.row((id, number)) is not none)
   }
 
-  db.releases.all().under(id).keys().map(key => key.1).reversed()
+  db.releases.all().under(id).keys().map(((_, number)) => number).reversed()
 }
 
 // Returns the design of the release with this number, or else the working copy.
@@ -73,7 +73,9 @@ pub fn history_ids(
 ) -> List<Text> {
   var ids = List<Text>()
   for row in db.history.all().under(sequence_id) {
-    if row.read(entry => is_wanted(entry)) { ids.push(row.key().1) }
+    if not row.read(entry => is_wanted(entry)) { continue }
+    (_, entry_id) = row.key()
+    ids.push(entry_id)
   }
 
   ids

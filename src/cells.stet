@@ -11,7 +11,7 @@ import ./account { name_of }
 import ./decisions
 import ./history
 import ./history { Line }
-import ./state { database, Objection, ObjectionKey, Proposal, ProposalKey, State }
+import ./state { database, Objection, ObjectionKey, OutcomeKey, Proposal, State }
 
 pub data ShownAgreement {
   answer: Answer,
@@ -92,8 +92,9 @@ fn find_cell(db: State, accounts: Members, user: User, id: Str, place: Place) ->
     as_proposed: agreed.as_proposed(outline, place),
   })
 
-  proposals =
-    db.proposals_at(id, place).map(((key, proposal)) => shown(db, user, outline, key, proposal))
+  proposals = db.proposals_at(id, place).map(
+    (((_, _, author_id), proposal)) => shown(db, user, id, outline, place, author_id, proposal)
+  )
   objections = db.objections.all()
     .under((id, place))
     .to_list()
@@ -134,17 +135,19 @@ fn terms_at(outline: Outline, place: Place) -> (Term, Term) {
 pub fn shown(
   db: State,
   user: User,
+  id: Str,
   outline: Outline,
-  key: ProposalKey,
+  place: Place,
+  author_id: Str,
   proposal: Proposal,
 ) -> ShownProposal {
   claim result.answer == proposal.answer
-  claim result.version.place == key.1 and result.version.author_id == key.2
-  claim if db.sequences.row(key.0)?.outline == outline and db.proposals.row(key) == proposal {
-    decisions.is_current(db, key.0, result.version)
+  claim result.version.place == place and result.version.author_id == author_id
+  claim if db.sequences.row(id)?.outline == outline
+      and db.proposals.row((id, place, author_id)) == proposal {
+    decisions.is_current(db, id, result.version)
   }
 
-  (id, place, author_id) = key
   objectors = db.objectors(id, place, proposal.answer.outcome)
   ShownProposal {
     version: decisions.version_of(db, id, outline, place, author_id, proposal),
@@ -168,11 +171,11 @@ fn shown_objection(
 ) -> ShownObjection {
   claim shows_objection(result, key, objection)
 
-  (_, place, outcome, engineer_id) = key
+  (_, place, outcome_key, engineer_id) = key
   ShownObjection {
     version: ObjectionVersion {
       place,
-      outcome: outcome.outcome(),
+      outcome: outcome_key.outcome(),
       engineer_id,
       revision: objection.revision,
     },
@@ -205,17 +208,19 @@ spec fn shows_proposals(cell: Cell, db: State, id: Str, place: Place) -> Bool {
 
 // Each standing objection is there, whether or not anything is proposed.
 spec fn shows_objections(cell: Cell, db: State, id: Str, place: Place) -> Bool {
-  every key: ObjectionKey {
-    if key.0 == id and key.1 == place and db.objections.row(key) is some(saved) {
+  every outcome: OutcomeKey, engineer_id: Text {
+    key: ObjectionKey = (id, place, outcome, engineer_id)
+    if db.objections.row(key) is some(saved) {
       any it in cell.objections { shows_objection(it, key, saved) }
     }
   }
 }
 
 spec fn shows_objection(it: ShownObjection, key: ObjectionKey, saved: Objection) -> Bool {
-  it.version.place == key.1
-    and it.version.outcome == key.2.outcome()
-    and it.version.engineer_id == key.3
+  (_, place, outcome_key, engineer_id) = key
+  it.version.place == place
+    and it.version.outcome == outcome_key.outcome()
+    and it.version.engineer_id == engineer_id
     and it.version.revision == saved.revision
     and it.reason == saved.reason
 }

@@ -8,7 +8,7 @@ import ./access
 import ./cells
 import ./cells { ShownProposal }
 import ./decisions
-import ./state { ProposalKey, State }
+import ./state { State }
 
 // `replaces` is what's agreed in its cell, and `rivals` counts the other proposals there. `newest`
 // is the highest revision in the cell, which any proposal that's made or edited later will pass.
@@ -36,12 +36,12 @@ export query open(user: User, db: State, id: Text, event_id: Int) -> Column {
 
   // No proposal in the column is left out.
   claim if succeeds {
-    every key: ProposalKey {
-      is_in_column =
-        key.0 == id and key.1.event == event_id and result.outline.has_state(key.1.state)
-      if is_in_column and db.proposals.row(key) is not none {
+    every state_id: Int, author_id: Text {
+      place = Place { state: state_id, event: event_id }
+      if result.outline.has_state(state_id)
+          and db.proposals.row((id, place, author_id)) is not none {
         any line in result.lines {
-          line.proposal.version.place == key.1 and line.proposal.version.author_id == key.2
+          line.proposal.version.place == place and line.proposal.version.author_id == author_id
         }
       }
     }
@@ -63,14 +63,14 @@ fn lines_at(
 ) -> List<ColumnLine> {
   place = Place { state: state.id, event: event_id }
   rows = db.proposals_at(id, place)
-  newest = rows.map(row => row.1.revision).max() else return []
-  rows.map(((key, proposal)) => ColumnLine {
+  newest = rows.map(((_, proposal)) => proposal.revision).max() else return []
+  rows.map((((_, _, author_id), proposal)) => ColumnLine {
     state,
-    proposal: cells.shown(db, user, outline, key, proposal),
+    proposal: cells.shown(db, user, id, outline, place, author_id, proposal),
     replaces: db.agreements.get((id, place))?.answer,
     rivals: rows.size - 1,
     newest,
-    is_passed_over: db.is_passed_over(key),
+    is_passed_over: db.is_passed_over((id, place, author_id)),
   })
 }
 

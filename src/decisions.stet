@@ -12,7 +12,8 @@ import ./requests
 import ./roles
 import ./roles { Role }
 import ./state {
-  Agreement, AgreementKey, Objection, ObjectionKey, OutcomeKey, Proposal, ProposalKey, State,
+  Agreement, AgreementKey, EntryKey, Objection, ObjectionKey, OutcomeKey, Proposal, ProposalKey,
+  State,
 }
 
 pub fn version_of(
@@ -86,10 +87,9 @@ export mutation agree(edit db: State, edit tx: Tx, id: Text, opened: Seen<Versio
   claim if succeeds {
     db.sequences.row(id) is some(sequence)
       and db.agreements.row((id, place_opened)) is some(agreed)
-      and any key: (Text, Text) {
-        key.0 == id
-          and (old db).history.row(key) is none
-          and db.history.row(key) is some(entry)
+      and any entry_id: Text {
+        (old db).history.row((id, entry_id)) is none
+          and db.history.row((id, entry_id)) is some(entry)
           and entry.deed == :agreed
           and entry.place == place_opened
           and entry.detail == agreed.answer.words(sequence.outline)
@@ -127,8 +127,9 @@ export mutation agree_column(
   // Nothing is agreed that's unticked, or outside the column, or that isn't reported.
   claim if succeeds {
     every key: AgreementKey {
+      (sequence_id, place) = key
       if db.agreements.row(key) != (old db).agreements.row(key) {
-        key.0 == id and key.1.event == event_id and result.agreed.has(key.1)
+        sequence_id == id and place.event == event_id and result.agreed.has(place)
       }
     }
   }
@@ -212,37 +213,45 @@ spec fn has_agreed(db: State, earlier: State, engineer_id: Str, id: Str, version
 // So agreeing one cell has no bearing on whether another may be agreed.
 spec fn differs_only_in(db: State, earlier: State, id: Str, places: [Place]) -> Bool {
   every key: AgreementKey {
-    (key.0 == id and places.has(key.1)) or db.agreements.row(key) == earlier.agreements.row(key)
+    (sequence_id, place) = key
+    (sequence_id == id and places.has(place))
+      or db.agreements.row(key) == earlier.agreements.row(key)
   }
     and every key: ProposalKey {
-      (key.0 == id and places.has(key.1)) or db.proposals.row(key) == earlier.proposals.row(key)
+      (sequence_id, place, _) = key
+      (sequence_id == id and places.has(place))
+        or db.proposals.row(key) == earlier.proposals.row(key)
     }
     and every key: ObjectionKey {
-      (key.0 == id and places.has(key.1)) or db.objections.row(key) == earlier.objections.row(key)
+      (sequence_id, place, _, _) = key
+      (sequence_id == id and places.has(place))
+        or db.objections.row(key) == earlier.objections.row(key)
     }
 }
 
 // A proposal has only gone by being agreed, and an objection by its engineer agreeing.
 spec fn only_agrees(db: State, earlier: State, engineer_id: Str) -> Bool {
   every key: ProposalKey {
+    (id, place, author_id) = key
     db.proposals.row(key) == earlier.proposals.row(key)
       or (db.proposals.row(key) is none
-        and db.agreements.row((key.0, key.1)) is some(agreed)
-        and agreed.author_id == key.2
+        and db.agreements.row((id, place)) is some(agreed)
+        and agreed.author_id == author_id
         and agreed.revision == earlier.proposals.row(key)?.revision)
   }
     and every key: ObjectionKey {
+      (id, place, outcome_key, objector_id) = key
       db.objections.row(key) == earlier.objections.row(key)
         or (db.objections.row(key) is none
-          and key.3 == engineer_id
-          and db.agreements.row((key.0, key.1))?.answer.outcome == key.2.outcome()
-          and db.has_recorded(earlier, key.0, key.1, :agreed)
+          and objector_id == engineer_id
+          and db.agreements.row((id, place))?.answer.outcome == outcome_key.outcome()
+          and db.has_recorded(earlier, id, place, :agreed)
           and not db.has_open(key, earlier.objections.row(key)))
     }
 }
 
 spec fn keeps_history(db: State, earlier: State) -> Bool {
-  every key: (Text, Text) {
+  every key: EntryKey {
     if earlier.history.row(key) is some(entry) { db.history.row(key) == entry }
   }
 }
@@ -372,10 +381,9 @@ export mutation lift(
 
   // The history says whose it was, and why it was lifted.
   claim if succeeds {
-    any key: (Text, Text) {
-      key.0 == id
-        and (old db).history.row(key) is none
-        and db.history.row(key) is some(entry)
+    any entry_id: Text {
+      (old db).history.row((id, entry_id)) is none
+        and db.history.row((id, entry_id)) is some(entry)
         and entry.deed == :lifted
         and entry.place == seen.place
         and entry.detail.starts_with(name_of(db, seen.engineer_id))

@@ -44,8 +44,10 @@ pub fn record_at(
 
 // Records that an objection was lifted. `why` follows the words that say whose it was.
 pub fn record_lift(edit db: State, edit tx: Tx, outline: Outline, key: ObjectionKey, why: Str) {
-  detail = "{account.name_of(db, key.3)}'s objection to {key.2.outcome().words(outline)}{why}"
-  record_at(edit db, edit tx, key.0, outline, key.1, :lifted, detail)
+  (sequence_id, place, outcome_key, engineer_id) = key
+  detail =
+    "{account.name_of(db, engineer_id)}'s objection to {outcome_key.outcome().words(outline)}{why}"
+  record_at(edit db, edit tx, sequence_id, outline, place, :lifted, detail)
 }
 
 fn line_for(db: State, id: Str, entry: Entry) -> Line {
@@ -62,7 +64,7 @@ pub fn lines_at(db: State, sequence_id: Str, place: Place) -> List<Line> {
 
   newest_first = db.history.all_with_key(it => it.place, (sequence_id, place)).reversed()
   entries = newest_first.limit(max_lines_at).to_list()
-  entries.reversed().map(((key, entry)) => line_for(db, key.1, entry))
+  entries.reversed().map((((_, entry_id), entry)) => line_for(db, entry_id, entry))
 }
 
 pub fn count_at(db: State, sequence_id: Str, place: Place) -> Int {

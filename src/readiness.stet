@@ -45,7 +45,7 @@ pub fn obstacles(db: State, id: Str, design: Snapshot) -> List<Text> {
     found.push("{count} flagged: {first_few(walks)}.")
   }
 
-  disputes = objections_to(db, id, design).map(key => key.1.words(design.outline))
+  disputes = objections_to(db, id, design).map(((_, place, _, _)) => place.words(design.outline))
   if not disputes.is_empty() {
     found.push("An objection stands to what's agreed for {first_few(disputes)}.")
   }
@@ -82,13 +82,13 @@ fn flagged_walks(db: State, id: Str, agreed: Behavior) -> List<Walk> {
   claim result.is_empty() == keeps_walks(db, id, agreed)
 
   db.walks_in(id)
-    .map(row => row.1)
+    .map(((_, walk)) => walk)
     .filter(walk => Trace(agreed, walk.start, walk.events).ending() != walk.ending)
 }
 
 spec fn keeps_walks(db: State, id: Str, agreed: Behavior) -> Bool {
-  every key: (Text, Text) {
-    if key.0 == id and db.walks.row(key) is some(walk) {
+  every walk_id: Text {
+    if db.walks.row((id, walk_id)) is some(walk) {
       agreed.ends_at(walk.start, walk.events) == walk.ending
     }
   }
@@ -97,13 +97,17 @@ spec fn keeps_walks(db: State, id: Str, agreed: Behavior) -> Bool {
 fn objections_to(db: State, id: Str, design: Snapshot) -> List<ObjectionKey> {
   claim every key: ObjectionKey { result.has(key) == is_to_agreed(db, id, design, key) }
 
-  db.objections_in(id).filter(key => design.agreed.get(key.1)?.answer.outcome == key.2.outcome())
+  db.objections_in(id).filter(
+    ((_, place, outcome_key, _)) => design.agreed.get(place)?.answer.outcome
+      == outcome_key.outcome()
+  )
 }
 
 spec fn is_to_agreed(db: State, id: Str, design: Snapshot, key: ObjectionKey) -> Bool {
-  key.0 == id
+  (sequence_id, place, outcome_key, _) = key
+  sequence_id == id
     and db.objections.row(key) is not none
-    and design.agreed.get(key.1)?.answer.outcome == key.2.outcome()
+    and design.agreed.get(place)?.answer.outcome == outcome_key.outcome()
 }
 
 // The states that need a reason, and have none that can be read.

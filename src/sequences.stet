@@ -13,7 +13,7 @@ import ./likeness { check_name }
 import ./releases
 import ./releases { ReleaseStatus }
 import ./requests
-import ./state { database, ObjectionKey, Sequence, State }
+import ./state { database, OutcomeKey, Sequence, State }
 
 // `to_review` and `objections` count the proposals that are waiting for the person who asked.
 pub data Summary {
@@ -119,14 +119,14 @@ fn find_sheet(db: State, accounts: Members, user: User, id: Str) -> Sheet {
 pub fn sheet_of(db: State, accounts: Members, user: User, id: Str, sequence: Sequence) -> Sheet {
   claim result.id == id and result.outline == sequence.outline
   claim has_agreements_of(result, db, id)
-  claim every key: ObjectionKey {
-    if key.0 == id and db.objections.row(key) is not none {
-      result.objected.has(Objected { place: key.1, outcome: key.2.outcome() })
+  claim every place: Place, outcome_key: OutcomeKey, engineer_id: Text {
+    if db.objections.row((id, place, outcome_key, engineer_id)) is not none {
+      result.objected.has(Objected { place, outcome: outcome_key.outcome() })
     }
   }
 
   agreed = db.agreements_in(id)
-    .map(((key, agreement)) => Agreed { place: key.1, answer: agreement.answer })
+    .map((((_, place), agreement)) => Agreed { place, answer: agreement.answer })
   proposed = db.proposals_in(id).map(((key, proposal)) => {
     (_, place, author_id) = key
     objectors = db.objectors(id, place, proposal.answer.outcome)
@@ -140,10 +140,11 @@ pub fn sheet_of(db: State, accounts: Members, user: User, id: Str, sequence: Seq
     }
   })
 
-  objected = db.objections_in(id).map(key => Objected { place: key.1, outcome: key.2.outcome() })
-  walks = db.walks_in(id).map(((key, walk)) => {
+  objected = db.objections_in(id)
+    .map(((_, place, outcome_key, _)) => Objected { place, outcome: outcome_key.outcome() })
+  walks = db.walks_in(id).map((((_, walk_id), walk)) => {
     SavedWalk {
-      id: key.1,
+      id: walk_id,
       name: walk.name,
       start: walk.start,
       events: walk.events,

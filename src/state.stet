@@ -35,15 +35,13 @@ pub type State {
   pub proposals: store.Table<ProposalKey, Proposal> = store.Table(),
   pub objections: store.Table<ObjectionKey, Objection> = store.Table(),
   pub readonly agreements: store.Table<AgreementKey, Agreement> = store.Table(),
-  pub walks: store.Table<(Text, Text), Walk> = store.Table(),       // by sequence and then id
+  pub walks: store.Table<WalkKey, Walk> = store.Table(),
   pub requests: store.Table<Text, ReleaseRequest> = store.Table(),  // the open ones, by sequence
-  pub readonly releases: store.Table<(Text, Int), Release> = store.Table(),
+  pub readonly releases: store.Table<ReleaseKey, Release> = store.Table(),
   pub edit_counts: store.Table<Text, Int> = store.Table(),  // by sequence
   pub last_revision: Int = 0,
   has_carried_objections: Bool = false,  // See state/old_objections.stet.
-
-  // By sequence and then id, so each sequence's entries are in order.
-  pub history: store.Table<(Text, Text), Entry, store.InMemory, EntryIndexes> = store.Table(),
+  pub history: store.Table<EntryKey, Entry, store.InMemory, EntryIndexes> = store.Table(),
 }
 
 pub State is store.Tables

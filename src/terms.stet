@@ -10,7 +10,7 @@ import ./history
 import ./likeness { check_name, name_key }
 import ./requests
 import ./sequences
-import ./state { AgreementKey, ObjectionKey, ProposalKey, Sequence, State }
+import ./state { AgreementKey, EntryKey, ObjectionKey, ProposalKey, Sequence, State }
 
 pub data Wording { name: Name, note: Note = "" }
 
@@ -77,9 +77,11 @@ export mutation remove(user: User, edit db: State, edit tx: Tx, id: Text, seen: 
   // Just the agreements that mention it go, and the history says so for each.
   claim if succeeds {
     records_removals(db, old db) and every key: AgreementKey {
+      (sequence_id, place) = key
       saved = (old db).agreements.row(key)
-      goes =
-        key.0 == id and saved is some(it) and mentions(key.1, it.answer.outcome, seen.value.term.id)
+      goes = sequence_id == id
+        and saved is some(it)
+        and mentions(place, it.answer.outcome, seen.value.term.id)
       db.agreements.row(key) == (if goes { none } else { saved })
     }
   }
@@ -156,8 +158,9 @@ fn without(sequence: Sequence, kind: Kind, term: Term) -> Sequence {
 // Each combination's history says what it lost, since the term may only have been the target.
 fn remove_proposals(edit db: State, edit tx: Tx, id: Str, outline: Outline, term: Term) {
   claim every key: ProposalKey {
+    (sequence_id, place, _) = key
     saved = (old db).proposals.row(key)
-    goes = key.0 == id and saved is some(it) and mentions(key.1, it.answer.outcome, term.id)
+    goes = sequence_id == id and saved is some(it) and mentions(place, it.answer.outcome, term.id)
     db.proposals.row(key) == (if goes { none } else { saved })
   }
 
@@ -167,23 +170,26 @@ fn remove_proposals(edit db: State, edit tx: Tx, id: Str, outline: Outline, term
   for done, (key, proposal) in rows {
     invariant records_removals(db, old db)
     invariant every other: ProposalKey {
-      goes = any row in rows[..done] {
-        row.0 == other and mentions(other.1, row.1.answer.outcome, term.id)
+      (_, other_place, _) = other
+      goes = any (listed, it) in rows[..done] {
+        listed == other and mentions(other_place, it.answer.outcome, term.id)
       }
 
       db.proposals.row(other) == (if goes { none } else { (old db).proposals.row(other) })
     }
 
-    if not mentions(key.1, proposal.answer.outcome, term.id) { continue }
+    (_, place, _) = key
+    if not mentions(place, proposal.answer.outcome, term.id) { continue }
     db.proposals.remove(key)
     detail = "{proposal.answer.outcome.words(outline)}, since “{term.name}” was removed"
-    history.record_at(edit db, edit tx, id, outline, key.1, :withdrew, detail)
+    history.record_at(edit db, edit tx, id, outline, place, :withdrew, detail)
   }
 }
 
 fn remove_objections(edit db: State, edit tx: Tx, id: Str, outline: Outline, term: Term) {
   claim every key: ObjectionKey {
-    goes = key.0 == id and mentions(key.1, key.2.outcome(), term.id)
+    (sequence_id, place, outcome_key, _) = key
+    goes = sequence_id == id and mentions(place, outcome_key.outcome(), term.id)
     db.objections.row(key) == (if goes { none } else { (old db).objections.row(key) })
   }
 
@@ -193,11 +199,13 @@ fn remove_objections(edit db: State, edit tx: Tx, id: Str, outline: Outline, ter
   for done, key in keys {
     invariant records_removals(db, old db)
     invariant every other: ObjectionKey {
-      goes = keys[..done].has(other) and mentions(other.1, other.2.outcome(), term.id)
+      (_, other_place, other_outcome, _) = other
+      goes = keys[..done].has(other) and mentions(other_place, other_outcome.outcome(), term.id)
       db.objections.row(other) == (if goes { none } else { (old db).objections.row(other) })
     }
 
-    if not mentions(key.1, key.2.outcome(), term.id) { continue }
+    (_, place, outcome_key, _) = key
+    if not mentions(place, outcome_key.outcome(), term.id) { continue }
     db.objections.remove(key)
     history.record_lift(edit db, edit tx, outline, key, ", since “{term.name}” was removed")
   }
@@ -205,8 +213,9 @@ fn remove_objections(edit db: State, edit tx: Tx, id: Str, outline: Outline, ter
 
 fn remove_agreements(edit db: State, edit tx: Tx, id: Str, outline: Outline, term: Term) {
   claim every key: AgreementKey {
+    (sequence_id, place) = key
     saved = (old db).agreements.row(key)
-    goes = key.0 == id and saved is some(it) and mentions(key.1, it.answer.outcome, term.id)
+    goes = sequence_id == id and saved is some(it) and mentions(place, it.answer.outcome, term.id)
     db.agreements.row(key) == (if goes { none } else { saved })
   }
 
@@ -216,28 +225,31 @@ fn remove_agreements(edit db: State, edit tx: Tx, id: Str, outline: Outline, ter
   for done, (key, agreement) in rows {
     invariant records_removals(db, old db)
     invariant every other: AgreementKey {
-      goes = any row in rows[..done] {
-        row.0 == other and mentions(other.1, row.1.answer.outcome, term.id)
+      (_, other_place) = other
+      goes = any (listed, it) in rows[..done] {
+        listed == other and mentions(other_place, it.answer.outcome, term.id)
       }
 
       db.agreements.row(other) == (if goes { none } else { (old db).agreements.row(other) })
     }
 
-    if not mentions(key.1, agreement.answer.outcome, term.id) { continue }
+    (_, place) = key
+    if not mentions(place, agreement.answer.outcome, term.id) { continue }
     db.remove_agreement(key)
     detail = "{agreement.answer.outcome.words(outline)}, since “{term.name}” was removed"
-    history.record_at(edit db, edit tx, id, outline, key.1, :took_back, detail)
+    history.record_at(edit db, edit tx, id, outline, place, :took_back, detail)
   }
 }
 
 // The history has only grown, and has an entry for each agreement that has gone.
 spec fn records_removals(db: State, earlier: State) -> Bool {
-  every key: (Text, Text) {
+  every key: EntryKey {
     if earlier.history.row(key) is some(entry) { db.history.row(key) == entry }
   }
     and every key: AgreementKey {
+      (id, place) = key
       if earlier.agreements.row(key) is not none and db.agreements.row(key) is none {
-        db.has_recorded(earlier, key.0, key.1, :took_back)
+        db.has_recorded(earlier, id, place, :took_back)
       }
     }
 }

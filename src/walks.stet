@@ -33,10 +33,9 @@ export mutation save(
   }
 
   claim if succeeds {
-    any key: (Text, Text) {
-      key.0 == id
-        and (old db).walks.row(key) is none
-        and db.walks.row(key) == Walk { name, start, events, ending }
+    any walk_id: Text {
+      (old db).walks.row((id, walk_id)) is none
+        and db.walks.row((id, walk_id)) == Walk { name, start, events, ending }
     }
   }
 

@@ -19,9 +19,9 @@ fn history_rules(before: State, after: State, edit tx: saved_state.Tx) {
 }
 
 fn agreements_are_recorded(before: State, after: State) -> Bool {
-  after.agreements.all_changes(before.agreements, (key, _, agreement) => {
+  after.agreements.all_changes(before.agreements, ((id, place), _, agreement) => {
     deed: Deed = if agreement is none { :took_back } else { :agreed }
-    has_new_entry(before, after, key.0, key.1, deed)
+    has_new_entry(before, after, id, place, deed)
   })
 }
 
@@ -39,11 +39,11 @@ fn has_new_entry(before: State, after: State, id: Str, place: Place, deed: Deed)
 
 // The history may be very long, so this begins with the latest entry.
 fn has_new_deed(before: State, after: State, id: Str, deeds: [Deed]) -> Bool {
-  claim result == any key: (Text, Text) { key.0 == id and is_new_deed(before, after, key, deeds) }
+  claim result == any entry_id: Text { is_new_deed(before, after, (id, entry_id), deeds) }
 
   for row in after.history.all().under(id).reversed() {
-    invariant every key: (Text, Text) {
-      if key.0 == id and is_new_deed(before, after, key, deeds) { _rest.rows_left().has(key) }
+    invariant every entry_id: Text {
+      if is_new_deed(before, after, (id, entry_id), deeds) { _rest.rows_left().has((id, entry_id)) }
     }
 
     if deeds.has(row.value().deed) and not before.history.has(row.key()) { return true }
@@ -52,7 +52,7 @@ fn has_new_deed(before: State, after: State, id: Str, deeds: [Deed]) -> Bool {
   false
 }
 
-spec fn is_new_deed(before: State, after: State, key: (Text, Text), deeds: [Deed]) -> Bool {
+spec fn is_new_deed(before: State, after: State, key: EntryKey, deeds: [Deed]) -> Bool {
   before.history.row(key) is none
     and after.history.row(key) is some(entry)
     and deeds.has(entry.deed)

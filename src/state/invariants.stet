@@ -4,30 +4,35 @@ part of state
 
 // This can be broken by saving an outcome, or by changing the sequence that it belongs to.
 fn outcomes_fit_outlines(before: State, after: State) -> Bool {
-  proposals_fit = after.proposals.all_changes(before.proposals, (key, _, proposal) => {
-    if proposal is some(saved) { after.fits(key.0, key.1, saved.answer.outcome) } else { true }
+  proposals_fit = after.proposals.all_changes(before.proposals, ((id, place, _), _, proposal) => {
+    if proposal is some(saved) { after.fits(id, place, saved.answer.outcome) } else { true }
   })
 
-  agreements_fit = after.agreements.all_changes(before.agreements, (key, _, agreement) => {
-    if agreement is some(saved) { after.fits(key.0, key.1, saved.answer.outcome) } else { true }
+  agreements_fit = after.agreements.all_changes(before.agreements, ((id, place), _, agreement) => {
+    if agreement is some(saved) { after.fits(id, place, saved.answer.outcome) } else { true }
   })
 
   none_is_stranded = after.sequences.all_changes(before.sequences, (id, _, _) => {
-    after.proposals_in(id).all(((key, proposal)) => after.fits(id, key.1, proposal.answer.outcome))
+    after.proposals_in(id)
+        .all((((_, place, _), proposal)) => after.fits(id, place, proposal.answer.outcome))
       and after.agreements_in(id)
-        .all(((key, agreement)) => after.fits(id, key.1, agreement.answer.outcome))
+        .all((((_, place), agreement)) => after.fits(id, place, agreement.answer.outcome))
   })
 
   proposals_fit and agreements_fit and none_is_stranded
 }
 
 fn objections_fit_outlines(before: State, after: State) -> Bool {
-  new_ones_fit = after.objections.all_changes(before.objections, (key, _, objection) => {
-    objection is none or after.fits(key.0, key.1, key.2.outcome())
-  })
+  new_ones_fit = after.objections.all_changes(
+    before.objections,
+    ((id, place, outcome_key, _), _, objection) => {
+      objection is none or after.fits(id, place, outcome_key.outcome())
+    },
+  )
 
   new_ones_fit and after.sequences.all_changes(before.sequences, (id, _, _) => {
-    after.objections_in(id).all(key => after.fits(id, key.1, key.2.outcome()))
+    after.objections_in(id)
+      .all(((_, place, outcome_key, _)) => after.fits(id, place, outcome_key.outcome()))
   })
 }
 
@@ -78,23 +83,24 @@ spec fn State.is_numbered(self) -> Bool {
 
 spec fn State.proposals_fit(self) -> Bool {
   every key: ProposalKey {
-    if @proposals.row(key) is some(proposal) {
-      @has_terms_of(key.0, key.1, proposal.answer.outcome)
-    }
+    (id, place, _) = key
+    if @proposals.row(key) is some(proposal) { @has_terms_of(id, place, proposal.answer.outcome) }
   }
 }
 
 spec fn State.agreements_fit(self) -> Bool {
   every key: AgreementKey {
+    (id, place) = key
     if @agreements.row(key) is some(agreement) {
-      @has_terms_of(key.0, key.1, agreement.answer.outcome)
+      @has_terms_of(id, place, agreement.answer.outcome)
     }
   }
 }
 
 spec fn State.objections_fit(self) -> Bool {
   every key: ObjectionKey {
-    if @objections.row(key) is not none { @has_terms_of(key.0, key.1, key.2.outcome()) }
+    (id, place, outcome_key, _) = key
+    if @objections.row(key) is not none { @has_terms_of(id, place, outcome_key.outcome()) }
   }
 }
 

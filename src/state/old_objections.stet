@@ -28,7 +28,8 @@ fn State.carry_objections_over(edit self, keys: [ProposalKey]) {
 
     proposal = @proposals.get(key) else continue
     OldObjection { engineer_id, reason } = proposal.old_objection else continue
-    to: ObjectionKey = (key.0, key.1, OutcomeKey(proposal.answer.outcome), engineer_id)
+    (id, place, _) = key
+    to: ObjectionKey = (id, place, OutcomeKey(proposal.answer.outcome), engineer_id)
     var objection = @objections.get(to)
       else Objection { reason, revision: proposal.revision, objected_to: [] }
     if objection.objected_to.has(proposal.revision) { continue }  // by a start that was cut short
@@ -56,17 +57,19 @@ fn is_carried_over(before: State, after: State, key: ObjectionKey) -> Bool {
       and after.objections.row(key) is not none
       and before.had_objection(key))
 
+  (id, place, outcome, engineer_id) = key
   not before.has_carried_objections
     and after.objections.has(key)
-    and before.proposals_at(key.0, key.1).any(((_, it)) => {
-      it.old_objection?.engineer_id == key.3 and OutcomeKey(it.answer.outcome) == key.2
+    and before.proposals_at(id, place).any(((_, it)) => {
+      it.old_objection?.engineer_id == engineer_id and OutcomeKey(it.answer.outcome) == outcome
     })
 }
 
 // If this proposal had an objection on it, that now stands, and the proposal waits for its author.
 spec fn State.stands_for_old_objection(self, key: ProposalKey) -> Bool {
+  (id, place, _) = key
   if @proposals.row(key) is some(proposal) and proposal.old_objection is some(earlier) {
-    @objections.row((key.0, key.1, OutcomeKey(proposal.answer.outcome), earlier.engineer_id))
+    @objections.row((id, place, OutcomeKey(proposal.answer.outcome), earlier.engineer_id))
         is some(standing)
       and standing.objected_to.has(proposal.revision)
   }
@@ -82,9 +85,10 @@ spec fn State.adds_only_old_objections(self, earlier: State) -> Bool {
 }
 
 spec fn State.had_objection(self, key: ObjectionKey) -> Bool {
+  (id, place, outcome, engineer_id) = key
   any author_id: Text {
-    @proposals.row((key.0, key.1, author_id)) is some(proposal)
-      and proposal.old_objection?.engineer_id == key.3
-      and OutcomeKey(proposal.answer.outcome) == key.2
+    @proposals.row((id, place, author_id)) is some(proposal)
+      and proposal.old_objection?.engineer_id == engineer_id
+      and OutcomeKey(proposal.answer.outcome) == outcome
   }
 }

@@ -2,10 +2,13 @@
 part of state
 
 pub fn State.proposals_in(self, id: Str) -> List<(ProposalKey, Proposal)> {
-  claim every (key, proposal) in result { key.0 == id and @proposals.row(key) == proposal }
-  claim every key: ProposalKey {
-    if key.0 == id and @proposals.row(key) is not none {
-      any row in result { row.0 == key }
+  claim every ((sequence_id, place, author_id), proposal) in result {
+    sequence_id == id and @proposals.row((id, place, author_id)) == proposal
+  }
+
+  claim every place: Place, author_id: Text {
+    if @proposals.row((id, place, author_id)) is not none {
+      any (key, _) in result { key == (id, place, author_id) }
     }
   }
 
@@ -14,12 +17,13 @@ pub fn State.proposals_in(self, id: Str) -> List<(ProposalKey, Proposal)> {
 
 pub fn State.proposals_at(self, id: Str, place: Place) -> List<(ProposalKey, Proposal)> {
   claim every (key, proposal) in result {
-    key.0 == id and key.1 == place and @proposals.row(key) == proposal
+    (_, _, author_id) = key
+    key == (id, place, author_id) and @proposals.row(key) == proposal
   }
 
-  claim every key: ProposalKey {
-    if key.0 == id and key.1 == place and @proposals.row(key) is not none {
-      any row in result { row.0 == key }
+  claim every author_id: Text {
+    if @proposals.row((id, place, author_id)) is not none {
+      any (key, _) in result { key == (id, place, author_id) }
     }
   }
 
@@ -41,20 +45,26 @@ pub fn State.has_newer(self, id: Str, place: Place, revision: Int) -> Bool {
 pub fn State.is_passed_over(self, key: ProposalKey) -> Bool {
   claim result == @was_agreed_since(key)
 
-  if not @agreements.has((key.0, key.1)) { return false }
-  agreed = @history.all_with_key(it => it.agreed, (key.0, key.1)).keys()
+  (id, place, _) = key
+  if not @agreements.has((id, place)) { return false }
+  agreed = @history.all_with_key(it => it.agreed, (id, place)).keys()
   written = @history.all_with_key(it => it.written, key).keys()
-  prove every at: (Text, Text) { agreed.has(at) == @records_agreeing(at, key.0, key.1) }
-  prove every at: (Text, Text) { written.has(at) == @records_writing(at, key) }
-  agreed.map(it => copy it.1).max() is some(latest) and written.all(it => it.1 < latest)
+  prove every at: EntryKey { agreed.has(at) == @records_agreeing(at, id, place) }
+  prove every at: EntryKey { written.has(at) == @records_writing(at, key) }
+  agreed.map(((_, entry_id)) => copy entry_id).max() is some(latest)
+    and written.all(((_, entry_id)) => entry_id < latest)
 }
 
 pub fn State.objections_in(self, id: Str) -> List<ObjectionKey> {
   claim every key: ObjectionKey {
-    result.has(key) == (key.0 == id and @objections.row(key) is not none)
+    (sequence_id, _, _, _) = key
+    result.has(key) == (sequence_id == id and @objections.row(key) is not none)
   }
 
-  claim every key in result { key.0 == id and @objections.row(key) is not none }
+  claim every key in result {
+    (sequence_id, _, _, _) = key
+    sequence_id == id and @objections.row(key) is not none
+  }
 
   @objections.all().under(id).keys()
 }
@@ -65,7 +75,8 @@ pub fn State.objectors(self, id: Str, place: Place, outcome: Outcome) -> List<Te
     result.has(engineer_id) == @objects(engineer_id, id, place, outcome)
   }
 
-  @objections.all().under((id, place, OutcomeKey(outcome))).keys().map(key => key.3)
+  keys = @objections.all().under((id, place, OutcomeKey(outcome))).keys()
+  keys.map(((_, _, _, engineer_id)) => engineer_id)
 }
 
 // Whether a standing objection was made to this proposal as it now reads.
@@ -86,28 +97,35 @@ pub fn State.is_objected(self, id: Str, place: Place, proposal: Proposal) -> Boo
 pub fn State.is_in_dispute(self, key: ObjectionKey) -> Bool {
   claim result == @has_open(key, @objections.row(key))
 
+  (id, place, _, _) = key
   objection = @objections.get(key) else return false
-  @proposals_at(key.0, key.1).any(((_, proposal)) => objection.objected_to.has(proposal.revision))
+  @proposals_at(id, place).any(((_, proposal)) => objection.objected_to.has(proposal.revision))
 }
 
 pub fn State.agreements_in(self, id: Str) -> List<(AgreementKey, Agreement)> {
-  claim every (key, agreement) in result { key.0 == id and @agreements.row(key) == agreement }
-  claim every key: AgreementKey {
-    if key.0 == id and @agreements.row(key) is not none {
-      any row in result { row.0 == key }
+  claim every ((sequence_id, place), agreement) in result {
+    sequence_id == id and @agreements.row((id, place)) == agreement
+  }
+
+  claim every place: Place {
+    if @agreements.row((id, place)) is not none {
+      any (key, _) in result { key == (id, place) }
     }
   }
 
-  claim result.all_distinct(row => row.0)
+  claim result.all_distinct(((key, _)) => key)
 
   @agreements.all().under(id).to_list()
 }
 
-pub fn State.walks_in(self, id: Str) -> List<((Text, Text), Walk)> {
-  claim every (key, walk) in result { key.0 == id and @walks.row(key) == walk }
-  claim every key: (Text, Text) {
-    if key.0 == id and @walks.row(key) is not none {
-      any row in result { row.0 == key }
+pub fn State.walks_in(self, id: Str) -> List<(WalkKey, Walk)> {
+  claim every ((sequence_id, walk_id), walk) in result {
+    sequence_id == id and @walks.row((id, walk_id)) == walk
+  }
+
+  claim every walk_id: Text {
+    if @walks.row((id, walk_id)) is not none {
+      any (key, _) in result { key == (id, walk_id) }
     }
   }
 
@@ -129,7 +147,7 @@ pub fn State.latest_release(self, id: Str) -> Int? {
     if @releases.row((id, number)) is not none { result is some(latest) and number <= latest }
   }
 
-  @releases.all().under(id).keys().map(key => key.1).max()
+  @releases.all().under(id).keys().map(((_, number)) => number).max()
 }
 
 pub fn State.next_release(self, id: Str) -> Int { (@latest_release(id) else 0) + 1 }
@@ -141,19 +159,19 @@ pub fn State.working_copy(self, id: Str) -> Snapshot? {
   Sequence { details, outline, .. } = try @sequences.get(id)
   rows = @agreements_in(id)
   var agreed = Map<Place, Settled>()
-  for done, (key, it) in rows {
+  for done, ((_, here), it) in rows {
     invariant every place: Place {
-      agreed.has(place) == any row in rows[..done] { row.0.1 == place }
+      agreed.has(place) == any ((_, earlier), _) in rows[..done] { earlier == place }
     }
 
     invariant every place, settled in agreed { @has_settled(id, outline, place, settled) }
 
-    agreed[key.1] = Settled {
+    agreed[here] = Settled {
       answer: it.answer,
       author: name_of(self, it.author_id),
       engineer: name_of(self, it.engineer_id),
       at: it.at,
-      as_proposed: it.as_proposed(outline, key.1),
+      as_proposed: it.as_proposed(outline, here),
     }
   }
 

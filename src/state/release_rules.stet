@@ -59,7 +59,7 @@ fn edits_end_requests(before: State, after: State) -> Bool {
   after.edit_counts.all_changes(before.edit_counts, (id, _, _) => is_edited(before, after, id))
     and after.agreements.all_changes(
       before.agreements,
-      (key, _, _) => is_edited(before, after, key.0),
+      ((id, _), _, _) => is_edited(before, after, id),
     )
     and after.sequences.all_changes(before.sequences, (id, old_sequence, new_sequence) => {
       (some(earlier), some(later)) = (old_sequence, new_sequence) else return true
@@ -95,15 +95,15 @@ fn requests_end_for_a_reason(before: State, after: State, user_id: Str, role: In
 }
 
 fn releases_are_signed_requests(before: State, after: State, user_id: Str, role: Int) -> Bool {
-  after.releases.all_changes(before.releases, (key, _, new_release) => {
+  after.releases.all_changes(before.releases, ((id, _), _, new_release) => {
     release = new_release else return true
-    before.requests.get(key.0) == release.request
-      and not after.requests.has(key.0)
+    before.requests.get(id) == release.request
+      and not after.requests.has(id)
       and role == Role.engineer.rank
       and release.engineer_id == user_id
       and release.engineer == name_of(before, user_id)
       and release.request.author_id != user_id
-      and has_new_deed(before, after, key.0, [:signed])
+      and has_new_deed(before, after, id, [:signed])
   })
 }
 

@@ -54,7 +54,8 @@ fn edits_are_own_and_numbered(before: State, after: State, user_id: Str) -> Bool
         return true
       }
 
-      key.2 == user_id and before.last_revision < proposal.revision <= after.last_revision
+      (_, _, author_id) = key
+      author_id == user_id and before.last_revision < proposal.revision <= after.last_revision
     })
 }
 
@@ -71,14 +72,15 @@ fn objections_are_own(before: State, after: State, user_id: Str) -> Bool {
   after.objections.all_changes(before.objections, (key, _, new_objection) => {
     objection = new_objection else return true
     if is_carried_over(before, after, key) { return true }
-    key.3 == user_id and before.last_revision < objection.revision <= after.last_revision
+    (_, _, _, engineer_id) = key
+    engineer_id == user_id and before.last_revision < objection.revision <= after.last_revision
   })
 }
 
 fn objections_hold(before: State, after: State, user_id: Str) -> Bool {
-  after.agreements.all_changes(before.agreements, (key, _, new_agreement) => {
+  after.agreements.all_changes(before.agreements, ((id, place), _, new_agreement) => {
     agreement = new_agreement else return true
-    before.objectors(key.0, key.1, agreement.answer.outcome).all(id => id == user_id)
+    before.objectors(id, place, agreement.answer.outcome).all(it => it == user_id)
   })
 }
 
@@ -91,7 +93,8 @@ fn objections_end_for_a_reason(
 ) -> Bool {
   after.objections.all_changes(before.objections, (key, old_objection, new_objection) => {
     (some(objection), none) = (old_objection, new_objection) else return true
-    (id, place, outcome, engineer_id) = (key.0, key.1, key.2.outcome(), key.3)
+    (id, place, outcome_key, engineer_id) = key
+    outcome = outcome_key.outcome()
     is_agreed = engineer_id == user_id
       and after.agreements.get((id, place))?.answer.outcome == outcome
       and has_new_entry(before, after, id, place, :agreed)
@@ -103,9 +106,9 @@ fn objections_end_for_a_reason(
 }
 
 fn agreements_match_proposals(before: State, after: State, user_id: Str) -> Bool {
-  after.agreements.all_changes(before.agreements, (key, _, new_agreement) => {
+  after.agreements.all_changes(before.agreements, ((id, place), _, new_agreement) => {
     agreement = new_agreement else return true
-    proposal = before.proposals.get((key.0, key.1, agreement.author_id)) else return false
+    proposal = before.proposals.get((id, place, agreement.author_id)) else return false
     agreement.engineer_id == user_id
       and agreement.author_id != user_id
       and agreement.answer == proposal.answer

@@ -1,4 +1,6 @@
-// The types of the saved rows, and of their keys.
+// The types of the saved rows, and of their keys. A key is a tuple, since a table can only be read
+// by the first parts of one. Take it apart by name, as in `(id, place, author_id) = key`, where
+// `id` is always the sequence's.
 part of state
 
 // A form shows the message that follows each `where`.
@@ -96,6 +98,9 @@ pub fn Agreement.as_proposed(self, outline: Outline, place: Place) -> Text? {
   "“{earlier.event}” in “{earlier.state}”: {words}"
 }
 
+// A walk is keyed by its sequence and its own id.
+pub type WalkKey = (Text, Text)
+
 // `ending` is the state that it ended in when it was saved.
 pub data Walk { name: Name, start: Int, events: List<Int>, ending: Int }
 
@@ -110,7 +115,10 @@ pub data ReleaseRequest {
   design: Snapshot,
 }
 
-// A release is keyed by its sequence and its number. It keeps the request that was signed.
+// A release is keyed by its sequence and its number.
+pub type ReleaseKey = (Text, Int)
+
+// It keeps the request that was signed.
 pub data Release { request: ReleaseRequest, engineer_id: Text, engineer: Text, at: Moment }
 
 pub type Deed =
@@ -137,7 +145,10 @@ pub type Deed =
   | lapsed
   | signed
 
-// An entry in a sequence's history. It has the names as they were at the time.
+// An entry in the history is keyed by its sequence and its own id, which sorts after earlier ones.
+pub type EntryKey = (Text, Text)
+
+// It has the names as they were at the time.
 pub data Entry {
   at: Moment,
   actor_id: Text,
@@ -153,11 +164,12 @@ pub data EntryIndexes {
   written: store.Index<ProposalKey>,  // when a proposal was made or edited
 }
 
-pub EntryIndexes is store.Indexes<(Text, Text), Entry> {
-  fn add_keys(edit self, key: (Text, Text), entry: Entry) {
+pub EntryIndexes is store.Indexes<EntryKey, Entry> {
+  fn add_keys(edit self, key: EntryKey, entry: Entry) {
+    (id, _) = key
     place = entry.place else return
-    @place.add((key.0, place))
-    if entry.deed is :agreed { @agreed.add((key.0, place)) }
-    if entry.deed is :proposed | :revised { @written.add((key.0, place, entry.actor_id)) }
+    @place.add((id, place))
+    if entry.deed is :agreed { @agreed.add((id, place)) }
+    if entry.deed is :proposed | :revised { @written.add((id, place, entry.actor_id)) }
   }
 }

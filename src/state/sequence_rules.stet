@@ -53,9 +53,9 @@ fn are_kept_or_new(terms: [Term], earlier: [Term], first_new: Int) -> Bool {
 fn agreed_meanings_stay(before: State, after: State) -> Bool {
   after.sequences.all_changes(before.sequences, (id, old_sequence, new_sequence) => {
     (some(earlier), some(later)) = (old_sequence, new_sequence) else return true
-    after.agreements_in(id).all(((key, agreement)) => {
+    after.agreements_in(id).all((((_, place), agreement)) => {
       outcome = agreement.answer.outcome
-      meaning(earlier.outline, key.1, outcome) == meaning(later.outline, key.1, outcome)
+      meaning(earlier.outline, place, outcome) == meaning(later.outline, place, outcome)
     })
   })
 }
@@ -64,9 +64,9 @@ fn agreed_meanings_stay(before: State, after: State) -> Bool {
 fn objected_meanings_stay(before: State, after: State) -> Bool {
   after.sequences.all_changes(before.sequences, (id, old_sequence, new_sequence) => {
     (some(earlier), some(later)) = (old_sequence, new_sequence) else return true
-    after.objections_in(id).all(key => {
-      outcome = key.2.outcome()
-      meaning(earlier.outline, key.1, outcome) == meaning(later.outline, key.1, outcome)
+    after.objections_in(id).all(((_, place, outcome_key, _)) => {
+      outcome = outcome_key.outcome()
+      meaning(earlier.outline, place, outcome) == meaning(later.outline, place, outcome)
     })
   })
 }

@@ -47,39 +47,45 @@ pub spec fn State.objects(self, engineer_id: Str, id: Str, place: Place, outcome
 
 // A proposal that this objection was made to is still open and unedited.
 pub spec fn State.has_open(self, key: ObjectionKey, objection: Objection?) -> Bool {
+  (id, place, _, _) = key
   objection is some(made) and any author_id: Text {
-    @proposals.row((key.0, key.1, author_id)) is some(proposal)
+    @proposals.row((id, place, author_id)) is some(proposal)
       and made.objected_to.has(proposal.revision)
   }
 }
 
 // Its cell is agreed, and the history has an agreement there after each time that it was written.
 pub spec fn State.was_agreed_since(self, key: ProposalKey) -> Bool {
-  @agreements.row((key.0, key.1)) is not none and any agreed: (Text, Text) {
-    @records_agreeing(agreed, key.0, key.1) and every written: (Text, Text) {
-      if @records_writing(written, key) { written.1 < agreed.1 }
+  (id, place, _) = key
+  @agreements.row((id, place)) is not none and any agreed_id: Text {
+    @records_agreeing((id, agreed_id), id, place) and every written_id: Text {
+      if @records_writing((id, written_id), key) { written_id < agreed_id }
     }
   }
 }
 
-spec fn State.records_agreeing(self, at: (Text, Text), id: Str, place: Place) -> Bool {
-  at.0 == id and @history.row(at) is some(entry) and entry.place == place and entry.deed == :agreed
+spec fn State.records_agreeing(self, at: EntryKey, id: Str, place: Place) -> Bool {
+  (sequence_id, _) = at
+  sequence_id == id
+    and @history.row(at) is some(entry)
+    and entry.place == place
+    and entry.deed == :agreed
 }
 
-spec fn State.records_writing(self, at: (Text, Text), key: ProposalKey) -> Bool {
-  at.0 == key.0
+spec fn State.records_writing(self, at: EntryKey, key: ProposalKey) -> Bool {
+  ((sequence_id, _), (id, place, author_id)) = (at, key)
+  sequence_id == id
     and @history.row(at) is some(entry)
-    and entry.place == key.1
-    and entry.actor_id == key.2
+    and entry.place == place
+    and entry.actor_id == author_id
     and entry.deed is :proposed | :revised
 }
 
 // The sequence's history has gained an entry for this deed at this place.
 pub spec fn State.has_recorded(self, earlier: State, id: Str, place: Place, deed: Deed) -> Bool {
-  any key: (Text, Text) {
-    key.0 == id
-      and earlier.history.row(key) is none
-      and @history.row(key) is some(entry)
+  any entry_id: Text {
+    earlier.history.row((id, entry_id)) is none
+      and @history.row((id, entry_id)) is some(entry)
       and entry.place == place
       and entry.deed == deed
   }
