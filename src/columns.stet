@@ -1,4 +1,5 @@
-// The proposals for one event in every state, which an engineer can agree to in one go.
+// The proposals for one event in every state, which an engineer can agree to in one go. That press
+// is in column_press.stet.
 import calls
 import fields
 import server/backend { User }

@@ -10,7 +10,7 @@ import ./history
 import ./likeness { check_name, name_key }
 import ./requests
 import ./sequences
-import ./state { AgreementKey, EntryKey, ObjectionKey, ProposalKey, Sequence, State }
+import ./state { AgreementKey, ObjectionKey, ProposalKey, Sequence, State }
 
 pub data Wording { name: Name, note: Note = "" }
 
@@ -243,15 +243,12 @@ fn remove_agreements(edit db: State, edit tx: Tx, id: Str, outline: Outline, ter
 
 // The history has only grown, and has an entry for each agreement that has gone.
 spec fn records_removals(db: State, earlier: State) -> Bool {
-  every key: EntryKey {
-    if earlier.history.row(key) is some(entry) { db.history.row(key) == entry }
-  }
-    and every key: AgreementKey {
-      (id, place) = key
-      if earlier.agreements.row(key) is not none and db.agreements.row(key) is none {
-        db.has_recorded(earlier, id, place, :took_back)
-      }
+  db.keeps_history_of(earlier) and every key: AgreementKey {
+    (id, place) = key
+    if earlier.agreements.row(key) is not none and db.agreements.row(key) is none {
+      db.has_recorded(earlier, id, place, :took_back)
     }
+  }
 }
 
 fn find(outline: Outline, term_id: Int) -> (Kind, Term) {

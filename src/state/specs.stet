@@ -91,6 +91,13 @@ pub spec fn State.has_recorded(self, earlier: State, id: Str, place: Place, deed
   }
 }
 
+// The history has only grown.
+pub spec fn State.keeps_history_of(self, earlier: State) -> Bool {
+  every key: EntryKey {
+    if earlier.history.row(key) is some(entry) { @history.row(key) == entry }
+  }
+}
+
 // For a loop that only adds proposals.
 pub spec fn State.keeps_proposals_of(self, earlier: State) -> Bool {
   every key: ProposalKey {
