@@ -107,7 +107,7 @@ spec fn has_agreed(db: State, earlier: State, engineer_id: Str, id: Str, version
     and agreed.revision == version.revision
     and agreed.author_id == version.author_id
     and agreed.engineer_id == engineer_id
-    and db.has_recorded(earlier, id, version.place, :agreed)
+    and db.has_new_in_cell_spec(earlier, id, version.place, :agreed)
 }
 
 // So agreeing one cell has no bearing on whether another may be agreed.
@@ -145,8 +145,8 @@ spec fn only_agrees(db: State, earlier: State, engineer_id: Str) -> Bool {
         or (db.objections.row(key) is none
           and objector_id == engineer_id
           and db.agreements.row((id, place))?.answer.outcome == outcome_key.outcome()
-          and db.has_recorded(earlier, id, place, :agreed)
-          and not db.has_open(key, earlier.objections.row(key)))
+          and db.has_new_in_cell_spec(earlier, id, place, :agreed)
+          and not db.is_in_dispute_spec(key, earlier.objections.row(key)))
     }
 }
 

@@ -82,7 +82,7 @@ spec fn shows_line(line: ColumnLine, db: State, id: Str, event_id: Int) -> Bool 
     and decisions.is_current(db, id, version)
     and line.proposal.answer == db.proposals.row((id, version.place, version.author_id))?.answer
     and line.replaces == db.agreements.row((id, version.place))?.answer
-    and line.is_passed_over == db.was_agreed_since((id, version.place, version.author_id))
+    and line.is_passed_over == db.is_passed_over_spec((id, version.place, version.author_id))
     and not db.has_newer(id, version.place, line.newest)
     and any author_id: Text {
       db.proposals.row((id, version.place, author_id))?.revision == line.newest

@@ -80,7 +80,8 @@ export mutation agree(edit db: State, edit tx: Tx, id: Text, opened: Seen<Versio
     db.agreements.row((id, place_opened)) is some(agreed) and every key: ObjectionKey {
       is_own = key == (id, place_opened, OutcomeKey(agreed.answer.outcome), tx.user_id)
       saved = (old db).objections.row(key)
-      db.objections.row(key) == (if is_own and not db.has_open(key, saved) { none } else { saved })
+      db.objections.row(key)
+        == (if is_own and not db.is_in_dispute_spec(key, saved) { none } else { saved })
     }
   }
 
@@ -265,7 +266,7 @@ fn make_agreement(
   opened: Version,
   proposal: Proposal,
 ) {
-  claim db.keeps_history_of(old db) and db.has_recorded(old db, id, opened.place, :agreed)
+  claim db.keeps_history_of(old db) and db.has_new_in_cell_spec(old db, id, opened.place, :agreed)
 
   Version { place, author_id, .. } = opened
   Proposal { answer, revision, names, .. } = proposal

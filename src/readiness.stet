@@ -62,18 +62,20 @@ pub spec fn is_clear(db: State, id: Str, design: Snapshot) -> Bool {
     and design.is_answered()
     and keeps_walks(db, id, design.behavior())
     and every key: ObjectionKey { not is_to_agreed(db, id, design, key) }
-    and if db.latest_release(id) is some(latest) { has_changed(db, id, latest, design) }
+    and if db.latest_release(id) is some(latest) {
+      differs_from_release_spec(db, id, latest, design)
+    }
 }
 
 pub fn differs_from_release(db: State, id: Str, number: Int, design: Snapshot) -> Bool {
-  claim result == has_changed(db, id, number, design)
+  claim result == differs_from_release_spec(db, id, number, design)
 
   changed =
     db.releases.read((id, number), it => comparison.changed_parts(it.request.design, design))
   changed is some(parts) and not parts.is_empty()
 }
 
-pub spec fn has_changed(db: State, id: Str, number: Int, design: Snapshot) -> Bool {
+pub spec fn differs_from_release_spec(db: State, id: Str, number: Int, design: Snapshot) -> Bool {
   db.releases.row((id, number)) is some(release)
     and any part: Part { comparison.is_changed(part, release.request.design, design) }
 }

@@ -84,7 +84,7 @@ pub fn status(db: State, user: User, id: Str) -> ReleaseStatus {
   claim result.has_changed
     == (result.latest is some(number)
       and db.working_copy(id) is some(design)
-      and readiness.has_changed(db, id, number, design))
+      and readiness.differs_from_release_spec(db, id, number, design))
   claim result.awaits_me
     == (db.requests.row(id) is some(request)
       and user.role == Role.engineer.rank

@@ -116,18 +116,18 @@ pub State is saved_state.Stored {
     objections_fit = objections_fit_outlines(before, after)
     checks.guard_rule("an objection's states and event exist", objections_fit)
 
-    are_numbered = after.sequences.all_changes(before.sequences, (_, _, sequence) => {
-      if sequence is some(saved) { has_own_ids(saved) } else { true }
+    have_own_ids = after.sequences.all_changes(before.sequences, (_, _, sequence) => {
+      if sequence is some(saved) { saved.has_own_ids() } else { true }
     })
 
-    checks.guard_rule("each state and event has an id of its own", are_numbered)
+    checks.guard_rule("each state and event has an id of its own", have_own_ids)
 
     // The first of these is a step towards the others, which a start's proof needs.
     proved require if before.is_valid() and checks.have_passed() {
-      outcomes_fit and objections_fit and are_numbered
+      outcomes_fit and objections_fit and have_own_ids
     }
 
-    proved require if before.is_valid() and checks.have_passed() { after.is_numbered() }
+    proved require if before.is_valid() and checks.have_passed() { after.all_have_own_ids() }
     proved require if before.is_valid() and checks.have_passed() { after.proposals_fit() }
     proved require if before.is_valid() and checks.have_passed() { after.agreements_fit() }
     proved require if before.is_valid() and checks.have_passed() { after.objections_fit() }

@@ -121,7 +121,7 @@ fn with_added(sequence: Sequence, kind: Kind, term: Term) -> Sequence {
 
 fn with_reworded(sequence: Sequence, kind: Kind, term: Term) -> Sequence {
   claim result.outline.differs_only_at(sequence.outline, term.id)
-  claim if sequence.is_numbered() { result.is_numbered() }
+  claim if sequence.has_own_ids_spec() { result.has_own_ids_spec() }
   claim every id: Int {
     result.outline.has_state(id) == sequence.outline.has_state(id)
       and result.outline.has_event(id) == sequence.outline.has_event(id)
@@ -132,8 +132,8 @@ fn with_reworded(sequence: Sequence, kind: Kind, term: Term) -> Sequence {
 }
 
 fn with_moved(sequence: Sequence, kind: Kind, term_id: Int, before: Int?) -> Sequence {
-  claim if sequence.is_numbered() {
-    result.is_numbered() and every id: Int {
+  claim if sequence.has_own_ids_spec() {
+    result.has_own_ids_spec() and every id: Int {
       result.outline.state(id) == sequence.outline.state(id)
         and result.outline.event(id) == sequence.outline.event(id)
     }
@@ -144,8 +144,8 @@ fn with_moved(sequence: Sequence, kind: Kind, term_id: Int, before: Int?) -> Seq
 
 fn without(sequence: Sequence, kind: Kind, term: Term) -> Sequence {
   // Since ids are distinct, nothing in the other list can be taken for the term that has gone.
-  claim if sequence.is_numbered() and sequence.outline.terms(kind).has(term) {
-    result.is_numbered()
+  claim if sequence.has_own_ids_spec() and sequence.outline.terms(kind).has(term) {
+    result.has_own_ids_spec()
       and result.outline.state(term.id) is none
       and result.outline.event(term.id) is none
   }
@@ -246,7 +246,7 @@ spec fn records_removals(db: State, earlier: State) -> Bool {
   db.keeps_history_of(earlier) and every key: AgreementKey {
     (id, place) = key
     if earlier.agreements.row(key) is not none and db.agreements.row(key) is none {
-      db.has_recorded(earlier, id, place, :took_back)
+      db.has_new_in_cell_spec(earlier, id, place, :took_back)
     }
   }
 }

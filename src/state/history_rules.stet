@@ -21,29 +21,30 @@ fn history_rules(before: State, after: State, edit tx: saved_state.Tx) {
 fn agreements_are_recorded(before: State, after: State) -> Bool {
   after.agreements.all_changes(before.agreements, ((id, place), _, agreement) => {
     deed: Deed = if agreement is none { :took_back } else { :agreed }
-    has_new_entry(before, after, id, place, deed)
+    after.has_new_in_cell(before, id, place, deed)
   })
 }
 
-// This reads the index that a combination's discussion is shown from. That may be very long, so it
-// begins with the latest entry.
-fn has_new_entry(before: State, after: State, id: Str, place: Place, deed: Deed) -> Bool {
-  claim result == after.has_recorded(before, id, place, deed)
+// Whether one cell's discussion has gained this deed. This reads the index that the discussion is
+// shown from, and begins with the latest entry, since there may be very many.
+fn State.has_new_in_cell(self, before: State, id: Str, place: Place, deed: Deed) -> Bool {
+  claim result == @has_new_in_cell_spec(before, id, place, deed)
 
-  for row in after.history.all_with_key(it => it.place, (id, place)).reversed() {
+  for row in @history.all_with_key(it => it.place, (id, place)).reversed() {
     if row.value().deed == deed and not before.history.has(row.key()) { return true }
   }
 
   false
 }
 
-// The history may be very long, so this begins with the latest entry.
-fn has_new_deed(before: State, after: State, id: Str, deeds: [Deed]) -> Bool {
-  claim result == any entry_id: Text { is_new_deed(before, after, (id, entry_id), deeds) }
+// Whether the sequence's history has gained one of these deeds, at any place or none. This begins
+// with the latest entry too.
+fn State.has_new_in_sequence(self, before: State, id: Str, deeds: [Deed]) -> Bool {
+  claim result == any entry_id: Text { @is_new_entry(before, (id, entry_id), deeds) }
 
-  for row in after.history.all().under(id).reversed() {
+  for row in @history.all().under(id).reversed() {
     invariant every entry_id: Text {
-      if is_new_deed(before, after, (id, entry_id), deeds) { _rest.rows_left().has((id, entry_id)) }
+      if @is_new_entry(before, (id, entry_id), deeds) { _rest.rows_left().has((id, entry_id)) }
     }
 
     if deeds.has(row.value().deed) and not before.history.has(row.key()) { return true }
@@ -52,8 +53,6 @@ fn has_new_deed(before: State, after: State, id: Str, deeds: [Deed]) -> Bool {
   false
 }
 
-spec fn is_new_deed(before: State, after: State, key: EntryKey, deeds: [Deed]) -> Bool {
-  before.history.row(key) is none
-    and after.history.row(key) is some(entry)
-    and deeds.has(entry.deed)
+spec fn State.is_new_entry(self, before: State, key: EntryKey, deeds: [Deed]) -> Bool {
+  before.history.row(key) is none and @history.row(key) is some(entry) and deeds.has(entry.deed)
 }

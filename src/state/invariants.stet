@@ -37,20 +37,20 @@ fn objections_fit_outlines(before: State, after: State) -> Bool {
 }
 
 fn State.fits(self, id: Str, place: Place, outcome: Outcome) -> Bool {
-  claim result == @has_terms_of(id, place, outcome)
+  claim result == @fits_spec(id, place, outcome)
 
   @sequences.read(id, sequence => meaning(sequence.outline, place, outcome) is not none) else false
 }
 
-fn has_own_ids(sequence: Sequence) -> Bool {
-  claim result == sequence.is_numbered()
+fn Sequence.has_own_ids(self) -> Bool {
+  claim result == @has_own_ids_spec()
 
-  Outline { states, events, .. } = sequence.outline
+  Outline { states, events, .. } = @outline
   have_distinct_ids(states)
     and have_distinct_ids(events)
     and states.all(state => events.all(event => event.id != state.id))
-    and states.all(state => state.id < sequence.next_term_id)
-    and events.all(event => event.id < sequence.next_term_id)
+    and states.all(state => state.id < @next_term_id)
+    and events.all(event => event.id < @next_term_id)
 }
 
 fn have_distinct_ids(terms: [Term]) -> Bool {
@@ -65,46 +65,44 @@ fn have_distinct_ids(terms: [Term]) -> Bool {
 
 // What `invariants` guarantees of the saved rows, for other proofs to rest on.
 pub spec fn State.is_valid(self) -> Bool {
-  @is_numbered() and @proposals_fit() and @agreements_fit() and @objections_fit()
+  @all_have_own_ids() and @proposals_fit() and @agreements_fit() and @objections_fit()
 }
 
 // Each id in it is distinct, and has already been given out.
-pub spec fn Sequence.is_numbered(self) -> Bool {
+pub spec fn Sequence.has_own_ids_spec(self) -> Bool {
   @outline.has_distinct_ids()
     and every term in @outline.states { term.id < @next_term_id }
     and every term in @outline.events { term.id < @next_term_id }
 }
 
-spec fn State.is_numbered(self) -> Bool {
+spec fn State.all_have_own_ids(self) -> Bool {
   every id: Text {
-    if @sequences.row(id) is some(sequence) { sequence.is_numbered() }
+    if @sequences.row(id) is some(sequence) { sequence.has_own_ids_spec() }
   }
 }
 
 spec fn State.proposals_fit(self) -> Bool {
   every key: ProposalKey {
     (id, place, _) = key
-    if @proposals.row(key) is some(proposal) { @has_terms_of(id, place, proposal.answer.outcome) }
+    if @proposals.row(key) is some(proposal) { @fits_spec(id, place, proposal.answer.outcome) }
   }
 }
 
 spec fn State.agreements_fit(self) -> Bool {
   every key: AgreementKey {
     (id, place) = key
-    if @agreements.row(key) is some(agreement) {
-      @has_terms_of(id, place, agreement.answer.outcome)
-    }
+    if @agreements.row(key) is some(agreement) { @fits_spec(id, place, agreement.answer.outcome) }
   }
 }
 
 spec fn State.objections_fit(self) -> Bool {
   every key: ObjectionKey {
     (id, place, outcome_key, _) = key
-    if @objections.row(key) is not none { @has_terms_of(id, place, outcome_key.outcome()) }
+    if @objections.row(key) is not none { @fits_spec(id, place, outcome_key.outcome()) }
   }
 }
 
-spec fn State.has_terms_of(self, id: Str, place: Place, outcome: Outcome) -> Bool {
+spec fn State.fits_spec(self, id: Str, place: Place, outcome: Outcome) -> Bool {
   @sequences.row(id) is some(sequence)
     and sequence.outline.has_state(place.state)
     and sequence.outline.has_event(place.event)

@@ -43,7 +43,7 @@ pub fn State.has_newer(self, id: Str, place: Place, revision: Int) -> Bool {
 // been edited since. The history's order says so exactly, where two times may be equal or out of
 // order.
 pub fn State.is_passed_over(self, key: ProposalKey) -> Bool {
-  claim result == @was_agreed_since(key)
+  claim result == @is_passed_over_spec(key)
 
   (id, place, _) = key
   if not @agreements.has((id, place)) { return false }
@@ -95,7 +95,7 @@ pub fn State.is_objected(self, id: Str, place: Place, proposal: Proposal) -> Boo
 
 // Whether a proposal that this objection was made to is still open and unedited.
 pub fn State.is_in_dispute(self, key: ObjectionKey) -> Bool {
-  claim result == @has_open(key, @objections.row(key))
+  claim result == @is_in_dispute_spec(key, @objections.row(key))
 
   (id, place, _, _) = key
   objection = @objections.get(key) else return false

@@ -50,7 +50,7 @@ fn requests_are_own_and_current(before: State, after: State, user_id: Str) -> Bo
       and request.author == name_of(before, user_id)
       and before.last_revision < request.revision <= after.last_revision
       and before.working_copy(id) == request.design
-      and has_new_deed(before, after, id, [:requested])
+      and after.has_new_in_sequence(before, id, [:requested])
   })
 }
 
@@ -90,7 +90,7 @@ fn requests_end_for_a_reason(before: State, after: State, user_id: Str, role: In
     if role == Role.engineer.rank { endings.push(:declined) }
     if is_edited(before, after, id) { endings.push(:lapsed) }
     if after.releases.has((id, before.next_release(id))) { endings.push(:signed) }
-    has_new_deed(before, after, id, endings)
+    after.has_new_in_sequence(before, id, endings)
   })
 }
 
@@ -103,7 +103,7 @@ fn releases_are_signed_requests(before: State, after: State, user_id: Str, role:
       and release.engineer_id == user_id
       and release.engineer == name_of(before, user_id)
       and release.request.author_id != user_id
-      and has_new_deed(before, after, id, [:signed])
+      and after.has_new_in_sequence(before, id, [:signed])
   })
 }
 

@@ -97,10 +97,10 @@ fn objections_end_for_a_reason(
     outcome = outcome_key.outcome()
     is_agreed = engineer_id == user_id
       and after.agreements.get((id, place))?.answer.outcome == outcome
-      and has_new_entry(before, after, id, place, :agreed)
+      and after.has_new_in_cell(before, id, place, :agreed)
       and not after.proposals_at(id, place).any(((_, it)) => objection.objected_to.has(it.revision))
     is_lifted = (engineer_id == user_id or roles.is_away(accounts, engineer_id))
-      and has_new_entry(before, after, id, place, :lifted)
+      and after.has_new_in_cell(before, id, place, :lifted)
     is_agreed or is_lifted or not after.fits(id, place, outcome)
   })
 }

@@ -1,4 +1,5 @@
-// What claims say about the saved rows. None of this runs.
+// What claims say about the saved rows. None of this runs. A name that ends in `_spec` is what the
+// function without that ending is proved to return, and is written apart from it on purpose.
 part of state
 
 // Each combination has its saved agreement's outcome, or else none.
@@ -46,7 +47,7 @@ pub spec fn State.objects(self, engineer_id: Str, id: Str, place: Place, outcome
 }
 
 // A proposal that this objection was made to is still open and unedited.
-pub spec fn State.has_open(self, key: ObjectionKey, objection: Objection?) -> Bool {
+pub spec fn State.is_in_dispute_spec(self, key: ObjectionKey, objection: Objection?) -> Bool {
   (id, place, _, _) = key
   objection is some(made) and any author_id: Text {
     @proposals.row((id, place, author_id)) is some(proposal)
@@ -55,7 +56,7 @@ pub spec fn State.has_open(self, key: ObjectionKey, objection: Objection?) -> Bo
 }
 
 // Its cell is agreed, and the history has an agreement there after each time that it was written.
-pub spec fn State.was_agreed_since(self, key: ProposalKey) -> Bool {
+pub spec fn State.is_passed_over_spec(self, key: ProposalKey) -> Bool {
   (id, place, _) = key
   @agreements.row((id, place)) is not none and any agreed_id: Text {
     @records_agreeing((id, agreed_id), id, place) and every written_id: Text {
@@ -82,7 +83,13 @@ spec fn State.records_writing(self, at: EntryKey, key: ProposalKey) -> Bool {
 }
 
 // The sequence's history has gained an entry for this deed at this place.
-pub spec fn State.has_recorded(self, earlier: State, id: Str, place: Place, deed: Deed) -> Bool {
+pub spec fn State.has_new_in_cell_spec(
+  self,
+  earlier: State,
+  id: Str,
+  place: Place,
+  deed: Deed,
+) -> Bool {
   any entry_id: Text {
     earlier.history.row((id, entry_id)) is none
       and @history.row((id, entry_id)) is some(entry)
