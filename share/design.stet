@@ -1,18 +1,9 @@
 // A sequence is one job that a machine does, such as changing a cutter.
 import json { Json }
-import unicode
+import ./visible { can_be_seen }
 
-// Whether there's more to it than spaces and invisible characters.
-pub fn can_be_seen(text: Str) -> Bool {
-  for letter in text.chars {
-    if not letter.is_space() and not unicode.is_default_ignorable(letter) { return true }
-  }
-
-  false
-}
-
-// A form shows the message that follows each `where`. Some saved names can't be seen, so it's the
-// server that refuses a new one.
+// A form shows the message that follows each `where`. visible.stet says why only a Remark has to be
+// visible to fit its type.
 pub type Name = Text
   where not it.is_blank() and it.char_count() <= 60, "Enter a name of up to 60 characters."
 
@@ -21,7 +12,6 @@ pub type Note = Text where it.char_count() <= 500, "Keep this to 500 characters.
 pub type Remark = Text
   where can_be_seen(it) and it.char_count() <= 1_000, "Write something, in up to 1,000 characters."
 
-// An earlier version saved some that can't be seen, and those still have to open.
 pub type SavedRemark = Text
   where not it.is_blank() and it.char_count() <= 1_000,
     "Write something, in up to 1,000 characters."

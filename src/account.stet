@@ -2,9 +2,9 @@
 import calls
 import server/backend { Password, Session, User }
 import ../share/joining { anyone_may_join }
+import ../share/visible { check_name }
 import ./access
 import ./account_mail
-import ./likeness { check_name }
 import ./roles
 import ./roles { Role }
 import ./state { database, State }

@@ -4,6 +4,7 @@ import fields
 import ../share/design { Outline, Term, with_note }
 import ../share/outcomes { Answer, Place }
 import ../share/snapshot { Snapshot }
+import ../share/visible { as_shown }
 import ./likeness { look_alike }
 
 // The parts of a design. Each is at most one change.
@@ -97,7 +98,7 @@ spec fn terms_differ(earlier: Term?, later: Term?) -> Bool {
 }
 
 spec fn differ(before: Str, after: Str) -> Bool {
-  before != after and likeness.as_shown(before) != likeness.as_shown(after)
+  before != after and as_shown(before) != as_shown(after)
 }
 
 // Whoever is told that nothing has changed won't reprogram the machine, so it has to do the same.

@@ -3,6 +3,7 @@
 import server/backend { Tx }
 import ../share/design { Details, Name, Note, Outline, Term }
 import ../share/outcomes { Answer, Outcome, Place }
+import ../share/visible { can_be_seen }
 import ./access
 import ./history
 import ./proposals
@@ -61,7 +62,7 @@ table suggestion(step: Step, happening: Happening) -> Answer? {
 }
 
 fn cutter_change() -> Sequence {
-  claim design.can_be_seen(result.details.name) and design.can_be_seen(result.details.machine)
+  claim can_be_seen(result.details.name) and can_be_seen(result.details.machine)
 
   states = Step.all.map(step => Term { id: step.id(), name: step.title, note: step.note })
   events = Happening.all.map(it => Term { id: it.id(), name: it.title, note: it.note })

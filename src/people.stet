@@ -6,10 +6,10 @@
 import server/backend { After, Staff, Tx }
 import server/members
 import server/password_reset
+import ../share/visible { check_name }
 import ./account
 import ./account { UserName }
 import ./account_mail
-import ./likeness { check_name }
 import ./roles
 import ./roles { Role }
 import ./state { database, State }

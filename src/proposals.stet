@@ -2,8 +2,9 @@
 // `place` is enough to say which of theirs they mean.
 import calls { Edit, Seen }
 import server/backend { Tx }
-import ../share/design { Outline, can_be_seen }
+import ../share/design { Outline }
 import ../share/outcomes { Answer, Place }
+import ../share/visible { can_be_seen }
 import ./access
 import ./history
 import ./likeness { are_alike }

@@ -1,9 +1,10 @@
 // Whether a design may be released. Requesting and signing both ask this.
 import calls
 import ../share/behavior { Behavior }
-import ../share/design { Term, can_be_seen }
+import ../share/design { Term }
 import ../share/snapshot { Reason, Snapshot }
 import ../share/traces { Trace }
+import ../share/visible { can_be_seen }
 import ./comparison
 import ./comparison { Part }
 import ./state { ObjectionKey, State, Walk }

@@ -7,9 +7,9 @@ import server/saved_state { Store }
 import ../share/design { Details, with_note }
 import ../share/outcomes { Place }
 import ../share/sheet { Agreed, Objected, Proposed, SavedWalk, Sheet }
+import ../share/visible { check_name }
 import ./access
 import ./history
-import ./likeness { check_name }
 import ./releases
 import ./releases { ReleaseStatus }
 import ./requests

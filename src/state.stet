@@ -19,9 +19,10 @@ import server/rules
 import server/saved_state
 import server/store
 import ../share/behavior { Behavior }
-import ../share/design { Details, Kind, Name, Note, Outline, SavedRemark, Term, can_be_seen }
+import ../share/design { Details, Kind, Name, Note, Outline, SavedRemark, Term }
 import ../share/outcomes { Answer, Names, Outcome, Place, meaning }
 import ../share/snapshot { Reason, Settled, Snapshot }
+import ../share/visible { can_be_seen }
 import ./account { name_of }
 import ./readiness
 import ./roles

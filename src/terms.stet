@@ -5,9 +5,10 @@ import server/backend { Tx, User }
 import ../share/design { Kind, Name, Note, Outline, Term, max_terms, with_note }
 import ../share/outcomes { mentions }
 import ../share/sheet { Usage }
+import ../share/visible { check_name }
 import ./access
 import ./history
-import ./likeness { check_name, name_key }
+import ./likeness { name_key }
 import ./requests
 import ./sequences
 import ./state { AgreementKey, ObjectionKey, ProposalKey, Sequence, State }
@@ -261,14 +262,14 @@ fn find(outline: Outline, term_id: Int) -> (Kind, Term) {
 fn checked_term(terms: [Term], id: Int, wording: Wording) -> Term {
   claim if succeeds { result.id == id }
 
-  name = Name.of(unicode.trim(wording.name)) else fail calls.invalid("Enter a name.", field: "name")
+  name = unicode.trim(wording.name)
   check_name(name)
   key = name_key(name)
   if terms.any(other => other.id != id and name_key(other.name) == key) {
     fail calls.invalid("“{name}” is already in this list.", field: "name")
   }
 
-  Term { id, name, note: wording.note }
+  Term { id, name: Name(name), note: wording.note }
 }
 
 fn title(kind: Kind, term: Term) -> Text { "{kind.title} “{term.name}”" }

@@ -1,8 +1,8 @@
 import test_tabs { BrowserTab, css }
 import server/scenarios
 import ../share/outcomes { Place }
+import ../share/visible { Typed }
 import ./door
-import ./likeness { Typed }
 import ./main { play }
 import ./people { invited }
 import ./team { Team, at_rest, door_opens, swinging, unclamping }

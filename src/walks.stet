@@ -4,9 +4,9 @@ import calls
 import server/backend { Tx, User }
 import ../share/design { Name }
 import ../share/traces { Trace }
+import ../share/visible { check_name }
 import ./access
 import ./history
-import ./likeness { check_name }
 import ./sequences
 import ./state { State, Walk }
 

@@ -3,11 +3,11 @@ import calls { Edit }
 import test_tabs { BrowserTab, css }
 import server/scenarios
 import ../share/design { Details, Name, Note, Remark }
+import ../share/visible { Gap, Unseen, Word }
 import ./account { UserName, signed_in }
 import ./cutter
 import ./cutter { another_to_release, ready_to_release, restart }
 import ./door { at_rest, paused, start_in, with_door_column }
-import ./likeness { Gap, Unseen, Word }
 import ./main { play }
 import ./people
 import ./requests

@@ -80,7 +80,7 @@ fn agreed_basis_stays(before: State, after: State) -> Bool {
   })
 }
 
-// An earlier version saved some that can't be seen, and those may stay as they are.
+// Only new text is tested, for the reason that share/visible.stet gives.
 fn new_words_can_be_seen(before: State, after: State) -> Bool {
   after.walks.all_new_values(before.walks, walk => walk.name, name => can_be_seen(name))
     and after.sequences.all_new_values(

@@ -41,3 +41,12 @@ test "text is shown as its words, however they were typed" (words: List<Typed>, 
 
 // A note's line breaks are shown, apart from those at its ends.
 expect as_shown("\nBrake. \r\n\n Alarm.\n") == "Brake.\n\nAlarm."
+
+// A name is trimmed before it's checked, and one that passes then has to fit its type.
+test "each character can be seen just when it's shown as something, and then isn't blank" {
+  for code in 0..0x11_0000 {
+    text = "{Char.of(code) else continue}"
+    expect can_be_seen(text) != as_shown(text).is_empty()
+    expect not (can_be_seen(text) and text.is_blank())
+  }
+}
