@@ -5,8 +5,8 @@ import ../../share/design { Outline }
 import ../../share/outcomes { Answer }
 import ../../src/cells { Cell, ShownAgreement }
 import ../../src/decisions
-import ./layout { LongField }
 import ./outcome_label { OutcomeLabel }
+import ./reason_form { ReasonForm }
 
 pub view AgreementCard(id: Text, cell: Cell, agreement: ShownAgreement, may_decide: Bool) {
   live decision = calls.deciding_on(agreement.revision)
@@ -23,18 +23,16 @@ pub view AgreementCard(id: Text, cell: Cell, agreement: ShownAgreement, may_deci
       "Proposed by {agreement.author}, and agreed by {agreement.engineer} "
       <RelativeTime at={agreement.at} is_past={true}/>
     </small>
-    if may_decide and @is_taking_back {
-      <form on.submit={await Server.decisions.take_back(id, cell.place, @decision.seen, form)}>
-        <LongField label="Why is it wrong?" name="reason" required autofocus/>
-        <div class="row">
-          <button class="danger">"Leave it unanswered"</button>
-          <button type="button" on.click={@is_taking_back = false}>"Cancel"</button>
-        </div>
-      </form>
-    } else if may_decide {
-      <div class="row">
+    if may_decide {
+      <ReasonForm
+        is_open={@is_taking_back}
+        question="Why is it wrong?"
+        confirm="Leave it unanswered"
+        on.send={await Server.decisions.take_back(id, cell.place, @decision.seen, value)}
+        on.cancel={@is_taking_back = false}
+      >
         <button class="small" on.click={@is_taking_back = true}>"Take back…"</button>
-      </div>
+      </ReasonForm>
     }
   </article>
 }

@@ -2,8 +2,8 @@
 import calls
 import ../../src/cells { Cell, ShownObjection }
 import ../../src/decisions
-import ./layout { LongField }
 import ./outcome_label { OutcomeLabel }
+import ./reason_form { ReasonForm }
 
 pub view ObjectionCard(id: Text, cell: Cell, objection: ShownObjection, may_decide: Bool) {
   live decision = calls.deciding_on(objection.version)
@@ -15,18 +15,16 @@ pub view ObjectionCard(id: Text, cell: Cell, objection: ShownObjection, may_deci
     <blockquote><b>"{objection.engineer} objects: "</b>{objection.reason}</blockquote>
     if objection.refusal is some(reason) {
       if may_decide { <small>{reason}</small> }
-    } else if @is_lifting {
-      <form on.submit={await Server.decisions.lift(id, @decision.seen, form)}>
-        <LongField label="Why can it be lifted?" name="reason" required autofocus/>
-        <div class="row">
-          <button class="danger">"Lift the objection"</button>
-          <button type="button" on.click={@is_lifting = false}>"Cancel"</button>
-        </div>
-      </form>
     } else {
-      <div class="row">
+      <ReasonForm
+        is_open={@is_lifting}
+        question="Why can it be lifted?"
+        confirm="Lift the objection"
+        on.send={await Server.decisions.lift(id, @decision.seen, value)}
+        on.cancel={@is_lifting = false}
+      >
         <button class="small" on.click={@is_lifting = true}>"Lift…"</button>
-      </div>
+      </ReasonForm>
     }
   </article>
 }

@@ -8,10 +8,10 @@ import ../../src/account { Me }
 import ../../src/cells { Cell, ShownProposal }
 import ../../src/decisions
 import ../../src/proposals
-import ./layout { LongField }
 import ./outcome_label { OutcomeLabel }
 import ./proposal_forms { ProposalEditor }
 import ./reading { Reading }
+import ./reason_form { ReasonForm }
 
 pub view ProposalCard(
   id: Text,
@@ -88,26 +88,23 @@ view Verdict(id: Text, current: Version, reading: Reading, on.open) {
     @is_objecting = false
   }
 
-  if @is_objecting {
-    <form on.submit={await object(form)}>
-      <LongField label="What's wrong with it?" name="reason" required autofocus/>
-      <div class="row">
-        <button class="danger" disabled={@is_stale}>"Send objection"</button>
-        <button type="button" on.click={@is_objecting = false}>"Cancel"</button>
-      </div>
-    </form>
-  } else {
-    <div class="row">
-      <button
-        class="primary"
-        disabled={@is_stale}
-        on.click={await Server.decisions.agree(id, seen())}
-      >
-        <Icon name={icons.check}/>"Agree"
-      </button>
-      <button disabled={@is_stale} on.click={@is_objecting = true}>"Object…"</button>
-    </div>
-  }
+  <ReasonForm
+    is_open={@is_objecting}
+    question="What's wrong with it?"
+    confirm="Send objection"
+    is_disabled={@is_stale}
+    on.send={await object(value)}
+    on.cancel={@is_objecting = false}
+  >
+    <button
+      class="primary"
+      disabled={@is_stale}
+      on.click={await Server.decisions.agree(id, seen())}
+    >
+      <Icon name={icons.check}/>"Agree"
+    </button>
+    <button disabled={@is_stale} on.click={@is_objecting = true}>"Object…"</button>
+  </ReasonForm>
 
   // This comes last, so that it can't appear under a pointer that was about to press Agree.
   if @is_stale {

@@ -8,6 +8,7 @@ import ../../src/account { Me }
 import ../../src/requests { Outlook, ShownRequest }
 import ./changes_screen { ChangeTable, count_of }
 import ./layout { LongField }
+import ./reason_form { ReasonForm }
 import ./release_screens { Remarks }
 import ./sequence_layout { SequenceLayout }
 
@@ -73,29 +74,25 @@ view RequestScreen(
     <Remarks note={request.note} reasons={request.reasons}/>
     <Obstacles outlook={request.outlook} title="It can't be signed yet"/>
     if @me.may_decide and request.refusal is some(reason) { <small>{reason}</small> }
-    if @me.may_decide and @is_declining {
-      <form on.submit={await Server.requests.decline(id, revision, form)}>
-        <LongField label="Why shouldn't it be released?" name="reason" required autofocus/>
-        <div class="row">
-          <button class="danger">"Decline the request"</button>
-          <button type="button" on.click={@is_declining = false}>"Cancel"</button>
-        </div>
-      </form>
-    } else {
-      <div class="row">
-        if request.refusal is none {
-          <button class="primary" on.click={await sign()}>
-            <Icon name={icons.stamp}/>"Sign release {request.number}"
-          </button>
-        }
-        if @me.may_decide {
-          <button on.click={@is_declining = true}>"Decline…"</button>
-        }
-        if request.is_mine and @me.may_design {
-          <button on.click={await Server.requests.withdraw(id, revision)}>"Withdraw"</button>
-        }
-      </div>
-    }
+    <ReasonForm
+      is_open={@me.may_decide and @is_declining}
+      question="Why shouldn't it be released?"
+      confirm="Decline the request"
+      on.send={await Server.requests.decline(id, revision, value)}
+      on.cancel={@is_declining = false}
+    >
+      if request.refusal is none {
+        <button class="primary" on.click={await sign()}>
+          <Icon name={icons.stamp}/>"Sign release {request.number}"
+        </button>
+      }
+      if @me.may_decide {
+        <button on.click={@is_declining = true}>"Decline…"</button>
+      }
+      if request.is_mine and @me.may_design {
+        <button on.click={await Server.requests.withdraw(id, revision)}>"Withdraw"</button>
+      }
+    </ReasonForm>
   </section>
   <WhatIsReleased id={id} outlook={request.outlook}/>
 }
