@@ -5,7 +5,7 @@ import ../../share/design { Outline }
 import ../../share/outcomes { Answer }
 import ../../src/cells { Cell, ShownAgreement }
 import ../../src/decisions
-import ./outcome_label { OutcomeLabel }
+import ./outcome_label { OutcomeWithNote }
 import ./reason_form { ReasonForm }
 
 pub view AgreementCard(id: Text, cell: Cell, agreement: ShownAgreement, may_decide: Bool) {
@@ -38,7 +38,6 @@ pub view AgreementCard(id: Text, cell: Cell, agreement: ShownAgreement, may_deci
 }
 
 pub view AgreedAnswer(answer: Answer, as_proposed: Text?, outline: Outline) {
-  <OutcomeLabel outcome={answer.outcome} outline={outline}/>
-  if not answer.note.is_blank() { <p>{answer.note}</p> }
+  <OutcomeWithNote answer={answer} outline={outline}/>
   if as_proposed is some(words) { <p><b>"As proposed: "</b>{words}</p> }
 }

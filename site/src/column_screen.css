@@ -9,7 +9,6 @@ h2 { margin: 0; font-size: 1.15rem }
 }
 
 .words { display: grid; justify-items: start; gap: .2rem }
-.words p { margin: 0; white-space: pre-line }
 .words :global([role=alert]) { margin: 0; padding: .5rem; background: var(--proposed-fill); border-radius: var(--radius) }
 .state { display: flex; align-items: start; gap: .75rem; font-weight: 600 }
 .state input { flex: none; margin: .2em 0 0 }

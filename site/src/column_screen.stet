@@ -3,10 +3,9 @@ import icons { Icon }
 import extra/data_table
 import extra/data_table { Query }
 import ../../share/design { Outline }
-import ../../share/outcomes { Answer }
 import ../../src/columns { ColumnLine }
 import ../../src/decisions
-import ./outcome_label { OutcomeLabel }
+import ./outcome_label { OutcomeWithNote }
 import ./proposal_card { Unread }
 import ./sequence_layout { SequenceLayout }
 import ./squares { cell_address }
@@ -155,12 +154,12 @@ view LineTable(
           </div>
         </div>
         "proposed" => <div class="words">
-          <WholeAnswer answer={line.proposal.answer} outline={outline}/>
+          <OutcomeWithNote answer={line.proposal.answer} outline={outline}/>
           <Caution line={line} ticks={edit @ticks}/>
         </div>
         "author" => "{line.proposal.author}"
         else => if line.replaces is some(agreed) {
-          <WholeAnswer answer={agreed} outline={outline}/>
+          <div class="words"><OutcomeWithNote answer={agreed} outline={outline}/></div>
         }
       }
     }
@@ -193,11 +192,4 @@ view Caution(line: ColumnLine, edit ticks: Ticks) {
       on.open={@ticks.read_again(@version)}
     />
   }
-}
-
-view WholeAnswer(answer: Answer, outline: Outline) {
-  <div class="words">
-    <OutcomeLabel outcome={answer.outcome} outline={outline}/>
-    if not answer.note.is_blank() { <p>{answer.note}</p> }
-  </div>
 }

@@ -1,6 +1,6 @@
 import icons { Icon }
 import ../../share/design { Outline }
-import ../../share/outcomes { Outcome }
+import ../../share/outcomes { Answer, Outcome }
 
 // An outcome in few words. A screen reader hears "Goes to" in place of the arrow.
 pub view OutcomeLabel(outcome: Outcome, outline: Outline) {
@@ -14,4 +14,9 @@ pub view OutcomeLabel(outcome: Outcome, outline: Outline) {
       :cannot_happen => { <Icon name={icons.ban}/>"Can't happen" }
     }
   </span>
+}
+
+pub view OutcomeWithNote(answer: Answer, outline: Outline) {
+  <OutcomeLabel outcome={answer.outcome} outline={outline}/>
+  if not answer.note.is_blank() { <p>{answer.note}</p> }
 }

@@ -8,7 +8,7 @@ import ../../src/account { Me }
 import ../../src/cells { Cell, ShownProposal }
 import ../../src/decisions
 import ../../src/proposals
-import ./outcome_label { OutcomeLabel }
+import ./outcome_label { OutcomeWithNote }
 import ./proposal_forms { ProposalEditor }
 import ./reading { Reading }
 import ./reason_form { ReasonForm }
@@ -40,8 +40,7 @@ pub view ProposalCard(
     if @is_editing {
       <ProposalEditor id={id} cell={cell} answer={proposal.answer} on.close={@is_editing = false}/>
     } else {
-      <OutcomeLabel outcome={proposal.answer.outcome} outline={cell.outline}/>
-      if not proposal.answer.note.is_blank() { <p>{proposal.answer.note}</p> }
+      <OutcomeWithNote answer={proposal.answer} outline={cell.outline}/>
       <small class="muted">
         "By {proposal.author}, " <RelativeTime at={proposal.at} is_past={true}/>
       </small>
