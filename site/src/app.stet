@@ -15,11 +15,11 @@ import ./layout { Doorway, Layout }
 import ./outline_screen
 import ./people_screen
 import ./reading { Reading }
-import ./release_screens
-import ./releases_screen
+import ./release_list_screen
 import ./request_screens
 import ./reset_screens
 import ./sign_in { SignInForm }
+import ./signed_release_screens
 import ./ticks { Ticks }
 import ./try_screen
 

@@ -38,6 +38,8 @@ view HistoryScreen(
   edit page: Int = 1,
   edit page_size: Int = 25,
 ) at "/sequences/{id}/history" in SequenceLayout {
+  // An awaited query runs before the view exists, so it can only use the view's parameters. That's
+  // why this can't be given `@query`, which the table needs too. Keep the two the same.
   live found = await Server.history.search(id, Query {
     search: @search,
     filter: @filter,

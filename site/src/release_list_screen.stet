@@ -4,10 +4,10 @@ import extra/data_table
 import ../../src/account
 import ../../src/releases { SignOff }
 import ../../src/requests
-import ./release_screens { Remarks }
 import ./sequence_layout { SequenceLayout }
+import ./signed_release_screens { Remarks }
 
-view ReleasesScreen(id: Text) at "/sequences/{id}/releases" in SequenceLayout {
+view ReleaseListScreen(id: Text) at "/sequences/{id}/releases" in SequenceLayout {
   live me = await Server.account.me()
   live listed = await Server.releases.list(id)
   live pending = await Server.requests.pending(id)
