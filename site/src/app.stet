@@ -12,6 +12,7 @@ import ./grid_screen
 import ./history_screen
 import ./home_screen
 import ./layout { Doorway, Layout }
+import ./opened_release_screens
 import ./outline_screen
 import ./people_screen
 import ./reading { Reading }
@@ -19,7 +20,6 @@ import ./release_list_screen
 import ./request_screens
 import ./reset_screens
 import ./sign_in { SignInForm }
-import ./signed_release_screens
 import ./ticks { Ticks }
 import ./try_screen
 

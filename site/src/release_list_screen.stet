@@ -4,8 +4,8 @@ import extra/data_table
 import ../../src/account
 import ../../src/releases { SignOff }
 import ../../src/requests
+import ./opened_release_screens { Remarks }
 import ./sequence_layout { SequenceLayout }
-import ./signed_release_screens { Remarks }
 
 view ReleaseListScreen(id: Text) at "/sequences/{id}/releases" in SequenceLayout {
   live me = await Server.account.me()

@@ -8,9 +8,9 @@ import ../../src/account { Me }
 import ../../src/requests { Outlook, ShownRequest }
 import ./changes_screen { ChangeTable, count_of }
 import ./layout { LongField }
+import ./opened_release_screens { Remarks }
 import ./reason_form { ReasonForm }
 import ./sequence_layout { SequenceLayout }
-import ./signed_release_screens { Remarks }
 
 view NewRequestScreen(id: Text) at "/sequences/{id}/releases/request" in SequenceLayout {
   live me = await Server.account.me()
