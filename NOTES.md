@@ -46,7 +46,7 @@ An *objection* is to one outcome at one combination. While it stands, it *holds*
 | Admin | Do all that a programmer may, and invite people, give roles and disable accounts. An admin can't agree or sign |
 
 - Nobody joins without an invitation. No sequence is secret, and there's no limit on how much an invited person adds.
-- The app's own words are in English.
+- Two people may have the same name. The app's own words are in English.
 
 ### Sequences
 - A new sequence has one state, "At rest". Another can be made the rest state, which can't be removed.
@@ -54,15 +54,15 @@ An *objection* is to one outcome at one combination. While it stands, it *holds*
 - Whatever has to be written, such as a name, a reason or a comment, is refused if it has only spaces and characters that Unicode lists as invisible (default ignorable). Such text that's already saved stays, and has to be put right only when it's changed. A proposal that has it can still be agreed.
 - Removing a state or an event removes the proposals, agreed outcomes and objections that mention it.
 - Renaming keeps agreements. If an agreed outcome's state, event or target had another name when it was proposed or last edited, the opened cell and the spreadsheet also give it "As proposed". Nothing is given for a proposal from before those names were kept.
-- A walk is saved only if it gets to its end, in up to 200 steps.
-- Archiving a sequence takes it off the first screen, and it can still be changed.
+- A walk also stops at an event that can't happen. It's saved only if it gets to its end, in up to 200 steps, and that's where the person saw it end.
+- Archiving a sequence takes it off the first screen, even while a request is waiting, and it can still be changed.
 - The example is offered while there are no sequences. Its outcomes begin as proposals by whoever asked for it.
 
 ### Proposals and agreements
 - A person has at most one proposal for a combination, and several people may each have one. Rivals stay open after one is agreed.
 - A proposal that something can't happen has to say why. It counts as an answer once it's agreed, but it leads nowhere.
 - A proposal that's edited and edited back counts as edited. Saving it unchanged isn't an edit, and nor is rewording its state or event, or a change that couldn't be seen, such as an extra space, which isn't saved.
-- An agreed outcome stands until a change to it is agreed, or it's taken back. Taking it back needs a reason, and leaves the combination unanswered.
+- An agreed outcome stands until a change to it is agreed, or it's taken back. Taking it back needs a reason, is refused if it has been replaced since it was shown, and leaves the combination unanswered.
 - An engineer also has to read a proposal again if, since they opened it, its state, its event or its target was reworded, or the agreed outcome changed. A rewording that was undone, or an agreement that came and went, doesn't count. A proposal that arrives later has to be read first too.
 - A link, a typed address or a reload opens a cell or a column's list afresh, with each proposal in it. Back and Forward carry on from the latest visit to it in that browser tab, with what was read and ticked, whichever other screens were loaded meanwhile. If that's no longer known, nothing is ticked, and each proposal says so and has to be read again.
 
@@ -99,4 +99,4 @@ An *objection* is to one outcome at one combination. While it stands, it *holds*
 - An opened cell shows the latest 200 entries of its discussion, and the history has them all.
 - A long name wraps, in the middle of a word if it has to, so no screen scrolls sideways as a whole, and the grid's names always leave room for a cell. An event's heading that would be too tall scrolls by itself.
 - A wide grid runs off the paper when it's printed, unless it's scaled down.
-- The spreadsheet has a row for every combination, with semicolons between its cells and times in UTC. Its last four columns are "Sequence", "Machine", "Rest state" and "Release", which is the number or "Working copy".
+- The spreadsheet has a row for every combination, with semicolons between its cells, times in UTC and UNANSWERED for a blank. Text that could be taken for a formula gets an apostrophe. Its last four columns are "Sequence", "Machine", "Rest state" and "Release", which is the number or "Working copy".

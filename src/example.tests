@@ -1,6 +1,7 @@
 import calls
-import test_tabs { css }
+import test_tabs { BrowserTab, css }
 import server/scenarios
+import ./account { signed_in }
 import ./main { play }
 import ./people { invited }
 import ./team { Team }
@@ -42,5 +43,25 @@ test "an empty first screen offers the example" with scenarios, test_tabs {
       "Blank 12",
       "Cells with a standing objection 0",
     ]
+  })
+}
+
+fn agree_in_grid(tab: BrowserTab, step: Step, happening: Happening) {
+  tab.click(css("#square-{step.id()}-{happening.id()}"))
+  tab.click("Agree")
+  tab.click(css("main nav a[href$=findings]"))
+}
+
+test "the steps in README.md lead to a finding, and then clear it" with scenarios, test_tabs {
+  play(() => {
+    signed_in("admin").open_tab("/").click("Try an example")
+    tab = invited("marco", :engineer).0.open_tab("/")
+    tab.click("Cutter change (example)")
+    agree_in_grid(tab, :rest, :requested)
+    expect tab.texts(css("#no-way-back li > div"))[0]
+      == "Orienting spindle The machine gets stuck here after: Change requested"
+    tab.click("Grid")
+    agree_in_grid(tab, :orienting, :reset)
+    expect tab.texts(css("#no-way-back b"))[0] == "Unclamping"
   })
 }
