@@ -108,6 +108,15 @@ export mutation remove(user: User, edit db: State, edit tx: Tx, id: Text, seen: 
     remove_agreements(edit db, edit tx, id, sequence.outline, term)
   }
 
+  // Nothing that's left mentions the term, so all of it still fits the outline.
+  prove every key: ObjectionKey {
+    (sequence_id, place, outcome_key, _) = key
+    if sequence_id == id and db.objections.row(key) is not none {
+      not mentions(place, outcome_key.outcome(), term.id)
+    }
+  }
+
+  prove if (old db).is_valid() { db.is_valid() }
   prove records_removals(db, old db)
   history.record(edit db, edit tx, id, :removed, title(kind, term))
   requests.note_edit(edit db, edit tx, id)
